@@ -1,0 +1,20 @@
+# Notes
+
+## Open questions
+SPEC.md is a short brief, so these were decided here. README.md describes each answer.
+
+- **What does a marker look like?** Markers are spelled as in container images: `.wh.NAME` and `.wh..wh..opq`. If the game has its own spelling, change src/names.stet.
+- **Where is the stacking order kept?** In a text file with one folder on each line, lowest first.
+- **What if a removed override had the same bytes as the file that it uncovers?** The spec asks both for a report and for no reload. It's reported as `same`, which is no reload.
+- **Is saving a hidden file with the bytes that it already had an edit?** No, or copying a layer over itself would bury the real warnings.
+- **What if one layer has a file where another has a folder?** The higher one hides the lower one.
+- **Does the game follow symbolic links inside a layer?** It's taken not to. A layer's own folder may be a link.
+
+## Rules that must always hold
+1. The file that the game gets comes from the highest layer that has it, unless something above that layer hides it.
+2. If I remove an override or a marker, I'm told which file that uncovers.
+3. The game is never told to reload a file whose visible bytes are the same.
+4. No change is missed: once the folders are quiet, the reports add up to what's really on the disk, even after a layer was replaced or the order was edited.
+5. If I save an edit that the game won't see, I'm told what hides it. I get no such warning about a file that the game does see.
+6. A file that's half saved or can't be read is never reported as changed or removed.
+7. The watcher never changes my files.
