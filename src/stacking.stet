@@ -1,0 +1,116 @@
+// Decides which layer wins a path. A stack lists its layers from the lowest to the highest.
+import ./layer { Digest, Layer }
+import ./names { Route, Step }
+
+// One layer's file at some path.
+pub data Version { layer: Text, digest: Digest? }
+
+pub type CoverKind = file | folder | marker
+
+// An entry that keeps the game from looking for some path in lower layers.
+pub data Cover { kind: CoverKind, layer: Text, path: Text }
+
+// How a path stands in a stack. `cover` is what hides the versions in `hidden`, which are listed
+// lowest first. It's often the visible file itself.
+pub data Standing { visible: Version?, hidden: List<Version>, cover: Cover }
+
+pub spec fn provides(layer: Layer, route: Route) -> Bool {
+  layer.entry(route.file.folder, route.file.name) is some(:file(_))
+}
+
+spec fn marks(layer: Layer, step: Step) -> Bool {
+  layer.entry(step.folder, step.marker) is some(:marker)
+    or layer.entry(step.folder, names.folder_marker) is some(:marker)
+}
+
+// A layer hides a path by a marker for it or for a folder above it, by a folder in its place, or by
+// a file in place of a folder above it.
+pub spec fn hides(layer: Layer, route: Route) -> Bool {
+  marks(layer, route.file)
+    or layer.entry(route.file.folder, route.file.name) is some(:folder)
+    or any step in route.folders {
+      marks(layer, step) or layer.entry(step.folder, step.name) is some(:file(_))
+    }
+}
+
+pub spec fn wins(layers: [Layer], at: Int, route: Route) -> Bool {
+  0 <= at < layers.size and provides(layers[at], route) and every above in at + 1..layers.size {
+    not provides(layers[above], route) and not hides(layers[above], route)
+  }
+}
+
+// Returns none if no layer provides the path or hides it.
+pub fn resolve(layers: [Layer], route: Route) -> Standing? {
+  // The game gets the file of the highest layer that has one, unless a layer above hides it.
+  claim every at in 0..layers.size {
+    if wins(layers, at, route) { result?.visible == version_in(layers[at], route) }
+  }
+
+  claim if result?.visible is not none {
+    any at in 0..layers.size { wins(layers, at, route) }
+  }
+
+  // The hidden versions are all the others.
+  claim every at in 0..layers.size {
+    if version_in(layers[at], route) is some(version) and not wins(layers, at, route) {
+      result is some(standing) and standing.hidden.has(version)
+    }
+  }
+
+  claim if result is some(standing) {
+    every version in standing.hidden {
+      any at in 0..layers.size {
+        version_in(layers[at], route) == version and not wins(layers, at, route)
+      }
+    }
+  }
+
+  for at, layer in reverse layers {
+    cover = cover_in(layer, route) else continue
+    hidden = layers[..at].filter_map(lower => version_in(lower, route))
+    return Standing { visible: version_in(layer, route), hidden, cover }
+  }
+
+  none
+}
+
+pub fn version_in(layer: Layer, route: Route) -> Version? {
+  claim (result is not none) == provides(layer, route)
+  claim if result is some(version) { version.layer == layer.name }
+
+  some(:file(file)) = layer.entry(route.file.folder, route.file.name) else return none
+  Version { layer: layer.name, digest: file.digest }
+}
+
+fn cover_in(layer: Layer, route: Route) -> Cover? {
+  claim (result is not none) == (provides(layer, route) or hides(layer, route))
+
+  for step in route.folders {
+    cover = marker_for(layer, step) else find(layer, :file, step.folder, step.name)
+    if cover is not none { return cover }
+  }
+
+  last = route.file
+  marker_for(layer, last)
+    else find(layer, :file, last.folder, last.name)
+    else find(layer, :folder, last.folder, last.name)
+}
+
+fn marker_for(layer: Layer, step: Step) -> Cover? {
+  find(layer, :marker, step.folder, names.folder_marker)
+    else find(layer, :marker, step.folder, step.marker)
+}
+
+fn find(layer: Layer, kind: CoverKind, folder: Str, name: Str) -> Cover? {
+  found: CoverKind = match try layer.entry(folder, name) {
+    :file(_) => :file
+    :folder => :folder
+    :marker => :marker
+  }
+
+  if found == kind {
+    Cover { kind, layer: layer.name, path: names.join(folder, name) }
+  } else {
+    none
+  }
+}
