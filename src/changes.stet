@@ -1,0 +1,117 @@
+// Decides what to say about one path, given what was last said about it and how it stands now.
+import ./stacking { Cover, Standing, Version }
+
+// What has happened to the file that the game gets. `was` is the layer that it used to come from.
+pub type Change =
+  | added(layer: Text)
+  | changed(layer: Text, was: Text)
+  | uncovered(layer: Text, was: Text?)
+  | removed(was: Text, cover: Cover?)
+  | same(layer: Text, was: Text)  // Another layer wins, with the same bytes.
+
+pub fn Change.needs_reload(self) -> Bool { self is not :same(_, _) }
+
+// An edit in `layer` that the game won't see.
+pub data HiddenEdit { layer: Text, cover: Cover }
+
+// What the reports so far have said about a path. `versions` has the last version of each layer
+// that was read in full, whether it was visible or not.
+pub data Reported { visible: Version? = none, versions: List<Version> = [] }
+
+// Nothing is said about the game's file while the winner's bytes are unknown.
+fn is_undecided(now: Standing?) -> Bool { now?.visible is some(winner) and winner.digest is none }
+
+pub fn Reported.change(self, now: Standing?) -> Change? {
+  // A reload is asked for exactly when the visible bytes differ.
+  claim if @visible is some(before) and now?.visible is some(after) and after.digest is not none {
+    (result is some(change) and change.needs_reload()) == (before.digest != after.digest)
+  }
+
+  claim if @visible is none and now?.visible is some(after) and after.digest is not none {
+    result is some(change) and change.needs_reload()
+  }
+
+  claim if now?.visible is none {
+    if @visible is none {
+      result is none
+    } else {
+      result is some(change) and change is :removed(_, _) and change.needs_reload()
+    }
+  }
+
+  // The game is never sent to a file that hasn't been read in full.
+  claim if now?.visible is some(after) and after.digest is none { result is none }
+
+  // When a file that was already there comes out from under something, its layer is named.
+  claim if now?.visible is some(after) and after.digest is not none and @versions.has(after) {
+    @visible?.layer == after.layer
+      or (result is some(:uncovered(layer, _) | :same(layer, _)) and layer == after.layer)
+  }
+
+  if is_undecided(now) { return none }
+  winner = now?.visible else return :removed((try @visible).layer, cover_of_hidden(now))
+  was_there = @versions.any(version => version.layer == winner.layer)
+  last = @visible else {
+    return if was_there { :uncovered(winner.layer, none) } else { :added(winner.layer) }
+  }
+
+  if last == winner {
+    none
+  } else if last.digest == winner.digest {
+    :same(winner.layer, last.layer)
+  } else if was_there and last.layer != winner.layer {
+    :uncovered(winner.layer, last.layer)
+  } else {
+    :changed(winner.layer, last.layer)
+  }
+}
+
+fn cover_of_hidden(now: Standing?) -> Cover? {
+  standing = try now
+  if standing.hidden.is_empty() { none } else { standing.cover }
+}
+
+// Only files in `old_layers` count, since adding a layer to the stack doesn't edit its files.
+pub fn Reported.hidden_edits(self, now: Standing, old_layers: [Text]) -> List<HiddenEdit> {
+  // Each hidden file with new bytes gets a warning, and nothing else does.
+  claim every version in now.hidden {
+    if version.digest is not none and not @versions.has(version) and old_layers.has(version.layer) {
+      result.has(HiddenEdit { layer: version.layer, cover: now.cover })
+    }
+  }
+
+  claim every warning in result {
+    any version in now.hidden {
+      version.layer == warning.layer and not @versions.has(version)
+    }
+  }
+
+  now.hidden
+    .filter(version => version.digest is not none and not @versions.has(version))
+    .filter(version => old_layers.has(version.layer))
+    .map(version => HiddenEdit { layer: version.layer, cover: now.cover })
+}
+
+// Returns what has been said about the path once its change and its hidden edits are reported.
+pub fn Reported.after(self, now: Standing?) -> Reported {
+  standing = now else return Reported {}
+  var present = copy standing.hidden
+  if standing.visible is some(winner) { present.push(winner) }
+  Reported {
+    visible: if is_undecided(now) { @visible } else { standing.visible },
+    versions: present.filter_map(version => @last_read(version)),
+  }
+}
+
+fn Reported.last_read(self, version: Version) -> Version? {
+  if version.digest is not none { return version }
+  try @versions.first_where(earlier => earlier.layer == version.layer)
+}
+
+// Looking again at a path that hasn't changed never repeats a report.
+pub proof fn nothing_is_said_twice(reported: Reported, now: Standing?, layers: [Text]) {
+  claim reported.after(now).change(now) is none
+  claim if now is some(standing) {
+    reported.after(now).hidden_edits(standing, layers).is_empty()
+  }
+}
