@@ -51,6 +51,13 @@ pub fn Layer.remove(edit self, path: Str) {
   @touch(path)
 }
 
+// Removes each entry of a folder whose name isn't in `present`.
+pub fn Layer.keep_only(edit self, folder: Str, present: Set<Text>) {
+  listing = @listings.get(folder) else return
+  gone = listing.keys().filter(name => not present.has(name))
+  for name in gone { @remove(names.join(folder, name)) }
+}
+
 fn Layer.remove_below(edit self, folder: Str) {
   listing = @listings.swap_remove(folder) else return
   for name, _ in listing {

@@ -1,0 +1,16 @@
+// Answers questions about a stack at one moment.
+import ./layer { Layer }
+import ./names { Route }
+import ./stacking
+import ./wording
+
+// Returns a line for each file that the game would load, sorted by path.
+pub fn list(layers: [Layer]) -> List<Text> {
+  var paths = Set<Text>()
+  for layer in layers { layer.collect_files("", edit paths) }
+
+  paths.keys().sorted().filter_map(path => {
+    winner = try stacking.resolve(layers, Route.to(path))?.visible
+    wording.visible_file(path, winner.layer)
+  })
+}

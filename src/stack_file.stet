@@ -1,0 +1,58 @@
+// The stack file names one layer's folder on each line, from the lowest to the highest.
+import system
+
+pub type Invalid = no_layers | repeated(name: Text, line_number: Int) | not_text(line_number: Int)
+
+pub Invalid is Shown {
+  fn text(self) -> LogLine {
+    match self {
+      :no_layers => "it names no layers"
+      :repeated(name, line_number) => "line {line_number}: {name} is already in the stack"
+      :not_text(line_number) => "line {line_number}: it has a NUL byte"
+    }
+  }
+}
+
+const byte_order_mark = "\u{feff}"
+
+pub fn parse(text: Str) -> List<Text> {
+  // Reports tell layers apart by their names.
+  claim if succeeds {
+    every at in 0..result.size { not result[..at].has(result[at]) }
+  }
+
+  var order = List<Text>()
+  for index, line in text.trim_prefix(byte_order_mark).lines() {
+    name = without_final_slashes(line.trim())
+    if name.is_empty() or name.starts_with("#") { continue }
+    if name.has(0) { fail Invalid.not_text(index + 1) }
+    if order.has(name) { fail Invalid.repeated(name, index + 1) }
+    order.push(name)
+  }
+
+  if order.is_empty() { fail Invalid.no_layers }
+  order
+}
+
+fn without_final_slashes(name: Str) -> Str {
+  var rest = name
+  while rest.size > 1 and rest.strip_suffix("/") is some(shorter) { rest = shorter }
+  rest
+}
+
+// Returns where a layer is. The stack file is the operator's own, so it may name any folder.
+pub fn folder_of(stack_file: Path, name: Str) -> Path {
+  text = stack_file.display()
+  (parent, file_name) = text.cut_last('/')
+  system.any_path(if name.starts_with("/") or file_name is none { name } else { "{parent}/{name}" })
+}
+
+expect parse("\u{feff}# 2027\r\nbase/\r\n\n  regions/north america \n")
+  == ["base", "regions/north america"]
+
+expect parse("base\npatch\nbase/") fails :repeated("base", 3)
+expect parse("# nothing\n") fails :no_layers
+expect parse("base\n\0\0\0") fails :not_text(2)
+expect folder_of("game/stack", "base").display() == "game/base"
+expect folder_of("game/stack", "/art/base").display() == "/art/base"
+expect folder_of("stack", "../base").display() == "../base"

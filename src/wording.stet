@@ -1,0 +1,28 @@
+// The lines that people read.
+import json
+import printf
+import ./stack { LayerProblem }
+
+// Quotes a name that has spaces or odd characters, so that it can't pass for another line's words.
+fn quoted(name: Str) -> Text {
+  is_plain = name.chars.all(c => c is not ' ' | '"' | '\\' and not c.is_unsafe_to_print())
+  if is_plain { name } else { printf.replace_control_chars(json.quote(name)) }
+}
+
+fn in_layer(layer: Str, path: Str) -> Text {
+  quoted(if path.is_empty() { layer } else { "{layer}/{path}" })
+}
+
+pub fn visible_file(path: Str, layer: Str) -> Text { "{quoted(path)} from {quoted(layer)}" }
+
+pub fn problem(found: LayerProblem) -> Text {
+  place = in_layer(found.layer, found.path)
+  match found.problem {
+    :missing_layer => "{place}: no such folder, so this layer is empty"
+    :unreadable(reason) => "{place}: can't be read: {reason}"
+    :not_regular => "{place}: left out, since it's a link or a special file"
+  }
+}
+
+expect quoted("kits/é.png") == "kits/é.png"
+expect quoted("a\nreload 1") == `"a\nreload 1"`
