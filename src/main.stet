@@ -1,7 +1,9 @@
 // layerwatch list STACK
+// layerwatch why STACK PATH
 import cli
 import io
 import ./layer { Layer }
+import ./names
 import ./output
 import ./queries
 import ./stack { BadStackFile, Stack }
@@ -10,7 +12,11 @@ import ./wording
 // Shows which files a game would load from stacked folders. STACK is a text file that names one
 // folder on each line, lowest first.
 type Command =
-  | list(stack: cli.File)  // list the visible files, and the layer of each
+  | list(stack: cli.File)                 // list the visible files, and the layer of each
+  | why(stack: cli.File, path: GamePath)  // say which layer wins PATH, and what hides the others
+
+type GamePath = Text
+  where names.is_path(it), "has to be a path inside the game, such as kits/home.png"
 
 Command is cli.Cli
 
@@ -33,6 +39,7 @@ fn give_up(exit_code: u8, message: Str) -> u8 {
 fn run(command: Command) -> u8 {
   match command {
     :list(file) => answer(file.path(), queries.list)
+    :why(file, path) => answer(file.path(), layers => queries.why(layers, path))
   }
 }
 

@@ -38,6 +38,19 @@ test "a list that may be incomplete says why, and exits with 1" with scenarios {
   })
 }
 
+test "why says which layer wins, and what hides the others" with scenarios {
+  with_game(() => {
+    expect run_command("why game/stack kits/home").stdout
+      == "kits/home from season\nbase/kits/home is hidden by the file season/kits/home\n"
+    write_file("game/patch/kits/.wh.away", "")
+    expect run_command("why game/stack kits/away").stdout
+      == "kits/away isn't in the game\nbase/kits/away is hidden by the marker patch/kits/.wh.away\n"
+    expect run_command("why game/stack ball")
+      == CommandResult { stdout: "ball isn't in the game\n" }
+    expect run_command("why game/stack ../stack").exit_code == 2
+  })
+}
+
 test "a bad stack file exits with 2" with scenarios {
   with_game(() => {
     write_file("twice", "base\nbase\n")

@@ -9,6 +9,8 @@ pub const folder_marker = ".wh..wh..opq"
 
 pub fn is_marker(name: Str) -> Bool { name.starts_with(marker_prefix) }
 
+pub fn is_path(text: Str) -> Bool { text.split('/').all(name => name is not "" | "." | "..") }
+
 pub fn join(folder: Str, name: Str) -> Text {
   if folder.is_empty() { name } else { "{folder}/{name}" }
 }

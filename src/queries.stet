@@ -14,3 +14,15 @@ pub fn list(layers: [Layer]) -> List<Text> {
     wording.visible_file(path, winner.layer)
   })
 }
+
+// Says which layer wins a path, and then what hides each other version, from the highest down.
+pub fn why(layers: [Layer], path: Str) -> List<Text> {
+  standing = stacking.resolve(layers, Route.to(path)) else return [wording.no_file(path)]
+  var lines = standing.hidden.map(loser => wording.hidden_file(path, loser.layer, standing.cover))
+  lines.push(match standing.visible {
+    some(winner) => wording.visible_file(path, winner.layer)
+    none => wording.no_file(path)
+  })
+
+  lines.reversed()
+}

@@ -2,6 +2,7 @@
 import json
 import printf
 import ./stack { LayerProblem }
+import ./stacking { Cover }
 
 // Quotes a name that has spaces or odd characters, so that it can't pass for another line's words.
 fn quoted(name: Str) -> Text {
@@ -14,6 +15,14 @@ fn in_layer(layer: Str, path: Str) -> Text {
 }
 
 pub fn visible_file(path: Str, layer: Str) -> Text { "{quoted(path)} from {quoted(layer)}" }
+
+pub fn hidden_file(path: Str, layer: Str, cover: Cover) -> Text {
+  "{in_layer(layer, path)} is hidden by {cover_name(cover)}"
+}
+
+pub fn no_file(path: Str) -> Text { "{quoted(path)} isn't in the game" }
+
+fn cover_name(cover: Cover) -> Text { "the {cover.kind.name} {in_layer(cover.layer, cover.path)}" }
 
 pub fn problem(found: LayerProblem) -> Text {
   place = in_layer(found.layer, found.path)
