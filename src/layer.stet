@@ -1,11 +1,17 @@
 // What one layer holds, as it was last seen, and which of its paths have changed lately.
+import system { FileTime }
 import ./names
 
 // The SHA-256 hash of a file's bytes.
 pub type Digest = [u8; 32]
 
-// A file has no digest until all of its bytes have been read.
-pub data File { digest: Digest? }
+// A file's bytes can't change unless this does. `changed` is the time that the system keeps, which
+// `cp -p` and `touch` can't put back.
+pub data Stamp { device: Int, inode: Int, size: Int, changed: FileTime }
+
+// A file has no digest until all of its bytes have been read. It has a stamp if a later scan may
+// trust that to tell whether the digest still holds.
+pub data File { digest: Digest? = none, stamp: Stamp? = none }
 
 pub type Entry = file(File) | folder | marker
 

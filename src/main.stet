@@ -46,7 +46,7 @@ fn run(command: Command) -> u8 {
 // Prints the answer to a query, and returns 1 if it may be incomplete.
 fn answer(file: Path, query: fn([Layer]) -> List<Text>) -> u8 {
   var stack = Stack.open(file)
-  stack.scan()
+  stack.scan_names()
   output.print(query(stack.layers))
 
   problems = stack.problems()

@@ -1,12 +1,14 @@
 // Brings a layer's index up to date with its folder on the disk.
+import cores
 import file_details
 import io
 import system { FsError }
+import ./contents
 import ./layer { File, Layer }
 import ./names
 
 // Why the index may not match the disk at some path.
-pub type Problem = missing_layer | unreadable(FsError) | not_regular
+pub type Problem = missing_layer | unreadable(FsError) | not_regular | being_written
 
 pub type Scanner {
   pub readonly root: Path,
@@ -23,19 +25,45 @@ pub fn Scanner.new(root: Path) -> Scanner {
 
 pub fn Scanner.mark_stale(edit self, path: Str) { @stale.add(path) }
 
-// Looks at the stale paths. Whatever can't be examined stays in the index as it was last seen.
-pub fn Scanner.scan(edit self, edit layer: Layer) {
-  stale = replace(edit @stale, Set())
-  if stale.is_empty() { return }
-  @problems.retain((path, _) => not stale.has(path) and not is_below_any(path, stale))
+// One scan of a layer's open folder. `unread` gathers the files whose bytes may be new.
+type Pass { top: io.Folder, stale: Set<Text>, unread: List<Text> = [] }
 
-  top = io.Folder.open_to_read(@root) catch e { return @note_failure(edit layer, "", e.reason) }
-  for path in stale {
-    // If a path's folder isn't in the index, it's gone, or it's new and will be scanned whole.
-    if not is_below_any(path, stale) and layer.has_folder(names.split(path).0) {
-      @visit(top, edit layer, path)
+// Looks at the names at the stale paths, and reads no file.
+pub fn Scanner.scan_names(edit self, edit layer: Layer) { _ = @walk(edit layer) }
+
+// Looks at the stale paths, and reads each file there that may have changed.
+pub fn Scanner.scan(edit self, edit layer: Layer) {
+  pass = @walk(edit layer) else return
+  now = Clock.now()
+  for at, reading in cores.map(pass.unread, path => contents.read(pass.top, path, now)) {
+    path = pass.unread[at]
+    match reading {
+      :complete(file) => layer.put(path, :file(file))
+      :being_written => @problems[path] = :being_written
+      :failed(reason) => @note_failure(edit layer, path, reason)
     }
   }
+}
+
+// Whatever can't be examined stays in the index as it was last seen.
+fn Scanner.walk(edit self, edit layer: Layer) -> Pass? {
+  stale = replace(edit @stale, Set())
+  if stale.is_empty() { return none }
+  @problems.retain((path, _) => not stale.has(path) and not is_below_any(path, stale))
+
+  top = io.Folder.open_to_read(@root) catch e {
+    @note_failure(edit layer, "", e.reason)
+    return none
+  }
+
+  outermost = stale.keys().filter(path => not is_below_any(path, stale))
+  var pass = Pass { top, stale }
+  for path in outermost {
+    // If a path's folder isn't in the index, it's gone, or it's new and will be scanned whole.
+    if layer.has_folder(names.split(path).0) { @visit(edit pass, edit layer, path) }
+  }
+
+  pass
 }
 
 fn is_below_any(path: Str, folders: Set<Text>) -> Bool {
@@ -48,21 +76,29 @@ fn is_below_any(path: Str, folders: Set<Text>) -> Bool {
   false
 }
 
-fn Scanner.visit(edit self, top: io.Folder, edit layer: Layer, path: Str) {
-  @examine(top, edit layer, path) catch e { @note_failure(edit layer, path, e.reason) }
+fn Scanner.visit(edit self, edit pass: Pass, edit layer: Layer, path: Str) {
+  @examine(edit pass, edit layer, path) catch e { @note_failure(edit layer, path, e.reason) }
 }
 
-fn Scanner.examine(edit self, top: io.Folder, edit layer: Layer, path: Str) fails io.Error {
-  found = file_details.metadata_in(top, path) else fail top.error(path, :missing)
-  if names.is_marker(names.split(path).1) { return layer.put(path, :marker) }
+fn Scanner.examine(edit self, edit pass: Pass, edit layer: Layer, path: Str) fails io.Error {
+  (folder, name) = names.split(path)
+  found = file_details.metadata_in(pass.top, path) else fail pass.top.error(path, :missing)
+  if names.is_marker(name) { return layer.put(path, :marker) }
 
   match found.kind {
-    :file => layer.put(path, :file(File { digest: none }))
+    :file => {
+      // A file that's stale by its own name is read whatever its stamp says.
+      looks_same =
+        layer.entry(folder, name) is some(:file(known)) and known.stamp == contents.stamp_of(found)
+      if looks_same and not pass.stale.has(path) { return }
+      layer.put(path, :file(File {}))
+      pass.unread.push(path)
+    }
     :folder => {
       if not path.is_empty() { layer.put(path, :folder) }
-      present = top.list_names(path)
-      layer.keep_only(path, Set.of(present))
-      for name in present { @visit(top, edit layer, names.join(path, name)) }
+      children = pass.top.list_names(path)
+      layer.keep_only(path, Set.of(children))
+      for child in children { @visit(edit pass, edit layer, names.join(path, child)) }
     }
     else => {
       layer.remove(path)

@@ -35,8 +35,8 @@ fn read_stack_file(file: Path) -> List<Text> {
   stack_file.parse(text) catch e { fail BadStackFile { message: "{file.display()}: {e}" } }
 }
 
-pub fn Stack.scan(edit self) {
-  for edit layer in @layers { @scanners[layer.name].scan(edit layer) }
+pub fn Stack.scan_names(edit self) {
+  for edit layer in @layers { @scanners[layer.name].scan_names(edit layer) }
 }
 
 pub fn Stack.problems(self) -> List<LayerProblem> {

@@ -30,6 +30,7 @@ pub fn problem(found: LayerProblem) -> Text {
     :missing_layer => "{place}: no such folder, so this layer is empty"
     :unreadable(reason) => "{place}: can't be read: {reason}"
     :not_regular => "{place}: left out, since it's a link or a special file"
+    :being_written => "{place}: still being written, so its changes aren't reported yet"
   }
 }
 

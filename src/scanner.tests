@@ -1,0 +1,55 @@
+import system { FakeDisk }
+import tasks
+import ./layer { Digest }
+import ./names { Route }
+import ./samples { digest_of }
+import ./stacking
+
+with Fs, Disk, FileInfo, FileControl = FakeDisk.new()
+
+type Scanned { scanner: Scanner, layer: Layer }
+
+// Starts with kits/home, which holds "red" and was saved `age` ago.
+fn Scanned.new(age: Duration) -> Scanned {
+  io.make_folders("base/kits")
+  io.save("base/kits/home", "red")
+  _ = tasks.sleep(age)
+  var base = Scanned { scanner: Scanner("base"), layer: Layer("base") }
+  base.rescan("")
+  base
+}
+
+fn Scanned.rescan(edit self, path: Str) {
+  @scanner.mark_stale(path)
+  @scanner.scan(edit @layer)
+}
+
+fn Scanned.home(self) -> Digest? { stacking.version_in(@layer, Route.to("kits/home"))?.digest }
+
+test "an edit that keeps a file's size and modification time is found" {
+  var base = Scanned(each(0s, 1h))
+  before = io.stat("base/kits/home") else panic("it was saved")
+  io.open_to_write("base/kits/home").write_at(0, "tan")
+  file_details.set_times("base/kits/home", before.modified, before.modified)
+  base.rescan(each("", "kits", "kits/home"))
+  expect base.home() == digest_of("tan")
+}
+
+test "a scan leaves an old file alone if it hasn't changed" {
+  var base = Scanned(1h)
+  _ = base.layer.take_touched()
+  base.rescan("")
+  expect base.layer.take_touched().is_empty()
+}
+
+test "a folder that can't be read keeps its files until it can" {
+  var base = Scanned(1h)
+  file_details.chmod("base/kits", 0)
+  base.rescan("")
+  expect base.home() == digest_of("red") and base.scanner.problems["kits"] == :unreadable(:denied)
+
+  file_details.chmod("base/kits", 0o755)
+  io.remove("base/kits/home")
+  base.rescan("kits")
+  expect base.layer.entry("kits", "home") is none and base.scanner.problems.is_empty()
+}
