@@ -1,3 +1,4 @@
+// layerwatch watch STACK [OPTIONS]
 // layerwatch list STACK
 // layerwatch why STACK PATH
 import cli
@@ -7,18 +8,28 @@ import ./names
 import ./output
 import ./queries
 import ./stack { BadStackFile, Stack }
+import ./watcher { Timing }
 import ./wording
 
 // Shows which files a game would load from stacked folders. STACK is a text file that names one
 // folder on each line, lowest first.
 type Command =
+  | watch(stack: cli.File, WatchOptions)  // report changes and hidden edits as they happen
   | list(stack: cli.File)                 // list the visible files, and the layer of each
   | why(stack: cli.File, path: GamePath)  // say which layer wins PATH, and what hides the others
+
+data WatchOptions {
+  settle: Wait = 200ms,  // report once the folders have been quiet for this long
+  max_wait: Wait = 30s,  // report after this long even if they aren't quiet
+} where settle <= max_wait, "--settle is longer than --max-wait"
+
+type Wait = Duration where it >= 1ms, "has to be at least 1ms"
 
 type GamePath = Text
   where names.is_path(it), "has to be a path inside the game, such as kits/home.png"
 
 Command is cli.Cli
+WatchOptions is cli.Cli { settle as "--settle TIME", max_wait as "--max-wait TIME" }
 
 fn main() -> u8 {
   command = cli.read<Command>("layerwatch") catch e { return cli.report(e) }
@@ -38,6 +49,10 @@ fn give_up(exit_code: u8, message: Str) -> u8 {
 
 fn run(command: Command) -> u8 {
   match command {
+    :watch(file, options) => {
+      watcher.run(file.path(), Timing { settle: options.settle, max_wait: options.max_wait })
+      0
+    }
     :list(file) => answer(file.path(), queries.list)
     :why(file, path) => answer(file.path(), layers => queries.why(layers, path))
   }

@@ -8,7 +8,12 @@ import ./layer { File, Layer }
 import ./names
 
 // Why the index may not match the disk at some path.
-pub type Problem = missing_layer | unreadable(FsError) | not_regular | being_written
+pub type Problem =
+  | missing_layer
+  | unreadable(FsError)
+  | not_regular
+  | being_written
+  | unwatched(FsError)
 
 pub type Scanner {
   pub readonly root: Path,
@@ -29,11 +34,13 @@ pub fn Scanner.mark_stale(edit self, path: Str) { @stale.add(path) }
 type Pass { top: io.Folder, stale: Set<Text>, unread: List<Text> = [] }
 
 // Looks at the names at the stale paths, and reads no file.
-pub fn Scanner.scan_names(edit self, edit layer: Layer) { _ = @walk(edit layer) }
+pub fn Scanner.scan_names(edit self, edit layer: Layer) { _ = @walk(edit layer, (_, _) => none) }
 
-// Looks at the stale paths, and reads each file there that may have changed.
-pub fn Scanner.scan(edit self, edit layer: Layer) {
-  pass = @walk(edit layer) else return
+// Looks at the stale paths, and reads each file there that may have changed. `watch` gets each
+// folder's path and place before it's listed, so that no change falls between the two. It returns
+// the reason if it couldn't watch the folder.
+pub fn Scanner.scan(edit self, edit layer: Layer, watch: fn(Str, Path) -> FsError?) {
+  pass = @walk(edit layer, watch) else return
   now = Clock.now()
   for at, reading in cores.map(pass.unread, path => contents.read(pass.top, path, now)) {
     path = pass.unread[at]
@@ -46,7 +53,7 @@ pub fn Scanner.scan(edit self, edit layer: Layer) {
 }
 
 // Whatever can't be examined stays in the index as it was last seen.
-fn Scanner.walk(edit self, edit layer: Layer) -> Pass? {
+fn Scanner.walk(edit self, edit layer: Layer, watch: fn(Str, Path) -> FsError?) -> Pass? {
   stale = replace(edit @stale, Set())
   if stale.is_empty() { return none }
   @problems.retain((path, _) => not stale.has(path) and not is_below_any(path, stale))
@@ -60,7 +67,7 @@ fn Scanner.walk(edit self, edit layer: Layer) -> Pass? {
   var pass = Pass { top, stale }
   for path in outermost {
     // If a path's folder isn't in the index, it's gone, or it's new and will be scanned whole.
-    if layer.has_folder(names.split(path).0) { @visit(edit pass, edit layer, path) }
+    if layer.has_folder(names.split(path).0) { @visit(edit pass, edit layer, path, watch) }
   }
 
   pass
@@ -76,11 +83,23 @@ fn is_below_any(path: Str, folders: Set<Text>) -> Bool {
   false
 }
 
-fn Scanner.visit(edit self, edit pass: Pass, edit layer: Layer, path: Str) {
-  @examine(edit pass, edit layer, path) catch e { @note_failure(edit layer, path, e.reason) }
+fn Scanner.visit(
+  edit self,
+  edit pass: Pass,
+  edit layer: Layer,
+  path: Str,
+  watch: fn(Str, Path) -> FsError?,
+) {
+  @examine(edit pass, edit layer, path, watch) catch e { @note_failure(edit layer, path, e.reason) }
 }
 
-fn Scanner.examine(edit self, edit pass: Pass, edit layer: Layer, path: Str) fails io.Error {
+fn Scanner.examine(
+  edit self,
+  edit pass: Pass,
+  edit layer: Layer,
+  path: Str,
+  watch: fn(Str, Path) -> FsError?,
+) fails io.Error {
   (folder, name) = names.split(path)
   found = file_details.metadata_in(pass.top, path) else fail pass.top.error(path, :missing)
   if names.is_marker(name) { return layer.put(path, :marker) }
@@ -96,15 +115,22 @@ fn Scanner.examine(edit self, edit pass: Pass, edit layer: Layer, path: Str) fai
     }
     :folder => {
       if not path.is_empty() { layer.put(path, :folder) }
+      if watch(path, @place_of(path)) is some(reason) { @problems[path] = :unwatched(reason) }
       children = pass.top.list_names(path)
       layer.keep_only(path, Set.of(children))
-      for child in children { @visit(edit pass, edit layer, names.join(path, child)) }
+      for child in children {
+        @visit(edit pass, edit layer, names.join(path, child), watch)
+      }
     }
     else => {
       layer.remove(path)
       @problems[path] = :not_regular
     }
   }
+}
+
+fn Scanner.place_of(self, path: Str) -> Path {
+  if path.is_empty() { @root } else { @root.inside(path) else panic("the system gave these names") }
 }
 
 fn Scanner.note_failure(edit self, edit layer: Layer, path: Str, reason: FsError) {
@@ -115,5 +141,6 @@ fn Scanner.note_failure(edit self, edit layer: Layer, path: Str, reason: FsError
     @problems[path] = :missing_layer
   } else {
     layer.remove(path)
+    @problems.swap_remove(path)
   }
 }

@@ -3,6 +3,7 @@ import io
 import ./layer { Layer }
 import ./scanner { Problem, Scanner }
 import ./stack_file
+import ./watches { Notice, Subject, Watches }
 
 pub type Stack {
   pub readonly file: Path,
@@ -37,6 +38,33 @@ fn read_stack_file(file: Path) -> List<Text> {
 
 pub fn Stack.scan_names(edit self) {
   for edit layer in @layers { @scanners[layer.name].scan_names(edit layer) }
+}
+
+// Remembers to look at something in the next refresh.
+pub fn Stack.note(edit self, notice: Notice) {
+  match notice {
+    :path(layer, path, _) => @scanners[layer].mark_stale(path)
+    :events_lost => for layer in @layers { @scanners[layer.name].mark_stale("") }
+  }
+}
+
+// Brings the layers and their watches up to date.
+pub fn Stack.refresh(edit self, edit watches: Watches) {
+  for edit layer in @layers {
+    name = copy layer.name
+    @scanners[name].scan(edit layer, (path, place) => {
+      watches.watch_folder(:folder(name, path), place) catch reason { return reason }
+      none
+    })
+  }
+
+  watches.retain(subject => @has_subject(subject))
+}
+
+fn Stack.has_subject(self, subject: Subject) -> Bool {
+  match subject {
+    :folder(name, path) => @layers.any(layer => layer.name == name and layer.has_folder(path))
+  }
 }
 
 pub fn Stack.problems(self) -> List<LayerProblem> {

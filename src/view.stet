@@ -7,6 +7,8 @@ import ./stacking
 // What there is to say after some changes to a stack. Each list is sorted by path.
 pub data Batch { changes: List<(Text, Change)> = [], hidden_edits: List<(Text, HiddenEdit)> = [] }
 
+pub fn Batch.reload_count(self) -> Int { @changes.count(((_, change)) => change.needs_reload()) }
+
 pub type View { pub readonly order: List<Text>, paths: Map<Text, Reported> }
 
 // Starts from the stack as it is, which the game is taken to have loaded.

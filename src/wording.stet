@@ -1,8 +1,10 @@
 // The lines that people read.
 import json
 import printf
+import ./changes { Change }
 import ./stack { LayerProblem }
 import ./stacking { Cover }
+import ./view { Batch }
 
 // Quotes a name that has spaces or odd characters, so that it can't pass for another line's words.
 fn quoted(name: Str) -> Text {
@@ -24,6 +26,36 @@ pub fn no_file(path: Str) -> Text { "{quoted(path)} isn't in the game" }
 
 fn cover_name(cover: Cover) -> Text { "the {cover.kind.name} {in_layer(cover.layer, cover.path)}" }
 
+pub fn ready(visible_count: Int, order: [Text]) -> Text {
+  layers = order.map(layer => quoted(layer)).join(" < ")
+  "ready {visible_count.with_noun("file", "files")} from {layers}"
+}
+
+pub fn batch(news: Batch) -> List<Text> {
+  var lines = news.changes.map(((path, what)) => change(path, what))
+  for (path, warning) in news.hidden_edits {
+    lines.push("warning {hidden_file(path, warning.layer, warning.cover)}")
+  }
+
+  reloads = news.reload_count()
+  if reloads > 0 { lines.push("reload {reloads.with_noun("file", "files")}") }
+  lines
+}
+
+fn change(path: Str, what: Change) -> Text {
+  match what {
+    :added(layer) => "added {visible_file(path, layer)}"
+    :changed(layer, was) if layer == was => "changed {visible_file(path, layer)}"
+    :changed(layer, was) => "changed {visible_file(path, layer)}, was {quoted(was)}"
+    :uncovered(layer, none) => "uncovered {visible_file(path, layer)}"
+    :uncovered(layer, some(was)) => "uncovered {visible_file(path, layer)}, was {quoted(was)}"
+    :removed(was, none) => "removed {quoted(path)}, was {quoted(was)}"
+    :removed(was, some(cover)) =>
+      "removed {quoted(path)}, was {quoted(was)}, hidden by {cover_name(cover)}"
+    :same(layer, was) => "same {visible_file(path, layer)}, was {quoted(was)}"
+  }
+}
+
 pub fn problem(found: LayerProblem) -> Text {
   place = in_layer(found.layer, found.path)
   match found.problem {
@@ -31,6 +63,7 @@ pub fn problem(found: LayerProblem) -> Text {
     :unreadable(reason) => "{place}: can't be read: {reason}"
     :not_regular => "{place}: left out, since it's a link or a special file"
     :being_written => "{place}: still being written, so its changes aren't reported yet"
+    :unwatched(reason) => "{place}: can't be watched: {reason}"
   }
 }
 

@@ -1,0 +1,62 @@
+// The event loop. A notice only says where to look, and reports come from what's found there.
+import tasks
+import ./output
+import ./stack { Stack }
+import ./view { View }
+import ./watches { Watches }
+import ./wording
+
+pub data Timing {
+  settle: Duration,    // how long the folders have to be quiet before a report
+  max_wait: Duration,  // how long a report can be put off because they aren't
+}
+
+// Notices are gathered for this long before each scan, since one save makes several.
+const gathering_time = 20ms
+
+type Watcher {
+  stack: Stack,
+  watches: Watches,
+  // The problems that have been warned about, and haven't gone away since.
+  warnings: Set<Text> = Set(),
+}
+
+pub fn run(stack_file: Path, timing: Timing) {
+  var watcher = Watcher { stack: Stack.open(stack_file), watches: Watches.open() }
+  watcher.stack.refresh(edit watcher.watches)
+  var view = View(edit watcher.stack.layers)
+  watcher.warn_of_new_problems()
+  output.print([wording.ready(view.visible_count(), view.order)])
+
+  while not tasks.is_canceled() {
+    if not watcher.take_notices(Clock.monotonic() + 1h) { continue }
+    watcher.settle(timing)
+    watcher.warn_of_new_problems()
+    output.print(wording.batch(view.update(edit watcher.stack.layers)))
+  }
+}
+
+// Keeps scanning until the folders are quiet. The quiet has to come after a scan, since nothing is
+// heard from a new folder until a scan has watched it.
+fn Watcher.settle(edit self, timing: Timing) {
+  latest = Clock.monotonic() + timing.max_wait
+  loop {
+    scan_at = Clock.monotonic() + gathering_time
+    while @take_notices(scan_at) {}
+    @stack.refresh(edit @watches)
+    if not @take_notices(min(Clock.monotonic() + timing.settle, latest)) { return }
+  }
+}
+
+// Returns false if nothing happened before the deadline.
+fn Watcher.take_notices(edit self, deadline: MonotonicTime) -> Bool {
+  notices = @watches.next(deadline)
+  for notice in notices { @stack.note(notice) }
+  not notices.is_empty()
+}
+
+fn Watcher.warn_of_new_problems(edit self) {
+  current = Set.of(@stack.problems().map(wording.problem))
+  for warning in current.difference(@warnings) { output.warn(warning) }
+  @warnings = current
+}

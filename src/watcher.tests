@@ -1,0 +1,104 @@
+// These tests run the real program on a simulated machine, and change its files as people would.
+import io
+import server/scenarios { HostProcess, main_host, start_command }
+import ./main
+
+// A running watcher, and how much of its output the test has seen.
+type Session { process: HostProcess, seen: Size = 0 }
+
+fn with_watcher(options: Str = "", scene: fn(edit Session)) {
+  files: List<(Str, [u8])> = [
+    ("stack", "base\nseason\npatch\n"),
+    ("base/kits/home", "red"),
+    ("base/kits/away", "white"),
+    ("season/kits/home", "stripes"),
+    ("patch/ball", "gold"),
+  ]
+  scenarios.run(main.main, autostart: false, files: files, () => {
+    var session = Session { process: start_command("watch stack {options}") }
+    expect session.news() == "ready 3 files from base < season < patch\n"
+    scene(edit session)
+    expect session.process.exit_code() is none
+    session.process.signal(:kill)
+  })
+}
+
+// Returns what the watcher has printed since the last call, after giving it time.
+fn Session.news(edit self, time: Duration = 500ms) -> Text {
+  _ = tasks.sleep(time)
+  printed = @process.stdout()
+  printed[replace(edit @seen, printed.size)..]
+}
+
+fn on_machine(action: fn() fails io.Error) {
+  main_host().run_function(() => action() catch e { panic("the test's own edit failed: {e}") })
+}
+
+fn Session.after(edit self, action: fn() fails io.Error) -> Text {
+  on_machine(action)
+  @news()
+}
+
+fn place(path: Str) -> Path {
+  here: Path = "."
+  here.inside(path) else panic("tests use plain paths")
+}
+
+fn save(path: Str, contents: Str) {
+  if path.cut_last('/') is (folder, some(_)) { io.make_folders(place(folder), durable: false) }
+  io.save(place(path), contents, durable: false)
+}
+
+test "a day in the life of a uniform" with scenarios {
+  with_watcher(session => {
+    expect session.after(() => save("base/kits/home", "blue"))
+      == "warning base/kits/home is hidden by the file season/kits/home\n"
+    expect session.after(() => save("season/kits/home", "hoops"))
+      == "changed kits/home from season\nreload 1 file\n"
+    expect session.after(() => save("season/kits/home", "hoops")) == ""
+    expect session.after(() => io.remove("season/kits/home"))
+      == "uncovered kits/home from base, was season\nreload 1 file\n"
+    expect session.after(() => save("patch/kits/home", "blue"))
+      == "same kits/home from patch, was base\n"
+    expect session.after(() => save("season/.wh.kits", ""))
+      == "removed kits/away, was base, hidden by the marker season/.wh.kits\nreload 1 file\n"
+    expect session.process.stderr() == ""
+  })
+}
+
+test "a folder that moves to another layer is no reload, and is still watched" with scenarios {
+  with_watcher(session => {
+    expect session.after(() => io.rename("season/kits", "patch/kits"))
+      == "same kits/home from patch, was season\n"
+    expect session.after(() => save("patch/kits/third", "pink"))
+      == "added kits/third from patch\nreload 1 file\n"
+  })
+}
+
+test "a folder that's deleted and slowly copied back is no reload" with scenarios {
+  with_watcher(session => {
+    news = session.after(() => {
+      io.remove_tree("base/kits")
+      for _ in 0..10 {
+        save("base/kits/home", "red")
+        _ = tasks.sleep(100ms)
+      }
+
+      save("base/kits/away", "white")
+    })
+
+    expect news == ""
+  })
+}
+
+test "folders that are never quiet put a report off only until --max-wait" with scenarios {
+  with_watcher("--max-wait 2s", session => {
+    on_machine(
+      () => for _ in 0..23 {
+        save("patch/ball", "silver")
+        _ = tasks.sleep(100ms)
+      }
+    )
+    expect session.news(0s) == "changed ball from patch\nreload 1 file\n"
+  })
+}
