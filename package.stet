@@ -4,4 +4,4 @@ stet 55 sha384:26ddffcae810c9e652173bd82c143449b901fbec22662ef3d37be99e9c436ea6b
 // program can't change a file.
 limits src/main.stet
   may read anything
-  only src/stack_file may use system.any_path
+  only src/stack_file, src/watches may use system.any_path

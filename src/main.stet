@@ -64,7 +64,7 @@ fn answer(file: Path, query: fn([Layer]) -> List<Text>) -> u8 {
   stack.scan_names()
   output.print(query(stack.layers))
 
-  problems = stack.problems()
-  for problem in problems { output.warn(wording.problem(problem)) }
-  if problems.is_empty() { 0 } else { 1 }
+  troubles = stack.troubles()
+  for trouble in troubles { output.warn(wording.trouble(trouble)) }
+  if troubles.is_empty() { 0 } else { 1 }
 }

@@ -1,5 +1,6 @@
 // A stack on the disk: its stack file, and the layers that the file names.
 import io
+import system { FsError }
 import ./layer { Layer }
 import ./scanner { Problem, Scanner }
 import ./stack_file
@@ -10,12 +11,14 @@ pub type Stack {
   pub layers: List<Layer>,
   // Each layer's scanner, under the layer's name.
   scanners: Map<Text, Scanner>,
+  // Why some folder on the way to a layer isn't watched.
+  blind_spot: FsError? = none,
 }
 
 // The stack file can't be read, or makes no sense.
 pub data BadStackFile { message: Text }
 
-pub data LayerProblem { layer: Text, path: Text, problem: Problem }
+pub type Trouble = in_layer(layer: Text, path: Text, problem: Problem) | blind_spot(FsError)
 
 // Reads the stack file. The layers are empty until they're scanned.
 pub fn Stack.open(file: Path) -> Stack {
@@ -50,12 +53,12 @@ pub fn Stack.note(edit self, notice: Notice) {
 
 // Brings the layers and their watches up to date.
 pub fn Stack.refresh(edit self, edit watches: Watches) {
+  @blind_spot = none
   for edit layer in @layers {
     name = copy layer.name
-    @scanners[name].scan(edit layer, (path, place) => {
-      watches.watch_folder(:folder(name, path), place) catch reason { return reason }
-      none
-    })
+    edit scanner = @scanners[name]
+    @blind_spot = watches.watch_way(:layer(name), scanner.root) else @blind_spot
+    scanner.scan(edit layer, (path, place) => watches.watch_folder(:folder(name, path), place))
   }
 
   watches.retain(subject => @has_subject(subject))
@@ -64,11 +67,17 @@ pub fn Stack.refresh(edit self, edit watches: Watches) {
 fn Stack.has_subject(self, subject: Subject) -> Bool {
   match subject {
     :folder(name, path) => @layers.any(layer => layer.name == name and layer.has_folder(path))
+    :layer(name) => @scanners.has(name)
   }
 }
 
-pub fn Stack.problems(self) -> List<LayerProblem> {
-  @layers.flat_map(layer => @scanners[layer.name].problems.map((path, problem) => {
-    LayerProblem { layer: layer.name, path, problem }
-  }))
+pub fn Stack.troubles(self) -> List<Trouble> {
+  var found = @layers.flat_map(layer => {
+    @scanners[layer.name].problems.map(
+      (path, problem) => Trouble.in_layer(layer.name, path, problem)
+    )
+  })
+
+  if @blind_spot is some(reason) { found.push(:blind_spot(reason)) }
+  found
 }

@@ -56,7 +56,7 @@ fn Watcher.take_notices(edit self, deadline: MonotonicTime) -> Bool {
 }
 
 fn Watcher.warn_of_new_problems(edit self) {
-  current = Set.of(@stack.problems().map(wording.problem))
+  current = Set.of(@stack.troubles().map(wording.trouble))
   for warning in current.difference(@warnings) { output.warn(warning) }
   @warnings = current
 }

@@ -1,4 +1,5 @@
 // These tests run the real program on a simulated machine, and change its files as people would.
+import file_details
 import io
 import server/scenarios { HostProcess, main_host, start_command }
 import ./main
@@ -100,5 +101,54 @@ test "folders that are never quiet put a report off only until --max-wait" with 
       }
     )
     expect session.news(0s) == "changed ball from patch\nreload 1 file\n"
+  })
+}
+
+test "a layer that's swapped for another reports only the differences" with scenarios {
+  with_watcher(session => {
+    news = session.after(() => {
+      save("next/ball", "gold")
+      save("next/kits/away", "black")
+      _ = io.swap("next", "patch")
+    })
+
+    expect news == "changed kits/away from patch, was base\nreload 1 file\n"
+    expect session.after(() => save("next/ball", "not in the stack")) == ""
+    expect session.after(() => save("patch/ball", "silver"))
+      == "changed ball from patch\nreload 1 file\n"
+  })
+}
+
+test "a layer that goes away is empty until it comes back" with scenarios {
+  with_watcher(session => {
+    expect session.after(() => io.remove_tree("season"))
+      == "uncovered kits/home from base, was season\nreload 1 file\n"
+    expect session.after(() => save("season/kits/home", "hoops"))
+      == "changed kits/home from season, was base\nreload 1 file\n"
+    expect session.process.stderr()
+      == "layerwatch: season: no such folder, so this layer is empty\n"
+  })
+}
+
+test "a layer that's a link follows each name on the way to its folder" with scenarios {
+  with_watcher(session => {
+    linked = session.after(() => {
+      save("builds/1/patch/ball", "gold")
+      save("builds/2/patch/ball", "silver")
+      file_details.make_symlink("1", "builds/latest")
+      io.remove_tree("patch")
+      file_details.make_symlink("builds/latest/patch", "patch")
+    })
+
+    expect linked == ""
+
+    relinked = session.after(() => {
+      io.remove("builds/latest")
+      file_details.make_symlink("2", "builds/latest")
+    })
+
+    expect relinked == "changed ball from patch\nreload 1 file\n"
+    expect session.after(() => io.rename("builds", "old builds"))
+      == "removed ball, was patch\nreload 1 file\n"
   })
 }

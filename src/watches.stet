@@ -1,5 +1,6 @@
 // The inotify watches, and what each of them is for. They share one queue, so that a move from one
 // layer to another is seen as a whole.
+import file_details
 import io
 import system { FsError }
 import tasks
@@ -8,31 +9,71 @@ import ./names
 
 pub type Subject =
   | folder(layer: Text, path: Text)  // the entries of a folder in a layer
+  | layer(name: Text)                // which folder a layer's name leads to
 
 // Something that has to be looked at again.
 pub type Notice = path(layer: Text, path: Text, kind: ChangeKind) | events_lost
 
+// A subject's interest in a watched folder: in one name there, or else in all of them.
+data Interest { id: Int, subject: Subject, name: Text? = none }
+
 pub type Watches {
   watcher: Watcher,
   // Linux has one watch for each folder, however many subjects it serves.
-  subjects: Map<Int, List<Subject>>,
-  ids: Map<Subject, Int>,
+  by_id: Map<Int, List<Interest>>,
+  by_subject: Map<Subject, List<Interest>>,
 }
+
+// Linux gives up on a path after following this many links.
+const max_links = 40
 
 pub fn Watches.open() -> Watches {
   match Watch.open() {
-    :ok(watcher) => Watches { watcher, subjects: Map(), ids: Map() }
+    :ok(watcher) => Watches { watcher, by_id: Map(), by_subject: Map() }
     :failed(reason) => fail io.error("inotify", reason)
   }
 }
 
-// Watches the folder that's at `place` now, in place of any that the subject had before.
-pub fn Watches.watch_folder(edit self, subject: Subject, place: Path) {
-  id = @add(place)
-  if @ids.get(subject) == id { return }
-  @forget(subject)
-  @ids[subject] = id
-  @subjects.get_or_insert(id, []).push(subject)
+// Watches the folder that's at `place` now. Returns the reason if it can't.
+pub fn Watches.watch_folder(edit self, subject: Subject, place: Path) -> FsError? {
+  id = @add(place) catch reason { return reason }
+  @set(subject, [Interest { id, subject }])
+  none
+}
+
+// Watches each name on the way to `place`, through any links, as far as the way exists. A watch
+// stays with its folder and not with a path, so only this shows that the path leads somewhere new.
+// Returns the reason if a part of the way can't be watched.
+pub fn Watches.watch_way(edit self, subject: Subject, place: Path) -> FsError? {
+  var interests = List<Interest>(), failure: FsError? = none
+  var folder: Text = ".", ahead = List<Text>(), links = 0
+  turn_toward(place.display(), edit folder, edit ahead)
+  while links <= max_links and ahead.pop() is some(name) {
+    interests.push(Interest { id: @add(system.any_path(folder)), subject, name }) catch reason {
+      if reason is :missing | :not_folder { break }
+      failure = reason
+    }
+
+    next = "{folder.trim_suffix("/")}/{name}"
+    target = file_details.link_target(system.any_path(next)) catch _ {
+      folder = next  // It's no link. If it's missing or can't be read, watching it will say so.
+      continue
+    }
+
+    links += 1
+    turn_toward(system.decode_file_name(target), edit folder, edit ahead)
+  }
+
+  @set(subject, interests)
+  failure
+}
+
+// Makes `path` the next part of a way that has reached `folder`. `ahead` has its next name last.
+fn turn_toward(path: Str, edit folder: Text, edit ahead: List<Text>) {
+  if path.starts_with("/") { folder = "/" }
+  for name in reverse path.split('/').list() {
+    if name is not "" | "." { ahead.push(name) }
+  }
 }
 
 fn Watches.add(self, folder: Path) -> Int {
@@ -43,16 +84,26 @@ fn Watches.add(self, folder: Path) -> Int {
 }
 
 pub fn Watches.retain(edit self, is_wanted: fn(Subject) -> Bool) {
-  unwanted = @ids.filter_map((subject, _) => if is_wanted(subject) { none } else { some(subject) })
-  for subject in unwanted { @forget(subject) }
+  unwanted =
+    @by_subject.filter_map((subject, _) => if is_wanted(subject) { none } else { some(subject) })
+  for subject in unwanted { @set(subject, []) }
 }
 
-fn Watches.forget(edit self, subject: Subject) {
-  id = @ids.swap_remove(subject) else return
-  @subjects[id].retain(other => other != subject)
-  if @subjects[id].is_empty() {
-    @subjects.swap_remove(id)
-    _ = Watch.remove(@watcher, id)  // This fails if the watch has already gone with its folder.
+// Replaces a subject's interests, and ends the watches that nobody is interested in any more.
+fn Watches.set(edit self, subject: Subject, take interests: List<Interest>) {
+  former = @by_subject.swap_remove(subject) else []
+  for interest in former {
+    @by_id[interest.id].retain(other => other.subject != subject)
+  }
+
+  for interest in interests { @by_id.get_or_insert(interest.id, []).push(interest) }
+  if not interests.is_empty() { @by_subject[subject] = interests }
+
+  for interest in former {
+    if @by_id.get(interest.id) is some([]) {
+      @by_id.swap_remove(interest.id)
+      _ = Watch.remove(@watcher, interest.id)  // This fails if the watch has gone with its folder.
+    }
   }
 }
 
@@ -73,10 +124,17 @@ pub fn Watches.next(self, deadline: MonotonicTime) -> List<Notice> {
 
 fn Watches.notices_of(self, change: unix.Change) -> List<Notice> {
   if change.kind is :events_lost { return [:events_lost] }
-  subjects = @subjects.get(change.id) else return []
+  interests = @by_id.get(change.id) else return []
   name = system.decode_file_name(change.name)
-  subjects.map(subject => match subject {
-    :folder(layer, path) =>
-      Notice.path(layer, if name.is_empty() { path } else { names.join(path, name) }, change.kind)
-  })
+  interests.filter_map(interest => interest.notice(name, change.kind))
+}
+
+// An empty name means that the change is to the watched folder itself.
+fn Interest.notice(self, name: Str, kind: ChangeKind) -> Notice? {
+  if @name is some(wanted) and name != wanted and not name.is_empty() { return none }
+  match @subject {
+    :folder(layer, path) if name.is_empty() => :path(layer, path, kind)
+    :folder(layer, path) => :path(layer, names.join(path, name), kind)
+    :layer(layer) => :path(layer, "", kind)
+  }
 }

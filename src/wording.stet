@@ -2,7 +2,8 @@
 import json
 import printf
 import ./changes { Change }
-import ./stack { LayerProblem }
+import ./scanner { Problem }
+import ./stack { Trouble }
 import ./stacking { Cover }
 import ./view { Batch }
 
@@ -56,9 +57,15 @@ fn change(path: Str, what: Change) -> Text {
   }
 }
 
-pub fn problem(found: LayerProblem) -> Text {
-  place = in_layer(found.layer, found.path)
-  match found.problem {
+pub fn trouble(found: Trouble) -> Text {
+  match found {
+    :in_layer(layer, path, what) => problem(in_layer(layer, path), what)
+    :blind_spot(reason) => "a folder on the way to the layers can't be watched: {reason}"
+  }
+}
+
+fn problem(place: Str, what: Problem) -> Text {
+  match what {
     :missing_layer => "{place}: no such folder, so this layer is empty"
     :unreadable(reason) => "{place}: can't be read: {reason}"
     :not_regular => "{place}: left out, since it's a link or a special file"
