@@ -1,5 +1,5 @@
 // A stack on the disk: its stack file, and the layers that the file names.
-import io
+import file_details
 import system { FsError }
 import ./layer { Layer }
 import ./scanner { Problem, Scanner }
@@ -11,14 +11,23 @@ pub type Stack {
   pub layers: List<Layer>,
   // Each layer's scanner, under the layer's name.
   scanners: Map<Text, Scanner>,
-  // Why some folder on the way to a layer isn't watched.
+  // Why the stack file's present contents aren't in use.
+  rejection: BadStackFile? = none,
+  // Why some folder on the way to a layer or to the stack file isn't watched.
   blind_spot: FsError? = none,
 }
 
 // The stack file can't be read, or makes no sense.
 pub data BadStackFile { message: Text }
 
-pub type Trouble = in_layer(layer: Text, path: Text, problem: Problem) | blind_spot(FsError)
+fn BadStackFile.new(file: Path, reason: Str) -> BadStackFile {
+  BadStackFile { message: "{file.display()}: {reason}" }
+}
+
+pub type Trouble =
+  | in_layer(layer: Text, path: Text, problem: Problem)
+  | order_kept(BadStackFile)
+  | blind_spot(FsError)
 
 // Reads the stack file. The layers are empty until they're scanned.
 pub fn Stack.open(file: Path) -> Stack {
@@ -27,16 +36,30 @@ pub fn Stack.open(file: Path) -> Stack {
   stack
 }
 
+// A layer that stays in the stack keeps its index, so reordering reads no layer's files again.
 fn Stack.read_order(edit self) {
-  for name in read_stack_file(@file) {
-    @layers.push(Layer(name))
-    @scanners[name] = Scanner(stack_file.folder_of(@file, name))
+  order = read_stack_file(@file)
+  var former = replace(edit @layers, [])
+  for name in order {
+    if former.find_where(layer => layer.name == name) is some(at) {
+      @layers.push(former.swap_remove(at))
+    } else {
+      @layers.push(Layer(name))
+      @scanners[name] = Scanner(stack_file.folder_of(@file, name))
+    }
   }
+
+  for dropped in former { @scanners.swap_remove(dropped.name) }
 }
 
 fn read_stack_file(file: Path) -> List<Text> {
-  text = io.read_text(file) catch e { fail BadStackFile { message: e.unquoted() } }
-  stack_file.parse(text) catch e { fail BadStackFile { message: "{file.display()}: {e}" } }
+  // A pipe is refused, since it couldn't be read a second time.
+  bytes = file_details.open_regular_file(file).read_all() catch e {
+    fail BadStackFile(file, "{e.reason}")
+  }
+
+  text = bytes.utf8() else fail BadStackFile(file, "it isn't UTF-8")
+  stack_file.parse(text) catch invalid { fail BadStackFile(file, "{invalid}") }
 }
 
 pub fn Stack.scan_names(edit self) {
@@ -47,13 +70,17 @@ pub fn Stack.scan_names(edit self) {
 pub fn Stack.note(edit self, notice: Notice) {
   match notice {
     :path(layer, path, _) => @scanners[layer].mark_stale(path)
+    :stack_file => {}  // Every refresh reads it.
     :events_lost => for layer in @layers { @scanners[layer.name].mark_stale("") }
   }
 }
 
-// Brings the layers and their watches up to date.
+// Brings the order, the layers and their watches up to date.
 pub fn Stack.refresh(edit self, edit watches: Watches) {
-  @blind_spot = none
+  @blind_spot = watches.watch_way(:stack_file, @file)
+  @rejection = none
+  @read_order() catch bad { @rejection = bad }
+
   for edit layer in @layers {
     name = copy layer.name
     edit scanner = @scanners[name]
@@ -68,6 +95,7 @@ fn Stack.has_subject(self, subject: Subject) -> Bool {
   match subject {
     :folder(name, path) => @layers.any(layer => layer.name == name and layer.has_folder(path))
     :layer(name) => @scanners.has(name)
+    :stack_file => true
   }
 }
 
@@ -78,6 +106,7 @@ pub fn Stack.troubles(self) -> List<Trouble> {
     )
   })
 
+  if @rejection is some(bad) { found.push(:order_kept(bad)) }
   if @blind_spot is some(reason) { found.push(:blind_spot(reason)) }
   found
 }

@@ -4,8 +4,12 @@ import ./layer { Layer }
 import ./names { Route }
 import ./stacking
 
-// What there is to say after some changes to a stack. Each list is sorted by path.
-pub data Batch { changes: List<(Text, Change)> = [], hidden_edits: List<(Text, HiddenEdit)> = [] }
+// What there is to say after some changes to a stack. Changes and edits are sorted by path.
+pub data Batch {
+  new_order: List<Text>? = none,
+  changes: List<(Text, Change)> = [],
+  hidden_edits: List<(Text, HiddenEdit)> = [],
+}
 
 pub fn Batch.reload_count(self) -> Int { @changes.count(((_, change)) => change.needs_reload()) }
 
@@ -30,7 +34,7 @@ pub fn View.update(edit self, edit layers: [Layer]) -> Batch {
   var paths = take_touched_files(edit layers)
   if order != @order or paths.has("") { paths.extend(@paths.keys()) }
 
-  var batch = Batch {}
+  var batch = Batch { new_order: if order == @order { none } else { order } }
   for path in paths.keys().sorted() {
     now = stacking.resolve(layers, Route.to(path))
     before = @paths.swap_remove(path) else Reported {}

@@ -66,7 +66,7 @@ test "each hidden edit is warned about once, when it's complete" {
 test "a layer that joins the stack at the bottom has no hidden edits" {
   var game = Game()
   game.layers.insert(0, layer_of("engine", ["kits/home"]))
-  expect game.update() == Batch {}
+  expect game.update() == Batch { new_order: ["engine", "base", "patch"] }
 }
 
 test "a winner that's half saved is compared with its old bytes when it's complete" {

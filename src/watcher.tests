@@ -152,3 +152,40 @@ test "a layer that's a link follows each name on the way to its folder" with sce
       == "removed ball, was patch\nreload 1 file\n"
   })
 }
+
+test "layers are reordered, dropped and added by editing the stack file" with scenarios {
+  with_watcher(session => {
+    expect session.after(() => save("stack", "patch\nbase\nseason"))
+      == "order patch < base < season\n"
+    expect session.after(() => save("stack", "season\nbase"))
+      == "order season < base\nremoved ball, was patch\n"
+        + "uncovered kits/home from base, was season\nreload 2 files\n"
+    expect session.after(() => save("patch/ball", "silver")) == ""
+    expect session.after(() => save("stack", "season\nbase\npatch"))
+      == "order season < base < patch\nadded ball from patch\nreload 1 file\n"
+  })
+}
+
+test "a broken or missing stack file leaves the order as it was" with scenarios {
+  with_watcher(session => {
+    expect session.after(() => save("stack", "")) == ""
+    expect session.after(() => save("patch/ball", "silver"))
+      == "changed ball from patch\nreload 1 file\n"
+    expect session.after(() => io.remove("stack")) == ""
+    expect session.after(() => save("stack", "patch\nbase\nseason"))
+      == "order patch < base < season\n"
+    expect session.process.stderr().lines() == [
+      "layerwatch: stack: it names no layers; keeping the last good order",
+      "layerwatch: stack: no such file or folder; keeping the last good order",
+    ]
+  })
+}
+
+test "a layer inside another is still watched when the outer one is dropped" with scenarios {
+  with_watcher(session => {
+    _ = session.after(() => save("stack", "base\nbase/kits"))
+    _ = session.after(() => save("stack", "base/kits"))
+    expect session.after(() => save("base/kits/home", "blue"))
+      == "changed home from base/kits\nreload 1 file\n"
+  })
+}

@@ -10,9 +10,10 @@ import ./names
 pub type Subject =
   | folder(layer: Text, path: Text)  // the entries of a folder in a layer
   | layer(name: Text)                // which folder a layer's name leads to
+  | stack_file
 
 // Something that has to be looked at again.
-pub type Notice = path(layer: Text, path: Text, kind: ChangeKind) | events_lost
+pub type Notice = path(layer: Text, path: Text, kind: ChangeKind) | stack_file | events_lost
 
 // A subject's interest in a watched folder: in one name there, or else in all of them.
 data Interest { id: Int, subject: Subject, name: Text? = none }
@@ -136,5 +137,6 @@ fn Interest.notice(self, name: Str, kind: ChangeKind) -> Notice? {
     :folder(layer, path) if name.is_empty() => :path(layer, path, kind)
     :folder(layer, path) => :path(layer, names.join(path, name), kind)
     :layer(layer) => :path(layer, "", kind)
+    :stack_file => :stack_file
   }
 }

@@ -28,12 +28,15 @@ pub fn no_file(path: Str) -> Text { "{quoted(path)} isn't in the game" }
 fn cover_name(cover: Cover) -> Text { "the {cover.kind.name} {in_layer(cover.layer, cover.path)}" }
 
 pub fn ready(visible_count: Int, order: [Text]) -> Text {
-  layers = order.map(layer => quoted(layer)).join(" < ")
-  "ready {visible_count.with_noun("file", "files")} from {layers}"
+  "ready {visible_count.with_noun("file", "files")} from {stacked(order)}"
 }
 
+fn stacked(order: [Text]) -> Text { order.map(layer => quoted(layer)).join(" < ") }
+
 pub fn batch(news: Batch) -> List<Text> {
-  var lines = news.changes.map(((path, what)) => change(path, what))
+  var lines = List<Text>()
+  if news.new_order is some(order) { lines.push("order {stacked(order)}") }
+  for (path, what) in news.changes { lines.push(change(path, what)) }
   for (path, warning) in news.hidden_edits {
     lines.push("warning {hidden_file(path, warning.layer, warning.cover)}")
   }
@@ -60,6 +63,7 @@ fn change(path: Str, what: Change) -> Text {
 pub fn trouble(found: Trouble) -> Text {
   match found {
     :in_layer(layer, path, what) => problem(in_layer(layer, path), what)
+    :order_kept(bad) => "{bad.message}; keeping the last good order"
     :blind_spot(reason) => "a folder on the way to the layers can't be watched: {reason}"
   }
 }
