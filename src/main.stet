@@ -21,6 +21,7 @@ type Command =
 data WatchOptions {
   settle: Wait = 200ms,  // report once the folders have been quiet for this long
   max_wait: Wait = 30s,  // report after this long even if they aren't quiet
+  rescan: Wait = 1m,     // look this often for changes that Linux doesn't announce
 } where settle <= max_wait, "--settle is longer than --max-wait"
 
 type Wait = Duration where it >= 1ms, "has to be at least 1ms"
@@ -29,7 +30,10 @@ type GamePath = Text
   where names.is_path(it), "has to be a path inside the game, such as kits/home.png"
 
 Command is cli.Cli
-WatchOptions is cli.Cli { settle as "--settle TIME", max_wait as "--max-wait TIME" }
+
+WatchOptions is cli.Cli {
+  settle as "--settle TIME", max_wait as "--max-wait TIME", rescan as "--rescan TIME"
+}
 
 fn main() -> u8 {
   command = cli.read<Command>("layerwatch") catch e { return cli.report(e) }
@@ -49,8 +53,8 @@ fn give_up(exit_code: u8, message: Str) -> u8 {
 
 fn run(command: Command) -> u8 {
   match command {
-    :watch(file, options) => {
-      watcher.run(file.path(), Timing { settle: options.settle, max_wait: options.max_wait })
+    :watch(file, WatchOptions { settle, max_wait, rescan }) => {
+      watcher.run(file.path(), Timing { settle, max_wait, rescan })
       0
     }
     :list(file) => answer(file.path(), queries.list)

@@ -15,6 +15,9 @@ pub type Problem =
   | being_written
   | unwatched(FsError)
 
+// Most problems can end without any notice from the system.
+pub fn Problem.needs_retry(self) -> Bool { self is not :not_regular }
+
 pub type Scanner {
   pub readonly root: Path,
   pub readonly problems: Map<Text, Problem>,
@@ -29,6 +32,12 @@ pub fn Scanner.new(root: Path) -> Scanner {
 }
 
 pub fn Scanner.mark_stale(edit self, path: Str) { @stale.add(path) }
+
+pub fn Scanner.mark_problems_stale(edit self) {
+  for path, problem in @problems {
+    if problem.needs_retry() { @stale.add(path) }
+  }
+}
 
 // One scan of a layer's open folder. `unread` gathers the files whose bytes may be new.
 type Pass { top: io.Folder, stale: Set<Text>, unread: List<Text> = [] }

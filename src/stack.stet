@@ -71,8 +71,23 @@ pub fn Stack.note(edit self, notice: Notice) {
   match notice {
     :path(layer, path, _) => @scanners[layer].mark_stale(path)
     :stack_file => {}  // Every refresh reads it.
-    :events_lost => for layer in @layers { @scanners[layer.name].mark_stale("") }
+    :events_lost => @mark_all_stale()
   }
+}
+
+pub fn Stack.mark_all_stale(edit self) {
+  for layer in @layers { @scanners[layer.name].mark_stale("") }
+}
+
+pub fn Stack.mark_problems_stale(edit self) {
+  for layer in @layers { @scanners[layer.name].mark_problems_stale() }
+}
+
+pub fn Stack.needs_retry(self) -> Bool {
+  @troubles().any(trouble => match trouble {
+    :in_layer(_, _, problem) => problem.needs_retry()
+    :order_kept(_) | :blind_spot(_) => true
+  })
 }
 
 // Brings the order, the layers and their watches up to date.

@@ -9,10 +9,14 @@ import ./wording
 pub data Timing {
   settle: Duration,    // how long the folders have to be quiet before a report
   max_wait: Duration,  // how long a report can be put off because they aren't
+  rescan: Duration,    // how often to look for changes that the system doesn't announce
 }
 
 // Notices are gathered for this long before each scan, since one save makes several.
 const gathering_time = 20ms
+
+// What couldn't be read or watched is tried again this often.
+const retry_time = 1s
 
 type Watcher {
   stack: Stack,
@@ -28,11 +32,17 @@ pub fn run(stack_file: Path, timing: Timing) {
   watcher.warn_of_new_problems()
   output.print([wording.ready(view.visible_count(), view.order)])
 
+  var rescan_at = Clock.monotonic() + timing.rescan
   while not tasks.is_canceled() {
-    if not watcher.take_notices(Clock.monotonic() + 1h) { continue }
+    retry_at = if watcher.stack.needs_retry() { Clock.monotonic() + retry_time } else { rescan_at }
+    _ = watcher.take_notices(min(retry_at, rescan_at))
+    is_rescan = Clock.monotonic() >= rescan_at
+    if is_rescan { watcher.stack.mark_all_stale() } else { watcher.stack.mark_problems_stale() }
+
     watcher.settle(timing)
     watcher.warn_of_new_problems()
     output.print(wording.batch(view.update(edit watcher.stack.layers)))
+    if is_rescan { rescan_at = Clock.monotonic() + timing.rescan }
   }
 }
 

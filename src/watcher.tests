@@ -189,3 +189,52 @@ test "a layer inside another is still watched when the outer one is dropped" wit
       == "changed home from base/kits\nreload 1 file\n"
   })
 }
+
+test "a file that can't be read is reported only when it can" with scenarios {
+  with_watcher(session => {
+    on_machine(() => {
+      save("season/kits/home", "hoops")
+      file_details.chmod("season/kits/home", 0)
+    })
+
+    expect session.news(5s) == ""
+    expect session.process.stderr()
+      == "layerwatch: season/kits/home: can't be read: access is denied\n"
+    expect session.after(() => file_details.chmod("season/kits/home", 0o644))
+      == "changed kits/home from season\nreload 1 file\n"
+  })
+}
+
+test "whichever call to the disk fails, the report is the same" with scenarios {
+  calls_before_failure = each(0..60)
+  with_watcher(session => {
+    on_machine(() => {
+      save("next/kits/home", "stripes")
+      save("next/kits/away", "black")
+      _ = io.swap("next", "season")
+    })
+
+    main_host().edit_disk(disk => disk.failing_calls = [calls_before_failure])
+    expect session.news(5s) == "changed kits/away from season, was base\nreload 1 file\n"
+  })
+}
+
+test "folders are polled when the system runs out of watches" with scenarios {
+  with_watcher(session => {
+    main_host().edit_disk(disk => disk.max_watches = 0)
+    expect session.after(() => save("patch/boots/left/lace", "1"))
+      == "added boots/left/lace from patch\nreload 1 file\n"
+    on_machine(() => save("patch/boots/left/lace", "2"))
+    expect session.news(2s) == "changed boots/left/lace from patch\nreload 1 file\n"
+    expect session.process.stderr()
+      == "layerwatch: some folders are polled, since fs.inotify.max_user_watches is too low\n"
+  })
+}
+
+test "a rescan finds a change that the system didn't announce" with scenarios {
+  with_watcher("--rescan 10s", session => {
+    main_host().edit_disk(disk => disk.files["patch/boots"] = "black")
+    expect session.news(5s) == ""
+    expect session.news(1m) == "added boots from patch\nreload 1 file\n"
+  })
+}

@@ -60,10 +60,13 @@ fn change(path: Str, what: Change) -> Text {
   }
 }
 
+const out_of_watches = "some folders are polled, since fs.inotify.max_user_watches is too low"
+
 pub fn trouble(found: Trouble) -> Text {
   match found {
     :in_layer(layer, path, what) => problem(in_layer(layer, path), what)
     :order_kept(bad) => "{bad.message}; keeping the last good order"
+    :blind_spot(:full | :too_many) => out_of_watches
     :blind_spot(reason) => "a folder on the way to the layers can't be watched: {reason}"
   }
 }
@@ -74,6 +77,8 @@ fn problem(place: Str, what: Problem) -> Text {
     :unreadable(reason) => "{place}: can't be read: {reason}"
     :not_regular => "{place}: left out, since it's a link or a special file"
     :being_written => "{place}: still being written, so its changes aren't reported yet"
+    // This doesn't name the folder, so that thousands of them make one warning.
+    :unwatched(:full | :too_many) => out_of_watches
     :unwatched(reason) => "{place}: can't be watched: {reason}"
   }
 }
