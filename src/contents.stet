@@ -15,16 +15,29 @@ pub fn stamp_of(file: Metadata) -> Stamp {
   Stamp { device: file.device, inode: file.inode, size: file.size, changed: file.changed }
 }
 
-pub fn read(top: io.Folder, path: Str, now: Moment) -> Reading {
-  :complete(hash(top.open(path), now)) catch e {
+// `has_writer` says whether some program is in the middle of saving the file.
+pub fn read(
+  top: io.Folder,
+  path: Str,
+  now: Moment,
+  has_writer: fn() -> Bool fails io.Error,
+) -> Reading {
+  :complete(hash(top.open(path), now, has_writer)) catch e {
     if e.reason is :changed | :busy { :being_written } else { :failed(e.reason) }
   }
 }
 
-fn hash(file: io.File, now: Moment) -> File {
+fn hash(file: io.File, now: Moment, has_writer: fn() -> Bool fails io.Error) -> File {
   stamp = stamp_of(file_details.metadata_of(file))
   var hasher = Sha256()
-  file.fail_if_changed(() => file.read_with(chunk => hasher.add(chunk)))
+
+  // A writer that comes after this question, and writes before the last byte is read, changes the
+  // file.
+  file.fail_if_changed(() => {
+    if has_writer() { fail file.error(:busy) }
+    file.read_with(chunk => hasher.add(chunk))
+  })
+
   is_old = now - stamp.changed.moment() > longest_tick
   File { digest: hasher.digest(), stamp: if is_old { stamp } else { none } }
 }

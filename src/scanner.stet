@@ -3,9 +3,11 @@ import cores
 import file_details
 import io
 import system { FsError }
+import unix { ChangeKind }
 import ./contents
 import ./layer { File, Layer }
 import ./names
+import ./writers { Writers }
 
 // Why the index may not match the disk at some path.
 pub type Problem =
@@ -23,15 +25,25 @@ pub type Scanner {
   pub readonly problems: Map<Text, Problem>,
   // The paths to look at in the next scan, each with all that's below it.
   stale: Set<Text>,
+  writers: Writers,
 }
 
+// What a scan does with a file that's open for writing. The first view takes the bytes as they are,
+// since it needs something to compare the finished file with.
+pub type OpenFiles = read_now | wait_for_close
+
 pub fn Scanner.new(root: Path) -> Scanner {
-  var scanner = Scanner { root, problems: Map(), stale: Set() }
+  var scanner = Scanner { root, problems: Map(), stale: Set(), writers: Writers() }
   scanner.mark_stale("")
   scanner
 }
 
 pub fn Scanner.mark_stale(edit self, path: Str) { @stale.add(path) }
+
+pub fn Scanner.note(edit self, path: Str, kind: ChangeKind) {
+  @mark_stale(path)
+  @writers.note(path, kind, Clock.monotonic())
+}
 
 pub fn Scanner.mark_problems_stale(edit self) {
   for path, problem in @problems {
@@ -48,10 +60,25 @@ pub fn Scanner.scan_names(edit self, edit layer: Layer) { _ = @walk(edit layer, 
 // Looks at the stale paths, and reads each file there that may have changed. `watch` gets each
 // folder's path and place before it's listed, so that no change falls between the two. It returns
 // the reason if it couldn't watch the folder.
-pub fn Scanner.scan(edit self, edit layer: Layer, watch: fn(Str, Path) -> FsError?) {
+pub fn Scanner.scan(
+  edit self,
+  edit layer: Layer,
+  open_files: OpenFiles,
+  watch: fn(Str, Path) -> FsError?,
+) {
   pass = @walk(edit layer, watch) else return
   now = Clock.now()
-  for at, reading in cores.map(pass.unread, path => contents.read(pass.top, path, now)) {
+  @writers.forget_idle(Clock.monotonic())
+  readings = cores.map(pass.unread, path => {
+    contents.read(
+      pass.top,
+      path,
+      now,
+      () => open_files is :wait_for_close and @writers.has(pass.top, path),
+    )
+  })
+
+  for at, reading in readings {
     path = pass.unread[at]
     match reading {
       :complete(file) => layer.put(path, :file(file))

@@ -21,7 +21,7 @@ fn Scanned.new(age: Duration) -> Scanned {
 
 fn Scanned.rescan(edit self, path: Str) {
   @scanner.mark_stale(path)
-  @scanner.scan(edit @layer, (_, _) => none)
+  @scanner.scan(edit @layer, :wait_for_close, (_, _) => none)
 }
 
 fn Scanned.home(self) -> Digest? { stacking.version_in(@layer, Route.to("kits/home"))?.digest }

@@ -1,8 +1,9 @@
 // A stack on the disk: its stack file, and the layers that the file names.
 import file_details
+import io
 import system { FsError }
 import ./layer { Layer }
-import ./scanner { Problem, Scanner }
+import ./scanner { OpenFiles, Problem, Scanner }
 import ./stack_file
 import ./watches { Notice, Subject, Watches }
 
@@ -32,13 +33,12 @@ pub type Trouble =
 // Reads the stack file. The layers are empty until they're scanned.
 pub fn Stack.open(file: Path) -> Stack {
   var stack = Stack { file, layers: [], scanners: Map() }
-  stack.read_order()
+  stack.set_order(read_stack_file(file, :read_now))
   stack
 }
 
 // A layer that stays in the stack keeps its index, so reordering reads no layer's files again.
-fn Stack.read_order(edit self) {
-  order = read_stack_file(@file)
+fn Stack.set_order(edit self, order: [Text]) {
   var former = replace(edit @layers, [])
   for name in order {
     if former.find_where(layer => layer.name == name) is some(at) {
@@ -52,12 +52,19 @@ fn Stack.read_order(edit self) {
   for dropped in former { @scanners.swap_remove(dropped.name) }
 }
 
-fn read_stack_file(file: Path) -> List<Text> {
-  // A pipe is refused, since it couldn't be read a second time.
-  bytes = file_details.open_regular_file(file).read_all() catch e {
-    fail BadStackFile(file, "{e.reason}")
-  }
+fn read_whole(path: Path, open_files: OpenFiles) -> List<u8> {
+  file = file_details.open_regular_file(path)  // A pipe couldn't be read a second time.
+  file.fail_if_changed(() => {
+    if open_files is :wait_for_close and io.is_open_for_writing(path) == true {
+      fail file.error(:busy)
+    }
 
+    file.read_all()
+  })
+}
+
+fn read_stack_file(file: Path, open_files: OpenFiles) -> List<Text> {
+  bytes = read_whole(file, open_files) catch e { fail BadStackFile(file, "{e.reason}") }
   text = bytes.utf8() else fail BadStackFile(file, "it isn't UTF-8")
   stack_file.parse(text) catch invalid { fail BadStackFile(file, "{invalid}") }
 }
@@ -69,7 +76,7 @@ pub fn Stack.scan_names(edit self) {
 // Remembers to look at something in the next refresh.
 pub fn Stack.note(edit self, notice: Notice) {
   match notice {
-    :path(layer, path, _) => @scanners[layer].mark_stale(path)
+    :path(layer, path, kind) => @scanners[layer].note(path, kind)
     :stack_file => {}  // Every refresh reads it.
     :events_lost => @mark_all_stale()
   }
@@ -91,16 +98,20 @@ pub fn Stack.needs_retry(self) -> Bool {
 }
 
 // Brings the order, the layers and their watches up to date.
-pub fn Stack.refresh(edit self, edit watches: Watches) {
+pub fn Stack.refresh(edit self, edit watches: Watches, open_files: OpenFiles) {
   @blind_spot = watches.watch_way(:stack_file, @file)
   @rejection = none
-  @read_order() catch bad { @rejection = bad }
+  @set_order(read_stack_file(@file, open_files)) catch bad { @rejection = bad }
 
   for edit layer in @layers {
     name = copy layer.name
     edit scanner = @scanners[name]
     @blind_spot = watches.watch_way(:layer(name), scanner.root) else @blind_spot
-    scanner.scan(edit layer, (path, place) => watches.watch_folder(:folder(name, path), place))
+    scanner.scan(
+      edit layer,
+      open_files,
+      (path, place) => watches.watch_folder(:folder(name, path), place),
+    )
   }
 
   watches.retain(subject => @has_subject(subject))

@@ -1,9 +1,9 @@
 // The event loop. A notice only says where to look, and reports come from what's found there.
 import tasks
 import ./output
-import ./stack { Stack }
+import ./stack { Stack, Trouble }
 import ./view { View }
-import ./watches { Watches }
+import ./watches { Notice, Watches }
 import ./wording
 
 pub data Timing {
@@ -21,15 +21,15 @@ const retry_time = 1s
 type Watcher {
   stack: Stack,
   watches: Watches,
-  // The problems that have been warned about, and haven't gone away since.
-  warnings: Set<Text> = Set(),
+  // The troubles that have been warned about, and haven't gone away since.
+  troubles: Set<Trouble> = Set(),
 }
 
 pub fn run(stack_file: Path, timing: Timing) {
   var watcher = Watcher { stack: Stack.open(stack_file), watches: Watches.open() }
-  watcher.stack.refresh(edit watcher.watches)
+  watcher.stack.refresh(edit watcher.watches, :read_now)
   var view = View(edit watcher.stack.layers)
-  watcher.warn_of_new_problems()
+  watcher.warn_of_new_troubles()
   output.print([wording.ready(view.visible_count(), view.order)])
 
   var rescan_at = Clock.monotonic() + timing.rescan
@@ -40,7 +40,7 @@ pub fn run(stack_file: Path, timing: Timing) {
     if is_rescan { watcher.stack.mark_all_stale() } else { watcher.stack.mark_problems_stale() }
 
     watcher.settle(timing)
-    watcher.warn_of_new_problems()
+    watcher.warn_of_new_troubles()
     output.print(wording.batch(view.update(edit watcher.stack.layers)))
     if is_rescan { rescan_at = Clock.monotonic() + timing.rescan }
   }
@@ -53,20 +53,28 @@ fn Watcher.settle(edit self, timing: Timing) {
   loop {
     scan_at = Clock.monotonic() + gathering_time
     while @take_notices(scan_at) {}
-    @stack.refresh(edit @watches)
+    @stack.refresh(edit @watches, :wait_for_close)
     if not @take_notices(min(Clock.monotonic() + timing.settle, latest)) { return }
   }
 }
 
 // Returns false if nothing happened before the deadline.
 fn Watcher.take_notices(edit self, deadline: MonotonicTime) -> Bool {
-  notices = @watches.next(deadline)
-  for notice in notices { @stack.note(notice) }
-  not notices.is_empty()
+  loop {
+    notices = @watches.next(deadline)
+    if notices.is_empty() { return false }
+    for notice in notices { @stack.note(notice) }
+    if not notices.all(notice => @is_noise(notice)) { return true }
+  }
 }
 
-fn Watcher.warn_of_new_problems(edit self) {
-  current = Set.of(@stack.troubles().map(wording.trouble))
-  for warning in current.difference(@warnings) { output.warn(warning) }
-  @warnings = current
+// A file that stays open, such as a log, puts off only the first report.
+fn Watcher.is_noise(self, notice: Notice) -> Bool {
+  notice is :path(layer, path, :written) and @troubles.has(:in_layer(layer, path, :being_written))
+}
+
+fn Watcher.warn_of_new_troubles(edit self) {
+  said = Set.of(@troubles.map(wording.trouble))
+  @troubles = Set.of(@stack.troubles())
+  for warning in Set.of(@troubles.map(wording.trouble)).difference(said) { output.warn(warning) }
 }

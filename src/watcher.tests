@@ -238,3 +238,45 @@ test "a rescan finds a change that the system didn't announce" with scenarios {
     expect session.news(1m) == "added boots from patch\nreload 1 file\n"
   })
 }
+
+// Empties a file, and fills it again after a pause that's much longer than the settling time.
+fn save_slowly(path: Path, first_half: Str, second_half: Str) {
+  file = io.open_to_write(path)
+  file.resize(0)
+  file.add(first_half)
+  _ = tasks.sleep(3s)
+  file.add(second_half)
+  file.close()
+}
+
+test "a slow save is judged only when it's complete, whoever owns the file" with scenarios {
+  owner = each(0, 1000)
+  with_watcher(session => {
+    expect session.after(() => file_details.chown("patch/ball", owner, none)) == ""
+    expect session.after(() => save_slowly("patch/ball", "go", "ld")) == ""
+    expect session.after(() => save_slowly("patch/ball", "sil", "ver"))
+      == "changed ball from patch\nreload 1 file\n"
+  })
+}
+
+test "half of a stack file isn't taken for a shorter stack" with scenarios {
+  with_watcher(session => {
+    expect session.after(() => save_slowly("stack", "base\n", "season\npatch\n")) == ""
+  })
+}
+
+test "a log that stays open doesn't hold up later reports" with scenarios {
+  with_watcher("--max-wait 5s", session => {
+    on_machine(() => {
+      log = io.open_to_write("patch/log")
+      for tenth in 0..70 {
+        log.add("busy\n")
+        if tenth == 60 { save("patch/ball", "silver") }
+        _ = tasks.sleep(100ms)
+      }
+    })
+
+    expect session.news(0s) == "changed ball from patch\nreload 1 file\n"
+    expect session.news() == "added log from patch\nreload 1 file\n"
+  })
+}
