@@ -4,15 +4,16 @@ import io
 import sha256 { Sha256 }
 import system { FsError }
 import unix { Metadata }
-import ./layer { File, Stamp }
+import ./layer { File, Inode, Stamp }
 
 // Two writes within one tick of a disk's clock leave the same time. FAT has the longest tick.
 const longest_tick = 2s
 
-pub type Reading = complete(File) | being_written | failed(FsError)
+pub type Reading = complete(file: File, has_other_names: Bool) | being_written | failed(FsError)
 
 pub fn stamp_of(file: Metadata) -> Stamp {
-  Stamp { device: file.device, inode: file.inode, size: file.size, changed: file.changed }
+  inode = Inode { device: file.device, number: file.inode }
+  Stamp { inode, size: file.size, changed: file.changed }
 }
 
 // `has_writer` says whether some program is in the middle of saving the file.
@@ -22,13 +23,13 @@ pub fn read(
   now: Moment,
   has_writer: fn() -> Bool fails io.Error,
 ) -> Reading {
-  :complete(hash(top.open(path), now, has_writer)) catch e {
+  hash(top.open(path), now, has_writer) catch e {
     if e.reason is :changed | :busy { :being_written } else { :failed(e.reason) }
   }
 }
 
-fn hash(file: io.File, now: Moment, has_writer: fn() -> Bool fails io.Error) -> File {
-  stamp = stamp_of(file_details.metadata_of(file))
+fn hash(file: io.File, now: Moment, has_writer: fn() -> Bool fails io.Error) -> Reading {
+  details = file_details.metadata_of(file)
   var hasher = Sha256()
 
   // A writer that comes after this question, and writes before the last byte is read, changes the
@@ -38,6 +39,9 @@ fn hash(file: io.File, now: Moment, has_writer: fn() -> Bool fails io.Error) -> 
     file.read_with(chunk => hasher.add(chunk))
   })
 
-  is_old = now - stamp.changed.moment() > longest_tick
-  File { digest: hasher.digest(), stamp: if is_old { stamp } else { none } }
+  was_just_written = now - details.changed.moment() <= longest_tick
+  :complete(
+    File { digest: hasher.digest(), stamp: stamp_of(details), was_just_written },
+    details.links > 1,
+  )
 }

@@ -5,13 +5,17 @@ import ./names
 // The SHA-256 hash of a file's bytes.
 pub type Digest = [u8; 32]
 
-// A file's bytes can't change unless this does. `changed` is the time that the system keeps, which
-// `cp -p` and `touch` can't put back.
-pub data Stamp { device: Int, inode: Int, size: Int, changed: FileTime }
+// Identifies a file, whichever of its names it's reached by.
+pub data Inode { device: Int, number: Int }
 
-// A file has no digest until all of its bytes have been read. It has a stamp if a later scan may
-// trust that to tell whether the digest still holds.
-pub data File { digest: Digest? = none, stamp: Stamp? = none }
+// `changed` is the time that the system keeps, which `cp -p` and `touch` can't put back.
+pub data Stamp { inode: Inode, size: Int, changed: FileTime }
+
+// A file has no digest or stamp until all of its bytes have been read. If it had only just been
+// written then, a second write could leave the stamp as it is.
+pub data File { digest: Digest? = none, stamp: Stamp? = none, was_just_written: Bool = false }
+
+pub fn File.is_unchanged(self, now: Stamp) -> Bool { @stamp == now and not @was_just_written }
 
 pub type Entry = file(File) | folder | marker
 
@@ -90,4 +94,19 @@ pub fn Layer.collect_files(self, folder: Str, edit paths: Set<Text>) {
       :marker => {}
     }
   }
+}
+
+// Returns the path of each file whose inode has since been found to hold other bytes.
+pub fn Layer.outdated_links(self, latest: Map<Inode, Digest>) -> List<Text> {
+  var paths = List<Text>()
+  for folder, listing in @listings {
+    for name, entry in listing {
+      :file(File { digest, stamp: some(stamp), .. }) = entry else continue
+      if latest.get(stamp.inode) is some(newer) and digest != newer {
+        paths.push(names.join(folder, name))
+      }
+    }
+  }
+
+  paths
 }

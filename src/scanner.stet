@@ -5,7 +5,7 @@ import io
 import system { FsError }
 import unix { ChangeKind }
 import ./contents
-import ./layer { File, Layer }
+import ./layer { Digest, File, Inode, Layer }
 import ./names
 import ./writers { Writers }
 
@@ -59,11 +59,13 @@ pub fn Scanner.scan_names(edit self, edit layer: Layer) { _ = @walk(edit layer, 
 
 // Looks at the stale paths, and reads each file there that may have changed. `watch` gets each
 // folder's path and place before it's listed, so that no change falls between the two. It returns
-// the reason if it couldn't watch the folder.
+// the reason if it couldn't watch the folder. Each file that's read and has several hard links is
+// added to `linked`.
 pub fn Scanner.scan(
   edit self,
   edit layer: Layer,
   open_files: OpenFiles,
+  edit linked: Map<Inode, Digest>,
   watch: fn(Str, Path) -> FsError?,
 ) {
   pass = @walk(edit layer, watch) else return
@@ -81,7 +83,12 @@ pub fn Scanner.scan(
   for at, reading in readings {
     path = pass.unread[at]
     match reading {
-      :complete(file) => layer.put(path, :file(file))
+      :complete(file, has_other_names) => {
+        layer.put(path, :file(file))
+        if has_other_names and file is File { digest: some(digest), stamp: some(stamp), .. } {
+          linked[stamp.inode] = digest
+        }
+      }
       :being_written => @problems[path] = :being_written
       :failed(reason) => @note_failure(edit layer, path, reason)
     }
@@ -143,8 +150,8 @@ fn Scanner.examine(
   match found.kind {
     :file => {
       // A file that's stale by its own name is read whatever its stamp says.
-      looks_same =
-        layer.entry(folder, name) is some(:file(known)) and known.stamp == contents.stamp_of(found)
+      looks_same = layer.entry(folder, name) is some(:file(known))
+        and known.is_unchanged(contents.stamp_of(found))
       if looks_same and not pass.stale.has(path) { return }
       layer.put(path, :file(File {}))
       pass.unread.push(path)

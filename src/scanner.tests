@@ -1,6 +1,5 @@
 import system { FakeDisk }
 import tasks
-import ./layer { Digest }
 import ./names { Route }
 import ./samples { digest_of }
 import ./stacking
@@ -21,7 +20,8 @@ fn Scanned.new(age: Duration) -> Scanned {
 
 fn Scanned.rescan(edit self, path: Str) {
   @scanner.mark_stale(path)
-  @scanner.scan(edit @layer, :wait_for_close, (_, _) => none)
+  var linked = Map<Inode, Digest>()
+  @scanner.scan(edit @layer, :wait_for_close, edit linked, (_, _) => none)
 }
 
 fn Scanned.home(self) -> Digest? { stacking.version_in(@layer, Route.to("kits/home"))?.digest }

@@ -2,7 +2,7 @@
 import file_details
 import io
 import system { FsError }
-import ./layer { Layer }
+import ./layer { Digest, Inode, Layer }
 import ./scanner { OpenFiles, Problem, Scanner }
 import ./stack_file
 import ./watches { Notice, Subject, Watches }
@@ -103,18 +103,32 @@ pub fn Stack.refresh(edit self, edit watches: Watches, open_files: OpenFiles) {
   @rejection = none
   @set_order(read_stack_file(@file, open_files)) catch bad { @rejection = bad }
 
+  // Linux announces a write only under the name that was opened, but `cp -al` gives a file several.
+  linked = @scan(edit watches, open_files)
+  if not linked.is_empty() {
+    for layer in @layers {
+      for path in layer.outdated_links(linked) { @scanners[layer.name].mark_stale(path) }
+    }
+
+    _ = @scan(edit watches, open_files)
+  }
+
+  watches.retain(subject => @has_subject(subject))
+}
+
+// Returns the digests of the files that it read and that have several names.
+fn Stack.scan(edit self, edit watches: Watches, open_files: OpenFiles) -> Map<Inode, Digest> {
+  var linked = Map<Inode, Digest>()
   for edit layer in @layers {
     name = copy layer.name
     edit scanner = @scanners[name]
     @blind_spot = watches.watch_way(:layer(name), scanner.root) else @blind_spot
-    scanner.scan(
-      edit layer,
-      open_files,
-      (path, place) => watches.watch_folder(:folder(name, path), place),
-    )
+    scanner.scan(edit layer, open_files, edit linked, (path, place) => {
+      watches.watch_folder(:folder(name, path), place)
+    })
   }
 
-  watches.retain(subject => @has_subject(subject))
+  linked
 }
 
 fn Stack.has_subject(self, subject: Subject) -> Bool {

@@ -280,3 +280,14 @@ test "a log that stays open doesn't hold up later reports" with scenarios {
     expect session.news() == "added log from patch\nreload 1 file\n"
   })
 }
+
+test "an edit through one hard link is seen under the others" with scenarios {
+  with_watcher(session => {
+    _ = session.after(() => file_details.make_hard_link("base/kits/home", "patch/retro"))
+    expect session.after(() => save_slowly("base/kits/home", "ma", "roon")).lines() == [
+      "changed retro from patch",
+      "warning base/kits/home is hidden by the file season/kits/home",
+      "reload 1 file",
+    ]
+  })
+}
