@@ -19,6 +19,7 @@ type Command =
   | why(stack: cli.File, path: GamePath)  // say which layer wins PATH, and what hides the others
 
 data WatchOptions {
+  json: Bool,            // print each line as a JSON object
   settle: Wait = 200ms,  // report once the folders have been quiet for this long
   max_wait: Wait = 30s,  // report after this long even if they aren't quiet
   rescan: Wait = 1m,     // look this often for changes that Linux doesn't announce
@@ -53,8 +54,12 @@ fn give_up(exit_code: u8, message: Str) -> u8 {
 
 fn run(command: Command) -> u8 {
   match command {
-    :watch(file, WatchOptions { settle, max_wait, rescan }) => {
-      watcher.run(file.path(), Timing { settle, max_wait, rescan })
+    :watch(file, WatchOptions { json, settle, max_wait, rescan }) => {
+      watcher.run(
+        file.path(),
+        Timing { settle, max_wait, rescan },
+        if json { :json } else { :words },
+      )
       0
     }
     :list(file) => answer(file.path(), queries.list)

@@ -51,6 +51,16 @@ test "why says which layer wins, and what hides the others" with scenarios {
   })
 }
 
+test "watch --json prints JSON" with scenarios {
+  with_game(() => {
+    process = start_command("watch game/stack --json")
+    expect process.wait_for_exit(1s) is none
+    expect process.stdout().lines()
+      == [`{"event":"ready","files":3,"layers":["base","season","patch"]}`]
+    process.signal(:kill)
+  })
+}
+
 test "a bad stack file exits with 2" with scenarios {
   with_game(() => {
     write_file("twice", "base\nbase\n")

@@ -1,5 +1,26 @@
 // Reports go to standard output, and trouble goes to standard error.
 import io
+import ./json_lines
+import ./view { Batch, View }
+import ./wording
+
+pub type Format = words | json
+
+pub fn Format.print_ready(self, view: View) {
+  print([
+    match self {
+      :words => wording.ready(view.visible_count(), view.order)
+      :json => json_lines.ready(view.visible_count(), view.order)
+    },
+  ])
+}
+
+pub fn Format.print_batch(self, news: Batch) {
+  print(match self {
+    :words => wording.batch(news)
+    :json => json_lines.batch(news)
+  })
+}
 
 // Writes the lines at once, so that a reader gets them together and without delay.
 pub fn print(lines: [Text]) {

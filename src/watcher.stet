@@ -1,6 +1,6 @@
 // The event loop. A notice only says where to look, and reports come from what's found there.
 import tasks
-import ./output
+import ./output { Format }
 import ./stack { Stack, Trouble }
 import ./view { View }
 import ./watches { Notice, Watches }
@@ -25,12 +25,12 @@ type Watcher {
   troubles: Set<Trouble> = Set(),
 }
 
-pub fn run(stack_file: Path, timing: Timing) {
+pub fn run(stack_file: Path, timing: Timing, format: Format) {
   var watcher = Watcher { stack: Stack.open(stack_file), watches: Watches.open() }
   watcher.stack.refresh(edit watcher.watches, :read_now)
   var view = View(edit watcher.stack.layers)
   watcher.warn_of_new_troubles()
-  output.print([wording.ready(view.visible_count(), view.order)])
+  format.print_ready(view)
 
   var rescan_at = Clock.monotonic() + timing.rescan
   while not tasks.is_canceled() {
@@ -41,7 +41,7 @@ pub fn run(stack_file: Path, timing: Timing) {
 
     watcher.settle(timing)
     watcher.warn_of_new_troubles()
-    output.print(wording.batch(view.update(edit watcher.stack.layers)))
+    format.print_batch(view.update(edit watcher.stack.layers))
     if is_rescan { rescan_at = Clock.monotonic() + timing.rescan }
   }
 }
