@@ -1,0 +1,62 @@
+#!/usr/bin/env python3
+"""Tests what the watcher relies on Linux for, with the real kernel."""
+import mmap
+import os
+import shutil
+import signal
+
+from harness import Watcher, save
+
+save("stack", "base\npatch\nfence\n")
+save("base/kits/home", "red")
+save("patch/kits/home", "gold")
+
+with Watcher("--settle", "500ms", stack=os.path.abspath("stack")) as watcher:
+    watches_at_start = watcher.watch_count()
+
+    # A file is reported only once it's closed, and a mapping keeps it open.
+    with open("patch/kits/home", "w") as file:
+        watcher.expect()
+        file.write("gold")
+    watcher.expect()
+    with open("patch/kits/home", "r+b") as file, mmap.mmap(file.fileno(), 0) as mapping:
+        mapping[:] = b"pink"
+    watcher.expect("changed kits/home")
+
+    # A layer is replaced by a link to a copy, which is then pointed at itself and at a new build.
+    shutil.copytree("patch", "builds/1")
+    shutil.rmtree("patch")
+    os.symlink("builds/1", "patch")
+    watcher.expect()
+    os.symlink("patch", "next")
+    os.rename("next", "patch")
+    watcher.expect()
+    save("builds/2/ball", "white")
+    os.symlink(os.path.abspath("builds/2"), "next")
+    os.rename("next", "patch")
+    watcher.expect("added ball", "uncovered kits/home")
+
+    # Hard links, and a name that has a line break and isn't UTF-8.
+    os.link("base/kits/home", b"patch/odd\n\xff")
+    watcher.expect("added odd\n\U0010feff")
+    save("base/kits/home", "blue")
+    watcher.expect("changed kits/home", "changed odd\n\U0010feff")
+
+    # The kernel's queue overflows while the watcher is stopped, so the last edits have no events.
+    watcher.process.send_signal(signal.SIGSTOP)
+    for _ in range(int(open("/proc/sys/fs/inotify/max_queued_events").read())):
+        os.utime("patch/ball")
+        os.utime("base/kits/home")
+    save("patch/kits/home", "black")
+    os.remove("patch/ball")
+    watcher.process.send_signal(signal.SIGCONT)
+    watcher.expect("removed ball", "changed kits/home")
+
+    # Folders that have left the stack are no longer watched.
+    os.remove("patch")
+    shutil.copytree("builds/2", "patch")
+    watcher.expect()
+    assert watcher.watch_count() == watches_at_start > 0
+
+    watcher.process.terminate()
+    assert watcher.process.wait(timeout=10) == -signal.SIGTERM
