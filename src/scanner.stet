@@ -68,6 +68,11 @@ pub fn Scanner.scan(
   edit linked: Map<Inode, Digest>,
   watch: fn(Str, Path) -> FsError?,
 ) {
+  // Linux announces a close just before the file stops counting as open, so no notice may follow.
+  for path, problem in @problems {
+    if problem is :being_written { @stale.add(path) }
+  }
+
   pass = @walk(edit layer, watch) else return
   now = Clock.now()
   @writers.forget_idle(Clock.monotonic())

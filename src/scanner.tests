@@ -53,3 +53,12 @@ test "a folder that can't be read keeps its files until it can" {
   base.rescan("kits")
   expect base.layer.entry("kits", "home") is none and base.scanner.problems.is_empty()
 }
+
+test "every scan looks again at a file that was being written" {
+  var base = Scanned(1h)
+  FileInfo.has_writer_in.answer_next(:yes)
+  base.rescan("kits/home")
+  expect base.home() is none and base.scanner.problems["kits/home"] == :being_written
+  base.rescan("elsewhere")
+  expect base.home() == digest_of("red") and base.scanner.problems.is_empty()
+}

@@ -274,6 +274,8 @@ test "a log that stays open doesn't hold up later reports" with scenarios {
         if tenth == 60 { save("patch/ball", "silver") }
         _ = tasks.sleep(100ms)
       }
+
+      log.close()
     })
 
     expect session.news(0s) == "changed ball from patch\nreload 1 file\n"
