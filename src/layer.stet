@@ -35,6 +35,9 @@ pub fn Layer.new(name: Str) -> Layer {
 }
 
 pub fn Layer.entry(self, folder: Str, name: Str) -> Entry? {
+  claim (result is not none) == (@listings.has(folder) and @listings[folder].has(name))
+  claim if result is some(found) { found == @listings[folder][name] }
+
   listing = try @listings.get(folder)
   try listing.get(name)
 }

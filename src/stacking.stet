@@ -76,7 +76,9 @@ pub fn resolve(layers: [Layer], route: Route) -> Standing? {
 
 pub fn version_in(layer: Layer, route: Route) -> Version? {
   claim (result is not none) == provides(layer, route)
-  claim if result is some(version) { version.layer == layer.name }
+  claim if layer.entry(route.file.folder, route.file.name) is some(:file(file)) {
+    result is some(version) and version.layer == layer.name and version.digest == file.digest
+  }
 
   some(:file(file)) = layer.entry(route.file.folder, route.file.name) else return none
   Version { layer: layer.name, digest: file.digest }
