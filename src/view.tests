@@ -1,3 +1,5 @@
+import ./audit { Audit, Snapshot }
+import ./json_lines
 import ./model { Color, Level, Spot, Tree }
 import ./samples { layer_of, save }
 import ./stacking { Cover }
@@ -63,6 +65,30 @@ test "each hidden edit is warned about once, when it's complete" {
   expect game.saving(0, "kits/home", "hoops") == warning
 }
 
+test "a warning names the marker, the folder or the file that hides the edit" {
+  (entry, cover) = each(
+    ("kits/.wh.away", Cover { kind: :marker, layer: "patch", path: "kits/.wh.away" }),
+    (".wh..wh..opq", Cover { kind: :marker, layer: "patch", path: ".wh..wh..opq" }),
+    ("kits/away/front", Cover { kind: :folder, layer: "patch", path: "kits/away" }),
+    ("kits", Cover { kind: :file, layer: "patch", path: "kits" }),
+  )
+  var game = Game()
+  expect game.saving(1, entry, "").hidden_edits.is_empty()
+  expect game.saving(0, "kits/away", "stripes")
+    == Batch { hidden_edits: [("kits/away", HiddenEdit { layer: "base", cover })] }
+}
+
+test "an edit is warned about if the order that hides it comes in the same batch" {
+  var game = Game()
+  game.layers.swap(0, 1)
+  cover = Cover { kind: :file, layer: "base", path: "kits/home" }
+  expect game.saving(0, "kits/home", "stripes") == Batch {
+    new_order: ["patch", "base"],
+    changes: [("kits/home", :uncovered("base", "patch"))],
+    hidden_edits: [("kits/home", HiddenEdit { layer: "patch", cover })],
+  }
+}
+
 test "a layer that joins the stack at the bottom has no hidden edits" {
   var game = Game()
   game.layers.insert(0, layer_of("engine", ["kits/home"]))
@@ -75,45 +101,72 @@ test "a winner that's half saved is compared with its old bytes when it's comple
   expect game.saving(1, "kits/home", "patch") == Batch {}
 }
 
-type Edit = save(Level, Spot, Color) | remove(Level, Spot) | empty(Level) | swap(Level, Level)
+type Edit =
+  | save(Level, Spot, Color)
+  | start_saving(Level, Spot)
+  | remove(Level, Spot)
+  | empty(Level)
+  | swap(Level, Level)
+  | rename(Level)
 
-test "a game that reloads what it's told has the model's files" (rounds: List<List<Edit>>) {
+test "each batch has the model's changes and warnings" (
+  first: List<Edit>,
+  rounds: List<List<Edit>>,
+) {
   var layers = Level.all.map(level => Layer(level.name))
-  var trees: List<Tree> = [Map(), Map(), Map()]
-  var view = View(edit layers), loaded = Map<Text, Text>()
+  var stack: Snapshot = Level.all.map(level => (level.name, Map()))
+  for step in first.filter(step => step is not :start_saving(_, _)) {
+    apply(step, edit layers, edit stack)
+  }
+
+  var view = View(edit layers), expected = Audit(stack)
   for edits in rounds {
-    for step in edits { apply(step, edit layers, edit trees) }
-    for (path, change) in view.update(edit layers).changes {
-      before = loaded.swap_remove(path)
-      if change is :added(name) | :changed(name, _) | :uncovered(name, _) | :same(name, _) {
-        at = layers.find_where(layer => layer.name == name) else panic("it's in the stack")
-        loaded[path] = trees[at][path] else panic("it's a file")
-      }
-
-      expect change.needs_reload() == (loaded.get(path) != before)
-    }
-
-    expect loaded == model.install(trees) and view.visible_count() == loaded.size
+    for step in edits { apply(step, edit layers, edit stack) }
+    expected.check(json_lines.batch(view.update(edit layers)), stack)
+    expect view.visible_count() == expected.loaded_count()
   }
 }
 
-fn apply(step: Edit, edit layers: [Layer], edit trees: [Tree]) {
+fn apply(step: Edit, edit layers: [Layer], edit stack: Snapshot) {
   match step {
     :save(level, spot, color) => {
       save(edit layers[Int(level)], spot.path, color.name)
-      model.write(edit trees[Int(level)], spot.path, color.name)
+      model.write(edit stack[Int(level)].1, spot.path, color.name)
+    }
+    :start_saving(level, spot) => {
+      save(edit layers[Int(level)], spot.path, none)
+      model.write(edit stack[Int(level)].1, spot.path, audit.half_saved)
     }
     :remove(level, spot) => {
       layers[Int(level)].remove(spot.path)
-      model.delete(edit trees[Int(level)], spot.path)
+      model.delete(edit stack[Int(level)].1, spot.path)
     }
     :empty(level) => {
       layers[Int(level)] = Layer(layers[Int(level)].name)
-      trees[Int(level)].clear()
+      stack[Int(level)].1.clear()
     }
     :swap(one, other) => {
       layers.swap(Int(one), Int(other))
-      trees.swap(Int(one), Int(other))
+      stack.swap(Int(one), Int(other))
+    }
+    // A layer leaves the stack, and a copy of it joins under another name.
+    :rename(level) => {
+      edit renamed = stack[Int(level)]
+      renamed.0 = renamed.0.strip_prefix("new ") else "new {renamed.0}"
+      layers[Int(level)] = scanned(renamed.0, renamed.1)
     }
   }
+}
+
+fn scanned(name: Str, tree: Tree) -> Layer {
+  var layer = Layer(name)
+  for path in tree.keys().sorted() {
+    match tree[path] {
+      some(contents) if contents == audit.half_saved => save(edit layer, path, none)
+      some(contents) => save(edit layer, path, contents)
+      none => layer.put(path, :folder)
+    }
+  }
+
+  layer
 }
