@@ -16,26 +16,27 @@ pub fn stamp_of(file: Metadata) -> Stamp {
   Stamp { inode, size: file.size, changed: file.changed }
 }
 
-// `has_writer` says whether some program is in the middle of saving the file.
+// `has_writer` gets the file's modification time, and says whether some program is in the middle of
+// saving it.
 pub fn read(
   top: io.Folder,
   path: Str,
   now: Moment,
-  has_writer: fn() -> Bool fails io.Error,
+  has_writer: fn(Moment) -> Bool fails io.Error,
 ) -> Reading {
   hash(top.open(path), now, has_writer) catch e {
     if e.reason is :changed | :busy { :being_written } else { :failed(e.reason) }
   }
 }
 
-fn hash(file: io.File, now: Moment, has_writer: fn() -> Bool fails io.Error) -> Reading {
+fn hash(file: io.File, now: Moment, has_writer: fn(Moment) -> Bool fails io.Error) -> Reading {
   details = file_details.metadata_of(file)
   var hasher = Sha256()
 
   // A writer that comes after this question, and writes before the last byte is read, changes the
   // file.
   file.fail_if_changed(() => {
-    if has_writer() { fail file.error(:busy) }
+    if has_writer(details.modified.moment()) { fail file.error(:busy) }
     file.read_with(chunk => hasher.add(chunk))
   })
 

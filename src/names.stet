@@ -21,6 +21,17 @@ pub fn split(path: Str) -> (Str, Str) {
   if after is some(name) { (before, name) } else { ("", path) }
 }
 
+// Tries a path, and then each folder that it's in.
+pub fn any_at_or_above(path: Str, is_wanted: fn(Str) -> Bool) -> Bool {
+  var rest = path
+  while not is_wanted(rest) {
+    if rest.is_empty() { return false }
+    rest = split(rest).0
+  }
+
+  true
+}
+
 // Returns the path at or below which an entry can affect what the game sees.
 pub fn reach(path: Str) -> Text {
   (folder, name) = split(path)

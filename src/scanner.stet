@@ -81,7 +81,7 @@ pub fn Scanner.scan(
       pass.top,
       path,
       now,
-      () => open_files is :wait_for_close and @writers.has(pass.top, path),
+      modified => open_files is :wait_for_close and @writers.has(pass.top, path, modified),
     )
   })
 
@@ -122,13 +122,7 @@ fn Scanner.walk(edit self, edit layer: Layer, watch: fn(Str, Path) -> FsError?) 
 }
 
 fn is_below_any(path: Str, folders: Set<Text>) -> Bool {
-  var rest = path
-  while not rest.is_empty() {
-    rest = names.split(rest).0
-    if folders.has(rest) { return true }
-  }
-
-  false
+  not path.is_empty() and names.any_at_or_above(names.split(path).0, above => folders.has(above))
 }
 
 fn Scanner.visit(

@@ -249,13 +249,56 @@ fn save_slowly(path: Path, first_half: Str, second_half: Str) {
   file.close()
 }
 
+// Linux only tells root whether another user's file is open, so this also stops being root.
+fn give_away(path: Path) {
+  file_details.chown(path, 1000, none)
+  main_host().edit_disk(disk => disk.user = 2000)
+  expect io.is_open_for_writing(path) is none
+}
+
 test "a slow save is judged only when it's complete, whoever owns the file" with scenarios {
-  owner = each(0, 1000)
+  is_ours = each(true, false)
   with_watcher(session => {
-    expect session.after(() => file_details.chown("patch/ball", owner, none)) == ""
+    expect session.after(() => if not is_ours { give_away("patch/ball") }) == ""
     expect session.after(() => save_slowly("patch/ball", "go", "ld")) == ""
     expect session.after(() => save_slowly("patch/ball", "sil", "ver"))
       == "changed ball from patch\nreload 1 file\n"
+  })
+}
+
+test "another user's save isn't reported early if it began before its folder was watched"
+    with scenarios {
+  with_watcher(session => {
+    news = session.after(() => {
+      save("patch/boots/left", "")
+      give_away("patch/boots/left")
+      save_slowly("patch/boots/left", "bl", "ack")
+    })
+
+    expect news == "added boots/left from patch\nreload 1 file\n"
+  })
+}
+
+test "another user's file is reported within seconds if its close wasn't heard" with scenarios {
+  with_watcher(session => {
+    on_machine(() => {
+      save("patch/boots/left", "black")
+      give_away("patch/boots/left")
+    })
+
+    expect session.news(7s) == "added boots/left from patch\nreload 1 file\n"
+  })
+}
+
+test "another user's layer is complete when it's moved into place" with scenarios {
+  with_watcher(session => {
+    news = session.after(() => {
+      save("next/kits/home", "hoops")
+      give_away("next/kits/home")
+      _ = io.swap("next", "season")
+    })
+
+    expect news == "changed kits/home from season\nreload 1 file\n"
   })
 }
 
