@@ -4,12 +4,15 @@ import io
 import sha256 { Sha256 }
 import system { FsError }
 import unix { Metadata }
-import ./layer { File, Inode, Stamp }
+import ./layer { Digest, File, Inode, Stamp }
 
 // Two writes within one tick of a disk's clock leave the same time. FAT has the longest tick.
 const longest_tick = 2s
 
-pub type Reading = complete(file: File, has_other_names: Bool) | being_written | failed(FsError)
+pub type Reading =
+  | complete(file: File, has_other_names: Bool)
+  | being_written(linked: Inode?)  // It has the inode if the file has other names.
+  | failed(FsError)
 
 pub fn stamp_of(file: Metadata) -> Stamp {
   inode = Inode { device: file.device, number: file.inode }
@@ -24,25 +27,31 @@ pub fn read(
   now: Moment,
   has_writer: fn(Moment) -> Bool fails io.Error,
 ) -> Reading {
-  hash(top.open(path), now, has_writer) catch e {
-    if e.reason is :changed | :busy { :being_written } else { :failed(e.reason) }
+  file = top.open(path) catch e { return unfinished(e.reason, none) }
+  details = file_details.metadata_of(file) catch e { return unfinished(e.reason, none) }
+  stamp = stamp_of(details)
+  has_other_names = details.links > 1
+  digest = hash(file, () => has_writer(details.modified.moment())) catch e {
+    return unfinished(e.reason, if has_other_names { stamp.inode } else { none })
   }
+
+  was_just_written = now - details.changed.moment() <= longest_tick
+  :complete(File { digest, stamp, was_just_written }, has_other_names)
 }
 
-fn hash(file: io.File, now: Moment, has_writer: fn(Moment) -> Bool fails io.Error) -> Reading {
-  details = file_details.metadata_of(file)
+fn unfinished(reason: FsError, linked: Inode?) -> Reading {
+  if reason is :changed | :busy { :being_written(linked) } else { :failed(reason) }
+}
+
+fn hash(file: io.File, has_writer: fn() -> Bool fails io.Error) -> Digest {
   var hasher = Sha256()
 
   // A writer that comes after this question, and writes before the last byte is read, changes the
   // file.
   file.fail_if_changed(() => {
-    if has_writer(details.modified.moment()) { fail file.error(:busy) }
+    if has_writer() { fail file.error(:busy) }
     file.read_with(chunk => hasher.add(chunk))
   })
 
-  was_just_written = now - details.changed.moment() <= longest_tick
-  :complete(
-    File { digest: hasher.digest(), stamp: stamp_of(details), was_just_written },
-    details.links > 1,
-  )
+  hasher.digest()
 }

@@ -98,18 +98,3 @@ pub fn Layer.collect_files(self, folder: Str, edit paths: Set<Text>) {
     }
   }
 }
-
-// Returns the path of each file whose inode has since been found to hold other bytes.
-pub fn Layer.outdated_links(self, latest: Map<Inode, Digest>) -> List<Text> {
-  var paths = List<Text>()
-  for folder, listing in @listings {
-    for name, entry in listing {
-      :file(File { digest, stamp: some(stamp), .. }) = entry else continue
-      if latest.get(stamp.inode) is some(newer) and digest != newer {
-        paths.push(names.join(folder, name))
-      }
-    }
-  }
-
-  paths
-}

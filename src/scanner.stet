@@ -5,7 +5,8 @@ import io
 import system { FsError }
 import unix { ChangeKind }
 import ./contents
-import ./layer { Digest, File, Inode, Layer }
+import ./layer { File, Layer }
+import ./links { Links }
 import ./names
 import ./writers { Writers }
 
@@ -59,13 +60,12 @@ pub fn Scanner.scan_names(edit self, edit layer: Layer) { _ = @walk(edit layer, 
 
 // Looks at the stale paths, and reads each file there that may have changed. `watch` gets each
 // folder's path and place before it's listed, so that no change falls between the two. It returns
-// the reason if it couldn't watch the folder. Each file that's read and has several hard links is
-// added to `linked`.
+// the reason if it couldn't watch the folder. `links` is told of each file that's read.
 pub fn Scanner.scan(
   edit self,
   edit layer: Layer,
   open_files: OpenFiles,
-  edit linked: Map<Inode, Digest>,
+  edit links: Links,
   watch: fn(Str, Path) -> FsError?,
 ) {
   // Linux announces a close just before the file stops counting as open, so no notice may follow.
@@ -87,14 +87,10 @@ pub fn Scanner.scan(
 
   for at, reading in readings {
     path = pass.unread[at]
+    links.note_reading(reading)
     match reading {
-      :complete(file, has_other_names) => {
-        layer.put(path, :file(file))
-        if has_other_names and file is File { digest: some(digest), stamp: some(stamp), .. } {
-          linked[stamp.inode] = digest
-        }
-      }
-      :being_written => @problems[path] = :being_written
+      :complete(file, _) => layer.put(path, :file(file))
+      :being_written(_) => @problems[path] = :being_written
       :failed(reason) => @note_failure(edit layer, path, reason)
     }
   }

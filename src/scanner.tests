@@ -1,5 +1,6 @@
 import system { FakeDisk }
 import tasks
+import ./layer { Digest }
 import ./names { Route }
 import ./samples { digest_of }
 import ./stacking
@@ -20,8 +21,8 @@ fn Scanned.new(age: Duration) -> Scanned {
 
 fn Scanned.rescan(edit self, path: Str) {
   @scanner.mark_stale(path)
-  var linked = Map<Inode, Digest>()
-  @scanner.scan(edit @layer, :wait_for_close, edit linked, (_, _) => none)
+  var links = Links()
+  @scanner.scan(edit @layer, :wait_for_close, edit links, (_, _) => none)
 }
 
 fn Scanned.home(self) -> Digest? { stacking.version_in(@layer, Route.to("kits/home"))?.digest }

@@ -2,7 +2,8 @@
 import file_details
 import io
 import system { FsError }
-import ./layer { Digest, Inode, Layer }
+import ./layer { Layer }
+import ./links { Links }
 import ./scanner { OpenFiles, Problem, Scanner }
 import ./stack_file
 import ./watches { Notice, Subject, Watches }
@@ -12,6 +13,7 @@ pub type Stack {
   pub layers: List<Layer>,
   // Each layer's scanner, under the layer's name.
   scanners: Map<Text, Scanner>,
+  links: Links,
   // Why the stack file's present contents aren't in use.
   rejection: BadStackFile? = none,
   // Why some folder on the way to a layer or to the stack file isn't watched.
@@ -32,7 +34,7 @@ pub type Trouble =
 
 // Reads the stack file. The layers are empty until they're scanned.
 pub fn Stack.open(file: Path) -> Stack {
-  var stack = Stack { file, layers: [], scanners: Map() }
+  var stack = Stack { file, layers: [], scanners: Map(), links: Links() }
   stack.set_order(read_stack_file(file, :read_now))
   stack
 }
@@ -76,7 +78,14 @@ pub fn Stack.scan_names(edit self) {
 // Remembers to look at something in the next refresh.
 pub fn Stack.note(edit self, notice: Notice) {
   match notice {
-    :path(layer, path, kind) => @scanners[layer].note(path, kind)
+    :path(name, path, kind) => {
+      @scanners[name].note(path, kind)
+      if kind is :written | :closed_after_write | :metadata_changed {
+        for layer in @layers {
+          if layer.name == name { @links.note_write(layer, path) }
+        }
+      }
+    }
     :stack_file => {}  // Every refresh reads it.
     :events_lost => @mark_all_stale()
   }
@@ -103,32 +112,28 @@ pub fn Stack.refresh(edit self, edit watches: Watches, open_files: OpenFiles) {
   @rejection = none
   @set_order(read_stack_file(@file, open_files)) catch bad { @rejection = bad }
 
-  // Linux announces a write only under the name that was opened, but `cp -al` gives a file several.
-  linked = @scan(edit watches, open_files)
-  if not linked.is_empty() {
+  @scan(edit watches, open_files)
+  if not @links.is_empty() {
     for layer in @layers {
-      for path in layer.outdated_links(linked) { @scanners[layer.name].mark_stale(path) }
+      for path in @links.outdated(layer) { @scanners[layer.name].mark_stale(path) }
     }
 
-    _ = @scan(edit watches, open_files)
+    @scan(edit watches, open_files)
+    @links = Links()
   }
 
   watches.retain(subject => @has_subject(subject))
 }
 
-// Returns the digests of the files that it read and that have several names.
-fn Stack.scan(edit self, edit watches: Watches, open_files: OpenFiles) -> Map<Inode, Digest> {
-  var linked = Map<Inode, Digest>()
+fn Stack.scan(edit self, edit watches: Watches, open_files: OpenFiles) {
   for edit layer in @layers {
     name = copy layer.name
     edit scanner = @scanners[name]
     @blind_spot = watches.watch_way(:layer(name), scanner.root) else @blind_spot
-    scanner.scan(edit layer, open_files, edit linked, (path, place) => {
+    scanner.scan(edit layer, open_files, edit @links, (path, place) => {
       watches.watch_folder(:folder(name, path), place)
     })
   }
-
-  linked
 }
 
 fn Stack.has_subject(self, subject: Subject) -> Bool {

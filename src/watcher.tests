@@ -2,7 +2,9 @@
 import file_details
 import io
 import server/scenarios { HostProcess, main_host, start_command }
+import ./audit { Audit, Snapshot }
 import ./main
+import ./model { Color, Level, Spot, Tree }
 
 // A running watcher, and how much of its output the test has seen.
 type Session { process: HostProcess, seen: Size = 0 }
@@ -17,7 +19,13 @@ fn with_watcher(options: Str = "", scene: fn(edit Session)) {
   ]
   scenarios.run(main.main, autostart: false, files: files, () => {
     var session = Session { process: start_command("watch stack {options}") }
-    expect session.news() == "ready 3 files from base < season < patch\n"
+    expect session.news()
+      == if options == "--json" {
+        `{"event":"ready","files":3,"layers":["base","season","patch"]}` + "\n"
+      } else {
+        "ready 3 files from base < season < patch\n"
+      }
+
     scene(edit session)
     expect session.process.exit_code() is none
     session.process.signal(:kill)
@@ -335,4 +343,187 @@ test "an edit through one hard link is seen under the others" with scenarios {
       "reload 1 file",
     ]
   })
+}
+
+test "a file that's being saved through one hard link isn't uncovered under another"
+    with scenarios {
+  is_ours = each(true, false)
+  with_watcher(session => {
+    _ = session.after(() => file_details.make_hard_link("base/kits/home", "patch/retro"))
+    on_machine(() => {
+      if not is_ours { give_away("patch/retro") }
+      file = io.open_to_write("patch/retro")
+      fill(file, "r")
+      io.remove("season/kits/home")
+      expect session.news(3s) == ""
+      finish(file, :red)
+    })
+
+    expect session.news(7s) == "uncovered kits/home from base, was season\nreload 1 file\n"
+  })
+}
+
+test "a file that's made unreadable through one hard link isn't uncovered under another"
+    with scenarios {
+  with_watcher(session => {
+    _ = session.after(() => file_details.make_hard_link("base/kits/home", "patch/retro"))
+    expect session.after(() => file_details.chmod("patch/retro", 0)) == ""
+    expect session.after(() => io.remove("season/kits/home")) == ""
+    expect session.after(() => file_details.chmod("patch/retro", 0o644))
+      == "uncovered kits/home from base, was season\nreload 1 file\n"
+  })
+}
+
+test "an edit through a hard link is seen even if that link is removed at once" with scenarios {
+  with_watcher(session => {
+    _ = session.after(() => file_details.make_hard_link("base/kits/away", "patch/retro"))
+    news = session.after(() => {
+      finish(io.open_to_write("patch/retro"), :blue)
+      io.remove("patch/retro")
+    })
+
+    expect news == "changed kits/away from base\nremoved retro, was patch\nreload 2 files\n"
+  })
+}
+
+test "a rescan finds an edit through a hard link that was never seen" with scenarios {
+  link = each("outside", "patch/retro")
+  with_watcher("--rescan 10s", session => {
+    on_machine(() => {
+      file_details.make_hard_link("base/kits/away", place(link))
+      finish(io.open_to_write(place(link)), :green)
+      io.remove(place(link))
+    })
+
+    expect session.news(11s) == "changed kits/away from base\nreload 1 file\n"
+  })
+}
+
+type Action =
+  | replace(Level, Spot, Color)
+  | overwrite(nth_file: u8, Color)
+  | start_saving(nth_file: u8)
+  | start_new(Level, Spot)
+  | finish_saving(Color)
+  | link(nth_file: u8, Level, Spot)
+  | move(nth_file: u8, Level, Spot)
+  | remove_file(nth_file: u8)
+  | remove(Level, Spot)
+  | swap_folders(Level, Level)
+  | swap_lines(Level, Level)
+  | pause
+
+type Actions = List<Action> where it.size <= 6
+type Rounds = List<Actions> where it.size <= 12
+
+// The people who change the files, and the saves that they haven't finished.
+type Studio { order: List<Text>, open_files: List<io.File> = [] }
+
+// This is long enough for a scan, and too short for a report.
+const short_pause = 50ms
+
+fn Studio.snapshot(self) -> Snapshot {
+  @order.map(layer => {
+    var tree: Tree = Map()
+    for entry in io.walk(place(layer), _ => true) {
+      tree[entry.name] = if entry.stat.kind is :file { io.read_text(entry.path) } else { none }
+    }
+
+    (layer, tree)
+  })
+}
+
+fn Studio.file(self, nth: u8) -> Text? {
+  files = @snapshot().flat_map(((layer, tree)) => {
+    tree.filter_map((path, contents) => contents.map(_ => "{layer}/{path}"))
+  })
+
+  if files.is_empty() { none } else { files[Int(nth) % files.size] }
+}
+
+// Moves the file called spare into a layer, in place of whatever is in the way.
+fn move_spare_to(level: Level, spot: Spot) { io.rename("spare", make_room(level, spot)) }
+
+fn make_room(level: Level, spot: Spot) -> Path {
+  path = "{level.name}/{spot.path}"
+  for at in 0..path.size {
+    if path[at] == '/' and io.stat(place(path[..at]))?.kind is not some(:folder) {
+      io.remove(place(path[..at]))
+      io.make_folders(place(path[..at]))
+    }
+  }
+
+  io.remove_tree(place(path))
+  place(path)
+}
+
+fn fill(file: io.File, contents: Str) {
+  file.resize(0)
+  file.write_at(0, contents)
+}
+
+// Returns none if there are no files, or somebody else is saving this one.
+fn Studio.open(self, nth: u8) -> io.File? {
+  path = place(try @file(nth))
+  if io.read_text(path) == audit.half_saved { return none }
+
+  // The watcher gets to see a link before it's written through. One that comes and goes unseen is
+  // left to the rescan, which has its own test.
+  if (try file_details.metadata(path, false)).links > 1 { _ = tasks.sleep(short_pause) }
+  io.open_to_write(path)
+}
+
+fn Studio.leave_half_saved(edit self, take file: io.File) {
+  fill(file, audit.half_saved)
+  @open_files.push(file)
+}
+
+fn finish(take file: io.File, color: Color) {
+  fill(file, color.name)
+  file.close()
+}
+
+fn Studio.act(edit self, action: Action) {
+  match action {
+    :replace(level, spot, color) => {
+      save("spare", color.name)
+      move_spare_to(level, spot)
+    }
+    :overwrite(nth, color) => finish(@open(nth) else return, color)
+    :start_saving(nth) => @leave_half_saved(@open(nth) else return)
+    :start_new(level, spot) => @leave_half_saved(io.open_to_write(make_room(level, spot)))
+    :finish_saving(color) => finish(@open_files.pop() else return, color)
+    :link(nth, level, spot) => {
+      file_details.make_hard_link(place(@file(nth) else return), "spare")
+      move_spare_to(level, spot)
+    }
+    :move(nth, level, spot) => {
+      io.rename(place(@file(nth) else return), "spare")
+      move_spare_to(level, spot)
+    }
+    :remove_file(nth) => io.remove(place(@file(nth) else return))
+    :remove(level, spot) => _ = make_room(level, spot)
+    :swap_folders(one, other) => _ = io.swap(place(one.name), place(other.name))
+    :swap_lines(one, other) => {
+      @order.swap(Int(one), Int(other))
+      save("stack", @order.join("\n"))
+    }
+    :pause => _ = tasks.sleep(short_pause)
+  }
+}
+
+test "each batch matches the model, with hard links and unfinished saves" (rounds: Rounds)
+    with scenarios {
+  with_watcher("--json", session => on_machine(() => {
+    // Few drawn rounds would get as far as editing a link that they had made themselves.
+    file_details.make_hard_link("base/kits/home", "patch/b")
+    _ = session.news()
+
+    var studio = Studio { order: ["base", "season", "patch"] }
+    var expected = Audit(studio.snapshot())
+    for actions in rounds {
+      for action in actions { studio.act(action) }
+      expected.check(session.news(2s).lines().map(line => "{line}"), studio.snapshot())
+    }
+  }))
 }

@@ -42,6 +42,15 @@ with Watcher("--settle", "500ms", stack=os.path.abspath("stack")) as watcher:
     save("base/kits/home", "blue")
     watcher.expect("changed kits/home", "changed odd\n\U0010feff")
 
+    # A file that's open under one name is half saved under all, even after that name has gone.
+    os.link("base/kits/home", "base/kits/retro")
+    watcher.expect("added kits/retro")
+    with open("base/kits/retro", "w") as file:
+        os.remove("base/kits/retro")
+        watcher.expect("removed kits/retro")
+        file.write("maroon")
+    watcher.expect("changed kits/home", "changed odd\n\U0010feff")
+
     # The kernel's queue overflows while the watcher is stopped, so the last edits have no events.
     watcher.process.send_signal(signal.SIGSTOP)
     for _ in range(int(open("/proc/sys/fs/inotify/max_queued_events").read())):
