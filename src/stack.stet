@@ -99,6 +99,10 @@ pub fn Stack.mark_problems_stale(edit self) {
   for layer in @layers { @scanners[layer.name].mark_problems_stale() }
 }
 
+pub fn Stack.is_being_written(self, layer: Str, path: Str) -> Bool {
+  @scanners[layer].problems.get(path) is some(:being_written)
+}
+
 pub fn Stack.needs_retry(self) -> Bool {
   @troubles().any(trouble => match trouble {
     :in_layer(_, _, problem) => problem.needs_retry()

@@ -68,9 +68,12 @@ fn Watcher.take_notices(edit self, deadline: MonotonicTime) -> Bool {
   }
 }
 
-// A file that stays open, such as a log, puts off only the first report.
+// A file that stays open, such as a log, puts off only the first report. If it has since been
+// closed and read, a write starts a new save, which a scan has to find before the report.
 fn Watcher.is_noise(self, notice: Notice) -> Bool {
-  notice is :path(layer, path, :written) and @troubles.has(:in_layer(layer, path, :being_written))
+  notice is :path(layer, path, :written)
+    and @troubles.has(:in_layer(layer, path, :being_written))
+    and @stack.is_being_written(layer, path)
 }
 
 fn Watcher.warn_of_new_troubles(edit self) {

@@ -334,6 +334,18 @@ test "a log that stays open doesn't hold up later reports" with scenarios {
   })
 }
 
+test "a slow save that's closely followed by another is reported after the second" with scenarios {
+  with_watcher(session => {
+    news = session.after(() => {
+      save_slowly("patch/ball", "sil", "ver")
+      _ = tasks.sleep(short_pause)
+      save_slowly("patch/ball", "bro", "nze")
+    })
+
+    expect news == "changed ball from patch\nreload 1 file\n"
+  })
+}
+
 test "an edit through one hard link is seen under the others" with scenarios {
   with_watcher(session => {
     _ = session.after(() => file_details.make_hard_link("base/kits/home", "patch/retro"))
