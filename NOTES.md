@@ -26,7 +26,7 @@ SPEC.md is a short brief, so these were decided here. README.md describes each a
 - A stack file has to name at least one layer, and none twice.
 - Where Linux can't say whether a file is open for writing, as with another user's, a save counts as complete at its close, when it or its folder is moved into place, or after 5 s without a write. A close isn't heard in a folder that's too new to be watched, or under another hard link, so that file waits the 5 s. Such a stack file is read as it stands.
 - A file that's open for writing when the watcher starts is taken as it stands. One that can't be read then is reported as changed once it can, since its earlier bytes are unknown.
-- A save through one hard link counts under all the file's names. Only the next rescan finds one that went through a link outside the layers, or through a link that was made and removed between two scans.
+- A save through one hard link counts under all the file's names. If it went through a link outside the layers, or one so new that no scan had seen it, it may take the next rescan to find it.
 - A folder that can't be read keeps the files that it was last seen with. What can't be read or watched is tried again every second, with one warning.
 - In JSON, a byte B of a name that isn't UTF-8 is written as the character U+10FE00 + B. Plain lines show U+FFFD, and quote any name that has spaces or odd characters.
 - Nothing is saved between runs, so changes made while the watcher is stopped aren't reported.

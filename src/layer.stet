@@ -17,7 +17,15 @@ pub data File { digest: Digest? = none, stamp: Stamp? = none, was_just_written: 
 
 pub fn File.is_unchanged(self, now: Stamp) -> Bool { @stamp == now and not @was_just_written }
 
-pub type Entry = file(File) | folder | marker
+pub type Entry = file(File) | folder | marker(Inode?)
+
+pub fn Entry.inode(self) -> Inode? {
+  match self {
+    :file(file) => file.stamp?.inode
+    :marker(inode) => inode
+    :folder => none
+  }
+}
 
 pub type Layer {
   pub readonly name: Text,
@@ -94,7 +102,7 @@ pub fn Layer.collect_files(self, folder: Str, edit paths: Set<Text>) {
     match entry {
       :file(_) => paths.add(names.join(folder, name))
       :folder => @collect_files(names.join(folder, name), edit paths)
-      :marker => {}
+      :marker(_) => {}
     }
   }
 }

@@ -11,7 +11,7 @@ pub fn save(edit into: Layer, path: Str, contents: Str?) {
   route = Route.to(path)
   for step in route.folders { into.put(names.join(step.folder, step.name), :folder) }
   file = File { digest: contents.map(text => digest_of(text)) }
-  into.put(path, if names.is_marker(route.file.name) { :marker } else { :file(file) })
+  into.put(path, if names.is_marker(route.file.name) { :marker(none) } else { :file(file) })
 }
 
 // Returns a layer in which each file holds the layer's name.

@@ -140,13 +140,13 @@ fn Scanner.examine(
 ) fails io.Error {
   (folder, name) = names.split(path)
   found = file_details.metadata_in(pass.top, path) else fail pass.top.error(path, :missing)
-  if names.is_marker(name) { return layer.put(path, :marker) }
+  stamp = contents.stamp_of(found)
+  if names.is_marker(name) { return layer.put(path, :marker(stamp.inode)) }
 
   match found.kind {
     :file => {
       // A file that's stale by its own name is read whatever its stamp says.
-      looks_same = layer.entry(folder, name) is some(:file(known))
-        and known.is_unchanged(contents.stamp_of(found))
+      looks_same = layer.entry(folder, name) is some(:file(known)) and known.is_unchanged(stamp)
       if looks_same and not pass.stale.has(path) { return }
       layer.put(path, :file(File {}))
       pass.unread.push(path)

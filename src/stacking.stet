@@ -19,8 +19,8 @@ pub spec fn provides(layer: Layer, route: Route) -> Bool {
 }
 
 spec fn marks(layer: Layer, step: Step) -> Bool {
-  layer.entry(step.folder, step.marker) is some(:marker)
-    or layer.entry(step.folder, names.folder_marker) is some(:marker)
+  layer.entry(step.folder, step.marker) is some(:marker(_))
+    or layer.entry(step.folder, names.folder_marker) is some(:marker(_))
 }
 
 // A layer hides a path by a marker for it or for a folder above it, by a folder in its place, or by
@@ -107,7 +107,7 @@ fn find(layer: Layer, kind: CoverKind, folder: Str, name: Str) -> Cover? {
   found: CoverKind = match try layer.entry(folder, name) {
     :file(_) => :file
     :folder => :folder
-    :marker => :marker
+    :marker(_) => :marker
   }
 
   if found == kind {

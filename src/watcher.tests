@@ -398,6 +398,14 @@ test "an edit through a hard link is seen even if that link is removed at once" 
   })
 }
 
+test "an edit is seen even through a hard link that's a marker" with scenarios {
+  with_watcher(session => {
+    expect session.after(() => file_details.make_hard_link("patch/ball", "patch/.wh.boots")) == ""
+    expect session.after(() => save_slowly("patch/.wh.boots", "sil", "ver"))
+      == "changed ball from patch\nreload 1 file\n"
+  })
+}
+
 test "a rescan finds an edit through a hard link that was never seen" with scenarios {
   link = each("outside", "patch/retro")
   with_watcher("--rescan 10s", session => {
