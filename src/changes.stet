@@ -48,6 +48,25 @@ pub fn Reported.change(self, now: Standing?) -> Change? {
       or (result is some(:uncovered(layer, _) | :same(layer, _)) and layer == after.layer)
   }
 
+  // A change names the layer that the game had the file from, and the one that it has it from now.
+  claim match result {
+    some(:added(layer)) => now?.visible?.layer == layer and @visible is none
+    some(:changed(layer, was) | :same(layer, was)) =>
+      now?.visible?.layer == layer and @visible?.layer == was
+    some(:uncovered(layer, was)) => now?.visible?.layer == layer and @visible?.layer == was
+    some(:removed(was, _)) => now?.visible is none and @visible?.layer == was
+    none => now?.visible == @visible or (now?.visible is some(after) and after.digest is none)
+  }
+
+  // If a removed file is only hidden, the change says by what.
+  claim if result is some(:removed(_, cover)) {
+    if now is some(standing) and standing.hidden.size > 0 {
+      cover == standing.cover
+    } else {
+      cover is none
+    }
+  }
+
   if is_undecided(now) { return none }
   winner = now?.visible else return :removed((try @visible).layer, cover_of_hidden(now))
   was_there = @versions.any(version => version.layer == winner.layer)
@@ -81,8 +100,8 @@ pub fn Reported.hidden_edits(self, now: Standing, old_layers: [Text]) -> List<Hi
   }
 
   claim every warning in result {
-    any version in now.hidden {
-      version.layer == warning.layer and not @versions.has(version)
+    warning.cover == now.cover and old_layers.has(warning.layer) and any version in now.hidden {
+      version.layer == warning.layer and version.digest is not none and not @versions.has(version)
     }
   }
 

@@ -11,7 +11,13 @@ pub fn is_marker(name: Str) -> Bool { name.starts_with(marker_prefix) }
 
 pub fn is_path(text: Str) -> Bool { text.split('/').all(name => name is not "" | "." | "..") }
 
+pub spec fn joined(folder: [u8], name: [u8]) -> [u8] {
+  if folder.size == 0 { name } else { folder + ['/'] + name }
+}
+
 pub fn join(folder: Str, name: Str) -> Text {
+  claim result == joined(folder, name)
+
   if folder.is_empty() { name } else { "{folder}/{name}" }
 }
 

@@ -1,6 +1,6 @@
 // Decides which layer wins a path. A stack lists its layers from the lowest to the highest.
 import ./layer { Digest, Layer }
-import ./names { Route, Step }
+import ./names { Route, Step, joined }
 
 // One layer's file at some path.
 pub data Version { layer: Text, digest: Digest? }
@@ -39,6 +39,36 @@ pub spec fn wins(layers: [Layer], at: Int, route: Route) -> Bool {
   }
 }
 
+// The cover's path is that of this entry, and its kind is what the layer really has there.
+spec fn is_entry(cover: Cover, layer: Layer, folder: Str, name: Str) -> Bool {
+  cover.path == joined(folder, name) and match layer.entry(folder, name) {
+    some(:file(_)) => cover.kind is :file
+    some(:folder) => cover.kind is :folder
+    some(:marker(_)) => cover.kind is :marker
+    none => false
+  }
+}
+
+spec fn blocks(cover: Cover, layer: Layer, step: Step) -> Bool {
+  if cover.kind is :marker {
+    is_entry(cover, layer, step.folder, step.marker)
+      or is_entry(cover, layer, step.folder, names.folder_marker)
+  } else {
+    is_entry(cover, layer, step.folder, step.name)
+  }
+}
+
+// The cover is an entry of this layer, and is enough to hide the path in all the layers below.
+spec fn covers(cover: Cover, layer: Layer, route: Route) -> Bool {
+  cover.layer == layer.name
+    and (blocks(cover, layer, route.file)
+      or (cover.kind is not :folder and any step in route.folders { blocks(cover, layer, step) }))
+}
+
+pub spec fn is_hidden_by(cover: Cover, layers: [Layer], at: Int, route: Route) -> Bool {
+  any above in 0..layers.size { above > at and covers(cover, layers[above], route) }
+}
+
 // Returns none if no layer provides the path or hides it.
 pub fn resolve(layers: [Layer], route: Route) -> Standing? {
   // The game gets the file of the highest layer that has one, unless a layer above hides it.
@@ -57,10 +87,13 @@ pub fn resolve(layers: [Layer], route: Route) -> Standing? {
     }
   }
 
+  // The cover that's named really hides each of them.
   claim if result is some(standing) {
     every version in standing.hidden {
       any at in 0..layers.size {
-        version_in(layers[at], route) == version and not wins(layers, at, route)
+        version_in(layers[at], route) == version
+          and not wins(layers, at, route)
+          and is_hidden_by(standing.cover, layers, at, route)
       }
     }
   }
@@ -86,6 +119,7 @@ pub fn version_in(layer: Layer, route: Route) -> Version? {
 
 fn cover_in(layer: Layer, route: Route) -> Cover? {
   claim (result is not none) == (provides(layer, route) or hides(layer, route))
+  claim if result is some(cover) { covers(cover, layer, route) }
 
   for step in route.folders {
     cover = marker_for(layer, step) else find(layer, :file, step.folder, step.name)
