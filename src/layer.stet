@@ -89,7 +89,8 @@ fn Layer.remove_below(edit self, folder: Str) {
 }
 
 fn Layer.touch(edit self, path: Str) {
-  if not @touched.has("") { @touched.add(names.reach(path)) }
+  (folder, name) = names.split(path)
+  if not @touched.has("") { @touched.add(names.reach(folder, name)) }
 }
 
 // Returns the paths that were touched since the last call. Each stands for all that's below it too.
