@@ -103,6 +103,17 @@ fn last_step(path: Str) -> Step {
   Step { folder, name, marker: "{marker_prefix}{name}" }
 }
 
+pub proof fn parts_rejoin(path: Str) {
+  about folder_of(path)
+  claim is_utf8(folder_of(path)) and is_utf8(name_of(path))
+  claim if is_relative(path) { joined(folder_of(path), name_of(path)) == path }
+}
+
+pub proof fn folder_is_within(path: Str, top: [u8]) {
+  require is_relative(path), not path.is_empty()
+  claim is_within(folder_of(path), top) == (is_within(path, top) and path != top)
+}
+
 // Each entry that's looked up at this step has the path within its reach.
 pub spec fn Step.reaches(self, path: [u8]) -> Bool {
   is_within(path, reach_of(@folder, folder_marker))
