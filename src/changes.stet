@@ -1,5 +1,7 @@
 // Decides what to say about one path, given what was last said about it and how it stands now.
-import ./stacking { Cover, Standing, Version }
+import ./layer { Layer }
+import ./names { Route }
+import ./stacking { Cover, Standing, Version, version_in, wins }
 
 // What has happened to the file that the game gets. `was` is the layer that it used to come from.
 pub type Change =
@@ -17,6 +19,23 @@ pub data HiddenEdit { layer: Text, cover: Cover }
 // What the reports so far have said about a path. `versions` has the last version of each layer
 // that was read in full, whether it was visible or not.
 pub data Reported { visible: Version? = none, versions: List<Version> = [] }
+
+// The reports agree with the layers, as far as their files have been read.
+pub spec fn Reported.is_current(self, layers: [Layer], route: Route) -> Bool {
+  (@visible is none or any at in 0..layers.size { wins(layers, at, route) })
+    and every at, layer in layers {
+      if version_in(layer, route) is some(version) and version.digest is not none {
+        @versions.has(version) and (@visible == version or not wins(layers, at, route))
+      }
+    }
+    and every version in @versions {
+      any layer in layers {
+        version_in(layer, route) is some(now)
+          and now.layer == version.layer
+          and (now.digest is none or now == version)
+      }
+    }
+}
 
 // Nothing is said about the game's file while the winner's bytes are unknown.
 fn is_undecided(now: Standing?) -> Bool { now?.visible is some(winner) and winner.digest is none }
@@ -90,6 +109,21 @@ fn cover_of_hidden(now: Standing?) -> Cover? {
   if standing.hidden.is_empty() { none } else { standing.cover }
 }
 
+// A hidden file has been read, its bytes are new, and the warning names its layer and its cover.
+pub spec fn Reported.calls_for(
+  self,
+  warning: HiddenEdit,
+  now: Standing?,
+  old_layers: [Text],
+) -> Bool {
+  now is some(standing)
+    and warning.cover == standing.cover
+    and old_layers.has(warning.layer)
+    and any version in standing.hidden {
+      version.layer == warning.layer and version.digest is not none and not @versions.has(version)
+    }
+}
+
 // Only files in `old_layers` count, since adding a layer to the stack doesn't edit its files.
 pub fn Reported.hidden_edits(self, now: Standing, old_layers: [Text]) -> List<HiddenEdit> {
   // Each hidden file with new bytes gets a warning, and nothing else does.
@@ -99,11 +133,7 @@ pub fn Reported.hidden_edits(self, now: Standing, old_layers: [Text]) -> List<Hi
     }
   }
 
-  claim every warning in result {
-    warning.cover == now.cover and old_layers.has(warning.layer) and any version in now.hidden {
-      version.layer == warning.layer and version.digest is not none and not @versions.has(version)
-    }
-  }
+  claim every warning in result { @calls_for(warning, now, old_layers) }
 
   now.hidden
     .filter(version => version.digest is not none and not @versions.has(version))
@@ -111,8 +141,25 @@ pub fn Reported.hidden_edits(self, now: Standing, old_layers: [Text]) -> List<Hi
     .map(version => HiddenEdit { layer: version.layer, cover: now.cover })
 }
 
+// A file that hasn't been read in full is remembered as it was, to be compared when it has been.
+pub spec fn Reported.keeps_unread(self, before: Reported, now: Standing?) -> Bool {
+  standing = now else return true
+  (@visible == before.visible or not is_undecided(now))
+    and every unread: Version {
+      if unread.digest is none and (standing.visible == unread or standing.hidden.has(unread)) {
+        @versions.any(version => version.layer == unread.layer)
+          or not before.versions.any(version => version.layer == unread.layer)
+      }
+    }
+    and every version in @versions {
+      before.versions.has(version) or standing.visible == version or standing.hidden.has(version)
+    }
+}
+
 // Returns what has been said about the path once its change and its hidden edits are reported.
 pub fn Reported.after(self, now: Standing?) -> Reported {
+  claim result.keeps_unread(self, now)
+
   standing = now else return Reported {}
   var present = copy standing.hidden
   if standing.visible is some(winner) { present.push(winner) }
@@ -132,5 +179,22 @@ pub proof fn nothing_is_said_twice(reported: Reported, now: Standing?, layers: [
   claim reported.after(now).change(now) is none
   claim if now is some(standing) {
     reported.after(now).hidden_edits(standing, layers).is_empty()
+  }
+}
+
+pub proof fn looking_catches_up(reported: Reported, layers: [Layer], route: Route) {
+  claim reported.after(stacking.resolve(layers, route)).is_current(layers, route)
+}
+
+pub proof fn current_has_no_news(
+  reported: Reported,
+  layers: [Layer],
+  route: Route,
+  old_layers: [Text],
+) {
+  require reported.is_current(layers, route)
+  claim if stacking.resolve(layers, route) returns now {
+    reported.change(now) is none
+      and every warning: HiddenEdit { not reported.calls_for(warning, now, old_layers) }
   }
 }

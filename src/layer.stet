@@ -45,6 +45,7 @@ pub type Layer {
   // No entry changes without a touch.
   claim @touched.has("")
     or (@baseline is some(before) and accounts_for(@touched, before, @listings))
+  claim every method except [take_touched] { @has_baseline_of(old self) }
 
 pub spec fn entry_in(listings: Listings, folder: Str, name: Str) -> Entry? {
   if listings.has(folder) and listings[folder].has(name) { listings[folder][name] } else { none }
@@ -75,6 +76,33 @@ pub spec fn accounts_for(touched: Set<Text>, before: Listings, after: Listings) 
   every folder: Text, name: Text {
     entry_in(before, folder, name) == entry_in(after, folder, name)
       or is_touched(touched, folder, name)
+  }
+}
+
+// These paths stand for all that has changed since the baseline.
+pub spec fn Layer.is_covered_by(self, touched: Set<Text>) -> Bool {
+  touched.has("") or (@baseline is some(before) and accounts_for(touched, before, @listings))
+}
+
+// This is the same layer as `earlier`, and its touches count from what that held.
+pub spec fn Layer.carries_on_from(self, earlier: Layer) -> Bool {
+  @name == earlier.name and @baseline is some(before) and identical(before, earlier.listings)
+}
+
+pub spec fn Layer.has_baseline_of(self, other: Layer) -> Bool {
+  @name == other.name and identical(@baseline, other.baseline)
+}
+
+pub spec fn has_distinct_names(layers: [Layer]) -> Bool {
+  every at in 0..layers.size {
+    every lower in 0..at { layers[lower].name != layers[at].name }
+  }
+}
+
+// Each layer is new, or carries on from one of those in `seen`.
+pub spec fn carry_on_from(layers: [Layer], seen: [Layer]) -> Bool {
+  has_distinct_names(layers) and every layer in layers {
+    layer.baseline is none or any earlier in seen { layer.carries_on_from(earlier) }
   }
 }
 

@@ -68,6 +68,8 @@ pub fn Scanner.scan(
   edit links: Links,
   watch: fn(Str, Path) -> FsError?,
 ) {
+  claim layer.has_baseline_of(old layer)
+
   // Linux announces a close just before the file stops counting as open, so no notice may follow.
   for path, problem in @problems {
     if problem is :being_written { @stale.add(path) }
@@ -98,6 +100,8 @@ pub fn Scanner.scan(
 
 // Whatever can't be examined stays in the index as it was last seen.
 fn Scanner.walk(edit self, edit layer: Layer, watch: fn(Str, Path) -> FsError?) -> Pass? {
+  claim layer.has_baseline_of(old layer)
+
   stale = replace(edit @stale, Set())
   if stale.is_empty() { return none }
   @problems.retain((path, _) => not stale.has(path) and not is_below_any(path, stale))
@@ -128,6 +132,8 @@ fn Scanner.visit(
   path: Str,
   watch: fn(Str, Path) -> FsError?,
 ) {
+  claim layer.has_baseline_of(old layer)
+
   @examine(edit pass, edit layer, path, watch) catch e { @note_failure(edit layer, path, e.reason) }
 }
 
@@ -138,6 +144,8 @@ fn Scanner.examine(
   path: Str,
   watch: fn(Str, Path) -> FsError?,
 ) fails io.Error {
+  claim layer.has_baseline_of(old layer)
+
   (folder, name) = names.split(path)
   found = file_details.metadata_in(pass.top, path) else fail pass.top.error(path, :missing)
   stamp = contents.stamp_of(found)

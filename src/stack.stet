@@ -2,7 +2,7 @@
 import file_details
 import io
 import system { FsError }
-import ./layer { Layer }
+import ./layer { Layer, has_distinct_names }
 import ./links { Links }
 import ./scanner { OpenFiles, Problem, Scanner }
 import ./stack_file
@@ -32,8 +32,19 @@ pub type Trouble =
   | order_kept(BadStackFile)
   | blind_spot(FsError)
 
+// Each layer is new, or is one of those before with its touches still to be taken.
+pub spec fn keep_baselines(layers: [Layer], before: [Layer]) -> Bool {
+  every layer in layers {
+    layer.baseline is none or any earlier in before { layer.has_baseline_of(earlier) }
+  }
+}
+
 // Reads the stack file. The layers are empty until they're scanned.
 pub fn Stack.open(file: Path) -> Stack {
+  claim if succeeds {
+    has_distinct_names(result.layers) and keep_baselines(result.layers, [])
+  }
+
   var stack = Stack { file, layers: [], scanners: Map(), links: Links() }
   stack.set_order(read_stack_file(file, :read_now))
   stack
@@ -41,8 +52,13 @@ pub fn Stack.open(file: Path) -> Stack {
 
 // A layer that stays in the stack keeps its index, so reordering reads no layer's files again.
 fn Stack.set_order(edit self, order: [Text]) {
+  claim @layers.map(layer => layer.name) == order and keep_baselines(@layers, old @layers)
+
   var former = replace(edit @layers, [])
-  for name in order {
+  for done, name in order {
+    invariant @layers.map(layer => layer.name) == order[..done]
+    invariant keep_baselines(@layers, old @layers) and keep_baselines(former, old @layers)
+
     if former.find_where(layer => layer.name == name) is some(at) {
       @layers.push(former.swap_remove(at))
     } else {
@@ -112,6 +128,9 @@ pub fn Stack.needs_retry(self) -> Bool {
 
 // Brings the order, the layers and their watches up to date.
 pub fn Stack.refresh(edit self, edit watches: Watches, open_files: OpenFiles) {
+  claim keep_baselines(@layers, old @layers)
+  claim if has_distinct_names(old @layers) { has_distinct_names(@layers) }
+
   @blind_spot = watches.watch_way(:stack_file, @file)
   @rejection = none
   @set_order(read_stack_file(@file, open_files)) catch bad { @rejection = bad }
@@ -130,6 +149,9 @@ pub fn Stack.refresh(edit self, edit watches: Watches, open_files: OpenFiles) {
 }
 
 fn Stack.scan(edit self, edit watches: Watches, open_files: OpenFiles) {
+  claim @layers.size == old @layers.size
+  claim every at, layer in @layers { layer.has_baseline_of((old @layers)[at]) }
+
   for edit layer in @layers {
     name = copy layer.name
     edit scanner = @scanners[name]

@@ -1,8 +1,10 @@
 // The combined view of a stack, as it was last reported.
+part proofs/view
+
 import ./changes { Change, HiddenEdit, Reported }
-import ./layer { Layer }
-import ./names { Route }
-import ./stacking
+import ./layer { Layer, accounts_for, carry_on_from, has_distinct_names, keeps, more_touches_cover }
+import ./names { Route, is_relative, is_within }
+import ./stacking { Standing, version_in, wins }
 
 // What there is to say after some changes to a stack. Changes and edits are sorted by path.
 pub data Batch {
@@ -13,53 +15,226 @@ pub data Batch {
 
 pub fn Batch.reload_count(self) -> Int { @changes.count(((_, change)) => change.needs_reload()) }
 
-pub type View { pub readonly order: List<Text>, paths: Map<Text, Reported> }
+// The batch has all that there is to say about this path, and nothing else about it.
+spec fn Batch.tells(
+  self,
+  path: Text,
+  before: Reported,
+  now: Standing?,
+  old_layers: [Text],
+) -> Bool {
+  every change: Change {
+    @changes.has((path, change)) == (before.change(now) == change)
+  }
+    and every warning: HiddenEdit {
+      @hidden_edits.has((path, warning)) == before.calls_for(warning, now, old_layers)
+    }
+}
+
+pub type View {
+  pub readonly order: List<Text>,
+  paths: Map<Text, Reported>,
+  // The layers as they were at the last report.
+  pub readonly seen: ProofOnly<List<Layer>>,
+}
+  claim @order == @seen.map(layer => layer.name)
+  // The reports add up to what those layers held, at every path.
+  claim every path: Text {
+    if is_relative(path) and Route.to(path) returns route {
+      reported_in(@paths, path).is_current(@seen, route)
+    }
+  }
+
+spec fn reported_in(paths: Map<Text, Reported>, path: Str) -> Reported {
+  if paths.has(path) { paths[path] } else { Reported {} }
+}
 
 // Starts from the stack as it is, which the game is taken to have loaded.
 pub fn View.new(edit layers: [Layer]) -> View {
-  var view = View { order: layers.map(layer => layer.name), paths: Map() }
-  for path in take_touched_files(edit layers) {
-    now = stacking.resolve(layers, Route.to(path))
-    view.remember(path, Reported { ..Reported {}.after(now), visible: now?.visible })
+  proved require every layer in layers { layer.baseline is none }
+  claim identical(result.seen, layers) and are_taken(layers, old layers)
+
+  touched = take_touched(edit layers)
+  paths = with_files_below(touched, layers)
+  var reports = Map<Text, Reported>()
+  for path in paths {
+    invariant every other: Text {
+      if paths.has(other) and not _rest.has(other) {
+        if Route.to(other) returns route { reported_in(reports, other).is_current(layers, route) }
+      } else {
+        not reports.has(other)
+      }
+    }
+
+    route = Route.to(path)
+    now = stacking.resolve(layers, route)
+    remember(edit reports, path, Reported { ..Reported {}.after(now), visible: now?.visible })
+    proof changes.looking_catches_up(Reported {}, layers, route)
   }
 
-  view
+  prove every path: Text, route: Route {
+    if is_relative(path) and not paths.has(path) and route.leads_to(path) {
+      Reported {}.is_current(layers, route)
+    }
+  } by {
+    skipping_is_safe(Reported {}, [], layers, touched, path, route)
+  }
+
+  View { order: layers.map(layer => layer.name), paths: reports, seen: proof_only(layers) }
 }
 
 pub fn View.visible_count(self) -> Int { @paths.count((_, path) => path.visible is not none) }
 
 // Catches up with the layers. Unless their order is new, it looks only at the paths they touched.
 pub fn View.update(edit self, edit layers: [Layer]) -> Batch {
-  order = layers.map(layer => layer.name)
-  var paths = take_touched_files(edit layers)
-  if order != @order or paths.has("") { paths.extend(@paths.keys()) }
+  proved require carry_on_from(layers, @seen)
 
-  var batch = Batch { new_order: if order == @order { none } else { order } }
-  for path in paths.keys().sorted() {
-    now = stacking.resolve(layers, Route.to(path))
-    before = @paths.swap_remove(path) else Reported {}
-    if before.change(now) is some(change) { batch.changes.push((path, change)) }
-    if now is some(standing) {
-      for warning in before.hidden_edits(standing, @order) {
-        batch.hidden_edits.push((path, warning))
+  // This is about every path, and not only those that it looked at.
+  claim every path: Text {
+    if is_relative(path)
+        and Route.to(path) returns route
+        and stacking.resolve(layers, route) returns now {
+      result.tells(path, reported_in(old @paths, path), now, old @order)
+        and reported_in(@paths, path).keeps_unread(reported_in(old @paths, path), now)
+    }
+  }
+
+  claim identical(@seen, layers) and are_taken(layers, old layers)
+  claim if @order == old @order { result.new_order is none } else { result.new_order == @order }
+
+  touched = take_touched(edit layers)
+  order = layers.map(layer => layer.name)
+  var paths = with_files_below(touched, layers)
+  if order != @order or touched.has("") { paths.extend(@paths.keys()) }
+
+  prove every path: Text, route: Route {
+    if is_relative(path)
+        and not paths.has(path)
+        and route.leads_to(path)
+        and reported_in(@paths, path).is_current(@seen, route) {
+      reported_in(@paths, path).is_current(layers, route)
+    }
+  } by {
+    skipping_is_safe(reported_in(@paths, path), @seen, layers, touched, path, route)
+  }
+
+  var batch = report(edit @paths, paths.keys().sorted(), layers, @order)
+  if order != @order { batch.new_order = order }
+  prove every path: Text, route: Route {
+    if reported_in(old @paths, path).is_current(layers, route) and not paths.has(path) {
+      if stacking.resolve(layers, route) returns now {
+        batch.tells(path, reported_in(old @paths, path), now, @order)
       }
     }
-
-    @remember(path, before.after(now))
+  } by {
+    changes.current_has_no_news(reported_in(old @paths, path), layers, route, @order)
   }
 
   @order = order
+  @seen = proof_only(layers)
   batch
 }
 
-fn View.remember(edit self, path: Str, take reported: Reported) {
-  if reported != Reported {} { @paths[path] = reported }
+fn report(
+  edit reports: Map<Text, Reported>,
+  paths: [Text],
+  layers: [Layer],
+  old_layers: [Text],
+) -> Batch {
+  proved require every at, path in paths { not paths[..at].has(path) }
+  claim result.new_order is none
+  claim every path: Text {
+    is_handled(
+      path,
+      paths.has(path),
+      result,
+      reported_in(old reports, path),
+      reported_in(reports, path),
+      layers,
+      old_layers,
+    )
+  }
+
+  var batch = Batch {}
+  for at, path in paths {
+    invariant batch.new_order is none
+    invariant every other: Text {
+      is_handled(
+        other,
+        paths[..at].has(other),
+        batch,
+        reported_in(old reports, other),
+        reported_in(reports, other),
+        layers,
+        old_layers,
+      )
+    }
+
+    route = Route.to(path)
+    now = stacking.resolve(layers, route)
+    before = reports.swap_remove(path) else Reported {}
+    batch.add(path, before, now, old_layers)
+    remember(edit reports, path, before.after(now))
+    proof changes.looking_catches_up(before, layers, route)
+  }
+
+  batch
 }
 
-// Returns the paths that any layer has touched, and those of every layer's files below them.
-fn take_touched_files(edit layers: [Layer]) -> Set<Text> {
+fn Batch.add(edit self, path: Text, before: Reported, now: Standing?, old_layers: [Text]) {
+  claim @new_order == old @new_order
+  claim every other: Text, change: Change {
+    @changes.has((other, change))
+      == ((old @changes).has((other, change)) or (other == path and before.change(now) == change))
+  }
+
+  claim every other: Text, warning: HiddenEdit {
+    @hidden_edits.has((other, warning))
+      == ((old @hidden_edits).has((other, warning))
+        or (other == path and before.calls_for(warning, now, old_layers)))
+  }
+
+  if before.change(now) is some(change) { @changes.push((path, change)) }
+  if now is some(standing) {
+    for warning in before.hidden_edits(standing, old_layers) { @hidden_edits.push((path, warning)) }
+  }
+}
+
+fn remember(edit reports: Map<Text, Reported>, path: Str, take reported: Reported) {
+  if reported != Reported {} { reports[path] = reported }
+}
+
+// Only the layers' touches have been taken, so the next update can carry on from here.
+pub spec fn are_taken(layers: [Layer], before: [Layer]) -> Bool {
+  layers.size == before.size and every at, layer in layers {
+    layer.name == before[at].name
+      and identical(layer.listings, before[at].listings)
+      and layer.carries_on_from(layer)
+  }
+}
+
+// Returns the paths that any layer has touched.
+fn take_touched(edit layers: [Layer]) -> Set<Text> {
+  claim are_taken(layers, old layers)
+  claim every layer in old layers { layer.is_covered_by(result) }
+
   var touched = Set<Text>()
-  for edit layer in layers { touched.add_all(layer.take_touched()) }
+  for at, edit layer in layers {
+    invariant every lower in 0..at { keeps(touched, (old layers)[lower].touched) }
+
+    touched.add_all(layer.take_touched())
+  }
+
+  prove every layer in old layers { layer.is_covered_by(touched) } by {
+    more_touches_cover(layer, touched)
+  }
+
+  touched
+}
+
+// Returns these paths, and those of every layer's files below them.
+fn with_files_below(touched: Set<Text>, layers: [Layer]) -> Set<Text> {
+  claim every path: Text { result.has(path) or can_skip(path, touched, layers) }
 
   var paths = copy touched
   for folder in touched {

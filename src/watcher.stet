@@ -1,7 +1,8 @@
 // The event loop. A notice only says where to look, and reports come from what's found there.
 import tasks
+import ./layer { carry_on_from, has_distinct_names }
 import ./output { Format }
-import ./stack { Stack, Trouble }
+import ./stack { Stack, Trouble, keep_baselines }
 import ./view { View }
 import ./watches { Notice, Watches }
 import ./wording
@@ -34,6 +35,8 @@ pub fn run(stack_file: Path, timing: Timing, format: Format) {
 
   var rescan_at = Clock.monotonic() + timing.rescan
   while not tasks.is_canceled() {
+    invariant carry_on_from(watcher.stack.layers, view.seen)
+
     retry_at = if watcher.stack.needs_retry() { Clock.monotonic() + retry_time } else { rescan_at }
     _ = watcher.take_notices(min(retry_at, rescan_at))
     is_rescan = Clock.monotonic() >= rescan_at
@@ -49,8 +52,13 @@ pub fn run(stack_file: Path, timing: Timing, format: Format) {
 // Keeps scanning until the folders are quiet. The quiet has to come after a scan, since nothing is
 // heard from a new folder until a scan has watched it.
 fn Watcher.settle(edit self, timing: Timing) {
+  proved require has_distinct_names(@stack.layers)
+  claim has_distinct_names(@stack.layers) and keep_baselines(@stack.layers, old @stack.layers)
+
   latest = Clock.monotonic() + timing.max_wait
   loop {
+    invariant has_distinct_names(@stack.layers) and keep_baselines(@stack.layers, old @stack.layers)
+
     scan_at = Clock.monotonic() + gathering_time
     while @take_notices(scan_at) {}
     @stack.refresh(edit @watches, :wait_for_close)

@@ -6,8 +6,15 @@ spec fn is_cleared(listings: Listings, touched: Set<Text>, folder: Str, name: St
   is_touched(touched, folder, name) and every path, _ in listings { path != joined(folder, name) }
 }
 
-spec fn keeps(touched: Set<Text>, earlier: Set<Text>) -> Bool {
+pub spec fn keeps(touched: Set<Text>, earlier: Set<Text>) -> Bool {
   every path: Text { not earlier.has(path) or touched.has(path) }
+}
+
+pub proof fn more_touches_cover(layer: Layer, touched: Set<Text>) {
+  require keeps(touched, layer.touched)
+  claim layer.is_covered_by(touched)
+
+  prove if layer.touched.has("") { touched.has("") }
 }
 
 // Whole listings may have been removed, and that's all.

@@ -1,0 +1,105 @@
+// Why the paths that an update doesn't look at have nothing to report.
+part of view
+
+// The path wasn't touched, and it's no layer's file below one that was.
+spec fn can_skip(path: Str, touched: Set<Text>, layers: [Layer]) -> Bool {
+  not touched.has(path) and every top in touched {
+    every layer in layers { not (is_within(path, top) and layer.has_file(path)) }
+  }
+}
+
+spec fn is_handled(
+  path: Text,
+  was_looked_at: Bool,
+  batch: Batch,
+  before: Reported,
+  after: Reported,
+  layers: [Layer],
+  old_layers: [Text],
+) -> Bool {
+  if was_looked_at {
+    if Route.to(path) returns route {
+      after.is_current(layers, route)
+        and if stacking.resolve(layers, route) returns now {
+          batch.tells(path, before, now, old_layers) and after.keeps_unread(before, now)
+        }
+    }
+  } else {
+    after == before
+      and every change: Change { not batch.changes.has((path, change)) }
+      and every warning: HiddenEdit { not batch.hidden_edits.has((path, warning)) }
+  }
+}
+
+proof fn untouched_is_unchanged(
+  earlier: Layer,
+  layer: Layer,
+  touched: Set<Text>,
+  path: Str,
+  route: Route,
+) {
+  require is_relative(path), route.leads_to(path), not touched.has(""), not touched.has(path)
+  require earlier.name == layer.name, accounts_for(touched, earlier.listings, layer.listings)
+  claim version_in(earlier, route) == version_in(layer, route)
+  claim stacking.hides(earlier, route) == stacking.hides(layer, route)
+    or any top in touched { is_within(path, top) }
+
+  names.each_step_reaches(route, path)
+}
+
+proof fn skipping_is_safe(
+  reported: Reported,
+  seen: [Layer],
+  layers: [Layer],
+  touched: Set<Text>,
+  path: Str,
+  route: Route,
+) {
+  require is_relative(path), route.leads_to(path), can_skip(path, touched, layers)
+  require reported.is_current(seen, route)
+  require touched.has("") or every layer in layers {
+    any earlier in seen {
+      earlier.name == layer.name and accounts_for(touched, earlier.listings, layer.listings)
+    }
+  }
+
+  require reported == Reported {}
+    or (not touched.has("")
+      and has_distinct_names(layers)
+      and seen.map(layer => layer.name) == layers.map(layer => layer.name))
+  claim reported.is_current(layers, route)
+
+  prove every layer in layers { stacking.provides(layer, route) == layer.has_file(path) }
+
+  if touched.has("") {
+    prove is_within(path, "")
+    prove every layer in layers { not layer.has_file(path) }
+  } else if reported == Reported {} {
+    prove every layer in layers {
+      every earlier in seen {
+        if earlier.name == layer.name and accounts_for(touched, earlier.listings, layer.listings) {
+          version_in(earlier, route) == version_in(layer, route)
+        }
+      }
+    } by {
+      untouched_is_unchanged(earlier, layer, touched, path, route)
+    }
+  } else {
+    prove seen.size == layers.size
+    prove every at, layer in layers { seen[at].name == layer.name }
+    prove every at, layer in layers { accounts_for(touched, seen[at].listings, layer.listings) }
+    prove every at, layer in layers {
+      version_in(seen[at], route) == version_in(layer, route)
+        and (stacking.hides(seen[at], route) == stacking.hides(layer, route)
+          or any top in touched { is_within(path, top) })
+    } by {
+      untouched_is_unchanged(seen[at], layer, touched, path, route)
+    }
+
+    prove every at, layer in layers {
+      stacking.provides(seen[at], route) == stacking.provides(layer, route)
+    }
+
+    prove every at in 0..layers.size { wins(seen, at, route) == wins(layers, at, route) }
+  }
+}
