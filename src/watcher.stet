@@ -27,6 +27,10 @@ type Watcher {
 }
 
 pub fn run(stack_file: Path, timing: Timing, format: Format) {
+  // Each batch goes to be printed once, as it is, before the next is worked out.
+  claim before Format.print_batch(_, news) { last View.update returned batch and news == batch }
+  claim before View.update(_, _) { Format.print_batch.calls.size == View.update.calls.size }
+
   var watcher = Watcher { stack: Stack.open(stack_file), watches: Watches.open() }
   watcher.stack.refresh(edit watcher.watches, :read_now)
   var view = View(edit watcher.stack.layers)
