@@ -5,7 +5,7 @@ import io
 import system { FsError }
 import unix { ChangeKind }
 import ./contents
-import ./layer { File, Layer }
+import ./layer { File, Inode, Layer }
 import ./links { Links }
 import ./names
 import ./writers { Writers }
@@ -27,6 +27,8 @@ pub type Scanner {
   // The paths to look at in the next scan, each with all that's below it.
   stale: Set<Text>,
   writers: Writers,
+  // The folder that `root` led to at the last scan.
+  root_inode: Inode? = none,
 }
 
 // What a scan does with a file that's open for writing. The first view takes the bytes as they are,
@@ -75,6 +77,7 @@ pub fn Scanner.scan(
     if problem is :being_written { @stale.add(path) }
   }
 
+  @check_root()
   pass = @walk(edit layer, watch) else return
   now = Clock.now()
   @writers.forget_idle(Clock.monotonic())
@@ -96,6 +99,13 @@ pub fn Scanner.scan(
       :failed(reason) => @note_failure(edit layer, path, reason)
     }
   }
+}
+
+// No notice says that the layer was replaced if a folder on the way to it can't be watched.
+fn Scanner.check_root(edit self) {
+  found = file_details.metadata(@root, true) catch _ { none }  // The walk will say what's wrong.
+  inode = found.map(details => contents.stamp_of(details).inode)
+  if replace(edit @root_inode, inode) != inode { @mark_stale("") }
 }
 
 // Whatever can't be examined stays in the index as it was last seen.

@@ -75,6 +75,28 @@ test "a day in the life of a uniform" with scenarios {
   })
 }
 
+test "a marker may be a folder, and removing it uncovers what it hid" with scenarios {
+  with_watcher(session => {
+    expect session.after(() => save("season/.wh.kits/readme", "no game file"))
+      == "removed kits/away, was base, hidden by the marker season/.wh.kits\nreload 1 file\n"
+    expect session.after(() => save("base/kits/away", "black"))
+      == "warning base/kits/away is hidden by the marker season/.wh.kits\n"
+    expect session.after(() => io.remove_tree("season/.wh.kits"))
+      == "uncovered kits/away from base\nreload 1 file\n"
+  })
+}
+
+test "an override that's replaced by a symbolic link is gone" with scenarios {
+  with_watcher(session => {
+    news = session.after(() => {
+      io.remove("season/kits/home")
+      file_details.make_symlink("../../patch/ball", "season/kits/home")
+    })
+
+    expect news == "uncovered kits/home from base, was season\nreload 1 file\n"
+  })
+}
+
 test "a folder that moves to another layer is no reload, and is still watched" with scenarios {
   with_watcher(session => {
     expect session.after(() => io.rename("season/kits", "patch/kits"))
@@ -239,6 +261,25 @@ test "folders are polled when the system runs out of watches" with scenarios {
   })
 }
 
+test "a link to a layer is polled if it can't be watched" with scenarios {
+  with_watcher(session => {
+    _ = session.after(() => {
+      save("next/ball", "silver")
+      io.make_folders("builds")
+      file_details.make_symlink("../patch", "builds/latest")
+    })
+
+    main_host().edit_disk(disk => disk.max_watches = 0)
+    _ = session.after(() => save("stack", "builds/latest"))
+    on_machine(() => {
+      io.remove("builds/latest")
+      file_details.make_symlink("../next", "builds/latest")
+    })
+
+    expect session.news(2s) == "changed ball from builds/latest\nreload 1 file\n"
+  })
+}
+
 test "a rescan finds a change that the system didn't announce" with scenarios {
   with_watcher("--rescan 10s", session => {
     main_host().edit_disk(disk => disk.files["patch/boots"] = "black")
@@ -310,6 +351,34 @@ test "another user's layer is complete when it's moved into place" with scenario
   })
 }
 
+fn Session.restart(edit self) {
+  @process.signal(:kill)
+  self = Session { process: start_command("watch stack") }
+  expect @news() == "ready 3 files from base < season < patch\n"
+}
+
+test "a file that's open at the start is taken as it stands" with scenarios {
+  with_watcher(session => {
+    on_machine(() => {
+      file = io.open_to_write("patch/ball")
+      fill(file, "red")
+      session.restart()
+      finish(file, :red)
+    })
+
+    expect session.news(2s) == ""
+  })
+}
+
+test "a file that can't be read at the start has changed once it can" with scenarios {
+  with_watcher(session => {
+    on_machine(() => file_details.chmod("patch/ball", 0))
+    session.restart()
+    expect session.after(() => file_details.chmod("patch/ball", 0o644))
+      == "changed ball from patch\nreload 1 file\n"
+  })
+}
+
 test "half of a stack file isn't taken for a shorter stack" with scenarios {
   with_watcher(session => {
     expect session.after(() => save_slowly("stack", "base\n", "season\npatch\n")) == ""
@@ -372,6 +441,19 @@ test "a file that's being saved through one hard link isn't uncovered under anot
     })
 
     expect session.news(7s) == "uncovered kits/home from base, was season\nreload 1 file\n"
+  })
+}
+
+test "a save through a brand new hard link holds up the file's other names" with scenarios {
+  with_watcher(session => {
+    news = session.after(() => {
+      io.remove("season/kits/home")
+      file_details.make_hard_link("base/kits/home", "patch/retro")
+      save_slowly("patch/retro", "ma", "roon")
+    })
+
+    expect news
+      == "uncovered kits/home from base, was season\nadded retro from patch\nreload 2 files\n"
   })
 }
 

@@ -51,6 +51,28 @@ with Watcher("--settle", "500ms", stack=os.path.abspath("stack")) as watcher:
         file.write("maroon")
     watcher.expect("changed kits/home", "changed odd\n\U0010feff")
 
+    # A write through a mapping is announced only by its close, here under a name that's gone.
+    os.link("base/kits/home", "base/kits/retro")
+    watcher.expect("added kits/retro")
+    watcher.process.send_signal(signal.SIGSTOP)
+    with open("base/kits/retro", "r+b") as file, mmap.mmap(file.fileno(), 0) as mapping:
+        mapping[:] = b"orange"
+    os.remove("base/kits/retro")
+    watcher.process.send_signal(signal.SIGCONT)
+    watcher.expect("changed kits/home", "removed kits/retro", "changed odd\n\U0010feff")
+
+    # A save begins through a link that the watcher has yet to see, and an override goes meanwhile.
+    save("patch/kits/home", "gold")
+    watcher.expect("changed kits/home")
+    watcher.process.send_signal(signal.SIGSTOP)
+    os.link("base/kits/home", "base/kits/retro")
+    with open("base/kits/retro", "w") as file:
+        os.remove("patch/kits/home")
+        watcher.process.send_signal(signal.SIGCONT)
+        watcher.expect()
+        file.write("orange")
+    watcher.expect("uncovered kits/home", "added kits/retro")
+
     # The kernel's queue overflows while the watcher is stopped, so the last edits have no events.
     watcher.process.send_signal(signal.SIGSTOP)
     for _ in range(int(open("/proc/sys/fs/inotify/max_queued_events").read())):
