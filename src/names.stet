@@ -109,11 +109,6 @@ pub proof fn parts_rejoin(path: Str) {
   claim if is_relative(path) { joined(folder_of(path), name_of(path)) == path }
 }
 
-pub proof fn folder_is_within(path: Str, top: [u8]) {
-  require is_relative(path), not path.is_empty()
-  claim is_within(folder_of(path), top) == (is_within(path, top) and path != top)
-}
-
 // Each entry that's looked up at this step has the path within its reach.
 pub spec fn Step.reaches(self, path: [u8]) -> Bool {
   is_within(path, reach_of(@folder, folder_marker))

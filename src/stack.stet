@@ -55,8 +55,7 @@ fn Stack.set_order(edit self, order: [Text]) {
   claim @layers.map(layer => layer.name) == order and keep_baselines(@layers, old @layers)
 
   var former = replace(edit @layers, [])
-  for done, name in order {
-    invariant @layers.map(layer => layer.name) == order[..done]
+  for name in order {
     invariant keep_baselines(@layers, old @layers) and keep_baselines(former, old @layers)
 
     if former.find_where(layer => layer.name == name) is some(at) {

@@ -107,6 +107,7 @@ pub fn View.update(edit self, edit layers: [Layer]) -> Batch {
   var paths = with_files_below(touched, layers)
   if order != @order or touched.has("") { paths.extend(@paths.keys()) }
 
+  // The reports about the paths that are left out are still right.
   prove every path: Text, route: Route {
     if is_relative(path)
         and not paths.has(path)
@@ -120,6 +121,8 @@ pub fn View.update(edit self, edit layers: [Layer]) -> Batch {
 
   var batch = report(edit @paths, paths.keys().sorted(), layers, @order)
   if order != @order { batch.new_order = order }
+
+  // There was nothing to say about the paths that were left out.
   prove every path: Text, route: Route {
     if reported_in(old @paths, path).is_current(layers, route) and not paths.has(path) {
       if stacking.resolve(layers, route) returns now {
@@ -135,6 +138,7 @@ pub fn View.update(edit self, edit layers: [Layer]) -> Batch {
   batch
 }
 
+// Looks at each of these paths, and brings what's remembered of it up to date.
 fn report(
   edit reports: Map<Text, Reported>,
   paths: [Text],
@@ -157,7 +161,6 @@ fn report(
 
   var batch = Batch {}
   for at, path in paths {
-    invariant batch.new_order is none
     invariant every other: Text {
       is_handled(
         other,

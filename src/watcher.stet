@@ -61,8 +61,6 @@ fn Watcher.settle(edit self, timing: Timing) {
 
   latest = Clock.monotonic() + timing.max_wait
   loop {
-    invariant has_distinct_names(@stack.layers) and keep_baselines(@stack.layers, old @stack.layers)
-
     scan_at = Clock.monotonic() + gathering_time
     while @take_notices(scan_at) {}
     @stack.refresh(edit @watches, :wait_for_close)

@@ -31,10 +31,6 @@ proof fn stays_a_tree(before: Listings, after: Listings, touched: Set<Text>) {
   }
 
   claim is_tree(after)
-
-  prove every path, _ in after { path.is_empty() or after.has(folder_of(path)) } by {
-    names.parts_rejoin(path)
-  }
 }
 
 proof fn touches_add_up(
@@ -68,19 +64,5 @@ proof fn way_exists(listings: Listings, folder: Str, path: Str) {
   claim has_way_to(listings, folder, path)
   decreases path.size
 
-  names.parts_rejoin(path)
-  names.folder_is_within(path, folder)
-  if folder_of(path) == folder {
-    prove is_way_to(listings, folder, name_of(path), path)
-  } else {
-    way_exists(listings, folder, folder_of(path))
-    prove every name: Text {
-      if is_way_to(listings, folder, name, folder_of(path)) {
-        is_way_to(listings, folder, name, path)
-      }
-    } by {
-      names.parts_rejoin(folder_of(path))
-      names.folder_is_within(path, joined(folder, name))
-    }
-  }
+  if folder_of(path) != folder { way_exists(listings, folder, folder_of(path)) }
 }

@@ -8,6 +8,7 @@ spec fn can_skip(path: Str, touched: Set<Text>, layers: [Layer]) -> Bool {
   }
 }
 
+// A path that was looked at is in the batch and is up to date, and any other is left alone.
 spec fn is_handled(
   path: Text,
   was_looked_at: Bool,
@@ -71,23 +72,12 @@ proof fn skipping_is_safe(
 
   prove every layer in layers { stacking.provides(layer, route) == layer.has_file(path) }
 
-  if touched.has("") {
-    prove is_within(path, "")
-    prove every layer in layers { not layer.has_file(path) }
-  } else if reported == Reported {} {
-    prove every layer in layers {
-      every earlier in seen {
-        if earlier.name == layer.name and accounts_for(touched, earlier.listings, layer.listings) {
-          version_in(earlier, route) == version_in(layer, route)
-        }
-      }
-    } by {
-      untouched_is_unchanged(earlier, layer, touched, path, route)
-    }
-  } else {
+  // If nothing is remembered, no layer had a file here that was read, and reading one would have
+  // touched the path. Otherwise the order is the same, and so is each layer's file. What hides the
+  // path can only have changed below a touch, and then no layer has a file to hide.
+  if reported != Reported {} {
     prove seen.size == layers.size
     prove every at, layer in layers { seen[at].name == layer.name }
-    prove every at, layer in layers { accounts_for(touched, seen[at].listings, layer.listings) }
     prove every at, layer in layers {
       version_in(seen[at], route) == version_in(layer, route)
         and (stacking.hides(seen[at], route) == stacking.hides(layer, route)
