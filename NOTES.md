@@ -9,6 +9,7 @@ SPEC.md is a short brief, so these were decided here. README.md describes each a
 - **Is saving a hidden file with the bytes that it already had an edit?** No, or copying a layer over itself would bury the real warnings.
 - **What if one layer has a file where another has a folder?** The higher one hides the lower one.
 - **Does the game follow symbolic links inside a layer?** It's taken not to. A layer's own folder may be a link.
+- **Will the watcher run as a different user from the artists?** Then, unless it's root, Linux won't say which files are open, and rule 6 rests on the guess below. A save that pauses for 5 s, or is moved while it's still open, would be reported early, and again when it's complete.
 
 ## Rules that must always hold
 1. The file that the game gets comes from the highest layer that has it, unless something above that layer hides it.

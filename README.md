@@ -66,7 +66,7 @@ While it runs, you can edit the stack file, and replace a layer by renaming it, 
 
 A layer that's deleted and copied back reports only its differences, provided that the copy ends within `--max-wait` and never pauses for `--settle`. Otherwise the half-copied layer is reported too, as the game would see it. Swapping in a finished folder has no such limit.
 
-A file that's open for writing, or can't be read, is reported once it's closed and readable.
+A file that's open for writing, or can't be read, is reported once it's closed and readable. Linux doesn't say whether another user's file is open, so that's a guess, which NOTES.md describes.
 
 The exit code is 1 if `list` or `why` warned of something, 2 for a bad command line or stack file, 3 if inotify or the output fails, and 141 if the reader has gone.
 
@@ -74,23 +74,42 @@ With 500,000 small files on four cores, starting took 9 s and 350 MB. A rescan t
 
 ## What's proved
 
-These hold for any one path, given what the layers were found to contain. Bytes are compared by their SHA-256 hashes.
+The proofs start from what the scans found in the layers, and end at the batch that's handed over to be printed. Bytes are compared by their SHA-256 hashes. They don't rule out a panic or a hang.
 
-- The visible file is that of the highest layer that has one, unless a layer above hides it. All the other versions count as hidden (src/stacking.stet).
-- A reload is asked for exactly when the visible bytes differ from the last ones, or the path appears or disappears. Nothing is said about a winner that hasn't been read in full (src/changes.stet).
-- When a file that was already there comes into view, the report names its layer.
-- A hidden file with new bytes gets a warning, unless its layer has only just joined the stack. No visible or unchanged file gets one.
-- Looking again at a path that hasn't changed repeats no report.
+For any one path (src/stacking.stet and src/changes.stet):
 
-The program can't change a file, since package.stet only lets it read.
+- The visible file is that of the highest layer that has one, unless a layer above hides it. All the other versions count as hidden.
+- A reload is asked for exactly when the visible bytes differ from the last ones, or the path appears or disappears. Nothing is said about a winner that hasn't been read in full.
+- A change names the layer that the file now comes from, and the one that it came from. A file that had already been read and comes into view is `uncovered` or `same`.
+- A hidden file with new bytes gets a warning, unless its layer has only just joined the stack. No visible, unchanged or unread file gets one.
+- What a report says hides a file is really in a higher layer, is the kind of thing that it's called, and is enough to hide that file.
 
-Everything else is only tested: splitting paths and spelling markers, naming what hides a file, scanning, watching, telling when a save is complete, choosing which paths to look at again, and printing. The tests compare it with two independent models, one of them on a real disk with several editors at once (test/studio.py). They also fail disk calls, run out of watches and overflow the kernel's queue.
+For the whole game (src/view.stet and src/watcher.stet):
+
+- Each batch has those changes and warnings for **every** path, and no others, with or without a new order. An update looks at only some paths, and the rest are proved to have nothing to report.
+- After each batch, what's been reported agrees with the layers at every path. A file that hasn't been read in full is remembered as it was.
+- Each batch is handed over to be printed once, unchanged, before the next is worked out.
+
+The program can't change a file, since package.stet only lets it read. The build and the runtime both enforce that. That a scan gives the index only relative paths, and markers only under markers' names, is checked on every call.
+
+## What's only tested
+
+That the scans find what's really on the disk is only tested: watching, hashing, recording each entry, following hard links, and telling when a save is complete. So are the spelling of markers, the order of a batch's lines and that none is repeated, the counts, and the printing.
+
+| Test | Compares |
+|-|-|
+| src/view.tests | Every line of each batch with an independent model (src/model.tests and src/audit.tests), for drawn edits in memory |
+| src/watcher.tests | The same for the whole program on a simulated machine, with drawn hard links, unfinished saves, moves and swapped layers |
+| test/studio.py | Changes and warnings with a second model, on a real disk with several editors at once |
+
+Written cases cover failing disk calls, running out of watches and an overflow of the kernel's queue. Other users' files are tested only on the simulated machine, and network disks not at all.
 
 ## The code
 
 | In src/ | |
 |-|-|
 | names, layer, stacking, changes, view | The rules, with no input or output |
-| stack_file, stack, scanner, contents, writers | Reading the disk |
+| stack_file, stack, scanner, contents, writers, links | Reading the disk |
 | watches, watcher | inotify, and the event loop |
 | main, queries, wording, json_lines, output | The commands, and what they print |
+| proofs/ | Lemmas for layer and view |
