@@ -385,6 +385,17 @@ test "half of a stack file isn't taken for a shorter stack" with scenarios {
   })
 }
 
+test "half of a stack file isn't used if the stack file is a link" with scenarios {
+  with_watcher(session => {
+    _ = session.after(() => {
+      io.rename("stack", "2027")
+      file_details.make_symlink("2027", "stack")
+    })
+
+    expect session.after(() => save_slowly("2027", "base\n", "season\npatch\n")) == ""
+  })
+}
+
 test "a log that stays open doesn't hold up later reports" with scenarios {
   with_watcher("--max-wait 5s", session => {
     on_machine(() => {
