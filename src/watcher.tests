@@ -396,6 +396,47 @@ test "half of a stack file isn't used if the stack file is a link" with scenario
   })
 }
 
+// The ways in which the name `stack` can lead to the file that's edited.
+type Way = direct | link | chain_of_links | through_linked_folder
+
+// Returns the path of the real file.
+fn move_stack_file(way: Way) -> Path {
+  if way is :direct { return "stack" }
+  io.make_folders("stacks")
+  io.rename("stack", "stacks/2027")
+  file_details.make_symlink("2027", "stacks/latest")
+  file_details.make_symlink("stacks", "shelf")
+  target: Path = match way {
+    :chain_of_links => "/here/stacks/latest"
+    :through_linked_folder => "shelf/../shelf/2027"
+    else => "stacks/2027"
+  }
+
+  file_details.make_symlink(target, "stack")
+  "stacks/2027"
+}
+
+test "only a whole stack file is used, wherever it is and whoever owns it" with scenarios {
+  way = each(Way.all)
+  is_ours = each(true, false)
+  order = "patch\nbase\nseason\n"
+  cut = each(0, 3, 6, 11)
+  with_watcher(session => on_machine(() => {
+    path = move_stack_file(way)
+    if not is_ours { give_away(path) }
+    expect session.news(7s) == ""
+    save_slowly(path, order[..cut], order[cut..])
+    expect session.news() == "order patch < base < season\n"
+
+    // Nothing but Linux can know of so long a pause.
+    if is_ours {
+      file = io.open_to_write(path)
+      fill(file, order[..cut])
+      expect session.news(1m) == ""
+    }
+  }))
+}
+
 test "a log that stays open doesn't hold up later reports" with scenarios {
   with_watcher("--max-wait 5s", session => {
     on_machine(() => {
