@@ -25,7 +25,7 @@ SPEC.md is a short brief, so these were decided here. README.md describes each a
 - Anything whose name begins with `.wh.` is a marker, even a folder, and never a game file. Its contents don't matter, and it hides nothing in its own layer.
 - No other name is special, so an editor's backup or a .git folder inside a layer counts as game content.
 - A stack file has to name at least one layer, and none twice.
-- Where Linux can't say whether a file is open for writing, as with another user's, a save counts as complete at its close, when it or its folder is moved into place, or after 5 s without a write. A close isn't heard in a folder that's too new to be watched, or under another hard link, so that file waits the 5 s. Such a stack file is read as it stands.
+- Where Linux can't say whether a file is open for writing, as with another user's, a save counts as complete at its close, when it or its folder is moved into place, or after 5 s without a write. A close isn't heard in a folder that's too new to be watched, or under another hard link, so that file waits the 5 s. The same goes for the stack file.
 - A file that's open for writing when the watcher starts is taken as it stands. One that can't be read then is reported as changed once it can, since its earlier bytes are unknown.
 - A save through one hard link counts under all the file's names. If it went through a link outside the layers, or one so new that no scan had seen it, it may take the next rescan to find it.
 - A folder that can't be read keeps the files that it was last seen with. What can't be read or watched is tried again every second, with one warning.

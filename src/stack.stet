@@ -7,6 +7,7 @@ import ./links { Links }
 import ./scanner { OpenFiles, Problem, Scanner }
 import ./stack_file
 import ./watches { Notice, Subject, Watches }
+import ./writers { Writers }
 
 pub type Stack {
   pub readonly file: Path,
@@ -14,6 +15,8 @@ pub type Stack {
   // Each layer's scanner, under the layer's name.
   scanners: Map<Text, Scanner>,
   links: Links,
+  // The saves of the stack file, under the empty path.
+  writers: Writers,
   // Why the stack file's present contents aren't in use.
   rejection: BadStackFile? = none,
   // Why some folder on the way to a layer or to the stack file isn't watched.
@@ -45,8 +48,8 @@ pub fn Stack.open(file: Path) -> Stack {
     has_distinct_names(result.layers) and keep_baselines(result.layers, [])
   }
 
-  var stack = Stack { file, layers: [], scanners: Map(), links: Links() }
-  stack.set_order(read_stack_file(file, :read_now))
+  var stack = Stack { file, layers: [], scanners: Map(), links: Links(), writers: Writers() }
+  stack.set_order(stack.read_order(:read_now))
   stack
 }
 
@@ -69,21 +72,23 @@ fn Stack.set_order(edit self, order: [Text]) {
   for dropped in former { @scanners.swap_remove(dropped.name) }
 }
 
-fn read_whole(path: Path, open_files: OpenFiles) -> List<u8> {
-  file = file_details.open_regular_file(path)  // A pipe couldn't be read a second time.
-  file.fail_if_changed(() => {
-    if open_files is :wait_for_close and io.is_open_for_writing(path) == true {
-      fail file.error(:busy)
-    }
+fn Stack.read_order(self, open_files: OpenFiles) -> List<Text> {
+  bytes = @read_whole(open_files) catch e { fail BadStackFile(@file, "{e.reason}") }
+  text = bytes.utf8() else fail BadStackFile(@file, "it isn't UTF-8")
+  stack_file.parse(text) catch invalid { fail BadStackFile(@file, "{invalid}") }
+}
 
+fn Stack.read_whole(self, open_files: OpenFiles) -> List<u8> {
+  file = file_details.open_regular_file(@file)  // A pipe couldn't be read a second time.
+  file.fail_if_changed(() => {
+    if open_files is :wait_for_close and @is_being_saved(file) { fail file.error(:busy) }
     file.read_all()
   })
 }
 
-fn read_stack_file(file: Path, open_files: OpenFiles) -> List<Text> {
-  bytes = read_whole(file, open_files) catch e { fail BadStackFile(file, "{e.reason}") }
-  text = bytes.utf8() else fail BadStackFile(file, "it isn't UTF-8")
-  stack_file.parse(text) catch invalid { fail BadStackFile(file, "{invalid}") }
+fn Stack.is_being_saved(self, file: io.File) -> Bool {
+  io.is_open_for_writing(stack_file.without_links(@file))  // It has no answer for a link.
+    else @writers.seems_open("", file_details.metadata_of(file).modified.moment())
 }
 
 pub fn Stack.scan_names(edit self) {
@@ -101,7 +106,7 @@ pub fn Stack.note(edit self, notice: Notice) {
         }
       }
     }
-    :stack_file => {}  // Every refresh reads it.
+    :stack_file(kind) => @writers.note("", kind, Clock.monotonic())  // Every refresh reads it.
     :events_lost => @mark_all_stale()
   }
 }
@@ -132,7 +137,8 @@ pub fn Stack.refresh(edit self, edit watches: Watches, open_files: OpenFiles) {
 
   @blind_spot = watches.watch_way(:stack_file, @file)
   @rejection = none
-  @set_order(read_stack_file(@file, open_files)) catch bad { @rejection = bad }
+  @writers.forget_idle(Clock.monotonic())
+  @set_order(@read_order(open_files)) catch bad { @rejection = bad }
 
   @scan(edit watches, open_files)
   if not @links.is_empty() {

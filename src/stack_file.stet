@@ -1,5 +1,7 @@
 // The stack file names one layer's folder on each line, from the lowest to the highest.
+import file_details
 import system
+import ./watches { max_links }
 
 pub type Invalid = no_layers | repeated(name: Text, line_number: Int) | not_text(line_number: Int)
 
@@ -45,6 +47,17 @@ pub fn folder_of(stack_file: Path, name: Str) -> Path {
   text = stack_file.display()
   (parent, file_name) = text.cut_last('/')
   system.any_path(if name.starts_with("/") or file_name is none { name } else { "{parent}/{name}" })
+}
+
+// Returns a path to the same file whose last name isn't a link.
+pub fn without_links(stack_file: Path) -> Path {
+  var path = stack_file
+  for _ in 0..max_links {
+    target = file_details.link_target(path) catch _ { break }  // It's no link.
+    path = folder_of(path, system.decode_file_name(target))
+  }
+
+  path
 }
 
 expect parse("\u{feff}# 2027\r\nbase/\r\n\n  regions/north america \n")

@@ -13,7 +13,10 @@ pub type Subject =
   | stack_file
 
 // Something that has to be looked at again.
-pub type Notice = path(layer: Text, path: Text, kind: ChangeKind) | stack_file | events_lost
+pub type Notice =
+  | path(layer: Text, path: Text, kind: ChangeKind)
+  | stack_file(ChangeKind)
+  | events_lost
 
 // A subject's interest in a watched folder: in one name there, or else in all of them.
 data Interest { id: Int, subject: Subject, name: Text? = none }
@@ -26,7 +29,7 @@ pub type Watches {
 }
 
 // Linux gives up on a path after following this many links.
-const max_links = 40
+pub const max_links = 40
 
 pub fn Watches.open() -> Watches {
   match Watch.open() {
@@ -137,6 +140,6 @@ fn Interest.notice(self, name: Str, kind: ChangeKind) -> Notice? {
     :folder(layer, path) if name.is_empty() => :path(layer, path, kind)
     :folder(layer, path) => :path(layer, names.join(path, name), kind)
     :layer(layer) => :path(layer, "", kind)
-    :stack_file => :stack_file
+    :stack_file => :stack_file(kind)
   }
 }

@@ -33,7 +33,12 @@ pub fn Writers.forget_idle(edit self, now: MonotonicTime) {
 }
 
 pub fn Writers.has(self, top: io.Folder, path: Str, modified: Moment) -> Bool {
-  top.is_open_for_writing(path) else (@last_writes.has(path) or @has_unheard_write(path, modified))
+  top.is_open_for_writing(path) else @seems_open(path, modified)
+}
+
+// The guess, for when Linux can't say.
+pub fn Writers.seems_open(self, path: Str, modified: Moment) -> Bool {
+  @last_writes.has(path) or @has_unheard_write(path, modified)
 }
 
 // A write has no notice if it came before its folder was watched, or through another hard link.
