@@ -122,6 +122,23 @@ test "a folder that's deleted and slowly copied back is no reload" with scenario
   })
 }
 
+test "a copy that ends within --max-wait is no reload, even if reading it takes longer"
+    with scenarios {
+  with_watcher("--max-wait 2s", session => {
+    on_machine(() => {
+      io.remove_tree("base/kits")
+      save("base/kits/home", "red")
+      main_host().set_disk_fault(:stalled("base/kits/home"))
+      _ = tasks.sleep(100ms)
+      save("base/kits/away", "white")
+    })
+
+    expect session.news(3s) == ""
+    main_host().set_disk_fault(:ok)
+    expect session.news() == ""
+  })
+}
+
 test "folders that are never quiet put a report off only until --max-wait" with scenarios {
   with_watcher("--max-wait 2s", session => {
     on_machine(
