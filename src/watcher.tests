@@ -139,6 +139,34 @@ test "a copy that ends within --max-wait is no reload, even if reading it takes 
   })
 }
 
+// How a layer is copied back. It never pauses for --settle, and ends within --max-wait.
+data Copying { pauses: [Pause; 6], slow_file: Int where 0 <= it < 6, reading_tenths: u8 }
+
+// In milliseconds. The save that follows takes a few more.
+type Pause = Int where 0 <= it <= 190
+
+const copied_files: List<Text> = ["a", "kits/away", "kits/home", "kits/old/home", "movie", "z"]
+
+test "a layer that's copied back reports only its difference, whatever the timing" (
+  copying: Copying,
+) with scenarios {
+  with_watcher("--max-wait 2s", session => {
+    _ = session.after(() => for path in copied_files { save("base/{path}", "same") })
+    on_machine(() => {
+      io.remove_tree("base")
+      for at, path in copied_files {
+        _ = tasks.sleep(Duration.from_ms(copying.pauses[at]))
+        save("base/{path}", if path == "z" { "new" } else { "same" })
+        if at == copying.slow_file { main_host().set_disk_fault(:stalled("base/{path}")) }
+      }
+    })
+
+    _ = tasks.sleep(100ms * Int(copying.reading_tenths))
+    main_host().set_disk_fault(:ok)
+    expect session.news(5s) == "changed z from base\nreload 1 file\n"
+  })
+}
+
 test "folders that are never quiet put a report off only until --max-wait" with scenarios {
   with_watcher("--max-wait 2s", session => {
     on_machine(
