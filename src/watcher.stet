@@ -63,8 +63,14 @@ fn Watcher.settle(edit self, timing: Timing) {
   loop {
     scan_at = Clock.monotonic() + gathering_time
     while @take_notices(scan_at) {}
+
+    // Only a scan that starts after the deadline has all that was done by then.
+    is_overdue = Clock.monotonic() >= latest
     @stack.refresh(edit @watches, :wait_for_close)
-    if not @take_notices(min(Clock.monotonic() + timing.settle, latest)) { return }
+    if is_overdue { return }
+
+    quiet_at = Clock.monotonic() + timing.settle
+    if not @take_notices(min(quiet_at, latest)) and quiet_at <= latest { return }
   }
 }
 
