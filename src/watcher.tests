@@ -139,6 +139,31 @@ test "a copy that ends within --max-wait is no reload, even if reading it takes 
   })
 }
 
+// Linux announces a write when the call ends, and cp copies a whole file in one call.
+fn copy_large_file(path: Str, contents: Str, tenths: Size) {
+  file = io.open_to_write(place(path))
+  for tenth in 0..tenths {
+    main_host().edit_disk(disk => disk.write_file(path, ".".repeat(tenth + 1)))
+    _ = tasks.sleep(100ms)
+  }
+
+  fill(file, contents)
+  file.close()
+}
+
+test "copying a large file back isn't taken for a pause" with scenarios {
+  with_watcher(session => {
+    news = session.after(() => {
+      io.remove("base/kits/home")
+      io.remove("base/kits/away")
+      copy_large_file("base/kits/home", "red", 10)
+      save("base/kits/away", "white")
+    })
+
+    expect news == ""
+  })
+}
+
 // How a layer is copied back. It never pauses for --settle, and ends within --max-wait.
 data Copying { pauses: [Pause; 6], slow_file: Int where 0 <= it < 6, reading_tenths: u8 }
 
