@@ -164,25 +164,59 @@ test "copying a large file back isn't taken for a pause" with scenarios {
   })
 }
 
-// How a layer is copied back. It never pauses for --settle, and ends within --max-wait.
-data Copying { pauses: [Pause; 6], slow_file: Int where 0 <= it < 6, reading_tenths: u8 }
+// How the watcher can learn of a change.
+type Medium = announced | out_of_watches | network
 
-// In milliseconds. The save that follows takes a few more.
-type Pause = Int where 0 <= it <= 190
+fn Medium.empty_base(self) {
+  if self is :network {
+    main_host().edit_disk(disk => disk.files.retain((path, _) => not path.starts_with("base/")))
+  } else {
+    io.remove_tree("base")
+  }
+}
+
+fn Medium.copy_in(self, path: Str, contents: Str, tenths: Size) {
+  if self is :network {
+    main_host().edit_disk(disk => disk.write_file(path, contents))
+  } else {
+    io.make_folders(place(path.cut_last('/').0))
+    copy_large_file(path, contents, tenths)
+  }
+}
+
+// How a layer is copied back. It never pauses for --settle, and ends within --max-wait.
+data Copying {
+  medium: Medium,
+  start_ms: Int where 0 <= it <= 1000,
+  files: [CopiedFile; 6],
+  slow_file: Int where 0 <= it < 6,
+  reading_tenths: u8,
+}
+
+// Opening the file adds a few milliseconds to the pause before it.
+data CopiedFile { pause_ms: Int where 0 <= it <= 190, copying_tenths: Int where 0 <= it <= 6 }
 
 const copied_files: List<Text> = ["a", "kits/away", "kits/home", "kits/old/home", "movie", "z"]
 
 test "a layer that's copied back reports only its difference, whatever the timing" (
   copying: Copying,
 ) with scenarios {
-  with_watcher("--max-wait 2s", session => {
-    _ = session.after(() => for path in copied_files { save("base/{path}", "same") })
+  rescan = if copying.medium is :network { "1s" } else { "1h" }
+  with_watcher("--max-wait 6s --rescan {rescan}", session => {
+    if copying.medium is :out_of_watches { main_host().edit_disk(disk => disk.max_watches = 0) }
+    on_machine(() => for path in copied_files { save("base/{path}", "same") })
+    _ = session.news(3s + Duration.from_ms(copying.start_ms))
     on_machine(() => {
-      io.remove_tree("base")
-      for at, path in copied_files {
-        _ = tasks.sleep(Duration.from_ms(copying.pauses[at]))
-        save("base/{path}", if path == "z" { "new" } else { "same" })
-        if at == copying.slow_file { main_host().set_disk_fault(:stalled("base/{path}")) }
+      copying.medium.empty_base()
+      for at, file in copying.files {
+        path = "base/{copied_files[at]}"
+        _ = tasks.sleep(Duration.from_ms(file.pause_ms))
+        copying.medium.copy_in(
+          path,
+          if path == "base/z" { "new" } else { "same" },
+          file.copying_tenths,
+        )
+        if at == copying.slow_file { main_host().set_disk_fault(:stalled(path)) }
       }
     })
 
