@@ -13,17 +13,20 @@ pub data Inode { device: Int, number: Int }
 // `changed` is the time that the system keeps, which `cp -p` and `touch` can't put back.
 pub data Stamp { inode: Inode, size: Int, changed: FileTime }
 
-// A file has no digest or stamp until all of its bytes have been read. If it had only just been
-// written then, a second write could leave the stamp as it is.
+// A file has no digest until all of its bytes have been read. If it had only just been written
+// then, a second write could leave the stamp as it is.
 pub data File { digest: Digest? = none, stamp: Stamp? = none, was_just_written: Bool = false }
 
-pub fn File.is_unchanged(self, now: Stamp) -> Bool { @stamp == now and not @was_just_written }
+pub fn File.is_unchanged(self, now: Stamp) -> Bool {
+  @digest is not none and @stamp == now and not @was_just_written
+}
 
 pub type Entry = file(File) | folder | marker(Inode?)
 
+// A file has none until it has been read.
 pub fn Entry.inode(self) -> Inode? {
   match self {
-    :file(file) => file.stamp?.inode
+    :file(file) => if file.digest is none { none } else { file.stamp?.inode }
     :marker(inode) => inode
     :folder => none
   }
@@ -163,11 +166,12 @@ pub fn Layer.remove(edit self, path: Str) {
   proof touches_add_up(@baseline else @listings, old @touched, old @listings, @touched, @listings)
 }
 
-// Removes each entry of a folder whose name isn't in `present`.
-pub fn Layer.keep_only(edit self, folder: Str, present: Set<Text>) {
-  listing = @listings.get(folder) else return
+// Removes each entry of a folder whose name isn't in `present`, and returns those names.
+pub fn Layer.keep_only(edit self, folder: Str, present: Set<Text>) -> List<Text> {
+  listing = @listings.get(folder) else return []
   gone = listing.keys().filter(name => not present.has(name))
   for name in gone { @remove(names.join(folder, name)) }
+  gone
 }
 
 fn remove_below(edit listings: Listings, edit touched: Set<Text>, folder: Str) {

@@ -34,7 +34,7 @@ pub fn Links.outdated(self, layer: Layer) -> List<Text> {
   var paths = List<Text>()
   for folder, listing in layer.listings {
     for name, entry in listing {
-      :file(File { digest, stamp: some(stamp), .. }) = entry else continue
+      :file(File { digest: some(digest), stamp: some(stamp), .. }) = entry else continue
       if @latest.get(stamp.inode) is some(newer) and digest != newer {
         paths.push(names.join(folder, name))
       }

@@ -5,7 +5,7 @@ import io
 import system { FsError }
 import unix { ChangeKind }
 import ./contents
-import ./layer { File, Inode, Layer }
+import ./layer { Entry, File, Inode, Layer }
 import ./links { Links }
 import ./names
 import ./writers { Writers }
@@ -24,6 +24,8 @@ pub fn Problem.needs_retry(self) -> Bool { self is not :not_regular }
 pub type Scanner {
   pub readonly root: Path,
   pub readonly problems: Map<Text, Problem>,
+  // Where scans have found something new, at the path or below it, with no notice of it since.
+  pub readonly discoveries: Set<Text> = Set(),
   // The paths to look at in the next scan, each with all that's below it.
   stale: Set<Text>,
   writers: Writers,
@@ -45,7 +47,14 @@ pub fn Scanner.mark_stale(edit self, path: Str) { @stale.add(path) }
 
 pub fn Scanner.note(edit self, path: Str, kind: ChangeKind) {
   @mark_stale(path)
+  @discoveries.swap_remove(path)
   @writers.note(path, kind, Clock.monotonic())
+}
+
+pub fn Scanner.forget_discoveries(edit self) { @discoveries = Set() }
+
+fn Scanner.discover(edit self, path: Str) {
+  if not is_below_any(path, @discoveries) { @discoveries.add(path) }
 }
 
 pub fn Scanner.mark_problems_stale(edit self) {
@@ -105,7 +114,10 @@ pub fn Scanner.scan(
 fn Scanner.check_root(edit self) {
   found = file_details.metadata(@root, true) catch _ { none }  // The walk will say what's wrong.
   inode = found.map(details => contents.stamp_of(details).inode)
-  if replace(edit @root_inode, inode) != inode { @mark_stale("") }
+  if replace(edit @root_inode, inode) != inode {
+    @mark_stale("")
+    @discover("")
+  }
 }
 
 // Whatever can't be examined stays in the index as it was last seen.
@@ -159,30 +171,58 @@ fn Scanner.examine(
   (folder, name) = names.split(path)
   found = file_details.metadata_in(pass.top, path) else fail pass.top.error(path, :missing)
   stamp = contents.stamp_of(found)
-  if names.is_marker(name) { return layer.put(path, :marker(stamp.inode)) }
+  if names.is_marker(name) { return @put(edit layer, path, :marker(stamp.inode)) }
 
   match found.kind {
     :file => {
       // A file that's stale by its own name is read whatever its stamp says.
       looks_same = layer.entry(folder, name) is some(:file(known)) and known.is_unchanged(stamp)
       if looks_same and not pass.stale.has(path) { return }
-      layer.put(path, :file(File {}))
+      @put(edit layer, path, :file(File { stamp }))
       pass.unread.push(path)
     }
     :folder => {
-      if not path.is_empty() { layer.put(path, :folder) }
+      if not path.is_empty() { @put(edit layer, path, :folder) }
       if watch(path, @place_of(path)) is some(reason) { @problems[path] = :unwatched(reason) }
       children = pass.top.list_names(path)
-      layer.keep_only(path, Set.of(children))
+      @keep_only(edit layer, path, Set.of(children))
       for child in children {
         @visit(edit pass, edit layer, names.join(path, child), watch)
       }
     }
     else => {
-      layer.remove(path)
+      @remove(edit layer, path)
       @problems[path] = :not_regular
     }
   }
+}
+
+// A file that's only going to be read again is no discovery.
+fn Scanner.put(edit self, edit layer: Layer, path: Str, entry: Entry) {
+  claim layer.has_baseline_of(old layer)
+
+  (folder, name) = names.split(path)
+  is_known = match (layer.entry(folder, name), entry) {
+    (some(:file(known)), :file(file)) => known.stamp == file.stamp
+    (known, _) => known == entry
+  }
+
+  if not is_known { @discover(path) }
+  layer.put(path, entry)
+}
+
+fn Scanner.remove(edit self, edit layer: Layer, path: Str) {
+  claim layer.has_baseline_of(old layer)
+
+  (folder, name) = names.split(path)
+  if layer.entry(folder, name) is not none { @discover(path) }
+  layer.remove(path)
+}
+
+fn Scanner.keep_only(edit self, edit layer: Layer, folder: Str, present: Set<Text>) {
+  claim layer.has_baseline_of(old layer)
+
+  for name in layer.keep_only(folder, present) { @discover(names.join(folder, name)) }
 }
 
 fn Scanner.place_of(self, path: Str) -> Path {
@@ -193,10 +233,10 @@ fn Scanner.note_failure(edit self, edit layer: Layer, path: Str, reason: FsError
   if reason is not :missing | :not_folder | :link {
     @problems[path] = :unreadable(reason)
   } else if path.is_empty() {
-    layer.keep_only("", Set())
+    @keep_only(edit layer, "", Set())
     @problems[path] = :missing_layer
   } else {
-    layer.remove(path)
+    @remove(edit layer, path)
     @problems.swap_remove(path)
   }
 }

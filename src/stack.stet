@@ -17,6 +17,8 @@ pub type Stack {
   links: Links,
   // The saves of the stack file, under the empty path.
   writers: Writers,
+  // Whether the last refresh found a new order.
+  is_reordered: Bool = false,
   // Why the stack file's present contents aren't in use.
   rejection: BadStackFile? = none,
   // Why some folder on the way to a layer or to the stack file isn't watched.
@@ -123,6 +125,16 @@ pub fn Stack.is_being_written(self, layer: Str, path: Str) -> Bool {
   @scanners[layer].problems.get(path) is some(:being_written)
 }
 
+// Returns a notice of each thing that the last refresh found new, unless one has come since.
+pub fn Stack.discoveries(self) -> List<Notice> {
+  var notices = @layers.flat_map(layer => {
+    @scanners[layer.name].discoveries.map(path => Notice.path(layer.name, path, :written))
+  })
+
+  if @is_reordered { notices.push(:stack_file(:written)) }
+  notices
+}
+
 pub fn Stack.needs_retry(self) -> Bool {
   @troubles().any(trouble => match trouble {
     :in_layer(_, _, problem) => problem.needs_retry()
@@ -138,8 +150,11 @@ pub fn Stack.refresh(edit self, edit watches: Watches, open_files: OpenFiles) {
   @blind_spot = watches.watch_way(:stack_file, @file)
   @rejection = none
   @writers.forget_idle(Clock.monotonic())
+  former_order = @layers.map(layer => layer.name)
   @set_order(@read_order(open_files)) catch bad { @rejection = bad }
+  @is_reordered = @layers.map(layer => layer.name) != former_order
 
+  for layer in @layers { @scanners[layer.name].forget_discoveries() }
   @scan(edit watches, open_files)
   if not @links.is_empty() {
     for layer in @layers {

@@ -42,11 +42,9 @@ pub fn run(stack_file: Path, timing: Timing, format: Format) {
     invariant carry_on_from(watcher.stack.layers, view.seen)
 
     retry_at = if watcher.stack.needs_retry() { Clock.monotonic() + retry_time } else { rescan_at }
-    _ = watcher.take_notices(min(retry_at, rescan_at))
+    was_notified = watcher.take_notices(min(retry_at, rescan_at))
     is_rescan = Clock.monotonic() >= rescan_at
-    if is_rescan { watcher.stack.mark_all_stale() } else { watcher.stack.mark_problems_stale() }
-
-    watcher.settle(timing)
+    watcher.settle(timing, was_notified, is_rescan)
     watcher.warn_of_new_troubles()
     format.print_batch(view.update(edit watcher.stack.layers))
     if is_rescan { rescan_at = Clock.monotonic() + timing.rescan }
@@ -54,24 +52,37 @@ pub fn run(stack_file: Path, timing: Timing, format: Format) {
 }
 
 // Keeps scanning until the folders are quiet. The quiet has to come after a scan, since nothing is
-// heard from a new folder until a scan has watched it.
-fn Watcher.settle(edit self, timing: Timing) {
+// heard from a new folder until a scan has watched it. And a last scan has to confirm it, since
+// nothing is heard from a polled folder, a network disk or a large file that's being copied.
+fn Watcher.settle(edit self, timing: Timing, was_notified: Bool, is_rescan: Bool) {
   proved require has_distinct_names(@stack.layers)
   claim has_distinct_names(@stack.layers) and keep_baselines(@stack.layers, old @stack.layers)
 
   latest = Clock.monotonic() + timing.max_wait
+  var is_busy = was_notified, needs_rescan = is_rescan
   loop {
     scan_at = Clock.monotonic() + gathering_time
-    while @take_notices(scan_at) {}
+    while @take_notices(scan_at) { is_busy = true }
 
     // Only a scan that starts after the deadline has all that was done by then.
     is_overdue = Clock.monotonic() >= latest
-    @stack.refresh(edit @watches, :wait_for_close)
-    if is_overdue { return }
+    may_be_last = is_overdue or not is_busy
+    if may_be_last {
+      if needs_rescan { @stack.mark_all_stale() } else { @stack.mark_problems_stale() }
+    }
 
-    quiet_at = Clock.monotonic() + timing.settle
-    if not @take_notices(min(quiet_at, latest)) and quiet_at <= latest { return }
+    @stack.refresh(edit @watches, :wait_for_close)
+    if is_overdue or (may_be_last and not @has_discoveries()) { return }
+
+    is_busy = @take_notices(min(Clock.monotonic() + timing.settle, latest))
+
+    // A rescan is slow, so it isn't repeated for changes that have now been announced.
+    if may_be_last and not @has_discoveries() { needs_rescan = false }
   }
+}
+
+fn Watcher.has_discoveries(self) -> Bool {
+  not @stack.discoveries().all(notice => @is_noise(notice))
 }
 
 // Returns false if nothing happened before the deadline.

@@ -198,9 +198,7 @@ data CopiedFile { pause_ms: Int where 0 <= it <= 190, copying_tenths: Int where 
 
 const copied_files: List<Text> = ["a", "kits/away", "kits/home", "kits/old/home", "movie", "z"]
 
-test "a layer that's copied back reports only its difference, whatever the timing" (
-  copying: Copying,
-) with scenarios {
+fn expect_only_its_difference(copying: Copying) {
   rescan = if copying.medium is :network { "1s" } else { "1h" }
   with_watcher("--max-wait 6s --rescan {rescan}", session => {
     if copying.medium is :out_of_watches { main_host().edit_disk(disk => disk.max_watches = 0) }
@@ -223,6 +221,61 @@ test "a layer that's copied back reports only its difference, whatever the timin
     _ = tasks.sleep(100ms * Int(copying.reading_tenths))
     main_host().set_disk_fault(:ok)
     expect session.news(5s) == "changed z from base\nreload 1 file\n"
+  })
+}
+
+test "a layer that's copied back reports only its difference, whatever the timing" (
+  copying: Copying,
+) with scenarios {
+  expect_only_its_difference(copying)
+}
+
+test "a scan that lands in an unannounced copy waits for the rest" with scenarios {
+  expect_only_its_difference(Copying {
+    medium: each(Medium.out_of_watches, Medium.network),
+    start_ms: each(0, 500),
+    files: [CopiedFile { pause_ms: 190, copying_tenths: 0 }; 6],
+    slow_file: 0,
+    reading_tenths: 0,
+  })
+}
+
+test "a large file that's still being copied puts off only the first report" with scenarios {
+  with_watcher("--max-wait 2s", session => on_machine(() => {
+    file = io.open_to_write("patch/movie")
+    for tenth in 0..40 {
+      main_host().edit_disk(disk => disk.write_file("patch/movie", ".".repeat(tenth + 1)))
+      if tenth == 30 { save("patch/ball", "silver") }
+      _ = tasks.sleep(100ms)
+    }
+
+    expect session.news(0s) == "changed ball from patch\nreload 1 file\n"
+    file.close()
+  }))
+}
+
+test "an unannounced order that's undone at once isn't reported" with scenarios {
+  start = 50ms * each(0..24)
+  with_watcher("--rescan 1s", session => {
+    _ = tasks.sleep(start)
+    main_host().edit_disk(disk => disk.write_file("stack", "patch\nseason\nbase\n"))
+    _ = tasks.sleep(150ms)
+    main_host().edit_disk(disk => disk.write_file("stack", "base\nseason\npatch\n"))
+    expect session.news(3s) == ""
+  })
+}
+
+test "a rescan isn't repeated for a change that's announced while it runs" with scenarios {
+  with_watcher("--rescan 10s", session => {
+    main_host().set_disk_fault(:stalled("base/kits/away"))
+    expect session.news(11s) == ""
+    on_machine(() => save("patch/ball", "silver"))
+
+    // The rescan has passed base/kits, so only another would see this.
+    main_host().edit_disk(disk => disk.write_file("base/kits/third", "pink"))
+    main_host().set_disk_fault(:ok)
+    expect session.news(5s) == "changed ball from patch\nreload 1 file\n"
+    expect session.news(10s) == "added kits/third from base\nreload 1 file\n"
   })
 }
 
