@@ -144,7 +144,7 @@ pub fn Reported.hidden_edits(self, now: Standing, old_layers: [Text]) -> List<Hi
 // A file that hasn't been read in full is remembered as it was, to be compared when it has been.
 pub spec fn Reported.keeps_unread(self, before: Reported, now: Standing?) -> Bool {
   standing = now else return true
-  (@visible == before.visible or not is_undecided(now))
+  (@visible == before.visible or standing.visible is not some(Version { digest: none, .. }))
     and every unread: Version {
       if unread.digest is none and (standing.visible == unread or standing.hidden.has(unread)) {
         @versions.any(version => version.layer == unread.layer)
@@ -152,7 +152,9 @@ pub spec fn Reported.keeps_unread(self, before: Reported, now: Standing?) -> Boo
       }
     }
     and every version in @versions {
-      before.versions.has(version) or standing.visible == version or standing.hidden.has(version)
+      before.versions.has(version)
+        or (version.digest is not none
+          and (standing.visible == version or standing.hidden.has(version)))
     }
 }
 
