@@ -64,13 +64,13 @@ While it runs, you can edit the stack file, and replace a layer by renaming it, 
 | `--max-wait TIME` | 30s | Report after this long even if they aren't quiet |
 | `--rescan TIME` | 1m | Look this often for changes that Linux doesn't announce, as on a network disk |
 
-A layer that's deleted and copied back reports only its differences, provided that the copy ends within `--max-wait` and never pauses for `--settle`. Otherwise the half-copied layer is reported too, as the game would see it. Swapping in a finished folder has no such limit.
+A layer that's deleted and copied back reports only its differences, provided that the job never pauses for `--settle`, and ends within `--max-wait` of the first change that's waiting to be reported. Otherwise the half-copied layer is reported too, as the game would see it. Deleting a file of a gigabyte can be such a pause, so give a layer with movies a `--settle` of a few seconds. Swapping in a finished folder has no such limit.
 
 A file that's open for writing, or can't be read, is reported once it's closed and readable. Linux doesn't say whether another user's file is open, so that's a guess, which NOTES.md describes.
 
 The exit code is 1 if `list` or `why` warned of something, 2 for a bad command line or stack file, 3 if inotify or the output fails, and 141 if the reader has gone.
 
-With 500,000 small files on four cores, starting took 9 s and 350 MB. A rescan took 2.5 s, and reports wait for it.
+With 500,000 small files on four cores, starting took 9 s and 350 MB. A rescan took 2.5 s, and reports wait for it. One that finds an unannounced change is repeated until it finds no more.
 
 ## What's proved
 
@@ -90,19 +90,19 @@ For the whole game (src/view.stet and src/watcher.stet):
 - After each batch, what's been reported agrees with the layers at every path. A file that hasn't been read in full is remembered as it was.
 - Each batch is handed over to be printed once, unchanged, before the next is worked out.
 
-The program can't change a file, since package.stet only lets it read. The build and the runtime both enforce that. That a scan gives the index only relative paths, and markers only under markers' names, is checked on every call.
+The program can't change a file, since package.stet only lets it read. The build checks that. That a scan gives the index only relative paths, and markers only under markers' names, is checked on every call.
 
 ## What's only tested
 
-That the scans find what's really on the disk is only tested: watching, hashing, recording each entry, following hard links, and telling when a save is complete. So are the spelling of markers, the order of a batch's lines and that none is repeated, the counts, and the printing.
+That the scans find what's really on the disk is only tested: watching, hashing, recording each entry, following hard links, and telling when a save is complete or the folders are quiet. So are the spelling of markers, the order of a batch's lines and that none is repeated, the counts, and the printing.
 
 | Test | Compares |
 |-|-|
 | src/view.tests | Every line of each batch with an independent model (src/model.tests and src/audit.tests), for drawn edits in memory |
-| src/watcher.tests | The same for the whole program on a simulated machine, with drawn hard links, unfinished saves, moves and swapped layers |
+| src/watcher.tests | The same for the whole program on a simulated machine, with drawn hard links, unfinished saves, moves and swapped layers. Also drawn copies of a layer, with slow reads, large files and changes that Linux doesn't announce |
 | test/studio.py | Changes and warnings with a second model, on a real disk with several editors at once |
 
-Written cases cover failing disk calls, running out of watches and an overflow of the kernel's queue. Other users' files are tested only on the simulated machine, and network disks not at all.
+Written cases cover failing disk calls, running out of watches and an overflow of the kernel's queue. Other users' files are tested only on the simulated machine, and network disks only as changes that it doesn't announce.
 
 ## The code
 
