@@ -1,17 +1,7 @@
 # Notes
 
 ## Open questions
-SPEC.md is a short brief, so these were decided here. README.md describes each answer.
-
-- **What does a marker look like?** Markers are spelled as in container images: `.wh.NAME` and `.wh..wh..opq`. If the game has its own spelling, change src/names.stet.
-- **Where is the stacking order kept?** In a text file with one folder on each line, lowest first.
-- **What if a removed override had the same bytes as the file that it uncovers?** The spec asks both for a report and for no reload. It's reported as `same`, which is no reload.
-- **Is saving a hidden file with the bytes that it already had an edit?** No, or copying a layer over itself would bury the real warnings.
-- **What if one layer has a file where another has a folder?** The higher one hides the lower one.
-- **Does the game follow symbolic links inside a layer?** It's taken not to. A layer's own folder may be a link.
-- **Will the watcher run as a different user from the artists?** Then, unless it's root, Linux won't say which files are open, and rule 6 rests on the guess below. A save that pauses for 5 s, or is moved while it's still open, would be reported early, and again when it's complete.
 - **Do people save through hard links from outside the layers?** Linux announces nothing then, nor for a link that's removed before it's written to, so the save waits for the next rescan. Until then rule 6 doesn't cover it: if its override is removed, the half-saved file is reported as `uncovered`, and there's no second report if it ends up with its old bytes. The alternative is a watch on every file that has several names.
-- **Should one file under two layers get a warning?** After `cp -al base season`, saving season's file in place changes base's too. That gives `changed` and a warning about base's copy, though the game sees the edit. It's kept, since it shows that the base game was altered. The alternative is to say nothing when both are the same file.
 - **Is 200 ms the right default for `--settle`?** Deleting a 1.5 GB file can show no change for half a second, so deleting such a layer and copying it back is reported half done. A longer default would delay every report.
 
 ## Rules that must always hold
@@ -31,8 +21,19 @@ SPEC.md is a short brief, so these were decided here. README.md describes each a
 - Where Linux can't say whether a file is open for writing, as with another user's, a save counts as complete at its close, when it or its folder is moved into place, or after 5 s without a write. A close isn't heard in a folder that's too new to be watched, or under another hard link, so that file waits the 5 s. The same goes for the stack file.
 - A file that's open for writing when the watcher starts is taken as it stands. One that can't be read then is reported as changed once it can, since its earlier bytes are unknown.
 - A save through one hard link counts under all the file's names. If it went through a link outside the layers, or one so new that no scan had seen it, it may take the next rescan to find it.
-- Asking Linux whether a file is open holds a lease on it for an instant. A program that opens it to write just then, with `O_NONBLOCK`, is told to try again.
 - A file that keeps growing while it's open, such as a log or a large copy, puts off one report until `--max-wait`, and no later ones.
 - A folder that can't be read keeps the files that it was last seen with. What can't be read or watched is tried again every second, with one warning.
 - In JSON, a byte B of a name that isn't UTF-8 is written as the character U+10FE00 + B. Plain lines show U+FFFD, and quote any name that has spaces or odd characters.
 - Nothing is saved between runs, so changes made while the watcher is stopped aren't reported.
+
+### Settled by the owner
+- Markers are spelled as in container images: `.wh.NAME` and `.wh..wh..opq`.
+- The stacking order is kept in a text file with one folder on each line, lowest first.
+- If a removed override had the same bytes as the file that it uncovers, that's reported as `same`, which is no reload.
+- Saving a hidden file with the bytes that it already had is no edit.
+- Where one layer has a file and another has a folder, the higher one hides the lower one.
+- The game doesn't follow symbolic links inside a layer. A layer's own folder may be a link.
+- Unless the watcher is root, rule 6 rests on the 5 s guess for another user's files. A save that pauses for 5 s, or is moved while it's still open, is reported early, and again when it's complete.
+- After `cp -al base season`, saving season's file in place changes base's too. That gives `changed`, and also a warning about base's twin, which shows that the base game was altered.
+- Asking Linux whether a file is open holds a lease on it for an instant. A program that opens it to write just then, with `O_NONBLOCK`, is told to try again.
+- A tree that's thousands of folders deep may be slow, and hold up reports.
