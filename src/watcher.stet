@@ -11,6 +11,8 @@ pub data Timing {
   settle: Duration,    // how long the folders have to be quiet before a report
   max_wait: Duration,  // how long a report can be put off because they aren't
   rescan: Duration,    // how often to look for changes that the system doesn't announce
+  // Deleting a file of this size can take longer than `settle`. Only tests change it.
+  large_file_bytes: Int = 100_000_000,
 }
 
 // Notices are gathered for this long before each scan, since one save makes several.

@@ -10,6 +10,10 @@ import ./model { Color, Level, Spot, Tree }
 type Session { process: HostProcess, seen: Size = 0 }
 
 fn with_watcher(options: Str = "", scene: fn(edit Session)) {
+  with_program(main.main, options, scene)
+}
+
+fn with_program(program: concurrent fn() -> u8, options: Str = "", scene: fn(edit Session)) {
   files: List<(Str, [u8])> = [
     ("stack", "base\nseason\npatch\n"),
     ("base/kits/home", "red"),
@@ -17,7 +21,7 @@ fn with_watcher(options: Str = "", scene: fn(edit Session)) {
     ("season/kits/home", "stripes"),
     ("patch/ball", "gold"),
   ]
-  scenarios.run(main.main, autostart: false, files: files, () => {
+  scenarios.run(program, autostart: false, files: files, () => {
     var session = Session { process: start_command("watch stack {options}") }
     expect session.news()
       == if options == "--json" {
@@ -835,6 +839,53 @@ test "each batch matches the model, with hard links and unfinished saves" (round
     for actions in rounds {
       for action in actions { studio.act(action) }
       expected.check(session.news(2s).lines().map(line => "{line}"), studio.snapshot())
+    }
+  }))
+}
+
+// In these tests a file that holds "green" or "stripes" is large, and one that holds "blue" isn't.
+// test/movies.py has the real sizes.
+const large_file_bytes = 5
+
+fn watch_small_movies(settle: Duration, max_wait: Duration, format: Format) -> u8 {
+  run("stack", Timing { settle, max_wait, rescan: 1h, large_file_bytes }, format) catch _ {
+    return 1
+  }
+
+  0
+}
+
+fn has_lost_a_large_file(reported: Snapshot, now: Snapshot) -> Bool {
+  trees = Map.of_pairs(now)
+  reported.any(((layer, tree)) => tree.any((path, contents) => {
+    contents is some(text)
+      and text.size >= large_file_bytes
+      and trees[layer].get(path) is not some(some(_))
+  }))
+}
+
+test "a job may pause for 3 s while a large file is gone, and otherwise for --settle" (
+  rounds: Rounds,
+  is_patient: Bool,
+) with scenarios {
+  settle = if is_patient { 4s } else { 500ms }
+  with_program(() => watch_small_movies(settle, 1h, :json), "--json", session => on_machine(() => {
+    var studio = Studio { order: ["base", "season", "patch"] }
+    var expected = Audit(studio.snapshot()), step = 0
+    for actions in rounds {
+      reported = studio.snapshot()
+      for action in actions {
+        studio.act(action)
+        is_gone = has_lost_a_large_file(reported, studio.snapshot())
+
+        // This starts the wait, and gives it a report to end with, even if the action did nothing.
+        step += 1
+        save("patch/step", "{step}")
+        wait = if is_gone { max(settle, 3s) } else { settle }
+        expect session.news(wait - 300ms) == ""
+      }
+
+      expected.check(session.news(600ms).lines().map(line => "{line}"), studio.snapshot())
     }
   }))
 }
