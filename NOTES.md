@@ -2,7 +2,6 @@
 
 ## Open questions
 - **Do people save through hard links from outside the layers?** Linux announces nothing then, nor for a link that's removed before it's written to, so the save waits for the next rescan. Until then rule 6 doesn't cover it: if its override is removed, the half-saved file is reported as `uncovered`, and there's no second report if it ends up with its old bytes. The alternative is a watch on every file that has several names.
-- **Is 200 ms the right default for `--settle`?** Deleting a 1.5 GB file can show no change for half a second, so deleting such a layer and copying it back is reported half done. A longer default would delay every report.
 
 ## Rules that must always hold
 1. The file that the game gets comes from the highest layer that has it, unless something above that layer hides it.
@@ -12,6 +11,7 @@
 5. If I save an edit that the game won't see, I'm told what hides it. I get no such warning about a file that the game does see.
 6. A file that's half saved or can't be read is never reported as changed or removed.
 7. The watcher never changes my files.
+8. A layer that's deleted and copied back within README.md's waits reports only its differences, and an ordinary save or removal is still reported after `--settle`.
 
 ## Other rules that a user would notice
 - Adding a layer to the stack, or reordering it, gives no warnings about the files that end up hidden. Replacing a layer warns about each hidden file whose bytes are new.
@@ -22,6 +22,7 @@
 - A file that's open for writing when the watcher starts is taken as it stands. One that can't be read then is reported as changed once it can, since its earlier bytes are unknown.
 - A save through one hard link counts under all the file's names. If it went through a link outside the layers, or one so new that no scan had seen it, it may take the next rescan to find it.
 - A file that keeps growing while it's open, such as a log or a large copy, puts off one report until `--max-wait`, and no later ones.
+- A large file is back as soon as any regular file is at its path in its layer, even a smaller or unfinished one. A marker is never a large file. A batch with nothing to print counts as the last report.
 - A folder that can't be read keeps the files that it was last seen with. What can't be read or watched is tried again every second, with one warning.
 - In JSON, a byte B of a name that isn't UTF-8 is written as the character U+10FE00 + B. Plain lines show U+FFFD, and quote any name that has spaces or odd characters.
 - Nothing is saved between runs, so changes made while the watcher is stopped aren't reported.
@@ -36,4 +37,5 @@
 - Unless the watcher is root, rule 6 rests on the 5 s guess for another user's files. A save that pauses for 5 s, or is moved while it's still open, is reported early, and again when it's complete.
 - After `cp -al base season`, saving season's file in place changes base's too. That gives `changed`, and also a warning about base's twin, which shows that the base game was altered.
 - Asking Linux whether a file is open holds a lease on it for an instant. A program that opens it to write just then, with `O_NONBLOCK`, is told to try again.
+- `--settle` stays at 200 ms, since artists want quick answers. Only a large file that's gone makes the wait longer.
 - A tree that's thousands of folders deep may be slow, and hold up reports.

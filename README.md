@@ -64,7 +64,9 @@ While it runs, you can edit the stack file, and replace a layer by renaming it, 
 | `--max-wait TIME` | 30s | Report after this long even if they aren't quiet |
 | `--rescan TIME` | 1m | Look this often for changes that Linux doesn't announce, as on a network disk |
 
-A layer that's deleted and copied back reports only its differences, provided that the job never pauses for `--settle`, and ends within `--max-wait` of the first change that's waiting to be reported. Otherwise the half-copied layer is reported too, as the game would see it. Deleting a file of a gigabyte can be such a pause, so give a layer with movies a `--settle` of a few seconds. Swapping in a finished folder has no such limit.
+Deleting a large file takes a while, and such a pause can't be told from the end of a job. So while a file that had 100,000,000 bytes or more at the last report, visible or hidden, is gone from its path in its layer, the folders have to be quiet for 3 s, or for `--settle` if that's longer. Once the file is back, or that wait has run out, the usual `--settle` applies again. `--max-wait` ends any wait. Taking a layer out of the stack file doesn't count as its files going.
+
+A layer that's deleted and copied back reports only its differences, provided that the job never pauses for as long as the wait that applies, and ends within `--max-wait` of the first change that's waiting to be reported. Otherwise the half-copied layer is reported too, as the game would see it. That happens if deleting a movie takes over 3 s, or if the copy pauses for `--settle` after the last movie is back. Swapping in a finished folder has no such limit.
 
 A file that's open for writing, or can't be read, is reported once it's closed and readable. Linux doesn't say whether another user's file is open, so that's a guess, which NOTES.md describes.
 
@@ -99,7 +101,7 @@ That the scans find what's really on the disk is only tested: watching, hashing,
 | Test | Compares |
 |-|-|
 | src/view.tests | Every line of each batch with an independent model (src/model.tests and src/audit.tests), for drawn edits in memory |
-| src/watcher.tests | The same for the whole program on a simulated machine, with drawn hard links, unfinished saves, moves and swapped layers. Also drawn copies of a layer, with slow reads, large files and changes that Linux doesn't announce |
+| src/watcher.tests | The same for the whole program on a simulated machine, with drawn hard links, unfinished saves, moves and swapped layers. Also drawn copies of a layer, with slow reads, large files and changes that Linux doesn't announce, and drawn jobs that pause for almost the whole wait |
 | test/studio.py | Changes and warnings with a second model, on a real disk with several editors at once |
 
 Written cases cover failing disk calls, running out of watches and an overflow of the kernel's queue. Other users' files are tested only on the simulated machine, and network disks only as changes that it doesn't announce.

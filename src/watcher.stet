@@ -1,5 +1,6 @@
 // The event loop. A notice only says where to look, and reports come from what's found there.
 import tasks
+import ./large_files { LargeFiles }
 import ./layer { carry_on_from, has_distinct_names }
 import ./output { Format }
 import ./stack { Stack, Trouble, keep_baselines }
@@ -43,10 +44,11 @@ pub fn run(stack_file: Path, timing: Timing, format: Format) {
   while not tasks.is_canceled() {
     invariant carry_on_from(watcher.stack.layers, view.seen)
 
+    large_files = LargeFiles(watcher.stack.layers, timing.large_file_bytes)
     retry_at = if watcher.stack.needs_retry() { Clock.monotonic() + retry_time } else { rescan_at }
     was_notified = watcher.take_notices(min(retry_at, rescan_at))
     is_rescan = Clock.monotonic() >= rescan_at
-    watcher.settle(timing, was_notified, is_rescan)
+    watcher.settle(timing, large_files, was_notified, is_rescan)
     watcher.warn_of_new_troubles()
     format.print_batch(view.update(edit watcher.stack.layers))
     if is_rescan { rescan_at = Clock.monotonic() + timing.rescan }
@@ -56,7 +58,13 @@ pub fn run(stack_file: Path, timing: Timing, format: Format) {
 // Keeps scanning until the folders are quiet. The quiet has to come after a scan, since nothing is
 // heard from a new folder until a scan has watched it. And a last scan has to confirm it, since
 // nothing is heard from a polled folder, a network disk or a large file that's being copied.
-fn Watcher.settle(edit self, timing: Timing, was_notified: Bool, is_rescan: Bool) {
+fn Watcher.settle(
+  edit self,
+  timing: Timing,
+  large_files: LargeFiles,
+  was_notified: Bool,
+  is_rescan: Bool,
+) {
   proved require has_distinct_names(@stack.layers)
   claim has_distinct_names(@stack.layers) and keep_baselines(@stack.layers, old @stack.layers)
 
@@ -76,7 +84,8 @@ fn Watcher.settle(edit self, timing: Timing, was_notified: Bool, is_rescan: Bool
     @stack.refresh(edit @watches, :wait_for_close)
     if is_overdue or (may_be_last and not @has_discoveries()) { return }
 
-    is_busy = @take_notices(min(Clock.monotonic() + timing.settle, latest))
+    quiet_time = large_files.quiet_time(@stack.layers, timing.settle)
+    is_busy = @take_notices(min(Clock.monotonic() + quiet_time, latest))
 
     // A rescan is slow, so it isn't repeated for changes that have now been announced.
     if may_be_last and not @has_discoveries() { needs_rescan = false }

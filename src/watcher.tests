@@ -889,3 +889,42 @@ test "a job may pause for 3 s while a large file is gone, and otherwise for --se
     }
   }))
 }
+
+test "--max-wait ends the wait for a large file" with scenarios {
+  with_program(
+    () => watch_small_movies(200ms, 1s, :words),
+    session => {
+      on_machine(() => io.remove("base/kits/away"))
+      expect session.news(900ms) == ""
+      expect session.news(200ms) == "removed kits/away, was base\nreload 1 file\n"
+    },
+  )
+}
+
+test "a layer that leaves the stack isn't waited for, even if it's deleted" with scenarios {
+  is_deleted = each(true, false)
+  with_program(
+    () => watch_small_movies(200ms, 30s, :words),
+    session => {
+      expect session.after(() => if is_deleted { io.remove_tree("season") }) == ""
+      expect session.after(() => save("stack", "base\npatch"))
+        == "order base < patch\nuncovered kits/home from base, was season\nreload 1 file\n"
+    },
+  )
+}
+
+test "a large file is waited for if its layer leaves the stack and comes straight back"
+    with scenarios {
+  with_program(
+    () => watch_small_movies(200ms, 30s, :words),
+    session => on_machine(() => {
+      save("stack", "base\npatch")
+      _ = tasks.sleep(100ms)
+      io.remove_tree("season")
+      save("stack", "base\nseason\npatch")
+      expect session.news(2s) == ""
+      save("season/kits/home", "stripes")
+      expect session.news(5s) == ""
+    }),
+  )
+}

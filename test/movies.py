@@ -17,6 +17,15 @@ def make_season():
     save_movie("season/intro.bik")
 
 
+def seconds_to_report_removing(watcher, path, event):
+    start = time.monotonic()
+    os.remove(f"season/{path}")
+    report = watcher.next()
+    assert (report["event"], report["path"], report["was"]) == (event, path, "season"), report
+    assert watcher.next() == {"event": "reload", "files": 1}
+    return time.monotonic() - start
+
+
 save("stack", "base\nseason\nfence\n")
 save("base/kits/home.png", "red")
 make_season()
@@ -26,3 +35,13 @@ with Watcher() as watcher:
     time.sleep(1)
     make_season()
     watcher.expect()
+
+save_movie("season/small.bik", 99_999_999)
+with Watcher() as watcher:
+    assert 0.2 <= seconds_to_report_removing(watcher, "small.bik", "removed") < 3
+    assert 3 <= seconds_to_report_removing(watcher, "intro.bik", "removed") < 6
+    assert 0.2 <= seconds_to_report_removing(watcher, "kits/home.png", "uncovered") < 3
+
+make_season()
+with Watcher("--max-wait", "1s") as watcher:
+    assert 1 <= seconds_to_report_removing(watcher, "intro.bik", "removed") < 3
