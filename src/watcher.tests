@@ -714,6 +714,32 @@ test "a rescan finds an edit through a hard link that was never seen" with scena
   })
 }
 
+// The simulated machine would announce an ordinary write under all the file's names, unlike Linux.
+fn start_saving_outside(link: Str, first_half: Str) -> io.File {
+  file = io.open_to_write(place(link))
+  main_host().edit_disk(disk => disk.write_file(link, first_half))
+  file
+}
+
+test "a file that's being saved through an outside link is uncovered when it's closed"
+    with scenarios {
+  (first_half, second_half, report) = each(
+    ("r", "ed", "uncovered kits/home from base, was season\nreload 1 file\n"),
+    ("str", "ipes", "same kits/home from base, was season\n"),
+  )
+  with_watcher(session => on_machine(() => {
+    file_details.make_hard_link("base/kits/home", "out")
+    session.restart()
+    file = start_saving_outside("out", first_half)
+    io.remove("season/kits/home")
+    expect session.news(2s) == ""
+    file.write_at(first_half.size, second_half)
+    file.close()
+    expect session.news(2s) == report
+    expect session.news(2m) == ""
+  }))
+}
+
 type Action =
   | replace(Level, Spot, Color)
   | overwrite(nth_file: u8, Color)

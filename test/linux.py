@@ -91,3 +91,18 @@ with Watcher("--settle", "500ms", stack=os.path.abspath("stack")) as watcher:
 
     watcher.process.terminate()
     assert watcher.process.wait(timeout=10) == -signal.SIGTERM
+
+# Linux doesn't announce a save through a link outside the layers.
+save("stack", "lower\nupper\nfence\n")
+save("lower/kits/home", "red")
+os.link("lower/kits/home", "out")
+for first_half, second_half, event in [(b"r", b"ed", "uncovered"), (b"str", b"ipes", "same")]:
+    save("upper/kits/home", "stripes")
+    with Watcher() as watcher:
+        with open("out", "wb", buffering=0) as file:
+            file.write(first_half)
+            os.remove("upper/kits/home")
+            watcher.expect()
+            file.write(second_half)
+        expected = {"event": event, "path": "kits/home", "layer": "lower", "was": "upper"}
+        assert watcher.next() == expected
