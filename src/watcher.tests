@@ -740,6 +740,72 @@ test "a file that's being saved through an outside link is uncovered when it's c
   }))
 }
 
+// The ways in which base/kits/home can come into view.
+type Unveiling =
+  | override_goes
+  | layer_goes
+  | marker_goes
+  | order_changes
+  | layer_leaves
+  | layer_joins
+
+fn Unveiling.prepare(self) {
+  if self is :marker_goes { io.rename("season/kits/home", "season/.wh.kits") }
+  if self is :layer_joins { save("stack", "season") }
+}
+
+fn Unveiling.carry_out(self) {
+  match self {
+    :override_goes => io.remove("season/kits/home")
+    :layer_goes => io.remove_tree("season")
+    :marker_goes => io.remove("season/.wh.kits")
+    :order_changes | :layer_joins => save("stack", "season\nbase")
+    :layer_leaves => save("stack", "base")
+  }
+}
+
+fn about_home(news: Str) -> List<Text> {
+  news.lines().filter(line => line.contains("kits/home")).map(line => "{line}")
+}
+
+test "a file that comes into view half saved waits for its close, however that happens"
+    with scenarios {
+  unveiling = each(Unveiling.all)
+  is_ours = each(true, false)
+  is_save_first = each(true, false)
+  max_wait = each("30s", "200ms")
+  with_watcher("--max-wait {max_wait}", session => on_machine(() => {
+    file_details.make_hard_link("base/kits/home", "out")
+    if not is_ours { give_away("out") }
+    unveiling.prepare()
+    _ = session.news(70s)  // The rescan sees the link.
+
+    if not is_save_first {
+      unveiling.carry_out()
+      _ = tasks.sleep(100ms)
+    }
+
+    file = start_saving_outside("out", "bl")
+    if is_save_first { unveiling.carry_out() }
+    expect about_home(session.news(3s)) == []
+    finish(file, :blue)
+    expect about_home(session.news(7s)) is [line] and line.contains("kits/home from base")
+    expect session.news(2m) == ""
+  }))
+}
+
+test "a hidden file that's been open since the start is uncovered when it's closed" with scenarios {
+  with_watcher(session => on_machine(() => {
+    file = io.open_to_write("base/kits/home")
+    fill(file, "bl")
+    session.restart()
+    io.remove("season/kits/home")
+    expect session.news(10s) == ""
+    finish(file, :blue)
+    expect session.news() == "uncovered kits/home from base, was season\nreload 1 file\n"
+  }))
+}
+
 type Action =
   | replace(Level, Spot, Color)
   | overwrite(nth_file: u8, Color)
@@ -866,6 +932,32 @@ test "each batch matches the model, with hard links and unfinished saves" (round
       for action in actions { studio.act(action) }
       expected.check(session.news(2s).lines().map(line => "{line}"), studio.snapshot())
     }
+  }))
+}
+
+test "no edit sends the game to a file that's half saved through an outside link" (rounds: Rounds)
+    with scenarios {
+  with_watcher("--json", session => on_machine(() => {
+    for path in ["patch/b", "patch/a/a", "patch/a/.wh.b"] { save(path, "gold") }
+    hidden = ["base/kits/home", "base/b", "base/a/b", "season/b", "season/a/a"]
+    for at, path in hidden {
+      save(path, "red")
+      file_details.make_hard_link(place(path), place("out{at}"))
+    }
+
+    _ = session.news()
+    var studio = Studio { order: ["base", "season", "patch"] }
+    var expected = Audit(studio.snapshot()), open_files = List<io.File>()
+    for at in 0..hidden.size {
+      open_files.push(start_saving_outside("out{at}", audit.half_saved))
+    }
+
+    for actions in rounds {
+      for action in actions { studio.act(action) }
+      expected.check(session.news(2s).lines().map(line => "{line}"), studio.snapshot())
+    }
+
+    for file in take open_files { file.close() }
   }))
 }
 
