@@ -1,7 +1,7 @@
 # Notes
 
 ## Open questions
-- **Do people save through hard links from outside the layers?** Linux announces nothing then, nor for a link that's removed before it's written to, so the save waits for the next rescan. Until then rule 6 doesn't cover it: if its override is removed, the half-saved file is reported as `uncovered`, and there's no second report if it ends up with its old bytes. The alternative is a watch on every file that has several names.
+None.
 
 ## Rules that must always hold
 1. The file that the game gets comes from the highest layer that has it, unless something above that layer hides it.
@@ -12,6 +12,7 @@
 6. A file that's half saved or can't be read is never reported as changed or removed.
 7. The watcher never changes my files.
 8. A layer that's deleted and copied back within README.md's waits reports only its differences, and an ordinary save or removal is still reported after `--settle`.
+9. A file that comes into view half saved isn't reported until it's complete, within README.md's limits.
 
 ## Other rules that a user would notice
 - Adding a layer to the stack, or reordering it, gives no warnings about the files that end up hidden. Replacing a layer warns about each hidden file whose bytes are new.
@@ -19,11 +20,11 @@
 - No other name is special, so an editor's backup or a .git folder inside a layer counts as game content.
 - A stack file has to name at least one layer, and none twice. Names are compared as they're spelled, so `base` and `./base` are two layers.
 - Where Linux can't say whether a file is open for writing, as with another user's, a save counts as complete at its close, when it or its folder is moved into place, or after 5 s without a write. A close isn't heard in a folder that's too new to be watched, or under another hard link, so that file waits the 5 s. The same goes for the stack file.
-- A file that's open for writing when the watcher starts is taken as it stands. One that can't be read then is reported as changed once it can, since its earlier bytes are unknown.
-- A save through one hard link counts under all the file's names. If it went through a link outside the layers, or one so new that no scan had seen it, it may take the next rescan to find it.
+- A file that's open for writing when the watcher starts is taken as it stands, though if it's hidden it can't be uncovered until it's closed. One that can't be read then is reported as changed once it can, since its earlier bytes are unknown.
+- A save through one hard link counts under all the file's names.
 - A file that keeps growing while it's open, such as a log or a large copy, puts off one report until `--max-wait`, and no later ones.
 - A large file is back as soon as any regular file is at its path in its layer, even a smaller or unfinished one. A marker is never a large file. A batch with nothing to print counts as the last report.
-- A folder that can't be read keeps the files that it was last seen with. What can't be read or watched is tried again every second, with one warning.
+- A folder that can't be read keeps the files that it was last seen with, and one of them that comes into view is reported once it can be read. What can't be read or watched is tried again every second, with one warning.
 - In JSON, a byte B of a name that isn't UTF-8 is written as the character U+10FE00 + B. Plain lines show U+FFFD, and quote any name that has spaces or odd characters.
 - Nothing is saved between runs, so changes made while the watcher is stopped aren't reported.
 

@@ -70,6 +70,8 @@ A layer that's deleted and copied back reports only its differences, provided th
 
 A file that's open for writing, or can't be read, is reported once it's closed and readable. Linux doesn't say whether another user's file is open, so that's a guess, which NOTES.md describes.
 
+Linux doesn't announce a save through a hard link outside the layers, so each file is looked at again just before a report sends the game to it. If it comes into view half saved, because an override or a marker went or the order changed, nothing is said of its path until the save is closed. Its finished bytes then decide the report, about a second later. Other saves through outside links may wait for the rescan, and so may a save through a link that's too new for any scan to have seen.
+
 The exit code is 1 if `list` or `why` warned of something, 2 for a bad command line or stack file, 3 if inotify or the output fails, and 141 if the reader has gone.
 
 With 500,000 small files on four cores, starting took 9 s and 350 MB. A rescan took 2.5 s, and reports wait for it. One that finds an unannounced change is repeated until it finds no more.
@@ -101,7 +103,7 @@ That the scans find what's really on the disk is only tested: watching, hashing,
 | Test | Compares |
 |-|-|
 | src/view.tests | Every line of each batch with an independent model (src/model.tests and src/audit.tests), for drawn edits in memory |
-| src/watcher.tests | The same for the whole program on a simulated machine, with drawn hard links, unfinished saves, moves and swapped layers. Also drawn copies of a layer, with slow reads, large files and changes that Linux doesn't announce, and drawn jobs that pause for almost the whole wait |
+| src/watcher.tests | The same for the whole program on a simulated machine, with drawn hard links, unfinished saves, moves and swapped layers, and with files that are half saved through outside links. Also drawn copies of a layer, with slow reads, large files and changes that Linux doesn't announce, and drawn jobs that pause for almost the whole wait |
 | test/studio.py | Changes and warnings with a second model, on a real disk with several editors at once |
 
 Written cases cover failing disk calls, running out of watches and an overflow of the kernel's queue. Other users' files are tested only on the simulated machine, and network disks only as changes that it doesn't announce.

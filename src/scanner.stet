@@ -5,7 +5,7 @@ import io
 import system { FsError }
 import unix { ChangeKind }
 import ./contents
-import ./layer { Entry, File, Inode, Layer }
+import ./layer { Entry, File, Inode, Layer, Stamp }
 import ./links { Links }
 import ./names
 import ./writers { Writers }
@@ -108,6 +108,38 @@ pub fn Scanner.scan(
       :failed(reason) => @note_failure(edit layer, path, reason)
     }
   }
+}
+
+// Looks at files that have been read, and takes back the reading of any that has since been opened
+// for writing or changed. The next scan tries those again. Returns false if there were any.
+pub fn Scanner.confirm(edit self, edit layer: Layer, paths: [Text]) -> Bool {
+  claim layer.has_baseline_of(old layer)
+
+  if paths.is_empty() { return true }
+  are_intact = {
+    top = io.Folder.open_to_read(@root)
+    cores.map(paths, path => @is_intact(top, path, stamp_in(layer, path)) catch _ { false })
+  } catch _ {
+    List.filled(paths.size, false)
+  }  // The next scan will say what's wrong.
+
+  for at, path in paths {
+    if are_intact[at] { continue }
+    layer.put(path, :file(File { stamp: stamp_in(layer, path) }))
+    @problems[path] = :being_written
+  }
+
+  not are_intact.has(false)
+}
+
+fn Scanner.is_intact(self, top: io.Folder, path: Str, stamp: Stamp?) -> Bool {
+  found = file_details.metadata_in(top, path) else return false
+  contents.stamp_of(found) == stamp and not @writers.has(top, path, found.modified.moment())
+}
+
+fn stamp_in(layer: Layer, path: Str) -> Stamp? {
+  (folder, name) = names.split(path)
+  if layer.entry(folder, name) is some(:file(file)) { file.stamp } else { none }
 }
 
 // No notice says that the layer was replaced if a folder on the way to it can't be watched.

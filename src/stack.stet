@@ -182,6 +182,20 @@ fn Stack.scan(edit self, edit watches: Watches, open_files: OpenFiles) {
   }
 }
 
+// Does Scanner.confirm for these files, each given by its layer and path.
+pub fn Stack.confirm(edit self, files: [(Text, Text)]) -> Bool {
+  claim @layers.size == old @layers.size
+  claim every at, layer in @layers { layer.has_baseline_of((old @layers)[at]) }
+
+  var are_intact = true
+  for edit layer in @layers {
+    paths = files.filter_map(((name, path)) => if name == layer.name { some(path) } else { none })
+    if not @scanners[layer.name].confirm(edit layer, paths) { are_intact = false }
+  }
+
+  are_intact
+}
+
 fn Stack.has_subject(self, subject: Subject) -> Bool {
   match subject {
     :folder(name, path) => @layers.any(layer => layer.name == name and layer.has_folder(path))

@@ -1,6 +1,7 @@
 // The combined view of a stack, as it was last reported.
 part proofs/view
 
+import parallel
 import ./changes { Change, HiddenEdit, Reported }
 import ./layer { Layer, accounts_for, carry_on_from, has_distinct_names, keeps, more_touches_cover }
 import ./names { Route, is_relative, is_within }
@@ -85,6 +86,27 @@ pub fn View.new(edit layers: [Layer]) -> View {
 
 pub fn View.visible_count(self) -> Int { @paths.count((_, path) => path.visible is not none) }
 
+// Returns the layer and path of each file that an update would now send the game to.
+pub fn View.arrivals(self, layers: [Layer]) -> List<(Text, Text)> {
+  var touched = Set<Text>()
+  for layer in layers { touched.add_all(layer.touched) }
+
+  paths = @paths_to_look_at(touched, layers).keys()
+  parallel.map(paths, path => @arrival(path, layers)).filter_map(arrival => arrival)
+}
+
+fn View.arrival(self, path: Text, layers: [Layer]) -> (Text, Text)? {
+  winner = try stacking.resolve(layers, Route.to(path))?.visible
+  is_new = winner.digest is not none and @paths.get(path)?.visible != winner
+  if is_new { (winner.layer, path) } else { none }
+}
+
+fn View.paths_to_look_at(self, touched: Set<Text>, layers: [Layer]) -> Set<Text> {
+  var paths = with_files_below(touched, layers)
+  if layers.map(layer => layer.name) != @order or touched.has("") { paths.extend(@paths.keys()) }
+  paths
+}
+
 // Catches up with the layers. Unless their order is new, it looks only at the paths they touched.
 pub fn View.update(edit self, edit layers: [Layer]) -> Batch {
   proved require carry_on_from(layers, @seen)
@@ -104,8 +126,7 @@ pub fn View.update(edit self, edit layers: [Layer]) -> Batch {
 
   touched = take_touched(edit layers)
   order = layers.map(layer => layer.name)
-  var paths = with_files_below(touched, layers)
-  if order != @order or touched.has("") { paths.extend(@paths.keys()) }
+  paths = @paths_to_look_at(touched, layers)
 
   // The reports about the paths that are left out are still right.
   prove every path: Text, route: Route {

@@ -48,7 +48,7 @@ pub fn run(stack_file: Path, timing: Timing, format: Format) {
     retry_at = if watcher.stack.needs_retry() { Clock.monotonic() + retry_time } else { rescan_at }
     was_notified = watcher.take_notices(min(retry_at, rescan_at))
     is_rescan = Clock.monotonic() >= rescan_at
-    watcher.settle(timing, large_files, was_notified, is_rescan)
+    watcher.settle(timing, view, large_files, was_notified, is_rescan)
     watcher.warn_of_new_troubles()
     format.print_batch(view.update(edit watcher.stack.layers))
     if is_rescan { rescan_at = Clock.monotonic() + timing.rescan }
@@ -61,6 +61,7 @@ pub fn run(stack_file: Path, timing: Timing, format: Format) {
 fn Watcher.settle(
   edit self,
   timing: Timing,
+  view: View,
   large_files: LargeFiles,
   was_notified: Bool,
   is_rescan: Bool,
@@ -82,7 +83,10 @@ fn Watcher.settle(
     }
 
     @stack.refresh(edit @watches, :wait_for_close)
-    if is_overdue or (may_be_last and not @has_discoveries()) { return }
+    if is_overdue or (may_be_last and not @has_discoveries()) {
+      @confirm_arrivals(view)
+      if is_overdue or not @has_discoveries() { return }
+    }
 
     quiet_time = large_files.quiet_time(@stack.layers, timing.settle)
     is_busy = @take_notices(min(Clock.monotonic() + quiet_time, latest))
@@ -90,6 +94,18 @@ fn Watcher.settle(
     // A rescan is slow, so it isn't repeated for changes that have now been announced.
     if may_be_last and not @has_discoveries() { needs_rescan = false }
   }
+}
+
+// A file that's coming into view may have been read long ago, and nothing is heard of a save
+// through a hard link outside the layers. Reading takes time, so this always ends with a
+// confirmation.
+fn Watcher.confirm_arrivals(edit self, view: View) {
+  proved require has_distinct_names(@stack.layers)
+  claim has_distinct_names(@stack.layers) and keep_baselines(@stack.layers, old @stack.layers)
+
+  if @stack.confirm(view.arrivals(@stack.layers)) { return }
+  @stack.refresh(edit @watches, :wait_for_close)
+  _ = @stack.confirm(view.arrivals(@stack.layers))
 }
 
 fn Watcher.has_discoveries(self) -> Bool {

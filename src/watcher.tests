@@ -806,6 +806,42 @@ test "a hidden file that's been open since the start is uncovered when it's clos
   }))
 }
 
+test "a save through an outside link that's already over decides what's uncovered" with scenarios {
+  with_watcher(session => on_machine(() => {
+    file_details.make_hard_link("base/kits/home", "out")
+    session.restart()
+    main_host().edit_disk(disk => disk.write_file("out", "stripes"))
+    io.remove("season/kits/home")
+    expect session.news(1s) == "same kits/home from base, was season\n"
+    expect session.news(2m) == "" and session.process.stderr() == ""
+  }))
+}
+
+test "whichever call to the disk fails, a half-saved file isn't uncovered" with scenarios {
+  calls_before_failure = each(0..150)
+  with_watcher(session => on_machine(() => {
+    file_details.make_hard_link("base/kits/home", "out")
+    session.restart()
+    file = start_saving_outside("out", "r")
+    io.remove("season/kits/home")
+    main_host().edit_disk(disk => disk.failing_calls = [calls_before_failure])
+    expect session.news(10s) == ""
+    finish(file, :red)
+    expect session.news(2s) == "uncovered kits/home from base, was season\nreload 1 file\n"
+  }))
+}
+
+test "a file in a folder that can't be read is uncovered when it can" with scenarios {
+  folder = each("base", "base/kits")
+  with_watcher(session => {
+    expect session.after(() => file_details.chmod(place(folder), 0)) == ""
+    expect session.after(() => io.remove("season/kits/home")) == ""
+    expect session.news(5s) == ""
+    expect session.after(() => file_details.chmod(place(folder), 0o755))
+      == "uncovered kits/home from base, was season\nreload 1 file\n"
+  })
+}
+
 type Action =
   | replace(Level, Spot, Color)
   | overwrite(nth_file: u8, Color)

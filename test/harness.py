@@ -1,4 +1,5 @@
 """Runs the built watcher, $PROGRAM, on the stack in the current folder."""
+import itertools
 import json
 import os
 import queue
@@ -6,6 +7,7 @@ import subprocess
 import threading
 
 PATIENCE_SECONDS = 60
+fences = itertools.count()
 
 
 def save(path, contents):
@@ -23,7 +25,6 @@ class Watcher:
         command = [os.environ["PROGRAM"], "watch", stack, "--json", "--rescan", "1h", *options]
         self.process = subprocess.Popen(command, stdout=subprocess.PIPE)
         self.lines = queue.Queue()
-        self.fences = 0
         threading.Thread(target=self._read, daemon=True).start()
         self.ready = self.next()
 
@@ -43,8 +44,7 @@ class Watcher:
 
     def news(self):
         """Returns all that's reported up to a change made now, without the reload lines."""
-        self.fences += 1
-        save("fence/fence", str(self.fences))
+        save("fence/fence", str(next(fences)))
         events, is_last_batch = [], False
         while True:
             event = self.next()
