@@ -1,4 +1,5 @@
 // These tests run the real main on a simulated machine.
+import file_details
 import server/scenarios { CommandResult, main_host, run_command, start_command, write_file }
 
 fn with_game(scene: fn()) {
@@ -71,6 +72,25 @@ test "a bad stack file exits with 2" with scenarios {
 
     expect run_command("list absent")
       == CommandResult { exit_code: 2, stderr: "layerwatch: absent: no such file or folder\n" }
+  })
+}
+
+test "a stack file that has two names for one folder exits with 2" with scenarios {
+  command = each("watch game/stack", "list game/stack", "why game/stack kits/home")
+  (order, message) = each(
+    ("base\n./base\n", "line 2: ./base is already in the stack, as base"),
+    ("# 2027\nbase\nseason\ncurrent/\n", "line 4: current is already in the stack, as season"),
+  )
+  with_game(() => {
+    main_host().run_function(() => {
+      file_details.make_symlink("season", "game/current") catch e { panic("{e}") }
+    })
+
+    write_file("game/stack", order)
+    process = start_command(command)
+    expect process.wait_for_exit(1s) == 2
+    expect process.stdout() == ""
+    expect process.stderr() == "layerwatch: game/stack: {message}\n"
   })
 }
 

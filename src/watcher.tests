@@ -372,6 +372,47 @@ test "a broken or missing stack file leaves the order as it was" with scenarios 
   })
 }
 
+test "a second name for a layer's folder leaves the order as it was" with scenarios {
+  with_watcher(session => {
+    expect session.after(() => save("stack", "base\nseason\npatch\n/here/base")) == ""
+    expect session.after(() => save("base/kits/home", "blue"))
+      == "warning base/kits/home is hidden by the file season/kits/home\n"
+    expect session.process.stderr()
+      == "layerwatch: stack: line 4: /here/base is already in the stack, as base; "
+        + "keeping the last good order\n"
+  })
+}
+
+fn point_current_at(folder: Path) {
+  file_details.make_symlink(folder, "new link")
+  io.rename("new link", "current")
+}
+
+test "two layers in use that become one folder are warned about once" with scenarios {
+  with_watcher(session => on_machine(() => {
+    io.make_folders("empty")
+    point_current_at("empty")
+    save("stack", "base\nseason\npatch\ncurrent")
+    expect session.news() == "order base < season < patch < current\n"
+
+    point_current_at("season")
+    expect session.news(3m) == "same kits/home from current, was season\n"
+    save("stack", "# The order is the same.\nbase\nseason\npatch\ncurrent")
+    save("patch/ball", "silver")
+    expect session.news() == "changed ball from patch\nreload 1 file\n"
+    expect session.process.stderr() == "layerwatch: season and current are now the same folder\n"
+
+    save("stack", "season\nbase\npatch\ncurrent")
+    expect session.news(5s) == ""
+    save("stack", "base\npatch\ncurrent")
+    expect session.news() == "order base < patch < current\n"
+    expect session.process.stderr().lines() == [
+      "layerwatch: season and current are now the same folder",
+      "layerwatch: stack: line 4: current is already in the stack, as season; keeping the last good order",
+    ]
+  }))
+}
+
 test "a layer inside another is still watched when the outer one is dropped" with scenarios {
   with_watcher(session => {
     _ = session.after(() => save("stack", "base\nbase/kits"))

@@ -33,6 +33,11 @@ diff expected out
 expect_text err 'base/kits/loop: left out'
 expect_text err 'base/pipe: left out'
 
+ln -s base game/current
+printf 'base\ncurrent\n' > game/twice
+expect_exit 2 "$PROGRAM" list game/twice
+expect_text err 'current is already in the stack, as base'
+
 expect_exit 2 "$PROGRAM" list missing
 expect_text err 'no such file or folder'
 
