@@ -413,6 +413,72 @@ test "two layers in use that become one folder are warned about once" with scena
   }))
 }
 
+// Names for the stack file, and the folder that each leads to, or "" if there's none.
+table Alias       | spelling: Str    | folder: Str {
+  base            | "base"           | "base"
+  dotted          | "./base"         | "base"
+  absolute        | "/here//base/."  | "base"
+  roundabout      | "season/../base" | "base"
+  inner           | "base/kits"      | "base/kits"
+  linked_inner    | "shelf"          | "base/kits"
+  above_link      | "shelf/.."       | "base"
+  season          | "season"         | "season"
+  linked          | "current"        | "season"
+  chained         | "latest"         | "season"
+  missing         | "region"         | ""
+  missing_dotted  | "./region"       | ""
+  through_missing | "region/../base" | ""
+  file            | "patch/ball"     | ""
+  file_dotted     | "./patch/ball"   | ""
+}
+
+test "a stack file becomes the order unless it has a name or an existing folder twice" (
+  orders: [[Alias; 3]; 8],
+) with scenarios {
+  with_watcher(session => on_machine(() => {
+    point_current_at("season")
+    file_details.make_symlink("current", "latest")
+    file_details.make_symlink("base/kits", "shelf")
+    var in_use = ""
+    for order in orders {
+      spellings = order.map(alias => alias.spelling)
+      folders =
+        order.map(alias => if alias.folder == "" { "{alias.spelling}" } else { "{alias.folder}" })
+      line = "order {spellings.join(" < ")}"
+      save("stack", spellings.join("\n"))
+      if Set.of(folders).size < folders.size or line == in_use {
+        expect session.news(2s) == ""
+      } else {
+        expect session.news(2s).starts_with("{line}\n")
+        in_use = line
+      }
+    }
+  }))
+}
+
+test "an order isn't reported if two of its names have become one folder by then" with scenarios {
+  delay = 10ms * each(0..20)
+  with_watcher(session => on_machine(() => {
+    save("stack", "season\ncurrent")
+    _ = tasks.sleep(delay)
+    point_current_at("season")
+    expect session.news(5s) == ""
+    save("base/kits/home", "blue")
+    expect session.news() == "warning base/kits/home is hidden by the file season/kits/home\n"
+  }))
+}
+
+test "a refused order stays refused if its folder is deleted and copied back" with scenarios {
+  with_watcher(session => on_machine(() => {
+    save("stack", "base\nseason\n./season")
+    expect session.news() == ""
+    io.remove_tree("season")
+    _ = tasks.sleep(100ms)
+    save("season/kits/home", "stripes")
+    expect session.news(5s) == ""
+  }))
+}
+
 test "a layer inside another is still watched when the outer one is dropped" with scenarios {
   with_watcher(session => {
     _ = session.after(() => save("stack", "base\nbase/kits"))
