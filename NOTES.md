@@ -1,7 +1,7 @@
 # Notes
 
 ## Open questions
-None.
+- **What if a layer's name can't be looked up, as when a folder on the way to it is locked?** Nothing says whether it leads to an existing folder, so it's compared as spelled, like a missing one, and gets the usual warning that it can't be read. If it turns out to be another layer's folder, that's warned about then. The alternative is to refuse the whole stack.
 
 ## Rules that must always hold
 1. The file that the game gets comes from the highest layer that has it, unless something above that layer hides it.
@@ -13,12 +13,14 @@ None.
 7. The watcher never changes my files.
 8. A layer that's deleted and copied back within README.md's waits reports only its differences, and an ordinary save or removal is still reported after `--settle`.
 9. A file that comes into view half saved isn't reported until it's complete, within README.md's limits.
+10. A stack file that names one existing folder twice never becomes the order.
 
 ## Other rules that a user would notice
 - Adding a layer to the stack, or reordering it, gives no warnings about the files that end up hidden. Replacing a layer warns about each hidden file whose bytes are new.
 - Anything whose name begins with `.wh.` is a marker, even a folder, and never a game file. Its contents don't matter, and it hides nothing in its own layer.
 - No other name is special, so an editor's backup or a .git folder inside a layer counts as game content.
-- A stack file has to name at least one layer, and none twice. Names are compared as they're spelled, so `base` and `./base` are two layers.
+- A stack file has to name at least one layer.
+- An order is in use once it has been reported. While two of its layers are one folder, any other order that has both is refused.
 - Where Linux can't say whether a file is open for writing, as with another user's, a save counts as complete at its close, when it or its folder is moved into place, or after 5 s without a write. A close isn't heard in a folder that's too new to be watched, or under another hard link, so that file waits the 5 s. The same goes for the stack file.
 - A file that's open for writing when the watcher starts is taken as it stands, though if it's hidden it can't be uncovered until it's closed. One that can't be read then is reported as changed once it can, since its earlier bytes are unknown.
 - A save through one hard link counts under all the file's names.

@@ -34,6 +34,8 @@ Two commands answer once and exit. `layerwatch list stack` prints each visible f
 
 The stack file names one folder on each line, **lowest first**. A name is absolute, or relative to the stack file's folder. Blank lines and lines that begin with `#` are skipped.
 
+A stack file is refused if it repeats a name, or has two names that lead to one existing folder, by spelling or by a symbolic link. Names of missing folders are compared as they're spelled. If two layers that are already in use later become one folder, the watcher says so once on standard error and carries on with both, so an edit there is reported as `changed` and also as hidden.
+
 | In a layer | Hides, in every lower layer |
 |-|-|
 | a file `NAME` | the file or folder `NAME` |
@@ -103,7 +105,7 @@ That the scans find what's really on the disk is only tested: watching, hashing,
 | Test | Compares |
 |-|-|
 | src/view.tests | Every line of each batch with an independent model (src/model.tests and src/audit.tests), for drawn edits in memory |
-| src/watcher.tests | The same for the whole program on a simulated machine, with drawn hard links, unfinished saves, moves and swapped layers, and with files that are half saved through outside links. Also drawn copies of a layer, with slow reads, large files and changes that Linux doesn't announce, and drawn jobs that pause for almost the whole wait |
+| src/watcher.tests | The same for the whole program on a simulated machine, with drawn hard links, unfinished saves, moves and swapped layers, and with files that are half saved through outside links. Also drawn copies of a layer, with slow reads, large files and changes that Linux doesn't announce, and drawn jobs that pause for almost the whole wait. Drawn stack files are compared with a table of where their names lead |
 | test/studio.py | Changes and warnings with a second model, on a real disk with several editors at once |
 
 Written cases cover failing disk calls, running out of watches and an overflow of the kernel's queue. Other users' files are tested only on the simulated machine, and network disks only as changes that it doesn't announce.

@@ -5,7 +5,7 @@ import system { FsError }
 import ./layer { Layer, has_distinct_names }
 import ./links { Links }
 import ./scanner { OpenFiles, Problem, Scanner }
-import ./stack_file
+import ./stack_file { SameFolder }
 import ./watches { Notice, Subject, Watches }
 import ./writers { Writers }
 
@@ -21,6 +21,8 @@ pub type Stack {
   is_reordered: Bool = false,
   // Why the stack file's present contents aren't in use.
   rejection: BadStackFile? = none,
+  // The layers that have become one folder while they were in use.
+  same_folders: List<SameFolder> = [],
   // Why some folder on the way to a layer or to the stack file isn't watched.
   blind_spot: FsError? = none,
 }
@@ -35,12 +37,19 @@ fn BadStackFile.new(file: Path, reason: Str) -> BadStackFile {
 pub type Trouble =
   | in_layer(layer: Text, path: Text, problem: Problem)
   | order_kept(BadStackFile)
+  | same_folder(SameFolder)
   | blind_spot(FsError)
 
 // Each layer is new, or is one of those before with its touches still to be taken.
 pub spec fn keep_baselines(layers: [Layer], before: [Layer]) -> Bool {
   every layer in layers {
     layer.baseline is none or any earlier in before { layer.has_baseline_of(earlier) }
+  }
+}
+
+pub spec fn are_distinct(order: [Text]) -> Bool {
+  every at in 0..order.size {
+    every lower in 0..at { order[lower] != order[at] }
   }
 }
 
@@ -51,7 +60,7 @@ pub fn Stack.open(file: Path) -> Stack {
   }
 
   var stack = Stack { file, layers: [], scanners: Map(), links: Links(), writers: Writers() }
-  stack.set_order(stack.read_order(:read_now))
+  stack.set_order(stack.read_order(:read_now, []))
   stack
 }
 
@@ -74,10 +83,19 @@ fn Stack.set_order(edit self, order: [Text]) {
   for dropped in former { @scanners.swap_remove(dropped.name) }
 }
 
-fn Stack.read_order(self, open_files: OpenFiles) -> List<Text> {
+pub fn Stack.order(self) -> List<Text> { @layers.map(layer => layer.name) }
+
+// Only the order that's already in use may have one folder twice.
+fn Stack.read_order(self, open_files: OpenFiles, in_use: [Text]) -> List<Text> {
   bytes = @read_whole(open_files) catch e { fail BadStackFile(@file, "{e.reason}") }
   text = bytes.utf8() else fail BadStackFile(@file, "it isn't UTF-8")
-  stack_file.parse(text) catch invalid { fail BadStackFile(@file, "{invalid}") }
+  {
+    order = stack_file.parse(text)
+    if order != in_use { stack_file.refuse_same_folders(@file, text, order) }
+    order
+  } catch invalid {
+    fail BadStackFile(@file, "{invalid}")
+  }
 }
 
 fn Stack.read_whole(self, open_files: OpenFiles) -> List<u8> {
@@ -139,20 +157,34 @@ pub fn Stack.needs_retry(self) -> Bool {
   @troubles().any(trouble => match trouble {
     :in_layer(_, _, problem) => problem.needs_retry()
     :order_kept(_) | :blind_spot(_) => true
+    :same_folder(_) => false
   })
 }
 
-// Brings the order, the layers and their watches up to date.
-pub fn Stack.refresh(edit self, edit watches: Watches, open_files: OpenFiles) {
+// Brings the order, the layers and their watches up to date. `in_use` is the last reported order.
+pub fn Stack.refresh(edit self, edit watches: Watches, open_files: OpenFiles, in_use: [Text]) {
+  proved require are_distinct(in_use)
   claim keep_baselines(@layers, old @layers)
   claim if has_distinct_names(old @layers) { has_distinct_names(@layers) }
 
   @blind_spot = watches.watch_way(:stack_file, @file)
   @rejection = none
   @writers.forget_idle(Clock.monotonic())
-  former_order = @layers.map(layer => layer.name)
-  @set_order(@read_order(open_files)) catch bad { @rejection = bad }
-  @is_reordered = @layers.map(layer => layer.name) != former_order
+  former_order = @order()
+  order = @read_order(open_files, in_use) catch bad {
+    @rejection = bad
+
+    // An order that has yet to be reported may have gone bad since it was read.
+    if stack_file.same_folders(@file, former_order).is_empty() {
+      copy former_order
+    } else {
+      copy in_use
+    }
+  }
+
+  @set_order(order)
+  @is_reordered = order != former_order
+  @same_folders = stack_file.same_folders(@file, order)
 
   for layer in @layers { @scanners[layer.name].forget_discoveries() }
   @scan(edit watches, open_files)
@@ -211,6 +243,7 @@ pub fn Stack.troubles(self) -> List<Trouble> {
     )
   })
 
+  for pair in @same_folders { found.push(:same_folder(pair)) }
   if @rejection is some(bad) { found.push(:order_kept(bad)) }
   if @blind_spot is some(reason) { found.push(:blind_spot(reason)) }
   found

@@ -1,15 +1,26 @@
 // The stack file names one layer's folder on each line, from the lowest to the highest.
 import file_details
 import system
+import ./contents
+import ./layer { Inode }
 import ./watches { max_links }
 
-pub type Invalid = no_layers | repeated(name: Text, line_number: Int) | not_text(line_number: Int)
+pub type Invalid =
+  | no_layers
+  | repeated(name: Text, line_number: Int)
+  | same_folder(SameFolder, line_number: Int)
+  | not_text(line_number: Int)
+
+// Two layers' names that lead to one existing folder.
+pub data SameFolder { lower: Text, higher: Text }
 
 pub Invalid is Shown {
   fn text(self) -> LogLine {
     match self {
       :no_layers => "it names no layers"
       :repeated(name, line_number) => "line {line_number}: {name} is already in the stack"
+      :same_folder(SameFolder { lower, higher }, line_number) =>
+        "line {line_number}: {higher} is already in the stack, as {lower}"
       :not_text(line_number) => "line {line_number}: it has a NUL byte"
     }
   }
@@ -24,8 +35,7 @@ pub fn parse(text: Str) -> List<Text> {
   }
 
   var order = List<Text>()
-  for index, line in text.trim_prefix(byte_order_mark).lines() {
-    name = without_final_slashes(line.trim())
+  for index, name in trimmed_lines(text) {
     if name.is_empty() or name.starts_with("#") { continue }
     if name.has(0) { fail Invalid.not_text(index + 1) }
     if order.has(name) { fail Invalid.repeated(name, index + 1) }
@@ -34,6 +44,10 @@ pub fn parse(text: Str) -> List<Text> {
 
   if order.is_empty() { fail Invalid.no_layers }
   order
+}
+
+fn trimmed_lines(text: Str) -> List<Str> {
+  text.trim_prefix(byte_order_mark).lines().map(line => without_final_slashes(line.trim()))
 }
 
 fn without_final_slashes(name: Str) -> Str {
@@ -47,6 +61,33 @@ pub fn folder_of(stack_file: Path, name: Str) -> Path {
   text = stack_file.display()
   (parent, file_name) = text.cut_last('/')
   system.any_path(if name.starts_with("/") or file_name is none { name } else { "{parent}/{name}" })
+}
+
+// `order` is what `text` was parsed to.
+pub fn refuse_same_folders(stack_file: Path, text: Str, order: [Text]) {
+  [pair, ..] = same_folders(stack_file, order) else return
+  index = trimmed_lines(text).find(pair.higher) else panic("the order came from this text")
+  fail Invalid.same_folder(pair, index + 1)
+}
+
+pub fn same_folders(stack_file: Path, order: [Text]) -> List<SameFolder> {
+  folders = order.map(name => existing_folder(folder_of(stack_file, name)))
+  var pairs = List<SameFolder>()
+  for at, folder in folders {
+    for below in 0..at {
+      if folder is not none and folder == folders[below] {
+        pairs.push(SameFolder { lower: order[below], higher: order[at] })
+      }
+    }
+  }
+
+  pairs
+}
+
+fn existing_folder(place: Path) -> Inode? {
+  // A scan will say what's wrong.
+  found = try (file_details.metadata(place, true) catch _ { none })
+  if found.kind is :folder { contents.stamp_of(found).inode } else { none }
 }
 
 // Returns a path to the same file whose last name isn't a link.

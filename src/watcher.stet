@@ -3,7 +3,7 @@ import tasks
 import ./large_files { LargeFiles }
 import ./layer { carry_on_from, has_distinct_names }
 import ./output { Format }
-import ./stack { Stack, Trouble, keep_baselines }
+import ./stack { Stack, Trouble, are_distinct, keep_baselines }
 import ./view { View }
 import ./watches { Notice, Watches }
 import ./wording
@@ -35,14 +35,14 @@ pub fn run(stack_file: Path, timing: Timing, format: Format) {
   claim before View.update(_, _) { Format.print_batch.calls.size == View.update.calls.size }
 
   var watcher = Watcher { stack: Stack.open(stack_file), watches: Watches.open() }
-  watcher.stack.refresh(edit watcher.watches, :read_now)
+  watcher.stack.refresh(edit watcher.watches, :read_now, watcher.stack.order())
   var view = View(edit watcher.stack.layers)
   watcher.warn_of_new_troubles()
   format.print_ready(view)
 
   var rescan_at = Clock.monotonic() + timing.rescan
   while not tasks.is_canceled() {
-    invariant carry_on_from(watcher.stack.layers, view.seen)
+    invariant carry_on_from(watcher.stack.layers, view.seen) and are_distinct(view.order)
 
     large_files = LargeFiles(watcher.stack.layers, timing.large_file_bytes)
     retry_at = if watcher.stack.needs_retry() { Clock.monotonic() + retry_time } else { rescan_at }
@@ -66,7 +66,7 @@ fn Watcher.settle(
   was_notified: Bool,
   is_rescan: Bool,
 ) {
-  proved require has_distinct_names(@stack.layers)
+  proved require has_distinct_names(@stack.layers), are_distinct(view.order)
   claim has_distinct_names(@stack.layers) and keep_baselines(@stack.layers, old @stack.layers)
 
   latest = Clock.monotonic() + timing.max_wait
@@ -82,7 +82,7 @@ fn Watcher.settle(
       if needs_rescan { @stack.mark_all_stale() } else { @stack.mark_problems_stale() }
     }
 
-    @stack.refresh(edit @watches, :wait_for_close)
+    @stack.refresh(edit @watches, :wait_for_close, view.order)
     if is_overdue or (may_be_last and not @has_discoveries()) {
       @confirm_arrivals(view)
       if is_overdue or not @has_discoveries() { return }
@@ -100,11 +100,11 @@ fn Watcher.settle(
 // through a hard link outside the layers. Reading takes time, so this always ends with a
 // confirmation.
 fn Watcher.confirm_arrivals(edit self, view: View) {
-  proved require has_distinct_names(@stack.layers)
+  proved require has_distinct_names(@stack.layers), are_distinct(view.order)
   claim has_distinct_names(@stack.layers) and keep_baselines(@stack.layers, old @stack.layers)
 
   if @stack.confirm(view.arrivals(@stack.layers)) { return }
-  @stack.refresh(edit @watches, :wait_for_close)
+  @stack.refresh(edit @watches, :wait_for_close, view.order)
   _ = @stack.confirm(view.arrivals(@stack.layers))
 }
 

@@ -66,6 +66,7 @@ pub fn trouble(found: Trouble) -> Text {
   match found {
     :in_layer(layer, path, what) => problem(in_layer(layer, path), what)
     :order_kept(bad) => "{bad.message}; keeping the last good order"
+    :same_folder(pair) => "{quoted(pair.lower)} and {quoted(pair.higher)} are now the same folder"
     :blind_spot(:full | :too_many) => out_of_watches
     :blind_spot(reason) => "a folder on the way to the layers can't be watched: {reason}"
   }
