@@ -76,7 +76,7 @@ Linux doesn't announce a save through a hard link outside the layers, so each fi
 
 The exit code is 1 if `list` or `why` warned of something, 2 for a bad command line or stack file, 3 if inotify or the output fails, and 141 if the reader has gone.
 
-With 500,000 small files on four cores, starting took 9 s and 350 MB. A rescan took 2.5 s, and reports wait for it. One that finds an unannounced change is repeated until it finds no more.
+With 500,000 small files on four cores, starting took 9 s and 350 MB. A rescan took 2.5 s, and reports wait for it. One that finds an unannounced change is repeated until it finds no more. A new order that uncovered 125,000 files was reported in 2.5 s.
 
 ## What's proved
 
@@ -96,6 +96,12 @@ For the whole game (src/view.stet and src/watcher.stet):
 - After each batch, what's been reported agrees with the layers at every path. A file that hasn't been read in full is remembered as it was.
 - Each batch is handed over to be printed once, unchanged, before the next is worked out.
 
+For the waits and the stack file (src/large_files.stet, src/view.stet and src/stack_file.stet):
+
+- The list of large files has just the files of at least the given size, in every layer. The quiet time is 3 s, or `--settle` if that's longer, while one of them is gone from a layer in the stack, and is otherwise `--settle`. The size of 100,000,000 bytes, making the list at each report, and the waiting itself are only tested.
+- The list of files to look at again before a report has every file that the report would send the game to. Looking at them, and holding back one that's half saved, are only tested.
+- Given the folder that each name leads to, a clash is found exactly when one existing folder is there twice. Looking up the folders and refusing the stack file are only tested.
+
 The program can't change a file, since package.stet only lets it read. The build checks that. That a scan gives the index only relative paths, and markers only under markers' names, is checked on every call.
 
 ## What's only tested
@@ -108,7 +114,7 @@ That the scans find what's really on the disk is only tested: watching, hashing,
 | src/watcher.tests | The same for the whole program on a simulated machine, with drawn hard links, unfinished saves, moves and swapped layers, and with files that are half saved through outside links. Also drawn copies of a layer, with slow reads, large files and changes that Linux doesn't announce, and drawn jobs that pause for almost the whole wait. Drawn stack files are compared with a table of where their names lead |
 | test/studio.py | Changes and warnings with a second model, on a real disk with several editors at once |
 
-Written cases cover failing disk calls, running out of watches and an overflow of the kernel's queue. Other users' files are tested only on the simulated machine, and network disks only as changes that it doesn't announce.
+test/movies.py times the wait for large files at their real size, which the simulated machine scales down. Written cases cover failing disk calls, running out of watches and an overflow of the kernel's queue. Other users' files are tested only on the simulated machine, and network disks only as changes that it doesn't announce.
 
 ## The code
 

@@ -1,6 +1,6 @@
 // Deleting a large file takes a while, and shows no change meanwhile. That can't be told from the
 // end of a job, so the folders have to be quiet for longer while such a file is gone.
-import ./layer { Entry, File, Layer }
+import ./layer { File, Layer, entry_in }
 
 const deleting_time = 3s
 
@@ -9,23 +9,63 @@ pub type LargeFiles { places: List<Place> }
 
 data Place { layer: Text, folder: Text, name: Text }
 
+spec fn Place.is_large_in(self, layer: Layer, min_bytes: Int) -> Bool {
+  layer.name == @layer
+    and entry_in(layer.listings, @folder, @name) is some(:file(File { stamp: some(stamp), .. }))
+    and stamp.size >= min_bytes
+}
+
+spec fn Place.is_gone_from(self, layers: [Layer]) -> Bool {
+  any layer in layers {
+    layer.name == @layer and entry_in(layer.listings, @folder, @name) is not some(:file(_))
+  }
+}
+
 pub fn LargeFiles.new(layers: [Layer], min_bytes: Int) -> LargeFiles {
+  claim every place: Place {
+    result.places.has(place) == any layer in layers { place.is_large_in(layer, min_bytes) }
+  }
+
+  LargeFiles { places: layers.flat_map(layer => large_places(layer, min_bytes)) }
+}
+
+fn large_places(layer: Layer, min_bytes: Int) -> List<Place> {
+  claim every place: Place { result.has(place) == place.is_large_in(layer, min_bytes) }
+
   var places = List<Place>()
-  for layer in layers {
-    for folder, listing in layer.listings {
-      for name, entry in listing {
-        if entry is :file(File { stamp: some(stamp), .. }) and stamp.size >= min_bytes {
-          places.push(Place { layer: layer.name, folder, name })
-        }
+  for folder, listing in layer.listings {
+    invariant every place: Place {
+      places.has(place) == (place.is_large_in(layer, min_bytes) and not _rest.has(place.folder))
+    }
+
+    spec earlier = places
+    for name, entry in listing {
+      invariant every place: Place {
+        places.has(place)
+          == (earlier.has(place)
+            or (place.is_large_in(layer, min_bytes)
+              and place.folder == folder
+              and not _rest.has(place.name)))
+      }
+
+      if entry is :file(File { stamp: some(stamp), .. }) and stamp.size >= min_bytes {
+        places.push(Place { layer: layer.name, folder, name })
       }
     }
   }
 
-  LargeFiles { places }
+  places
 }
 
 // Returns how long the folders have to be quiet. A layer that has left the stack doesn't count.
 pub fn LargeFiles.quiet_time(self, layers: [Layer], settle: Duration) -> Duration {
+  // A job gets the whole wait while a large file is gone, and nothing else is slowed down.
+  claim if any place in @places { place.is_gone_from(layers) } {
+    result >= 3s and result >= settle and (result == 3s or result == settle)
+  } else {
+    result == settle
+  }
+
   is_any_gone = @places.any(place => layers.any(layer => {
     layer.name == place.layer and layer.entry(place.folder, place.name) is not some(:file(_))
   }))

@@ -71,7 +71,14 @@ pub fn refuse_same_folders(stack_file: Path, text: Str, order: [Text]) {
 }
 
 pub fn same_folders(stack_file: Path, order: [Text]) -> List<SameFolder> {
-  folders = order.map(name => existing_folder(folder_of(stack_file, name)))
+  pair_up(order, order.map(name => existing_folder(folder_of(stack_file, name))))
+}
+
+// `folders` has the folder that each name leads to, if there is one.
+fn pair_up(order: [Text], folders: [Inode?]) -> List<SameFolder> {
+  claim result.is_empty()
+    == every at, folder in folders { folder is none or not folders[..at].has(folder) }
+
   var pairs = List<SameFolder>()
   for at, folder in folders {
     for below in 0..at {

@@ -86,24 +86,95 @@ pub fn View.new(edit layers: [Layer]) -> View {
 
 pub fn View.visible_count(self) -> Int { @paths.count((_, path) => path.visible is not none) }
 
+// An update would report a change at this path, after which the game has this layer's file.
+spec fn View.is_arriving(self, path: Text, layer: Text, layers: [Layer]) -> Bool {
+  if is_relative(path)
+      and Route.to(path) returns route
+      and stacking.resolve(layers, route) returns now {
+    return reported_in(@paths, path).change(now) is not none and now?.visible?.layer == layer
+  }
+
+  false
+}
+
 // Returns the layer and path of each file that an update would now send the game to.
 pub fn View.arrivals(self, layers: [Layer]) -> List<(Text, Text)> {
-  var touched = Set<Text>()
-  for layer in layers { touched.add_all(layer.touched) }
+  proved require carry_on_from(layers, @seen)
 
-  paths = @paths_to_look_at(touched, layers).keys()
-  parallel.map(paths, path => @arrival(path, layers)).filter_map(arrival => arrival)
+  // None is missed, however it came into view.
+  claim every path: Text, layer: Text {
+    if @is_arriving(path, layer, layers) { result.has((layer, path)) }
+  }
+
+  paths = @paths_to_look_at(all_touched(layers), layers)
+
+  // There's nothing to say about the paths that are left out.
+  prove every path: Text, route: Route {
+    if reported_in(@paths, path).is_current(layers, route) {
+      if stacking.resolve(layers, route) returns now {
+        reported_in(@paths, path).change(now) is none
+      }
+    }
+  } by {
+    changes.current_has_no_news(reported_in(@paths, path), layers, route, @order)
+  }
+
+  prove every path: Text, layer: Text {
+    if @is_arriving(path, layer, layers) { paths.has(path) }
+  }
+
+  keys = paths.keys()
+  found = parallel.map(keys, path => @arrival(path, layers))
+  prove every at, path in keys {
+    every layer: Text {
+      if @is_arriving(path, layer, layers) { found[at] == (layer, path) }
+    }
+  }
+
+  prove every path: Text, layer: Text {
+    if @is_arriving(path, layer, layers) { keys.has(path) }
+  }
+
+  found.filter_map(arrival => arrival)
 }
 
 fn View.arrival(self, path: Text, layers: [Layer]) -> (Text, Text)? {
+  claim every layer: Text {
+    if @is_arriving(path, layer, layers) { result == (layer, path) }
+  }
+
   winner = try stacking.resolve(layers, Route.to(path))?.visible
   is_new = winner.digest is not none and @paths.get(path)?.visible != winner
   if is_new { (winner.layer, path) } else { none }
 }
 
 fn View.paths_to_look_at(self, touched: Set<Text>, layers: [Layer]) -> Set<Text> {
+  proved require has_distinct_names(layers), covers_changes(touched, @seen, layers)
+
+  // The reports about the paths that are left out are still right.
+  claim every path: Text, route: Route {
+    if is_relative(path)
+        and not result.has(path)
+        and route.leads_to(path)
+        and reported_in(@paths, path).is_current(@seen, route) {
+      reported_in(@paths, path).is_current(layers, route)
+    }
+  }
+
   var paths = with_files_below(touched, layers)
   if layers.map(layer => layer.name) != @order or touched.has("") { paths.extend(@paths.keys()) }
+
+  prove every path: Text, route: Route {
+    if is_relative(path)
+        and not paths.has(path)
+        and route.leads_to(path)
+        and reported_in(@paths, path).is_current(@seen, route) {
+      reported_in(@paths, path).is_current(layers, route)
+    }
+  } by {
+    skipping_is_safe(reported_in(@paths, path), @seen, layers, touched, path, route)
+  }
+
   paths
 }
 
@@ -127,18 +198,6 @@ pub fn View.update(edit self, edit layers: [Layer]) -> Batch {
   touched = take_touched(edit layers)
   order = layers.map(layer => layer.name)
   paths = @paths_to_look_at(touched, layers)
-
-  // The reports about the paths that are left out are still right.
-  prove every path: Text, route: Route {
-    if is_relative(path)
-        and not paths.has(path)
-        and route.leads_to(path)
-        and reported_in(@paths, path).is_current(@seen, route) {
-      reported_in(@paths, path).is_current(layers, route)
-    }
-  } by {
-    skipping_is_safe(reported_in(@paths, path), @seen, layers, touched, path, route)
-  }
 
   var batch = report(edit @paths, paths.keys().sorted(), layers, @order)
   if order != @order { batch.new_order = order }
@@ -242,14 +301,22 @@ fn take_touched(edit layers: [Layer]) -> Set<Text> {
   claim are_taken(layers, old layers)
   claim every layer in old layers { layer.is_covered_by(result) }
 
-  var touched = Set<Text>()
-  for at, edit layer in layers {
-    invariant every lower in 0..at { keeps(touched, (old layers)[lower].touched) }
+  touched = all_touched(layers)
+  for edit layer in layers { _ = layer.take_touched() }
+  touched
+}
 
-    touched.add_all(layer.take_touched())
+fn all_touched(layers: [Layer]) -> Set<Text> {
+  claim every layer in layers { layer.is_covered_by(result) }
+
+  var touched = Set<Text>()
+  for at, layer in layers {
+    invariant every lower in 0..at { keeps(touched, layers[lower].touched) }
+
+    touched.add_all(layer.touched)
   }
 
-  prove every layer in old layers { layer.is_covered_by(touched) } by {
+  prove every layer in layers { layer.is_covered_by(touched) } by {
     more_touches_cover(layer, touched)
   }
 

@@ -66,7 +66,7 @@ fn Watcher.settle(
   was_notified: Bool,
   is_rescan: Bool,
 ) {
-  proved require has_distinct_names(@stack.layers), are_distinct(view.order)
+  proved require carry_on_from(@stack.layers, view.seen), are_distinct(view.order)
   claim has_distinct_names(@stack.layers) and keep_baselines(@stack.layers, old @stack.layers)
 
   latest = Clock.monotonic() + timing.max_wait
@@ -100,7 +100,7 @@ fn Watcher.settle(
 // through a hard link outside the layers. Reading takes time, so this always ends with a
 // confirmation.
 fn Watcher.confirm_arrivals(edit self, view: View) {
-  proved require has_distinct_names(@stack.layers), are_distinct(view.order)
+  proved require carry_on_from(@stack.layers, view.seen), are_distinct(view.order)
   claim has_distinct_names(@stack.layers) and keep_baselines(@stack.layers, old @stack.layers)
 
   if @stack.confirm(view.arrivals(@stack.layers)) { return }

@@ -8,6 +8,15 @@ spec fn can_skip(path: Str, touched: Set<Text>, layers: [Layer]) -> Bool {
   }
 }
 
+// These paths stand for all that has changed in the layers since they were seen.
+spec fn covers_changes(touched: Set<Text>, seen: [Layer], layers: [Layer]) -> Bool {
+  touched.has("") or every layer in layers {
+    any earlier in seen {
+      earlier.name == layer.name and accounts_for(touched, earlier.listings, layer.listings)
+    }
+  }
+}
+
 // A path that was looked at is in the batch and is up to date, and any other is left alone.
 spec fn is_handled(
   path: Text,
@@ -58,12 +67,7 @@ proof fn skipping_is_safe(
 ) {
   require is_relative(path), route.leads_to(path), can_skip(path, touched, layers)
   require reported.is_current(seen, route)
-  require touched.has("") or every layer in layers {
-    any earlier in seen {
-      earlier.name == layer.name and accounts_for(touched, earlier.listings, layer.listings)
-    }
-  }
-
+  require covers_changes(touched, seen, layers)
   require reported == Reported {}
     or (not touched.has("")
       and has_distinct_names(layers)
