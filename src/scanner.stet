@@ -116,12 +116,14 @@ pub fn Scanner.confirm(edit self, edit layer: Layer, paths: [Text]) -> Bool {
   claim layer.has_baseline_of(old layer)
 
   if paths.is_empty() { return true }
+
+  // A file that can't be looked at is in doubt too, and the next scan will say what's wrong.
   are_intact = {
     top = io.Folder.open_to_read(@root)
     cores.map(paths, path => @is_intact(top, path, stamp_in(layer, path)) catch _ { false })
   } catch _ {
     List.filled(paths.size, false)
-  }  // The next scan will say what's wrong.
+  }
 
   for at, path in paths {
     if are_intact[at] { continue }

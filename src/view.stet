@@ -106,7 +106,7 @@ pub fn View.arrivals(self, layers: [Layer]) -> List<(Text, Text)> {
     if @is_arriving(path, layer, layers) { result.has((layer, path)) }
   }
 
-  paths = @paths_to_look_at(all_touched(layers), layers)
+  paths = @paths_to_look_at(all_touched(layers), layers).keys()
 
   // There's nothing to say about the paths that are left out.
   prove every path: Text, route: Route {
@@ -115,27 +115,13 @@ pub fn View.arrivals(self, layers: [Layer]) -> List<(Text, Text)> {
         reported_in(@paths, path).change(now) is none
       }
     }
-  } by {
-    changes.current_has_no_news(reported_in(@paths, path), layers, route, @order)
   }
 
   prove every path: Text, layer: Text {
     if @is_arriving(path, layer, layers) { paths.has(path) }
   }
 
-  keys = paths.keys()
-  found = parallel.map(keys, path => @arrival(path, layers))
-  prove every at, path in keys {
-    every layer: Text {
-      if @is_arriving(path, layer, layers) { found[at] == (layer, path) }
-    }
-  }
-
-  prove every path: Text, layer: Text {
-    if @is_arriving(path, layer, layers) { keys.has(path) }
-  }
-
-  found.filter_map(arrival => arrival)
+  parallel.map(paths, path => @arrival(path, layers)).filter_map(arrival => arrival)
 }
 
 fn View.arrival(self, path: Text, layers: [Layer]) -> (Text, Text)? {
@@ -310,11 +296,7 @@ fn all_touched(layers: [Layer]) -> Set<Text> {
   claim every layer in layers { layer.is_covered_by(result) }
 
   var touched = Set<Text>()
-  for at, layer in layers {
-    invariant every lower in 0..at { keeps(touched, layers[lower].touched) }
-
-    touched.add_all(layer.touched)
-  }
+  for layer in layers { touched.add_all(layer.touched) }
 
   prove every layer in layers { layer.is_covered_by(touched) } by {
     more_touches_cover(layer, touched)

@@ -97,8 +97,7 @@ fn Watcher.settle(
 }
 
 // A file that's coming into view may have been read long ago, and nothing is heard of a save
-// through a hard link outside the layers. Reading takes time, so this always ends with a
-// confirmation.
+// through a hard link outside the layers. Reading takes time, so a confirmation comes last.
 fn Watcher.confirm_arrivals(edit self, view: View) {
   proved require carry_on_from(@stack.layers, view.seen), are_distinct(view.order)
   claim has_distinct_names(@stack.layers) and keep_baselines(@stack.layers, old @stack.layers)
