@@ -118,25 +118,34 @@ pub fn Scanner.confirm(edit self, edit layer: Layer, paths: [Text]) -> Bool {
   if paths.is_empty() { return true }
 
   // A file that can't be looked at is in doubt too, and the next scan will say what's wrong.
-  are_intact = {
+  looks = {
     top = io.Folder.open_to_read(@root)
-    cores.map(paths, path => @is_intact(top, path, stamp_in(layer, path)) catch _ { false })
+    cores.map(paths, path => @look_at(top, path) catch _ { Look {} })
   } catch _ {
-    List.filled(paths.size, false)
+    List.filled(paths.size, Look {})
   }
 
-  for at, path in paths {
-    if are_intact[at] { continue }
-    layer.put(path, :file(File { stamp: stamp_in(layer, path) }))
+  var are_intact = true
+  for at, look in looks {
+    path = paths[at]
+    known = stamp_in(layer, path)
+    if look.is_closed and look.stamp == known { continue }
+
+    // The stamp may have changed long ago, so the next scan mustn't take it for a discovery.
+    layer.put(path, :file(File { stamp: look.stamp else known }))
     @problems[path] = :being_written
+    are_intact = false
   }
 
-  not are_intact.has(false)
+  are_intact
 }
 
-fn Scanner.is_intact(self, top: io.Folder, path: Str, stamp: Stamp?) -> Bool {
-  found = file_details.metadata_in(top, path) else return false
-  contents.stamp_of(found) == stamp and not @writers.has(top, path, found.modified.moment())
+data Look { stamp: Stamp? = none, is_closed: Bool = false }
+
+fn Scanner.look_at(self, top: io.Folder, path: Str) -> Look {
+  found = file_details.metadata_in(top, path) else return Look {}
+  is_closed = not @writers.has(top, path, found.modified.moment())
+  Look { stamp: contents.stamp_of(found), is_closed }
 }
 
 fn stamp_in(layer: Layer, path: Str) -> Stamp? {

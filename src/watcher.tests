@@ -924,6 +924,16 @@ test "a save through an outside link that's already over decides what's uncovere
   }))
 }
 
+test "a new link to a file doesn't put off its report" with scenarios {
+  link = each("out", "patch/retro")
+  with_watcher("--settle 2s", session => on_machine(() => {
+    save("season/boots", "red")
+    _ = tasks.sleep(short_pause)
+    file_details.make_hard_link("season/boots", place(link))
+    expect session.news(2.5s).starts_with("added boots from season\n")
+  }))
+}
+
 test "whichever call to the disk fails, a half-saved file isn't uncovered" with scenarios {
   calls_before_failure = each(0..150)
   with_watcher(session => on_machine(() => {
