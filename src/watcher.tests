@@ -1130,6 +1130,7 @@ fn has_lost_a_large_file(reported: Snapshot, now: Snapshot) -> Bool {
   trees = Map.of_pairs(now)
   reported.any(((layer, tree)) => tree.any((path, contents) => {
     contents is some(text)
+      and not path.contains(".wh.")
       and text.size >= large_file_bytes
       and trees[layer].get(path) is not some(some(_))
   }))
