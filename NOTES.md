@@ -1,26 +1,32 @@
 # Notes
 
 ## Open questions
-- **What if a layer's name can't be looked up, as when a folder on the way to it is locked?** Nothing says whether it leads to an existing folder, so it's compared as spelled, like a missing one, and gets the usual warning that it can't be read. If it turns out to be another layer's folder, that's warned about then. The alternative is to refuse the whole stack.
+- **What if a new pattern ignores a visible file that's half saved or unreadable?** It's reported as `removed` with the rest of the batch, as it is when a marker hides it or its layer leaves the stack. Rule 6 is taken to mean that a file's own state never causes a report. The alternative is to keep it in the game until it can be read, which would break rules 11 and 12.
 
 ## Rules that must always hold
 1. The file that the game gets comes from the highest layer that has it, unless something above that layer hides it.
 2. If I remove an override or a marker, I'm told which file that uncovers.
 3. The game is never told to reload a file whose visible bytes are the same.
 4. No change is missed: once the folders are quiet, the reports add up to what's really on the disk, even after a layer was replaced or the order was edited.
-5. If I save an edit that the game won't see, I'm told what hides it. I get no such warning about a file that the game does see.
+5. If I save an edit that the game won't see, I'm told what hides it, unless the file is ignored. I get no such warning about a file that the game does see.
 6. A file that's half saved or can't be read is never reported as changed or removed.
 7. The watcher never changes my files.
 8. A layer that's deleted and copied back within README.md's waits reports only its differences, and an ordinary save or removal is still reported after `--settle`.
 9. A file that comes into view half saved isn't reported until it's complete, within README.md's limits.
 10. A stack file that names one existing folder twice never becomes the order.
+11. An ignored file is never in the game, hides nothing, and causes no reload or warning while it stays ignored.
+12. However the patterns are edited, once the folders are quiet the reports add up to what `list` shows, and no file whose visible bytes are the same was reloaded.
 
 ## Other rules that a user would notice
 - Adding a layer to the stack, or reordering it, gives no warnings about the files that end up hidden. Replacing a layer warns about each hidden file whose bytes are new.
 - Anything whose name begins with `.wh.` is a marker, even a folder, and never a game file. Its contents don't matter, and it hides nothing in its own layer.
-- No other name is special, so an editor's backup or a .git folder inside a layer counts as game content.
+- No other name is special, so an editor's backup or a .git folder inside a layer counts as game content unless a pattern ignores it.
+- A space or a tab follows `ignore` or `keep`. In a pattern, only `*`, `?` and `/` are special, so a backslash, `!` or `#` matches itself.
+- A symbolic link is no folder, wherever it leads, so `ignore raw/` doesn't match one. A name whose kind can't be found out is warned about unless it would be ignored both as a file and as a folder.
+- A hidden file that's half saved or unreadable when its layer joins the stack, or when it stops being ignored, gets a warning once it has been read.
+- Ignored folders are still watched, and ignored files are opened to ask whether they're being saved, since they count for the waits.
 - A stack file has to name at least one layer.
-- An order is in use once it has been reported. While two of its layers are one folder, any other order that has both is refused.
+- An order is in use once it has been reported. While two of its layers are one folder, any other order that has both is refused, along with its patterns. The patterns alone can still be edited.
 - Where Linux can't say whether a file is open for writing, as with another user's, a save counts as complete at its close, when it or its folder is moved into place, or after 5 s without a write. A close isn't heard in a folder that's too new to be watched, or under another hard link, so that file waits the 5 s. The same goes for the stack file.
 - A file that's open for writing when the watcher starts is taken as it stands, though if it's hidden it can't be uncovered until it's closed. One that can't be read then is reported as changed once it can, since its earlier bytes are unknown.
 - A save through one hard link counts under all the file's names.
@@ -42,3 +48,4 @@
 - Asking Linux whether a file is open holds a lease on it for an instant. A program that opens it to write just then, with `O_NONBLOCK`, is told to try again.
 - `--settle` stays at 200 ms, since artists want quick answers. Only a large file that's gone makes the wait longer.
 - A tree that's thousands of folders deep may be slow, and hold up reports.
+- A layer's name that can't be looked up is compared as spelled.
