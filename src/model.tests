@@ -55,3 +55,41 @@ pub fn install(layers: [Tree]) -> Map<Text, Text> {
 
   Map.of_pairs(game.filter_map((path, contents) => (path, try contents)))
 }
+
+fn fits(pattern: [Char], name: [Char]) -> Bool {
+  first = pattern.first() else return name.is_empty()
+  if first == '*' {
+    return fits(pattern[1..], name) or (name.size > 0 and fits(pattern, name[1..]))
+  }
+
+  name.size > 0 and (first == '?' or first == name[0]) and fits(pattern[1..], name[1..])
+}
+
+fn matches(pattern: Str, way: [Str], is_folder: Bool) -> Bool {
+  parts = pattern.split('/').filter(part => part != "")
+  compared = if pattern.trim_suffix("/").has('/') { way } else { way.last_items(1) }
+  if parts.size != compared.size or (pattern.ends_with("/") and not is_folder) { return false }
+  for at, part in parts {
+    if not fits(part.char_list(), compared[at].char_list()) { return false }
+  }
+
+  true
+}
+
+// `lines` are the stack file's `ignore` and `keep` lines.
+pub fn ignored_by(lines: [Text], path: Str, is_folder: Bool) -> Text? {
+  way = path.split('/').list()
+  for depth in 1..=way.size {
+    var decided: Text? = none
+    for line in lines {
+      (word, some(pattern)) = line.cut(' ') else panic("a line has a pattern")
+      if matches(pattern, way[..depth], is_folder or depth < way.size) {
+        decided = if word == "ignore" { pattern } else { none }
+      }
+    }
+
+    if decided is not none and not way[depth - 1].starts_with(".wh.") { return decided }
+  }
+
+  none
+}

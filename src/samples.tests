@@ -1,7 +1,8 @@
-// Helpers that build layers in memory.
+// Helpers that build layers and patterns in memory.
 import sha256
 import ./layer { Digest, File, Layer }
 import ./names { Route }
+import ./patterns { Pattern, Patterns }
 
 pub fn digest_of(contents: Str) -> Digest { sha256.sha256(contents) }
 
@@ -19,4 +20,13 @@ pub fn layer_of(name: Str, paths: [Str]) -> Layer {
   var built = Layer(name)
   for path in paths { save(edit built, path, name) }
   built
+}
+
+pub fn patterns_of(lines: [Text]) -> Patterns {
+  Patterns {
+    lines: lines.map(line => {
+      (word, some(text)) = line.cut(' ') else panic("a line has a pattern")
+      Pattern(if word == "keep" { :keep } else { :ignore }, text) catch flaw { panic(flaw.name) }
+    }),
+  }
 }

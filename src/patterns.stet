@@ -1,0 +1,71 @@
+// The stack file's `ignore` and `keep` lines, which say what isn't part of the game.
+import glob
+import ./names
+
+pub type Verdict = ignore | keep
+
+// A symbolic link or a special file counts as a file.
+pub type Kind = file | folder
+
+pub type Pattern {
+  verdict: Verdict,
+  // The pattern as it was written.
+  text: Text,
+  // The same as `glob` reads it, with no slash at either end.
+  wildcards: Text,
+  is_for_folders: Bool,
+  is_whole_path: Bool,
+}
+
+pub table Flaw | message: LogLine {
+  double_star  | "a pattern can't have **"
+  bracket      | "a pattern can't have ["
+  bad_name     | "a pattern can't have an empty, . or .. name"
+}
+
+pub fn Pattern.new(verdict: Verdict, text: Str) -> Pattern {
+  if text.contains("**") { fail Flaw.double_star }
+  if text.has('[') { fail Flaw.bracket }
+  body = text.strip_suffix("/") else text
+  path = body.strip_prefix("/") else body
+  if not names.is_path(path) { fail Flaw.bad_name }
+
+  Pattern {
+    verdict,
+    text,
+    wildcards: path.replace("\\", "\\\\"),
+    is_for_folders: text.ends_with("/"),
+    is_whole_path: body.has('/'),
+  }
+}
+
+fn Pattern.matches(self, path: Str, name: Str, kind: Kind) -> Bool {
+  if @is_for_folders and kind is :file { return false }
+  if not @is_whole_path { return glob.matches_wildcard(@wildcards, name) }
+
+  // If the pattern's own slashes use up the path's, no wildcard can match one.
+  glob.matches_wildcard(@wildcards, path) and path.count("/") == @wildcards.count("/")
+}
+
+// The lines in the order of the stack file.
+pub data Patterns { lines: List<Pattern> = [] }
+
+// Returns the pattern that ignores this file or folder itself, whatever folders it's in.
+fn Patterns.own_pattern(self, path: Str, kind: Kind) -> Text? {
+  name = names.split(path).1
+  if path.is_empty() or names.is_marker(name) { return none }
+  last = try @lines.last_where(line => line.matches(path, name, kind))
+  if last.verdict is :ignore { last.text } else { none }
+}
+
+// Returns the pattern that ignores the outermost ignored folder on a path, or else its last name.
+pub fn Patterns.ignored_by(self, path: Str, kind: Kind) -> Text? {
+  if @lines.is_empty() { return none }
+  for at, byte in path.bytes {
+    if byte == '/' and @own_pattern(path[..at], :folder) is some(pattern) { return pattern }
+  }
+
+  @own_pattern(path, kind)
+}
+
+pub fn Patterns.ignores(self, path: Str, kind: Kind) -> Bool { @ignored_by(path, kind) is not none }
