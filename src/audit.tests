@@ -17,6 +17,7 @@ data Line is Json {
   layers: List<Text>? = none,
   files: Int? = none,
   hidden_by: HiddenBy? = none,
+  ignored_by: Text? = none,
 }
 
 data HiddenBy is Json { kind: Text, layer: Text, path: Text }
@@ -25,23 +26,30 @@ data Loaded { layer: Text, contents: Text }
 
 pub type Audit {
   order: List<Text> = [],
+  patterns: List<Text> = [],
   // What the game has for each path.
   loaded: Map<Text, Loaded> = Map(),
   // The last complete contents of each file, under its layer and path.
   saved: Map<(Text, Text), Text> = Map(),
 }
 
-pub fn Audit.new(stack: Snapshot) -> Audit {
+pub fn Audit.new(stack: Snapshot, patterns: [Text] = []) -> Audit {
   var audit = Audit {}
-  _ = audit.expected_lines(stack)
+  _ = audit.expected_lines(without_ignored(stack, patterns), patterns)
   audit
 }
 
 pub fn Audit.loaded_count(self) -> Int { @loaded.size }
 
-pub fn Audit.check(edit self, batch: [Text], stack: Snapshot) {
+fn without_ignored(stack: Snapshot, patterns: [Text]) -> Snapshot {
+  stack.map(((name, tree)) => (name, model.without_ignored(tree, patterns)))
+}
+
+// `patterns` are the stack file's `ignore` and `keep` lines.
+pub fn Audit.check(edit self, batch: [Text], on_disk: Snapshot, patterns: [Text] = []) {
+  stack = without_ignored(on_disk, patterns)
   lines = batch.map(text => json.try_decode<Line>(text) else panic("not a report: {text}"))
-  expect lines.map(line => Line { ..line, hidden_by: none }) == @expected_lines(stack)
+  expect lines.map(line => Line { ..line, hidden_by: none }) == @expected_lines(stack, patterns)
 
   // If several things hide a file, the program may name any of them.
   for line in lines {
@@ -85,8 +93,8 @@ fn winners(stack: Snapshot) -> Map<Text, Text> {
   }))
 }
 
-fn Audit.expected_lines(edit self, stack: Snapshot) -> List<Line> {
-  before = replace(edit self, Audit { order: stack.map(((name, _)) => name) })
+fn Audit.expected_lines(edit self, stack: Snapshot, patterns: [Text]) -> List<Line> {
+  before = replace(edit self, Audit { order: stack.map(((name, _)) => name), patterns })
   visible = winners(stack)
   var changes = List<Line>(), warnings = List<Line>()
   for (layer, tree) in stack {
@@ -107,7 +115,9 @@ fn Audit.expected_lines(edit self, stack: Snapshot) -> List<Line> {
         last = before.loaded.get(path)
         event = event_for(last, @loaded[path], earlier is not none) else continue
         changes.push(Line { event, path, layer, was: last?.layer })
-      } else if earlier != contents and before.order.has(layer) {
+      } else if earlier != contents
+          and before.order.has(layer)
+          and model.ignored_by(before.patterns, path, false) is none {
         warnings.push(Line { event: "warning", path, layer })
       }
     }
@@ -115,7 +125,8 @@ fn Audit.expected_lines(edit self, stack: Snapshot) -> List<Line> {
 
   for path, last in before.loaded {
     if not visible.has(path) {
-      changes.push(Line { event: "removed", path, was: last.layer })
+      ignored_by = model.ignored_by(patterns, path, false)
+      changes.push(Line { event: "removed", path, was: last.layer, ignored_by })
     }
   }
 

@@ -9,6 +9,7 @@ pub type Change =
   | changed(layer: Text, was: Text)
   | uncovered(layer: Text, was: Text?)
   | removed(was: Text, cover: Cover?)
+  | ignored(was: Text, pattern: Text)
   | same(layer: Text, was: Text)  // Another layer wins, with the same bytes.
 
 pub fn Change.needs_reload(self) -> Bool { self is not :same(_, _) }
@@ -40,7 +41,8 @@ pub spec fn Reported.is_current(self, layers: [Layer], route: Route) -> Bool {
 // Nothing is said about the game's file while the winner's bytes are unknown.
 fn is_undecided(now: Standing?) -> Bool { now?.visible is some(winner) and winner.digest is none }
 
-pub fn Reported.change(self, now: Standing?) -> Change? {
+// `ignored_by` is the pattern that now ignores the path.
+pub fn Reported.change(self, now: Standing?, ignored_by: Text?) -> Change? {
   // A reload is asked for exactly when the visible bytes differ.
   claim if @visible is some(before) and now?.visible is some(after) and after.digest is not none {
     (result is some(change) and change.needs_reload()) == (before.digest != after.digest)
@@ -54,7 +56,7 @@ pub fn Reported.change(self, now: Standing?) -> Change? {
     if @visible is none {
       result is none
     } else {
-      result is some(change) and change is :removed(_, _) and change.needs_reload()
+      result is some(change) and change is :removed(_, _) | :ignored(_, _) and change.needs_reload()
     }
   }
 
@@ -73,7 +75,7 @@ pub fn Reported.change(self, now: Standing?) -> Change? {
     some(:changed(layer, was) | :same(layer, was)) =>
       now?.visible?.layer == layer and @visible?.layer == was
     some(:uncovered(layer, was)) => now?.visible?.layer == layer and @visible?.layer == was
-    some(:removed(was, _)) => now?.visible is none and @visible?.layer == was
+    some(:removed(was, _) | :ignored(was, _)) => now?.visible is none and @visible?.layer == was
     none => now?.visible == @visible or (now?.visible is some(after) and after.digest is none)
   }
 
@@ -86,8 +88,17 @@ pub fn Reported.change(self, now: Standing?) -> Change? {
     }
   }
 
+  // If it's ignored, the change says by which pattern.
+  claim if result is some(:removed(_, _)) { ignored_by is none }
+  claim if result is some(:ignored(_, pattern)) { ignored_by == pattern }
+
   if is_undecided(now) { return none }
-  winner = now?.visible else return :removed((try @visible).layer, cover_of_hidden(now))
+  winner = now?.visible else {
+    was = (try @visible).layer
+    if ignored_by is some(pattern) { return :ignored(was, pattern) }
+    return :removed(was, cover_of_hidden(now))
+  }
+
   was_there = @versions.any(version => version.layer == winner.layer)
   last = @visible else {
     return if was_there { :uncovered(winner.layer, none) } else { :added(winner.layer) }
@@ -124,7 +135,7 @@ pub spec fn Reported.calls_for(
     }
 }
 
-// Only files in `old_layers` count, since adding a layer to the stack doesn't edit its files.
+// Only files in `old_layers` count, since a file isn't edited by joining the game.
 pub fn Reported.hidden_edits(self, now: Standing, old_layers: [Text]) -> List<HiddenEdit> {
   // Each hidden file with new bytes gets a warning, and nothing else does.
   claim every version in now.hidden {
@@ -177,8 +188,13 @@ fn Reported.last_read(self, version: Version) -> Version? {
 }
 
 // Looking again at a path that hasn't changed never repeats a report.
-pub proof fn nothing_is_said_twice(reported: Reported, now: Standing?, layers: [Text]) {
-  claim reported.after(now).change(now) is none
+pub proof fn nothing_is_said_twice(
+  reported: Reported,
+  now: Standing?,
+  ignored_by: Text?,
+  layers: [Text],
+) {
+  claim reported.after(now).change(now, ignored_by) is none
   claim if now is some(standing) {
     reported.after(now).hidden_edits(standing, layers).is_empty()
   }
@@ -196,7 +212,7 @@ pub proof fn current_has_no_news(
 ) {
   require reported.is_current(layers, route)
   claim if stacking.resolve(layers, route) returns now {
-    reported.change(now) is none
+    reported.change(now, route.ignored_by) is none
       and every warning: HiddenEdit { not reported.calls_for(warning, now, old_layers) }
   }
 }

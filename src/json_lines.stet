@@ -29,6 +29,8 @@ fn change(path: Str, what: Change) -> Text {
     :changed(layer, was) => file_event("changed", path, layer, was)
     :uncovered(layer, was) => file_event("uncovered", path, layer, was)
     :removed(was, cover) => file_event("removed", path, none, was, cover)
+    :ignored(was, pattern) =>
+      event("removed").put("path", path).put("was", was).put("ignored_by", pattern).finish()
     :same(layer, was) => file_event("same", path, layer, was)
   }
 }

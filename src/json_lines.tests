@@ -28,3 +28,6 @@ test "each kind of line" {
 }
 
 expect batch(Batch { changes: [("e", :same("base", "patch"))] }).size == 1
+
+expect change("raw/a.psd", :ignored("season", "raw/"))
+  == `{"event":"removed","path":"raw/a.psd","was":"season","ignored_by":"raw/"}`

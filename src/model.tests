@@ -93,3 +93,29 @@ pub fn ignored_by(lines: [Text], path: Str, is_folder: Bool) -> Text? {
 
   none
 }
+
+pub fn without_ignored(tree: Tree, lines: [Text]) -> Tree {
+  var kept = copy tree
+  kept.retain((path, contents) => ignored_by(lines, path, contents is none) is none)
+  kept
+}
+
+// Lines that tell the spots apart in many ways.
+pub table Rule    | line: Str {
+  ignore_all      | "ignore *"
+  ignore_a        | "ignore a"
+  ignore_b        | "ignore b"
+  ignore_folders  | "ignore a/"
+  ignore_top      | "ignore /?"
+  ignore_inner    | "ignore a/a/"
+  ignore_children | "ignore a/*"
+  ignore_dotted   | "ignore .*"
+  keep_folders    | "keep */"
+  keep_a          | "keep /a"
+  keep_b          | "keep b"
+}
+
+// Takes the line out if it's there, and otherwise adds it.
+pub fn toggle(edit lines: List<Text>, rule: Rule) {
+  if lines.find(rule.line) is some(at) { _ = lines.remove(at) } else { lines.push(rule.line) }
+}

@@ -66,10 +66,17 @@ pub fn reach(folder: Str, name: Str) -> Text {
 }
 
 // One name on the way to a file, with the folder that it's in and the marker that would hide it.
-pub data Step { folder: Text, name: Text, marker: Text }
+pub data Step {
+  folder: Text,
+  name: Text,
+  marker: Text,
+  // What would block the way here is ignored: a file in place of a folder, or else the reverse.
+  is_obstacle_ignored: Bool = false,
+}
 
 // The way to a file: the folders that lead to it, from the top down, and then the file itself.
-pub data Route { folders: List<Step>, file: Step }
+// Patterns.route_to fills in what's ignored.
+pub data Route { folders: List<Step>, file: Step, ignored_by: Text? = none }
 
 pub spec fn Step.ends(self, path: [u8]) -> Bool {
   @folder == folder_of(path) and @name == name_of(path) and @marker == marker_prefix + @name

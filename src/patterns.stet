@@ -1,6 +1,6 @@
 // The stack file's `ignore` and `keep` lines, which say what isn't part of the game.
 import glob
-import ./names
+import ./names { Route }
 
 pub type Verdict = ignore | keep
 
@@ -69,3 +69,17 @@ pub fn Patterns.ignored_by(self, path: Str, kind: Kind) -> Text? {
 }
 
 pub fn Patterns.ignores(self, path: Str, kind: Kind) -> Bool { @ignored_by(path, kind) is not none }
+
+pub fn Patterns.route_to(self, path: Str) -> Route {
+  claim result.leads_to(path)
+
+  var route = Route.to(path)
+  if @lines.is_empty() { return route }
+  route.ignored_by = @ignored_by(path, :file)
+  route.file.is_obstacle_ignored = @own_pattern(path, :folder) is not none
+  for edit step in route.folders {
+    step.is_obstacle_ignored = @own_pattern(names.join(step.folder, step.name), :file) is not none
+  }
+
+  route
+}

@@ -15,7 +15,7 @@ pub data Cover { kind: CoverKind, layer: Text, path: Text }
 pub data Standing { visible: Version?, hidden: List<Version>, cover: Cover }
 
 pub spec fn provides(layer: Layer, route: Route) -> Bool {
-  layer.entry(route.file.folder, route.file.name) is some(:file(_))
+  route.ignored_by is none and layer.entry(route.file.folder, route.file.name) is some(:file(_))
 }
 
 spec fn marks(layer: Layer, step: Step) -> Bool {
@@ -24,12 +24,14 @@ spec fn marks(layer: Layer, step: Step) -> Bool {
 }
 
 // A layer hides a path by a marker for it or for a folder above it, by a folder in its place, or by
-// a file in place of a folder above it.
+// a file in place of a folder above it. An ignored file or folder hides nothing.
 pub spec fn hides(layer: Layer, route: Route) -> Bool {
   marks(layer, route.file)
-    or layer.entry(route.file.folder, route.file.name) is some(:folder)
+    or (layer.entry(route.file.folder, route.file.name) is some(:folder)
+      and not route.file.is_obstacle_ignored)
     or any step in route.folders {
-      marks(layer, step) or layer.entry(step.folder, step.name) is some(:file(_))
+      marks(layer, step)
+        or (layer.entry(step.folder, step.name) is some(:file(_)) and not step.is_obstacle_ignored)
     }
 }
 
@@ -61,15 +63,18 @@ spec fn blocks(cover: Cover, layer: Layer, step: Step) -> Bool {
 // The cover is an entry of this layer, and is enough to hide the path in all the layers below.
 spec fn covers(cover: Cover, layer: Layer, route: Route) -> Bool {
   cover.layer == layer.name
-    and (blocks(cover, layer, route.file)
-      or (cover.kind is not :folder and any step in route.folders { blocks(cover, layer, step) }))
+    and ((blocks(cover, layer, route.file)
+        and not (cover.kind is :folder and route.file.is_obstacle_ignored))
+      or (cover.kind is not :folder and any step in route.folders {
+        blocks(cover, layer, step) and not (cover.kind is :file and step.is_obstacle_ignored)
+      }))
 }
 
 pub spec fn is_hidden_by(cover: Cover, layers: [Layer], at: Int, route: Route) -> Bool {
   any above in 0..layers.size { above > at and covers(cover, layers[above], route) }
 }
 
-// Returns none if no layer provides the path or hides it.
+// Returns none if the path is ignored, or if no layer provides it or hides it.
 pub fn resolve(layers: [Layer], route: Route) -> Standing? {
   // The game gets the file of the highest layer that has one, unless a layer above hides it.
   claim every at in 0..layers.size {
@@ -98,6 +103,7 @@ pub fn resolve(layers: [Layer], route: Route) -> Standing? {
     }
   }
 
+  if route.ignored_by is not none { return none }
   for at, layer in reverse layers {
     cover = cover_in(layer, route) else continue
     hidden = layers[..at].filter_map(lower => version_in(lower, route))
@@ -109,27 +115,35 @@ pub fn resolve(layers: [Layer], route: Route) -> Standing? {
 
 pub fn version_in(layer: Layer, route: Route) -> Version? {
   claim (result is not none) == provides(layer, route)
-  claim if layer.entry(route.file.folder, route.file.name) is some(:file(file)) {
-    result is some(version) and version.layer == layer.name and version.digest == file.digest
+  claim if result is some(version) {
+    layer.entry(route.file.folder, route.file.name) is some(:file(file))
+      and version.layer == layer.name
+      and version.digest == file.digest
   }
 
+  if route.ignored_by is not none { return none }
   some(:file(file)) = layer.entry(route.file.folder, route.file.name) else return none
   Version { layer: layer.name, digest: file.digest }
 }
 
 fn cover_in(layer: Layer, route: Route) -> Cover? {
+  proved require route.ignored_by is none
   claim (result is not none) == (provides(layer, route) or hides(layer, route))
   claim if result is some(cover) { covers(cover, layer, route) }
 
   for step in route.folders {
-    cover = marker_for(layer, step) else find(layer, :file, step.folder, step.name)
+    cover = marker_for(layer, step) else obstacle(layer, :file, step)
     if cover is not none { return cover }
   }
 
   last = route.file
   marker_for(layer, last)
     else find(layer, :file, last.folder, last.name)
-    else find(layer, :folder, last.folder, last.name)
+    else obstacle(layer, :folder, last)
+}
+
+fn obstacle(layer: Layer, kind: CoverKind, step: Step) -> Cover? {
+  if step.is_obstacle_ignored { none } else { find(layer, kind, step.folder, step.name) }
 }
 
 fn marker_for(layer: Layer, step: Step) -> Cover? {

@@ -5,6 +5,7 @@ import parallel
 import ./changes { Change, HiddenEdit, Reported }
 import ./layer { Layer, accounts_for, carry_on_from, has_distinct_names, keeps, more_touches_cover }
 import ./names { Route, is_relative, is_within }
+import ./patterns { Patterns }
 import ./stacking { Standing, version_in, wins }
 
 // What there is to say after some changes to a stack. Changes and edits are sorted by path.
@@ -22,10 +23,11 @@ spec fn Batch.tells(
   path: Text,
   before: Reported,
   now: Standing?,
+  ignored_by: Text?,
   old_layers: [Text],
 ) -> Bool {
   every change: Change {
-    @changes.has((path, change)) == (before.change(now) == change)
+    @changes.has((path, change)) == (before.change(now, ignored_by) == change)
   }
     and every warning: HiddenEdit {
       @hidden_edits.has((path, warning)) == before.calls_for(warning, now, old_layers)
@@ -34,6 +36,7 @@ spec fn Batch.tells(
 
 pub type View {
   pub readonly order: List<Text>,
+  pub readonly patterns: Patterns,
   paths: Map<Text, Reported>,
   // The layers as they were at the last report.
   pub readonly seen: ProofOnly<List<Layer>>,
@@ -41,7 +44,7 @@ pub type View {
   claim @order == @seen.map(layer => layer.name)
   // The reports add up to what those layers held, at every path.
   claim every path: Text {
-    if is_relative(path) and Route.to(path) returns route {
+    if is_relative(path) and @patterns.route_to(path) returns route {
       reported_in(@paths, path).is_current(@seen, route)
     }
   }
@@ -51,7 +54,7 @@ spec fn reported_in(paths: Map<Text, Reported>, path: Str) -> Reported {
 }
 
 // Starts from the stack as it is, which the game is taken to have loaded.
-pub fn View.new(edit layers: [Layer]) -> View {
+pub fn View.new(edit layers: [Layer], patterns: Patterns) -> View {
   proved require every layer in layers { layer.baseline is none }
   claim identical(result.seen, layers) and are_taken(layers, old layers)
 
@@ -61,13 +64,15 @@ pub fn View.new(edit layers: [Layer]) -> View {
   for path in paths {
     invariant every other: Text {
       if paths.has(other) and not _rest.has(other) {
-        if Route.to(other) returns route { reported_in(reports, other).is_current(layers, route) }
+        if patterns.route_to(other) returns route {
+          reported_in(reports, other).is_current(layers, route)
+        }
       } else {
         not reports.has(other)
       }
     }
 
-    route = Route.to(path)
+    route = patterns.route_to(path)
     now = stacking.resolve(layers, route)
     remember(edit reports, path, Reported { ..Reported {}.after(now), visible: now?.visible })
     proof changes.looking_catches_up(Reported {}, layers, route)
@@ -81,60 +86,77 @@ pub fn View.new(edit layers: [Layer]) -> View {
     skipping_is_safe(Reported {}, [], layers, touched, path, route)
   }
 
-  View { order: layers.map(layer => layer.name), paths: reports, seen: proof_only(layers) }
+  View {
+    order: layers.map(layer => layer.name),
+    patterns,
+    paths: reports,
+    seen: proof_only(layers),
+  }
 }
 
 pub fn View.visible_count(self) -> Int { @paths.count((_, path) => path.visible is not none) }
 
 // An update would report a change at this path, after which the game has this layer's file.
-spec fn View.is_arriving(self, path: Text, layer: Text, layers: [Layer]) -> Bool {
+spec fn View.is_arriving(
+  self,
+  path: Text,
+  layer: Text,
+  layers: [Layer],
+  patterns: Patterns,
+) -> Bool {
   if is_relative(path)
-      and Route.to(path) returns route
+      and patterns.route_to(path) returns route
       and stacking.resolve(layers, route) returns now {
-    return reported_in(@paths, path).change(now) is not none and now?.visible?.layer == layer
+    return reported_in(@paths, path).change(now, route.ignored_by) is not none
+      and now?.visible?.layer == layer
   }
 
   false
 }
 
 // Returns the layer and path of each file that an update would now send the game to.
-pub fn View.arrivals(self, layers: [Layer]) -> List<(Text, Text)> {
+pub fn View.arrivals(self, layers: [Layer], patterns: Patterns) -> List<(Text, Text)> {
   proved require carry_on_from(layers, @seen)
 
   // None is missed, however it came into view.
   claim every path: Text, layer: Text {
-    if @is_arriving(path, layer, layers) { result.has((layer, path)) }
+    if @is_arriving(path, layer, layers, patterns) { result.has((layer, path)) }
   }
 
-  paths = @paths_to_look_at(all_touched(layers), layers).keys()
+  paths = @paths_to_look_at(all_touched(layers), layers, patterns).keys()
 
   // There's nothing to say about the paths that are left out.
   prove every path: Text, route: Route {
     if reported_in(@paths, path).is_current(layers, route) {
       if stacking.resolve(layers, route) returns now {
-        reported_in(@paths, path).change(now) is none
+        reported_in(@paths, path).change(now, route.ignored_by) is none
       }
     }
   }
 
   prove every path: Text, layer: Text {
-    if @is_arriving(path, layer, layers) { paths.has(path) }
+    if @is_arriving(path, layer, layers, patterns) { paths.has(path) }
   }
 
-  parallel.map(paths, path => @arrival(path, layers)).filter_map(arrival => arrival)
+  parallel.map(paths, path => @arrival(path, layers, patterns)).filter_map(arrival => arrival)
 }
 
-fn View.arrival(self, path: Text, layers: [Layer]) -> (Text, Text)? {
+fn View.arrival(self, path: Text, layers: [Layer], patterns: Patterns) -> (Text, Text)? {
   claim every layer: Text {
-    if @is_arriving(path, layer, layers) { result == (layer, path) }
+    if @is_arriving(path, layer, layers, patterns) { result == (layer, path) }
   }
 
-  winner = try stacking.resolve(layers, Route.to(path))?.visible
+  winner = try stacking.resolve(layers, patterns.route_to(path))?.visible
   is_new = winner.digest is not none and @paths.get(path)?.visible != winner
   if is_new { (winner.layer, path) } else { none }
 }
 
-fn View.paths_to_look_at(self, touched: Set<Text>, layers: [Layer]) -> Set<Text> {
+fn View.paths_to_look_at(
+  self,
+  take touched: Set<Text>,
+  layers: [Layer],
+  patterns: Patterns,
+) -> Set<Text> {
   proved require has_distinct_names(layers), covers_changes(touched, @seen, layers)
 
   // The reports about the paths that are left out are still right.
@@ -147,6 +169,8 @@ fn View.paths_to_look_at(self, touched: Set<Text>, layers: [Layer]) -> Set<Text>
     }
   }
 
+  // New patterns can change any path, as a new layer can.
+  if patterns != @patterns { touched.add("") }
   var paths = with_files_below(touched, layers)
   if layers.map(layer => layer.name) != @order or touched.has("") { paths.extend(@paths.keys()) }
 
@@ -164,35 +188,47 @@ fn View.paths_to_look_at(self, touched: Set<Text>, layers: [Layer]) -> Set<Text>
   paths
 }
 
-// Catches up with the layers. Unless their order is new, it looks only at the paths they touched.
-pub fn View.update(edit self, edit layers: [Layer]) -> Batch {
+// Catches up with the layers. Unless the order or the patterns are new, it looks only at the paths
+// that they touched.
+pub fn View.update(edit self, edit layers: [Layer], patterns: Patterns) -> Batch {
   proved require carry_on_from(layers, @seen)
 
   // This is about every path, and not only those that it looked at.
   claim every path: Text {
     if is_relative(path)
-        and Route.to(path) returns route
+        and patterns.route_to(path) returns route
         and stacking.resolve(layers, route) returns now {
-      result.tells(path, reported_in(old @paths, path), now, old @order)
-        and reported_in(@paths, path).keeps_unread(reported_in(old @paths, path), now)
+      result.tells(
+        path,
+        reported_in(old @paths, path),
+        now,
+        route.ignored_by,
+        layers_at(path, old @order, old @patterns),
+      ) and reported_in(@paths, path).keeps_unread(reported_in(old @paths, path), now)
     }
   }
 
-  claim identical(@seen, layers) and are_taken(layers, old layers)
+  claim identical(@seen, layers) and @patterns == patterns and are_taken(layers, old layers)
   claim if @order == old @order { result.new_order is none } else { result.new_order == @order }
 
   touched = take_touched(edit layers)
   order = layers.map(layer => layer.name)
-  paths = @paths_to_look_at(touched, layers)
+  paths = @paths_to_look_at(touched, layers, patterns)
 
-  var batch = report(edit @paths, paths.keys().sorted(), layers, @order)
+  var batch = report(edit @paths, paths.keys().sorted(), layers, patterns, @order, @patterns)
   if order != @order { batch.new_order = order }
 
   // There was nothing to say about the paths that were left out.
   prove every path: Text, route: Route {
     if reported_in(old @paths, path).is_current(layers, route) and not paths.has(path) {
       if stacking.resolve(layers, route) returns now {
-        batch.tells(path, reported_in(old @paths, path), now, @order)
+        batch.tells(
+          path,
+          reported_in(old @paths, path),
+          now,
+          route.ignored_by,
+          layers_at(path, @order, @patterns),
+        )
       }
     }
   } by {
@@ -200,8 +236,14 @@ pub fn View.update(edit self, edit layers: [Layer]) -> Batch {
   }
 
   @order = order
+  @patterns = patterns
   @seen = proof_only(layers)
   batch
+}
+
+// Returns the layers whose files at this path can be in the game.
+fn layers_at(path: Str, order: [Text], patterns: Patterns) -> [Text] {
+  if patterns.ignores(path, :file) { [] } else { order }
 }
 
 // Looks at each of these paths, and brings what's remembered of it up to date.
@@ -209,7 +251,9 @@ fn report(
   edit reports: Map<Text, Reported>,
   paths: [Text],
   layers: [Layer],
-  old_layers: [Text],
+  patterns: Patterns,
+  old_order: [Text],
+  old_patterns: Patterns,
 ) -> Batch {
   proved require every at, path in paths { not paths[..at].has(path) }
   claim result.new_order is none
@@ -221,7 +265,8 @@ fn report(
       reported_in(old reports, path),
       reported_in(reports, path),
       layers,
-      old_layers,
+      patterns,
+      layers_at(path, old_order, old_patterns),
     )
   }
 
@@ -235,14 +280,15 @@ fn report(
         reported_in(old reports, other),
         reported_in(reports, other),
         layers,
-        old_layers,
+        patterns,
+        layers_at(other, old_order, old_patterns),
       )
     }
 
-    route = Route.to(path)
+    route = patterns.route_to(path)
     now = stacking.resolve(layers, route)
     before = reports.swap_remove(path) else Reported {}
-    batch.add(path, before, now, old_layers)
+    batch.add(path, before, now, route.ignored_by, layers_at(path, old_order, old_patterns))
     remember(edit reports, path, before.after(now))
     proof changes.looking_catches_up(before, layers, route)
   }
@@ -250,11 +296,19 @@ fn report(
   batch
 }
 
-fn Batch.add(edit self, path: Text, before: Reported, now: Standing?, old_layers: [Text]) {
+fn Batch.add(
+  edit self,
+  path: Text,
+  before: Reported,
+  now: Standing?,
+  ignored_by: Text?,
+  old_layers: [Text],
+) {
   claim @new_order == old @new_order
   claim every other: Text, change: Change {
     @changes.has((other, change))
-      == ((old @changes).has((other, change)) or (other == path and before.change(now) == change))
+      == ((old @changes).has((other, change))
+        or (other == path and before.change(now, ignored_by) == change))
   }
 
   claim every other: Text, warning: HiddenEdit {
@@ -263,7 +317,7 @@ fn Batch.add(edit self, path: Text, before: Reported, now: Standing?, old_layers
         or (other == path and before.calls_for(warning, now, old_layers)))
   }
 
-  if before.change(now) is some(change) { @changes.push((path, change)) }
+  if before.change(now, ignored_by) is some(change) { @changes.push((path, change)) }
   if now is some(standing) {
     for warning in before.hidden_edits(standing, old_layers) { @hidden_edits.push((path, warning)) }
   }

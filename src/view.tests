@@ -1,7 +1,7 @@
 import ./audit { Audit, Snapshot }
 import ./json_lines
-import ./model { Color, Level, Spot, Tree }
-import ./samples { layer_of, save }
+import ./model { Color, Level, Rule, Spot, Tree }
+import ./samples { layer_of, patterns_of, save }
 import ./stacking { Cover }
 
 type Game { layers: List<Layer>, view: View }
@@ -12,11 +12,15 @@ fn Game.new() -> Game {
     layer_of("base", ["kits/home", "kits/away"]),
     layer_of("patch", ["kits/home"]),
   ]
-  view = View(edit layers)
+  view = View(edit layers, Patterns {})
   Game { layers, view }
 }
 
-fn Game.update(edit self) -> Batch { @view.update(edit @layers) }
+fn Game.update(edit self) -> Batch { @view.update(edit @layers, @view.patterns) }
+
+fn Game.with_lines(edit self, lines: [Text]) -> Batch {
+  @view.update(edit @layers, patterns_of(lines))
+}
 
 fn Game.saving(edit self, at: Int, path: Str, contents: Str?) -> Batch {
   save(edit @layers[at], path, contents)
@@ -101,6 +105,23 @@ test "a winner that's half saved is compared with its old bytes when it's comple
   expect game.saving(1, "kits/home", "patch") == Batch {}
 }
 
+test "files that stop being ignored are added, with no warning until they're saved again" {
+  var game = Game()
+  expect game.with_lines(["ignore home"]) == only("kits/home", :ignored("patch", "home"))
+  expect game.saving(0, "kits/home", "blue") == Batch {}
+  expect game.with_lines([]) == only("kits/home", :added("patch"))
+  expect game.saving(0, "kits/home", "green").hidden_edits.size == 1
+}
+
+test "what an ignored file or folder used to hide is uncovered" {
+  obstacle = each("kits/away/front", "kits")
+  var game = Game()
+  game.layers[1] = layer_of("season", [obstacle])
+  _ = game.update()
+  news = game.with_lines(["ignore away/", "ignore kits", "keep kits/"])
+  expect news.changes.has(("kits/away", :uncovered("base", none))) and news.hidden_edits.is_empty()
+}
+
 type Edit =
   | save(Level, Spot, Color)
   | start_saving(Level, Spot)
@@ -119,10 +140,31 @@ test "each batch has the model's changes and warnings" (
     apply(step, edit layers, edit stack)
   }
 
-  var view = View(edit layers), expected = Audit(stack)
+  var view = View(edit layers, Patterns {}), expected = Audit(stack)
   for edits in rounds {
     for step in edits { apply(step, edit layers, edit stack) }
-    expected.check(json_lines.batch(view.update(edit layers)), stack)
+    expected.check(json_lines.batch(view.update(edit layers, Patterns {})), stack)
+    expect view.visible_count() == expected.loaded_count()
+  }
+}
+
+test "each batch matches the model while the patterns are edited too" (
+  first: List<Edit>,
+  first_rule: Rule,
+  rounds: List<(List<Edit>, Rule?, Rule?)>,
+) {
+  var layers = Level.all.map(level => Layer(level.name))
+  var stack: Snapshot = Level.all.map(level => (level.name, Map()))
+  for step in first.filter(step => step is not :start_saving(_, _)) {
+    apply(step, edit layers, edit stack)
+  }
+
+  var lines: List<Text> = [first_rule.line]
+  var view = View(edit layers, patterns_of(lines)), expected = Audit(stack, lines)
+  for (edits, one, other) in rounds {
+    for step in edits { apply(step, edit layers, edit stack) }
+    for rule in [one, other].filter_map(rule => rule) { model.toggle(edit lines, rule) }
+    expected.check(json_lines.batch(view.update(edit layers, patterns_of(lines))), stack, lines)
     expect view.visible_count() == expected.loaded_count()
   }
 }

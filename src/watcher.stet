@@ -3,6 +3,7 @@ import tasks
 import ./large_files { LargeFiles }
 import ./layer { carry_on_from, has_distinct_names }
 import ./output { Format }
+import ./patterns { Patterns }
 import ./stack { Stack, Trouble, are_distinct, keep_baselines }
 import ./view { View }
 import ./watches { Notice, Watches }
@@ -36,7 +37,7 @@ pub fn run(stack_file: Path, timing: Timing, format: Format) {
 
   var watcher = Watcher { stack: Stack.open(stack_file), watches: Watches.open() }
   watcher.stack.refresh(edit watcher.watches, :read_now, watcher.stack.order())
-  var view = View(edit watcher.stack.layers)
+  var view = View(edit watcher.stack.layers, Patterns {})
   watcher.warn_of_new_troubles()
   format.print_ready(view)
 
@@ -50,7 +51,7 @@ pub fn run(stack_file: Path, timing: Timing, format: Format) {
     is_rescan = Clock.monotonic() >= rescan_at
     watcher.settle(timing, view, large_files, was_notified, is_rescan)
     watcher.warn_of_new_troubles()
-    format.print_batch(view.update(edit watcher.stack.layers))
+    format.print_batch(view.update(edit watcher.stack.layers, Patterns {}))
     if is_rescan { rescan_at = Clock.monotonic() + timing.rescan }
   }
 }
@@ -102,9 +103,9 @@ fn Watcher.confirm_arrivals(edit self, view: View) {
   proved require carry_on_from(@stack.layers, view.seen), are_distinct(view.order)
   claim has_distinct_names(@stack.layers) and keep_baselines(@stack.layers, old @stack.layers)
 
-  if @stack.confirm(view.arrivals(@stack.layers)) { return }
+  if @stack.confirm(view.arrivals(@stack.layers, view.patterns)) { return }
   @stack.refresh(edit @watches, :wait_for_close, view.order)
-  _ = @stack.confirm(view.arrivals(@stack.layers))
+  _ = @stack.confirm(view.arrivals(@stack.layers, view.patterns))
 }
 
 fn Watcher.has_discoveries(self) -> Bool {

@@ -56,6 +56,8 @@ fn change(path: Str, what: Change) -> Text {
     :removed(was, none) => "removed {quoted(path)}, was {quoted(was)}"
     :removed(was, some(cover)) =>
       "removed {quoted(path)}, was {quoted(was)}, hidden by {cover_name(cover)}"
+    :ignored(was, pattern) =>
+      "removed {quoted(path)}, was {quoted(was)}, ignored by {quoted(pattern)}"
     :same(layer, was) => "same {visible_file(path, layer)}, was {quoted(was)}"
   }
 }

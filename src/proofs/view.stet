@@ -25,13 +25,15 @@ spec fn is_handled(
   before: Reported,
   after: Reported,
   layers: [Layer],
+  patterns: Patterns,
   old_layers: [Text],
 ) -> Bool {
   if was_looked_at {
-    if Route.to(path) returns route {
+    if patterns.route_to(path) returns route {
       after.is_current(layers, route)
         and if stacking.resolve(layers, route) returns now {
-          batch.tells(path, before, now, old_layers) and after.keeps_unread(before, now)
+          batch.tells(path, before, now, route.ignored_by, old_layers)
+            and after.keeps_unread(before, now)
         }
     }
   } else {
