@@ -6,13 +6,14 @@ import io
 import ./layer { Layer }
 import ./names
 import ./output
+import ./patterns { Patterns }
 import ./queries
 import ./stack { BadStackFile, Stack }
 import ./watcher { Timing }
 import ./wording
 
 // Shows which files a game would load from stacked folders. STACK is a text file that names one
-// folder on each line, lowest first.
+// folder on each line, lowest first. The lines `ignore PATTERN` and `keep PATTERN` leave files out.
 type Command =
   | watch(stack: cli.File, WatchOptions)  // report changes and hidden edits as they happen
   | list(stack: cli.File)                 // list the visible files, and the layer of each
@@ -63,17 +64,18 @@ fn run(command: Command) -> u8 {
       0
     }
     :list(file) => answer(file.path(), queries.list)
-    :why(file, path) => answer(file.path(), layers => queries.why(layers, path))
+    :why(file, path) =>
+      answer(file.path(), (layers, patterns) => queries.why(layers, patterns, path))
   }
 }
 
 // Prints the answer to a query, and returns 1 if it may be incomplete.
-fn answer(file: Path, query: fn([Layer]) -> List<Text>) -> u8 {
+fn answer(file: Path, query: fn([Layer], Patterns) -> List<Text>) -> u8 {
   var stack = Stack.open(file)
   stack.scan_names()
-  output.print(query(stack.layers))
+  output.print(query(stack.layers, stack.patterns))
 
-  troubles = stack.troubles()
+  troubles = stack.troubles_to_warn_of()
   for trouble in troubles { output.warn(wording.trouble(trouble)) }
   if troubles.is_empty() { 0 } else { 1 }
 }

@@ -101,3 +101,95 @@ test "a reader that goes away ends the tool with 141" with scenarios {
     expect process.wait_for_exit(1m) == 141
   })
 }
+
+// `files` are in addition to kits/home.png in base and in season.
+fn with_patterns(lines: Str, files: [Str], scene: fn()) {
+  uniforms: List<(Str, [u8])> = [("base/kits/home.png", "red"), ("season/kits/home.png", "stripes")]
+  scenarios.run(main, autostart: false, files: uniforms, () => {
+    write_file("stack", "base\nseason\n{lines}")
+    for path in files { write_file(path, "") }
+    scene()
+  })
+}
+
+test "list and ready leave out the names and paths that are ignored" with scenarios {
+  files = [
+    "base/raw/a", "base/ui/raw/a", "base/kits/a.psd", "base/kits/A.PSD", "base/kits/old/a.psd",
+    "base/ui/lodé.bin", "base/lod10.bin",
+  ]
+  with_patterns("ignore /raw\nignore kits/*.psd\nignore lod?.bin", files, () => {
+    expect run_command("list stack").stdout.lines() == [
+      "kits/A.PSD from base",
+      "kits/home.png from season",
+      "kits/old/a.psd from base",
+      "lod10.bin from base",
+      "ui/raw/a from base",
+    ]
+
+    process = start_command("watch stack")
+    expect process.wait_for_exit(1s) is none
+    expect process.stdout() == "ready 5 files from base < season\n"
+    process.signal(:kill)
+  })
+}
+
+test "the last line decides, and why names the outermost folder's pattern" with scenarios {
+  files = ["base/game.log", "base/credits.log", "base/raw/credits.log"]
+  with_patterns("ignore raw/\nignore *.log\nkeep credits.log", files, () => {
+    expect run_command("list stack").stdout == "credits.log from base\nkits/home.png from season\n"
+    for path in ["raw/credits.log", "raw/x.log"] {
+      expect run_command("why stack {path}")
+        == CommandResult { stdout: "{path} isn't in the game\n{path} is ignored by raw/\n" }
+    }
+
+    write_file("stack", "base\nseason\nkeep credits.log\nignore raw/\nignore *.log")
+    expect run_command("list stack").stdout == "kits/home.png from season\n"
+  })
+}
+
+test "why quotes a pattern as it does a name" with scenarios {
+  with_patterns("ignore * copy", [], () => {
+    expect run_command("why stack 'a copy'").stdout.lines()
+      == [`"a copy" isn't in the game`, `"a copy" is ignored by "* copy"`]
+  })
+}
+
+test "a marker isn't ignored, and an ignored link gets no warning" with scenarios {
+  with_patterns("ignore .*", ["base/old.png", "season/.wh.old.png", "season/.DS_Store"], () => {
+    main_host().run_function(() => {
+      file_details.make_symlink("kits", "season/.latest") catch e { panic("{e}") }
+    })
+
+    expect run_command("list stack") == CommandResult { stdout: "kits/home.png from season\n" }
+
+    write_file("stack", "base\nseason\nignore .*/")
+    expect run_command("list stack").exit_code == 1  // A link is no folder.
+  })
+}
+
+test "an ignored folder that can't be read gets no warning, but a layer does" with scenarios {
+  with_patterns("ignore .git/\nignore base", ["season/.git/objects/a"], () => {
+    main_host().run_function(() => {
+      file_details.chmod("season/.git", each(0, 0o444)) catch e { panic("{e}") }
+    })
+
+    expect run_command("list stack") == CommandResult { stdout: "kits/home.png from season\n" }
+    main_host().edit_disk(disk => disk.denied = ["base"])
+    expect run_command("list stack").stderr == "layerwatch: base: can't be read: access is denied\n"
+  })
+}
+
+test "a broken pattern exits with 2" with scenarios {
+  command = each("watch stack", "list stack", "why stack kits/home.png")
+  (line, flaw) = each(
+    ("ignore **/raw", "**"),
+    ("ignore *.[oa]", "["),
+    ("keep ../x", "an empty, . or .. name"),
+    ("ignore a//b", "an empty, . or .. name"),
+    ("ignore /", "an empty, . or .. name"),
+  )
+  with_patterns(line, [], () => {
+    stderr = "layerwatch: stack: line 3: a pattern can't have {flaw}\n"
+    expect run_command(command) == CommandResult { exit_code: 2, stderr }
+  })
+}

@@ -8,6 +8,7 @@ import ./contents
 import ./layer { Entry, File, Inode, Layer, Stamp }
 import ./links { Links }
 import ./names
+import ./patterns { Kind }
 import ./writers { Writers }
 
 // Why the index may not match the disk at some path.
@@ -20,6 +21,16 @@ pub type Problem =
 
 // Most problems can end without any notice from the system.
 pub fn Problem.needs_retry(self) -> Bool { self is not :not_regular }
+
+// Returns what the thing that has this problem may be.
+pub fn Problem.possible_kinds(self, layer: Layer, path: Str) -> List<Kind> {
+  (folder, name) = names.split(path)
+  match (self, layer.entry(folder, name)) {
+    (:not_regular, _) | (_, some(:file(_))) => [:file]
+    (_, some(:folder)) => [:folder]
+    else => [:file, :folder]
+  }
+}
 
 pub type Scanner {
   pub readonly root: Path,

@@ -4,21 +4,23 @@ import io
 import system { FsError }
 import ./layer { Layer, has_distinct_names }
 import ./links { Links }
+import ./patterns { Patterns }
 import ./scanner { OpenFiles, Problem, Scanner }
-import ./stack_file { SameFolder }
+import ./stack_file { Plan, SameFolder }
 import ./watches { Notice, Subject, Watches }
 import ./writers { Writers }
 
 pub type Stack {
   pub readonly file: Path,
   pub layers: List<Layer>,
+  pub readonly patterns: Patterns = Patterns {},
   // Each layer's scanner, under the layer's name.
   scanners: Map<Text, Scanner>,
   links: Links,
   // The saves of the stack file, under the empty path.
   writers: Writers,
-  // Whether the last refresh found a new order.
-  is_reordered: Bool = false,
+  // Whether the last refresh found a new order or new patterns.
+  has_new_plan: Bool = false,
   // Why the stack file's present contents aren't in use.
   rejection: BadStackFile? = none,
   // The layers that have become one folder while they were in use.
@@ -60,16 +62,16 @@ pub fn Stack.open(file: Path) -> Stack {
   }
 
   var stack = Stack { file, layers: [], scanners: Map(), links: Links(), writers: Writers() }
-  stack.set_order(stack.read_order(:read_now, []))
+  stack.follow(stack.read_plan(:read_now, []))
   stack
 }
 
 // A layer that stays in the stack keeps its index, so reordering reads no layer's files again.
-fn Stack.set_order(edit self, order: [Text]) {
-  claim @layers.map(layer => layer.name) == order and keep_baselines(@layers, old @layers)
+fn Stack.follow(edit self, plan: Plan) {
+  claim @layers.map(layer => layer.name) == plan.order and keep_baselines(@layers, old @layers)
 
   var former = replace(edit @layers, [])
-  for name in order {
+  for name in plan.order {
     invariant keep_baselines(@layers, old @layers) and keep_baselines(former, old @layers)
 
     if former.find_where(layer => layer.name == name) is some(at) {
@@ -81,18 +83,21 @@ fn Stack.set_order(edit self, order: [Text]) {
   }
 
   for dropped in former { @scanners.swap_remove(dropped.name) }
+  @patterns = plan.patterns
 }
 
-pub fn Stack.order(self) -> List<Text> { @layers.map(layer => layer.name) }
+pub fn Stack.plan(self) -> Plan {
+  Plan { order: @layers.map(layer => layer.name), patterns: @patterns }
+}
 
 // Only the order that's already in use may have one folder twice.
-fn Stack.read_order(self, open_files: OpenFiles, in_use: [Text]) -> List<Text> {
+fn Stack.read_plan(self, open_files: OpenFiles, in_use: [Text]) -> Plan {
   bytes = @read_whole(open_files) catch e { fail BadStackFile(@file, "{e.reason}") }
   text = bytes.utf8() else fail BadStackFile(@file, "it isn't UTF-8")
   {
-    order = stack_file.parse(text)
-    if order != in_use { stack_file.refuse_same_folders(@file, text, order) }
-    order
+    plan = stack_file.parse(text)
+    if plan.order != in_use { stack_file.refuse_same_folders(@file, text, plan.order) }
+    plan
   } catch invalid {
     fail BadStackFile(@file, "{invalid}")
   }
@@ -149,7 +154,7 @@ pub fn Stack.discoveries(self) -> List<Notice> {
     @scanners[layer.name].discoveries.map(path => Notice.path(layer.name, path, :written))
   })
 
-  if @is_reordered { notices.push(:stack_file(:written)) }
+  if @has_new_plan { notices.push(:stack_file(:written)) }
   notices
 }
 
@@ -161,30 +166,30 @@ pub fn Stack.needs_retry(self) -> Bool {
   })
 }
 
-// Brings the order, the layers and their watches up to date. `in_use` is the last reported order.
-pub fn Stack.refresh(edit self, edit watches: Watches, open_files: OpenFiles, in_use: [Text]) {
-  proved require are_distinct(in_use)
+// Brings the plan, the layers and their watches up to date. `in_use` is the last reported plan.
+pub fn Stack.refresh(edit self, edit watches: Watches, open_files: OpenFiles, in_use: Plan) {
+  proved require are_distinct(in_use.order)
   claim keep_baselines(@layers, old @layers)
   claim if has_distinct_names(old @layers) { has_distinct_names(@layers) }
 
   @blind_spot = watches.watch_way(:stack_file, @file)
   @rejection = none
   @writers.forget_idle(Clock.monotonic())
-  former_order = @order()
-  order = @read_order(open_files, in_use) catch bad {
+  former = @plan()
+  plan = @read_plan(open_files, in_use.order) catch bad {
     @rejection = bad
 
     // An order that has yet to be reported may have gone bad since it was read.
-    if stack_file.same_folders(@file, former_order).is_empty() {
-      copy former_order
+    if former.order == in_use.order or stack_file.same_folders(@file, former.order).is_empty() {
+      copy former
     } else {
       copy in_use
     }
   }
 
-  @set_order(order)
-  @is_reordered = order != former_order
-  @same_folders = stack_file.same_folders(@file, order)
+  @follow(plan)
+  @has_new_plan = plan != former
+  @same_folders = stack_file.same_folders(@file, plan.order)
 
   for layer in @layers { @scanners[layer.name].forget_discoveries() }
   @scan(edit watches, open_files)
@@ -247,4 +252,13 @@ pub fn Stack.troubles(self) -> List<Trouble> {
   if @rejection is some(bad) { found.push(:order_kept(bad)) }
   if @blind_spot is some(reason) { found.push(:blind_spot(reason)) }
   found
+}
+
+// Returns the troubles that aren't about an ignored file or folder.
+pub fn Stack.troubles_to_warn_of(self) -> List<Trouble> {
+  @troubles().filter(trouble => {
+    :in_layer(name, path, problem) = trouble else return true
+    layer = @layers.first_where(layer => layer.name == name) else panic("it's a layer's trouble")
+    not problem.possible_kinds(layer, path).all(kind => @patterns.ignores(path, kind))
+  })
 }

@@ -1,15 +1,21 @@
-// The stack file names one layer's folder on each line, from the lowest to the highest.
+// The stack file names one layer's folder on each line, from the lowest to the highest. Any line
+// may instead be `ignore PATTERN` or `keep PATTERN`.
 import file_details
 import system
 import ./contents
 import ./layer { Inode }
+import ./patterns { Flaw, Pattern, Patterns, Verdict }
 import ./watches { max_links }
+
+// What a stack file says.
+pub data Plan { order: List<Text>, patterns: Patterns = Patterns {} }
 
 pub type Invalid =
   | no_layers
   | repeated(name: Text, line_number: Int)
   | same_folder(SameFolder, line_number: Int)
   | not_text(line_number: Int)
+  | bad_pattern(Flaw, line_number: Int)
 
 // Two layers' names that lead to one existing folder.
 pub data SameFolder { lower: Text, higher: Text }
@@ -22,32 +28,46 @@ pub Invalid is Shown {
       :same_folder(SameFolder { lower, higher }, line_number) =>
         "line {line_number}: {higher} is already in the stack, as {lower}"
       :not_text(line_number) => "line {line_number}: it has a NUL byte"
+      :bad_pattern(flaw, line_number) => "line {line_number}: {flaw.message}"
     }
   }
 }
 
 const byte_order_mark = "\u{feff}"
+const blanks = ascii_set(" \t")
 
-pub fn parse(text: Str) -> List<Text> {
+pub fn parse(text: Str) -> Plan {
   // Reports tell layers apart by their names.
   claim if succeeds {
-    every at in 0..result.size { not result[..at].has(result[at]) }
+    every at in 0..result.order.size { not result.order[..at].has(result.order[at]) }
   }
 
-  var order = List<Text>()
-  for index, name in trimmed_lines(text) {
-    if name.is_empty() or name.starts_with("#") { continue }
-    if name.has(0) { fail Invalid.not_text(index + 1) }
+  var order = List<Text>(), patterns = Patterns {}
+  for index, line in trimmed_lines(text) {
+    if line.is_empty() or line.starts_with("#") { continue }
+    if line.has(0) { fail Invalid.not_text(index + 1) }
+    pattern = pattern_in(line) catch flaw { fail Invalid.bad_pattern(flaw, index + 1) }
+    if pattern is some(found) {
+      patterns.lines.push(found)
+      continue
+    }
+
+    name = without_final_slashes(line)
     if order.has(name) { fail Invalid.repeated(name, index + 1) }
     order.push(name)
   }
 
   if order.is_empty() { fail Invalid.no_layers }
-  order
+  Plan { order, patterns }
+}
+
+fn pattern_in(line: Str) -> Pattern? {
+  gap = try line.find_in(blanks)
+  Pattern(try Verdict.from_name(line[..gap]), line[gap..].trim())
 }
 
 fn trimmed_lines(text: Str) -> List<Str> {
-  text.trim_prefix(byte_order_mark).lines().map(line => without_final_slashes(line.trim()))
+  text.trim_prefix(byte_order_mark).lines().map(line => line.trim())
 }
 
 fn without_final_slashes(name: Str) -> Str {
@@ -66,7 +86,8 @@ pub fn folder_of(stack_file: Path, name: Str) -> Path {
 // `order` is what `text` was parsed to.
 pub fn refuse_same_folders(stack_file: Path, text: Str, order: [Text]) {
   [pair, ..] = same_folders(stack_file, order) else return
-  index = trimmed_lines(text).find(pair.higher) else panic("the order came from this text")
+  index = trimmed_lines(text).find_where(line => without_final_slashes(line) == pair.higher)
+    else panic("the order came from this text")
   fail Invalid.same_folder(pair, index + 1)
 }
 
@@ -108,12 +129,20 @@ pub fn without_links(stack_file: Path) -> Path {
   path
 }
 
-expect parse("\u{feff}# 2027\r\nbase/\r\n\n  regions/north america \n")
+expect parse("\u{feff}# 2027\r\nbase/\r\n\n  regions/north america \n").order
   == ["base", "regions/north america"]
 
 expect parse("base\npatch\nbase/") fails :repeated("base", 3)
 expect parse("# nothing\n") fails :no_layers
 expect parse("base\n\0\0\0") fails :not_text(2)
+expect parse("ignore *.tmp") fails :no_layers
+expect parse("base\n\nignore /") fails :bad_pattern(:bad_name, 3)
+
+expect parse("ignore  old kits/ \nkeep \nignore/\n./keep this\nkeep\t#*#\nIgnore x") == Plan {
+  order: ["keep", "ignore", "./keep this", "Ignore x"],
+  patterns: Patterns { lines: [Pattern(:ignore, "old kits/"), Pattern(:keep, "#*#")] },
+}
+
 expect folder_of("game/stack", "base").display() == "game/base"
 expect folder_of("game/stack", "/art/base").display() == "/art/base"
 expect folder_of("stack", "../base").display() == "../base"

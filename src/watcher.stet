@@ -3,8 +3,8 @@ import tasks
 import ./large_files { LargeFiles }
 import ./layer { carry_on_from, has_distinct_names }
 import ./output { Format }
-import ./patterns { Patterns }
 import ./stack { Stack, Trouble, are_distinct, keep_baselines }
+import ./stack_file { Plan }
 import ./view { View }
 import ./watches { Notice, Watches }
 import ./wording
@@ -26,8 +26,10 @@ const retry_time = 1s
 type Watcher {
   stack: Stack,
   watches: Watches,
-  // The troubles that have been warned about, and haven't gone away since.
+  // The troubles that there were at the last report, even with ignored files.
   troubles: Set<Trouble> = Set(),
+  // What had to be said of them.
+  warnings: Set<Text> = Set(),
 }
 
 pub fn run(stack_file: Path, timing: Timing, format: Format) {
@@ -36,8 +38,8 @@ pub fn run(stack_file: Path, timing: Timing, format: Format) {
   claim before View.update(_, _) { Format.print_batch.calls.size == View.update.calls.size }
 
   var watcher = Watcher { stack: Stack.open(stack_file), watches: Watches.open() }
-  watcher.stack.refresh(edit watcher.watches, :read_now, watcher.stack.order())
-  var view = View(edit watcher.stack.layers, Patterns {})
+  watcher.stack.refresh(edit watcher.watches, :read_now, watcher.stack.plan())
+  var view = View(edit watcher.stack.layers, watcher.stack.patterns)
   watcher.warn_of_new_troubles()
   format.print_ready(view)
 
@@ -51,7 +53,7 @@ pub fn run(stack_file: Path, timing: Timing, format: Format) {
     is_rescan = Clock.monotonic() >= rescan_at
     watcher.settle(timing, view, large_files, was_notified, is_rescan)
     watcher.warn_of_new_troubles()
-    format.print_batch(view.update(edit watcher.stack.layers, Patterns {}))
+    format.print_batch(view.update(edit watcher.stack.layers, watcher.stack.patterns))
     if is_rescan { rescan_at = Clock.monotonic() + timing.rescan }
   }
 }
@@ -83,7 +85,7 @@ fn Watcher.settle(
       if needs_rescan { @stack.mark_all_stale() } else { @stack.mark_problems_stale() }
     }
 
-    @stack.refresh(edit @watches, :wait_for_close, view.order)
+    @stack.refresh(edit @watches, :wait_for_close, plan_of(view))
     if is_overdue or (may_be_last and not @has_discoveries()) {
       @confirm_arrivals(view)
       if is_overdue or not @has_discoveries() { return }
@@ -103,10 +105,12 @@ fn Watcher.confirm_arrivals(edit self, view: View) {
   proved require carry_on_from(@stack.layers, view.seen), are_distinct(view.order)
   claim has_distinct_names(@stack.layers) and keep_baselines(@stack.layers, old @stack.layers)
 
-  if @stack.confirm(view.arrivals(@stack.layers, view.patterns)) { return }
-  @stack.refresh(edit @watches, :wait_for_close, view.order)
-  _ = @stack.confirm(view.arrivals(@stack.layers, view.patterns))
+  if @stack.confirm(view.arrivals(@stack.layers, @stack.patterns)) { return }
+  @stack.refresh(edit @watches, :wait_for_close, plan_of(view))
+  _ = @stack.confirm(view.arrivals(@stack.layers, @stack.patterns))
 }
+
+fn plan_of(view: View) -> Plan { Plan { order: view.order, patterns: view.patterns } }
 
 fn Watcher.has_discoveries(self) -> Bool {
   not @stack.discoveries().all(notice => @is_noise(notice))
@@ -131,7 +135,7 @@ fn Watcher.is_noise(self, notice: Notice) -> Bool {
 }
 
 fn Watcher.warn_of_new_troubles(edit self) {
-  said = Set.of(@troubles.map(wording.trouble))
   @troubles = Set.of(@stack.troubles())
-  for warning in Set.of(@troubles.map(wording.trouble)).difference(said) { output.warn(warning) }
+  said = replace(edit @warnings, Set.of(@stack.troubles_to_warn_of().map(wording.trouble)))
+  for warning in @warnings.difference(said) { output.warn(warning) }
 }

@@ -25,6 +25,10 @@ pub fn hidden_file(path: Str, layer: Str, cover: Cover) -> Text {
 
 pub fn no_file(path: Str) -> Text { "{quoted(path)} isn't in the game" }
 
+pub fn ignored_file(path: Str, pattern: Str) -> Text {
+  "{quoted(path)} is ignored by {quoted(pattern)}"
+}
+
 fn cover_name(cover: Cover) -> Text { "the {cover.kind.name} {in_layer(cover.layer, cover.path)}" }
 
 pub fn ready(visible_count: Int, order: [Text]) -> Text {
