@@ -4,7 +4,7 @@ import io
 import server/scenarios { HostProcess, main_host, start_command }
 import ./audit { Audit, Snapshot }
 import ./main
-import ./model { Color, Level, Spot, Tree }
+import ./model { Color, Level, Rule, Spot, Tree }
 
 // A running watcher, and how much of its output the test has seen.
 type Session { process: HostProcess, seen: Size = 0 }
@@ -977,7 +977,7 @@ type Actions = List<Action> where it.size <= 6
 type Rounds = List<Actions> where it.size <= 12
 
 // The people who change the files, and the saves that they haven't finished.
-type Studio { order: List<Text>, open_files: List<io.File> = [] }
+type Studio { order: List<Text>, patterns: List<Text> = [], open_files: List<io.File> = [] }
 
 // This is long enough for a scan, and too short for a report.
 const short_pause = 50ms
@@ -1043,6 +1043,8 @@ fn finish(take file: io.File, color: Color) {
   file.close()
 }
 
+fn Studio.save_stack(self) { save("stack", (@order + @patterns).join("\n")) }
+
 fn Studio.act(edit self, action: Action) {
   match action {
     :replace(level, spot, color) => {
@@ -1066,7 +1068,7 @@ fn Studio.act(edit self, action: Action) {
     :swap_folders(one, other) => _ = io.swap(place(one.name), place(other.name))
     :swap_lines(one, other) => {
       @order.swap(Int(one), Int(other))
-      save("stack", @order.join("\n"))
+      @save_stack()
     }
     :pause => _ = tasks.sleep(short_pause)
   }
@@ -1199,4 +1201,177 @@ test "a large file is waited for if its layer leaves the stack and comes straigh
       expect session.news(5s) == ""
     }),
   )
+}
+
+fn save_patterns(lines: Str) { save("stack", "base\nseason\n{lines}") }
+
+// Starts with kits/home.png in base and in season, and with `extra_files`.
+fn with_patterns(
+  lines: Str,
+  extra_files: [Str] = [],
+  options: Str = "",
+  scene: fn(edit Session) fails io.Error,
+) {
+  files: List<(Str, [u8])> = [("base/kits/home.png", "red"), ("season/kits/home.png", "stripes")]
+  scenarios.run(main.main, autostart: false, files: files, () => {
+    on_machine(() => {
+      save_patterns(lines)
+      for path in extra_files { save(path, "draft") }
+    })
+
+    var session = Session { process: start_command("watch stack {options}") }
+    expect session.news().lines().size == 1
+    on_machine(() => scene(edit session))
+    expect session.process.exit_code() is none
+    session.process.signal(:kill)
+  })
+}
+
+test "git's and an editor's files are no news, until one is moved onto a game path" with scenarios {
+  with_patterns("ignore .git/\nignore *.tmp\nignore *~", session => {
+    save("season/.git/objects/a", "blob")
+    expect session.news() == ""
+    for (layer, report) in [
+      ("season", "changed kits/home.png from season\nreload 1 file\n"),
+      ("base", "warning base/kits/home.png is hidden by the file season/kits/home.png\n"),
+    ] {
+      home = "{layer}/kits/home.png"
+      save("{home}.tmp", "blue")
+      expect session.news(1s) == ""
+      io.copy_file(place(home), place("{home}~"))
+      io.rename(place("{home}.tmp"), place(home))
+      expect session.news() == report
+    }
+
+    expect session.process.stderr() == ""
+  })
+}
+
+test "an ignored file that's moved while it's open is reported when it's closed" with scenarios {
+  with_patterns("ignore *.tmp", session => {
+    file = io.open_to_write("season/a.tmp")
+    fill(file, "bl")
+    expect session.news(10s) == "" and session.process.stderr() == ""
+    io.rename("season/a.tmp", "season/kits/home.png")
+    expect session.news(10s) == ""
+    finish(file, :blue)
+    expect session.news() == "changed kits/home.png from season\nreload 1 file\n"
+  })
+}
+
+test "a pattern that's added and taken out makes one batch each time" with scenarios {
+  with_patterns("", ["base/raw", "season/raw/a.psd"], session => {
+    save_patterns("ignore raw/")
+    expect session.news().lines() == [
+      "uncovered raw from base",
+      "removed raw/a.psd, was season, ignored by raw/",
+      "reload 2 files",
+    ]
+
+    save_patterns("")
+    expect session.news().lines() == [
+      "removed raw, was base, hidden by the folder season/raw",
+      "added raw/a.psd from season",
+      "reload 2 files",
+    ]
+
+    save("stack", "season\nignore *.psd\nbase")
+    expect session.news().lines() == [
+      "order season < base",
+      "uncovered kits/home.png from base, was season",
+      "uncovered raw from base",
+      "removed raw/a.psd, was season, ignored by *.psd",
+      "reload 3 files",
+    ]
+  })
+}
+
+test "a file that stops being ignored is added once it's saved" with scenarios {
+  with_patterns("ignore *.png", session => {
+    expect session.process.stdout() == "ready 0 files from base < season\n"
+    save("base/kits/home.png", "blue")
+    file = io.open_to_write("season/kits/home.png")
+    fill(file, "do")
+    save_patterns("")
+    expect session.news(2s) == ""
+    file.write_at(2, "ts")
+    file.close()
+    expect session.news() == "added kits/home.png from season\nreload 1 file\n"
+    save("base/kits/home.png", "green")
+    expect session.news()
+      == "warning base/kits/home.png is hidden by the file season/kits/home.png\n"
+  })
+}
+
+test "a broken pattern leaves the order and the patterns as they were" with scenarios {
+  order = each("base\nseason", "season\nbase")
+  with_patterns("ignore *.tmp", session => {
+    save("stack", "{order}\nignore **/*.tmp")
+    expect session.news() == ""
+    save("season/a.tmp", "blue")
+    expect session.news(3s) == ""
+    expect session.process.stderr()
+      == "layerwatch: stack: line 3: a pattern can't have **; keeping the last good order\n"
+  })
+}
+
+test "patterns go with an order that's refused before it's reported" with scenarios {
+  delay = 50ms * each(0..4)
+  with_patterns("", session => {
+    save("stack", "season\ncurrent\nignore *.png")
+    _ = tasks.sleep(delay)
+    point_current_at("season")
+    expect session.news(5s) == ""
+  })
+}
+
+test "the last good patterns are used while two layers in use are one folder" with scenarios {
+  with_patterns("current", session => {
+    point_current_at("season")
+    expect session.news() == "same kits/home.png from current, was season\n"
+    save_patterns("current\nignore *.png")
+    _ = tasks.sleep(100ms)
+    save_patterns("current\nignore [")
+    expect session.news() == "removed kits/home.png, was current, ignored by *.png\nreload 1 file\n"
+  })
+}
+
+test "a pattern that's undone at once isn't reported, even if it's unannounced" with scenarios {
+  start = 50ms * each(0..24)
+  with_patterns("", options: "--rescan 1s", session => {
+    _ = tasks.sleep(start)
+    main_host().edit_disk(disk => disk.write_file("stack", "base\nseason\nignore *.png"))
+    _ = tasks.sleep(150ms)
+    main_host().edit_disk(disk => disk.write_file("stack", "base\nseason"))
+    expect session.news(3s) == ""
+  })
+}
+
+// Any action may be followed by an edit of the patterns.
+type PatternActions = List<(Action, Rule?)> where it.size <= 6
+type PatternRounds = List<PatternActions> where it.size <= 12
+
+test "each batch matches the model while the patterns are edited too" (
+  first_rule: Rule,
+  rounds: PatternRounds,
+) with scenarios {
+  with_watcher("--json", session => on_machine(() => {
+    var studio = Studio { order: ["base", "season", "patch"], patterns: [first_rule.line] }
+    studio.save_stack()
+    for path in ["base/a/a/b", "base/b", "season/a/a", "season/a/b"] { save(path, "red") }
+    file_details.make_hard_link("season/a/a", "patch/b")
+    _ = session.news()
+
+    var expected = Audit(studio.snapshot(), studio.patterns)
+    for actions in rounds {
+      for (action, rule) in actions {
+        studio.act(action)
+        model.toggle(edit studio.patterns, rule else continue)
+        studio.save_stack()
+      }
+
+      lines = session.news(2s).lines().map(line => "{line}")
+      expected.check(lines, studio.snapshot(), studio.patterns)
+    }
+  }))
 }
