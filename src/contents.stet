@@ -20,38 +20,40 @@ pub fn stamp_of(file: Metadata) -> Stamp {
 }
 
 // `has_writer` gets the file's modification time, and says whether some program is in the middle of
-// saving it.
+// saving it. That's asked of an ignored file too, since it counts for the waits, but its bytes are
+// skipped.
 pub fn read(
   top: io.Folder,
   path: Str,
   now: Moment,
   has_writer: fn(Moment) -> Bool fails io.Error,
+  is_ignored: Bool = false,
 ) -> Reading {
   file = top.open(path) catch e { return unfinished(e.reason, none) }
   details = file_details.metadata_of(file) catch e { return unfinished(e.reason, none) }
   stamp = stamp_of(details)
   has_other_names = details.links > 1
-  digest = hash(file, () => has_writer(details.modified.moment())) catch e {
+  digest = hash(file, is_ignored, () => has_writer(details.modified.moment())) catch e {
     return unfinished(e.reason, if has_other_names { stamp.inode } else { none })
   }
 
   was_just_written = now - details.changed.moment() <= longest_tick
-  :complete(File { digest, stamp, was_just_written }, has_other_names)
+  :complete(File { digest, stamp, was_just_written, was_skipped: is_ignored }, has_other_names)
 }
 
 fn unfinished(reason: FsError, linked: Inode?) -> Reading {
   if reason is :changed | :busy { :being_written(linked) } else { :failed(reason) }
 }
 
-fn hash(file: io.File, has_writer: fn() -> Bool fails io.Error) -> Digest {
+fn hash(file: io.File, is_ignored: Bool, has_writer: fn() -> Bool fails io.Error) -> Digest? {
   var hasher = Sha256()
 
   // A writer that comes after this question, and writes before the last byte is read, changes the
   // file.
   file.fail_if_changed(() => {
     if has_writer() { fail file.error(:busy) }
-    file.read_with(chunk => hasher.add(chunk))
+    if not is_ignored { file.read_with(chunk => hasher.add(chunk)) }
   })
 
-  hasher.digest()
+  if is_ignored { none } else { hasher.digest() }
 }

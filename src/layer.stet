@@ -15,18 +15,26 @@ pub data Stamp { inode: Inode, size: Int, changed: FileTime }
 
 // A file has no digest until all of its bytes have been read. If it had only just been written
 // then, a second write could leave the stamp as it is.
-pub data File { digest: Digest? = none, stamp: Stamp? = none, was_just_written: Bool = false }
+pub data File {
+  digest: Digest? = none,
+  stamp: Stamp? = none,
+  was_just_written: Bool = false,
+  // It could have been read, but it was ignored.
+  was_skipped: Bool = false,
+}
+
+fn File.was_complete(self) -> Bool { @digest is not none or @was_skipped }
 
 pub fn File.is_unchanged(self, now: Stamp) -> Bool {
-  @digest is not none and @stamp == now and not @was_just_written
+  @was_complete() and @stamp == now and not @was_just_written
 }
 
 pub type Entry = file(File) | folder | marker(Inode?)
 
-// A file has none until it has been read.
+// A file has none until it has been read or skipped.
 pub fn Entry.inode(self) -> Inode? {
   match self {
-    :file(file) => if file.digest is none { none } else { file.stamp?.inode }
+    :file(file) => if file.was_complete() { file.stamp?.inode } else { none }
     :marker(inode) => inode
     :folder => none
   }

@@ -4,7 +4,7 @@ import ./contents { Reading }
 import ./layer { Digest, File, Inode, Layer }
 import ./names
 
-// A file has no digest here if its bytes are in doubt.
+// A file has no digest here if its bytes are in doubt, or were skipped.
 pub type Links { latest: Map<Inode, Digest?> }
 
 pub fn Links.new() -> Links { Links { latest: Map() } }
@@ -34,8 +34,9 @@ pub fn Links.outdated(self, layer: Layer) -> List<Text> {
   var paths = List<Text>()
   for folder, listing in layer.listings {
     for name, entry in listing {
-      :file(File { digest: some(digest), stamp: some(stamp), .. }) = entry else continue
-      if @latest.get(stamp.inode) is some(newer) and digest != newer {
+      :file(File { digest, .. }) = entry else continue
+      inode = entry.inode() else continue
+      if @latest.get(inode) is some(newer) and (newer is none or digest != newer) {
         paths.push(names.join(folder, name))
       }
     }

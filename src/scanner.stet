@@ -8,7 +8,7 @@ import ./contents
 import ./layer { Entry, File, Inode, Layer, Stamp }
 import ./links { Links }
 import ./names
-import ./patterns { Kind }
+import ./patterns { Kind, Patterns }
 import ./writers { Writers }
 
 // Why the index may not match the disk at some path.
@@ -40,6 +40,9 @@ pub type Scanner {
   // The paths to look at in the next scan, each with all that's below it.
   stale: Set<Text>,
   writers: Writers,
+  // These only say which files not to read. The index has ignored files and folders too, since they
+  // count for the waits and may be hard links.
+  patterns: Patterns = Patterns {},
   // The folder that `root` led to at the last scan.
   root_inode: Inode? = none,
 }
@@ -55,6 +58,12 @@ pub fn Scanner.new(root: Path) -> Scanner {
 }
 
 pub fn Scanner.mark_stale(edit self, path: Str) { @stale.add(path) }
+
+pub fn Scanner.set_patterns(edit self, patterns: Patterns) {
+  if patterns == @patterns { return }
+  @patterns = patterns
+  @mark_stale("")  // A file that was skipped may have to be read now.
+}
 
 pub fn Scanner.note(edit self, path: Str, kind: ChangeKind) {
   @mark_stale(path)
@@ -107,6 +116,7 @@ pub fn Scanner.scan(
       path,
       now,
       modified => open_files is :wait_for_close and @writers.has(pass.top, path, modified),
+      is_ignored: @patterns.ignores(path, :file),
     )
   })
 
@@ -230,7 +240,9 @@ fn Scanner.examine(
   match found.kind {
     :file => {
       // A file that's stale by its own name is read whatever its stamp says.
-      looks_same = layer.entry(folder, name) is some(:file(known)) and known.is_unchanged(stamp)
+      looks_same = layer.entry(folder, name) is some(:file(known))
+        and known.is_unchanged(stamp)
+        and (not known.was_skipped or @patterns.ignores(path, :file))
       if looks_same and not pass.stale.has(path) { return }
       @put(edit layer, path, :file(File { stamp }))
       pass.unread.push(path)

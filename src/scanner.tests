@@ -2,7 +2,7 @@ import system { FakeDisk }
 import tasks
 import ./layer { Digest }
 import ./names { Route }
-import ./samples { digest_of }
+import ./samples { digest_of, patterns_of }
 import ./stacking
 
 with Fs, Disk, FileInfo, FileControl = FakeDisk.new()
@@ -62,4 +62,21 @@ test "every scan looks again at a file that was being written" {
   expect base.home() is none and base.scanner.problems["kits/home"] == :being_written
   base.rescan("elsewhere")
   expect base.home() == digest_of("red") and base.scanner.problems.is_empty()
+}
+
+test "an ignored file isn't read until it stops being ignored" {
+  var base = Scanned(1h)
+  base.scanner.set_patterns(patterns_of(["ignore kits/"]))
+  io.save("base/kits/home", "blue")
+  _ = tasks.sleep(1h)
+  base.rescan("kits/home")
+  expect base.home() is none and base.scanner.problems.is_empty()
+
+  _ = base.layer.take_touched()
+  base.rescan("")
+  expect base.layer.take_touched().is_empty()
+
+  base.scanner.set_patterns(Patterns {})
+  base.rescan("elsewhere")
+  expect base.home() == digest_of("blue")
 }

@@ -84,6 +84,7 @@ fn Stack.follow(edit self, plan: Plan) {
 
   for dropped in former { @scanners.swap_remove(dropped.name) }
   @patterns = plan.patterns
+  for name in plan.order { @scanners[name].set_patterns(plan.patterns) }
 }
 
 pub fn Stack.plan(self) -> Plan {

@@ -1141,11 +1141,20 @@ fn has_lost_a_large_file(reported: Snapshot, now: Snapshot) -> Bool {
 test "a job may pause for 3 s while a large file is gone, and otherwise for --settle" (
   rounds: Rounds,
   is_patient: Bool,
+  rule: Rule?,
 ) with scenarios {
   settle = if is_patient { 4s } else { 500ms }
   with_program(() => watch_small_movies(settle, 1h, :json), "--json", session => on_machine(() => {
     var studio = Studio { order: ["base", "season", "patch"] }
-    var expected = Audit(studio.snapshot()), step = 0
+
+    // Ignored files count for the waits like any others.
+    if rule is some(drawn) {
+      studio.patterns = [drawn.line, "keep /step"]
+      studio.save_stack()
+      _ = session.news(5s)
+    }
+
+    var expected = Audit(studio.snapshot(), studio.patterns), step = 0
     for actions in rounds {
       reported = studio.snapshot()
       for action in actions {
@@ -1159,7 +1168,8 @@ test "a job may pause for 3 s while a large file is gone, and otherwise for --se
         expect session.news(wait - 300ms) == ""
       }
 
-      expected.check(session.news(600ms).lines().map(line => "{line}"), studio.snapshot())
+      lines = session.news(600ms).lines().map(line => "{line}")
+      expected.check(lines, studio.snapshot(), studio.patterns)
     }
   }))
 }
@@ -1303,6 +1313,24 @@ test "a file that stops being ignored is added once it's saved" with scenarios {
   })
 }
 
+test "a link or an unreadable file is warned about only once it isn't ignored" with scenarios {
+  locked = each("season/raw", "season/raw/a.psd")
+  with_patterns("ignore raw/\nignore latest", ["season/raw/a.psd"], session => {
+    file_details.chmod(place(locked), 0)
+    file_details.make_symlink("kits", "base/latest")
+    expect session.news(5s) == "" and session.process.stderr() == ""
+    save_patterns("")
+    expect session.news(5s) == ""
+    expect session.process.stderr().lines() == [
+      "layerwatch: base/latest: left out, since it's a link or a special file",
+      "layerwatch: {locked}: can't be read: access is denied",
+    ]
+
+    file_details.chmod(place(locked), 0o755)
+    expect session.news(2s) == "added raw/a.psd from season\nreload 1 file\n"
+  })
+}
+
 test "a broken pattern leaves the order and the patterns as they were" with scenarios {
   order = each("base\nseason", "season\nbase")
   with_patterns("ignore *.tmp", session => {
@@ -1344,6 +1372,50 @@ test "a pattern that's undone at once isn't reported, even if it's unannounced" 
     _ = tasks.sleep(150ms)
     main_host().edit_disk(disk => disk.write_file("stack", "base\nseason"))
     expect session.news(3s) == ""
+  })
+}
+
+test "a save through an ignored hard link counts under the file's other names" with scenarios {
+  is_removed = each(true, false)
+  with_patterns("ignore *~", session => {
+    file_details.make_hard_link("season/kits/home.png", "base/home~")
+    expect session.news() == ""
+    save_slowly("base/home~", "do", "ts")
+    if is_removed { io.remove("base/home~") }
+    expect session.news() == "changed kits/home.png from season\nreload 1 file\n"
+  })
+}
+
+test "work in an ignored folder keeps a layer that's being replaced from being reported"
+    with scenarios {
+  with_patterns("ignore .git/", session => {
+    io.remove_tree("season")
+    for object in 0..40 {
+      save("season/.git/{object}", "blob")
+      _ = tasks.sleep(50ms)
+    }
+
+    save("season/kits/home.png", "stripes")
+    expect session.news(5s) == ""
+  })
+}
+
+test "an ignored log that stays open puts off only the first report" with scenarios {
+  with_patterns("ignore *.log", options: "--max-wait 5s", session => {
+    log = io.open_to_write("base/game.log")
+    for tenth in 0..70 {
+      log.add("busy\n")
+      if tenth is 10 | 60 { save("base/ball", "{tenth}") }
+      if tenth == 45 { expect session.news(0s) == "" }
+      if tenth == 55 {
+        expect session.news(0s) == "added ball from base\nreload 1 file\n"
+      }
+
+      _ = tasks.sleep(100ms)
+    }
+
+    expect session.news(0s) == "changed ball from base\nreload 1 file\n"
+    expect session.process.stderr() == ""
   })
 }
 
