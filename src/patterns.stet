@@ -50,16 +50,55 @@ fn Pattern.matches(self, path: Str, name: Str, kind: Kind) -> Bool {
 // The lines in the order of the stack file.
 pub data Patterns { lines: List<Pattern> = [] }
 
+// This line matches the file or folder, and no later one does.
+spec fn Patterns.decides(self, at: Int, path: Str, kind: Kind) -> Bool {
+  0 <= at < @lines.size
+    and @lines[at].matches(path, names.split(path).1, kind)
+    and every later in at + 1..@lines.size {
+      not @lines[later].matches(path, names.split(path).1, kind)
+    }
+}
+
 // Returns the pattern that ignores this file or folder itself, whatever folders it's in.
 fn Patterns.own_pattern(self, path: Str, kind: Kind) -> Text? {
+  claim if path.is_empty() or names.is_marker(names.split(path).1) {
+    result is none
+  } else {
+    every at, line in @lines {
+      if @decides(at, path, kind) {
+        if line.verdict is :ignore { result == line.text } else { result is none }
+      }
+    }
+  }
+
+  claim if result is not none {
+    any at in 0..@lines.size { @decides(at, path, kind) }
+  }
+
   name = names.split(path).1
   if path.is_empty() or names.is_marker(name) { return none }
   last = try @lines.last_where(line => line.matches(path, name, kind))
   if last.verdict is :ignore { last.text } else { none }
 }
 
+// The first `end` bytes of the path name a folder that a pattern ignores.
+spec fn Patterns.ignores_folder_at(self, path: Str, end: Int) -> Bool {
+  0 <= end < path.size and path[end] == '/' and @own_pattern(path[..end], :folder) is not none
+}
+
 // Returns the pattern that ignores the outermost ignored folder on a path, or else its last name.
 pub fn Patterns.ignored_by(self, path: Str, kind: Kind) -> Text? {
+  claim every end in 0..path.size {
+    if @ignores_folder_at(path, end) {
+      result is not none
+        and (result == @own_pattern(path[..end], :folder)
+          or any outer in 0..end { @ignores_folder_at(path, outer) })
+    }
+  }
+
+  claim result == @own_pattern(path, kind)
+    or any end in 0..path.size { @ignores_folder_at(path, end) }
+
   if @lines.is_empty() { return none }
   for at, byte in path.bytes {
     if byte == '/' and @own_pattern(path[..at], :folder) is some(pattern) { return pattern }
@@ -71,7 +110,12 @@ pub fn Patterns.ignored_by(self, path: Str, kind: Kind) -> Text? {
 pub fn Patterns.ignores(self, path: Str, kind: Kind) -> Bool { @ignored_by(path, kind) is not none }
 
 pub fn Patterns.route_to(self, path: Str) -> Route {
-  claim result.leads_to(path)
+  claim result.leads_to(path) and result.ignored_by == @ignored_by(path, :file)
+  claim result.file.is_obstacle_ignored == (@own_pattern(path, :folder) is not none)
+  claim every step in result.folders {
+    step.is_obstacle_ignored
+      == (@own_pattern(names.join(step.folder, step.name), :file) is not none)
+  }
 
   var route = Route.to(path)
   if @lines.is_empty() { return route }

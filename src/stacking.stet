@@ -85,6 +85,8 @@ pub fn resolve(layers: [Layer], route: Route) -> Standing? {
     any at in 0..layers.size { wins(layers, at, route) }
   }
 
+  claim if route.ignored_by is not none { result is none }
+
   // The hidden versions are all the others.
   claim every at in 0..layers.size {
     if version_in(layers[at], route) is some(version) and not wins(layers, at, route) {

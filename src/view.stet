@@ -34,6 +34,18 @@ spec fn Batch.tells(
     }
 }
 
+// The routes are the path's by the old patterns and by the new ones.
+spec fn Batch.respects_patterns(self, path: Text, before: Route, now: Route) -> Bool {
+  every warning: HiddenEdit {
+    if @hidden_edits.has((path, warning)) { before.ignored_by is none and now.ignored_by is none }
+  }
+    and every change: Change {
+      if @changes.has((path, change)) and now.ignored_by is not none {
+        before.ignored_by is none and change is :ignored(_, pattern) and now.ignored_by == pattern
+      }
+    }
+}
+
 pub type View {
   pub readonly order: List<Text>,
   pub readonly patterns: Patterns,
@@ -160,11 +172,8 @@ fn View.paths_to_look_at(
   proved require has_distinct_names(layers), covers_changes(touched, @seen, layers)
 
   // The reports about the paths that are left out are still right.
-  claim every path: Text, route: Route {
-    if is_relative(path)
-        and not result.has(path)
-        and route.leads_to(path)
-        and reported_in(@paths, path).is_current(@seen, route) {
+  claim every path: Text {
+    if is_relative(path) and not result.has(path) and patterns.route_to(path) returns route {
       reported_in(@paths, path).is_current(layers, route)
     }
   }
@@ -175,9 +184,18 @@ fn View.paths_to_look_at(
   if layers.map(layer => layer.name) != @order or touched.has("") { paths.extend(@paths.keys()) }
 
   prove every path: Text, route: Route {
+    if is_relative(path) and not paths.has(path) and route.leads_to(path) and touched.has("") {
+      Reported {}.is_current(layers, route)
+    }
+  } by {
+    skipping_is_safe(Reported {}, [], layers, touched, path, route)
+  }
+
+  prove every path: Text, route: Route {
     if is_relative(path)
         and not paths.has(path)
         and route.leads_to(path)
+        and not touched.has("")
         and reported_in(@paths, path).is_current(@seen, route) {
       reported_in(@paths, path).is_current(layers, route)
     }
@@ -205,6 +223,18 @@ pub fn View.update(edit self, edit layers: [Layer], patterns: Patterns) -> Batch
         route.ignored_by,
         layers_at(path, old @order, old @patterns),
       ) and reported_in(@paths, path).keeps_unread(reported_in(old @paths, path), now)
+    }
+  }
+
+  // An ignored path is out of the game and gets no warning. Its only change is its removal, when a
+  // new pattern takes it out. Nor is there a warning when it stops being ignored.
+  claim every path: Text {
+    if is_relative(path)
+        and patterns.route_to(path) returns route
+        and (old @patterns).route_to(path) returns old_route
+        and stacking.resolve(layers, route) returns _ {
+      result.respects_patterns(path, old_route, route)
+        and (route.ignored_by is none or reported_in(@paths, path).visible is none)
     }
   }
 

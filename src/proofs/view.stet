@@ -76,7 +76,9 @@ proof fn skipping_is_safe(
       and seen.map(layer => layer.name) == layers.map(layer => layer.name))
   claim reported.is_current(layers, route)
 
-  prove every layer in layers { stacking.provides(layer, route) == layer.has_file(path) }
+  prove every layer in layers {
+    stacking.provides(layer, route) == (route.ignored_by is none and layer.has_file(path))
+  }
 
   // If nothing is remembered, no layer had a file here that was read, and reading one would have
   // touched the path. Otherwise the order is the same, and so is each layer's file. What hides the
