@@ -43,7 +43,50 @@ A stack file is refused if it repeats a name, or has two names that lead to one 
 | a marker `.wh.NAME` | the file or folder `NAME` beside it |
 | a marker `.wh..wh..opq` | everything in the marker's folder |
 
-While it runs, you can edit the stack file, and replace a layer by renaming it, by pointing a link elsewhere, or by deleting it and copying a new one in. A missing layer is empty until it appears. A broken stack file leaves the last good order in use. Symbolic links and special files *inside* a layer are left out. Each of those gets a warning on standard error.
+While it runs, you can edit the stack file, and replace a layer by renaming it, by pointing a link elsewhere, or by deleting it and copying a new one in. A missing layer is empty until it appears. A broken stack file leaves the last good order and patterns in use. Symbolic links and special files *inside* a layer are left out. Each of those gets a warning on standard error.
+
+## Leaving working files out
+
+A line anywhere in the stack file may be `ignore PATTERN` or `keep PATTERN`, and applies to every layer. The pattern is the rest of the line, trimmed. Either word alone is still a layer's name, and so is `./keep this`. This set suits git and common editors:
+
+```text
+base
+season
+
+# git
+ignore .git
+ignore .gitignore
+ignore .gitattributes
+ignore .gitmodules
+# Backups and temporary files
+ignore *~
+ignore *.bak
+ignore *.tmp
+ignore .DS_Store
+# Vim, Emacs, gedit, VS Code, JetBrains and Blender
+ignore .*.sw?
+ignore 4913
+ignore #*#
+ignore .#*
+ignore .goutputstream-*
+ignore .vscode/
+ignore .idea/
+ignore *___jb_???___
+ignore *.blend?
+```
+
+| Pattern | Matches |
+|-|-|
+| `*.tmp` | a file or folder at any depth. `*` is any run of characters within a name, even none or a leading dot |
+| `lod?.bin` | `lod1.bin`, but not `lod10.bin` or `LOD1.bin`. `?` is one character, and case matters |
+| `raw/` | only folders, because of the final `/` |
+| `/raw`, `kits/*.psd` | the whole path from the top of the layer, because of any other `/` |
+
+The last line that matches a file or folder decides, so `keep credits.log` goes below `ignore *.log`. Everything inside an ignored folder is ignored, whatever `keep` says. A pattern never matches a marker or a layer's own folder, but a marker inside an ignored folder goes with it. A pattern with `**`, `[`, or an empty, `.` or `..` name makes the stack file broken.
+
+What's ignored is as if it weren't in its layer. It isn't counted, listed or reported, it hides nothing, and its bytes aren't read. **It gets no warning, even if you save it,** and doesn't affect the exit code. `why` names the pattern, as in `raw/credits.log is ignored by raw/`. Moving an ignored file onto a game path is a save there, and a save through an ignored hard link counts under the file's other names. Ignored files count for the waits below like any others, so a busy git command puts off a report.
+
+If you edit the patterns while watching, they take effect in one batch, together with any new order. A visible file that's now ignored gives `removed raw/a.psd, was season, ignored by raw/`, and what it hid is `uncovered`. Files that stop being ignored are like those of a layer that has just joined: a visible one is `added` once it's fully saved and readable, and hidden ones get no warning.
 
 ## What `watch` prints
 
@@ -53,7 +96,7 @@ While it runs, you can edit the stack file, and replace a layer by renaming it, 
 | `added` | A new file is visible | yes |
 | `changed` | The visible file was edited, or a new override replaced it | yes |
 | `uncovered` | A file that was hidden is now visible | yes |
-| `removed` | The path was deleted or hidden | yes |
+| `removed` | The path was deleted, hidden or ignored | yes |
 | `same` | Another layer wins, with identical bytes | no |
 | `warning` | A hidden file is new, or has new bytes | no |
 | `order` | The stacking order is new | no |
@@ -61,7 +104,7 @@ While it runs, you can edit the stack file, and replace a layer by renaming it, 
 
 | Option | Default | |
 |-|-|-|
-| `--json` | | Print each line as an object, such as `{"event":"uncovered","path":"kits/home.png","layer":"base","was":"season"}`. What hides a file is in `hidden_by`, with a `kind`, a `layer` and a `path` |
+| `--json` | | Print each line as an object, such as `{"event":"uncovered","path":"kits/home.png","layer":"base","was":"season"}`. What hides a file is in `hidden_by`, with a `kind`, a `layer` and a `path`. A file that's now ignored has its pattern in `ignored_by` instead |
 | `--settle TIME` | 200ms | Report once the folders have been quiet for this long. What's undone before then isn't reported |
 | `--max-wait TIME` | 30s | Report after this long even if they aren't quiet |
 | `--rescan TIME` | 1m | Look this often for changes that Linux doesn't announce, as on a network disk |
@@ -76,7 +119,7 @@ Linux doesn't announce a save through a hard link outside the layers, so each fi
 
 The exit code is 1 if `list` or `why` warned of something, 2 for a bad command line or stack file, 3 if inotify or the output fails, and 141 if the reader has gone.
 
-With 500,000 small files on four cores, starting took 9 s and 350 MB. A rescan took 2.5 s, and reports wait for it. One that finds an unannounced change is repeated until it finds no more. A new order that uncovered 125,000 files was reported in 2.5 s.
+With 500,000 small files on four cores, starting took 9 s and 350 MB. A rescan took 2.5 s, and reports wait for it. One that finds an unannounced change is repeated until it finds no more. A new order that uncovered 125,000 files was reported in 2.5 s. A dozen patterns added about 2.5 s to starting and 3.5 s to that report, and nothing to a single save. Editing the patterns rescans the layers, and took 7 to 9 s.
 
 ## What's proved
 
@@ -84,20 +127,22 @@ The proofs start from what the scans found in the layers, and end at the batch t
 
 For any one path (src/stacking.stet and src/changes.stet):
 
-- The visible file is that of the highest layer that has one, unless a layer above hides it. All the other versions count as hidden.
+- The visible file is that of the highest layer that has one, unless a layer above hides it. All the other versions count as hidden. An ignored path has no versions, and an ignored file or folder hides nothing.
 - A reload is asked for exactly when the visible bytes differ from the last ones, or the path appears or disappears. Nothing is said about a winner that hasn't been read in full.
 - A change names the layer that the file now comes from, and the one that it came from. A file that had already been read and comes into view is `uncovered` or `same`.
-- A hidden file with new bytes gets a warning, unless its layer has only just joined the stack. No visible, unchanged or unread file gets one.
+- A hidden file with new bytes gets a warning, unless its layer has only just joined the stack or it has only just stopped being ignored. No visible, unchanged or unread file gets one.
 - What a report says hides a file is really in a higher layer, is the kind of thing that it's called, and is enough to hide that file.
 
 For the whole game (src/view.stet and src/watcher.stet):
 
-- Each batch has those changes and warnings for **every** path, and no others, with or without a new order. An update looks at only some paths, and the rest are proved to have nothing to report.
+- Each batch has those changes and warnings for **every** path, and no others, with or without a new order or new patterns. An update looks at only some paths, and the rest are proved to have nothing to report.
 - After each batch, what's been reported agrees with the layers at every path. A file that hasn't been read in full is remembered as it was.
+- An ignored path isn't in the game and gets no warning. Its only change is its removal, which names the pattern, in the batch in which it becomes ignored.
 - Each batch is handed over to be printed once, unchanged, before the next is worked out.
 
-For the waits and the stack file (src/large_files.stet, src/view.stet and src/stack_file.stet):
+For the waits and the stack file (src/large_files.stet, src/view.stet, src/stack_file.stet and src/patterns.stet):
 
+- Given which patterns match a file or folder, the last of them decides, and none decides a marker or a layer's own folder. Everything inside an ignored folder is ignored, and the outermost one's pattern is named. Reading the lines, matching a pattern, not reading an ignored file and leaving it out of standard error are only tested.
 - The list of large files has just the files of at least the given size, in every layer. The quiet time is 3 s, or `--settle` if that's longer, while one of them is gone from a layer in the stack, and is otherwise `--settle`. The size of 100,000,000 bytes, making the list at each report, and the waiting itself are only tested.
 - The list of files to look at again before a report has every file that the report would send the game to. Looking at them, and holding back one that's half saved, are only tested.
 - Given the folder that each name leads to, a clash is found exactly when one existing folder is there twice. Looking up the folders and refusing the stack file are only tested.
@@ -110,9 +155,11 @@ That the scans find what's really on the disk is only tested: watching, hashing,
 
 | Test | Compares |
 |-|-|
-| src/view.tests | Every line of each batch with an independent model (src/model.tests and src/audit.tests), for drawn edits in memory |
-| src/watcher.tests | The same for the whole program on a simulated machine, with drawn hard links, unfinished saves, moves and swapped layers, and with files that are half saved through outside links. Also drawn copies of a layer, with slow reads, large files and changes that Linux doesn't announce, and drawn jobs that pause for almost the whole wait. Drawn stack files are compared with a table of where their names lead |
+| src/patterns.tests | Drawn patterns and paths with an independent model (src/model.tests) |
+| src/view.tests | Every line of each batch with that model and src/audit.tests, for drawn edits of files and patterns in memory |
+| src/watcher.tests | The same for the whole program on a simulated machine, with drawn hard links, unfinished saves, moves, swapped layers and patterns, and with files that are half saved through outside links. Also drawn copies of a layer, with slow reads, large files and changes that Linux doesn't announce, and drawn jobs that pause for almost the whole wait. Drawn stack files are compared with a table of where their names lead |
 | test/studio.py | Changes and warnings with a second model, on a real disk with several editors at once |
+| test/ignored.py | The reports with `list`, on a real disk where patterns and files are edited at once. It also has written cases of ignored hard links and large files |
 
 test/movies.py times the wait for large files at their real size, which the simulated machine scales down. Written cases cover failing disk calls, running out of watches and an overflow of the kernel's queue. Other users' files are tested only on the simulated machine, and network disks only as changes that it doesn't announce.
 
@@ -120,7 +167,7 @@ test/movies.py times the wait for large files at their real size, which the simu
 
 | In src/ | |
 |-|-|
-| names, layer, stacking, changes, view | The rules, with no input or output |
+| names, patterns, layer, stacking, changes, view | The rules, with no input or output |
 | stack_file, stack, scanner, contents, writers, links | Reading the disk |
 | watches, watcher | inotify, and the event loop |
 | main, queries, wording, json_lines, output | The commands, and what they print |
