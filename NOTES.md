@@ -1,7 +1,7 @@
 # Notes
 
 ## Open questions
-- **What if a new pattern ignores a visible file that's half saved or unreadable?** It's reported as `removed` with the rest of the batch, as it is when a marker hides it or its layer leaves the stack. Rule 6 is taken to mean that a file's own state never causes a report. The alternative is to keep it in the game until it can be read, which would break rules 11 and 12.
+- **Should ignored files count for the waits while their layer is being deleted and copied back?** They do, as the one exception, since rule 8 would otherwise fail whenever `rm` or `cp` spent `--settle` inside a .git folder. It applies only while the layer lacks something that it had at the last report and that isn't ignored. Deleting its ignored files then counts until anything new appears in the layer, and if the layer's own folder has been made anew, so does filling it with them. The price is that rule 13 gives way to what looks the same: removing an override while an ignored tree is being deleted from its layer puts off that batch until the deleting ends. The alternative is to report the half-copied layer.
 
 ## Rules that must always hold
 1. The file that the game gets comes from the highest layer that has it, unless something above that layer hides it.
@@ -16,6 +16,7 @@
 10. A stack file that names one existing folder twice never becomes the order.
 11. An ignored file is never in the game, hides nothing, and causes no reload or warning while it stays ignored.
 12. However the patterns are edited, once the folders are quiet the reports add up to what `list` shows, and no file whose visible bytes are the same was reloaded.
+13. An ordinary save is reported after `--settle`, however busy the ignored files are.
 
 ## Other rules that a user would notice
 - Adding a layer to the stack, or reordering it, gives no warnings about the files that end up hidden. Replacing a layer warns about each hidden file whose bytes are new.
@@ -24,7 +25,9 @@
 - A space or a tab follows `ignore` or `keep`. In a pattern, only `*`, `?` and `/` are special, so a backslash, `!` or `#` matches itself.
 - A symbolic link is no folder, wherever it leads, so `ignore raw/` doesn't match one. A name whose kind can't be found out is warned about unless it would be ignored both as a file and as a folder.
 - A hidden file that's half saved or unreadable when its layer joins the stack, or when it stops being ignored, gets a warning once it has been read.
-- Ignored folders are still watched, and ignored files are opened to ask whether they're being saved, since they count for the waits.
+- Ignored folders are still watched, and ignored files are opened to ask whether they're being saved, since they may be hard links.
+- Making, moving or saving through an ignored hard link changes the file under its other names too, so it counts for the waits once a scan finds that under a name that isn't ignored.
+- A new pattern doesn't turn back the clock for `--max-wait` if a file had started it before it was ignored.
 - A stack file has to name at least one layer.
 - An order is in use once it has been reported. While two of its layers are one folder, any other order that has both is refused, along with its patterns. The patterns alone can still be edited.
 - Where Linux can't say whether a file is open for writing, as with another user's, a save counts as complete at its close, when it or its folder is moved into place, or after 5 s without a write. A close isn't heard in a folder that's too new to be watched, or under another hard link, so that file waits the 5 s. The same goes for the stack file.
@@ -49,3 +52,4 @@
 - `--settle` stays at 200 ms, since artists want quick answers. Only a large file that's gone makes the wait longer.
 - A tree that's thousands of folders deep may be slow, and hold up reports.
 - A layer's name that can't be looked up is compared as spelled.
+- A visible file that's half saved or unreadable when a new pattern ignores it is reported as `removed`.
