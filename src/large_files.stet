@@ -1,6 +1,8 @@
 // Deleting a large file takes a while, and shows no change meanwhile. That can't be told from the
 // end of a job, so the folders have to be quiet for longer while such a file is gone.
 import ./layer { File, Layer, entry_in }
+import ./names
+import ./patterns { Patterns }
 
 const deleting_time = 3s
 
@@ -19,6 +21,10 @@ spec fn Place.is_gone_from(self, layers: [Layer]) -> Bool {
   any layer in layers {
     layer.name == @layer and entry_in(layer.listings, @folder, @name) is not some(:file(_))
   }
+}
+
+fn Place.is_ignored_by(self, patterns: Patterns) -> Bool {
+  patterns.ignores(names.join(@folder, @name), :file)
 }
 
 pub fn LargeFiles.new(layers: [Layer], min_bytes: Int) -> LargeFiles {
@@ -58,16 +64,26 @@ fn large_places(layer: Layer, min_bytes: Int) -> List<Place> {
 }
 
 // Returns how long the folders have to be quiet. A layer that has left the stack doesn't count.
-pub fn LargeFiles.quiet_time(self, layers: [Layer], settle: Duration) -> Duration {
-  // A job gets the whole wait while a large file is gone, and nothing else is slowed down.
-  claim if any place in @places { place.is_gone_from(layers) } {
+pub fn LargeFiles.quiet_time(
+  self,
+  layers: [Layer],
+  patterns: Patterns,
+  settle: Duration,
+) -> Duration {
+  // A job gets the whole wait while a large file that isn't ignored is gone, and nothing else is
+  // slowed down.
+  claim if any place in @places {
+    place.is_gone_from(layers) and not place.is_ignored_by(patterns)
+  } {
     result >= 3s and result >= settle and (result == 3s or result == settle)
   } else {
     result == settle
   }
 
   is_any_gone = @places.any(place => layers.any(layer => {
-    layer.name == place.layer and layer.entry(place.folder, place.name) is not some(:file(_))
+    layer.name == place.layer
+      and layer.entry(place.folder, place.name) is not some(:file(_))
+      and not place.is_ignored_by(patterns)
   }))
 
   if is_any_gone { max(settle, deleting_time) } else { settle }

@@ -91,7 +91,7 @@ fn Watcher.settle(
       if is_overdue or not @has_discoveries() { return }
     }
 
-    quiet_time = large_files.quiet_time(@stack.layers, timing.settle)
+    quiet_time = large_files.quiet_time(@stack.layers, @stack.patterns, timing.settle)
     is_busy = @take_notices(min(Clock.monotonic() + quiet_time, latest))
 
     // A rescan is slow, so it isn't repeated for changes that have now been announced.

@@ -1128,11 +1128,12 @@ fn watch_small_movies(settle: Duration, max_wait: Duration, format: Format) -> u
   0
 }
 
-fn has_lost_a_large_file(reported: Snapshot, now: Snapshot) -> Bool {
+fn has_lost_a_large_file(reported: Snapshot, now: Snapshot, patterns: [Text]) -> Bool {
   trees = Map.of_pairs(now)
   reported.any(((layer, tree)) => tree.any((path, contents) => {
     contents is some(text)
       and not path.contains(".wh.")
+      and model.ignored_by(patterns, path, false) is none
       and text.size >= large_file_bytes
       and trees[layer].get(path) is not some(some(_))
   }))
@@ -1146,8 +1147,6 @@ test "a job may pause for 3 s while a large file is gone, and otherwise for --se
   settle = if is_patient { 4s } else { 500ms }
   with_program(() => watch_small_movies(settle, 1h, :json), "--json", session => on_machine(() => {
     var studio = Studio { order: ["base", "season", "patch"] }
-
-    // Ignored files count for the waits like any others.
     if rule is some(drawn) {
       studio.patterns = [drawn.line, "keep /step"]
       studio.save_stack()
@@ -1159,7 +1158,7 @@ test "a job may pause for 3 s while a large file is gone, and otherwise for --se
       reported = studio.snapshot()
       for action in actions {
         studio.act(action)
-        is_gone = has_lost_a_large_file(reported, studio.snapshot())
+        is_gone = has_lost_a_large_file(reported, studio.snapshot(), studio.patterns)
 
         // This starts the wait, and gives it a report to end with, even if the action did nothing.
         step += 1
@@ -1210,6 +1209,17 @@ test "a large file is waited for if its layer leaves the stack and comes straigh
       save("season/kits/home", "stripes")
       expect session.news(5s) == ""
     }),
+  )
+}
+
+test "a new pattern ends the wait for a large file that it ignores" with scenarios {
+  with_program(
+    () => watch_small_movies(200ms, 30s, :words),
+    session => {
+      expect session.after(() => io.remove("base/kits/away")) == ""
+      expect session.after(() => save("stack", "base\nseason\npatch\nignore away"))
+        == "removed kits/away, was base, ignored by away\nreload 1 file\n"
+    },
   )
 }
 

@@ -35,11 +35,11 @@ with Watcher() as watcher:
     watcher.expect()
     assert bytes_read(watcher) < 50_000_000
 
-    # An ignored file that's large makes the wait longer while it's gone.
-    start = time.monotonic()
+    # An ignored file that's large isn't waited for.
     os.remove("season/.git/pack")
+    start = time.monotonic()
     watcher.expect()
-    assert time.monotonic() - start >= 3
+    assert time.monotonic() - start < 3
 
     # A save through an ignored link counts under the file's other names, once it's complete.
     save("base/kits/home~", "blue")
