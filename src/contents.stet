@@ -20,7 +20,7 @@ pub fn stamp_of(file: Metadata) -> Stamp {
 }
 
 // `has_writer` gets the file's modification time, and says whether some program is in the middle of
-// saving it. That's asked of an ignored file too, since it counts for the waits, but its bytes are
+// saving it. That's asked of an ignored file too, since it may be a hard link, but its bytes are
 // skipped.
 pub fn read(
   top: io.Folder,

@@ -3,6 +3,7 @@ part proofs/layer
 
 import system { FileTime }
 import ./names { folder_of, is_within, joined, name_of, reach_of }
+import ./patterns { Kind }
 
 // The SHA-256 hash of a file's bytes.
 pub type Digest = [u8; 32]
@@ -30,6 +31,10 @@ pub fn File.is_unchanged(self, now: Stamp) -> Bool {
 }
 
 pub type Entry = file(File) | folder | marker(Inode?)
+
+pub fn Entry.kind(self) -> Kind {
+  if self is :folder { :folder } else { :file }
+}
 
 // A file has none until it has been read or skipped.
 pub fn Entry.inode(self) -> Inode? {
@@ -133,6 +138,8 @@ pub fn Layer.entry(self, folder: Str, name: Str) -> Entry? {
   try listing.get(name)
 }
 
+pub fn Layer.names_in(self, folder: Str) -> List<Text> { @listings.get(folder)?.keys() else [] }
+
 pub fn Layer.has_folder(self, path: Str) -> Bool { @listings.has(path) }
 
 // Sets the entry at a path, whose folder has to be there. A folder that stays keeps its contents.
@@ -172,14 +179,6 @@ pub fn Layer.remove(edit self, path: Str) {
   prove if (old @touched).has("") { @touched.has("") }
   prove accounts_for(@touched, old @listings, @listings)
   proof touches_add_up(@baseline else @listings, old @touched, old @listings, @touched, @listings)
-}
-
-// Removes each entry of a folder whose name isn't in `present`, and returns those names.
-pub fn Layer.keep_only(edit self, folder: Str, present: Set<Text>) -> List<Text> {
-  listing = @listings.get(folder) else return []
-  gone = listing.keys().filter(name => not present.has(name))
-  for name in gone { @remove(names.join(folder, name)) }
-  gone
 }
 
 fn remove_below(edit listings: Listings, edit touched: Set<Text>, folder: Str) {

@@ -35,13 +35,13 @@ pub fn Problem.possible_kinds(self, layer: Layer, path: Str) -> List<Kind> {
 pub type Scanner {
   pub readonly root: Path,
   pub readonly problems: Map<Text, Problem>,
-  // Where scans have found something new, at the path or below it, with no notice of it since.
+  // Where scans have found something new that counts for the waits, at the path or below it, with
+  // no notice of it since.
   pub readonly discoveries: Set<Text> = Set(),
   // The paths to look at in the next scan, each with all that's below it.
   stale: Set<Text>,
   writers: Writers,
-  // These only say which files not to read. The index has ignored files and folders too, since they
-  // count for the waits and may be hard links.
+  // The index has ignored files and folders too, since the files may be hard links.
   patterns: Patterns = Patterns {},
   // The folder that `root` led to at the last scan.
   root_inode: Inode? = none,
@@ -73,8 +73,10 @@ pub fn Scanner.note(edit self, path: Str, kind: ChangeKind) {
 
 pub fn Scanner.forget_discoveries(edit self) { @discoveries = Set() }
 
-fn Scanner.discover(edit self, path: Str) {
-  if not is_below_any(path, @discoveries) { @discoveries.add(path) }
+fn Scanner.discover(edit self, path: Str, kind: Kind) {
+  if not is_below_any(path, @discoveries) and not @patterns.ignores(path, kind) {
+    @discoveries.add(path)
+  }
 }
 
 pub fn Scanner.mark_problems_stale(edit self) {
@@ -180,7 +182,7 @@ fn Scanner.check_root(edit self) {
   inode = found.map(details => contents.stamp_of(details).inode)
   if replace(edit @root_inode, inode) != inode {
     @mark_stale("")
-    @discover("")
+    @discover("", :folder)
   }
 }
 
@@ -268,12 +270,14 @@ fn Scanner.put(edit self, edit layer: Layer, path: Str, entry: Entry) {
   claim layer.has_baseline_of(old layer)
 
   (folder, name) = names.split(path)
-  is_known = match (layer.entry(folder, name), entry) {
+  former = layer.entry(folder, name)
+  is_known = match (former, entry) {
     (some(:file(known)), :file(file)) => known.stamp == file.stamp
     (known, _) => known == entry
   }
 
-  if not is_known { @discover(path) }
+  if not is_known { @discover(path, entry.kind()) }
+  if former is some(gone) and gone.kind() != entry.kind() { @discover(path, gone.kind()) }
   layer.put(path, entry)
 }
 
@@ -281,14 +285,17 @@ fn Scanner.remove(edit self, edit layer: Layer, path: Str) {
   claim layer.has_baseline_of(old layer)
 
   (folder, name) = names.split(path)
-  if layer.entry(folder, name) is not none { @discover(path) }
+  gone = layer.entry(folder, name) else return
+  @discover(path, gone.kind())
   layer.remove(path)
 }
 
 fn Scanner.keep_only(edit self, edit layer: Layer, folder: Str, present: Set<Text>) {
   claim layer.has_baseline_of(old layer)
 
-  for name in layer.keep_only(folder, present) { @discover(names.join(folder, name)) }
+  for name in layer.names_in(folder) {
+    if not present.has(name) { @remove(edit layer, names.join(folder, name)) }
+  }
 }
 
 fn Scanner.place_of(self, path: Str) -> Path {

@@ -80,3 +80,29 @@ test "an ignored file isn't read until it stops being ignored" {
   base.rescan("elsewhere")
   expect base.home() == digest_of("blue")
 }
+
+test "a scan discovers only what isn't ignored" {
+  var base = Scanned(1h)
+  base.scanner.set_patterns(patterns_of(["ignore kits/", "ignore *.log", "keep game.log"]))
+  base.scanner.forget_discoveries()
+  io.remove_tree("base/kits")
+  io.save("base/debug.log", "busy")
+  io.save("base/game.log", "busy")
+  base.rescan("")
+  expect base.scanner.discoveries.keys() == ["game.log"]
+}
+
+test "a folder that's replaced by a file is a discovery unless both are ignored" {
+  (first, second, is_found) = each(
+    ("keep kits", "ignore kits/", true),
+    ("ignore kits", "keep kits/", true),
+    ("ignore kits", "ignore kits/", false),
+  )
+  var base = Scanned(1h)
+  base.scanner.set_patterns(patterns_of([first, second]))
+  base.scanner.forget_discoveries()
+  io.remove_tree("base/kits")
+  io.save("base/kits", "now a file")
+  base.rescan("")
+  expect base.scanner.discoveries.has("kits") == is_found
+}

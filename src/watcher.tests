@@ -1457,3 +1457,20 @@ test "each batch matches the model while the patterns are edited too" (
     }
   }))
 }
+
+test "an ignored log that only scans find doesn't put off a save" with scenarios {
+  medium = each(Medium.out_of_watches, Medium.network)
+  options = if medium is :network { "--rescan 1s" } else { "" }
+  with_patterns("ignore *.log", options: options, session => {
+    if medium is :out_of_watches { main_host().edit_disk(disk => disk.max_watches = 0) }
+    io.make_folders("season/new")
+    expect session.news() == ""
+    main_host().edit_disk(disk => disk.write_file("season/new/ball", "gold"))
+    for line in 0..30 {
+      main_host().edit_disk(disk => disk.write_file("season/new/game.log", ".".repeat(line)))
+      _ = tasks.sleep(50ms)
+    }
+
+    expect session.news(0s) == "added new/ball from season\nreload 1 file\n"
+  })
+}
