@@ -24,7 +24,7 @@ pub data File {
   was_skipped: Bool = false,
 }
 
-fn File.was_complete(self) -> Bool { @digest is not none or @was_skipped }
+pub fn File.was_complete(self) -> Bool { @digest is not none or @was_skipped }
 
 pub fn File.is_unchanged(self, now: Stamp) -> Bool {
   @was_complete() and @stamp == now and not @was_just_written

@@ -9,6 +9,7 @@ import ./layer { Entry, File, Inode, Layer, Stamp }
 import ./links { Links }
 import ./names
 import ./patterns { Kind, Patterns }
+import ./replacement { Replacement }
 import ./writers { Writers }
 
 // Why the index may not match the disk at some path.
@@ -45,6 +46,7 @@ pub type Scanner {
   patterns: Patterns = Patterns {},
   // The folder that `root` led to at the last scan.
   root_inode: Inode? = none,
+  replacement: Replacement = Replacement(),
 }
 
 // What a scan does with a file that's open for writing. The first view takes the bytes as they are,
@@ -62,6 +64,7 @@ pub fn Scanner.mark_stale(edit self, path: Str) { @stale.add(path) }
 pub fn Scanner.set_patterns(edit self, patterns: Patterns) {
   if patterns == @patterns { return }
   @patterns = patterns
+  @replacement.note_patterns(patterns)
   @mark_stale("")  // A file that was skipped may have to be read now.
 }
 
@@ -69,7 +72,10 @@ pub fn Scanner.note(edit self, path: Str, kind: ChangeKind) {
   @mark_stale(path)
   @discoveries.swap_remove(path)
   @writers.note(path, kind, Clock.monotonic())
+  if path.is_empty() { @replacement.note_root_change(kind) }
 }
+
+pub fn Scanner.note_report(edit self) { @replacement.note_report() }
 
 pub fn Scanner.forget_discoveries(edit self) { @discoveries = Set() }
 
@@ -131,6 +137,8 @@ pub fn Scanner.scan(
       :failed(reason) => @note_failure(edit layer, path, reason)
     }
   }
+
+  if @replacement.take_progress() { @discover("", :folder) }
 }
 
 // Looks at files that have been read, and takes back the reading of any that has since been opened
@@ -183,6 +191,7 @@ fn Scanner.check_root(edit self) {
   if replace(edit @root_inode, inode) != inode {
     @mark_stale("")
     @discover("", :folder)
+    @replacement.note_new_root()
   }
 }
 
@@ -276,8 +285,17 @@ fn Scanner.put(edit self, edit layer: Layer, path: Str, entry: Entry) {
     (known, _) => known == entry
   }
 
-  if not is_known { @discover(path, entry.kind()) }
-  if former is some(gone) and gone.kind() != entry.kind() { @discover(path, gone.kind()) }
+  if not is_known {
+    @discover(path, entry.kind())
+    match former {
+      none => @replacement.note_addition(path, entry.kind(), @patterns)
+      some(gone) if gone.kind() != entry.kind() => @discover(path, gone.kind())
+      some(:file(file)) if not file.was_complete() =>
+        @replacement.note_filling(path, :file, @patterns)
+      else => {}
+    }
+  }
+
   layer.put(path, entry)
 }
 
@@ -287,6 +305,7 @@ fn Scanner.remove(edit self, edit layer: Layer, path: Str) {
   (folder, name) = names.split(path)
   gone = layer.entry(folder, name) else return
   @discover(path, gone.kind())
+  @replacement.note_removal(layer, path, @patterns)
   layer.remove(path)
 }
 

@@ -106,3 +106,50 @@ test "a folder that's replaced by a file is a discovery unless both are ignored"
   base.rescan("")
   expect base.scanner.discoveries.has("kits") == is_found
 }
+
+// Starts just after a report, with the ignored files .git/a and .git/b too.
+fn Scanned.with_git() -> Scanned {
+  io.make_folders("base/.git")
+  for name in ["a", "b"] { io.save("base/.git/{name}", "blob") }
+  var base = Scanned(1h)
+  base.scanner.set_patterns(patterns_of(["ignore .git/"]))
+  base.scanner.note_report()
+  base
+}
+
+fn Scanned.discovers(edit self, action: fn() fails io.Error) -> Bool {
+  @scanner.forget_discoveries()
+  action()
+  @rescan("")
+  not @scanner.discoveries.is_empty()
+}
+
+test "deleting ignored files counts only while the whole layer may be going" {
+  var base = Scanned.with_git()
+  expect base.discovers(() => io.save("base/spare", "blue"))
+  expect base.discovers(() => io.rename("base/spare", "base/kits/home"))
+  expect not base.discovers(() => io.remove("base/.git/a"))
+
+  expect base.discovers(() => io.remove("base/kits/home"))
+  expect base.discovers(() => io.remove("base/.git/b"))
+  expect not base.discovers(() => io.save("base/.git/c", "blob"))
+  expect not base.discovers(() => io.remove("base/.git/c"))
+}
+
+test "new ignored files count only while a layer that's made anew lacks something" {
+  var base = Scanned.with_git()
+  expect base.discovers(() => io.remove_tree("base"))
+  expect base.discovers(() => io.make_folders("base/.git"))
+  expect base.discovers(() => io.make_folders("base/kits"))
+  expect base.discovers(() => io.save("base/.git/a", "blob"))
+  expect not base.discovers(() => io.append_lines("base/.git/a", "more\n"))
+
+  ending = each("the file is back", "it's ignored", "it's reported")
+  match ending {
+    "the file is back" => expect base.discovers(() => io.save("base/kits/home", "red"))
+    "it's ignored" => base.scanner.set_patterns(patterns_of(["ignore .git/", "ignore home"]))
+    else => base.scanner.note_report()
+  }
+
+  expect not base.discovers(() => io.save("base/.git/b", "blob"))
+}

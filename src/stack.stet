@@ -137,6 +137,10 @@ pub fn Stack.note(edit self, notice: Notice) {
   }
 }
 
+pub fn Stack.note_report(edit self) {
+  for layer in @layers { @scanners[layer.name].note_report() }
+}
+
 pub fn Stack.mark_all_stale(edit self) {
   for layer in @layers { @scanners[layer.name].mark_stale("") }
 }

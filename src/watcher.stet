@@ -47,6 +47,7 @@ pub fn run(stack_file: Path, timing: Timing, format: Format) {
   while not tasks.is_canceled() {
     invariant carry_on_from(watcher.stack.layers, view.seen) and are_distinct(view.order)
 
+    watcher.stack.note_report()
     large_files = LargeFiles(watcher.stack.layers, timing.large_file_bytes)
     retry_at = if watcher.stack.needs_retry() { Clock.monotonic() + retry_time } else { rescan_at }
     was_notified = watcher.take_notices(min(retry_at, rescan_at))

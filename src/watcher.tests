@@ -1398,7 +1398,9 @@ test "a save through an ignored hard link counts under the file's other names" w
 
 test "work in an ignored folder keeps a layer that's being replaced from being reported"
     with scenarios {
+  is_polled = each(false, true)
   with_patterns("ignore .git/", session => {
+    if is_polled { main_host().edit_disk(disk => disk.max_watches = 0) }
     io.remove_tree("season")
     for object in 0..40 {
       save("season/.git/{object}", "blob")
@@ -1406,6 +1408,30 @@ test "work in an ignored folder keeps a layer that's being replaced from being r
     }
 
     save("season/kits/home.png", "stripes")
+    expect session.news(5s) == ""
+  })
+}
+
+test "a layer is no reload if its ignored files are slow to delete and to copy back"
+    with scenarios {
+  objects = List.filled_by(20, number => "season/.git/{number}")
+  with_patterns("ignore .git/", session => {
+    for object in objects { save(object, "blob") }
+    save("base/ball", "gold")
+    save("season/.wh.ball", "")
+    _ = session.news()
+
+    io.remove_tree("season/kits")
+    for object in objects {
+      io.remove(place(object))
+      _ = tasks.sleep(190ms)
+    }
+
+    io.remove_tree("season")
+    save("season/kits/home.png", "stripes")
+    io.make_folders("season/.git")
+    copy_large_file("season/.git/pack", "blobs", 20)
+    save("season/.wh.ball", "")
     expect session.news(5s) == ""
   })
 }
