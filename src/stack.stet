@@ -124,9 +124,9 @@ pub fn Stack.scan_names(edit self) {
 // Remembers to look at something in the next refresh.
 pub fn Stack.note(edit self, notice: Notice) {
   match notice {
-    :path(name, path, kind) => {
-      @scanners[name].note(path, kind)
-      if kind is :written | :closed_after_write | :metadata_changed {
+    :path(name, path, _, change) => {
+      @scanners[name].note(path, change)
+      if change is :written | :closed_after_write | :metadata_changed {
         for layer in @layers {
           if layer.name == name { @links.note_write(layer, path) }
         }
@@ -156,7 +156,7 @@ pub fn Stack.is_being_written(self, layer: Str, path: Str) -> Bool {
 // Returns a notice of each thing that the last refresh found new, unless one has come since.
 pub fn Stack.discoveries(self) -> List<Notice> {
   var notices = @layers.flat_map(layer => {
-    @scanners[layer.name].discoveries.map(path => Notice.path(layer.name, path, :written))
+    @scanners[layer.name].discoveries.map(path => Notice.path(layer.name, path, :file, :written))
   })
 
   if @has_new_plan { notices.push(:stack_file(:written)) }

@@ -23,6 +23,14 @@ const gathering_time = 20ms
 // What couldn't be read or watched is tried again this often.
 const retry_time = 1s
 
+// While only ignored files are busy, an empty batch catches up with them this often, so that the
+// next report doesn't have to.
+const catching_up_time = 200ms
+
+// What ended a wait. Ignored work has to be scanned too, since it may be a save through a hard
+// link.
+type Heard = nothing | ignored_work | change
+
 type Watcher {
   stack: Stack,
   watches: Watches,
@@ -50,9 +58,9 @@ pub fn run(stack_file: Path, timing: Timing, format: Format) {
     watcher.stack.note_report()
     large_files = LargeFiles(watcher.stack.layers, timing.large_file_bytes)
     retry_at = if watcher.stack.needs_retry() { Clock.monotonic() + retry_time } else { rescan_at }
-    was_notified = watcher.take_notices(min(retry_at, rescan_at))
+    heard = watcher.take_notices(min(retry_at, rescan_at))
     is_rescan = Clock.monotonic() >= rescan_at
-    watcher.settle(timing, view, large_files, was_notified, is_rescan)
+    watcher.settle(timing, view, large_files, heard, is_rescan)
     watcher.warn_of_new_troubles()
     format.print_batch(view.update(edit watcher.stack.layers, watcher.stack.patterns))
     if is_rescan { rescan_at = Clock.monotonic() + timing.rescan }
@@ -67,21 +75,21 @@ fn Watcher.settle(
   timing: Timing,
   view: View,
   large_files: LargeFiles,
-  was_notified: Bool,
+  take heard: Heard,
   is_rescan: Bool,
 ) {
   proved require carry_on_from(@stack.layers, view.seen), are_distinct(view.order)
   claim has_distinct_names(@stack.layers) and keep_baselines(@stack.layers, old @stack.layers)
 
-  latest = Clock.monotonic() + timing.max_wait
-  var is_busy = was_notified, needs_rescan = is_rescan
+  var latest = Clock.monotonic() + timing.max_wait, quiet_at = Clock.monotonic() + catching_up_time
+  var is_all_ignored = heard is :ignored_work, needs_rescan = is_rescan
   loop {
-    scan_at = Clock.monotonic() + gathering_time
-    while @take_notices(scan_at) { is_busy = true }
+    if is_all_ignored { latest = Clock.monotonic() + timing.max_wait }
+    if @gather_notices() { heard = :change }
 
     // Only a scan that starts after the deadline has all that was done by then.
     is_overdue = Clock.monotonic() >= latest
-    may_be_last = is_overdue or not is_busy
+    may_be_last = is_overdue or heard is :nothing
     if may_be_last {
       if needs_rescan { @stack.mark_all_stale() } else { @stack.mark_problems_stale() }
     }
@@ -92,8 +100,13 @@ fn Watcher.settle(
       if is_overdue or not @has_discoveries() { return }
     }
 
-    quiet_time = large_files.quiet_time(@stack.layers, @stack.patterns, timing.settle)
-    is_busy = @take_notices(min(Clock.monotonic() + quiet_time, latest))
+    if heard is :change or @has_discoveries() {
+      is_all_ignored = false
+      quiet_time = large_files.quiet_time(@stack.layers, @stack.patterns, timing.settle)
+      quiet_at = Clock.monotonic() + quiet_time
+    }
+
+    heard = @take_notices(min(quiet_at, latest))
 
     // A rescan is slow, so it isn't repeated for changes that have now been announced.
     if may_be_last and not @has_discoveries() { needs_rescan = false }
@@ -117,20 +130,36 @@ fn Watcher.has_discoveries(self) -> Bool {
   not @stack.discoveries().all(notice => @is_noise(notice))
 }
 
-// Returns false if nothing happened before the deadline.
-fn Watcher.take_notices(edit self, deadline: MonotonicTime) -> Bool {
+// Returns whether any of them count for the waits.
+fn Watcher.gather_notices(edit self) -> Bool {
+  scan_at = Clock.monotonic() + gathering_time
+  var is_busy = false
+  loop {
+    match @take_notices(scan_at) {
+      :nothing => return is_busy
+      :ignored_work => {}
+      :change => is_busy = true
+    }
+  }
+}
+
+fn Watcher.take_notices(edit self, deadline: MonotonicTime) -> Heard {
   loop {
     notices = @watches.next(deadline)
-    if notices.is_empty() { return false }
+    if notices.is_empty() { return :nothing }
     for notice in notices { @stack.note(notice) }
-    if not notices.all(notice => @is_noise(notice)) { return true }
+    if notices.any(notice => notice.counts(@stack.patterns) and not @is_noise(notice)) {
+      return :change
+    }
+
+    if not notices.all(notice => @is_noise(notice)) { return :ignored_work }
   }
 }
 
 // A file that stays open, such as a log, puts off only the first report. If it has since been
 // closed and read, a write starts a new save, which a scan has to find before the report.
 fn Watcher.is_noise(self, notice: Notice) -> Bool {
-  notice is :path(layer, path, :written)
+  notice is :path(layer, path, _, :written)
     and @troubles.has(:in_layer(layer, path, :being_written))
     and @stack.is_being_written(layer, path)
 }

@@ -1436,14 +1436,13 @@ test "a layer is no reload if its ignored files are slow to delete and to copy b
   })
 }
 
-test "an ignored log that stays open puts off only the first report" with scenarios {
+test "an ignored log that stays open puts off no report" with scenarios {
   with_patterns("ignore *.log", options: "--max-wait 5s", session => {
     log = io.open_to_write("base/game.log")
     for tenth in 0..70 {
       log.add("busy\n")
       if tenth is 10 | 60 { save("base/ball", "{tenth}") }
-      if tenth == 45 { expect session.news(0s) == "" }
-      if tenth == 55 {
+      if tenth == 13 {
         expect session.news(0s) == "added ball from base\nreload 1 file\n"
       }
 
@@ -1498,5 +1497,139 @@ test "an ignored log that only scans find doesn't put off a save" with scenarios
     }
 
     expect session.news(0s) == "added new/ball from season\nreload 1 file\n"
+  })
+}
+
+// What a program does in the season every 50 ms.
+type Chore = appending | appending_while_open | committing
+
+type Busywork { chore: Chore, steps: Int = 0, log: io.File? = none }
+
+fn Busywork.step(edit self) {
+  if @chore is :committing {
+    folder = "season/.git/{@steps}"
+    io.make_folders(place(folder), durable: false)
+    finish(io.open_to_write(place("{folder}/new")), :red)
+    io.rename(place("{folder}/new"), place("{folder}/object"), durable: false)
+    io.remove_tree(place("season/.git/{@steps - 1}"), durable: false)
+  } else {
+    log = @log.take() else io.open_to_write("season/game.log")
+    log.add("busy\n")
+    if @chore is :appending_while_open { @log = log } else { log.close() }
+  }
+
+  @steps += 1
+}
+
+// Does `news` while the work goes on.
+fn Session.news_during(edit self, edit work: Busywork, time: Duration = 500ms) -> Text {
+  end = Clock.monotonic() + time
+  while Clock.monotonic() < end {
+    work.step()
+    _ = tasks.sleep(min(50ms, end - Clock.monotonic()))
+  }
+
+  @news(0s)
+}
+
+const busy_patterns = "ignore *.log\nignore .git/"
+const home_changed = "changed kits/home.png from season\nreload 1 file\n"
+const home_uncovered = "uncovered kits/home.png from base, was season\nreload 1 file\n"
+
+test "saves and new orders are reported after --settle while ignored files are busy"
+    with scenarios {
+  chore = each(Chore.all)
+  start = 500ms + 37ms * each(0..7)
+  with_patterns(busy_patterns, session => {
+    var work = Busywork { chore }
+    expect session.news_during(edit work, start) == ""
+    for (path, contents, report) in [
+      ("season/kits/home.png", "blue", "{home_changed}"),
+      ("season/kits/home.png", "green", "{home_changed}"),
+      (
+        "base/kits/home.png",
+        "blue",
+        "warning base/kits/home.png is hidden by the file season/kits/home.png\n",
+      ),
+      ("stack", "season\nbase\n{busy_patterns}", "order season < base\n{home_uncovered}"),
+    ] {
+      save(path, contents)
+      expect session.news_during(edit work, 190ms) == ""
+      expect session.news_during(edit work, 150ms) == report
+    }
+
+    expect session.news_during(edit work, 3s) == "" and session.process.stderr() == ""
+  })
+}
+
+test "an override that goes is reported while ignored files are busy" with scenarios {
+  chore = each(Chore.all)
+  is_swapped = each(false, true)
+  with_patterns(busy_patterns, session => {
+    var work = Busywork { chore }
+    io.make_folders("next")
+    expect session.news_during(edit work) == ""
+    if is_swapped { _ = io.swap("next", "season") } else { io.remove_tree("season/kits") }
+    work.log = none
+    expect session.news_during(edit work) == home_uncovered
+  })
+}
+
+test "a layer that's all back is reported while ignored files are busy" with scenarios {
+  chore = each(Chore.all)
+  with_patterns(busy_patterns, session => {
+    var work = Busywork { chore }
+    io.remove_tree("season")
+    _ = tasks.sleep(short_pause)
+    save("season/kits/home.png", "blue")
+    expect session.news_during(edit work) == home_changed
+  })
+}
+
+test "a log that a keep line brings back puts off the report" with scenarios {
+  with_patterns("ignore *.log\nkeep game.log", session => {
+    var work = Busywork { chore: :appending }
+    expect session.news_during(edit work) == ""
+    save("season/kits/home.png", "blue")
+    expect session.news_during(edit work, 4.5s) == ""
+    expect session.news()
+      == "added game.log from season\nchanged kits/home.png from season\nreload 2 files\n"
+  })
+}
+
+test "a new pattern quiets a log that's already running" with scenarios {
+  chore = each(Chore.all)
+  with_patterns("", session => {
+    var work = Busywork { chore }
+    expect session.news_during(edit work) == ""
+    save("season/kits/home.png", "blue")
+    expect session.news_during(edit work, 1s) == ""
+    save_patterns(busy_patterns)
+    expect session.news_during(edit work) == home_changed
+    expect session.news_during(edit work, 3s) == ""
+  })
+}
+
+test "ignored files don't start the clock for --max-wait" with scenarios {
+  chore = each(Chore.all)
+  start = 1.7s + 50ms * each(0..5)
+  (max_wait, pause) = each(("2s", 600ms), ("1s", 900ms))
+  with_patterns(busy_patterns, options: "--settle 1s --max-wait {max_wait}", session => {
+    var work = Busywork { chore }
+    expect session.news_during(edit work, start) == ""
+    save("season/kits/home.png", "blue")
+    expect session.news_during(edit work, pause) == ""
+    save("season/kits/home.png", "stripes")
+    expect session.news_during(edit work, 3s) == ""
+  })
+}
+
+test "saves through an ignored hard link put off a report until --max-wait" with scenarios {
+  with_patterns("ignore *.log", options: "--max-wait 2s", session => {
+    file_details.make_hard_link("season/kits/home.png", "season/game.log")
+    expect session.news() == ""
+    var work = Busywork { chore: :appending }
+    expect session.news_during(edit work, 1.9s) == ""
+    expect session.news_during(edit work) == home_changed
   })
 }

@@ -6,6 +6,7 @@ import system { FsError }
 import tasks
 import unix { ChangeKind, Watcher }
 import ./names
+import ./patterns { Kind, Patterns }
 
 pub type Subject =
   | folder(layer: Text, path: Text)  // the entries of a folder in a layer
@@ -14,9 +15,18 @@ pub type Subject =
 
 // Something that has to be looked at again.
 pub type Notice =
-  | path(layer: Text, path: Text, kind: ChangeKind)
+  | path(layer: Text, path: Text, kind: Kind, change: ChangeKind)
   | stack_file(ChangeKind)
   | events_lost
+
+// Whether this counts for the waits by itself. If it doesn't, what a scan then finds still may.
+pub fn Notice.counts(self, patterns: Patterns) -> Bool {
+  match self {
+    :path(_, path, kind, _) => not patterns.ignores(path, kind)
+    :stack_file(_) => true
+    :events_lost => patterns.lines.is_empty()  // Ignored files alone can fill the queue.
+  }
+}
 
 // A subject's interest in a watched folder: in one name there, or else in all of them.
 data Interest { id: Int, subject: Subject, name: Text? = none }
@@ -130,16 +140,17 @@ fn Watches.notices_of(self, change: unix.Change) -> List<Notice> {
   if change.kind is :events_lost { return [:events_lost] }
   interests = @by_id.get(change.id) else return []
   name = system.decode_file_name(change.name)
-  interests.filter_map(interest => interest.notice(name, change.kind))
+  interests.filter_map(interest => interest.notice(name, change))
 }
 
 // An empty name means that the change is to the watched folder itself.
-fn Interest.notice(self, name: Str, kind: ChangeKind) -> Notice? {
+fn Interest.notice(self, name: Str, change: unix.Change) -> Notice? {
   if @name is some(wanted) and name != wanted and not name.is_empty() { return none }
+  kind: Kind = if change.is_folder { :folder } else { :file }
   match @subject {
-    :folder(layer, path) if name.is_empty() => :path(layer, path, kind)
-    :folder(layer, path) => :path(layer, names.join(path, name), kind)
-    :layer(layer) => :path(layer, "", kind)
-    :stack_file => :stack_file(kind)
+    :folder(layer, path) if name.is_empty() => :path(layer, path, :folder, change.kind)
+    :folder(layer, path) => :path(layer, names.join(path, name), kind, change.kind)
+    :layer(layer) => :path(layer, "", :folder, change.kind)
+    :stack_file => :stack_file(change.kind)
   }
 }
