@@ -60,13 +60,15 @@ pub fn Replacement.note_removal(edit self, layer: Layer, path: Str, patterns: Pa
   (folder, name) = names.split(path)
   entry = layer.entry(folder, name) else panic("it has yet to leave")
   if patterns.ignores(path, entry.kind()) {
-    if @is_shrinking { @has_progress = true }
+    if @is_shrinking and @origin is not :moved_in { @has_progress = true }
   } else if not @gained.swap_remove(path) {
     @lost[path] = entry.kind()
     @is_shrinking = true
     for child in layer.names_in(path) { @note_removal(layer, names.join(path, child), patterns) }
   }
 }
+
+pub fn Replacement.is_copying(self) -> Bool { @origin is :made_anew and not @lost.is_empty() }
 
 // Returns whether there's been progress since the last call, with files still to bring back.
 pub fn Replacement.take_progress(edit self) -> Bool {

@@ -33,6 +33,10 @@ pub fn Problem.possible_kinds(self, layer: Layer, path: Str) -> List<Kind> {
   }
 }
 
+// Reports wait for scans, so a scan takes only this many ignored paths from the backlog, and goes
+// through only this many more inside ignored folders. That takes about 20 ms.
+const ignored_per_scan = 500
+
 pub type Scanner {
   pub readonly root: Path,
   pub readonly problems: Map<Text, Problem>,
@@ -41,6 +45,10 @@ pub type Scanner {
   pub readonly discoveries: Set<Text> = Set(),
   // The paths to look at in the next scan, each with all that's below it.
   stale: Set<Text>,
+  // The same for ignored paths, which may take many scans. The newest are last.
+  backlog: Set<Text> = Set(),
+  // How many more entries of ignored folders this scan may go through.
+  allowance: Int = 0,
   writers: Writers,
   // The index has ignored files and folders too, since the files may be hard links.
   patterns: Patterns = Patterns {},
@@ -61,6 +69,12 @@ pub fn Scanner.new(root: Path) -> Scanner {
 
 pub fn Scanner.mark_stale(edit self, path: Str) { @stale.add(path) }
 
+fn Scanner.schedule(edit self, path: Str, kind: Kind) {
+  if @patterns.ignores(path, kind) { @backlog.add(path) } else { @stale.add(path) }
+}
+
+pub fn Scanner.has_backlog(self) -> Bool { not @backlog.is_empty() }
+
 pub fn Scanner.set_patterns(edit self, patterns: Patterns) {
   if patterns == @patterns { return }
   @patterns = patterns
@@ -68,11 +82,11 @@ pub fn Scanner.set_patterns(edit self, patterns: Patterns) {
   @mark_stale("")  // A file that was skipped may have to be read now.
 }
 
-pub fn Scanner.note(edit self, path: Str, kind: ChangeKind) {
-  @mark_stale(path)
+pub fn Scanner.note(edit self, path: Str, kind: Kind, change: ChangeKind) {
+  @schedule(path, kind)
   @discoveries.swap_remove(path)
-  @writers.note(path, kind, Clock.monotonic())
-  if path.is_empty() { @replacement.note_root_change(kind) }
+  @writers.note(path, change, Clock.monotonic())
+  if path.is_empty() { @replacement.note_root_change(change) }
 }
 
 pub fn Scanner.note_report(edit self) { @replacement.note_report() }
@@ -85,16 +99,17 @@ fn Scanner.discover(edit self, path: Str, kind: Kind) {
   }
 }
 
+// Every scan looks at the files that were being written anyway.
 pub fn Scanner.mark_problems_stale(edit self) {
   for path, problem in @problems {
-    if problem.needs_retry() { @stale.add(path) }
+    if problem.needs_retry() and problem is not :being_written { @stale.add(path) }
   }
 }
 
 // One scan of a layer's open folder. `unread` gathers the files whose bytes may be new.
 type Pass { top: io.Folder, stale: Set<Text>, unread: List<Text> = [] }
 
-// Looks at the names at the stale paths, and reads no file.
+// Looks at the names at the stale paths, outside ignored folders, and reads no file.
 pub fn Scanner.scan_names(edit self, edit layer: Layer) { _ = @walk(edit layer, (_, _) => none) }
 
 // Looks at the stale paths, and reads each file there that may have changed. `watch` gets each
@@ -110,10 +125,11 @@ pub fn Scanner.scan(
   claim layer.has_baseline_of(old layer)
 
   // Linux announces a close just before the file stops counting as open, so no notice may follow.
-  for path, problem in @problems {
-    if problem is :being_written { @stale.add(path) }
+  for path, problem in copy @problems {
+    if problem is :being_written { @schedule(path, :file) }
   }
 
+  @allowance = if open_files is :read_now { Int.max_value() } else { ignored_per_scan }
   @check_root()
   pass = @walk(edit layer, watch) else return
   now = Clock.now()
@@ -200,15 +216,17 @@ fn Scanner.walk(edit self, edit layer: Layer, watch: fn(Str, Path) -> FsError?) 
   claim layer.has_baseline_of(old layer)
 
   stale = replace(edit @stale, Set())
-  if stale.is_empty() { return none }
-  @problems.retain((path, _) => not stale.has(path) and not is_below_any(path, stale))
+  if stale.has("") { @backlog = Set() }  // The walk will come to all of it.
+  due = @take_from_backlog().union(stale)
+  if due.is_empty() { return none }
+  @problems.retain((path, _) => not due.has(path) and not is_below_any(path, due))
 
   top = io.Folder.open_to_read(@root) catch e {
     @note_failure(edit layer, "", e.reason)
     return none
   }
 
-  outermost = stale.keys().filter(path => not is_below_any(path, stale))
+  outermost = due.keys().filter(path => not is_below_any(path, due))
   var pass = Pass { top, stale }
   for path in outermost {
     // If a path's folder isn't in the index, it's gone, or it's new and will be scanned whole.
@@ -216,6 +234,23 @@ fn Scanner.walk(edit self, edit layer: Layer, watch: fn(Str, Path) -> FsError?) 
   }
 
   pass
+}
+
+fn Scanner.take_from_backlog(edit self) -> Set<Text> {
+  var taken = Set<Text>()
+  while @has_backlog() and (taken.size < ignored_per_scan or @replacement.is_copying()) {
+    newest = copy @backlog.key_at(@backlog.size - 1)
+    @backlog.swap_remove(newest)
+    taken.put(newest)
+  }
+
+  taken
+}
+
+// Returns false if it has run out. It can't while ignored files count for the waits.
+fn Scanner.spend_allowance(edit self) -> Bool {
+  @allowance -= 1
+  @allowance >= 0 or @replacement.is_copying()
 }
 
 fn is_below_any(path: Str, folders: Set<Text>) -> Bool {
@@ -263,8 +298,13 @@ fn Scanner.examine(
       if watch(path, @place_of(path)) is some(reason) { @problems[path] = :unwatched(reason) }
       children = pass.top.list_names(path)
       @keep_only(edit layer, path, Set.of(children))
+      is_ignored = @patterns.ignores(path, :folder)
       for child in children {
-        @visit(edit pass, edit layer, names.join(path, child), watch)
+        if is_ignored and not @spend_allowance() {
+          @backlog.put(names.join(path, child))
+        } else {
+          @visit(edit pass, edit layer, names.join(path, child), watch)
+        }
       }
     }
     else => {
@@ -304,9 +344,27 @@ fn Scanner.remove(edit self, edit layer: Layer, path: Str) {
 
   (folder, name) = names.split(path)
   gone = layer.entry(folder, name) else return
+  if gone is :folder and @patterns.ignores(path, :folder) and not @empty_out(edit layer, path) {
+    @backlog.add(path)
+    return
+  }
+
   @discover(path, gone.kind())
   @replacement.note_removal(layer, path, @patterns)
   layer.remove(path)
+}
+
+// Removes what an ignored folder held. Returns false if the allowance runs out first.
+fn Scanner.empty_out(edit self, edit layer: Layer, folder: Str) -> Bool {
+  claim layer.has_baseline_of(old layer)
+
+  for name in layer.names_in(folder) {
+    path = names.join(folder, name)
+    if not @empty_out(edit layer, path) or not @spend_allowance() { return false }
+    layer.remove(path)
+  }
+
+  true
 }
 
 fn Scanner.keep_only(edit self, edit layer: Layer, folder: Str, present: Set<Text>) {

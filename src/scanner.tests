@@ -153,3 +153,35 @@ test "new ignored files count only while a layer that's made anew lacks somethin
 
   expect not base.discovers(() => io.save("base/.git/b", "blob"))
 }
+
+fn Scanned.file_count(self) -> Int {
+  var paths = Set<Text>()
+  @layer.collect_files("", edit paths)
+  paths.size
+}
+
+test "a large ignored folder comes and goes over several scans, unless it stops being ignored" {
+  stays_ignored = each(true, false)
+  var base = Scanned(1h)
+  for number in 0..1200 {
+    io.make_folders("raw/{number % 2}", durable: false)
+    io.save("raw/{number % 2}/{number}", "draft", durable: false)
+  }
+
+  for count in [1201, 1] {
+    base.scanner.set_patterns(patterns_of(["ignore raw/"]))
+    if count > 1 { io.rename("raw", "base/raw") } else { io.rename("base/raw", "raw") }
+    io.save("base/kits/home", "{count}")
+    base.rescan("")
+    expect base.home() == digest_of("{count}") and 1 < base.file_count() < 1201
+
+    if stays_ignored {
+      while base.scanner.has_backlog() { base.rescan("elsewhere") }
+    } else {
+      base.scanner.set_patterns(Patterns {})
+      base.rescan("elsewhere")
+    }
+
+    expect base.file_count() == count and not base.scanner.has_backlog()
+  }
+}

@@ -124,8 +124,8 @@ pub fn Stack.scan_names(edit self) {
 // Remembers to look at something in the next refresh.
 pub fn Stack.note(edit self, notice: Notice) {
   match notice {
-    :path(name, path, _, change) => {
-      @scanners[name].note(path, change)
+    :path(name, path, kind, change) => {
+      @scanners[name].note(path, kind, change)
       if change is :written | :closed_after_write | :metadata_changed {
         for layer in @layers {
           if layer.name == name { @links.note_write(layer, path) }
@@ -148,6 +148,8 @@ pub fn Stack.mark_all_stale(edit self) {
 pub fn Stack.mark_problems_stale(edit self) {
   for layer in @layers { @scanners[layer.name].mark_problems_stale() }
 }
+
+pub fn Stack.has_backlog(self) -> Bool { @scanners.any((_, scanner) => scanner.has_backlog()) }
 
 pub fn Stack.is_being_written(self, layer: Str, path: Str) -> Bool {
   @scanners[layer].problems.get(path) is some(:being_written)

@@ -51,19 +51,20 @@ pub fn run(stack_file: Path, timing: Timing, format: Format) {
   watcher.warn_of_new_troubles()
   format.print_ready(view)
 
-  var rescan_at = Clock.monotonic() + timing.rescan
+  var rescan_at = Clock.monotonic() + timing.rescan, retry_at = Clock.monotonic() + retry_time
   while not tasks.is_canceled() {
     invariant carry_on_from(watcher.stack.layers, view.seen) and are_distinct(view.order)
 
     watcher.stack.note_report()
     large_files = LargeFiles(watcher.stack.layers, timing.large_file_bytes)
-    retry_at = if watcher.stack.needs_retry() { Clock.monotonic() + retry_time } else { rescan_at }
-    heard = watcher.take_notices(min(retry_at, rescan_at))
+    heard =
+      watcher.wait(if watcher.stack.needs_retry() { min(retry_at, rescan_at) } else { rescan_at })
     is_rescan = Clock.monotonic() >= rescan_at
     watcher.settle(timing, view, large_files, heard, is_rescan)
     watcher.warn_of_new_troubles()
     format.print_batch(view.update(edit watcher.stack.layers, watcher.stack.patterns))
     if is_rescan { rescan_at = Clock.monotonic() + timing.rescan }
+    if heard is not :ignored_work { retry_at = Clock.monotonic() + retry_time }
   }
 }
 
@@ -91,7 +92,11 @@ fn Watcher.settle(
     is_overdue = Clock.monotonic() >= latest
     may_be_last = is_overdue or heard is :nothing
     if may_be_last {
-      if needs_rescan { @stack.mark_all_stale() } else { @stack.mark_problems_stale() }
+      if needs_rescan {
+        @stack.mark_all_stale()
+      } else if not is_all_ignored {
+        @stack.mark_problems_stale()
+      }
     }
 
     @stack.refresh(edit @watches, :wait_for_close, plan_of(view))
@@ -106,7 +111,7 @@ fn Watcher.settle(
       quiet_at = Clock.monotonic() + quiet_time
     }
 
-    heard = @take_notices(min(quiet_at, latest))
+    heard = @wait(min(quiet_at, latest))
 
     // A rescan is slow, so it isn't repeated for changes that have now been announced.
     if may_be_last and not @has_discoveries() { needs_rescan = false }
@@ -128,6 +133,11 @@ fn plan_of(view: View) -> Plan { Plan { order: view.order, patterns: view.patter
 
 fn Watcher.has_discoveries(self) -> Bool {
   not @stack.discoveries().all(notice => @is_noise(notice))
+}
+
+fn Watcher.wait(edit self, deadline: MonotonicTime) -> Heard {
+  if @stack.has_backlog() and Clock.monotonic() < deadline { return :ignored_work }
+  @take_notices(deadline)
 }
 
 // Returns whether any of them count for the waits.

@@ -1633,3 +1633,16 @@ test "saves through an ignored hard link put off a report until --max-wait" with
     expect session.news_during(edit work) == home_changed
   })
 }
+
+test "folders are still polled and rescanned while ignored files are busy" with scenarios {
+  medium = each(Medium.out_of_watches, Medium.network)
+  options = if medium is :network { "--rescan 1s" } else { "" }
+  with_patterns(busy_patterns, options: options, session => {
+    var work = Busywork { chore: :appending }
+    if medium is :out_of_watches { main_host().edit_disk(disk => disk.max_watches = 0) }
+    io.make_folders("base/new")
+    expect session.news_during(edit work) == ""
+    main_host().edit_disk(disk => disk.write_file("base/new/ball", "gold"))
+    expect session.news_during(edit work, 1.5s) == "added new/ball from base\nreload 1 file\n"
+  })
+}
