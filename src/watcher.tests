@@ -994,9 +994,11 @@ fn Studio.snapshot(self) -> Snapshot {
 }
 
 fn Studio.file(self, nth: u8) -> Text? {
-  files = @snapshot().flat_map(((layer, tree)) => {
-    tree.filter_map((path, contents) => contents.map(_ => "{layer}/{path}"))
-  })
+  files = @snapshot()
+    .flat_map(((layer, tree)) => {
+      tree.filter_map((path, contents) => contents.map(_ => "{layer}/{path}"))
+    })
+    .filter(path => not is_busywork(path))
 
   if files.is_empty() { none } else { files[Int(nth) % files.size] }
 }
@@ -1505,6 +1507,8 @@ type Chore = appending | appending_while_open | committing
 
 type Busywork { chore: Chore, steps: Int = 0, log: io.File? = none }
 
+fn is_busywork(path: Str) -> Bool { path.ends_with("/game.log") or path.contains("/.git/") }
+
 fn Busywork.step(edit self) {
   if @chore is :committing {
     folder = "season/.git/{@steps}"
@@ -1645,4 +1649,31 @@ test "folders are still polled and rescanned while ignored files are busy" with 
     main_host().edit_disk(disk => disk.write_file("base/new/ball", "gold"))
     expect session.news_during(edit work, 1.5s) == "added new/ball from base\nreload 1 file\n"
   })
+}
+
+test "each batch is on time and matches the model while ignored files are busy" (
+  chore: Chore,
+  rule: Rule,
+  rounds: Rounds,
+) with scenarios {
+  with_watcher("--json", session => on_machine(() => {
+    patterns: List<Text> = [rule.line, "keep /step", "ignore *.log", "ignore .git/"]
+    var studio = Studio { order: ["base", "season", "patch"], patterns }, work = Busywork { chore }
+    studio.save_stack()
+    file_details.make_hard_link("base/kits/home", "patch/b")
+    _ = session.news_during(edit work)
+
+    var expected = Audit(studio.snapshot(), patterns), step = 0
+    for actions in rounds {
+      for action in actions {
+        studio.act(action)
+        step += 1
+        save("patch/step", "{step}")
+        expect session.news_during(edit work, 100ms) == ""
+      }
+
+      lines = session.news_during(edit work, 300ms).lines().map(line => "{line}")
+      expected.check(lines, studio.snapshot(), patterns)
+    }
+  }))
 }
