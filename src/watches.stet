@@ -21,6 +21,12 @@ pub type Notice =
 
 // Whether this counts for the waits by itself. If it doesn't, what a scan then finds still may.
 pub fn Notice.counts(self, patterns: Patterns) -> Bool {
+  claim if self is :path(_, path, kind, _) { result == (patterns.ignored_by(path, kind) is none) }
+
+  // No pattern can quiet the stack file or a layer's own folder, and only a pattern quiets
+  // anything.
+  claim if self is :stack_file(_) | :path(_, "", _, _) or patterns.lines.is_empty() { result }
+
   match self {
     :path(_, path, kind, _) => not patterns.ignores(path, kind)
     :stack_file(_) => true
