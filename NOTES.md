@@ -2,6 +2,7 @@
 
 ## Open questions
 - **Should ignored files count for the waits while their layer is being deleted and copied back?** They do, as the one exception, since rule 8 would otherwise fail whenever `rm` or `cp` spent `--settle` inside a .git folder. It applies only while the layer lacks something that it had at the last report and that isn't ignored. Deleting its ignored files then counts until anything new appears in the layer, and if the layer's own folder has been made anew, so does filling it with them. The price is that rule 13 gives way to what looks the same: removing an override while an ignored tree is being deleted from its layer puts off that batch until the deleting ends. The alternative is to report the half-copied layer.
+- **Does rule 13 have to hold through a rescan?** Reports have always waited for one. Ignored files can bring one on, if they overflow Linux's queue while the watcher is slow to read it, since the lost notices may be of anything (rule 4). README.md has the figures.
 
 ## Rules that must always hold
 1. The file that the game gets comes from the highest layer that has it, unless something above that layer hides it.

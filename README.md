@@ -84,7 +84,7 @@ ignore *.blend?
 
 The last line that matches a file or folder decides, so `keep credits.log` goes below `ignore *.log`. Everything inside an ignored folder is ignored, whatever `keep` says. A pattern never matches a marker or a layer's own folder, but a marker inside an ignored folder goes with it. A pattern with `**`, `[`, or an empty, `.` or `..` name makes the stack file broken.
 
-What's ignored is as if it weren't in its layer. It isn't counted, listed or reported, it hides nothing, and its bytes aren't read. **It gets no warning, even if you save it,** and doesn't affect the exit code. `why` names the pattern, as in `raw/credits.log is ignored by raw/`. Moving an ignored file onto a game path is a save there, and a save through an ignored hard link counts under the file's other names. Ignored files count for the waits below like any others, so a busy git command puts off a report.
+What's ignored is as if it weren't in its layer. It isn't counted, listed or reported, it hides nothing, and its bytes aren't read. **It gets no warning, even if you save it,** and doesn't affect the exit code. `why` names the pattern, as in `raw/credits.log is ignored by raw/`. Moving an ignored file onto a game path is a save there, and a save through an ignored hard link counts under the file's other names. Ignored files don't count for the waits below, so a growing log or a busy git command doesn't put off a report.
 
 If you edit the patterns while watching, they take effect in one batch, together with any new order. A visible file that's now ignored gives `removed raw/a.psd, was season, ignored by raw/`, and what it hid is `uncovered`. Files that stop being ignored are like those of a layer that has just joined: a visible one is `added` once it's fully saved and readable, and hidden ones get no warning.
 
@@ -109,9 +109,13 @@ If you edit the patterns while watching, they take effect in one batch, together
 | `--max-wait TIME` | 30s | Report after this long even if they aren't quiet |
 | `--rescan TIME` | 1m | Look this often for changes that Linux doesn't announce, as on a network disk |
 
-Deleting a large file takes a while, and such a pause can't be told from the end of a job. So while a file that had 100,000,000 bytes or more at the last report, visible or hidden, is gone from its path in its layer, the folders have to be quiet for 3 s, or for `--settle` if that's longer. Once the file is back, or that wait has run out, the usual `--settle` applies again. `--max-wait` ends any wait. Taking a layer out of the stack file doesn't count as its files going.
+**What counts for the waits** is a change to the stack file, to a layer's own folder, or to any file or folder that isn't ignored, including one that a `keep` line brings back. Creating, writing, moving or deleting an ignored one neither puts off a report nor starts the clock for `--max-wait`, whether Linux announces it or a scan finds it. A new pattern applies as soon as the stack file is accepted, so you can quiet a log that's already running. The one exception, for a layer that's being replaced, is below.
+
+Deleting a large file takes a while, and such a pause can't be told from the end of a job. So while a file that had 100,000,000 bytes or more at the last report, visible or hidden, is gone from its path in its layer, the folders have to be quiet for 3 s, or for `--settle` if that's longer. Once the file is back, or that wait has run out, the usual `--settle` applies again. `--max-wait` ends any wait. Taking a layer out of the stack file doesn't count as its files going, and an ignored file never brings on this wait.
 
 A layer that's deleted and copied back reports only its differences, provided that the job never pauses for as long as the wait that applies, and ends within `--max-wait` of the first change that's waiting to be reported. Otherwise the half-copied layer is reported too, as the game would see it. That happens if deleting a movie takes over 3 s, or if the copy pauses for `--settle` after the last movie is back. Swapping in a finished folder has no such limit.
+
+Such a job isn't pausing while it works through a .git folder. So while a layer lacks something that it had at the last report, and that isn't ignored, two things count there even among ignored files: deleting them, until anything new appears in the layer, and copying them in, if the layer's own folder has been made anew. Removing an override while you delete an ignored tree from the same layer looks just like that, so it's reported when the deleting ends. Deleting one ignored movie is still a pause if it takes `--settle`.
 
 A file that's open for writing, or can't be read, is reported once it's closed and readable. Linux doesn't say whether another user's file is open, so that's a guess, which NOTES.md describes.
 
@@ -120,6 +124,8 @@ Linux doesn't announce a save through a hard link outside the layers, so each fi
 The exit code is 1 if `list` or `why` warned of something, 2 for a bad command line or stack file, 3 if inotify or the output fails, and 141 if the reader has gone.
 
 With 500,000 small files on four cores, starting took 9 s and 350 MB. A rescan took 2.5 s, and reports wait for it. One that finds an unannounced change is repeated until it finds no more. A new order that uncovered 125,000 files was reported in 2.5 s. A dozen patterns added about 2.5 s to starting and 3.5 s to that report, and nothing to a single save. Editing the patterns rescans the layers, and took 7 to 9 s.
+
+Ignored files are scanned a little at a time, so a save was reported in 0.3 s while 490,000 of them were being created, moved or deleted. But if they overflow Linux's queue of notices during a slow scan or report, the layers have to be rescanned. That takes thousands of changes a second, and with 500,000 game files a save then took 7 s.
 
 ## What's proved
 
@@ -140,10 +146,11 @@ For the whole game (src/view.stet and src/watcher.stet):
 - An ignored path isn't in the game and gets no warning. Its only change is its removal, which names the pattern, in the batch in which it becomes ignored.
 - Each batch is handed over to be printed once, unchanged, before the next is worked out.
 
-For the waits and the stack file (src/large_files.stet, src/view.stet, src/stack_file.stet and src/patterns.stet):
+For the waits and the stack file (src/large_files.stet, src/view.stet, src/stack_file.stet, src/patterns.stet and src/watches.stet):
 
 - Given which patterns match a file or folder, the last of them decides, and none decides a marker or a layer's own folder. Everything inside an ignored folder is ignored, and the outermost one's pattern is named. Reading the lines, matching a pattern, not reading an ignored file and leaving it out of standard error are only tested.
-- The list of large files has just the files of at least the given size, in every layer. The quiet time is 3 s, or `--settle` if that's longer, while one of them is gone from a layer in the stack, and is otherwise `--settle`. The size of 100,000,000 bytes, making the list at each report, and the waiting itself are only tested.
+- The list of large files has just the files of at least the given size, in every layer. The quiet time is 3 s, or `--settle` if that's longer, while one of them that isn't ignored is gone from a layer in the stack, and is otherwise `--settle`. The size of 100,000,000 bytes, making the list at each report, and the waiting itself are only tested.
+- The patterns leave a notice about a path out of the waits exactly when that path is ignored. They never leave out the stack file or a layer's own folder, and with no patterns nothing is left out. That reports are then on time, leaving out what scans find, and the exception for a layer that's being replaced are only tested.
 - The list of files to look at again before a report has every file that the report would send the game to. Looking at them, and holding back one that's half saved, are only tested.
 - Given the folder that each name leads to, a clash is found exactly when one existing folder is there twice. Looking up the folders and refusing the stack file are only tested.
 
@@ -157,11 +164,11 @@ That the scans find what's really on the disk is only tested: watching, hashing,
 |-|-|
 | src/patterns.tests | Drawn patterns and paths with an independent model (src/model.tests) |
 | src/view.tests | Every line of each batch with that model and src/audit.tests, for drawn edits of files and patterns in memory |
-| src/watcher.tests | The same for the whole program on a simulated machine, with drawn hard links, unfinished saves, moves, swapped layers and patterns, and with files that are half saved through outside links. Also drawn copies of a layer, with slow reads, large files and changes that Linux doesn't announce, and drawn jobs that pause for almost the whole wait. Drawn stack files are compared with a table of where their names lead |
+| src/watcher.tests | The same for the whole program on a simulated machine, with drawn hard links, unfinished saves, moves, swapped layers and patterns, and with files that are half saved through outside links. Also drawn copies of a layer, with slow reads, large files and changes that Linux doesn't announce, drawn jobs that pause for almost the whole wait, and drawn edits that are timed while ignored files are busy. Drawn stack files are compared with a table of where their names lead |
 | test/studio.py | Changes and warnings with a second model, on a real disk with several editors at once |
 | test/ignored.py | The reports with `list`, on a real disk where patterns and files are edited at once. It also has written cases of ignored hard links and large files |
 
-test/movies.py times the wait for large files at their real size, which the simulated machine scales down. Written cases cover failing disk calls, running out of watches and an overflow of the kernel's queue. Other users' files are tested only on the simulated machine, and network disks only as changes that it doesn't announce.
+test/movies.py times the wait for large files at their real size, which the simulated machine scales down, and test/busy.py times saves while ignored files are busy on a real disk. Written cases cover failing disk calls, running out of watches and an overflow of the kernel's queue. Other users' files are tested only on the simulated machine, and network disks only as changes that it doesn't announce.
 
 ## The code
 
@@ -169,6 +176,7 @@ test/movies.py times the wait for large files at their real size, which the simu
 |-|-|
 | names, patterns, layer, stacking, changes, view | The rules, with no input or output |
 | stack_file, stack, scanner, contents, writers, links | Reading the disk |
+| large_files, replacement | When a job needs a longer wait |
 | watches, watcher | inotify, and the event loop |
 | main, queries, wording, json_lines, output | The commands, and what they print |
 | proofs/ | Lemmas for layer and view |
