@@ -129,36 +129,38 @@ Ignored files are scanned a little at a time, so a save was reported in 0.3 s wh
 
 ## What's proved
 
-The proofs start from what the scans found in the layers, and end at the batch that's handed over to be printed. Bytes are compared by their SHA-256 hashes. They don't rule out a panic or a hang.
+The proofs start from what the scans found in the layers, and end at the batch that's handed over to be printed. They take as given which patterns match a name, and they don't rule out a panic or a hang. **Nothing is proved about when a report comes.** Bytes are compared by their SHA-256 hashes.
 
 For any one path (src/stacking.stet and src/changes.stet):
 
 - The visible file is that of the highest layer that has one, unless a layer above hides it. All the other versions count as hidden. An ignored path has no versions, and an ignored file or folder hides nothing.
-- A reload is asked for exactly when the visible bytes differ from the last ones, or the path appears or disappears. Nothing is said about a winner that hasn't been read in full.
+- A reload is asked for exactly when the visible bytes differ from those at the last report, or the path appears or disappears. No change is reported while the winning file hasn't been read in full.
 - A change names the layer that the file now comes from, and the one that it came from. A file that had already been read and comes into view is `uncovered` or `same`.
 - A hidden file with new bytes gets a warning, unless its layer has only just joined the stack or it has only just stopped being ignored. No visible, unchanged or unread file gets one.
 - What a report says hides a file is really in a higher layer, is the kind of thing that it's called, and is enough to hide that file.
 
 For the whole game (src/view.stet and src/watcher.stet):
 
-- Each batch has those changes and warnings for **every** path, and no others, with or without a new order or new patterns. An update looks at only some paths, and the rest are proved to have nothing to report.
+- Each batch has those changes and warnings for **every** path, and no others, with or without a new order or new patterns.
 - After each batch, what's been reported agrees with the layers at every path. A file that hasn't been read in full is remembered as it was.
 - An ignored path isn't in the game and gets no warning. Its only change is its removal, which names the pattern, in the batch in which it becomes ignored.
 - Each batch is handed over to be printed once, unchanged, before the next is worked out.
 
-For the waits and the stack file (src/large_files.stet, src/view.stet, src/stack_file.stet, src/patterns.stet and src/watches.stet):
+For the patterns, the waits and the stack file, only a part of each rule is proved (src/patterns.stet, src/watches.stet, src/large_files.stet, src/view.stet and src/stack_file.stet):
 
-- Given which patterns match a file or folder, the last of them decides, and none decides a marker or a layer's own folder. Everything inside an ignored folder is ignored, and the outermost one's pattern is named. Reading the lines, matching a pattern, not reading an ignored file and leaving it out of standard error are only tested.
-- The list of large files has just the files of at least the given size, in every layer. The quiet time is 3 s, or `--settle` if that's longer, while one of them that isn't ignored is gone from a layer in the stack, and is otherwise `--settle`. The size of 100,000,000 bytes, making the list at each report, and the waiting itself are only tested.
-- The patterns leave a notice about a path out of the waits exactly when that path is ignored. They never leave out the stack file or a layer's own folder, and with no patterns nothing is left out. That reports are then on time, leaving out what scans find, and the exception for a layer that's being replaced are only tested.
-- The list of files to look at again before a report has every file that the report would send the game to. Looking at them, and holding back one that's half saved, are only tested.
-- Given the folder that each name leads to, a clash is found exactly when one existing folder is there twice. Looking up the folders and refusing the stack file are only tested.
+| Rule | Proved | Only tested |
+|-|-|-|
+| The last matching pattern decides | That, and that no pattern decides a marker or a layer's own folder. Everything inside an ignored folder is ignored, and the outermost folder's pattern is named | Reading the lines, matching a pattern, not reading an ignored file, and leaving it out of standard error |
+| Ignored files don't count for the waits | When Linux announces a change to a path, the patterns discount it exactly if that path is ignored. They never discount the stack file or a layer's own folder | Acting on that answer, changes that only a scan finds, notices that Linux loses, and the exception for a layer that's being replaced |
+| A large file that's gone makes the wait longer | Every file of at least the given size is listed as large, and no other. The wait that's chosen is the longer of 3 s and `--settle` while one that isn't ignored is gone from a layer in the stack. Otherwise it's `--settle` | The size of 100,000,000 bytes, making the list at each report, and the waiting itself |
+| A file that comes into view half saved is held back | Every file that a report would send the game to is on the list to look at again first | Looking at those files, and holding one back |
+| One folder can't be two layers | Given the folder that each name leads to, a clash is found exactly when one existing folder is there twice | Looking up the folders, and refusing the stack file |
 
 The program can't change a file, since package.stet only lets it read. The build checks that. That a scan gives the index only relative paths, and markers only under markers' names, is checked on every call.
 
 ## What's only tested
 
-That the scans find what's really on the disk is only tested: watching, hashing, recording each entry, following hard links, and telling when a save is complete or the folders are quiet. So are the spelling of markers, the order of a batch's lines and that none is repeated, the counts, and the printing.
+That the scans find what's really on the disk is only tested: watching, hashing, recording each entry, following hard links, and telling when a save is complete or the folders are quiet. That includes the promises that a save is reported after `--settle`, and that a layer that's deleted and copied back reports only its differences. REVIEWS.md has cases in which each fails. The spelling of markers, the order of a batch's lines and that none is repeated, the counts, and the printing are only tested too.
 
 | Test | Compares |
 |-|-|
