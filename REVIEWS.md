@@ -42,3 +42,52 @@ README.md or NOTES.md allows each of these, but they could hurt a user. The firs
 - **Replacing a layer that has an ignored movie.** With `ignore *.mov` and a 3 GB `take.mov`, the same job took 0.8 s and did the same.
 - **Removing an override during a cleanup.** While an ignored cache in that layer lost one file every 100 ms, the `uncovered` line waited 10 s, until the cleanup ended. So did a save in another layer.
 - **Rescans go through ignored files all at once, unless their folder is ignored.** With 400,000 `*.tmp` files and one game file, the rescan that comes each minute held up a save for 1.5 s, against 0.6 s with their folder ignored. With 300,000 in one folder, a save just after `touch season` took 4.9 s. README.md says that ignored files are scanned a little at a time.
+
+## 2027-01-08, second review, of 1d98df3
+The code is the same as in the review above, so its bugs still stand, and weren't run again. This one used the built program on ext4 and tmpfs, with four cores and the default options unless it says otherwise. For other users' files, the watcher ran as root without its capabilities, on files given to another owner. No second user ran anything, and network disks and mounts weren't tried.
+
+These gave right answers:
+- The ticket's cases 2, 4 and 5.
+- 705 drawn rounds in which two programs at once saved, held open, mapped and exchanged files, folders and whole layers, and edited the order and patterns. The watcher was sometimes stopped meanwhile, and its waits were as short as 1 ms. A separate model found no wrong winner or missed reload, and there was no panic. It didn't check warnings or needless reloads.
+- Another owner's ordinary and slow saves, and files and folders that become unreadable and then readable.
+- File times millions of years off, waits of centuries, odd names for the project's folder, a path of 5,000 bytes, a file that keeps changing places with a pipe, and an unnamed temporary file that keeps growing.
+- Signals during a wait, and output that's full, closed, or non-blocking with a slow reader.
+- 502 layers, moving 100,000 ignored folders, and replacing a layer of 20,000 files while ignored logs in another are written at full speed.
+
+### Bugs
+**1. A list of 1,000 ignored paths stops all reports for 3 minutes.** `base` has 100,000 small files, named `leagues/{n/2000}/teams/{n/40}/asset{n}.png`. While watching, add a line such as `ignore /leagues/0/teams/2/asset100.png` for every hundredth file, as for a list of cut assets. A second later, save `season/kits/home.png`.
+
+The report should take seconds. README.md sets no limit on patterns, and `git ls-files -o -X` applies the same list to the same files in 1.5 s. The save was reported after 183 s, far past `--max-wait`, with nothing on standard error. The other commands are as slow, though their answers are right:
+
+| Patterns | `list` | Until `ready` | Swapping two layers, which changes one file |
+|-|-|-|-|
+| 0 | 0.7 s | 1.1 s | 0.5 s |
+| 100 | 15 s | 17 s | 19 s |
+| 1,000 | 134 s | 152 s | 244 s |
+
+**2. When another user deletes a layer and copies it back with `cp -a`, its files leave the game.** The watcher can't read other users' private folders, and `season` has 20,000 files that belong to someone else. They run `rm -rf season; cp -a backup season`. `cp -a` makes each folder with mode 0700, and opens it up once it's full. Here a script played that user: it did the same, as `strace` shows `cp` doing it, and gave each new file and folder to the other owner.
+
+Nothing should follow `ready`, since the job took 1.2 s, never paused and changed no bytes (rule 8). The watcher said `season: can't be read` on standard error, and still reported 16,000 files in one run and 20,000 in the other as `removed`, and then as `added`, with a reload each time. No patterns are involved. It prints nothing if the folders are made 0755, as `cp -r` makes them.
+
+**3. In a large game, a busy log outside every layer makes each save wait 30 s.** The stack is `base` and `season`, with 500,000 files and no patterns. A program opens `game.log` *beside the stack file*, appends a line and closes it, 10,000 times a second. Wait for the first rescan, a minute after `ready`, and then save `season/kits/home.png` a few times.
+
+Each save should be reported after `--settle`, or after the 2.5 s of a rescan, since by README.md only the stack file and the layers count for the waits. A save before the rescan took 0.25 s. The four after it took 30 to 34 s each, and the watcher used a whole core throughout. It recovered when the log stopped. At 5,000 lines a second, saves took 30 s, 15 s and then 0.25 s. With a pattern that matches nothing, they took 6 to 8 s at that rate.
+
+**4. Deleting one layer and copying it back reloads its files, if an ignored folder is full of symbolic links.** A build's output or a package cache can be such a folder.
+
+```sh
+mkdir -p base/kits season/kits season/cache
+echo red > base/kits/home.png; echo stripes > season/kits/home.png
+seq -f ../x/%g 30000 | xargs ln -s -t season/cache
+cp -a season backup
+printf 'base\nseason\nignore cache/\n' > stack
+layerwatch watch stack & sleep 2
+rm -rf season; cp -a backup season
+```
+
+Nothing should follow `ready`. The job takes 1 s and never pauses (rule 8), and README.md says that copying ignored files into a layer that's been made anew counts for the waits. In 8 of 10 runs it printed `uncovered kits/home.png from base, was season` and then `changed kits/home.png from season, was base`, each with a reload. It depends on the order in which `cp` takes the folders: with `mkdir season; cp -a backup/cache backup/kits season` as the copy, all five runs failed. Nothing is printed if the links are regular files, or without the pattern.
+
+### Known gaps, for the owner to decide
+- **Restoring the whole project.** With the layers in `game/`, beside a `game/docs` of 20,000 files that's no layer, `rm -rf game/*; cp -a backup/* game` took 0.7 s, and reloaded an unchanged override twice. The layers really were quiet meanwhile, but README.md's promise is for any job that "never pauses".
+- **A backup or a `chmod` holds up every save while the files are read again.** With 20 GB of movies in `base`, a save waited 7.7 s after `chmod -R g+w base`. After `cp -al base snapshot`, a save during the next rescan waited 7 s. These were sparse files, so real ones would take longer. README.md's figures are only for small files.
+- **Another user's half-saved file is reported if anything else closes it.** A `touch` in the middle of a slow save gave `changed` and a reload for half the file, and again for the whole. NOTES.md says that such a save "counts as complete at its close", but this close isn't the save's.
