@@ -1677,3 +1677,28 @@ test "each batch is on time and matches the model while ignored files are busy" 
     }
   }))
 }
+
+const old_removed = "removed old.png, was season\nreload 1 file\n"
+
+test "an ignored log in a layer's new folder puts off neither a removal nor a save" with scenarios {
+  is_link = each(true, false)
+  with_patterns("ignore *.log", ["season/old.png"], session => {
+    var work = Busywork { chore: :appending_while_open }
+    if is_link {
+      io.rename("season", "v1")
+      file_details.make_symlink("v1", "season")
+      save("v2/kits/home.png", "stripes")
+      work.log = io.open_to_write("v2/game.log")
+      expect session.news_during(edit work) == ""
+      io.remove("season")
+      file_details.make_symlink("v2", "season")
+    } else {
+      io.remove_tree("season")
+      save("season/kits/home.png", "stripes")
+    }
+
+    expect session.news_during(edit work) == old_removed
+    save("season/kits/home.png", "blue")
+    expect session.news_during(edit work) == home_changed
+  })
+}
