@@ -1702,3 +1702,86 @@ test "an ignored log in a layer's new folder puts off neither a removal nor a sa
     expect session.news_during(edit work) == home_changed
   })
 }
+
+// The ways in which the season can come to lack old.png.
+type Removal = by_itself | by_emptying | by_copying_back | by_swapping | by_linking
+
+fn Removal.carry_out(self) {
+  match self {
+    :by_itself => io.remove("season/old.png")
+    :by_emptying => {
+      for name in io.list_names("season") { io.remove_tree("season/{name}") }
+      save("season/kits/home.png", "stripes")
+    }
+    :by_copying_back => {
+      io.remove_tree("season")
+      _ = tasks.sleep(short_pause)
+      save("season/kits/home.png", "stripes")
+    }
+    :by_swapping => _ = io.swap("next", "season")
+    :by_linking => {
+      io.remove_tree("season")
+      file_details.make_symlink("next", "season")
+    }
+  }
+}
+
+// A log that gets a line every 50 ms, which is within README.md's limit.
+data Logging {
+  is_in_base: Bool,
+  is_in_ignored_folder: Bool,
+  stays_open: Bool,
+  starts_first: Bool,
+  line_bytes: Int where 1 <= it <= 45_000,
+}
+
+fn Logging.run(self, layer: Str, lines: Int, edit log: io.File?) {
+  folder = if @is_in_ignored_folder { "{layer}/logs" } else { "{layer}" }
+  for _ in 0..lines {
+    io.make_folders(place(folder), durable: false)
+    file = log.take() else io.open_to_write(place("{folder}/game.log"))
+    file.add(".".repeat(@line_bytes))
+    if @stays_open { log = file } else { file.close() }
+    _ = tasks.sleep(50ms)
+  }
+}
+
+test "no ignored log puts off a removal or a save, however the file went" (logging: Logging)
+    with scenarios {
+  removal = each(Removal.all)
+  extra_files = ["season/old.png", "next/kits/home.png"]
+  with_patterns("ignore *.log\nignore logs/", extra_files, session => {
+    save("next/kits/home.png", "stripes")
+    var log: io.File? = none
+    layer = if logging.is_in_base { "base" } else { "season" }
+    if logging.starts_first {
+      is_in_next = layer == "season" and removal is :by_swapping | :by_linking
+      logging.run(if is_in_next { "next" } else { layer }, 10, edit log)
+    }
+
+    removal.carry_out()
+    if removal is :by_emptying | :by_copying_back { log = none }
+    logging.run(layer, 7, edit log)
+    expect session.news(0s) == old_removed
+    save("season/kits/home.png", "blue")
+    logging.run(layer, 7, edit log)
+    expect session.news(0s) == home_changed
+  })
+}
+
+test "an ignored movie that's being copied isn't taken for a log" with scenarios {
+  bytes = each(60_000, 200_000)
+  with_patterns("ignore *.mov", session => {
+    io.remove_tree("season")
+    io.make_folders("season")
+    movie = io.open_to_write("season/take.mov")
+    for _ in 0..20 {
+      movie.add(".".repeat(bytes))
+      _ = tasks.sleep(50ms)
+    }
+
+    movie.close()
+    save("season/kits/home.png", "stripes")
+    expect session.news(5s) == ""
+  })
+}
