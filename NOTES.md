@@ -18,6 +18,7 @@
 11. An ignored file is never in the game, hides nothing, and causes no reload or warning while it stays ignored.
 12. However the patterns are edited, once the folders are quiet the reports add up to what `list` shows, and no file whose visible bytes are the same was reloaded.
 13. An ordinary save is reported after `--settle`, however busy the ignored files are.
+14. An ignored log doesn't put off the report of a save or a removal, within README.md's limit.
 
 ## Other rules that a user would notice
 - Adding a layer to the stack, or reordering it, gives no warnings about the files that end up hidden. Replacing a layer warns about each hidden file whose bytes are new.

@@ -1,9 +1,23 @@
 // Tells when a layer seems to be being deleted and copied back. Such a job can spend a long time in
 // an ignored folder, and a report made then would take the rest of the layer out of the game.
 import unix { ChangeKind }
-import ./layer { Layer }
+import ./layer { Layer, Stamp }
 import ./names
 import ./patterns { Kind, Patterns }
+
+// A file that grows more slowly than this is taken for a log, and any other for a copy.
+const slowest_copy_bytes_per_ms = 1000
+
+// Growth is averaged over at least this long, since two lines can be written at the same instant.
+const shortest_span = 20ms
+
+// Whether a file has only had some lines added between two looks at it.
+pub fn looks_like_logging(before: Stamp, after: Stamp) -> Bool {
+  span = max(after.changed.moment() - before.changed.moment(), shortest_span)
+  after.inode == before.inode
+    and after.size > before.size
+    and (after.size - before.size) / slowest_copy_bytes_per_ms < span.ms()
+}
 
 // What has happened to one layer since the last report.
 pub type Replacement {
@@ -49,7 +63,7 @@ pub fn Replacement.note_addition(edit self, path: Str, kind: Kind, patterns: Pat
   @note_filling(path, kind, patterns)
 }
 
-// Something has been added, or an unfinished file has been written to.
+// Something has been added, or an unfinished file has been copied further.
 pub fn Replacement.note_filling(edit self, path: Str, kind: Kind, patterns: Patterns) {
   if @origin is :made_anew and patterns.ignores(path, kind) { @has_progress = true }
 }

@@ -9,7 +9,7 @@ import ./layer { Entry, File, Inode, Layer, Stamp }
 import ./links { Links }
 import ./names
 import ./patterns { Kind, Patterns }
-import ./replacement { Replacement }
+import ./replacement { Replacement, looks_like_logging }
 import ./writers { Writers }
 
 // Why the index may not match the disk at some path.
@@ -330,13 +330,19 @@ fn Scanner.put(edit self, edit layer: Layer, path: Str, entry: Entry) {
     match former {
       none => @replacement.note_addition(path, entry.kind(), @patterns)
       some(gone) if gone.kind() != entry.kind() => @discover(path, gone.kind())
-      some(:file(file)) if not file.was_complete() =>
+      some(:file(file)) if not file.was_complete() and not has_only_logged(file, entry) =>
         @replacement.note_filling(path, :file, @patterns)
       else => {}
     }
   }
 
   layer.put(path, entry)
+}
+
+fn has_only_logged(known: File, now: Entry) -> Bool {
+  known.stamp is some(before)
+    and now is :file(File { stamp: some(after), .. })
+    and looks_like_logging(before, after)
 }
 
 fn Scanner.remove(edit self, edit layer: Layer, path: Str) {

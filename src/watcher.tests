@@ -144,10 +144,10 @@ test "a copy that ends within --max-wait is no reload, even if reading it takes 
 }
 
 // Linux announces a write when the call ends, and cp copies a whole file in one call.
-fn copy_large_file(path: Str, contents: Str, tenths: Size) {
+fn copy_large_file(path: Str, contents: Str, tenths: Size, bytes_per_tenth: Size = 1) {
   file = io.open_to_write(place(path))
   for tenth in 0..tenths {
-    main_host().edit_disk(disk => disk.write_file(path, ".".repeat(tenth + 1)))
+    main_host().edit_disk(disk => disk.write_file(path, ".".repeat((tenth + 1) * bytes_per_tenth)))
     _ = tasks.sleep(100ms)
   }
 
@@ -1432,7 +1432,7 @@ test "a layer is no reload if its ignored files are slow to delete and to copy b
     io.remove_tree("season")
     save("season/kits/home.png", "stripes")
     io.make_folders("season/.git")
-    copy_large_file("season/.git/pack", "blobs", 20)
+    copy_large_file("season/.git/pack", "blobs", 20, bytes_per_tenth: 120_000)
     save("season/.wh.ball", "")
     expect session.news(5s) == ""
   })
