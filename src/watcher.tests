@@ -1785,3 +1785,52 @@ test "an ignored movie that's being copied isn't taken for a log" with scenarios
     expect session.news(5s) == ""
   })
 }
+
+// This is long enough to be taken for a pause after two steps, but not after one.
+const step_time = 150ms
+
+fn for_slowly(count: Size, step: fn(Int) fails io.Error) {
+  for number in 0..count {
+    step(number)
+    _ = tasks.sleep(step_time)
+  }
+}
+
+fn fill_git(layer: Str) {
+  for_slowly(4, number => save("{layer}/.git/{number}", "draft"))
+}
+
+fn empty_git(layer: Str) {
+  for_slowly(4, number => io.remove(place("{layer}/.git/{number}")))
+}
+
+test "two layers that are restored together are no reload" with scenarios {
+  layers = each(["base", "season"], ["season", "base"])
+  with_patterns("ignore .git/", ["base/ball.png"], session => {
+    for layer in layers { fill_git(layer) }
+    for layer in layers {
+      empty_git(layer)
+      io.remove_tree(place(layer))
+    }
+
+    for layer in layers {
+      fill_git(layer)
+      save("{layer}/kits/home.png", if layer == "base" { "red" } else { "stripes" })
+      if layer == "base" { save("base/ball.png", "draft") }
+    }
+
+    expect session.news(5s) == ""
+  })
+}
+
+test "a layer that's restored into a folder that its log kept is no reload" with scenarios {
+  with_patterns(busy_patterns, session => {
+    fill_git("season")
+    io.remove_tree("season/kits")
+    save("season/game.log", "busy\n")
+    empty_git("season")
+    fill_git("season")
+    save("season/kits/home.png", "stripes")
+    expect session.news(5s) == ""
+  })
+}
