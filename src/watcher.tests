@@ -1,6 +1,7 @@
 // These tests run the real program on a simulated machine, and change its files as people would.
 import file_details
 import io
+import random
 import server/scenarios { HostProcess, main_host, start_command }
 import ./audit { Audit, Snapshot }
 import ./main
@@ -1832,5 +1833,79 @@ test "a layer that's restored into a folder that its log kept is no reload" with
     fill_git("season")
     save("season/kits/home.png", "stripes")
     expect session.news(5s) == ""
+  })
+}
+
+// What each layer is made of. Only the first two are in the game.
+type Piece = kits | ball | git | cache_of_links | movie
+
+fn Piece.copy_to(self, layer: Str) {
+  match self {
+    :kits => save("{layer}/kits/home.png", if layer == "base" { "red" } else { "stripes" })
+    :ball => save(if layer == "base" { "base/ball" } else { "season/.wh.ball" }, "gold")
+    :git => for_slowly(4, number => {
+      io.make_folders(place("{layer}/.git/objects"), durable: false)
+      finish(io.open_to_write(place("{layer}/.git/objects/{number}")), :red)
+    })
+    :cache_of_links => for_slowly(4, number => {
+      io.make_folders(place("{layer}/cache"), durable: false)
+      io.remove(place("{layer}/cache/{number}"))
+      file_details.make_symlink("elsewhere", place("{layer}/cache/{number}"))
+    })
+    :movie => copy_large_file("{layer}/take.mov", "reel", 5, bytes_per_tenth: 120_000)
+  }
+}
+
+fn Piece.delete_from(self, layer: Str) {
+  match self {
+    :kits => io.remove_tree(place("{layer}/kits"))
+    :ball => io.remove(if layer == "base" { "base/ball" } else { "season/.wh.ball" })
+    :git => for_slowly(4, number => io.remove(place("{layer}/.git/objects/{number}")))
+    :cache_of_links => for_slowly(4, number => io.remove(place("{layer}/cache/{number}")))
+    :movie => io.remove(place("{layer}/take.mov"))
+  }
+}
+
+// How much of a layer a job deletes. Whatever it leaves, it copies over.
+type Deletion = whole_folder | contents | game_files
+
+// A job that never pauses for --settle. The seed puts its steps in order.
+data Restoring { deletions: [Deletion; 2], has_difference: Bool, is_polled: Bool, seed: u16 }
+
+fn Restoring.carry_out(self) {
+  var rng = random.new(@seed), layers = [("base", @deletions[0]), ("season", @deletions[1])]
+  var pieces = copy Piece.all
+  rng.shuffle(edit layers)
+  for (layer, deletion) in layers {
+    rng.shuffle(edit pieces)
+    for piece in pieces {
+      if deletion is not :game_files or piece is :kits | :ball { piece.delete_from(layer) }
+    }
+
+    if layer == "season" and @has_difference { io.remove("season/old.png") }
+    if deletion is :whole_folder { io.remove_tree(place(layer)) }
+  }
+
+  rng.shuffle(edit layers)
+  for (layer, _) in layers {
+    io.make_folders(place(layer), durable: false)
+    rng.shuffle(edit pieces)
+    for piece in pieces { piece.copy_to(layer) }
+  }
+}
+
+test "restored layers report only their difference, whatever is ignored in them" (job: Restoring)
+    with scenarios {
+  with_patterns("ignore .git/\nignore cache/\nignore *.mov", session => {
+    for layer in ["base", "season"] {
+      for piece in Piece.all { piece.copy_to(layer) }
+    }
+
+    if job.has_difference { save("season/old.png", "draft") }
+    _ = session.news(3s)
+    if job.is_polled { main_host().edit_disk(disk => disk.max_watches = 0) }
+    job.carry_out()
+    expect session.news(1s) == if job.has_difference { old_removed } else { "" }
+    expect session.news(3s) == ""
   })
 }
