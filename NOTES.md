@@ -1,8 +1,7 @@
 # Notes
 
 ## Open questions
-- **Should ignored files count for the waits while their layer is being deleted and copied back?** They do, as the one exception, since rule 8 would otherwise fail whenever `rm` or `cp` spent `--settle` inside a .git folder. It applies only while the layer lacks something that it had at the last report and that isn't ignored. Deleting its ignored files then counts until anything new appears in the layer, and if the layer's own folder has been made anew, so does filling it with them. The price is that rule 13 gives way to what looks the same: removing an override while an ignored tree is being deleted from its layer puts off that batch until the deleting ends. The alternative is to report the half-copied layer.
-- **Does rule 13 have to hold through a rescan?** Reports have always waited for one. Ignored files can bring one on, if they overflow Linux's queue while the watcher is slow to read it, since the lost notices may be of anything (rule 4). README.md has the figures.
+None.
 
 ## Rules that must always hold
 1. The file that the game gets comes from the highest layer that has it, unless something above that layer hides it.
@@ -12,12 +11,12 @@
 5. If I save an edit that the game won't see, I'm told what hides it, unless the file is ignored. I get no such warning about a file that the game does see.
 6. A file that's half saved or can't be read is never reported as changed or removed.
 7. The watcher never changes my files.
-8. A layer that's deleted and copied back within README.md's waits reports only its differences, and an ordinary save or removal is still reported after `--settle`.
+8. A job that deletes layers and copies them back within README.md's waits reports only their differences, whoever runs it and whatever is ignored in them, and an ordinary save or removal is still reported after `--settle`.
 9. A file that comes into view half saved isn't reported until it's complete, within README.md's limits.
 10. A stack file that names one existing folder twice never becomes the order.
 11. An ignored file is never in the game, hides nothing, and causes no reload or warning while it stays ignored.
 12. However the patterns are edited, once the folders are quiet the reports add up to what `list` shows, and no file whose visible bytes are the same was reloaded.
-13. An ordinary save is reported after `--settle`, however busy the ignored files are.
+13. While nothing is gone, an ordinary save is reported after `--settle`, however busy the ignored files are.
 14. An ignored log doesn't put off the report of a save or a removal, within README.md's limit.
 
 ## Other rules that a user would notice
@@ -52,6 +51,8 @@
 - After `cp -al base season`, saving season's file in place changes base's too. That gives `changed`, and also a warning about base's twin, which shows that the base game was altered.
 - Asking Linux whether a file is open holds a lease on it for an instant. A program that opens it to write just then, with `O_NONBLOCK`, is told to try again.
 - `--settle` stays at 200 ms, since artists want quick answers. Only a large file that's gone makes the wait longer.
+- Reports may wait for a rescan, even one that ignored files brought on.
+- A needless reload is worse than a late report.
 - A tree that's thousands of folders deep may be slow, and hold up reports.
 - A layer's name that can't be looked up is compared as spelled.
 - A visible file that's half saved or unreadable when a new pattern ignores it is reported as `removed`.

@@ -109,13 +109,15 @@ If you edit the patterns while watching, they take effect in one batch, together
 | `--max-wait TIME` | 30s | Report after this long even if they aren't quiet |
 | `--rescan TIME` | 1m | Look this often for changes that Linux doesn't announce, as on a network disk |
 
-**What counts for the waits** is a change to the stack file, to a layer's own folder, or to any file or folder that isn't ignored, including one that a `keep` line brings back. Creating, writing, moving or deleting an ignored one neither puts off a report nor starts the clock for `--max-wait`, whether Linux announces it or a scan finds it. A new pattern applies as soon as the stack file is accepted, so you can quiet a log that's already running. The one exception, for a layer that's being replaced, is below.
+**What counts for the waits** is a change to the stack file, to a layer's own folder, or to any file or folder that isn't ignored, including one that a `keep` line brings back. Creating, writing, moving or deleting an ignored one neither puts off a report nor starts the clock for `--max-wait`, whether Linux announces it or a scan finds it. A new pattern applies as soon as the stack file is accepted, so you can quiet a log that's already running. The one exception, for when something is gone, is below.
 
 Deleting a large file takes a while, and such a pause can't be told from the end of a job. So while a file that had 100,000,000 bytes or more at the last report, visible or hidden, is gone from its path in its layer, the folders have to be quiet for 3 s, or for `--settle` if that's longer. Once the file is back, or that wait has run out, the usual `--settle` applies again. `--max-wait` ends any wait. Taking a layer out of the stack file doesn't count as its files going, and an ignored file never brings on this wait.
 
-A layer that's deleted and copied back reports only its differences, provided that the job never pauses for as long as the wait that applies, and ends within `--max-wait` of the first change that's waiting to be reported. Otherwise the half-copied layer is reported too, as the game would see it. That happens if deleting a movie takes over 3 s, or if the copy pauses for `--settle` after the last movie is back. Swapping in a finished folder has no such limit.
+A job that deletes layers and copies them back reports only their differences, provided that it never pauses for as long as the wait that applies, and ends within `--max-wait` of the first change that's waiting to be reported. Otherwise the half-copied layer is reported too, as the game would see it. That happens if deleting a movie takes over 3 s, or if the copy pauses for `--settle` after the last movie is back. Swapping in a finished folder has no such limit.
 
-Such a job isn't pausing while it works through a .git folder. So while a layer lacks something that it had at the last report, and that isn't ignored, two things count there even among ignored files: deleting them, until anything new appears in the layer, and copying them in, if the layer's own folder has been made anew. Removing an override while you delete an ignored tree from the same layer looks just like that, so it's reported when the deleting ends. Deleting one ignored movie is still a pause if it takes `--settle`.
+Such a job isn't pausing while it works through a .git folder, so there's one rule for ignored files. **While something is gone, all work on ignored files counts for the waits, in every layer, except for a log's lines.** Something is gone if a layer lacks a file, folder or marker that it had at the last report, and that isn't ignored. A log is any file that only grows, by less than 1,000,000 bytes a second.
+
+The rule's limit is that it goes by looks. A copy that's slower than that is a pause, and a log that's faster, even for 20 ms, puts off a removal like a copy. So does a cleanup, a git command or an ignored file that keeps being rewritten: the removal, and any save made meanwhile, is reported when that work ends, or at `--max-wait`. Deleting one ignored movie is still a pause if it takes `--settle`.
 
 A file that's open for writing, or can't be read, is reported once it's closed and readable. Linux doesn't say whether another user's file is open, so that's a guess, which NOTES.md describes.
 

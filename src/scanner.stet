@@ -9,7 +9,7 @@ import ./layer { Entry, File, Inode, Layer, Stamp }
 import ./links { Links }
 import ./names
 import ./patterns { Kind, Patterns }
-import ./replacement { Replacement, looks_like_logging }
+import ./replacement { Losses, looks_like_logging }
 import ./writers { Writers }
 
 // Why the index may not match the disk at some path.
@@ -54,7 +54,9 @@ pub type Scanner {
   patterns: Patterns = Patterns {},
   // The folder that `root` led to at the last scan.
   root_inode: Inode? = none,
-  replacement: Replacement = Replacement(),
+  pub readonly losses: Losses = Losses(),
+  // Ignored files have had more than a log's lines since the last refresh.
+  has_ignored_work: Bool = false,
 }
 
 // What a scan does with a file that's open for writing. The first view takes the bytes as they are,
@@ -78,7 +80,7 @@ pub fn Scanner.has_backlog(self) -> Bool { not @backlog.is_empty() }
 pub fn Scanner.set_patterns(edit self, patterns: Patterns) {
   if patterns == @patterns { return }
   @patterns = patterns
-  @replacement.note_patterns(patterns)
+  @losses.note_patterns(patterns)
   @mark_stale("")  // A file that was skipped may have to be read now.
 }
 
@@ -86,17 +88,25 @@ pub fn Scanner.note(edit self, path: Str, kind: Kind, change: ChangeKind) {
   @schedule(path, kind)
   @discoveries.swap_remove(path)
   @writers.note(path, change, Clock.monotonic())
-  if path.is_empty() { @replacement.note_root_change(change) }
+
+  // Only a scan can tell whether a write is a log's.
+  if change is not :written | :closed_after_write and @patterns.ignores(path, kind) {
+    @has_ignored_work = true
+  }
 }
 
-pub fn Scanner.note_report(edit self) { @replacement.note_report() }
+pub fn Scanner.note_report(edit self) { @losses.note_report() }
 
 pub fn Scanner.forget_discoveries(edit self) { @discoveries = Set() }
 
 fn Scanner.discover(edit self, path: Str, kind: Kind) {
-  if not is_below_any(path, @discoveries) and not @patterns.ignores(path, kind) {
-    @discoveries.add(path)
-  }
+  if is_below_any(path, @discoveries) { return }
+  if @patterns.ignores(path, kind) { @has_ignored_work = true } else { @discoveries.add(path) }
+}
+
+// Ends a refresh. Work on ignored files is a discovery if it may be part of a restore.
+pub fn Scanner.judge_ignored_work(edit self, is_anything_gone: Bool) {
+  if replace(edit @has_ignored_work, false) and is_anything_gone { @discover("", :folder) }
 }
 
 // Every scan looks at the files that were being written anyway.
@@ -114,11 +124,13 @@ pub fn Scanner.scan_names(edit self, edit layer: Layer) { _ = @walk(edit layer, 
 
 // Looks at the stale paths, and reads each file there that may have changed. `watch` gets each
 // folder's path and place before it's listed, so that no change falls between the two. It returns
-// the reason if it couldn't watch the folder. `links` is told of each file that's read.
+// the reason if it couldn't watch the folder. `links` is told of each file that's read. Ignored
+// files aren't left for later if anything is gone from the stack, since they count for the waits.
 pub fn Scanner.scan(
   edit self,
   edit layer: Layer,
   open_files: OpenFiles,
+  is_anything_gone: Bool,
   edit links: Links,
   watch: fn(Str, Path) -> FsError?,
 ) {
@@ -129,9 +141,16 @@ pub fn Scanner.scan(
     if problem is :being_written { @schedule(path, :file) }
   }
 
-  @allowance = if open_files is :read_now { Int.max_value() } else { ignored_per_scan }
+  @allowance = if open_files is :read_now or is_anything_gone {
+    Int.max_value()
+  } else {
+    ignored_per_scan
+  }
+
   @check_root()
+  left_out = @left_out_count()
   pass = @walk(edit layer, watch) else return
+  if @left_out_count() != left_out { @has_ignored_work = true }
   now = Clock.now()
   @writers.forget_idle(Clock.monotonic())
   readings = cores.map(pass.unread, path => {
@@ -153,9 +172,10 @@ pub fn Scanner.scan(
       :failed(reason) => @note_failure(edit layer, path, reason)
     }
   }
-
-  if @replacement.take_progress() { @discover("", :folder) }
 }
+
+// Links and special files aren't in the index, so only this shows a scan that they come and go.
+fn Scanner.left_out_count(self) -> Int { @problems.count((_, problem) => problem is :not_regular) }
 
 // Looks at files that have been read, and takes back the reading of any that has since been opened
 // for writing or changed. The next scan tries those again. Returns false if there were any.
@@ -207,7 +227,6 @@ fn Scanner.check_root(edit self) {
   if replace(edit @root_inode, inode) != inode {
     @mark_stale("")
     @discover("", :folder)
-    @replacement.note_new_root()
   }
 }
 
@@ -238,7 +257,7 @@ fn Scanner.walk(edit self, edit layer: Layer, watch: fn(Str, Path) -> FsError?) 
 
 fn Scanner.take_from_backlog(edit self) -> Set<Text> {
   var taken = Set<Text>()
-  while @has_backlog() and (taken.size < ignored_per_scan or @replacement.is_copying()) {
+  while @has_backlog() and taken.size < @allowance {
     newest = copy @backlog.key_at(@backlog.size - 1)
     @backlog.swap_remove(newest)
     taken.put(newest)
@@ -247,10 +266,10 @@ fn Scanner.take_from_backlog(edit self) -> Set<Text> {
   taken
 }
 
-// Returns false if it has run out. It can't while ignored files count for the waits.
+// Returns false if it has run out.
 fn Scanner.spend_allowance(edit self) -> Bool {
   @allowance -= 1
-  @allowance >= 0 or @replacement.is_copying()
+  @allowance >= 0
 }
 
 fn is_below_any(path: Str, folders: Set<Text>) -> Bool {
@@ -314,35 +333,30 @@ fn Scanner.examine(
   }
 }
 
-// A file that's only going to be read again is no discovery.
+// A file that's only going to be read again is no discovery, and nor are an ignored log's lines.
 fn Scanner.put(edit self, edit layer: Layer, path: Str, entry: Entry) {
   claim layer.has_baseline_of(old layer)
 
   (folder, name) = names.split(path)
   former = layer.entry(folder, name)
-  is_known = match (former, entry) {
-    (some(:file(known)), :file(file)) => known.stamp == file.stamp
-    (known, _) => known == entry
+  is_new = match (former, entry) {
+    (some(:file(File { stamp: some(before), .. })), :file(File { stamp: some(now), .. })) =>
+      before != now and not (looks_like_logging(before, now) and @patterns.ignores(path, :file))
+    (known, _) => known != entry
   }
 
-  if not is_known {
-    @discover(path, entry.kind())
-    match former {
-      none => @replacement.note_addition(path, entry.kind(), @patterns)
-      some(gone) if gone.kind() != entry.kind() => @discover(path, gone.kind())
-      some(:file(file)) if not file.was_complete() and not has_only_logged(file, entry) =>
-        @replacement.note_filling(path, :file, @patterns)
-      else => {}
-    }
+  if is_new { @discover(path, entry.kind()) }
+  if former?.kind() != entry.kind() {
+    if former is some(gone) { @note_removal(layer, path, gone.kind()) }
+    @losses.note_addition(path, entry.kind())
   }
 
   layer.put(path, entry)
 }
 
-fn has_only_logged(known: File, now: Entry) -> Bool {
-  known.stamp is some(before)
-    and now is :file(File { stamp: some(after), .. })
-    and looks_like_logging(before, after)
+fn Scanner.note_removal(edit self, layer: Layer, path: Str, kind: Kind) {
+  @discover(path, kind)
+  @losses.note_removal(layer, path, @patterns)
 }
 
 fn Scanner.remove(edit self, edit layer: Layer, path: Str) {
@@ -355,8 +369,7 @@ fn Scanner.remove(edit self, edit layer: Layer, path: Str) {
     return
   }
 
-  @discover(path, gone.kind())
-  @replacement.note_removal(layer, path, @patterns)
+  @note_removal(layer, path, gone.kind())
   layer.remove(path)
 }
 

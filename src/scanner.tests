@@ -22,7 +22,14 @@ fn Scanned.new(age: Duration) -> Scanned {
 fn Scanned.rescan(edit self, path: Str) {
   @scanner.mark_stale(path)
   var links = Links()
-  @scanner.scan(edit @layer, :wait_for_close, edit links, (_, _) => none)
+  @scanner.scan(
+    edit @layer,
+    :wait_for_close,
+    not @scanner.losses.is_empty(),
+    edit links,
+    (_, _) => none,
+  )
+  @scanner.judge_ignored_work(not @scanner.losses.is_empty())
 }
 
 fn Scanned.home(self) -> Digest? { stacking.version_in(@layer, Route.to("kits/home"))?.digest }
@@ -124,7 +131,7 @@ fn Scanned.discovers(edit self, action: fn() fails io.Error) -> Bool {
   not @scanner.discoveries.is_empty()
 }
 
-test "deleting ignored files counts only while the whole layer may be going" {
+test "work on ignored files counts only while something is gone, and a log's lines never do" {
   var base = Scanned.with_git()
   expect base.discovers(() => io.save("base/spare", "blue"))
   expect base.discovers(() => io.rename("base/spare", "base/kits/home"))
@@ -132,11 +139,12 @@ test "deleting ignored files counts only while the whole layer may be going" {
 
   expect base.discovers(() => io.remove("base/kits/home"))
   expect base.discovers(() => io.remove("base/.git/b"))
-  expect not base.discovers(() => io.save("base/.git/c", "blob"))
-  expect not base.discovers(() => io.remove("base/.git/c"))
+  expect base.discovers(() => io.save("base/.git/c", "blob"))
+  expect not base.discovers(() => io.append_lines("base/.git/c", "more\n"))
+  expect base.discovers(() => io.remove("base/.git/c"))
 }
 
-test "new ignored files count only while a layer that's made anew lacks something" {
+test "ignored files stop counting once nothing is gone" {
   var base = Scanned.with_git()
   expect base.discovers(() => io.remove_tree("base"))
   expect base.discovers(() => io.make_folders("base/.git"))

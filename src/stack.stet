@@ -151,6 +151,11 @@ pub fn Stack.mark_problems_stale(edit self) {
 
 pub fn Stack.has_backlog(self) -> Bool { @scanners.any((_, scanner) => scanner.has_backlog()) }
 
+// Whether some layer lacks a file or folder that it had at the last report, and that isn't ignored.
+pub fn Stack.is_anything_gone(self) -> Bool {
+  @scanners.any((_, scanner) => not scanner.losses.is_empty())
+}
+
 pub fn Stack.is_being_written(self, layer: Str, path: Str) -> Bool {
   @scanners[layer].problems.get(path) is some(:being_written)
 }
@@ -209,6 +214,8 @@ pub fn Stack.refresh(edit self, edit watches: Watches, open_files: OpenFiles, in
     @links = Links()
   }
 
+  is_anything_gone = @is_anything_gone()
+  for layer in @layers { @scanners[layer.name].judge_ignored_work(is_anything_gone) }
   watches.retain(subject => @has_subject(subject))
 }
 
@@ -216,11 +223,12 @@ fn Stack.scan(edit self, edit watches: Watches, open_files: OpenFiles) {
   claim @layers.size == old @layers.size
   claim every at, layer in @layers { layer.has_baseline_of((old @layers)[at]) }
 
+  is_anything_gone = @is_anything_gone()
   for edit layer in @layers {
     name = copy layer.name
     edit scanner = @scanners[name]
     @blind_spot = watches.watch_way(:layer(name), scanner.root) else @blind_spot
-    scanner.scan(edit layer, open_files, edit @links, (path, place) => {
+    scanner.scan(edit layer, open_files, is_anything_gone, edit @links, (path, place) => {
       watches.watch_folder(:folder(name, path), place)
     })
   }

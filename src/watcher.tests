@@ -1131,6 +1131,15 @@ fn watch_small_movies(settle: Duration, max_wait: Duration, format: Format) -> u
   0
 }
 
+// A file doesn't stand in for a folder of the same name, nor the reverse.
+fn has_lost_anything(reported: Snapshot, now: Snapshot, patterns: [Text]) -> Bool {
+  trees = Map.of_pairs(now)
+  reported.any(((layer, tree)) => model.without_ignored(tree, patterns).any((path, before) => {
+    after = trees[layer].get(path) else return true
+    (before is none) != (after is none)
+  }))
+}
+
 fn has_lost_a_large_file(reported: Snapshot, now: Snapshot, patterns: [Text]) -> Bool {
   trees = Map.of_pairs(now)
   reported.any(((layer, tree)) => tree.any((path, contents) => {
@@ -1567,7 +1576,7 @@ test "saves and new orders are reported after --settle while ignored files are b
   })
 }
 
-test "an override that goes is reported while ignored files are busy" with scenarios {
+test "an override that goes waits for work on ignored files, but not for a log" with scenarios {
   chore = each(Chore.all)
   is_swapped = each(false, true)
   with_patterns(busy_patterns, session => {
@@ -1576,7 +1585,12 @@ test "an override that goes is reported while ignored files are busy" with scena
     expect session.news_during(edit work) == ""
     if is_swapped { _ = io.swap("next", "season") } else { io.remove_tree("season/kits") }
     work.log = none
-    expect session.news_during(edit work) == home_uncovered
+    if chore is :committing {
+      expect session.news_during(edit work, 2s) == ""
+      expect session.news(300ms) == home_uncovered
+    } else {
+      expect session.news_during(edit work) == home_uncovered
+    }
   })
 }
 
@@ -1666,6 +1680,7 @@ test "each batch is on time and matches the model while ignored files are busy" 
 
     var expected = Audit(studio.snapshot(), patterns), step = 0
     for actions in rounds {
+      reported = studio.snapshot()
       for action in actions {
         studio.act(action)
         step += 1
@@ -1673,8 +1688,13 @@ test "each batch is on time and matches the model while ignored files are busy" 
         expect session.news_during(edit work, 100ms) == ""
       }
 
-      lines = session.news_during(edit work, 300ms).lines().map(line => "{line}")
-      expected.check(lines, studio.snapshot(), patterns)
+      var news = session.news_during(edit work, 300ms)
+      if chore is :committing and has_lost_anything(reported, studio.snapshot(), patterns) {
+        expect news == ""
+        news = session.news(300ms)
+      }
+
+      expected.check(news.lines().map(line => "{line}"), studio.snapshot(), patterns)
     }
   }))
 }
@@ -1852,7 +1872,10 @@ fn Piece.copy_to(self, layer: Str) {
       io.remove(place("{layer}/cache/{number}"))
       file_details.make_symlink("elsewhere", place("{layer}/cache/{number}"))
     })
-    :movie => copy_large_file("{layer}/take.mov", "reel", 5, bytes_per_tenth: 120_000)
+    :movie => {
+      fill(io.open_to_write(place("{layer}/take.mov")), "")  // cp empties a file that's there.
+      copy_large_file("{layer}/take.mov", ".".repeat(720_000), 5, bytes_per_tenth: 120_000)
+    }
   }
 }
 
