@@ -1932,3 +1932,20 @@ test "restored layers report only their difference, whatever is ignored in them"
     expect session.news(3s) == ""
   })
 }
+
+test "deleting an ignored movie isn't taken for the end of a restore" with scenarios {
+  with_program(
+    () => watch_small_movies(200ms, 30s, :words),
+    session => on_machine(() => {
+      save("stack", "base\nseason\npatch\nignore *.mov")
+      save("patch/take.mov", "a long reel")
+      expect session.news() == ""
+      io.remove("patch/ball")
+      io.remove("patch/take.mov")
+      expect session.news(2s) == ""
+      save("patch/take.mov", "a long reel")
+      save("patch/ball", "gold")
+      expect session.news(5s) == ""
+    }),
+  )
+}
