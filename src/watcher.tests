@@ -1142,10 +1142,11 @@ fn has_lost_anything(reported: Snapshot, now: Snapshot, patterns: [Text]) -> Boo
 
 fn has_lost_a_large_file(reported: Snapshot, now: Snapshot, patterns: [Text]) -> Bool {
   trees = Map.of_pairs(now)
+  do_ignored_files_count = has_lost_anything(reported, now, patterns)
   reported.any(((layer, tree)) => tree.any((path, contents) => {
     contents is some(text)
       and not path.contains(".wh.")
-      and model.ignored_by(patterns, path, false) is none
+      and (do_ignored_files_count or model.ignored_by(patterns, path, false) is none)
       and text.size >= large_file_bytes
       and trees[layer].get(path) is not some(some(_))
   }))
@@ -1160,7 +1161,8 @@ test "a job may pause for 3 s while a large file is gone, and otherwise for --se
   with_program(() => watch_small_movies(settle, 1h, :json), "--json", session => on_machine(() => {
     var studio = Studio { order: ["base", "season", "patch"] }
     if rule is some(drawn) {
-      studio.patterns = [drawn.line, "keep /step"]
+      studio.patterns = [drawn.line, "keep /step", "ignore *.mov"]
+      for layer in studio.order { save("{layer}/take.mov", "green") }
       studio.save_stack()
       _ = session.news(5s)
     }
