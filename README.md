@@ -111,13 +111,13 @@ If you edit the patterns while watching, they take effect in one batch, together
 
 **What counts for the waits** is a change to the stack file, to a layer's own folder, or to any file or folder that isn't ignored, including one that a `keep` line brings back. Creating, writing, moving or deleting an ignored one neither puts off a report nor starts the clock for `--max-wait`, whether Linux announces it or a scan finds it. A new pattern applies as soon as the stack file is accepted, so you can quiet a log that's already running. The one exception, for when something is gone, is below.
 
-Deleting a large file takes a while, and such a pause can't be told from the end of a job. So while a file that had 100,000,000 bytes or more at the last report, visible or hidden, is gone from its path in its layer, the folders have to be quiet for 3 s, or for `--settle` if that's longer. Once the file is back, or that wait has run out, the usual `--settle` applies again. `--max-wait` ends any wait. Taking a layer out of the stack file doesn't count as its files going, and an ignored file never brings on this wait.
+Deleting a large file takes a while, and such a pause can't be told from the end of a job. So while a file that had 100,000,000 bytes or more at the last report, visible or hidden, is gone from its path in its layer, the folders have to be quiet for 3 s, or for `--settle` if that's longer. Once the file is back, or that wait has run out, the usual `--settle` applies again. `--max-wait` ends any wait. Taking a layer out of the stack file doesn't count as its files going, and an ignored file brings on this wait only while something else is gone.
 
 A job that deletes layers and copies them back reports only their differences, provided that it never pauses for as long as the wait that applies, and ends within `--max-wait` of the first change that's waiting to be reported. Otherwise the half-copied layer is reported too, as the game would see it. That happens if deleting a movie takes over 3 s, or if the copy pauses for `--settle` after the last movie is back. Swapping in a finished folder has no such limit.
 
 Such a job isn't pausing while it works through a .git folder, so there's one rule for ignored files. **While something is gone, all work on ignored files counts for the waits, in every layer, except for a log's lines.** Something is gone if a layer lacks a file, folder or marker that it had at the last report, and that isn't ignored. A log is any file that only grows, by less than 1,000,000 bytes a second.
 
-The rule's limit is that it goes by looks. A copy that's slower than that is a pause, and a log that's faster, even for 20 ms, puts off a removal like a copy. So does a cleanup, a git command or an ignored file that keeps being rewritten: the removal, and any save made meanwhile, is reported when that work ends, or at `--max-wait`. Deleting one ignored movie is still a pause if it takes `--settle`.
+The rule's limit is that it goes by looks. A copy that's slower than that is a pause, and a log that's faster, even for 20 ms, puts off a removal like a copy. So does a cleanup, a git command or an ignored file that keeps being rewritten: the removal, and any save made meanwhile, is reported when that work ends, or at `--max-wait`.
 
 A file that's open for writing, or can't be read, is reported once it's closed and readable. Linux doesn't say whether another user's file is open, so that's a guess, which NOTES.md describes.
 
@@ -153,8 +153,8 @@ For the patterns, the waits and the stack file, only a part of each rule is prov
 | Rule | Proved | Only tested |
 |-|-|-|
 | The last matching pattern decides | That, and that no pattern decides a marker or a layer's own folder. Everything inside an ignored folder is ignored, and the outermost folder's pattern is named | Reading the lines, matching a pattern, not reading an ignored file, and leaving it out of standard error |
-| Ignored files don't count for the waits | When Linux announces a change to a path, the patterns discount it exactly if that path is ignored. They never discount the stack file or a layer's own folder | Acting on that answer, changes that only a scan finds, notices that Linux loses, and the exception for a layer that's being replaced |
-| A large file that's gone makes the wait longer | Every file of at least the given size is listed as large, and no other. The wait that's chosen is the longer of 3 s and `--settle` while one that isn't ignored is gone from a layer in the stack. Otherwise it's `--settle` | The size of 100,000,000 bytes, making the list at each report, and the waiting itself |
+| Ignored files don't count for the waits | When Linux announces a change to a path, the patterns discount it exactly if that path is ignored. They never discount the stack file or a layer's own folder | Acting on that answer, changes that only a scan finds, notices that Linux loses, and the rule for when something is gone |
+| A large file that's gone makes the wait longer | Every file of at least the given size is listed as large, and no other. The wait that's chosen is the longer of 3 s and `--settle` while one is gone from a layer in the stack, unless it's ignored and ignored files don't count. Otherwise it's `--settle` | The size of 100,000,000 bytes, making the list at each report, when ignored files count, and the waiting itself |
 | A file that comes into view half saved is held back | Every file that a report would send the game to is on the list to look at again first | Looking at those files, and holding one back |
 | One folder can't be two layers | Given the folder that each name leads to, a clash is found exactly when one existing folder is there twice | Looking up the folders, and refusing the stack file |
 

@@ -68,12 +68,13 @@ pub fn LargeFiles.quiet_time(
   self,
   layers: [Layer],
   patterns: Patterns,
+  do_ignored_files_count: Bool,
   settle: Duration,
 ) -> Duration {
-  // A job gets the whole wait while a large file that isn't ignored is gone, and nothing else is
+  // A job gets the whole wait while a large file that counts is gone, and nothing else is
   // slowed down.
   claim if any place in @places {
-    place.is_gone_from(layers) and not place.is_ignored_by(patterns)
+    place.is_gone_from(layers) and (do_ignored_files_count or not place.is_ignored_by(patterns))
   } {
     result >= 3s and result >= settle and (result == 3s or result == settle)
   } else {
@@ -83,7 +84,7 @@ pub fn LargeFiles.quiet_time(
   is_any_gone = @places.any(place => layers.any(layer => {
     layer.name == place.layer
       and layer.entry(place.folder, place.name) is not some(:file(_))
-      and not place.is_ignored_by(patterns)
+      and (do_ignored_files_count or not place.is_ignored_by(patterns))
   }))
 
   if is_any_gone { max(settle, deleting_time) } else { settle }

@@ -107,7 +107,12 @@ fn Watcher.settle(
 
     if heard is :change or @has_discoveries() {
       is_all_ignored = false
-      quiet_time = large_files.quiet_time(@stack.layers, @stack.patterns, timing.settle)
+      quiet_time = large_files.quiet_time(
+        @stack.layers,
+        @stack.patterns,
+        @stack.is_anything_gone(),
+        timing.settle,
+      )
       quiet_at = Clock.monotonic() + quiet_time
     }
 

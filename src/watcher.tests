@@ -1172,11 +1172,11 @@ test "a job may pause for 3 s while a large file is gone, and otherwise for --se
       reported = studio.snapshot()
       for action in actions {
         studio.act(action)
-        is_gone = has_lost_a_large_file(reported, studio.snapshot(), studio.patterns)
 
         // This starts the wait, and gives it a report to end with, even if the action did nothing.
         step += 1
         save("patch/step", "{step}")
+        is_gone = has_lost_a_large_file(reported, studio.snapshot(), studio.patterns)
         wait = if is_gone { max(settle, 3s) } else { settle }
         expect session.news(wait - 300ms) == ""
       }
