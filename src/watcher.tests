@@ -1951,3 +1951,24 @@ test "deleting an ignored movie isn't taken for the end of a restore" with scena
     }),
   )
 }
+
+// The simulated machine only enforces the owner's modes, so a folder that nobody may read stands in
+// for another user's private one. `cp -a` keeps each folder private until it's full.
+fn lock(folder: Str) { file_details.chmod(place(folder), 0) }
+
+fn unlock(folder: Str) { file_details.chmod(place(folder), 0o755) }
+
+test "a layer that comes back unreadable keeps its files until it can be read" with scenarios {
+  with_patterns("", ["season/old.png"], session => {
+    io.remove_tree("season")
+    _ = tasks.sleep(100ms)
+    save("season/kits/home.png", "stripes")
+    lock("season")
+    expect session.news(2s) == ""
+    expect session.process.stderr() == "layerwatch: season: can't be read: access is denied\n"
+    save("base/ball.png", "white")
+    expect session.news() == "added ball.png from base\nreload 1 file\n"
+    unlock("season")
+    expect session.news() == old_removed
+  })
+}
