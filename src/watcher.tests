@@ -1895,7 +1895,23 @@ fn Piece.delete_from(self, layer: Str) {
 type Deletion = whole_folder | contents | game_files
 
 // A job that never pauses for --settle. The seed puts its steps in order.
-data Restoring { deletions: [Deletion; 2], has_difference: Bool, is_polled: Bool, seed: u16 }
+data Restoring {
+  deletions: [Deletion; 2],
+  has_difference: Bool,
+  is_polled: Bool,
+  is_another_users: Bool,
+  seed: u16,
+}
+
+// The watcher can't see another user fill a new folder.
+fn Restoring.make_folder(self, folder: Str) {
+  if io.exists(place(folder)) { return }
+  io.make_folders(place(folder), durable: false)
+  if not @is_another_users { return }
+  lock(folder)
+  _ = tasks.sleep(1s)
+  unlock(folder)
+}
 
 fn Restoring.carry_out(self) {
   var rng = random.new(@seed), layers = [("base", @deletions[0]), ("season", @deletions[1])]
@@ -1913,14 +1929,19 @@ fn Restoring.carry_out(self) {
 
   rng.shuffle(edit layers)
   for (layer, _) in layers {
-    io.make_folders(place(layer), durable: false)
+    @make_folder(layer)
     rng.shuffle(edit pieces)
-    for piece in pieces { piece.copy_to(layer) }
+    for piece in pieces {
+      if piece is :kits { @make_folder("{layer}/kits") }
+      if piece is :git { @make_folder("{layer}/.git") }
+      piece.copy_to(layer)
+    }
   }
 }
 
-test "restored layers report only their difference, whatever is ignored in them" (job: Restoring)
-    with scenarios {
+test "restored layers report only their difference, whoever's they are and whatever is ignored" (
+  job: Restoring,
+) with scenarios {
   with_patterns("ignore .git/\nignore cache/\nignore *.mov", session => {
     for layer in ["base", "season"] {
       for piece in Piece.all { piece.copy_to(layer) }
@@ -1969,6 +1990,80 @@ test "a layer that comes back unreadable keeps its files until it can be read" w
     save("base/ball.png", "white")
     expect session.news() == "added ball.png from base\nreload 1 file\n"
     unlock("season")
+    expect session.news() == old_removed
+  })
+}
+
+// A folder that's deleted, and is filled again while the watcher can't read it.
+data Lockout {
+  level: Level,
+  depth: Int where 0 <= it <= 2,
+  interlude: Interlude,
+  can_be_entered: Bool,
+  new_files: List<(Spot, Color)>,
+}
+
+// What scans see in the folder's place before it's locked.
+type Interlude = nothing | gap | file | edited_folder
+
+type Lockouts = List<Lockout> where it.size <= 4
+
+fn Lockout.folder(self) -> Text { @level.name + "/a".repeat(@depth) }
+
+fn Lockout.carry_out(self, edit studio: Studio) {
+  folder = @folder()
+  io.remove_tree(place(folder))
+  if @interlude is not :nothing { _ = tasks.sleep(short_pause) }
+  if @interlude is :file | :edited_folder {
+    save(if @interlude is :file { folder } else { "{folder}/b" }, "draft")
+    _ = tasks.sleep(short_pause)
+    io.remove_tree(place(folder))
+  }
+
+  io.make_folders(place(folder))
+  for (spot, color) in @new_files {
+    if "{@level.name}/{spot.path}".starts_with("{folder}/") {
+      studio.act(:replace(@level, spot, color))
+    }
+  }
+
+  file_details.chmod(place(folder), if @can_be_entered { 0o111 } else { 0 })
+}
+
+test "nothing is said of a folder that comes back unreadable, until it can be read" (
+  files: List<(Level, Spot, Color)>,
+  lockouts: Lockouts,
+) with scenarios {
+  with_watcher("--json", session => on_machine(() => {
+    var studio = Studio { order: ["base", "season", "patch"] }
+    for lockout in lockouts {
+      for (level, spot, color) in files { studio.act(:replace(level, spot, color)) }
+      studio.act(:replace(lockout.level, :a_a_b, :red))
+      _ = session.news()
+
+      var expected = Audit(studio.snapshot())
+      lockout.carry_out(edit studio)
+      expect session.news(3s) == ""
+      unlock(lockout.folder())
+      expected.check(session.news(2s).lines().map(line => "{line}"), studio.snapshot())
+    }
+  }))
+}
+
+test "a folder that comes back with only its names readable keeps what's in them" with scenarios {
+  with_patterns("", session => {
+    io.remove_tree("season")
+    _ = tasks.sleep(100ms)
+    save("season/kits/home.png", "stripes")
+    file_details.chmod(place(each("season", "season/kits")), 0o444)
+    expect session.news(5s) == ""
+  })
+}
+
+test "a removal doesn't wait for an old folder that can't be read" with scenarios {
+  with_patterns("", ["season/old.png"], session => {
+    lock("season/kits")
+    io.remove("season/old.png")
     expect session.news() == old_removed
   })
 }
