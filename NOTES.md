@@ -18,6 +18,7 @@ None.
 12. However the patterns are edited, once the folders are quiet the reports add up to what `list` shows, and no file whose visible bytes are the same was reloaded.
 13. While nothing is gone, an ordinary save is reported after `--settle`, however busy the ignored files are.
 14. An ignored log doesn't put off the report of a save or a removal, within README.md's limit.
+15. No file is reported as removed or uncovered just because a folder can't be read.
 
 ## Other rules that a user would notice
 - Adding a layer to the stack, or reordering it, gives no warnings about the files that end up hidden. Replacing a layer warns about each hidden file whose bytes are new.
@@ -36,7 +37,7 @@ None.
 - A save through one hard link counts under all the file's names.
 - A file that keeps growing while it's open, such as a log or a large copy, puts off one report until `--max-wait`, and no later ones.
 - A large file is back as soon as any regular file is at its path in its layer, even a smaller or unfinished one. A marker is never a large file. A batch with nothing to print counts as the last report.
-- A folder that can't be read keeps the files that it was last seen with, and one of them that comes into view is reported once it can be read. What can't be read or watched is tried again every second, with one warning.
+- A file that's kept in an unreadable folder, and comes into view, is reported once it can be read. What can't be read or watched is tried again every second, with one warning.
 - In JSON, a byte B of a name that isn't UTF-8 is written as the character U+10FE00 + B. Plain lines show U+FFFD, and quote any name that has spaces or odd characters.
 - Nothing is saved between runs, so changes made while the watcher is stopped aren't reported.
 

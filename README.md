@@ -119,6 +119,8 @@ Such a job isn't pausing while it works through a .git folder, so there's one ru
 
 The rule's limit is that it goes by looks. A copy that's slower than that is a pause, and a log that's faster, even for 20 ms, puts off a removal like a copy. So does a cleanup, a git command or an ignored file that keeps being rewritten: the removal, and any save made meanwhile, is reported when that work ends, or at `--max-wait`.
 
+A folder that can't be read keeps the files that it had at the last report, even if it was deleted and has come back meanwhile. Another user's `cp -a` keeps each new folder private until it's full, so while something is gone, a new folder that can't be read counts as busy. If it stays that way, the report comes at `--max-wait`. Work in an old folder that can't be read isn't seen, and is a pause. A folder that's moved, or whose layer joins the stack, has no files to keep.
+
 A file that's open for writing, or can't be read, is reported once it's closed and readable. Linux doesn't say whether another user's file is open, so that's a guess, which NOTES.md describes.
 
 Linux doesn't announce a save through a hard link outside the layers, so each file is looked at again just before a report sends the game to it. If it comes into view half saved, because an override or a marker went or the order changed, nothing is said of its path until the save is closed. Its finished bytes then decide the report, about a second later. Other saves through outside links may wait for the rescan, and so may a save through a link that's too new for any scan to have seen.

@@ -1,7 +1,7 @@
 // Tells when layers may be being deleted and copied back. Such a job can spend a long time on
 // ignored files, and a report made then would take the rest out of the game. So while anything is
 // gone from a layer, all work on ignored files counts for the waits, except for a log's lines.
-import ./layer { Layer, Stamp }
+import ./layer { Entry, File, Layer, Stamp }
 import ./names
 import ./patterns { Kind, Patterns }
 
@@ -23,9 +23,12 @@ pub fn looks_like_logging(before: Stamp, after: Stamp) -> Bool {
 pub type Losses {
   // A layer that has never been in a report has nothing to lose.
   was_reported: Bool = false,
-  lost: Map<Text, Kind> = Map(),
+  // Each file here counts as unread, so nothing is said of one that's put back.
+  pub readonly lost: Map<Text, Entry> = Map(),
   // What it has now and lacked then.
   gained: Set<Text> = Set(),
+  // Where folders may have been made since then, even in place of ones of the same name.
+  new_folders: Set<Text> = Set(),
 }
 
 pub fn Losses.new() -> Losses { Losses {} }
@@ -35,12 +38,21 @@ pub fn Losses.is_empty(self) -> Bool { @lost.is_empty() }
 pub fn Losses.note_report(edit self) { self = Losses { was_reported: true } }
 
 pub fn Losses.note_patterns(edit self, patterns: Patterns) {
-  @lost.retain((path, kind) => not patterns.ignores(path, kind))
+  @lost.retain((path, entry) => not patterns.ignores(path, entry.kind()))
 }
 
 pub fn Losses.note_addition(edit self, path: Str, kind: Kind) {
   if not @was_reported { return }
-  if @lost.get(path) == kind { @lost.swap_remove(path) } else { @gained.add(path) }
+  if @lost.get(path)?.kind() == kind { @lost.swap_remove(path) } else { @gained.add(path) }
+  if kind is :folder { @note_new_folder(path) }
+}
+
+pub fn Losses.note_new_folder(edit self, path: Str) {
+  if @was_reported { @new_folders.add(path) }
+}
+
+pub fn Losses.may_be_new(self, folder: Str) -> Bool {
+  names.any_at_or_above(folder, above => @new_folders.has(above))
 }
 
 // The entry at this path is about to leave the layer, with all that's below it.
@@ -51,6 +63,6 @@ pub fn Losses.note_removal(edit self, layer: Layer, path: Str, patterns: Pattern
     return
   }
 
-  @lost[path] = entry.kind()
+  @lost[path] = if entry is :file(file) { :file(File { stamp: file.stamp }) } else { entry }
   for child in layer.names_in(path) { @note_removal(layer, names.join(path, child), patterns) }
 }

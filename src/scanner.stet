@@ -55,8 +55,8 @@ pub type Scanner {
   // The folder that `root` led to at the last scan.
   root_inode: Inode? = none,
   pub readonly losses: Losses = Losses(),
-  // Ignored files have had more than a log's lines since the last refresh.
-  has_ignored_work: Bool = false,
+  // Since the last refresh, there's been work that counts for the waits only if something is gone.
+  has_side_work: Bool = false,
 }
 
 // What a scan does with a file that's open for writing. The first view takes the bytes as they are,
@@ -88,10 +88,11 @@ pub fn Scanner.note(edit self, path: Str, kind: Kind, change: ChangeKind) {
   @schedule(path, kind)
   @discoveries.swap_remove(path)
   @writers.note(path, change, Clock.monotonic())
+  if kind is :folder and change is :created { @losses.note_new_folder(path) }
 
   // Only a scan can tell whether a write is a log's.
   if change is not :written | :closed_after_write and @patterns.ignores(path, kind) {
-    @has_ignored_work = true
+    @has_side_work = true
   }
 }
 
@@ -101,12 +102,29 @@ pub fn Scanner.forget_discoveries(edit self) { @discoveries = Set() }
 
 fn Scanner.discover(edit self, path: Str, kind: Kind) {
   if is_below_any(path, @discoveries) { return }
-  if @patterns.ignores(path, kind) { @has_ignored_work = true } else { @discoveries.add(path) }
+  if @patterns.ignores(path, kind) { @has_side_work = true } else { @discoveries.add(path) }
 }
 
-// Ends a refresh. Work on ignored files is a discovery if it may be part of a restore.
-pub fn Scanner.judge_ignored_work(edit self, is_anything_gone: Bool) {
-  if replace(edit @has_ignored_work, false) and is_anything_gone { @discover("", :folder) }
+// Ends a refresh. While anything is gone, whatever may be part of a restore is a discovery.
+pub fn Scanner.look_for_restore(edit self, layer: Layer, is_anything_gone: Bool) {
+  has_side_work = replace(edit @has_side_work, false)
+  if is_anything_gone and (has_side_work or not @new_unreadable_folders(layer).is_empty()) {
+    @discover("", :folder)
+  }
+}
+
+// Another user's `cp -a` keeps each folder private until it's full, which hides the work.
+fn Scanner.new_unreadable_folders(self, layer: Layer) -> List<Text> {
+  @unreadable_paths().keys().filter(path => layer.has_folder(path) and @losses.may_be_new(path))
+}
+
+fn Scanner.unreadable_paths(self) -> Set<Text> {
+  var paths = Set<Text>()
+  for path, problem in @problems {
+    if problem is :unreadable(_) { paths.add(path) }
+  }
+
+  paths
 }
 
 // Every scan looks at the files that were being written anyway.
@@ -149,8 +167,24 @@ pub fn Scanner.scan(
 
   @check_root()
   left_out = @left_out_count()
-  pass = @walk(edit layer, watch) else return
-  if @left_out_count() != left_out { @has_ignored_work = true }
+  were_unreadable = @unreadable_paths()
+  if @walk(edit layer, watch) is some(pass) {
+    @read_files(pass, edit layer, open_files, edit links)
+  }
+
+  if @left_out_count() != left_out { @has_side_work = true }
+  @account_for_unreadable(edit layer, were_unreadable)
+}
+
+fn Scanner.read_files(
+  edit self,
+  pass: Pass,
+  edit layer: Layer,
+  open_files: OpenFiles,
+  edit links: Links,
+) {
+  claim layer.has_baseline_of(old layer)
+
   now = Clock.now()
   @writers.forget_idle(Clock.monotonic())
   readings = cores.map(pass.unread, path => {
@@ -170,6 +204,34 @@ pub fn Scanner.scan(
       :complete(file, _) => layer.put(path, :file(file))
       :being_written(_) => @problems[path] = :being_written
       :failed(reason) => @note_failure(edit layer, path, reason)
+    }
+  }
+}
+
+// What can't be read keeps the files that it had at the last report, even if a scan saw them go.
+fn Scanner.account_for_unreadable(edit self, edit layer: Layer, were_unreadable: Set<Text>) {
+  claim layer.has_baseline_of(old layer)
+
+  // Nothing is heard of the work in a folder while it can't be read.
+  unreadable = @unreadable_paths()
+  for path in were_unreadable.difference(unreadable) {
+    @losses.note_new_folder(path)
+    @has_side_work = true
+  }
+
+  if unreadable.is_empty() { return }
+
+  // Whatever scans have seen in a new folder's place since then belonged to an earlier folder.
+  for folder in @new_unreadable_folders(layer) {
+    if not were_unreadable.has(folder) { @keep_only(edit layer, folder, Set()) }
+  }
+
+  // Sorting puts each folder before its entries.
+  lost = @losses.lost.keys().filter(path => unreadable.has(path) or is_below_any(path, unreadable))
+  for path in lost.sorted() {
+    (folder, name) = names.split(path)
+    if layer.has_folder(folder) and layer.entry(folder, name) is none {
+      @put(edit layer, path, @losses.lost[path])
     }
   }
 }
@@ -227,6 +289,7 @@ fn Scanner.check_root(edit self) {
   if replace(edit @root_inode, inode) != inode {
     @mark_stale("")
     @discover("", :folder)
+    @losses.note_new_folder("")
   }
 }
 

@@ -29,7 +29,7 @@ fn Scanned.rescan(edit self, path: Str) {
     edit links,
     (_, _) => none,
   )
-  @scanner.judge_ignored_work(not @scanner.losses.is_empty())
+  @scanner.look_for_restore(@layer, not @scanner.losses.is_empty())
 }
 
 fn Scanned.home(self) -> Digest? { stacking.version_in(@layer, Route.to("kits/home"))?.digest }

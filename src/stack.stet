@@ -215,7 +215,10 @@ pub fn Stack.refresh(edit self, edit watches: Watches, open_files: OpenFiles, in
   }
 
   is_anything_gone = @is_anything_gone()
-  for layer in @layers { @scanners[layer.name].judge_ignored_work(is_anything_gone) }
+  for layer in @layers {
+    @scanners[layer.name].look_for_restore(layer, is_anything_gone)
+  }
+
   watches.retain(subject => @has_subject(subject))
 }
 

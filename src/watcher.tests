@@ -1939,9 +1939,7 @@ fn Restoring.carry_out(self) {
   }
 }
 
-test "restored layers report only their difference, whoever's they are and whatever is ignored" (
-  job: Restoring,
-) with scenarios {
+fn expect_only_the_restores_difference(job: Restoring) {
   with_patterns("ignore .git/\nignore cache/\nignore *.mov", session => {
     for layer in ["base", "season"] {
       for piece in Piece.all { piece.copy_to(layer) }
@@ -1953,6 +1951,22 @@ test "restored layers report only their difference, whoever's they are and whate
     job.carry_out()
     expect session.news(1s) == if job.has_difference { old_removed } else { "" }
     expect session.news(3s) == ""
+  })
+}
+
+test "restored layers report only their difference, whoever's they are and whatever is ignored" (
+  job: Restoring,
+) with scenarios {
+  expect_only_the_restores_difference(job)
+}
+
+test "a poll that finds a private folder opened up isn't taken for a pause" with scenarios {
+  expect_only_the_restores_difference(Restoring {
+    deletions: [:whole_folder, :game_files],
+    has_difference: false,
+    is_polled: true,
+    is_another_users: true,
+    seed: 10001,
   })
 }
 
@@ -2006,11 +2020,12 @@ data Lockout {
 // What scans see in the folder's place before it's locked.
 type Interlude = nothing | gap | file | edited_folder
 
+type Placements = List<(Level, Spot, Color)> where it.size <= 10
 type Lockouts = List<Lockout> where it.size <= 4
 
 fn Lockout.folder(self) -> Text { @level.name + "/a".repeat(@depth) }
 
-fn Lockout.carry_out(self, edit studio: Studio) {
+fn Lockout.carry_out(self) {
   folder = @folder()
   io.remove_tree(place(folder))
   if @interlude is not :nothing { _ = tasks.sleep(short_pause) }
@@ -2020,20 +2035,21 @@ fn Lockout.carry_out(self, edit studio: Studio) {
     io.remove_tree(place(folder))
   }
 
-  io.make_folders(place(folder))
+  // No scan comes between these steps, since they don't wait for the disk.
+  var tree: Tree = Map()
   for (spot, color) in @new_files {
-    if "{@level.name}/{spot.path}".starts_with("{folder}/") {
-      studio.act(:replace(@level, spot, color))
-    }
+    model.write(edit tree, "{@level.name}/{spot.path}", color.name)
+  }
+
+  io.make_folders(place(folder), durable: false)
+  for path, contents in tree {
+    if path.starts_with("{folder}/") and contents is some(text) { save(path, text) }
   }
 
   file_details.chmod(place(folder), if @can_be_entered { 0o111 } else { 0 })
 }
 
-test "nothing is said of a folder that comes back unreadable, until it can be read" (
-  files: List<(Level, Spot, Color)>,
-  lockouts: Lockouts,
-) with scenarios {
+fn expect_silence_until_unlocked(files: Placements, lockouts: Lockouts) {
   with_watcher("--json", session => on_machine(() => {
     var studio = Studio { order: ["base", "season", "patch"] }
     for lockout in lockouts {
@@ -2042,12 +2058,32 @@ test "nothing is said of a folder that comes back unreadable, until it can be re
       _ = session.news()
 
       var expected = Audit(studio.snapshot())
-      lockout.carry_out(edit studio)
+      lockout.carry_out()
       expect session.news(3s) == ""
       unlock(lockout.folder())
       expected.check(session.news(2s).lines().map(line => "{line}"), studio.snapshot())
     }
   }))
+}
+
+test "nothing is said of a folder that comes back unreadable, until it can be read" (
+  files: Placements,
+  lockouts: Lockouts,
+) with scenarios {
+  expect_silence_until_unlocked(files, lockouts)
+}
+
+test "a hidden file that came and went before its folder was locked gets no warning"
+    with scenarios {
+  lockout = Lockout {
+    level: :base,
+    depth: 0,
+    interlude: :edited_folder,
+    can_be_entered: false,
+    new_files: [],
+  }
+
+  expect_silence_until_unlocked([(:patch, :b, :red), (each(Level.all), :b, :red)], [lockout])
 }
 
 test "a folder that comes back with only its names readable keeps what's in them" with scenarios {
@@ -2065,5 +2101,17 @@ test "a removal doesn't wait for an old folder that can't be read" with scenario
     lock("season/kits")
     io.remove("season/old.png")
     expect session.news() == old_removed
+  })
+}
+
+test "a removal waits for a new folder that can't be read, but only once" with scenarios {
+  with_patterns("", ["season/old.png"], "--max-wait 2s", session => {
+    io.make_folders("base/private", durable: false)
+    lock("base/private")
+    io.remove("season/old.png")
+    expect session.news(1.9s) == ""
+    expect session.news(300ms) == old_removed
+    io.remove("season/kits/home.png")
+    expect session.news() == home_uncovered
   })
 }
