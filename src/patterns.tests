@@ -98,3 +98,49 @@ test "patterns decide as the model does" (drawn: List<Line>, ways: List<[Name; 3
     }
   }
 }
+
+// Names and patterns that are made of these have many pieces in common.
+table Syllable | text: Str {
+  kit          | "kit"
+  s            | "s"
+  ending       | ".png"
+  accent       | "é"
+  backslash    | `\`
+}
+
+type Word = List<Syllable> where 1 <= it.size <= 4
+
+// How a line that's made from a path writes one of its syllables.
+type Blur = spelled | spelled_too | star | question_marks
+
+fn blurred(word: Word, blurs: [Blur; 4]) -> Text {
+  var text = ""
+  for at, syllable in word {
+    match blurs[at] {
+      :star => if not text.ends_with("*") { text.add("*") }
+      :question_marks => text.add("?".repeat(syllable.text.char_count()))
+      else => text.add(syllable.text)
+    }
+  }
+
+  text
+}
+
+data Asset { folder: Word, name: Word, verdict: Verdict, is_whole_path: Bool, blurs: [Blur; 4] }
+
+fn spelled(word: Word) -> Text { word.map(syllable => syllable.text).join("") }
+
+test "a long list that's made from its own paths decides as the model does" (assets: [Asset; 30]) {
+  lines = assets.map(asset => {
+    folder = if asset.is_whole_path { blurred(asset.folder, asset.blurs) + "/" } else { "" }
+    "{asset.verdict.name} {folder}{blurred(asset.name, asset.blurs)}"
+  })
+
+  for count in [1, 5, lines.size] {
+    patterns = patterns_of(lines[..count])
+    for asset in assets {
+      path = "{spelled(asset.folder)}/{spelled(asset.name)}"
+      expect patterns.ignored_by(path, :file) == model.ignored_by(lines[..count], path, false)
+    }
+  }
+}

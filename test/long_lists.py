@@ -52,3 +52,21 @@ with Watcher() as watcher:
         {"event": "reload", "files": 1},
     )
 assert seconds_to_list(cut, 99_001) < 10
+
+# However the lines differ from one another, 2,000 of them cost about as much as a few.
+few = seconds_to_list([".git/", "*.log", "*.tmp", "*~", "/raw/*.psd"], 100_001)
+for shape, cut_count in [
+    ("/{path}", 2000),
+    ("asset{n}.png", 2000),
+    ("asset{n}.*", 2000),
+    ("*t{n}.png", 2000),
+    ("*set{n}.*", 2000),
+    ("/leagues/*/teams/*/asset{n}.???", 2000),
+    ("/leagues/*/teams/{n}/*.psd", 0),
+    ("/leagues/{n}/raw/", 0),
+    ("*_{n}*.png", 0),
+]:
+    patterns = [shape.format(n=n, path=paths[n]) for n in range(0, 100_000, 50)]
+    seconds = seconds_to_list(patterns, 100_001 - cut_count)
+    print(f"{shape}: {seconds:.2f} s, against {few:.2f} s")
+    assert seconds < 6 * few, shape
