@@ -1,6 +1,7 @@
 // The stack file's `ignore` and `keep` lines, which say what isn't part of the game.
 import glob
 import ./names { Route }
+import ./outlines { Index, Outline }
 
 pub type Verdict = ignore | keep
 
@@ -13,6 +14,7 @@ pub type Pattern {
   text: Text,
   // The same as `glob` reads it, with no slash at either end.
   wildcards: Text,
+  outline: Outline,
   is_for_folders: Bool,
   is_whole_path: Bool,
 }
@@ -34,6 +36,7 @@ pub fn Pattern.new(verdict: Verdict, text: Str) -> Pattern {
     verdict,
     text,
     wildcards: path.replace("\\", "\\\\"),
+    outline: Outline(path),
     is_for_folders: text.ends_with("/"),
     is_whole_path: body.has('/'),
   }
@@ -41,14 +44,44 @@ pub fn Pattern.new(verdict: Verdict, text: Str) -> Pattern {
 
 fn Pattern.matches(self, path: Str, name: Str, kind: Kind) -> Bool {
   if @is_for_folders and kind is :file { return false }
+  if not @outline.fits(if @is_whole_path { path } else { name }) { return false }
   if not @is_whole_path { return glob.matches_wildcard(@wildcards, name) }
 
   // If the pattern's own slashes use up the path's, no wildcard can match one.
   glob.matches_wildcard(@wildcards, path) and path.count("/") == @wildcards.count("/")
 }
 
-// The lines in the order of the stack file.
-pub data Patterns { lines: List<Pattern> = [] }
+pub type Patterns {
+  // The lines in the order of the stack file.
+  pub readonly lines: List<Pattern>,
+  for_names: Index,
+  for_paths: Index,
+}
+
+pub fn Patterns.new(take lines: List<Pattern> = []) -> Patterns {
+  var for_names = Index(lines.size), for_paths = Index(lines.size)
+  for at, line in lines {
+    if line.is_whole_path {
+      for_paths.add(at, line.outline)
+    } else {
+      for_names.add(at, line.outline)
+    }
+  }
+
+  Patterns { lines, for_names, for_paths }
+}
+
+// Trying this many lines in turn is as quick as looking them up.
+const few_lines = 12
+
+fn Patterns.last_match(self, path: Str, name: Str, kind: Kind) -> Int? {
+  if @lines.size <= few_lines {
+    return @lines.find_last_where(line => line.matches(path, name, kind))
+  }
+
+  candidates = @for_names.candidates(name) + @for_paths.candidates(path)
+  candidates.filter(at => @lines[at].matches(path, name, kind)).max()
+}
 
 // This line matches the file or folder, and no later one does.
 spec fn Patterns.decides(self, at: Int, path: Str, kind: Kind) -> Bool {
@@ -77,7 +110,7 @@ fn Patterns.own_pattern(self, path: Str, kind: Kind) -> Text? {
 
   name = names.split(path).1
   if path.is_empty() or names.is_marker(name) { return none }
-  last = try @lines.last_where(line => line.matches(path, name, kind))
+  last = @lines[try @last_match(path, name, kind)]
   if last.verdict is :ignore { last.text } else { none }
 }
 

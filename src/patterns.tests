@@ -136,7 +136,7 @@ test "a long list that's made from its own paths decides as the model does" (ass
     "{asset.verdict.name} {folder}{blurred(asset.name, asset.blurs)}"
   })
 
-  for count in [1, 5, lines.size] {
+  for count in [5, 15, lines.size] {
     patterns = patterns_of(lines[..count])
     for asset in assets {
       path = "{spelled(asset.folder)}/{spelled(asset.name)}"

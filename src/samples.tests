@@ -23,10 +23,8 @@ pub fn layer_of(name: Str, paths: [Str]) -> Layer {
 }
 
 pub fn patterns_of(lines: [Text]) -> Patterns {
-  Patterns {
-    lines: lines.map(line => {
-      (word, some(text)) = line.cut(' ') else panic("a line has a pattern")
-      Pattern(if word == "keep" { :keep } else { :ignore }, text) catch flaw { panic(flaw.name) }
-    }),
-  }
+  Patterns(lines.map(line => {
+    (word, some(text)) = line.cut(' ') else panic("a line has a pattern")
+    Pattern(if word == "keep" { :keep } else { :ignore }, text) catch flaw { panic(flaw.name) }
+  }))
 }

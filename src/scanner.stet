@@ -51,7 +51,7 @@ pub type Scanner {
   allowance: Int = 0,
   writers: Writers,
   // The index has ignored files and folders too, since the files may be hard links.
-  patterns: Patterns = Patterns {},
+  patterns: Patterns = Patterns(),
   // The folder that `root` led to at the last scan.
   root_inode: Inode? = none,
   pub readonly losses: Losses = Losses(),

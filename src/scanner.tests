@@ -83,7 +83,7 @@ test "an ignored file isn't read until it stops being ignored" {
   base.rescan("")
   expect base.layer.take_touched().is_empty()
 
-  base.scanner.set_patterns(Patterns {})
+  base.scanner.set_patterns(Patterns())
   base.rescan("elsewhere")
   expect base.home() == digest_of("blue")
 }
@@ -186,7 +186,7 @@ test "a large ignored folder comes and goes over several scans, unless it stops 
     if stays_ignored {
       while base.scanner.has_backlog() { base.rescan("elsewhere") }
     } else {
-      base.scanner.set_patterns(Patterns {})
+      base.scanner.set_patterns(Patterns())
       base.rescan("elsewhere")
     }
 

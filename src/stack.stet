@@ -13,7 +13,7 @@ import ./writers { Writers }
 pub type Stack {
   pub readonly file: Path,
   pub layers: List<Layer>,
-  pub readonly patterns: Patterns = Patterns {},
+  pub readonly patterns: Patterns = Patterns(),
   // Each layer's scanner, under the layer's name.
   scanners: Map<Text, Scanner>,
   links: Links,

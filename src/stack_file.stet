@@ -8,7 +8,7 @@ import ./patterns { Flaw, Pattern, Patterns, Verdict }
 import ./watches { max_links }
 
 // What a stack file says.
-pub data Plan { order: List<Text>, patterns: Patterns = Patterns {} }
+pub data Plan { order: List<Text>, patterns: Patterns = Patterns() }
 
 pub type Invalid =
   | no_layers
@@ -42,13 +42,13 @@ pub fn parse(text: Str) -> Plan {
     every at in 0..result.order.size { not result.order[..at].has(result.order[at]) }
   }
 
-  var order = List<Text>(), patterns = Patterns {}
+  var order = List<Text>(), patterns = List<Pattern>()
   for index, line in trimmed_lines(text) {
     if line.is_empty() or line.starts_with("#") { continue }
     if line.has(0) { fail Invalid.not_text(index + 1) }
     pattern = pattern_in(line) catch flaw { fail Invalid.bad_pattern(flaw, index + 1) }
     if pattern is some(found) {
-      patterns.lines.push(found)
+      patterns.push(found)
       continue
     }
 
@@ -58,7 +58,7 @@ pub fn parse(text: Str) -> Plan {
   }
 
   if order.is_empty() { fail Invalid.no_layers }
-  Plan { order, patterns }
+  Plan { order, patterns: Patterns(patterns) }
 }
 
 fn pattern_in(line: Str) -> Pattern? {
@@ -140,7 +140,7 @@ expect parse("base\n\nignore /") fails :bad_pattern(:bad_name, 3)
 
 expect parse("ignore  old kits/ \nkeep \nignore/\n./keep this\nkeep\t#*#\nIgnore x") == Plan {
   order: ["keep", "ignore", "./keep this", "Ignore x"],
-  patterns: Patterns { lines: [Pattern(:ignore, "old kits/"), Pattern(:keep, "#*#")] },
+  patterns: Patterns([Pattern(:ignore, "old kits/"), Pattern(:keep, "#*#")]),
 }
 
 expect folder_of("game/stack", "base").display() == "game/base"

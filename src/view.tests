@@ -12,7 +12,7 @@ fn Game.new() -> Game {
     layer_of("base", ["kits/home", "kits/away"]),
     layer_of("patch", ["kits/home"]),
   ]
-  view = View(edit layers, Patterns {})
+  view = View(edit layers, Patterns())
   Game { layers, view }
 }
 
@@ -140,10 +140,10 @@ test "each batch has the model's changes and warnings" (
     apply(step, edit layers, edit stack)
   }
 
-  var view = View(edit layers, Patterns {}), expected = Audit(stack)
+  var view = View(edit layers, Patterns()), expected = Audit(stack)
   for edits in rounds {
     for step in edits { apply(step, edit layers, edit stack) }
-    expected.check(json_lines.batch(view.update(edit layers, Patterns {})), stack)
+    expected.check(json_lines.batch(view.update(edit layers, Patterns())), stack)
     expect view.visible_count() == expected.loaded_count()
   }
 }
