@@ -29,7 +29,24 @@ pub type Index {
 }
   claim @buckets.size > 0
 
+// A search of this text comes to this number.
+pub spec fn Index.finds(self, number: Int, text: [u8]) -> Bool {
+  (@has_whole_texts and @has_filed(number, text)) or any size in @clue_sizes {
+    any start in 0..text.size - size + 1 { @has_filed(number, text[start..start + size]) }
+  }
+}
+
+spec fn Index.has_filed(self, number: Int, key: [u8]) -> Bool {
+  @buckets[slot(key, @buckets.size)].has(number)
+}
+
+pub spec fn Index.has(self, number: Int) -> Bool {
+  any bucket in @buckets { bucket.has(number) }
+}
+
 pub fn Index.new(line_count: Size) -> Index {
+  claim every number: Int { not result.has(number) }
+
   Index { buckets: List.filled(4 * line_count + 1, []) }
 }
 
@@ -43,6 +60,18 @@ fn slot(bytes: [u8], slot_count: Int) -> Int {
 }
 
 pub fn Index.add(edit self, number: Int, outline: Outline) {
+  claim every text: Text {
+    if outline.fits(text) { @finds(number, text) }
+  }
+
+  claim every other: Int, text: Text {
+    if (old self).finds(other, text) { @finds(other, text) }
+  }
+
+  claim every other: Int {
+    if @has(other) { other == number or (old self).has(other) }
+  }
+
   match outline {
     :exactly(whole) => {
       @buckets[slot(whole, @buckets.size)].push(number)
@@ -52,12 +81,24 @@ pub fn Index.add(edit self, number: Int, outline: Outline) {
       clue = @best_clue(pieces)
       @buckets[slot(clue, @buckets.size)].push(number)
       @clue_sizes.push_unique(clue.size)
+      prove every text: Text {
+        if outline.fits(text) { @finds(number, text) }
+      } by {
+        if not clue.is_empty() {
+          spec piece = pieces.first_where(piece => piece.bytes.contains(clue)) else ""
+          contains_is_transitive(text, piece, clue)
+        }
+
+        clue_is_found(self, number, clue, text)
+      }
     }
   }
 }
 
 // Takes the emptiest bucket, so that what many lines share, such as .png, leads to few of them.
 fn Index.best_clue(self, pieces: [Text]) -> List<u8> {
+  claim result.is_empty() or any piece in pieces { piece.bytes.contains(result) }
+
   clues = pieces.flat_map(piece => {
     size = min(piece.size, longest_clue)
     List.filled_by(piece.size - size + 1, start => copy piece.bytes[start..start + size])
@@ -68,6 +109,12 @@ fn Index.best_clue(self, pieces: [Text]) -> List<u8> {
 
 // Returns the number of each line whose outline fits the text, and perhaps of some others.
 pub fn Index.candidates(self, text: [u8]) -> List<Int> {
+  claim every number: Int {
+    if @finds(number, text) { result.has(number) }
+  }
+
+  claim every number in result { @has(number) }
+
   var numbers = List<Int>()
   if @has_whole_texts { numbers.extend(@buckets[slot(text, @buckets.size)]) }
   for size in @clue_sizes {
@@ -77,4 +124,21 @@ pub fn Index.candidates(self, text: [u8]) -> List<Int> {
   }
 
   numbers
+}
+
+proof fn contains_is_transitive(text: [u8], piece: [u8], clue: [u8]) {
+  require text.contains(piece), piece.contains(clue)
+  claim text.contains(clue)
+
+  spec outer = text.find_bytes(piece) else 0
+  spec inner = piece.find_bytes(clue) else 0
+  prove appears_at(text, clue, outer + inner)
+}
+
+proof fn clue_is_found(index: Index, number: Int, clue: [u8], text: [u8]) {
+  require index.has_filed(number, clue), index.clue_sizes.has(clue.size), text.contains(clue)
+  claim index.finds(number, text)
+
+  spec start = text.find_bytes(clue) else 0
+  prove text[start..start + clue.size] == clue
 }

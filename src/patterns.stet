@@ -57,10 +57,27 @@ pub type Patterns {
   for_names: Index,
   for_paths: Index,
 }
+  claim are_filed(@lines, @for_names, @for_paths)
+
+// The indexes have only these lines, and lead to each one from all that fits its outline.
+spec fn are_filed(lines: [Pattern], for_names: Index, for_paths: Index) -> Bool {
+  every at: Int {
+    if for_names.has(at) or for_paths.has(at) { 0 <= at < lines.size }
+  }
+    and every at, line in lines {
+      every text: Text {
+        if line.outline.fits(text) {
+          if line.is_whole_path { for_paths.finds(at, text) } else { for_names.finds(at, text) }
+        }
+      }
+    }
+}
 
 pub fn Patterns.new(take lines: List<Pattern> = []) -> Patterns {
   var for_names = Index(lines.size), for_paths = Index(lines.size)
   for at, line in lines {
+    invariant are_filed(lines[..at], for_names, for_paths)
+
     if line.is_whole_path {
       for_paths.add(at, line.outline)
     } else {
@@ -75,6 +92,14 @@ pub fn Patterns.new(take lines: List<Pattern> = []) -> Patterns {
 const few_lines = 12
 
 fn Patterns.last_match(self, path: Str, name: Str, kind: Kind) -> Int? {
+  claim if result is some(at) {
+    0 <= at < @lines.size and @lines[at].matches(path, name, kind)
+  }
+
+  claim every at, line in @lines {
+    if line.matches(path, name, kind) { result is some(last) and at <= last }
+  }
+
   if @lines.size <= few_lines {
     return @lines.find_last_where(line => line.matches(path, name, kind))
   }
