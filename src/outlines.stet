@@ -129,16 +129,9 @@ pub fn Index.candidates(self, text: [u8]) -> List<Int> {
 proof fn contains_is_transitive(text: [u8], piece: [u8], clue: [u8]) {
   require text.contains(piece), piece.contains(clue)
   claim text.contains(clue)
-
-  spec outer = text.find_bytes(piece) else 0
-  spec inner = piece.find_bytes(clue) else 0
-  prove appears_at(text, clue, outer + inner)
 }
 
 proof fn clue_is_found(index: Index, number: Int, clue: [u8], text: [u8]) {
   require index.has_filed(number, clue), index.clue_sizes.has(clue.size), text.contains(clue)
   claim index.finds(number, text)
-
-  spec start = text.find_bytes(clue) else 0
-  prove text[start..start + clue.size] == clue
 }

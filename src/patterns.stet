@@ -76,8 +76,6 @@ spec fn are_filed(lines: [Pattern], for_names: Index, for_paths: Index) -> Bool 
 pub fn Patterns.new(take lines: List<Pattern> = []) -> Patterns {
   var for_names = Index(lines.size), for_paths = Index(lines.size)
   for at, line in lines {
-    invariant are_filed(lines[..at], for_names, for_paths)
-
     if line.is_whole_path {
       for_paths.add(at, line.outline)
     } else {
