@@ -1,7 +1,7 @@
 # Notes
 
 ## Open questions
-None.
+- **Should a removal wait for a new folder that can't be read?** It does, until `--max-wait`, and once for each such folder. The ticket on restores only asks that the folder keep its files. But while another user's `cp -a` fills one layer out of sight, the next is still gone, and reporting that would break rule 8. The price is a late report if a folder that's private for good is made just as something is removed.
 
 ## Rules that must always hold
 1. The file that the game gets comes from the highest layer that has it, unless something above that layer hides it.

@@ -84,7 +84,7 @@ ignore *.blend?
 
 The last line that matches a file or folder decides, so `keep credits.log` goes below `ignore *.log`. Everything inside an ignored folder is ignored, whatever `keep` says. A pattern never matches a marker or a layer's own folder, but a marker inside an ignored folder goes with it. A pattern with `**`, `[`, or an empty, `.` or `..` name makes the stack file broken.
 
-What's ignored is as if it weren't in its layer. It isn't counted, listed or reported, it hides nothing, and its bytes aren't read. **It gets no warning, even if you save it,** and doesn't affect the exit code. `why` names the pattern, as in `raw/credits.log is ignored by raw/`. Moving an ignored file onto a game path is a save there, and a save through an ignored hard link counts under the file's other names. Ignored files don't count for the waits below, so a growing log or a busy git command doesn't put off a report.
+What's ignored is as if it weren't in its layer. It isn't counted, listed or reported, it hides nothing, and its bytes aren't read. **It gets no warning, even if you save it,** and doesn't affect the exit code. `why` names the pattern, as in `raw/credits.log is ignored by raw/`. Moving an ignored file onto a game path is a save there, and a save through an ignored hard link counts under the file's other names. A growing log doesn't put off a report, and nor does a busy git command unless something is gone, as the waits below explain.
 
 If you edit the patterns while watching, they take effect in one batch, together with any new order. A visible file that's now ignored gives `removed raw/a.psd, was season, ignored by raw/`, and what it hid is `uncovered`. Files that stop being ignored are like those of a layer that has just joined: a visible one is `added` once it's fully saved and readable, and hidden ones get no warning.
 
@@ -117,7 +117,7 @@ A job that deletes layers and copies them back reports only their differences, p
 
 Such a job isn't pausing while it works through a .git folder, so there's one rule for ignored files. **While something is gone, all work on ignored files counts for the waits, in every layer, except for a log's lines.** Something is gone if a layer lacks a file, folder or marker that it had at the last report, and that isn't ignored. A log is any file that only grows, by less than 1,000,000 bytes a second.
 
-The rule's limit is that it goes by looks. A copy that's slower than that is a pause, and a log that's faster, even for 20 ms, puts off a removal like a copy. So does a cleanup, a git command or an ignored file that keeps being rewritten: the removal, and any save made meanwhile, is reported when that work ends, or at `--max-wait`.
+The limit is that work can only be judged by how it looks. A copy that's slower than that is a pause, and a log that's faster, even for 20 ms, puts off a removal like a copy. So does a cleanup, a git command or an ignored file that keeps being rewritten: the removal, and any save made meanwhile, is reported when that work ends, or at `--max-wait`. Ignored files that have just been moved in or out, even with their layer, are scanned first, which took 1 s for 60,000 and 3.5 s for 500,000.
 
 A folder that can't be read keeps the files that it had at the last report, even if it was deleted and has come back meanwhile. Another user's `cp -a` keeps each new folder private until it's full, so while something is gone, a new folder that can't be read counts as busy. If it stays that way, the report comes at `--max-wait`. Work in an old folder that can't be read isn't seen, and is a pause. A folder that's moved, or whose layer joins the stack, has no files to keep.
 
@@ -127,9 +127,20 @@ Linux doesn't announce a save through a hard link outside the layers, so each fi
 
 The exit code is 1 if `list` or `why` warned of something, 2 for a bad command line or stack file, 3 if inotify or the output fails, and 141 if the reader has gone.
 
-With 500,000 small files on four cores, starting took 9 s and 350 MB. A rescan took 2.5 s, and reports wait for it. One that finds an unannounced change is repeated until it finds no more. A new order that uncovered 125,000 files was reported in 2.5 s. A dozen patterns added about 2.5 s to starting and 3.5 s to that report, and nothing to a single save. Editing the patterns rescans the layers, and took 7 to 9 s.
+With 500,000 small files on four cores, starting took 9 s and 350 MB. A rescan took 2.5 s, and reports wait for it. One that finds an unannounced change is repeated until it finds no more. A new order that uncovered 125,000 files was reported in 2.5 s. A dozen patterns, or 5,000 ignored paths, added about 1 s to starting and to that report, and nothing to a single save. Editing the patterns rescans the layers, and took 5 to 7 s.
 
-Ignored files are scanned a little at a time, so a save was reported in 0.3 s while 490,000 of them were being created, moved or deleted. But if they overflow Linux's queue of notices during a slow scan or report, the layers have to be rescanned. That takes thousands of changes a second, and with 500,000 game files a save then took 7 s.
+While nothing is gone, ignored folders are scanned a little at a time, so a save was reported in 0.3 s while 490,000 files in them were being created, moved or deleted. But if they overflow Linux's queue of notices during a slow scan or report, the layers have to be rescanned. That takes thousands of changes a second, and with 500,000 game files a save then took 7 s.
+
+## Other limits
+
+The owner has accepted these. REVIEWS.md has the inputs.
+
+- Time that a job spends outside the layers is a pause, so restoring a whole project can reload unchanged files.
+- A program that holds a lease on a file, even an ignored one, and won't give it up, stops all reports for 45 s.
+- In a very large game, thousands of writes a second beside the stack file can keep the layers being rescanned, and put off each report until `--max-wait`.
+- A rescan goes through ignored files all at once, unless their folder is ignored.
+- A `chmod` or a hard-link backup has the files read again, and reports wait for that. It took 8 s for 20 GB.
+- Another user's half-saved file is reported early if something else, such as `touch`, closes it.
 
 ## What's proved
 
@@ -154,7 +165,7 @@ For the patterns, the waits and the stack file, only a part of each rule is prov
 
 | Rule | Proved | Only tested |
 |-|-|-|
-| The last matching pattern decides | That, and that no pattern decides a marker or a layer's own folder. Everything inside an ignored folder is ignored, and the outermost folder's pattern is named | Reading the lines, matching a pattern, not reading an ignored file, and leaving it out of standard error |
+| The last matching pattern decides | That, however long the list, and that no pattern decides a marker or a layer's own folder. Everything inside an ignored folder is ignored, and the outermost folder's pattern is named | Reading the lines, matching a pattern, not reading an ignored file, and leaving it out of standard error |
 | Ignored files don't count for the waits | When Linux announces a change to a path, the patterns discount it exactly if that path is ignored. They never discount the stack file or a layer's own folder | Acting on that answer, changes that only a scan finds, notices that Linux loses, and the rule for when something is gone |
 | A large file that's gone makes the wait longer | Every file of at least the given size is listed as large, and no other. The wait that's chosen is the longer of 3 s and `--settle` while one is gone from a layer in the stack, unless it's ignored and ignored files don't count. Otherwise it's `--settle` | The size of 100,000,000 bytes, making the list at each report, when ignored files count, and the waiting itself |
 | A file that comes into view half saved is held back | Every file that a report would send the game to is on the list to look at again first | Looking at those files, and holding one back |
@@ -164,25 +175,25 @@ The program can't change a file, since package.stet only lets it read. The build
 
 ## What's only tested
 
-That the scans find what's really on the disk is only tested: watching, hashing, recording each entry, following hard links, and telling when a save is complete or the folders are quiet. That includes the promises that a save is reported after `--settle`, and that a layer that's deleted and copied back reports only its differences. REVIEWS.md has cases in which each fails. The spelling of markers, the order of a batch's lines and that none is repeated, the counts, and the printing are only tested too.
+That the scans find what's really on the disk is only tested: watching, hashing, recording each entry, following hard links, and telling when a save is complete or the folders are quiet. That includes the promises that a save is reported after `--settle`, that restored layers report only their differences, that an ignored log puts off no report, and that an unreadable folder keeps its files. The spelling of markers, the order of a batch's lines and that none is repeated, the counts, and the printing are only tested too.
 
 | Test | Compares |
 |-|-|
-| src/patterns.tests | Drawn patterns and paths with an independent model (src/model.tests) |
+| src/patterns.tests | Drawn patterns, long lists and paths with an independent model (src/model.tests) |
 | src/view.tests | Every line of each batch with that model and src/audit.tests, for drawn edits of files and patterns in memory |
-| src/watcher.tests | The same for the whole program on a simulated machine, with drawn hard links, unfinished saves, moves, swapped layers and patterns, and with files that are half saved through outside links. Also drawn copies of a layer, with slow reads, large files and changes that Linux doesn't announce, drawn jobs that pause for almost the whole wait, and drawn edits that are timed while ignored files are busy. Drawn stack files are compared with a table of where their names lead |
+| src/watcher.tests | The same for the whole program on a simulated machine, with drawn hard links, unfinished saves, moves, swapped layers and patterns, and with files that are half saved through outside links. Also drawn copies of a layer, with slow reads, large files and changes that Linux doesn't announce, drawn jobs that pause for almost the whole wait, drawn edits that are timed while ignored files are busy, drawn restores of two layers, drawn logs, and drawn folders that come back unreadable. Drawn stack files are compared with a table of where their names lead |
 | test/studio.py | Changes and warnings with a second model, on a real disk with several editors at once |
 | test/ignored.py | The reports with `list`, on a real disk where patterns and files are edited at once. It also has written cases of ignored hard links and large files |
 
-test/movies.py times the wait for large files at their real size, which the simulated machine scales down, and test/busy.py times saves while ignored files are busy on a real disk. Written cases cover failing disk calls, running out of watches and an overflow of the kernel's queue. Other users' files are tested only on the simulated machine, and network disks only as changes that it doesn't announce.
+test/movies.py times the wait for large files at their real size, which the simulated machine scales down, and test/busy.py times saves while ignored files are busy on a real disk. test/restores.py restores large layers with the real `rm` and `cp`, and test/long_lists.py times long lists of patterns on 100,000 files. Written cases cover failing disk calls, running out of watches and an overflow of the kernel's queue. Other users' files are tested only on the simulated machine, where a folder that nobody may read stands in for a private one, and network disks only as changes that it doesn't announce.
 
 ## The code
 
 | In src/ | |
 |-|-|
-| names, patterns, layer, stacking, changes, view | The rules, with no input or output |
+| names, patterns, outlines, layer, stacking, changes, view | The rules, with no input or output |
 | stack_file, stack, scanner, contents, writers, links | Reading the disk |
-| large_files, replacement | When a job needs a longer wait |
+| large_files, replacement | What's gone from a layer, and when a job needs a longer wait |
 | watches, watcher | inotify, and the event loop |
 | main, queries, wording, json_lines, output | The commands, and what they print |
 | proofs/ | Lemmas for layer and view |

@@ -1,4 +1,4 @@
-// Tells when layers may be being deleted and copied back. Such a job can spend a long time on
+// Helps to tell when layers are being deleted and copied back. Such a job can spend a long time on
 // ignored files, and a report made then would take the rest out of the game. So while anything is
 // gone from a layer, all work on ignored files counts for the waits, except for a log's lines.
 import ./layer { Entry, File, Layer, Stamp }
