@@ -1668,11 +1668,7 @@ test "folders are still polled and rescanned while ignored files are busy" with 
   })
 }
 
-test "each batch is on time and matches the model while ignored files are busy" (
-  chore: Chore,
-  rule: Rule,
-  rounds: Rounds,
-) with scenarios {
+fn expect_timely_batches(chore: Chore, rule: Rule, rounds: Rounds) {
   with_watcher("--json", session => on_machine(() => {
     patterns: List<Text> = [rule.line, "keep /step", "ignore *.log", "ignore .git/"]
     var studio = Studio { order: ["base", "season", "patch"], patterns }, work = Busywork { chore }
@@ -1699,6 +1695,24 @@ test "each batch is on time and matches the model while ignored files are busy" 
       expected.check(news.lines().map(line => "{line}"), studio.snapshot(), patterns)
     }
   }))
+}
+
+test "each batch is on time and matches the model while ignored files are busy" (
+  chore: Chore,
+  rule: Rule,
+  rounds: Rounds,
+) with scenarios {
+  expect_timely_batches(chore, rule, rounds)
+}
+
+test "a save that ends in the middle of a scan still waits for --settle" with scenarios {
+  expect_timely_batches(:appending, :keep_b, [
+    [:link(0, :patch, :a_a_b), :start_new(:base, :a_a_b)],
+    [:replace(:patch, :hide_all_in_a, :blue)],
+    [:move(1, :season, :a)],
+    [:replace(:season, :a_b, :red), :swap_folders(:patch, :base), :swap_folders(:base, :season)],
+    [:finish_saving(:green)],
+  ])
 }
 
 const old_removed = "removed old.png, was season\nreload 1 file\n"
@@ -2113,5 +2127,18 @@ test "a removal waits for a new folder that can't be read, but only once" with s
     expect session.news(300ms) == old_removed
     io.remove("season/kits/home.png")
     expect session.news() == home_uncovered
+  })
+}
+
+test "a slow save waits for --settle, whenever in a scan it ends" with scenarios {
+  start = 1s + 4ms * each(0..70)
+  with_patterns(busy_patterns, session => {
+    var work = Busywork { chore: :appending }
+    file = io.open_to_write("season/kits/home.png")
+    fill(file, "bl")
+    expect session.news_during(edit work, start) == ""
+    finish(file, :blue)
+    expect session.news_during(edit work, 150ms) == ""
+    expect session.news_during(edit work) == home_changed
   })
 }
