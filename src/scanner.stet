@@ -201,7 +201,7 @@ fn Scanner.read_files(
     path = pass.unread[at]
     links.note_reading(reading)
     match reading {
-      :complete(file, _) => layer.put(path, :file(file))
+      :complete(file, _) => @put(edit layer, path, :file(file))
       :being_written(_) => @problems[path] = :being_written
       :failed(reason) => @note_failure(edit layer, path, reason)
     }
