@@ -193,3 +193,23 @@ test "a broken pattern exits with 2" with scenarios {
     expect run_command(command) == CommandResult { exit_code: 2, stderr }
   })
 }
+
+test "why names a folder's marker for each version that it hides" with scenarios {
+  with_patterns("patch", ["patch/kits/.wh..wh..opq"], () => {
+    stdout = "kits/home.png isn't in the game\n"
+      + "season/kits/home.png is hidden by the marker patch/kits/.wh..wh..opq\n"
+      + "base/kits/home.png is hidden by the marker patch/kits/.wh..wh..opq\n"
+    expect run_command("why stack kits/home.png") == CommandResult { stdout }
+  })
+}
+
+test "waits that make no sense exit with 2" with scenarios {
+  (options, message) = each(
+    ("--settle 2s --max-wait 1s", "--settle is longer than --max-wait"),
+    ("--settle 0ms", "has to be at least 1ms"),
+  )
+  with_patterns("", [], () => {
+    result = run_command("watch stack {options}")
+    expect result.exit_code == 2 and result.stdout == "" and result.stderr.contains(message)
+  })
+}

@@ -2142,3 +2142,59 @@ test "a slow save waits for --settle, whenever in a scan it ends" with scenarios
     expect session.news_during(edit work) == home_changed
   })
 }
+
+// Deletes the next of these files every 50 ms, and returns what was printed meanwhile.
+fn Session.news_during_cleanup(edit self, edit files: List<Text>, time: Duration) -> Text {
+  end = Clock.monotonic() + time
+  while Clock.monotonic() < end {
+    io.remove(place(files.pop() else panic("the cleanup outlasts the test")), durable: false)
+    _ = tasks.sleep(min(50ms, end - Clock.monotonic()))
+  }
+
+  @news(0s)
+}
+
+const cached_files: List<Text> = List.filled_by(100, number => "base/cache/{number}")
+
+test "a removal waits for a cleanup of ignored files, but only until --max-wait" with scenarios {
+  with_patterns("ignore cache/", cached_files.map(path => path[..]), "--max-wait 2s", session => {
+    var files = copy cached_files
+    expect session.news_during_cleanup(edit files, 500ms) == ""
+    io.remove("season/kits/home.png")
+    expect session.news_during_cleanup(edit files, 1.9s) == ""
+    expect session.news_during_cleanup(edit files, 1.1s) == home_uncovered
+  })
+}
+
+test "a layer that leaves the stack doesn't wait for a cleanup, since nothing is gone"
+    with scenarios {
+  with_patterns("ignore cache/", cached_files.map(path => path[..]), session => {
+    var files = copy cached_files
+    expect session.news_during_cleanup(edit files, 500ms) == ""
+    save("stack", "base\nignore cache/")
+    expect session.news_during_cleanup(edit files, 1s) == "order base\n{home_uncovered}"
+  })
+}
+
+test "a save doesn't wait for a new folder that can't be read" with scenarios {
+  with_patterns("", session => {
+    io.make_folders("base/private", durable: false)
+    lock("base/private")
+    save("season/kits/home.png", "blue")
+    expect session.news(1s) == home_changed
+    expect session.process.stderr() == "layerwatch: base/private: can't be read: access is denied\n"
+  })
+}
+
+test "a layer that's swapped for an unreadable one keeps its files until it can be read"
+    with scenarios {
+  with_patterns("", session => {
+    save("next/kits/home.png", "blue")
+    lock("next")
+    io.rename("season", "old")
+    io.rename("next", "season")
+    expect session.news(3s) == ""
+    unlock("season")
+    expect session.news(2s) == home_changed
+  })
+}

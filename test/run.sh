@@ -43,3 +43,22 @@ expect_text err 'no such file or folder'
 
 expect_exit 0 "$PROGRAM" --help
 expect_text out usage
+
+mkdir -p base/kits season/kits
+echo red > base/kits/home.png
+echo stripes > season/kits/home.png
+printf 'base\nseason\n' > stack
+
+onto_full_disk() { timeout 60 "$@" > /dev/full; }
+
+echo 'layerwatch: standard output: the disk is full' > expected
+for command in list watch; do
+  expect_exit 3 onto_full_disk "$PROGRAM" "$command" stack
+  diff expected err
+done
+
+# A byte that isn't UTF-8 is shown as U+FFFD, and its name is quoted.
+touch "$(printf 'base/a\377.png')"
+printf '"a\357\277\275.png" from base\nkits/home.png from season\n' > expected
+expect_exit 0 "$PROGRAM" list stack
+diff expected out
