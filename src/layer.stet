@@ -138,6 +138,11 @@ pub fn Layer.entry(self, folder: Str, name: Str) -> Entry? {
   try listing.get(name)
 }
 
+pub fn Layer.entry_at(self, path: Str) -> Entry? {
+  (folder, name) = names.split(path)
+  @entry(folder, name)
+}
+
 pub fn Layer.names_in(self, folder: Str) -> List<Text> { @listings.get(folder)?.keys() else [] }
 
 pub fn Layer.has_folder(self, path: Str) -> Bool { @listings.has(path) }

@@ -13,10 +13,7 @@ pub fn Links.is_empty(self) -> Bool { @latest.is_empty() }
 
 // The name that was written to may be gone before a scan can ask whether it has others.
 pub fn Links.note_write(edit self, layer: Layer, path: Str) {
-  (folder, name) = names.split(path)
-  if layer.entry(folder, name) is some(entry) and entry.inode() is some(inode) {
-    @latest[inode] = none
-  }
+  if layer.entry_at(path)?.inode() is some(inode) { @latest[inode] = none }
 }
 
 pub fn Links.note_reading(edit self, reading: Reading) {

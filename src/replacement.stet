@@ -57,8 +57,7 @@ pub fn Losses.may_be_new(self, folder: Str) -> Bool {
 
 // The entry at this path is about to leave the layer, with all that's below it.
 pub fn Losses.note_removal(edit self, layer: Layer, path: Str, patterns: Patterns) {
-  (folder, name) = names.split(path)
-  entry = layer.entry(folder, name) else panic("it has yet to leave")
+  entry = layer.entry_at(path) else panic("it has yet to leave")
   if not @was_reported or @gained.swap_remove(path) or patterns.ignores(path, entry.kind()) {
     return
   }

@@ -25,8 +25,7 @@ pub fn Problem.needs_retry(self) -> Bool { self is not :not_regular }
 
 // Returns what the thing that has this problem may be.
 pub fn Problem.possible_kinds(self, layer: Layer, path: Str) -> List<Kind> {
-  (folder, name) = names.split(path)
-  match (self, layer.entry(folder, name)) {
+  match (self, layer.entry_at(path)) {
     (:not_regular, _) | (_, some(:file(_))) => [:file]
     (_, some(:folder)) => [:folder]
     else => [:file, :folder]
@@ -229,8 +228,7 @@ fn Scanner.account_for_unreadable(edit self, edit layer: Layer, were_unreadable:
   // Sorting puts each folder before its entries.
   lost = @losses.lost.keys().filter(path => unreadable.has(path) or is_below_any(path, unreadable))
   for path in lost.sorted() {
-    (folder, name) = names.split(path)
-    if layer.has_folder(folder) and layer.entry(folder, name) is none {
+    if layer.has_folder(names.split(path).0) and layer.entry_at(path) is none {
       @put(edit layer, path, @losses.lost[path])
     }
   }
@@ -278,8 +276,7 @@ fn Scanner.look_at(self, top: io.Folder, path: Str) -> Look {
 }
 
 fn stamp_in(layer: Layer, path: Str) -> Stamp? {
-  (folder, name) = names.split(path)
-  if layer.entry(folder, name) is some(:file(file)) { file.stamp } else { none }
+  if layer.entry_at(path) is some(:file(file)) { file.stamp } else { none }
 }
 
 // No notice says that the layer was replaced if a folder on the way to it can't be watched.
@@ -360,15 +357,14 @@ fn Scanner.examine(
 ) fails io.Error {
   claim layer.has_baseline_of(old layer)
 
-  (folder, name) = names.split(path)
   found = file_details.metadata_in(pass.top, path) else fail pass.top.error(path, :missing)
   stamp = contents.stamp_of(found)
-  if names.is_marker(name) { return @put(edit layer, path, :marker(stamp.inode)) }
+  if names.is_marker(names.split(path).1) { return @put(edit layer, path, :marker(stamp.inode)) }
 
   match found.kind {
     :file => {
       // A file that's stale by its own name is read whatever its stamp says.
-      looks_same = layer.entry(folder, name) is some(:file(known))
+      looks_same = layer.entry_at(path) is some(:file(known))
         and known.is_unchanged(stamp)
         and (not known.was_skipped or @patterns.ignores(path, :file))
       if looks_same and not pass.stale.has(path) { return }
@@ -400,8 +396,7 @@ fn Scanner.examine(
 fn Scanner.put(edit self, edit layer: Layer, path: Str, entry: Entry) {
   claim layer.has_baseline_of(old layer)
 
-  (folder, name) = names.split(path)
-  former = layer.entry(folder, name)
+  former = layer.entry_at(path)
   is_new = match (former, entry) {
     (some(:file(File { stamp: some(before), .. })), :file(File { stamp: some(now), .. })) =>
       before != now and not (looks_like_logging(before, now) and @patterns.ignores(path, :file))
@@ -425,8 +420,7 @@ fn Scanner.note_removal(edit self, layer: Layer, path: Str, kind: Kind) {
 fn Scanner.remove(edit self, edit layer: Layer, path: Str) {
   claim layer.has_baseline_of(old layer)
 
-  (folder, name) = names.split(path)
-  gone = layer.entry(folder, name) else return
+  gone = layer.entry_at(path) else return
   if gone is :folder and @patterns.ignores(path, :folder) and not @empty_out(edit layer, path) {
     @backlog.add(path)
     return
