@@ -48,6 +48,10 @@ pub fn any_at_or_above(path: Str, is_wanted: fn(Str) -> Bool) -> Bool {
   true
 }
 
+pub fn is_below_any(path: Str, folders: Set<Text>) -> Bool {
+  not path.is_empty() and any_at_or_above(split(path).0, above => folders.has(above))
+}
+
 // The path is `top`, or is somewhere in that folder.
 pub spec fn is_within(path: [u8], top: [u8]) -> Bool {
   top.size == 0 or (top.is_prefix_of(path) and (path.size == top.size or path[top.size] == '/'))

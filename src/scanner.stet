@@ -4,12 +4,13 @@ import file_details
 import io
 import system { FsError }
 import unix { ChangeKind }
+import ./activity { Activity }
 import ./contents
 import ./layer { Entry, File, Inode, Layer, Stamp }
 import ./links { Links }
+import ./losses { Losses }
 import ./names
 import ./patterns { Kind, Patterns }
-import ./replacement { Losses, looks_like_logging }
 import ./writers { Writers }
 
 // Why the index may not match the disk at some path.
@@ -39,9 +40,6 @@ const ignored_per_scan = 500
 pub type Scanner {
   pub readonly root: Path,
   pub readonly problems: Map<Text, Problem>,
-  // Where scans have found something new that counts for the waits, at the path or below it, with
-  // no notice of it since.
-  pub readonly discoveries: Set<Text> = Set(),
   // The paths to look at in the next scan, each with all that's below it.
   stale: Set<Text>,
   // The same for ignored paths, which may take many scans. The newest are last.
@@ -54,8 +52,7 @@ pub type Scanner {
   // The folder that `root` led to at the last scan.
   root_inode: Inode? = none,
   pub readonly losses: Losses = Losses(),
-  // Since the last refresh, there's been work that counts for the waits only if something is gone.
-  has_side_work: Bool = false,
+  pub readonly activity: Activity = Activity(),
 }
 
 // What a scan does with a file that's open for writing. The first view takes the bytes as they are,
@@ -70,8 +67,8 @@ pub fn Scanner.new(root: Path) -> Scanner {
 
 pub fn Scanner.mark_stale(edit self, path: Str) { @stale.add(path) }
 
-fn Scanner.schedule(edit self, path: Str, kind: Kind) {
-  if @patterns.ignores(path, kind) { @backlog.add(path) } else { @stale.add(path) }
+fn Scanner.schedule(edit self, path: Str, is_ignored: Bool) {
+  if is_ignored { @backlog.add(path) } else { @stale.add(path) }
 }
 
 pub fn Scanner.has_backlog(self) -> Bool { not @backlog.is_empty() }
@@ -84,35 +81,23 @@ pub fn Scanner.set_patterns(edit self, patterns: Patterns) {
 }
 
 pub fn Scanner.note(edit self, path: Str, kind: Kind, change: ChangeKind) {
-  @schedule(path, kind)
-  @discoveries.swap_remove(path)
+  is_ignored = @patterns.ignores(path, kind)
+  @schedule(path, is_ignored)
+  @activity.note_notice(path, change, is_ignored)
   @writers.note(path, change, Clock.monotonic())
   if kind is :folder and change is :created { @losses.note_new_folder(path) }
-
-  // Only a scan can tell whether a write is a log's.
-  if change is not :written | :closed_after_write and @patterns.ignores(path, kind) {
-    @has_side_work = true
-  }
 }
 
 pub fn Scanner.note_report(edit self) { @losses.note_report() }
 
-pub fn Scanner.forget_discoveries(edit self) { @discoveries = Set() }
+// A refresh is one or two scans of every layer.
+pub fn Scanner.start_refresh(edit self) { @activity.start_refresh() }
 
-fn Scanner.discover(edit self, path: Str, kind: Kind) {
-  if is_below_any(path, @discoveries) { return }
-  if @patterns.ignores(path, kind) { @has_side_work = true } else { @discoveries.add(path) }
+pub fn Scanner.end_refresh(edit self, layer: Layer, is_anything_gone: Bool) {
+  for folder in @new_unreadable_folders(layer) { @activity.note(folder, :in_unreadable_folder) }
+  @activity.end_refresh(is_anything_gone)
 }
 
-// Ends a refresh. While anything is gone, whatever may be part of a restore is a discovery.
-pub fn Scanner.look_for_restore(edit self, layer: Layer, is_anything_gone: Bool) {
-  has_side_work = replace(edit @has_side_work, false)
-  if is_anything_gone and (has_side_work or not @new_unreadable_folders(layer).is_empty()) {
-    @discover("", :folder)
-  }
-}
-
-// Another user's `cp -a` keeps each folder private until it's full, which hides the work.
 fn Scanner.new_unreadable_folders(self, layer: Layer) -> List<Text> {
   @unreadable_paths().keys().filter(path => layer.has_folder(path) and @losses.may_be_new(path))
 }
@@ -133,8 +118,15 @@ pub fn Scanner.mark_problems_stale(edit self) {
   }
 }
 
-// One scan of a layer's open folder. `unread` gathers the files whose bytes may be new.
-type Pass { top: io.Folder, stale: Set<Text>, unread: List<Text> = [] }
+// One scan of a layer's open folder.
+type Pass {
+  top: io.Folder,
+  stale: Set<Text>,
+  // The files whose bytes may be new.
+  unread: List<Text> = [],
+  // How many links and special files it has come to.
+  left_out: Int = 0,
+}
 
 // Looks at the names at the stale paths, outside ignored folders, and reads no file.
 pub fn Scanner.scan_names(edit self, edit layer: Layer) { _ = @walk(edit layer, (_, _) => none) }
@@ -155,7 +147,7 @@ pub fn Scanner.scan(
 
   // Linux announces a close just before the file stops counting as open, so no notice may follow.
   for path, problem in copy @problems {
-    if problem is :being_written { @schedule(path, :file) }
+    if problem is :being_written { @schedule(path, @patterns.ignores(path, :file)) }
   }
 
   @allowance = if open_files is :read_now or is_anything_gone {
@@ -165,13 +157,11 @@ pub fn Scanner.scan(
   }
 
   @check_root()
-  left_out = @left_out_count()
   were_unreadable = @unreadable_paths()
   if @walk(edit layer, watch) is some(pass) {
     @read_files(pass, edit layer, open_files, edit links)
   }
 
-  if @left_out_count() != left_out { @has_side_work = true }
   @account_for_unreadable(edit layer, were_unreadable)
 }
 
@@ -215,7 +205,7 @@ fn Scanner.account_for_unreadable(edit self, edit layer: Layer, were_unreadable:
   unreadable = @unreadable_paths()
   for path in were_unreadable.difference(unreadable) {
     @losses.note_new_folder(path)
-    @has_side_work = true
+    @activity.note(path, :in_unreadable_folder)
   }
 
   if unreadable.is_empty() { return }
@@ -226,16 +216,14 @@ fn Scanner.account_for_unreadable(edit self, edit layer: Layer, were_unreadable:
   }
 
   // Sorting puts each folder before its entries.
-  lost = @losses.lost.keys().filter(path => unreadable.has(path) or is_below_any(path, unreadable))
+  lost =
+    @losses.lost.keys().filter(path => unreadable.has(path) or names.is_below_any(path, unreadable))
   for path in lost.sorted() {
     if layer.has_folder(names.split(path).0) and layer.entry_at(path) is none {
       @put(edit layer, path, @losses.lost[path])
     }
   }
 }
-
-// Links and special files aren't in the index, so only this shows a scan that they come and go.
-fn Scanner.left_out_count(self) -> Int { @problems.count((_, problem) => problem is :not_regular) }
 
 // Looks at files that have been read, and takes back the reading of any that has since been opened
 // for writing or changed. The next scan tries those again. Returns false if there were any.
@@ -285,12 +273,13 @@ fn Scanner.check_root(edit self) {
   inode = found.map(details => contents.stamp_of(details).inode)
   if replace(edit @root_inode, inode) != inode {
     @mark_stale("")
-    @discover("", :folder)
+    @activity.note("", :on_game_file)
     @losses.note_new_folder("")
   }
 }
 
-// Whatever can't be examined stays in the index as it was last seen.
+// Makes the index agree with the disk at the paths that are due, and finds their problems afresh.
+// It leaves alone what it can't examine, and `account_for_unreadable` then decides what that holds.
 fn Scanner.walk(edit self, edit layer: Layer, watch: fn(Str, Path) -> FsError?) -> Pass? {
   claim layer.has_baseline_of(old layer)
 
@@ -298,14 +287,42 @@ fn Scanner.walk(edit self, edit layer: Layer, watch: fn(Str, Path) -> FsError?) 
   if stale.has("") { @backlog = Set() }  // The walk will come to all of it.
   due = @take_from_backlog().union(stale)
   if due.is_empty() { return none }
-  @problems.retain((path, _) => not due.has(path) and not is_below_any(path, due))
+  left_out_before = @forget_problems(due)
+  pass = @visit_all(edit layer, due, stale, watch)
+
+  // Links and special files aren't in the index, so `put` and `remove` don't see them come and go.
+  if (pass?.left_out else 0) != left_out_before { @activity.note("", :on_left_out_file) }
+  pass
+}
+
+// Forgets the problems at and below these paths. Returns how many links and special files had one.
+fn Scanner.forget_problems(edit self, paths: Set<Text>) -> Int {
+  var left_out = 0
+  @problems.retain((path, problem) => {
+    is_forgotten = paths.has(path) or names.is_below_any(path, paths)
+    if is_forgotten and problem is :not_regular { left_out += 1 }
+    not is_forgotten
+  })
+
+  left_out
+}
+
+// Returns none if the layer's folder can't be opened.
+fn Scanner.visit_all(
+  edit self,
+  edit layer: Layer,
+  due: Set<Text>,
+  take stale: Set<Text>,
+  watch: fn(Str, Path) -> FsError?,
+) -> Pass? {
+  claim layer.has_baseline_of(old layer)
 
   top = io.Folder.open_to_read(@root) catch e {
     @note_failure(edit layer, "", e.reason)
     return none
   }
 
-  outermost = due.keys().filter(path => not is_below_any(path, due))
+  outermost = due.keys().filter(path => not names.is_below_any(path, due))
   var pass = Pass { top, stale }
   for path in outermost {
     // If a path's folder isn't in the index, it's gone, or it's new and will be scanned whole.
@@ -330,10 +347,6 @@ fn Scanner.take_from_backlog(edit self) -> Set<Text> {
 fn Scanner.spend_allowance(edit self) -> Bool {
   @allowance -= 1
   @allowance >= 0
-}
-
-fn is_below_any(path: Str, folders: Set<Text>) -> Bool {
-  not path.is_empty() and names.any_at_or_above(names.split(path).0, above => folders.has(above))
 }
 
 fn Scanner.visit(
@@ -388,22 +401,16 @@ fn Scanner.examine(
     else => {
       @remove(edit layer, path)
       @problems[path] = :not_regular
+      pass.left_out += 1
     }
   }
 }
 
-// A file that's only going to be read again is no discovery, and nor are an ignored log's lines.
 fn Scanner.put(edit self, edit layer: Layer, path: Str, entry: Entry) {
   claim layer.has_baseline_of(old layer)
 
   former = layer.entry_at(path)
-  is_new = match (former, entry) {
-    (some(:file(File { stamp: some(before), .. })), :file(File { stamp: some(now), .. })) =>
-      before != now and not (looks_like_logging(before, now) and @patterns.ignores(path, :file))
-    (known, _) => known != entry
-  }
-
-  if is_new { @discover(path, entry.kind()) }
+  @activity.note_entry(path, former, entry, @patterns)
   if former?.kind() != entry.kind() {
     if former is some(gone) { @note_removal(layer, path, gone.kind()) }
     @losses.note_addition(path, entry.kind())
@@ -413,7 +420,7 @@ fn Scanner.put(edit self, edit layer: Layer, path: Str, entry: Entry) {
 }
 
 fn Scanner.note_removal(edit self, layer: Layer, path: Str, kind: Kind) {
-  @discover(path, kind)
+  @activity.note_difference(path, kind, @patterns)
   @losses.note_removal(layer, path, @patterns)
 }
 

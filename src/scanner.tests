@@ -29,7 +29,7 @@ fn Scanned.rescan(edit self, path: Str) {
     edit links,
     (_, _) => none,
   )
-  @scanner.look_for_restore(@layer, not @scanner.losses.is_empty())
+  @scanner.end_refresh(@layer, not @scanner.losses.is_empty())
 }
 
 fn Scanned.home(self) -> Digest? { stacking.version_in(@layer, Route.to("kits/home"))?.digest }
@@ -91,12 +91,13 @@ test "an ignored file isn't read until it stops being ignored" {
 test "a scan discovers only what isn't ignored" {
   var base = Scanned(1h)
   base.scanner.set_patterns(patterns_of(["ignore kits/", "ignore *.log", "keep game.log"]))
-  base.scanner.forget_discoveries()
+  base.scanner.start_refresh()
   io.remove_tree("base/kits")
   io.save("base/debug.log", "busy")
   io.save("base/game.log", "busy")
   base.rescan("")
-  expect base.scanner.discoveries.keys() == ["game.log"]
+  expect base.scanner.activity.discoveries.keys() == ["game.log"]
+  expect not base.scanner.activity.may_be_restoring
 }
 
 test "a folder that's replaced by a file is a discovery unless both are ignored" {
@@ -107,11 +108,11 @@ test "a folder that's replaced by a file is a discovery unless both are ignored"
   )
   var base = Scanned(1h)
   base.scanner.set_patterns(patterns_of([first, second]))
-  base.scanner.forget_discoveries()
+  base.scanner.start_refresh()
   io.remove_tree("base/kits")
   io.save("base/kits", "now a file")
   base.rescan("")
-  expect base.scanner.discoveries.has("kits") == is_found
+  expect base.scanner.activity.discoveries.has("kits") == is_found
 }
 
 // Starts just after a report, with the ignored files .git/a and .git/b too.
@@ -125,10 +126,10 @@ fn Scanned.with_git() -> Scanned {
 }
 
 fn Scanned.discovers(edit self, action: fn() fails io.Error) -> Bool {
-  @scanner.forget_discoveries()
+  @scanner.start_refresh()
   action()
   @rescan("")
-  not @scanner.discoveries.is_empty()
+  not @scanner.activity.discoveries.is_empty() or @scanner.activity.may_be_restoring
 }
 
 test "work on ignored files counts only while something is gone, and a log's lines never do" {

@@ -42,6 +42,12 @@ pub type Trouble =
   | same_folder(SameFolder)
   | blind_spot(FsError)
 
+// Something that counts for the waits, and that a refresh found.
+pub type Discovery =
+  | path(layer: Text, path: Text)  // a change at this path or below it
+  | restore                        // work that counts because something is gone
+  | new_plan
+
 // Each layer is new, or is one of those before with its touches still to be taken.
 pub spec fn keep_baselines(layers: [Layer], before: [Layer]) -> Bool {
   every layer in layers {
@@ -160,14 +166,15 @@ pub fn Stack.is_being_written(self, layer: Str, path: Str) -> Bool {
   @scanners[layer].problems.get(path) is some(:being_written)
 }
 
-// Returns a notice of each thing that the last refresh found new, unless one has come since.
-pub fn Stack.discoveries(self) -> List<Notice> {
-  var notices = @layers.flat_map(layer => {
-    @scanners[layer.name].discoveries.map(path => Notice.path(layer.name, path, :file, :written))
-  })
+// Returns each thing that the last refresh found new, unless Linux has announced it since.
+pub fn Stack.discoveries(self) -> List<Discovery> {
+  var found: List<Discovery> = if @has_new_plan { [:new_plan] } else { [] }
+  for name, scanner in @scanners {
+    if scanner.activity.may_be_restoring { found.push(:restore) }
+    for path in scanner.activity.discoveries { found.push(:path(name, path)) }
+  }
 
-  if @has_new_plan { notices.push(:stack_file(:written)) }
-  notices
+  found
 }
 
 pub fn Stack.needs_retry(self) -> Bool {
@@ -203,7 +210,7 @@ pub fn Stack.refresh(edit self, edit watches: Watches, open_files: OpenFiles, in
   @has_new_plan = plan != former
   @same_folders = stack_file.same_folders(@file, plan.order)
 
-  for layer in @layers { @scanners[layer.name].forget_discoveries() }
+  for layer in @layers { @scanners[layer.name].start_refresh() }
   @scan(edit watches, open_files)
   if not @links.is_empty() {
     for layer in @layers {
@@ -215,9 +222,7 @@ pub fn Stack.refresh(edit self, edit watches: Watches, open_files: OpenFiles, in
   }
 
   is_anything_gone = @is_anything_gone()
-  for layer in @layers {
-    @scanners[layer.name].look_for_restore(layer, is_anything_gone)
-  }
+  for layer in @layers { @scanners[layer.name].end_refresh(layer, is_anything_gone) }
 
   watches.retain(subject => @has_subject(subject))
 }

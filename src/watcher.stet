@@ -137,7 +137,10 @@ fn Watcher.confirm_arrivals(edit self, view: View) {
 fn plan_of(view: View) -> Plan { Plan { order: view.order, patterns: view.patterns } }
 
 fn Watcher.has_discoveries(self) -> Bool {
-  not @stack.discoveries().all(notice => @is_noise(notice))
+  @stack.discoveries().any(discovery => match discovery {
+    :path(layer, path) => not @stays_open(layer, path)
+    :restore | :new_plan => true
+  })
 }
 
 fn Watcher.wait(edit self, deadline: MonotonicTime) -> Heard {
@@ -171,12 +174,14 @@ fn Watcher.take_notices(edit self, deadline: MonotonicTime) -> Heard {
   }
 }
 
+fn Watcher.is_noise(self, notice: Notice) -> Bool {
+  notice is :path(layer, path, _, :written) and @stays_open(layer, path)
+}
+
 // A file that stays open, such as a log, puts off only the first report. If it has since been
 // closed and read, a write starts a new save, which a scan has to find before the report.
-fn Watcher.is_noise(self, notice: Notice) -> Bool {
-  notice is :path(layer, path, _, :written)
-    and @troubles.has(:in_layer(layer, path, :being_written))
-    and @stack.is_being_written(layer, path)
+fn Watcher.stays_open(self, layer: Str, path: Str) -> Bool {
+  @troubles.has(:in_layer(layer, path, :being_written)) and @stack.is_being_written(layer, path)
 }
 
 fn Watcher.warn_of_new_troubles(edit self) {

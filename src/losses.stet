@@ -1,25 +1,8 @@
-// Helps to tell when layers are being deleted and copied back. Such a job can spend a long time on
-// ignored files, and a report made then would take the rest out of the game. So while anything is
-// gone from a layer, all work on ignored files counts for the waits, except for a log's lines.
-import ./layer { Entry, File, Layer, Stamp }
+// What's gone from a layer: what it had at the last report and lacks now, unless that's ignored.
+import ./layer { Entry, File, Layer }
 import ./names
 import ./patterns { Kind, Patterns }
 
-// A file that grows more slowly than this is taken for a log, and any other for a copy.
-const slowest_copy_bytes_per_ms = 1000
-
-// Growth is averaged over at least this long, since two lines can be written at the same instant.
-const shortest_span = 20ms
-
-// Whether a file has only had some lines added between two looks at it.
-pub fn looks_like_logging(before: Stamp, after: Stamp) -> Bool {
-  span = max(after.changed.moment() - before.changed.moment(), shortest_span)
-  after.inode == before.inode
-    and after.size > before.size
-    and (after.size - before.size) / slowest_copy_bytes_per_ms < span.ms()
-}
-
-// What one layer had at the last report and lacks now, unless that's ignored.
 pub type Losses {
   // A layer that has never been in a report has nothing to lose.
   was_reported: Bool = false,
