@@ -5,6 +5,7 @@ import io
 import system { FsError }
 import unix { ChangeKind }
 import ./activity { Activity }
+import ./agenda { Agenda, Due }
 import ./contents
 import ./layer { Entry, File, Inode, Layer, Stamp }
 import ./links { Links }
@@ -33,19 +34,10 @@ pub fn Problem.possible_kinds(self, layer: Layer, path: Str) -> List<Kind> {
   }
 }
 
-// Reports wait for scans, so a scan takes only this many ignored paths from the backlog, and goes
-// through only this many more inside ignored folders. That takes about 20 ms.
-const ignored_per_scan = 500
-
 pub type Scanner {
   pub readonly root: Path,
   pub readonly problems: Map<Text, Problem>,
-  // The paths to look at in the next scan, each with all that's below it.
-  stale: Set<Text>,
-  // The same for ignored paths, which may take many scans. The newest are last.
-  backlog: Set<Text> = Set(),
-  // How many more entries of ignored folders this scan may go through.
-  allowance: Int = 0,
+  agenda: Agenda = Agenda(),
   writers: Writers,
   // The index has ignored files and folders too, since the files may be hard links.
   patterns: Patterns = Patterns(),
@@ -60,18 +52,14 @@ pub type Scanner {
 pub type OpenFiles = read_now | wait_for_close
 
 pub fn Scanner.new(root: Path) -> Scanner {
-  var scanner = Scanner { root, problems: Map(), stale: Set(), writers: Writers() }
+  var scanner = Scanner { root, problems: Map(), writers: Writers() }
   scanner.mark_stale("")
   scanner
 }
 
-pub fn Scanner.mark_stale(edit self, path: Str) { @stale.add(path) }
+pub fn Scanner.mark_stale(edit self, path: Str) { @agenda.mark_stale(path) }
 
-fn Scanner.schedule(edit self, path: Str, is_ignored: Bool) {
-  if is_ignored { @backlog.add(path) } else { @stale.add(path) }
-}
-
-pub fn Scanner.has_backlog(self) -> Bool { not @backlog.is_empty() }
+pub fn Scanner.has_backlog(self) -> Bool { @agenda.has_backlog() }
 
 pub fn Scanner.set_patterns(edit self, patterns: Patterns) {
   if patterns == @patterns { return }
@@ -82,7 +70,7 @@ pub fn Scanner.set_patterns(edit self, patterns: Patterns) {
 
 pub fn Scanner.note(edit self, path: Str, kind: Kind, change: ChangeKind) {
   is_ignored = @patterns.ignores(path, kind)
-  @schedule(path, is_ignored)
+  @agenda.add(path, is_ignored)
   @activity.note_notice(path, change, is_ignored)
   @writers.note(path, change, Clock.monotonic())
   if kind is :folder and change is :created { @losses.note_new_folder(path) }
@@ -114,7 +102,7 @@ fn Scanner.unreadable_paths(self) -> Set<Text> {
 // Every scan looks at the files that were being written anyway.
 pub fn Scanner.mark_problems_stale(edit self) {
   for path, problem in @problems {
-    if problem.needs_retry() and problem is not :being_written { @stale.add(path) }
+    if problem.needs_retry() and problem is not :being_written { @agenda.mark_stale(path) }
   }
 }
 
@@ -147,15 +135,10 @@ pub fn Scanner.scan(
 
   // Linux announces a close just before the file stops counting as open, so no notice may follow.
   for path, problem in copy @problems {
-    if problem is :being_written { @schedule(path, @patterns.ignores(path, :file)) }
+    if problem is :being_written { @agenda.add(path, @patterns.ignores(path, :file)) }
   }
 
-  @allowance = if open_files is :read_now or is_anything_gone {
-    Int.max_value()
-  } else {
-    ignored_per_scan
-  }
-
+  @agenda.renew_allowance(is_rationed: open_files is :wait_for_close and not is_anything_gone)
   @check_root()
   were_unreadable = @unreadable_paths()
   if @walk(edit layer, watch) is some(pass) {
@@ -283,23 +266,21 @@ fn Scanner.check_root(edit self) {
 fn Scanner.walk(edit self, edit layer: Layer, watch: fn(Str, Path) -> FsError?) -> Pass? {
   claim layer.has_baseline_of(old layer)
 
-  stale = replace(edit @stale, Set())
-  if stale.has("") { @backlog = Set() }  // The walk will come to all of it.
-  due = @take_from_backlog().union(stale)
-  if due.is_empty() { return none }
+  due = @agenda.take_due()
+  if due.paths.is_empty() { return none }
   left_out_before = @forget_problems(due)
-  pass = @visit_all(edit layer, due, stale, watch)
+  pass = @visit_all(edit layer, due, watch)
 
   // Links and special files aren't in the index, so `put` and `remove` don't see them come and go.
   if (pass?.left_out else 0) != left_out_before { @activity.note("", :on_left_out_file) }
   pass
 }
 
-// Forgets the problems at and below these paths. Returns how many links and special files had one.
-fn Scanner.forget_problems(edit self, paths: Set<Text>) -> Int {
+// Forgets the problems that are due for a look. Returns how many links and special files had one.
+fn Scanner.forget_problems(edit self, due: Due) -> Int {
   var left_out = 0
   @problems.retain((path, problem) => {
-    is_forgotten = paths.has(path) or names.is_below_any(path, paths)
+    is_forgotten = due.covers(path)
     if is_forgotten and problem is :not_regular { left_out += 1 }
     not is_forgotten
   })
@@ -311,8 +292,7 @@ fn Scanner.forget_problems(edit self, paths: Set<Text>) -> Int {
 fn Scanner.visit_all(
   edit self,
   edit layer: Layer,
-  due: Set<Text>,
-  take stale: Set<Text>,
+  take due: Due,
   watch: fn(Str, Path) -> FsError?,
 ) -> Pass? {
   claim layer.has_baseline_of(old layer)
@@ -322,31 +302,14 @@ fn Scanner.visit_all(
     return none
   }
 
-  outermost = due.keys().filter(path => not names.is_below_any(path, due))
-  var pass = Pass { top, stale }
+  outermost = due.outermost()
+  var pass = Pass { top, stale: take due.stale }
   for path in outermost {
     // If a path's folder isn't in the index, it's gone, or it's new and will be scanned whole.
     if layer.has_folder(names.split(path).0) { @visit(edit pass, edit layer, path, watch) }
   }
 
   pass
-}
-
-fn Scanner.take_from_backlog(edit self) -> Set<Text> {
-  var taken = Set<Text>()
-  while @has_backlog() and taken.size < @allowance {
-    newest = copy @backlog.key_at(@backlog.size - 1)
-    @backlog.swap_remove(newest)
-    taken.put(newest)
-  }
-
-  taken
-}
-
-// Returns false if it has run out.
-fn Scanner.spend_allowance(edit self) -> Bool {
-  @allowance -= 1
-  @allowance >= 0
 }
 
 fn Scanner.visit(
@@ -391,8 +354,8 @@ fn Scanner.examine(
       @keep_only(edit layer, path, Set.of(children))
       is_ignored = @patterns.ignores(path, :folder)
       for child in children {
-        if is_ignored and not @spend_allowance() {
-          @backlog.put(names.join(path, child))
+        if is_ignored and not @agenda.spend_allowance() {
+          @agenda.put_off(names.join(path, child))
         } else {
           @visit(edit pass, edit layer, names.join(path, child), watch)
         }
@@ -429,7 +392,7 @@ fn Scanner.remove(edit self, edit layer: Layer, path: Str) {
 
   gone = layer.entry_at(path) else return
   if gone is :folder and @patterns.ignores(path, :folder) and not @empty_out(edit layer, path) {
-    @backlog.add(path)
+    @agenda.put_off(path)
     return
   }
 
@@ -443,7 +406,7 @@ fn Scanner.empty_out(edit self, edit layer: Layer, folder: Str) -> Bool {
 
   for name in layer.names_in(folder) {
     path = names.join(folder, name)
-    if not @empty_out(edit layer, path) or not @spend_allowance() { return false }
+    if not @empty_out(edit layer, path) or not @agenda.spend_allowance() { return false }
     layer.remove(path)
   }
 
