@@ -7,32 +7,14 @@ import unix { ChangeKind }
 import ./activity { Activity }
 import ./agenda { Agenda, Due }
 import ./contents
-import ./layer { Entry, File, Inode, Layer, Stamp }
+import ./layer { Entry, File, Inode, Layer }
 import ./links { Links }
 import ./losses { Losses }
 import ./names
 import ./patterns { Kind, Patterns }
+import ./problems { Problem }
+import ./second_look
 import ./writers { Writers }
-
-// Why the index may not match the disk at some path.
-pub type Problem =
-  | missing_layer
-  | unreadable(FsError)
-  | not_regular
-  | being_written
-  | unwatched(FsError)
-
-// Most problems can end without any notice from the system.
-pub fn Problem.needs_retry(self) -> Bool { self is not :not_regular }
-
-// Returns what the thing that has this problem may be.
-pub fn Problem.possible_kinds(self, layer: Layer, path: Str) -> List<Kind> {
-  match (self, layer.entry_at(path)) {
-    (:not_regular, _) | (_, some(:file(_))) => [:file]
-    (_, some(:folder)) => [:folder]
-    else => [:file, :folder]
-  }
-}
 
 pub type Scanner {
   pub readonly root: Path,
@@ -208,46 +190,19 @@ fn Scanner.account_for_unreadable(edit self, edit layer: Layer, were_unreadable:
   }
 }
 
-// Looks at files that have been read, and takes back the reading of any that has since been opened
-// for writing or changed. The next scan tries those again. Returns false if there were any.
+// Takes back the reading of each of these files that's now in doubt, so that the next scan tries it
+// again. Returns false if there were any.
 pub fn Scanner.confirm(edit self, edit layer: Layer, paths: [Text]) -> Bool {
   claim layer.has_baseline_of(old layer)
 
-  if paths.is_empty() { return true }
-
-  // A file that can't be looked at is in doubt too, and the next scan will say what's wrong.
-  looks = {
-    top = io.Folder.open_to_read(@root)
-    cores.map(paths, path => @look_at(top, path) catch _ { Look {} })
-  } catch _ {
-    List.filled(paths.size, Look {})
-  }
-
-  var are_intact = true
-  for at, look in looks {
-    path = paths[at]
-    known = stamp_in(layer, path)
-    if look.is_closed and look.stamp == known { continue }
-
+  doubts = second_look.find_doubts(@root, layer, paths, @writers)
+  for doubt in doubts {
     // The stamp may have changed long ago, so the next scan mustn't take it for a discovery.
-    layer.put(path, :file(File { stamp: look.stamp else known }))
-    @problems[path] = :being_written
-    are_intact = false
+    layer.put(doubt.path, :file(File { stamp: doubt.stamp }))
+    @problems[doubt.path] = :being_written
   }
 
-  are_intact
-}
-
-data Look { stamp: Stamp? = none, is_closed: Bool = false }
-
-fn Scanner.look_at(self, top: io.Folder, path: Str) -> Look {
-  found = file_details.metadata_in(top, path) else return Look {}
-  is_closed = not @writers.has(top, path, found.modified.moment())
-  Look { stamp: contents.stamp_of(found), is_closed }
-}
-
-fn stamp_in(layer: Layer, path: Str) -> Stamp? {
-  if layer.entry_at(path) is some(:file(file)) { file.stamp } else { none }
+  doubts.is_empty()
 }
 
 // No notice says that the layer was replaced if a folder on the way to it can't be watched.

@@ -5,7 +5,8 @@ import system { FsError }
 import ./layer { Layer, has_distinct_names }
 import ./links { Links }
 import ./patterns { Patterns }
-import ./scanner { OpenFiles, Problem, Scanner }
+import ./problems { Problem }
+import ./scanner { OpenFiles, Scanner }
 import ./stack_file { Plan, SameFolder }
 import ./watches { Notice, Subject, Watches }
 import ./writers { Writers }

@@ -2,7 +2,7 @@
 import json
 import printf
 import ./changes { Change }
-import ./scanner { Problem }
+import ./problems { Problem }
 import ./stack { Trouble }
 import ./stacking { Cover }
 import ./view { Batch }
