@@ -7,7 +7,7 @@ pub type Losses {
   // A layer that has never been in a report has nothing to lose.
   was_reported: Bool = false,
   // Each file here counts as unread, so nothing is said of one that's put back.
-  pub readonly lost: Map<Text, Entry> = Map(),
+  lost: Map<Text, Entry> = Map(),
   // What it has now and lacked then.
   gained: Set<Text> = Set(),
   // Where folders may have been made since then, even in place of ones of the same name.
@@ -17,6 +17,12 @@ pub type Losses {
 pub fn Losses.new() -> Losses { Losses {} }
 
 pub fn Losses.is_empty(self) -> Bool { @lost.is_empty() }
+
+// Returns what's gone at or below these paths, with each folder before its entries.
+pub fn Losses.within(self, tops: Set<Text>) -> List<(Text, Entry)> {
+  paths = @lost.keys().filter(path => tops.has(path) or names.is_below_any(path, tops))
+  paths.sorted().map(path => (path, @lost[path]))
+}
 
 pub fn Losses.note_report(edit self) { self = Losses { was_reported: true } }
 

@@ -1,4 +1,6 @@
 // Brings a layer's index up to date with its folder on the disk.
+part scanner/walk, scanner/record, scanner/unreadable
+
 import cores
 import file_details
 import io
@@ -18,9 +20,9 @@ import ./writers { Writers }
 
 pub type Scanner {
   pub readonly root: Path,
-  pub readonly problems: Map<Text, Problem>,
+  pub readonly problems: Map<Text, Problem> = Map(),
   agenda: Agenda = Agenda(),
-  writers: Writers,
+  writers: Writers = Writers(),
   // The index has ignored files and folders too, since the files may be hard links.
   patterns: Patterns = Patterns(),
   // The folder that `root` led to at the last scan.
@@ -34,7 +36,7 @@ pub type Scanner {
 pub type OpenFiles = read_now | wait_for_close
 
 pub fn Scanner.new(root: Path) -> Scanner {
-  var scanner = Scanner { root, problems: Map(), writers: Writers() }
+  var scanner = Scanner { root }
   scanner.mark_stale("")
   scanner
 }
@@ -68,34 +70,11 @@ pub fn Scanner.end_refresh(edit self, layer: Layer, is_anything_gone: Bool) {
   @activity.end_refresh(is_anything_gone)
 }
 
-fn Scanner.new_unreadable_folders(self, layer: Layer) -> List<Text> {
-  @unreadable_paths().keys().filter(path => layer.has_folder(path) and @losses.may_be_new(path))
-}
-
-fn Scanner.unreadable_paths(self) -> Set<Text> {
-  var paths = Set<Text>()
-  for path, problem in @problems {
-    if problem is :unreadable(_) { paths.add(path) }
-  }
-
-  paths
-}
-
 // Every scan looks at the files that were being written anyway.
 pub fn Scanner.mark_problems_stale(edit self) {
   for path, problem in @problems {
     if problem.needs_retry() and problem is not :being_written { @agenda.mark_stale(path) }
   }
-}
-
-// One scan of a layer's open folder.
-type Pass {
-  top: io.Folder,
-  stale: Set<Text>,
-  // The files whose bytes may be new.
-  unread: List<Text> = [],
-  // How many links and special files it has come to.
-  left_out: Int = 0,
 }
 
 // Looks at the names at the stale paths, outside ignored folders, and reads no file.
@@ -162,34 +141,6 @@ fn Scanner.read_files(
   }
 }
 
-// What can't be read keeps the files that it had at the last report, even if a scan saw them go.
-fn Scanner.account_for_unreadable(edit self, edit layer: Layer, were_unreadable: Set<Text>) {
-  claim layer.has_baseline_of(old layer)
-
-  // Nothing is heard of the work in a folder while it can't be read.
-  unreadable = @unreadable_paths()
-  for path in were_unreadable.difference(unreadable) {
-    @losses.note_new_folder(path)
-    @activity.note(path, :in_unreadable_folder)
-  }
-
-  if unreadable.is_empty() { return }
-
-  // Whatever scans have seen in a new folder's place since then belonged to an earlier folder.
-  for folder in @new_unreadable_folders(layer) {
-    if not were_unreadable.has(folder) { @keep_only(edit layer, folder, Set()) }
-  }
-
-  // Sorting puts each folder before its entries.
-  lost =
-    @losses.lost.keys().filter(path => unreadable.has(path) or names.is_below_any(path, unreadable))
-  for path in lost.sorted() {
-    if layer.has_folder(names.split(path).0) and layer.entry_at(path) is none {
-      @put(edit layer, path, @losses.lost[path])
-    }
-  }
-}
-
 // Takes back the reading of each of these files that's now in doubt, so that the next scan tries it
 // again. Returns false if there were any.
 pub fn Scanner.confirm(edit self, edit layer: Layer, paths: [Text]) -> Bool {
@@ -213,181 +164,5 @@ fn Scanner.check_root(edit self) {
     @mark_stale("")
     @activity.note("", :on_game_file)
     @losses.note_new_folder("")
-  }
-}
-
-// Makes the index agree with the disk at the paths that are due, and finds their problems afresh.
-// It leaves alone what it can't examine, and `account_for_unreadable` then decides what that holds.
-fn Scanner.walk(edit self, edit layer: Layer, watch: fn(Str, Path) -> FsError?) -> Pass? {
-  claim layer.has_baseline_of(old layer)
-
-  due = @agenda.take_due()
-  if due.paths.is_empty() { return none }
-  left_out_before = @forget_problems(due)
-  pass = @visit_all(edit layer, due, watch)
-
-  // Links and special files aren't in the index, so `put` and `remove` don't see them come and go.
-  if (pass?.left_out else 0) != left_out_before { @activity.note("", :on_left_out_file) }
-  pass
-}
-
-// Forgets the problems that are due for a look. Returns how many links and special files had one.
-fn Scanner.forget_problems(edit self, due: Due) -> Int {
-  var left_out = 0
-  @problems.retain((path, problem) => {
-    is_forgotten = due.covers(path)
-    if is_forgotten and problem is :not_regular { left_out += 1 }
-    not is_forgotten
-  })
-
-  left_out
-}
-
-// Returns none if the layer's folder can't be opened.
-fn Scanner.visit_all(
-  edit self,
-  edit layer: Layer,
-  take due: Due,
-  watch: fn(Str, Path) -> FsError?,
-) -> Pass? {
-  claim layer.has_baseline_of(old layer)
-
-  top = io.Folder.open_to_read(@root) catch e {
-    @note_failure(edit layer, "", e.reason)
-    return none
-  }
-
-  outermost = due.outermost()
-  var pass = Pass { top, stale: take due.stale }
-  for path in outermost {
-    // If a path's folder isn't in the index, it's gone, or it's new and will be scanned whole.
-    if layer.has_folder(names.split(path).0) { @visit(edit pass, edit layer, path, watch) }
-  }
-
-  pass
-}
-
-fn Scanner.visit(
-  edit self,
-  edit pass: Pass,
-  edit layer: Layer,
-  path: Str,
-  watch: fn(Str, Path) -> FsError?,
-) {
-  claim layer.has_baseline_of(old layer)
-
-  @examine(edit pass, edit layer, path, watch) catch e { @note_failure(edit layer, path, e.reason) }
-}
-
-fn Scanner.examine(
-  edit self,
-  edit pass: Pass,
-  edit layer: Layer,
-  path: Str,
-  watch: fn(Str, Path) -> FsError?,
-) fails io.Error {
-  claim layer.has_baseline_of(old layer)
-
-  found = file_details.metadata_in(pass.top, path) else fail pass.top.error(path, :missing)
-  stamp = contents.stamp_of(found)
-  if names.is_marker(names.split(path).1) { return @put(edit layer, path, :marker(stamp.inode)) }
-
-  match found.kind {
-    :file => {
-      // A file that's stale by its own name is read whatever its stamp says.
-      looks_same = layer.entry_at(path) is some(:file(known))
-        and known.is_unchanged(stamp)
-        and (not known.was_skipped or @patterns.ignores(path, :file))
-      if looks_same and not pass.stale.has(path) { return }
-      @put(edit layer, path, :file(File { stamp }))
-      pass.unread.push(path)
-    }
-    :folder => {
-      if not path.is_empty() { @put(edit layer, path, :folder) }
-      if watch(path, @place_of(path)) is some(reason) { @problems[path] = :unwatched(reason) }
-      children = pass.top.list_names(path)
-      @keep_only(edit layer, path, Set.of(children))
-      is_ignored = @patterns.ignores(path, :folder)
-      for child in children {
-        if is_ignored and not @agenda.spend_allowance() {
-          @agenda.put_off(names.join(path, child))
-        } else {
-          @visit(edit pass, edit layer, names.join(path, child), watch)
-        }
-      }
-    }
-    else => {
-      @remove(edit layer, path)
-      @problems[path] = :not_regular
-      pass.left_out += 1
-    }
-  }
-}
-
-fn Scanner.put(edit self, edit layer: Layer, path: Str, entry: Entry) {
-  claim layer.has_baseline_of(old layer)
-
-  former = layer.entry_at(path)
-  @activity.note_entry(path, former, entry, @patterns)
-  if former?.kind() != entry.kind() {
-    if former is some(gone) { @note_removal(layer, path, gone.kind()) }
-    @losses.note_addition(path, entry.kind())
-  }
-
-  layer.put(path, entry)
-}
-
-fn Scanner.note_removal(edit self, layer: Layer, path: Str, kind: Kind) {
-  @activity.note_difference(path, kind, @patterns)
-  @losses.note_removal(layer, path, @patterns)
-}
-
-fn Scanner.remove(edit self, edit layer: Layer, path: Str) {
-  claim layer.has_baseline_of(old layer)
-
-  gone = layer.entry_at(path) else return
-  if gone is :folder and @patterns.ignores(path, :folder) and not @empty_out(edit layer, path) {
-    @agenda.put_off(path)
-    return
-  }
-
-  @note_removal(layer, path, gone.kind())
-  layer.remove(path)
-}
-
-// Removes what an ignored folder held. Returns false if the allowance runs out first.
-fn Scanner.empty_out(edit self, edit layer: Layer, folder: Str) -> Bool {
-  claim layer.has_baseline_of(old layer)
-
-  for name in layer.names_in(folder) {
-    path = names.join(folder, name)
-    if not @empty_out(edit layer, path) or not @agenda.spend_allowance() { return false }
-    layer.remove(path)
-  }
-
-  true
-}
-
-fn Scanner.keep_only(edit self, edit layer: Layer, folder: Str, present: Set<Text>) {
-  claim layer.has_baseline_of(old layer)
-
-  for name in layer.names_in(folder) {
-    if not present.has(name) { @remove(edit layer, names.join(folder, name)) }
-  }
-}
-
-fn Scanner.place_of(self, path: Str) -> Path {
-  if path.is_empty() { @root } else { @root.inside(path) else panic("the system gave these names") }
-}
-
-fn Scanner.note_failure(edit self, edit layer: Layer, path: Str, reason: FsError) {
-  if reason is not :missing | :not_folder | :link {
-    @problems[path] = :unreadable(reason)
-  } else if path.is_empty() {
-    @keep_only(edit layer, "", Set())
-    @problems[path] = :missing_layer
-  } else {
-    @remove(edit layer, path)
-    @problems.swap_remove(path)
   }
 }
