@@ -1,5 +1,6 @@
 // The event loop. A notice only says where to look, and reports come from what's found there.
 import tasks
+import ./countdown { Countdown, Heard, Recheck }
 import ./large_files { LargeFiles }
 import ./layer { carry_on_from, has_distinct_names }
 import ./output { Format }
@@ -23,15 +24,8 @@ const gathering_time = 20ms
 // What couldn't be read or watched is tried again this often.
 const retry_time = 1s
 
-// While only ignored files are busy, an empty batch catches up with them this often, so that the
-// next report doesn't have to.
-const catching_up_time = 200ms
-
-// What ended a wait. Ignored work has to be scanned too, since it may be a save through a hard
-// link.
-type Heard = nothing | ignored_work | change
-
 type Watcher {
+  timing: Timing,
   stack: Stack,
   watches: Watches,
   // The troubles that there were at the last report, even with ignored files.
@@ -45,7 +39,7 @@ pub fn run(stack_file: Path, timing: Timing, format: Format) {
   claim before Format.print_batch(_, news) { last View.update returned batch and news == batch }
   claim before View.update(_, _) { Format.print_batch.calls.size == View.update.calls.size }
 
-  var watcher = Watcher { stack: Stack.open(stack_file), watches: Watches.open() }
+  var watcher = Watcher { timing, stack: Stack.open(stack_file), watches: Watches.open() }
   watcher.stack.refresh(edit watcher.watches, :read_now, watcher.stack.plan())
   var view = View(edit watcher.stack.layers, watcher.stack.patterns)
   watcher.warn_of_new_troubles()
@@ -60,7 +54,7 @@ pub fn run(stack_file: Path, timing: Timing, format: Format) {
     heard =
       watcher.wait(if watcher.stack.needs_retry() { min(retry_at, rescan_at) } else { rescan_at })
     is_rescan = Clock.monotonic() >= rescan_at
-    watcher.settle(timing, view, large_files, heard, is_rescan)
+    watcher.settle(view, large_files, heard, is_rescan)
     watcher.warn_of_new_troubles()
     format.print_batch(view.update(edit watcher.stack.layers, watcher.stack.patterns))
     if is_rescan { rescan_at = Clock.monotonic() + timing.rescan }
@@ -68,12 +62,10 @@ pub fn run(stack_file: Path, timing: Timing, format: Format) {
   }
 }
 
-// Keeps scanning until the folders are quiet. The quiet has to come after a scan, since nothing is
-// heard from a new folder until a scan has watched it. And a last scan has to confirm it, since
-// nothing is heard from a polled folder, a network disk or a large file that's being copied.
+// Keeps scanning until it's time to report. The quiet has to come after a scan, since nothing is
+// heard from a new folder until a scan has watched it.
 fn Watcher.settle(
   edit self,
-  timing: Timing,
   view: View,
   large_files: LargeFiles,
   take heard: Heard,
@@ -82,45 +74,65 @@ fn Watcher.settle(
   proved require carry_on_from(@stack.layers, view.seen), are_distinct(view.order)
   claim has_distinct_names(@stack.layers) and keep_baselines(@stack.layers, old @stack.layers)
 
-  var latest = Clock.monotonic() + timing.max_wait, quiet_at = Clock.monotonic() + catching_up_time
-  var is_all_ignored = heard is :ignored_work, needs_rescan = is_rescan
+  var countdown = Countdown(Clock.monotonic(), @timing.max_wait, heard, is_rescan)
   loop {
-    if is_all_ignored { latest = Clock.monotonic() + timing.max_wait }
+    countdown.start_round(Clock.monotonic())
     if @gather_notices() { heard = :change }
-
-    // Only a scan that starts after the deadline has all that was done by then.
-    is_overdue = Clock.monotonic() >= latest
-    may_be_last = is_overdue or heard is :nothing
-    if may_be_last {
-      if needs_rescan {
-        @stack.mark_all_stale()
-      } else if not is_all_ignored {
-        @stack.mark_problems_stale()
+    stage = countdown.stage(Clock.monotonic(), heard)
+    match stage {
+      :busy => {
+        @refresh(view)
+        if heard is :change or @has_discoveries() { countdown.put_off(@quiet_at(large_files)) }
+      }
+      :seems_quiet => {
+        if @confirm_quiet(view, countdown.recheck()) { return }
+        countdown.put_off(@quiet_at(large_files))
+      }
+      :overdue => {
+        @refresh(view, countdown.recheck())
+        @confirm_arrivals(view)
+        return
       }
     }
 
-    @stack.refresh(edit @watches, :wait_for_close, plan_of(view))
-    if is_overdue or (may_be_last and not @has_discoveries()) {
-      @confirm_arrivals(view)
-      if is_overdue or not @has_discoveries() { return }
-    }
-
-    if heard is :change or @has_discoveries() {
-      is_all_ignored = false
-      quiet_time = large_files.quiet_time(
-        @stack.layers,
-        @stack.patterns,
-        @stack.is_anything_gone(),
-        timing.settle,
-      )
-      quiet_at = Clock.monotonic() + quiet_time
-    }
-
-    heard = @wait(min(quiet_at, latest))
+    heard = @wait(countdown.deadline())
 
     // A rescan is slow, so it isn't repeated for changes that have now been announced.
-    if may_be_last and not @has_discoveries() { needs_rescan = false }
+    if stage is :seems_quiet and not @has_discoveries() { countdown.end_rescan() }
   }
+}
+
+// Returns when the folders will have been quiet for long enough, if nothing more counts.
+fn Watcher.quiet_at(self, large_files: LargeFiles) -> MonotonicTime {
+  is_anything_gone = @stack.is_anything_gone()
+  time = large_files.quiet_time(@stack.layers, @stack.patterns, is_anything_gone, @timing.settle)
+  Clock.monotonic() + time
+}
+
+fn Watcher.refresh(edit self, view: View, recheck: Recheck = :nothing) {
+  proved require are_distinct(view.order)
+  claim keep_baselines(@stack.layers, old @stack.layers)
+  claim if has_distinct_names(old @stack.layers) { has_distinct_names(@stack.layers) }
+
+  match recheck {
+    :nothing => {}
+    :problems => @stack.mark_problems_stale()
+    :everything => @stack.mark_all_stale()
+  }
+
+  @stack.refresh(edit @watches, :wait_for_close, plan_of(view))
+}
+
+// Nothing is heard from a polled folder, a network disk or a large file that's being copied, so a
+// last scan has to confirm the quiet. Returns false if it finds something new.
+fn Watcher.confirm_quiet(edit self, view: View, recheck: Recheck) -> Bool {
+  proved require carry_on_from(@stack.layers, view.seen), are_distinct(view.order)
+  claim has_distinct_names(@stack.layers) and keep_baselines(@stack.layers, old @stack.layers)
+
+  @refresh(view, recheck)
+  if @has_discoveries() { return false }
+  @confirm_arrivals(view)  // This may scan again.
+  not @has_discoveries()
 }
 
 // A file that's coming into view may have been read long ago, and nothing is heard of a save
@@ -130,12 +142,13 @@ fn Watcher.confirm_arrivals(edit self, view: View) {
   claim has_distinct_names(@stack.layers) and keep_baselines(@stack.layers, old @stack.layers)
 
   if @stack.confirm(view.arrivals(@stack.layers, @stack.patterns)) { return }
-  @stack.refresh(edit @watches, :wait_for_close, plan_of(view))
+  @refresh(view)
   _ = @stack.confirm(view.arrivals(@stack.layers, @stack.patterns))
 }
 
 fn plan_of(view: View) -> Plan { Plan { order: view.order, patterns: view.patterns } }
 
+// Whether the last refresh found something that counts, and that Linux hasn't announced since.
 fn Watcher.has_discoveries(self) -> Bool {
   @stack.discoveries().any(discovery => match discovery {
     :path(layer, path) => not @stays_open(layer, path)
