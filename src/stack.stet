@@ -193,42 +193,65 @@ pub fn Stack.refresh(edit self, edit watches: Watches, open_files: OpenFiles, in
   claim if has_distinct_names(old @layers) { has_distinct_names(@layers) }
 
   @blind_spot = watches.watch_way(:stack_file, @file)
+  @follow_stack_file(open_files, in_use)
+  @scan_layers(edit watches, open_files)
+  watches.retain(subject => @has_subject(subject))
+}
+
+fn Stack.follow_stack_file(edit self, open_files: OpenFiles, in_use: Plan) {
+  proved require are_distinct(in_use.order)
+  claim keep_baselines(@layers, old @layers)
+  claim if has_distinct_names(old @layers) { has_distinct_names(@layers) }
+
   @rejection = none
   @writers.forget_idle(Clock.monotonic())
   former = @plan()
   plan = @read_plan(open_files, in_use.order) catch bad {
     @rejection = bad
-
-    // An order that has yet to be reported may have gone bad since it was read.
-    if former.order == in_use.order or stack_file.same_folders(@file, former.order).is_empty() {
-      copy former
-    } else {
-      copy in_use
-    }
+    @last_good_plan(former, in_use)
   }
 
   @follow(plan)
   @has_new_plan = plan != former
   @same_folders = stack_file.same_folders(@file, plan.order)
-
-  for layer in @layers { @scanners[layer.name].start_refresh() }
-  @scan(edit watches, open_files)
-  if not @links.is_empty() {
-    for layer in @layers {
-      for path in @links.outdated(layer) { @scanners[layer.name].mark_stale(path) }
-    }
-
-    @scan(edit watches, open_files)
-    @links = Links()
-  }
-
-  is_anything_gone = @is_anything_gone()
-  for layer in @layers { @scanners[layer.name].end_refresh(layer, is_anything_gone) }
-
-  watches.retain(subject => @has_subject(subject))
 }
 
-fn Stack.scan(edit self, edit watches: Watches, open_files: OpenFiles) {
+// Returns the plan that was last accepted, unless its order has yet to be reported, and has gone
+// bad since it was read.
+fn Stack.last_good_plan(self, accepted: Plan, in_use: Plan) -> Plan {
+  claim result.order == accepted.order or result.order == in_use.order
+
+  is_good =
+    accepted.order == in_use.order or stack_file.same_folders(@file, accepted.order).is_empty()
+  if is_good { accepted } else { in_use }
+}
+
+fn Stack.scan_layers(edit self, edit watches: Watches, open_files: OpenFiles) {
+  claim @layers.size == old @layers.size
+  claim every at, layer in @layers { layer.has_baseline_of((old @layers)[at]) }
+
+  for layer in @layers { @scanners[layer.name].start_refresh() }
+  @scan_stale_paths(edit watches, open_files)
+  @scan_hard_links(edit watches, open_files)
+  is_anything_gone = @is_anything_gone()
+  for layer in @layers { @scanners[layer.name].end_refresh(layer, is_anything_gone) }
+}
+
+// Looks at the other names of the files that were written to or read.
+fn Stack.scan_hard_links(edit self, edit watches: Watches, open_files: OpenFiles) {
+  claim @layers.size == old @layers.size
+  claim every at, layer in @layers { layer.has_baseline_of((old @layers)[at]) }
+
+  if @links.is_empty() { return }
+  for layer in @layers {
+    for path in @links.outdated(layer) { @scanners[layer.name].mark_stale(path) }
+  }
+
+  @scan_stale_paths(edit watches, open_files)
+  @links = Links()
+}
+
+fn Stack.scan_stale_paths(edit self, edit watches: Watches, open_files: OpenFiles) {
   claim @layers.size == old @layers.size
   claim every at, layer in @layers { layer.has_baseline_of((old @layers)[at]) }
 
