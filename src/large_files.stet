@@ -1,5 +1,9 @@
 // Deleting a large file takes a while, and shows no change meanwhile. That can't be told from the
-// end of a job, so the folders have to be quiet for longer while such a file is gone.
+// end of a job, so the folders have to be quiet for longer while such a file is missing.
+//
+// Being missing isn't the same as being gone (src/losses.stet), in two ways. An ignored file is
+// never gone, but takes as long to delete as any other. And a layer that leaves the stack and comes
+// straight back has a new scanner, which knows of no losses, though the report is still to come.
 import ./layer { File, Layer, entry_in }
 import ./names
 import ./patterns { Patterns }
@@ -17,7 +21,7 @@ spec fn Place.is_large_in(self, layer: Layer, min_bytes: Int) -> Bool {
     and stamp.size >= min_bytes
 }
 
-spec fn Place.is_gone_from(self, layers: [Layer]) -> Bool {
+spec fn Place.is_missing_from(self, layers: [Layer]) -> Bool {
   any layer in layers {
     layer.name == @layer and entry_in(layer.listings, @folder, @name) is not some(:file(_))
   }
@@ -63,29 +67,30 @@ fn large_places(layer: Layer, min_bytes: Int) -> List<Place> {
   places
 }
 
-// Returns how long the folders have to be quiet. A layer that has left the stack doesn't count.
+// Returns how long the folders have to be quiet. A layer that has left the stack doesn't count, and
+// an ignored file counts only while something is gone, like all work on ignored files.
 pub fn LargeFiles.quiet_time(
   self,
   layers: [Layer],
   patterns: Patterns,
-  do_ignored_files_count: Bool,
+  is_anything_gone: Bool,
   settle: Duration,
 ) -> Duration {
-  // A job gets the whole wait while a large file that counts is gone, and nothing else is
+  // A job gets the whole wait while a large file that counts is missing, and nothing else is
   // slowed down.
   claim if any place in @places {
-    place.is_gone_from(layers) and (do_ignored_files_count or not place.is_ignored_by(patterns))
+    place.is_missing_from(layers) and (is_anything_gone or not place.is_ignored_by(patterns))
   } {
     result >= 3s and result >= settle and (result == 3s or result == settle)
   } else {
     result == settle
   }
 
-  is_any_gone = @places.any(place => layers.any(layer => {
+  is_any_missing = @places.any(place => layers.any(layer => {
     layer.name == place.layer
       and layer.entry(place.folder, place.name) is not some(:file(_))
-      and (do_ignored_files_count or not place.is_ignored_by(patterns))
+      and (is_anything_gone or not place.is_ignored_by(patterns))
   }))
 
-  if is_any_gone { max(settle, deleting_time) } else { settle }
+  if is_any_missing { max(settle, deleting_time) } else { settle }
 }

@@ -9,8 +9,8 @@ pub type Format = words | json
 pub fn Format.print_ready(self, view: View) {
   print([
     match self {
-      :words => wording.ready(view.visible_count(), view.order)
-      :json => json_lines.ready(view.visible_count(), view.order)
+      :words => wording.ready(view.visible_count(), view.plan.order)
+      :json => json_lines.ready(view.visible_count(), view.plan.order)
     },
   ])
 }

@@ -5,9 +5,10 @@ import system { FsError }
 import ./layer { Layer, has_distinct_names }
 import ./links { Links }
 import ./patterns { Patterns }
+import ./plan { Plan }
 import ./problems { Problem }
 import ./scanner { OpenFiles, Scanner }
-import ./stack_file { Plan, SameFolder }
+import ./stack_file { SameFolder }
 import ./watches { Notice, Subject, Watches }
 import ./writers { Writers }
 
@@ -94,9 +95,7 @@ fn Stack.follow(edit self, plan: Plan) {
   for name in plan.order { @scanners[name].set_patterns(plan.patterns) }
 }
 
-pub fn Stack.plan(self) -> Plan {
-  Plan { order: @layers.map(layer => layer.name), patterns: @patterns }
-}
+pub fn Stack.plan(self) -> Plan { Plan(@layers, @patterns) }
 
 // Only the order that's already in use may have one folder twice.
 fn Stack.read_plan(self, open_files: OpenFiles, in_use: [Text]) -> Plan {

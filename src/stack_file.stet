@@ -5,10 +5,8 @@ import system
 import ./contents
 import ./layer { Inode }
 import ./patterns { Flaw, Pattern, Patterns, Verdict }
+import ./plan { Plan }
 import ./watches { max_links }
-
-// What a stack file says.
-pub data Plan { order: List<Text>, patterns: Patterns = Patterns() }
 
 pub type Invalid =
   | no_layers

@@ -6,6 +6,7 @@ import ./changes { Change, HiddenEdit, Reported }
 import ./layer { Layer, accounts_for, carry_on_from, has_distinct_names, keeps, more_touches_cover }
 import ./names { Route, is_relative, is_within }
 import ./patterns { Patterns }
+import ./plan { Plan }
 import ./stacking { Standing, version_in, wins }
 
 // What there is to say after some changes to a stack. Changes and edits are sorted by path.
@@ -47,16 +48,15 @@ spec fn Batch.respects_patterns(self, path: Text, before: Route, now: Route) -> 
 }
 
 pub type View {
-  pub readonly order: List<Text>,
-  pub readonly patterns: Patterns,
+  pub readonly plan: Plan,
   paths: Map<Text, Reported>,
   // The layers as they were at the last report.
   pub readonly seen: ProofOnly<List<Layer>>,
 }
-  claim @order == @seen.map(layer => layer.name)
+  claim @plan.order == @seen.map(layer => layer.name)
   // The reports add up to what those layers held, at every path.
   claim every path: Text {
-    if is_relative(path) and @patterns.route_to(path) returns route {
+    if is_relative(path) and @plan.patterns.route_to(path) returns route {
       reported_in(@paths, path).is_current(@seen, route)
     }
   }
@@ -98,12 +98,7 @@ pub fn View.new(edit layers: [Layer], patterns: Patterns) -> View {
     skipping_is_safe(Reported {}, [], layers, touched, path, route)
   }
 
-  View {
-    order: layers.map(layer => layer.name),
-    patterns,
-    paths: reports,
-    seen: proof_only(layers),
-  }
+  View { plan: Plan(layers, patterns), paths: reports, seen: proof_only(layers) }
 }
 
 pub fn View.visible_count(self) -> Int { @paths.count((_, path) => path.visible is not none) }
@@ -179,9 +174,11 @@ fn View.paths_to_look_at(
   }
 
   // New patterns can change any path, as a new layer can.
-  if patterns != @patterns { touched.add("") }
+  if patterns != @plan.patterns { touched.add("") }
   var paths = with_files_below(touched, layers)
-  if layers.map(layer => layer.name) != @order or touched.has("") { paths.extend(@paths.keys()) }
+  if layers.map(layer => layer.name) != @plan.order or touched.has("") {
+    paths.extend(@paths.keys())
+  }
 
   prove every path: Text, route: Route {
     if is_relative(path) and not paths.has(path) and route.leads_to(path) and touched.has("") {
@@ -221,7 +218,7 @@ pub fn View.update(edit self, edit layers: [Layer], patterns: Patterns) -> Batch
         reported_in(old @paths, path),
         now,
         route.ignored_by,
-        layers_at(path, old @order, old @patterns),
+        (old @plan).layers_at(path),
       ) and reported_in(@paths, path).keeps_unread(reported_in(old @paths, path), now)
     }
   }
@@ -231,22 +228,26 @@ pub fn View.update(edit self, edit layers: [Layer], patterns: Patterns) -> Batch
   claim every path: Text {
     if is_relative(path)
         and patterns.route_to(path) returns route
-        and (old @patterns).route_to(path) returns old_route
+        and (old @plan).patterns.route_to(path) returns old_route
         and stacking.resolve(layers, route) returns _ {
       result.respects_patterns(path, old_route, route)
         and (route.ignored_by is none or reported_in(@paths, path).visible is none)
     }
   }
 
-  claim identical(@seen, layers) and @patterns == patterns and are_taken(layers, old layers)
-  claim if @order == old @order { result.new_order is none } else { result.new_order == @order }
+  claim identical(@seen, layers) and @plan.patterns == patterns and are_taken(layers, old layers)
+  claim if @plan.order == old @plan.order {
+    result.new_order is none
+  } else {
+    result.new_order == @plan.order
+  }
 
   touched = take_touched(edit layers)
-  order = layers.map(layer => layer.name)
+  plan = Plan(layers, patterns)
   paths = @paths_to_look_at(touched, layers, patterns)
 
-  var batch = report(edit @paths, paths.keys().sorted(), layers, patterns, @order, @patterns)
-  if order != @order { batch.new_order = order }
+  var batch = report(edit @paths, paths.keys().sorted(), layers, patterns, @plan)
+  if plan.order != @plan.order { batch.new_order = plan.order }
 
   // There was nothing to say about the paths that were left out.
   prove every path: Text, route: Route {
@@ -257,23 +258,17 @@ pub fn View.update(edit self, edit layers: [Layer], patterns: Patterns) -> Batch
           reported_in(old @paths, path),
           now,
           route.ignored_by,
-          layers_at(path, @order, @patterns),
+          @plan.layers_at(path),
         )
       }
     }
   } by {
-    changes.current_has_no_news(reported_in(old @paths, path), layers, route, @order)
+    changes.current_has_no_news(reported_in(old @paths, path), layers, route, @plan.order)
   }
 
-  @order = order
-  @patterns = patterns
+  @plan = plan
   @seen = proof_only(layers)
   batch
-}
-
-// Returns the layers whose files at this path can be in the game.
-fn layers_at(path: Str, order: [Text], patterns: Patterns) -> [Text] {
-  if patterns.ignores(path, :file) { [] } else { order }
 }
 
 // Looks at each of these paths, and brings what's remembered of it up to date.
@@ -282,8 +277,7 @@ fn report(
   paths: [Text],
   layers: [Layer],
   patterns: Patterns,
-  old_order: [Text],
-  old_patterns: Patterns,
+  old_plan: Plan,
 ) -> Batch {
   proved require every at, path in paths { not paths[..at].has(path) }
   claim result.new_order is none
@@ -296,7 +290,7 @@ fn report(
       reported_in(reports, path),
       layers,
       patterns,
-      layers_at(path, old_order, old_patterns),
+      old_plan.layers_at(path),
     )
   }
 
@@ -311,14 +305,14 @@ fn report(
         reported_in(reports, other),
         layers,
         patterns,
-        layers_at(other, old_order, old_patterns),
+        old_plan.layers_at(other),
       )
     }
 
     route = patterns.route_to(path)
     now = stacking.resolve(layers, route)
     before = reports.swap_remove(path) else Reported {}
-    batch.add(path, before, now, route.ignored_by, layers_at(path, old_order, old_patterns))
+    batch.add(path, before, now, route.ignored_by, old_plan.layers_at(path))
     remember(edit reports, path, before.after(now))
     proof changes.looking_catches_up(before, layers, route)
   }

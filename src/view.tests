@@ -16,7 +16,7 @@ fn Game.new() -> Game {
   Game { layers, view }
 }
 
-fn Game.update(edit self) -> Batch { @view.update(edit @layers, @view.patterns) }
+fn Game.update(edit self) -> Batch { @view.update(edit @layers, @view.plan.patterns) }
 
 fn Game.with_lines(edit self, lines: [Text]) -> Batch {
   @view.update(edit @layers, patterns_of(lines))

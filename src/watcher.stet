@@ -5,7 +5,6 @@ import ./large_files { LargeFiles }
 import ./layer { carry_on_from, has_distinct_names }
 import ./output { Format }
 import ./stack { Stack, Trouble, are_distinct, keep_baselines }
-import ./stack_file { Plan }
 import ./view { View }
 import ./watches { Notice, Watches }
 import ./wording
@@ -47,7 +46,7 @@ pub fn run(stack_file: Path, timing: Timing, format: Format) {
 
   var rescan_at = Clock.monotonic() + timing.rescan, retry_at = Clock.monotonic() + retry_time
   while not tasks.is_canceled() {
-    invariant carry_on_from(watcher.stack.layers, view.seen) and are_distinct(view.order)
+    invariant carry_on_from(watcher.stack.layers, view.seen) and are_distinct(view.plan.order)
 
     watcher.stack.note_report()
     large_files = LargeFiles(watcher.stack.layers, timing.large_file_bytes)
@@ -71,7 +70,7 @@ fn Watcher.settle(
   take heard: Heard,
   is_rescan: Bool,
 ) {
-  proved require carry_on_from(@stack.layers, view.seen), are_distinct(view.order)
+  proved require carry_on_from(@stack.layers, view.seen), are_distinct(view.plan.order)
   claim has_distinct_names(@stack.layers) and keep_baselines(@stack.layers, old @stack.layers)
 
   var countdown = Countdown(Clock.monotonic(), @timing.max_wait, heard, is_rescan)
@@ -110,7 +109,7 @@ fn Watcher.quiet_at(self, large_files: LargeFiles) -> MonotonicTime {
 }
 
 fn Watcher.refresh(edit self, view: View, recheck: Recheck = :nothing) {
-  proved require are_distinct(view.order)
+  proved require are_distinct(view.plan.order)
   claim keep_baselines(@stack.layers, old @stack.layers)
   claim if has_distinct_names(old @stack.layers) { has_distinct_names(@stack.layers) }
 
@@ -120,13 +119,13 @@ fn Watcher.refresh(edit self, view: View, recheck: Recheck = :nothing) {
     :everything => @stack.mark_all_stale()
   }
 
-  @stack.refresh(edit @watches, :wait_for_close, plan_of(view))
+  @stack.refresh(edit @watches, :wait_for_close, view.plan)
 }
 
 // Nothing is heard from a polled folder, a network disk or a large file that's being copied, so a
 // last scan has to confirm the quiet. Returns false if it finds something new.
 fn Watcher.confirm_quiet(edit self, view: View, recheck: Recheck) -> Bool {
-  proved require carry_on_from(@stack.layers, view.seen), are_distinct(view.order)
+  proved require carry_on_from(@stack.layers, view.seen), are_distinct(view.plan.order)
   claim has_distinct_names(@stack.layers) and keep_baselines(@stack.layers, old @stack.layers)
 
   @refresh(view, recheck)
@@ -138,15 +137,13 @@ fn Watcher.confirm_quiet(edit self, view: View, recheck: Recheck) -> Bool {
 // A file that's coming into view may have been read long ago, and nothing is heard of a save
 // through a hard link outside the layers. Reading takes time, so a confirmation comes last.
 fn Watcher.confirm_arrivals(edit self, view: View) {
-  proved require carry_on_from(@stack.layers, view.seen), are_distinct(view.order)
+  proved require carry_on_from(@stack.layers, view.seen), are_distinct(view.plan.order)
   claim has_distinct_names(@stack.layers) and keep_baselines(@stack.layers, old @stack.layers)
 
   if @stack.confirm(view.arrivals(@stack.layers, @stack.patterns)) { return }
   @refresh(view)
   _ = @stack.confirm(view.arrivals(@stack.layers, @stack.patterns))
 }
-
-fn plan_of(view: View) -> Plan { Plan { order: view.order, patterns: view.patterns } }
 
 // Whether the last refresh found something that counts, and that Linux hasn't announced since.
 fn Watcher.has_discoveries(self) -> Bool {
