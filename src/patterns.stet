@@ -44,6 +44,9 @@ pub fn Pattern.new(verdict: Verdict, text: Str) -> Pattern {
 
 fn Pattern.matches(self, path: Str, name: Str, kind: Kind) -> Bool {
   if @is_for_folders and kind is :file { return false }
+
+  // The wildcards alone would give the same answer. But the outline is quicker to try, and the
+  // indexes only lead to lines whose outlines fit, so this is what proves that they miss no match.
   if not @outline.fits(if @is_whole_path { path } else { name }) { return false }
   if not @is_whole_path { return glob.matches_wildcard(@wildcards, name) }
 

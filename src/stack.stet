@@ -86,7 +86,7 @@ fn Stack.follow(edit self, plan: Plan) {
       @layers.push(former.swap_remove(at))
     } else {
       @layers.push(Layer(name))
-      @scanners[name] = Scanner(stack_file.folder_of(@file, name))
+      @scanners[name] = Scanner(stack_file.locate(@file, name))
     }
   }
 
@@ -102,9 +102,9 @@ fn Stack.read_plan(self, open_files: OpenFiles, in_use: [Text]) -> Plan {
   bytes = @read_whole(open_files) catch e { fail BadStackFile(@file, "{e.reason}") }
   text = bytes.utf8() else fail BadStackFile(@file, "it isn't UTF-8")
   {
-    plan = stack_file.parse(text)
-    if plan.order != in_use { stack_file.refuse_same_folders(@file, text, plan.order) }
-    plan
+    parsed = stack_file.parse(text)
+    if parsed.plan.order != in_use { parsed.refuse_same_folders(@file) }
+    parsed.plan
   } catch invalid {
     fail BadStackFile(@file, "{invalid}")
   }

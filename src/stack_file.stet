@@ -8,6 +8,9 @@ import ./patterns { Flaw, Pattern, Patterns, Verdict }
 import ./plan { Plan }
 import ./watches { max_links }
 
+// A stack file's plan, and the line that each layer's name is on.
+pub data Parsed { plan: Plan, line_numbers: Map<Text, Int> }
+
 pub type Invalid =
   | no_layers
   | repeated(name: Text, line_number: Int)
@@ -34,14 +37,15 @@ pub Invalid is Shown {
 const byte_order_mark = "\u{feff}"
 const blanks = ascii_set(" \t")
 
-pub fn parse(text: Str) -> Plan {
+pub fn parse(text: Str) -> Parsed {
   // Reports tell layers apart by their names.
   claim if succeeds {
-    every at in 0..result.order.size { not result.order[..at].has(result.order[at]) }
+    every at, name in result.plan.order { not result.plan.order[..at].has(name) }
   }
 
-  var order = List<Text>(), patterns = List<Pattern>()
-  for index, line in trimmed_lines(text) {
+  var order = List<Text>(), patterns = List<Pattern>(), line_numbers = Map<Text, Int>()
+  for index, untrimmed in text.trim_prefix(byte_order_mark).lines() {
+    line = untrimmed.trim()
     if line.is_empty() or line.starts_with("#") { continue }
     if line.has(0) { fail Invalid.not_text(index + 1) }
     pattern = pattern_in(line) catch flaw { fail Invalid.bad_pattern(flaw, index + 1) }
@@ -53,19 +57,16 @@ pub fn parse(text: Str) -> Plan {
     name = without_final_slashes(line)
     if order.has(name) { fail Invalid.repeated(name, index + 1) }
     order.push(name)
+    line_numbers[name] = index + 1
   }
 
   if order.is_empty() { fail Invalid.no_layers }
-  Plan { order, patterns: Patterns(patterns) }
+  Parsed { plan: Plan { order, patterns: Patterns(patterns) }, line_numbers }
 }
 
 fn pattern_in(line: Str) -> Pattern? {
   gap = try line.find_in(blanks)
   Pattern(try Verdict.from_name(line[..gap]), line[gap..].trim())
-}
-
-fn trimmed_lines(text: Str) -> List<Str> {
-  text.trim_prefix(byte_order_mark).lines().map(line => line.trim())
 }
 
 fn without_final_slashes(name: Str) -> Str {
@@ -74,23 +75,21 @@ fn without_final_slashes(name: Str) -> Str {
   rest
 }
 
-// Returns where a layer is. The stack file is the operator's own, so it may name any folder.
-pub fn folder_of(stack_file: Path, name: Str) -> Path {
+// Returns where a name in the stack file leads, or the target of a link that's in its place. The
+// stack file is the operator's own, so it may name any folder.
+pub fn locate(stack_file: Path, name: Str) -> Path {
   text = stack_file.display()
   (parent, file_name) = text.cut_last('/')
   system.any_path(if name.starts_with("/") or file_name is none { name } else { "{parent}/{name}" })
 }
 
-// `order` is what `text` was parsed to.
-pub fn refuse_same_folders(stack_file: Path, text: Str, order: [Text]) {
-  [pair, ..] = same_folders(stack_file, order) else return
-  index = trimmed_lines(text).find_where(line => without_final_slashes(line) == pair.higher)
-    else panic("the order came from this text")
-  fail Invalid.same_folder(pair, index + 1)
+pub fn Parsed.refuse_same_folders(self, stack_file: Path) {
+  [pair, ..] = same_folders(stack_file, @plan.order) else return
+  fail Invalid.same_folder(pair, @line_numbers[pair.higher])
 }
 
 pub fn same_folders(stack_file: Path, order: [Text]) -> List<SameFolder> {
-  pair_up(order, order.map(name => existing_folder(folder_of(stack_file, name))))
+  pair_up(order, order.map(name => existing_folder(locate(stack_file, name))))
 }
 
 // `folders` has the folder that each name leads to, if there is one.
@@ -121,13 +120,13 @@ pub fn without_links(stack_file: Path) -> Path {
   var path = stack_file
   for _ in 0..max_links {
     target = file_details.link_target(path) catch _ { break }  // It's no link.
-    path = folder_of(path, system.decode_file_name(target))
+    path = locate(path, system.decode_file_name(target))
   }
 
   path
 }
 
-expect parse("\u{feff}# 2027\r\nbase/\r\n\n  regions/north america \n").order
+expect parse("\u{feff}# 2027\r\nbase/\r\n\n  regions/north america \n").plan.order
   == ["base", "regions/north america"]
 
 expect parse("base\npatch\nbase/") fails :repeated("base", 3)
@@ -136,11 +135,11 @@ expect parse("base\n\0\0\0") fails :not_text(2)
 expect parse("ignore *.tmp") fails :no_layers
 expect parse("base\n\nignore /") fails :bad_pattern(:bad_name, 3)
 
-expect parse("ignore  old kits/ \nkeep \nignore/\n./keep this\nkeep\t#*#\nIgnore x") == Plan {
+expect parse("ignore  old kits/ \nkeep \nignore/\n./keep this\nkeep\t#*#\nIgnore x").plan == Plan {
   order: ["keep", "ignore", "./keep this", "Ignore x"],
   patterns: Patterns([Pattern(:ignore, "old kits/"), Pattern(:keep, "#*#")]),
 }
 
-expect folder_of("game/stack", "base").display() == "game/base"
-expect folder_of("game/stack", "/art/base").display() == "/art/base"
-expect folder_of("stack", "../base").display() == "../base"
+expect locate("game/stack", "base").display() == "game/base"
+expect locate("game/stack", "/art/base").display() == "/art/base"
+expect locate("stack", "../base").display() == "../base"
