@@ -1,6 +1,7 @@
 // These tests run the real main on a simulated machine.
 import file_details
 import server/scenarios { CommandResult, main_host, run_command, start_command, write_file }
+import ./scenes/helpers/machine { on_machine, with_two_layers }
 
 fn with_game(scene: fn()) {
   scenarios.run(
@@ -82,10 +83,7 @@ test "a stack file that has two names for one folder exits with 2" with scenario
     ("# 2027\nbase\nseason\ncurrent/\n", "line 4: current is already in the stack, as season"),
   )
   with_game(() => {
-    main_host().run_function(() => {
-      file_details.make_symlink("season", "game/current") catch e { panic("{e}") }
-    })
-
+    on_machine(() => file_details.make_symlink("season", "game/current"))
     write_file("game/stack", order)
     process = start_command(command)
     expect process.wait_for_exit(1s) == 2
@@ -102,22 +100,12 @@ test "a reader that goes away ends the tool with 141" with scenarios {
   })
 }
 
-// `files` are in addition to kits/home.png in base and in season.
-fn with_patterns(lines: Str, files: [Str], scene: fn()) {
-  uniforms: List<(Str, [u8])> = [("base/kits/home.png", "red"), ("season/kits/home.png", "stripes")]
-  scenarios.run(main, autostart: false, files: uniforms, () => {
-    write_file("stack", "base\nseason\n{lines}")
-    for path in files { write_file(path, "") }
-    scene()
-  })
-}
-
 test "list and ready leave out the names and paths that are ignored" with scenarios {
   files = [
     "base/raw/a", "base/ui/raw/a", "base/kits/a.psd", "base/kits/A.PSD", "base/kits/old/a.psd",
     "base/ui/lodé.bin", "base/lod10.bin",
   ]
-  with_patterns("ignore /raw\nignore kits/*.psd\nignore lod?.bin", files, () => {
+  with_two_layers("ignore /raw\nignore kits/*.psd\nignore lod?.bin", files, () => {
     expect run_command("list stack").stdout.lines() == [
       "kits/A.PSD from base",
       "kits/home.png from season",
@@ -135,7 +123,7 @@ test "list and ready leave out the names and paths that are ignored" with scenar
 
 test "the last line decides, and why names the outermost folder's pattern" with scenarios {
   files = ["base/game.log", "base/credits.log", "base/raw/credits.log"]
-  with_patterns("ignore raw/\nignore *.log\nkeep credits.log", files, () => {
+  with_two_layers("ignore raw/\nignore *.log\nkeep credits.log", files, () => {
     expect run_command("list stack").stdout == "credits.log from base\nkits/home.png from season\n"
     for path in ["raw/credits.log", "raw/x.log"] {
       expect run_command("why stack {path}")
@@ -148,18 +136,15 @@ test "the last line decides, and why names the outermost folder's pattern" with 
 }
 
 test "why quotes a pattern as it does a name" with scenarios {
-  with_patterns("ignore * copy", [], () => {
+  with_two_layers("ignore * copy", () => {
     expect run_command("why stack 'a copy'").stdout.lines()
       == [`"a copy" isn't in the game`, `"a copy" is ignored by "* copy"`]
   })
 }
 
 test "a marker isn't ignored, and an ignored link gets no warning" with scenarios {
-  with_patterns("ignore .*", ["base/old.png", "season/.wh.old.png", "season/.DS_Store"], () => {
-    main_host().run_function(() => {
-      file_details.make_symlink("kits", "season/.latest") catch e { panic("{e}") }
-    })
-
+  with_two_layers("ignore .*", ["base/old.png", "season/.wh.old.png", "season/.DS_Store"], () => {
+    on_machine(() => file_details.make_symlink("kits", "season/.latest"))
     expect run_command("list stack") == CommandResult { stdout: "kits/home.png from season\n" }
 
     write_file("stack", "base\nseason\nignore .*/")
@@ -168,11 +153,8 @@ test "a marker isn't ignored, and an ignored link gets no warning" with scenario
 }
 
 test "an ignored folder that can't be read gets no warning, but a layer does" with scenarios {
-  with_patterns("ignore .git/\nignore base", ["season/.git/objects/a"], () => {
-    main_host().run_function(() => {
-      file_details.chmod("season/.git", each(0, 0o444)) catch e { panic("{e}") }
-    })
-
+  with_two_layers("ignore .git/\nignore base", ["season/.git/objects/a"], () => {
+    on_machine(() => file_details.chmod("season/.git", each(0, 0o444)))
     expect run_command("list stack") == CommandResult { stdout: "kits/home.png from season\n" }
     main_host().edit_disk(disk => disk.denied = ["base"])
     expect run_command("list stack").stderr == "layerwatch: base: can't be read: access is denied\n"
@@ -188,14 +170,14 @@ test "a broken pattern exits with 2" with scenarios {
     ("ignore a//b", "an empty, . or .. name"),
     ("ignore /", "an empty, . or .. name"),
   )
-  with_patterns(line, [], () => {
+  with_two_layers(line, () => {
     stderr = "layerwatch: stack: line 3: a pattern can't have {flaw}\n"
     expect run_command(command) == CommandResult { exit_code: 2, stderr }
   })
 }
 
 test "why names a folder's marker for each version that it hides" with scenarios {
-  with_patterns("patch", ["patch/kits/.wh..wh..opq"], () => {
+  with_two_layers("patch", ["patch/kits/.wh..wh..opq"], () => {
     stdout = "kits/home.png isn't in the game\n"
       + "season/kits/home.png is hidden by the marker patch/kits/.wh..wh..opq\n"
       + "base/kits/home.png is hidden by the marker patch/kits/.wh..wh..opq\n"
@@ -208,7 +190,7 @@ test "waits that make no sense exit with 2" with scenarios {
     ("--settle 2s --max-wait 1s", "--settle is longer than --max-wait"),
     ("--settle 0ms", "has to be at least 1ms"),
   )
-  with_patterns("", [], () => {
+  with_two_layers("", () => {
     result = run_command("watch stack {options}")
     expect result.exit_code == 2 and result.stdout == "" and result.stderr.contains(message)
   })

@@ -5,16 +5,41 @@ import random
 import server/scenarios { HostProcess, main_host, start_command }
 import ./audit { Audit, Snapshot }
 import ./main
+import ./scenes/helpers/machine { on_machine, place, save, save_patterns, with_two_layers }
 import ./model { Color, Level, Rule, Spot, Tree }
 
 // A running watcher, and how much of its output the test has seen.
 type Session { process: HostProcess, seen: Size = 0 }
 
-fn with_watcher(options: Str = "", scene: fn(edit Session)) {
-  with_program(main.main, options, scene)
+// Starts the watcher, and runs `scene` on its machine, where it can change the files.
+fn watch(options: Str, scene: fn(edit Session) fails io.Error) {
+  var session = Session { process: start_command("watch stack {options}") }
+  expect session.news().lines().size == 1
+  on_machine(() => scene(edit session))
+  expect session.process.exit_code() is none
+  session.process.signal(:kill)
 }
 
-fn with_program(program: concurrent fn() -> u8, options: Str = "", scene: fn(edit Session)) {
+// Watches the game that `with_two_layers` makes.
+fn watch_two_layers(
+  lines: Str,
+  extra_files: [Str] = [],
+  options: Str = "",
+  scene: fn(edit Session) fails io.Error,
+) {
+  with_two_layers(lines, extra_files, () => watch(options, scene))
+}
+
+// Watches a game that has three visible files, one hidden file and no patterns.
+fn watch_three_layers(options: Str = "", scene: fn(edit Session) fails io.Error) {
+  watch_three_layers_by(main.main, options, scene)
+}
+
+fn watch_three_layers_by(
+  program: concurrent fn() -> u8,
+  options: Str,
+  scene: fn(edit Session) fails io.Error,
+) {
   files: List<(Str, [u8])> = [
     ("stack", "base\nseason\npatch\n"),
     ("base/kits/home", "red"),
@@ -22,19 +47,16 @@ fn with_program(program: concurrent fn() -> u8, options: Str = "", scene: fn(edi
     ("season/kits/home", "stripes"),
     ("patch/ball", "gold"),
   ]
-  scenarios.run(program, autostart: false, files: files, () => {
-    var session = Session { process: start_command("watch stack {options}") }
-    expect session.news()
-      == if options == "--json" {
-        `{"event":"ready","files":3,"layers":["base","season","patch"]}` + "\n"
-      } else {
-        "ready 3 files from base < season < patch\n"
-      }
+  ready = if options == "--json" {
+    `{"event":"ready","files":3,"layers":["base","season","patch"]}`
+  } else {
+    "ready 3 files from base < season < patch"
+  }
 
+  scenarios.run(program, autostart: false, files: files, () => watch(options, session => {
+    expect session.process.stdout() == "{ready}\n"
     scene(edit session)
-    expect session.process.exit_code() is none
-    session.process.signal(:kill)
-  })
+  }))
 }
 
 // Returns what the watcher has printed since the last call, after giving it time.
@@ -44,27 +66,13 @@ fn Session.news(edit self, time: Duration = 500ms) -> Text {
   printed[replace(edit @seen, printed.size)..]
 }
 
-fn on_machine(action: fn() fails io.Error) {
-  main_host().run_function(() => action() catch e { panic("the test's own edit failed: {e}") })
-}
-
 fn Session.after(edit self, action: fn() fails io.Error) -> Text {
-  on_machine(action)
+  action()
   @news()
 }
 
-fn place(path: Str) -> Path {
-  here: Path = "."
-  here.inside(path) else panic("tests use plain paths")
-}
-
-fn save(path: Str, contents: Str) {
-  if path.cut_last('/') is (folder, some(_)) { io.make_folders(place(folder), durable: false) }
-  io.save(place(path), contents, durable: false)
-}
-
 test "a day in the life of a uniform" with scenarios {
-  with_watcher(session => {
+  watch_three_layers(session => {
     expect session.after(() => save("base/kits/home", "blue"))
       == "warning base/kits/home is hidden by the file season/kits/home\n"
     expect session.after(() => save("season/kits/home", "hoops"))
@@ -81,7 +89,7 @@ test "a day in the life of a uniform" with scenarios {
 }
 
 test "a marker may be a folder, and removing it uncovers what it hid" with scenarios {
-  with_watcher(session => {
+  watch_three_layers(session => {
     expect session.after(() => save("season/.wh.kits/readme", "no game file"))
       == "removed kits/away, was base, hidden by the marker season/.wh.kits\nreload 1 file\n"
     expect session.after(() => save("base/kits/away", "black"))
@@ -92,7 +100,7 @@ test "a marker may be a folder, and removing it uncovers what it hid" with scena
 }
 
 test "an override that's replaced by a symbolic link is gone" with scenarios {
-  with_watcher(session => {
+  watch_three_layers(session => {
     news = session.after(() => {
       io.remove("season/kits/home")
       file_details.make_symlink("../../patch/ball", "season/kits/home")
@@ -103,7 +111,7 @@ test "an override that's replaced by a symbolic link is gone" with scenarios {
 }
 
 test "a folder that moves to another layer is no reload, and is still watched" with scenarios {
-  with_watcher(session => {
+  watch_three_layers(session => {
     expect session.after(() => io.rename("season/kits", "patch/kits"))
       == "same kits/home from patch, was season\n"
     expect session.after(() => save("patch/kits/third", "pink"))
@@ -112,7 +120,7 @@ test "a folder that moves to another layer is no reload, and is still watched" w
 }
 
 test "a folder that's deleted and slowly copied back is no reload" with scenarios {
-  with_watcher(session => {
+  watch_three_layers(session => {
     news = session.after(() => {
       io.remove_tree("base/kits")
       for _ in 0..10 {
@@ -129,14 +137,12 @@ test "a folder that's deleted and slowly copied back is no reload" with scenario
 
 test "a copy that ends within --max-wait is no reload, even if reading it takes longer"
     with scenarios {
-  with_watcher("--max-wait 2s", session => {
-    on_machine(() => {
-      io.remove_tree("base/kits")
-      save("base/kits/home", "red")
-      main_host().set_disk_fault(:stalled("base/kits/home"))
-      _ = tasks.sleep(100ms)
-      save("base/kits/away", "white")
-    })
+  watch_three_layers("--max-wait 2s", session => {
+    io.remove_tree("base/kits")
+    save("base/kits/home", "red")
+    main_host().set_disk_fault(:stalled("base/kits/home"))
+    _ = tasks.sleep(100ms)
+    save("base/kits/away", "white")
 
     expect session.news(3s) == ""
     main_host().set_disk_fault(:ok)
@@ -157,7 +163,7 @@ fn copy_large_file(path: Str, contents: Str, tenths: Size, bytes_per_tenth: Size
 }
 
 test "copying a large file back isn't taken for a pause" with scenarios {
-  with_watcher(session => {
+  watch_three_layers(session => {
     news = session.after(() => {
       io.remove("base/kits/home")
       io.remove("base/kits/away")
@@ -205,23 +211,21 @@ const copied_files: List<Text> = ["a", "kits/away", "kits/home", "kits/old/home"
 
 fn expect_only_its_difference(copying: Copying) {
   rescan = if copying.medium is :network { "1s" } else { "1h" }
-  with_watcher("--max-wait 6s --rescan {rescan}", session => {
+  watch_three_layers("--max-wait 6s --rescan {rescan}", session => {
     if copying.medium is :out_of_watches { main_host().edit_disk(disk => disk.max_watches = 0) }
-    on_machine(() => for path in copied_files { save("base/{path}", "same") })
+    for path in copied_files { save("base/{path}", "same") }
     _ = session.news(3s + Duration.from_ms(copying.start_ms))
-    on_machine(() => {
-      copying.medium.empty_base()
-      for at, file in copying.files {
-        path = "base/{copied_files[at]}"
-        _ = tasks.sleep(Duration.from_ms(file.pause_ms))
-        copying.medium.copy_in(
-          path,
-          if path == "base/z" { "new" } else { "same" },
-          file.copying_tenths,
-        )
-        if at == copying.slow_file { main_host().set_disk_fault(:stalled(path)) }
-      }
-    })
+    copying.medium.empty_base()
+    for at, file in copying.files {
+      path = "base/{copied_files[at]}"
+      _ = tasks.sleep(Duration.from_ms(file.pause_ms))
+      copying.medium.copy_in(
+        path,
+        if path == "base/z" { "new" } else { "same" },
+        file.copying_tenths,
+      )
+      if at == copying.slow_file { main_host().set_disk_fault(:stalled(path)) }
+    }
 
     _ = tasks.sleep(100ms * Int(copying.reading_tenths))
     main_host().set_disk_fault(:ok)
@@ -246,7 +250,7 @@ test "a scan that lands in an unannounced copy waits for the rest" with scenario
 }
 
 test "a large file that's still being copied puts off only the first report" with scenarios {
-  with_watcher("--max-wait 2s", session => on_machine(() => {
+  watch_three_layers("--max-wait 2s", session => {
     file = io.open_to_write("patch/movie")
     for tenth in 0..40 {
       main_host().edit_disk(disk => disk.write_file("patch/movie", ".".repeat(tenth + 1)))
@@ -256,12 +260,12 @@ test "a large file that's still being copied puts off only the first report" wit
 
     expect session.news(0s) == "changed ball from patch\nreload 1 file\n"
     file.close()
-  }))
+  })
 }
 
 test "an unannounced order that's undone at once isn't reported" with scenarios {
   start = 50ms * each(0..24)
-  with_watcher("--rescan 1s", session => {
+  watch_three_layers("--rescan 1s", session => {
     _ = tasks.sleep(start)
     main_host().edit_disk(disk => disk.write_file("stack", "patch\nseason\nbase\n"))
     _ = tasks.sleep(150ms)
@@ -271,10 +275,10 @@ test "an unannounced order that's undone at once isn't reported" with scenarios 
 }
 
 test "a rescan isn't repeated for a change that's announced while it runs" with scenarios {
-  with_watcher("--rescan 10s", session => {
+  watch_three_layers("--rescan 10s", session => {
     main_host().set_disk_fault(:stalled("base/kits/away"))
     expect session.news(11s) == ""
-    on_machine(() => save("patch/ball", "silver"))
+    save("patch/ball", "silver")
 
     // The rescan has passed base/kits, so only another would see this.
     main_host().edit_disk(disk => disk.write_file("base/kits/third", "pink"))
@@ -285,19 +289,18 @@ test "a rescan isn't repeated for a change that's announced while it runs" with 
 }
 
 test "folders that are never quiet put a report off only until --max-wait" with scenarios {
-  with_watcher("--max-wait 2s", session => {
-    on_machine(
-      () => for _ in 0..23 {
-        save("patch/ball", "silver")
-        _ = tasks.sleep(100ms)
-      }
-    )
+  watch_three_layers("--max-wait 2s", session => {
+    for _ in 0..23 {
+      save("patch/ball", "silver")
+      _ = tasks.sleep(100ms)
+    }
+
     expect session.news(0s) == "changed ball from patch\nreload 1 file\n"
   })
 }
 
 test "a layer that's swapped for another reports only the differences" with scenarios {
-  with_watcher(session => {
+  watch_three_layers(session => {
     news = session.after(() => {
       save("next/ball", "gold")
       save("next/kits/away", "black")
@@ -312,7 +315,7 @@ test "a layer that's swapped for another reports only the differences" with scen
 }
 
 test "a layer that goes away is empty until it comes back" with scenarios {
-  with_watcher(session => {
+  watch_three_layers(session => {
     expect session.after(() => io.remove_tree("season"))
       == "uncovered kits/home from base, was season\nreload 1 file\n"
     expect session.after(() => save("season/kits/home", "hoops"))
@@ -323,7 +326,7 @@ test "a layer that goes away is empty until it comes back" with scenarios {
 }
 
 test "a layer that's a link follows each name on the way to its folder" with scenarios {
-  with_watcher(session => {
+  watch_three_layers(session => {
     linked = session.after(() => {
       save("builds/1/patch/ball", "gold")
       save("builds/2/patch/ball", "silver")
@@ -346,7 +349,7 @@ test "a layer that's a link follows each name on the way to its folder" with sce
 }
 
 test "layers are reordered, dropped and added by editing the stack file" with scenarios {
-  with_watcher(session => {
+  watch_three_layers(session => {
     expect session.after(() => save("stack", "patch\nbase\nseason"))
       == "order patch < base < season\n"
     expect session.after(() => save("stack", "season\nbase"))
@@ -359,7 +362,7 @@ test "layers are reordered, dropped and added by editing the stack file" with sc
 }
 
 test "a broken or missing stack file leaves the order as it was" with scenarios {
-  with_watcher(session => {
+  watch_three_layers(session => {
     expect session.after(() => save("stack", "")) == ""
     expect session.after(() => save("patch/ball", "silver"))
       == "changed ball from patch\nreload 1 file\n"
@@ -374,7 +377,7 @@ test "a broken or missing stack file leaves the order as it was" with scenarios 
 }
 
 test "a second name for a layer's folder leaves the order as it was" with scenarios {
-  with_watcher(session => {
+  watch_three_layers(session => {
     expect session.after(() => save("stack", "base\nseason\npatch\n/here/base")) == ""
     expect session.after(() => save("base/kits/home", "blue"))
       == "warning base/kits/home is hidden by the file season/kits/home\n"
@@ -390,7 +393,7 @@ fn point_current_at(folder: Path) {
 }
 
 test "two layers in use that become one folder are warned about once" with scenarios {
-  with_watcher(session => on_machine(() => {
+  watch_three_layers(session => {
     io.make_folders("empty")
     point_current_at("empty")
     save("stack", "base\nseason\npatch\ncurrent")
@@ -411,7 +414,7 @@ test "two layers in use that become one folder are warned about once" with scena
       "layerwatch: season and current are now the same folder",
       "layerwatch: stack: line 4: current is already in the stack, as season; keeping the last good order",
     ]
-  }))
+  })
 }
 
 // Names for the stack file, and the folder that each leads to, or "" if there's none.
@@ -436,7 +439,7 @@ table Alias       | spelling: Str    | folder: Str {
 test "a stack file becomes the order unless it has a name or an existing folder twice" (
   orders: [[Alias; 3]; 8],
 ) with scenarios {
-  with_watcher(session => on_machine(() => {
+  watch_three_layers(session => {
     point_current_at("season")
     file_details.make_symlink("current", "latest")
     file_details.make_symlink("base/kits", "shelf")
@@ -454,34 +457,34 @@ test "a stack file becomes the order unless it has a name or an existing folder 
         in_use = line
       }
     }
-  }))
+  })
 }
 
 test "an order isn't reported if two of its names have become one folder by then" with scenarios {
   delay = 10ms * each(0..20)
-  with_watcher(session => on_machine(() => {
+  watch_three_layers(session => {
     save("stack", "season\ncurrent")
     _ = tasks.sleep(delay)
     point_current_at("season")
     expect session.news(5s) == ""
     save("base/kits/home", "blue")
     expect session.news() == "warning base/kits/home is hidden by the file season/kits/home\n"
-  }))
+  })
 }
 
 test "a refused order stays refused if its folder is deleted and copied back" with scenarios {
-  with_watcher(session => on_machine(() => {
+  watch_three_layers(session => {
     save("stack", "base\nseason\n./season")
     expect session.news() == ""
     io.remove_tree("season")
     _ = tasks.sleep(100ms)
     save("season/kits/home", "stripes")
     expect session.news(5s) == ""
-  }))
+  })
 }
 
 test "a layer inside another is still watched when the outer one is dropped" with scenarios {
-  with_watcher(session => {
+  watch_three_layers(session => {
     _ = session.after(() => save("stack", "base\nbase/kits"))
     _ = session.after(() => save("stack", "base/kits"))
     expect session.after(() => save("base/kits/home", "blue"))
@@ -490,11 +493,9 @@ test "a layer inside another is still watched when the outer one is dropped" wit
 }
 
 test "a file that can't be read is reported only when it can" with scenarios {
-  with_watcher(session => {
-    on_machine(() => {
-      save("season/kits/home", "hoops")
-      file_details.chmod("season/kits/home", 0)
-    })
+  watch_three_layers(session => {
+    save("season/kits/home", "hoops")
+    file_details.chmod("season/kits/home", 0)
 
     expect session.news(5s) == ""
     expect session.process.stderr()
@@ -506,12 +507,10 @@ test "a file that can't be read is reported only when it can" with scenarios {
 
 test "whichever call to the disk fails, the report is the same" with scenarios {
   calls_before_failure = each(0..60)
-  with_watcher(session => {
-    on_machine(() => {
-      save("next/kits/home", "stripes")
-      save("next/kits/away", "black")
-      _ = io.swap("next", "season")
-    })
+  watch_three_layers(session => {
+    save("next/kits/home", "stripes")
+    save("next/kits/away", "black")
+    _ = io.swap("next", "season")
 
     main_host().edit_disk(disk => disk.failing_calls = [calls_before_failure])
     expect session.news(5s) == "changed kits/away from season, was base\nreload 1 file\n"
@@ -519,11 +518,11 @@ test "whichever call to the disk fails, the report is the same" with scenarios {
 }
 
 test "folders are polled when the system runs out of watches" with scenarios {
-  with_watcher(session => {
+  watch_three_layers(session => {
     main_host().edit_disk(disk => disk.max_watches = 0)
     expect session.after(() => save("patch/boots/left/lace", "1"))
       == "added boots/left/lace from patch\nreload 1 file\n"
-    on_machine(() => save("patch/boots/left/lace", "2"))
+    save("patch/boots/left/lace", "2")
     expect session.news(2s) == "changed boots/left/lace from patch\nreload 1 file\n"
     expect session.process.stderr()
       == "layerwatch: some folders are polled, since fs.inotify.max_user_watches is too low\n"
@@ -531,7 +530,7 @@ test "folders are polled when the system runs out of watches" with scenarios {
 }
 
 test "a link to a layer is polled if it can't be watched" with scenarios {
-  with_watcher(session => {
+  watch_three_layers(session => {
     _ = session.after(() => {
       save("next/ball", "silver")
       io.make_folders("builds")
@@ -540,17 +539,15 @@ test "a link to a layer is polled if it can't be watched" with scenarios {
 
     main_host().edit_disk(disk => disk.max_watches = 0)
     _ = session.after(() => save("stack", "builds/latest"))
-    on_machine(() => {
-      io.remove("builds/latest")
-      file_details.make_symlink("../next", "builds/latest")
-    })
+    io.remove("builds/latest")
+    file_details.make_symlink("../next", "builds/latest")
 
     expect session.news(2s) == "changed ball from builds/latest\nreload 1 file\n"
   })
 }
 
 test "a rescan finds a change that the system didn't announce" with scenarios {
-  with_watcher("--rescan 10s", session => {
+  watch_three_layers("--rescan 10s", session => {
     main_host().edit_disk(disk => disk.files["patch/boots"] = "black")
     expect session.news(5s) == ""
     expect session.news(1m) == "added boots from patch\nreload 1 file\n"
@@ -576,7 +573,7 @@ fn give_away(path: Path) {
 
 test "a slow save is judged only when it's complete, whoever owns the file" with scenarios {
   is_ours = each(true, false)
-  with_watcher(session => {
+  watch_three_layers(session => {
     expect session.after(() => if not is_ours { give_away("patch/ball") }) == ""
     expect session.after(() => save_slowly("patch/ball", "go", "ld")) == ""
     expect session.after(() => save_slowly("patch/ball", "sil", "ver"))
@@ -586,7 +583,7 @@ test "a slow save is judged only when it's complete, whoever owns the file" with
 
 test "another user's save isn't reported early if it began before its folder was watched"
     with scenarios {
-  with_watcher(session => {
+  watch_three_layers(session => {
     news = session.after(() => {
       save("patch/boots/left", "")
       give_away("patch/boots/left")
@@ -598,18 +595,16 @@ test "another user's save isn't reported early if it began before its folder was
 }
 
 test "another user's file is reported within seconds if its close wasn't heard" with scenarios {
-  with_watcher(session => {
-    on_machine(() => {
-      save("patch/boots/left", "black")
-      give_away("patch/boots/left")
-    })
+  watch_three_layers(session => {
+    save("patch/boots/left", "black")
+    give_away("patch/boots/left")
 
     expect session.news(7s) == "added boots/left from patch\nreload 1 file\n"
   })
 }
 
 test "another user's layer is complete when it's moved into place" with scenarios {
-  with_watcher(session => {
+  watch_three_layers(session => {
     news = session.after(() => {
       save("next/kits/home", "hoops")
       give_away("next/kits/home")
@@ -627,21 +622,19 @@ fn Session.restart(edit self) {
 }
 
 test "a file that's open at the start is taken as it stands" with scenarios {
-  with_watcher(session => {
-    on_machine(() => {
-      file = io.open_to_write("patch/ball")
-      fill(file, "red")
-      session.restart()
-      finish(file, :red)
-    })
+  watch_three_layers(session => {
+    file = io.open_to_write("patch/ball")
+    fill(file, "red")
+    session.restart()
+    finish(file, :red)
 
     expect session.news(2s) == ""
   })
 }
 
 test "a file that can't be read at the start has changed once it can" with scenarios {
-  with_watcher(session => {
-    on_machine(() => file_details.chmod("patch/ball", 0))
+  watch_three_layers(session => {
+    file_details.chmod("patch/ball", 0)
     session.restart()
     expect session.after(() => file_details.chmod("patch/ball", 0o644))
       == "changed ball from patch\nreload 1 file\n"
@@ -649,13 +642,13 @@ test "a file that can't be read at the start has changed once it can" with scena
 }
 
 test "half of a stack file isn't taken for a shorter stack" with scenarios {
-  with_watcher(session => {
+  watch_three_layers(session => {
     expect session.after(() => save_slowly("stack", "base\n", "season\npatch\n")) == ""
   })
 }
 
 test "half of a stack file isn't used if the stack file is a link" with scenarios {
-  with_watcher(session => {
+  watch_three_layers(session => {
     _ = session.after(() => {
       io.rename("stack", "2027")
       file_details.make_symlink("2027", "stack")
@@ -690,7 +683,7 @@ test "only a whole stack file is used, wherever it is and whoever owns it" with 
   is_ours = each(true, false)
   order = "patch\nbase\nseason\n"
   cut = each(0, 3, 6, 11)
-  with_watcher(session => on_machine(() => {
+  watch_three_layers(session => {
     path = move_stack_file(way)
     if not is_ours { give_away(path) }
     expect session.news(7s) == ""
@@ -703,21 +696,19 @@ test "only a whole stack file is used, wherever it is and whoever owns it" with 
       fill(file, order[..cut])
       expect session.news(1m) == ""
     }
-  }))
+  })
 }
 
 test "a log that stays open doesn't hold up later reports" with scenarios {
-  with_watcher("--max-wait 5s", session => {
-    on_machine(() => {
-      log = io.open_to_write("patch/log")
-      for tenth in 0..70 {
-        log.add("busy\n")
-        if tenth == 60 { save("patch/ball", "silver") }
-        _ = tasks.sleep(100ms)
-      }
+  watch_three_layers("--max-wait 5s", session => {
+    log = io.open_to_write("patch/log")
+    for tenth in 0..70 {
+      log.add("busy\n")
+      if tenth == 60 { save("patch/ball", "silver") }
+      _ = tasks.sleep(100ms)
+    }
 
-      log.close()
-    })
+    log.close()
 
     expect session.news(0s) == "changed ball from patch\nreload 1 file\n"
     expect session.news() == "added log from patch\nreload 1 file\n"
@@ -725,7 +716,7 @@ test "a log that stays open doesn't hold up later reports" with scenarios {
 }
 
 test "a slow save that's closely followed by another is reported after the second" with scenarios {
-  with_watcher(session => {
+  watch_three_layers(session => {
     news = session.after(() => {
       save_slowly("patch/ball", "sil", "ver")
       _ = tasks.sleep(short_pause)
@@ -737,7 +728,7 @@ test "a slow save that's closely followed by another is reported after the secon
 }
 
 test "an edit through one hard link is seen under the others" with scenarios {
-  with_watcher(session => {
+  watch_three_layers(session => {
     _ = session.after(() => file_details.make_hard_link("base/kits/home", "patch/retro"))
     expect session.after(() => save_slowly("base/kits/home", "ma", "roon")).lines() == [
       "changed retro from patch",
@@ -750,23 +741,21 @@ test "an edit through one hard link is seen under the others" with scenarios {
 test "a file that's being saved through one hard link isn't uncovered under another"
     with scenarios {
   is_ours = each(true, false)
-  with_watcher(session => {
+  watch_three_layers(session => {
     _ = session.after(() => file_details.make_hard_link("base/kits/home", "patch/retro"))
-    on_machine(() => {
-      if not is_ours { give_away("patch/retro") }
-      file = io.open_to_write("patch/retro")
-      fill(file, "r")
-      io.remove("season/kits/home")
-      expect session.news(3s) == ""
-      finish(file, :red)
-    })
+    if not is_ours { give_away("patch/retro") }
+    file = io.open_to_write("patch/retro")
+    fill(file, "r")
+    io.remove("season/kits/home")
+    expect session.news(3s) == ""
+    finish(file, :red)
 
     expect session.news(7s) == "uncovered kits/home from base, was season\nreload 1 file\n"
   })
 }
 
 test "a save through a brand new hard link holds up the file's other names" with scenarios {
-  with_watcher(session => {
+  watch_three_layers(session => {
     news = session.after(() => {
       io.remove("season/kits/home")
       file_details.make_hard_link("base/kits/home", "patch/retro")
@@ -780,7 +769,7 @@ test "a save through a brand new hard link holds up the file's other names" with
 
 test "a file that's made unreadable through one hard link isn't uncovered under another"
     with scenarios {
-  with_watcher(session => {
+  watch_three_layers(session => {
     _ = session.after(() => file_details.make_hard_link("base/kits/home", "patch/retro"))
     expect session.after(() => file_details.chmod("patch/retro", 0)) == ""
     expect session.after(() => io.remove("season/kits/home")) == ""
@@ -790,7 +779,7 @@ test "a file that's made unreadable through one hard link isn't uncovered under 
 }
 
 test "an edit through a hard link is seen even if that link is removed at once" with scenarios {
-  with_watcher(session => {
+  watch_three_layers(session => {
     _ = session.after(() => file_details.make_hard_link("base/kits/away", "patch/retro"))
     news = session.after(() => {
       finish(io.open_to_write("patch/retro"), :blue)
@@ -802,7 +791,7 @@ test "an edit through a hard link is seen even if that link is removed at once" 
 }
 
 test "an edit is seen even through a hard link that's a marker" with scenarios {
-  with_watcher(session => {
+  watch_three_layers(session => {
     expect session.after(() => file_details.make_hard_link("patch/ball", "patch/.wh.boots")) == ""
     expect session.after(() => save_slowly("patch/.wh.boots", "sil", "ver"))
       == "changed ball from patch\nreload 1 file\n"
@@ -811,12 +800,10 @@ test "an edit is seen even through a hard link that's a marker" with scenarios {
 
 test "a rescan finds an edit through a hard link that was never seen" with scenarios {
   link = each("outside", "patch/retro")
-  with_watcher("--rescan 10s", session => {
-    on_machine(() => {
-      file_details.make_hard_link("base/kits/away", place(link))
-      finish(io.open_to_write(place(link)), :green)
-      io.remove(place(link))
-    })
+  watch_three_layers("--rescan 10s", session => {
+    file_details.make_hard_link("base/kits/away", place(link))
+    finish(io.open_to_write(place(link)), :green)
+    io.remove(place(link))
 
     expect session.news(11s) == "changed kits/away from base\nreload 1 file\n"
   })
@@ -835,7 +822,7 @@ test "a file that's being saved through an outside link is uncovered when it's c
     ("r", "ed", "uncovered kits/home from base, was season\nreload 1 file\n"),
     ("str", "ipes", "same kits/home from base, was season\n"),
   )
-  with_watcher(session => on_machine(() => {
+  watch_three_layers(session => {
     file_details.make_hard_link("base/kits/home", "out")
     session.restart()
     file = start_saving_outside("out", first_half)
@@ -845,7 +832,7 @@ test "a file that's being saved through an outside link is uncovered when it's c
     file.close()
     expect session.news(2s) == report
     expect session.news(2m) == ""
-  }))
+  })
 }
 
 // The ways in which base/kits/home can come into view.
@@ -882,7 +869,7 @@ test "a file that comes into view half saved waits for its close, however that h
   is_ours = each(true, false)
   is_save_first = each(true, false)
   max_wait = each("30s", "200ms")
-  with_watcher("--max-wait {max_wait}", session => on_machine(() => {
+  watch_three_layers("--max-wait {max_wait}", session => {
     file_details.make_hard_link("base/kits/home", "out")
     if not is_ours { give_away("out") }
     unveiling.prepare()
@@ -899,11 +886,11 @@ test "a file that comes into view half saved waits for its close, however that h
     finish(file, :blue)
     expect about_home(session.news(7s)) is [line] and line.contains("kits/home from base")
     expect session.news(2m) == ""
-  }))
+  })
 }
 
 test "a hidden file that's been open since the start is uncovered when it's closed" with scenarios {
-  with_watcher(session => on_machine(() => {
+  watch_three_layers(session => {
     file = io.open_to_write("base/kits/home")
     fill(file, "bl")
     session.restart()
@@ -911,33 +898,33 @@ test "a hidden file that's been open since the start is uncovered when it's clos
     expect session.news(10s) == ""
     finish(file, :blue)
     expect session.news() == "uncovered kits/home from base, was season\nreload 1 file\n"
-  }))
+  })
 }
 
 test "a save through an outside link that's already over decides what's uncovered" with scenarios {
-  with_watcher(session => on_machine(() => {
+  watch_three_layers(session => {
     file_details.make_hard_link("base/kits/home", "out")
     session.restart()
     main_host().edit_disk(disk => disk.write_file("out", "stripes"))
     io.remove("season/kits/home")
     expect session.news(1s) == "same kits/home from base, was season\n"
     expect session.news(2m) == "" and session.process.stderr() == ""
-  }))
+  })
 }
 
 test "a new link to a file doesn't put off its report" with scenarios {
   link = each("out", "patch/retro")
-  with_watcher("--settle 2s", session => on_machine(() => {
+  watch_three_layers("--settle 2s", session => {
     save("season/boots", "red")
     _ = tasks.sleep(short_pause)
     file_details.make_hard_link("season/boots", place(link))
     expect session.news(2.5s).starts_with("added boots from season\n")
-  }))
+  })
 }
 
 test "whichever call to the disk fails, a half-saved file isn't uncovered" with scenarios {
   calls_before_failure = each(0..150)
-  with_watcher(session => on_machine(() => {
+  watch_three_layers(session => {
     file_details.make_hard_link("base/kits/home", "out")
     session.restart()
     file = start_saving_outside("out", "r")
@@ -946,12 +933,12 @@ test "whichever call to the disk fails, a half-saved file isn't uncovered" with 
     expect session.news(10s) == ""
     finish(file, :red)
     expect session.news(2s) == "uncovered kits/home from base, was season\nreload 1 file\n"
-  }))
+  })
 }
 
 test "a file in a folder that can't be read is uncovered when it can" with scenarios {
   folder = each("base", "base/kits")
-  with_watcher(session => {
+  watch_three_layers(session => {
     expect session.after(() => file_details.chmod(place(folder), 0)) == ""
     expect session.after(() => io.remove("season/kits/home")) == ""
     expect session.news(5s) == ""
@@ -1079,7 +1066,7 @@ fn Studio.act(edit self, action: Action) {
 
 test "each batch matches the model, with hard links and unfinished saves" (rounds: Rounds)
     with scenarios {
-  with_watcher("--json", session => on_machine(() => {
+  watch_three_layers("--json", session => {
     // Few drawn rounds would get as far as editing a link that they had made themselves.
     file_details.make_hard_link("base/kits/home", "patch/b")
     _ = session.news()
@@ -1090,12 +1077,12 @@ test "each batch matches the model, with hard links and unfinished saves" (round
       for action in actions { studio.act(action) }
       expected.check(session.news(2s).lines().map(line => "{line}"), studio.snapshot())
     }
-  }))
+  })
 }
 
 test "no edit sends the game to a file that's half saved through an outside link" (rounds: Rounds)
     with scenarios {
-  with_watcher("--json", session => on_machine(() => {
+  watch_three_layers("--json", session => {
     for path in ["patch/b", "patch/a/a", "patch/a/.wh.b"] { save(path, "gold") }
     hidden = ["base/kits/home", "base/b", "base/a/b", "season/b", "season/a/a"]
     for at, path in hidden {
@@ -1116,18 +1103,29 @@ test "no edit sends the game to a file that's half saved through an outside link
     }
 
     for file in take open_files { file.close() }
-  }))
+  })
 }
 
 // In these tests a file that holds "green" or "stripes" is large, and one that holds "blue" isn't.
 // test/movies.py has the real sizes.
 const large_file_bytes = 5
 
-fn watch_small_movies(settle: Duration, max_wait: Duration, format: Format) -> u8 {
-  run("stack", Timing { settle, max_wait, rescan: 1h, large_file_bytes }, format) catch _ {
-    return 1
-  }
+fn watch_small_movies(
+  settle: Duration = 200ms,
+  max_wait: Duration = 30s,
+  format: Format = :words,
+  scene: fn(edit Session) fails io.Error,
+) {
+  timing = Timing { settle, max_wait, rescan: 1h, large_file_bytes }
+  watch_three_layers_by(
+    () => run_with(timing, format),
+    if format is :json { "--json" } else { "" },
+    scene,
+  )
+}
 
+fn run_with(timing: Timing, format: Format) -> u8 {
+  run("stack", timing, format) catch _ { return 1 }
   0
 }
 
@@ -1158,7 +1156,7 @@ test "a job may pause for 3 s while a large file is gone, and otherwise for --se
   rule: Rule?,
 ) with scenarios {
   settle = if is_patient { 4s } else { 500ms }
-  with_program(() => watch_small_movies(settle, 1h, :json), "--json", session => on_machine(() => {
+  watch_small_movies(settle, 1h, :json, session => {
     var studio = Studio { order: ["base", "season", "patch"] }
     if rule is some(drawn) {
       studio.patterns = [drawn.line, "keep /step", "ignore *.mov"]
@@ -1184,85 +1182,49 @@ test "a job may pause for 3 s while a large file is gone, and otherwise for --se
       lines = session.news(600ms).lines().map(line => "{line}")
       expected.check(lines, studio.snapshot(), studio.patterns)
     }
-  }))
+  })
 }
 
 test "--max-wait ends the wait for a large file" with scenarios {
-  with_program(
-    () => watch_small_movies(200ms, 1s, :words),
-    session => {
-      on_machine(() => io.remove("base/kits/away"))
-      expect session.news(900ms) == ""
-      expect session.news(200ms) == "removed kits/away, was base\nreload 1 file\n"
-    },
-  )
+  watch_small_movies(max_wait: 1s, session => {
+    io.remove("base/kits/away")
+    expect session.news(900ms) == ""
+    expect session.news(200ms) == "removed kits/away, was base\nreload 1 file\n"
+  })
 }
 
 test "a layer that leaves the stack isn't waited for, even if it's deleted" with scenarios {
   is_deleted = each(true, false)
-  with_program(
-    () => watch_small_movies(200ms, 30s, :words),
-    session => {
-      expect session.after(() => if is_deleted { io.remove_tree("season") }) == ""
-      expect session.after(() => save("stack", "base\npatch"))
-        == "order base < patch\nuncovered kits/home from base, was season\nreload 1 file\n"
-    },
-  )
+  watch_small_movies(session => {
+    expect session.after(() => if is_deleted { io.remove_tree("season") }) == ""
+    expect session.after(() => save("stack", "base\npatch"))
+      == "order base < patch\nuncovered kits/home from base, was season\nreload 1 file\n"
+  })
 }
 
 test "a large file is waited for if its layer leaves the stack and comes straight back"
     with scenarios {
-  with_program(
-    () => watch_small_movies(200ms, 30s, :words),
-    session => on_machine(() => {
-      save("stack", "base\npatch")
-      _ = tasks.sleep(100ms)
-      io.remove_tree("season")
-      save("stack", "base\nseason\npatch")
-      expect session.news(2s) == ""
-      save("season/kits/home", "stripes")
-      expect session.news(5s) == ""
-    }),
-  )
+  watch_small_movies(session => {
+    save("stack", "base\npatch")
+    _ = tasks.sleep(100ms)
+    io.remove_tree("season")
+    save("stack", "base\nseason\npatch")
+    expect session.news(2s) == ""
+    save("season/kits/home", "stripes")
+    expect session.news(5s) == ""
+  })
 }
 
 test "a new pattern ends the wait for a large file that it ignores" with scenarios {
-  with_program(
-    () => watch_small_movies(200ms, 30s, :words),
-    session => {
-      expect session.after(() => io.remove("base/kits/away")) == ""
-      expect session.after(() => save("stack", "base\nseason\npatch\nignore away"))
-        == "removed kits/away, was base, ignored by away\nreload 1 file\n"
-    },
-  )
-}
-
-fn save_patterns(lines: Str) { save("stack", "base\nseason\n{lines}") }
-
-// Starts with kits/home.png in base and in season, and with `extra_files`.
-fn with_patterns(
-  lines: Str,
-  extra_files: [Str] = [],
-  options: Str = "",
-  scene: fn(edit Session) fails io.Error,
-) {
-  files: List<(Str, [u8])> = [("base/kits/home.png", "red"), ("season/kits/home.png", "stripes")]
-  scenarios.run(main.main, autostart: false, files: files, () => {
-    on_machine(() => {
-      save_patterns(lines)
-      for path in extra_files { save(path, "draft") }
-    })
-
-    var session = Session { process: start_command("watch stack {options}") }
-    expect session.news().lines().size == 1
-    on_machine(() => scene(edit session))
-    expect session.process.exit_code() is none
-    session.process.signal(:kill)
+  watch_small_movies(session => {
+    expect session.after(() => io.remove("base/kits/away")) == ""
+    expect session.after(() => save("stack", "base\nseason\npatch\nignore away"))
+      == "removed kits/away, was base, ignored by away\nreload 1 file\n"
   })
 }
 
 test "git's and an editor's files are no news, until one is moved onto a game path" with scenarios {
-  with_patterns("ignore .git/\nignore *.tmp\nignore *~", session => {
+  watch_two_layers("ignore .git/\nignore *.tmp\nignore *~", session => {
     save("season/.git/objects/a", "blob")
     expect session.news() == ""
     for (layer, report) in [
@@ -1282,7 +1244,7 @@ test "git's and an editor's files are no news, until one is moved onto a game pa
 }
 
 test "an ignored file that's moved while it's open is reported when it's closed" with scenarios {
-  with_patterns("ignore *.tmp", session => {
+  watch_two_layers("ignore *.tmp", session => {
     file = io.open_to_write("season/a.tmp")
     fill(file, "bl")
     expect session.news(10s) == "" and session.process.stderr() == ""
@@ -1294,7 +1256,7 @@ test "an ignored file that's moved while it's open is reported when it's closed"
 }
 
 test "a pattern that's added and taken out makes one batch each time" with scenarios {
-  with_patterns("", ["base/raw", "season/raw/a.psd"], session => {
+  watch_two_layers("", ["base/raw", "season/raw/a.psd"], session => {
     save_patterns("ignore raw/")
     expect session.news().lines() == [
       "uncovered raw from base",
@@ -1321,7 +1283,7 @@ test "a pattern that's added and taken out makes one batch each time" with scena
 }
 
 test "a file that stops being ignored is added once it's saved" with scenarios {
-  with_patterns("ignore *.png", session => {
+  watch_two_layers("ignore *.png", session => {
     expect session.process.stdout() == "ready 0 files from base < season\n"
     save("base/kits/home.png", "blue")
     file = io.open_to_write("season/kits/home.png")
@@ -1339,7 +1301,7 @@ test "a file that stops being ignored is added once it's saved" with scenarios {
 
 test "a link or an unreadable file is warned about only once it isn't ignored" with scenarios {
   locked = each("season/raw", "season/raw/a.psd")
-  with_patterns("ignore raw/\nignore latest", ["season/raw/a.psd"], session => {
+  watch_two_layers("ignore raw/\nignore latest", ["season/raw/a.psd"], session => {
     file_details.chmod(place(locked), 0)
     file_details.make_symlink("kits", "base/latest")
     expect session.news(5s) == "" and session.process.stderr() == ""
@@ -1357,7 +1319,7 @@ test "a link or an unreadable file is warned about only once it isn't ignored" w
 
 test "a broken pattern leaves the order and the patterns as they were" with scenarios {
   order = each("base\nseason", "season\nbase")
-  with_patterns("ignore *.tmp", session => {
+  watch_two_layers("ignore *.tmp", session => {
     save("stack", "{order}\nignore **/*.tmp")
     expect session.news() == ""
     save("season/a.tmp", "blue")
@@ -1369,7 +1331,7 @@ test "a broken pattern leaves the order and the patterns as they were" with scen
 
 test "patterns go with an order that's refused before it's reported" with scenarios {
   delay = 50ms * each(0..4)
-  with_patterns("", session => {
+  watch_two_layers("", session => {
     save("stack", "season\ncurrent\nignore *.png")
     _ = tasks.sleep(delay)
     point_current_at("season")
@@ -1378,7 +1340,7 @@ test "patterns go with an order that's refused before it's reported" with scenar
 }
 
 test "the last good patterns are used while two layers in use are one folder" with scenarios {
-  with_patterns("current", session => {
+  watch_two_layers("current", session => {
     point_current_at("season")
     expect session.news() == "same kits/home.png from current, was season\n"
     save_patterns("current\nignore *.png")
@@ -1390,7 +1352,7 @@ test "the last good patterns are used while two layers in use are one folder" wi
 
 test "a pattern that's undone at once isn't reported, even if it's unannounced" with scenarios {
   start = 50ms * each(0..24)
-  with_patterns("", options: "--rescan 1s", session => {
+  watch_two_layers("", options: "--rescan 1s", session => {
     _ = tasks.sleep(start)
     main_host().edit_disk(disk => disk.write_file("stack", "base\nseason\nignore *.png"))
     _ = tasks.sleep(150ms)
@@ -1401,7 +1363,7 @@ test "a pattern that's undone at once isn't reported, even if it's unannounced" 
 
 test "a save through an ignored hard link counts under the file's other names" with scenarios {
   is_removed = each(true, false)
-  with_patterns("ignore *~", session => {
+  watch_two_layers("ignore *~", session => {
     file_details.make_hard_link("season/kits/home.png", "base/home~")
     expect session.news() == ""
     save_slowly("base/home~", "do", "ts")
@@ -1413,7 +1375,7 @@ test "a save through an ignored hard link counts under the file's other names" w
 test "work in an ignored folder keeps a layer that's being replaced from being reported"
     with scenarios {
   is_polled = each(false, true)
-  with_patterns("ignore .git/", session => {
+  watch_two_layers("ignore .git/", session => {
     if is_polled { main_host().edit_disk(disk => disk.max_watches = 0) }
     io.remove_tree("season")
     for object in 0..40 {
@@ -1429,7 +1391,7 @@ test "work in an ignored folder keeps a layer that's being replaced from being r
 test "a layer is no reload if its ignored files are slow to delete and to copy back"
     with scenarios {
   objects = List.filled_by(20, number => "season/.git/{number}")
-  with_patterns("ignore .git/", session => {
+  watch_two_layers("ignore .git/", session => {
     for object in objects { save(object, "blob") }
     save("base/ball", "gold")
     save("season/.wh.ball", "")
@@ -1451,7 +1413,7 @@ test "a layer is no reload if its ignored files are slow to delete and to copy b
 }
 
 test "an ignored log that stays open puts off no report" with scenarios {
-  with_patterns("ignore *.log", options: "--max-wait 5s", session => {
+  watch_two_layers("ignore *.log", options: "--max-wait 5s", session => {
     log = io.open_to_write("base/game.log")
     for tenth in 0..70 {
       log.add("busy\n")
@@ -1476,7 +1438,7 @@ test "each batch matches the model while the patterns are edited too" (
   first_rule: Rule,
   rounds: PatternRounds,
 ) with scenarios {
-  with_watcher("--json", session => on_machine(() => {
+  watch_three_layers("--json", session => {
     var studio = Studio { order: ["base", "season", "patch"], patterns: [first_rule.line] }
     studio.save_stack()
     for path in ["base/a/a/b", "base/b", "season/a/a", "season/a/b"] { save(path, "red") }
@@ -1494,13 +1456,13 @@ test "each batch matches the model while the patterns are edited too" (
       lines = session.news(2s).lines().map(line => "{line}")
       expected.check(lines, studio.snapshot(), studio.patterns)
     }
-  }))
+  })
 }
 
 test "an ignored log that only scans find doesn't put off a save" with scenarios {
   medium = each(Medium.out_of_watches, Medium.network)
   options = if medium is :network { "--rescan 1s" } else { "" }
-  with_patterns("ignore *.log", options: options, session => {
+  watch_two_layers("ignore *.log", options: options, session => {
     if medium is :out_of_watches { main_host().edit_disk(disk => disk.max_watches = 0) }
     io.make_folders("season/new")
     expect session.news() == ""
@@ -1556,7 +1518,7 @@ test "saves and new orders are reported after --settle while ignored files are b
     with scenarios {
   chore = each(Chore.all)
   start = 500ms + 37ms * each(0..7)
-  with_patterns(busy_patterns, session => {
+  watch_two_layers(busy_patterns, session => {
     var work = Busywork { chore }
     expect session.news_during(edit work, start) == ""
     for (path, contents, report) in [
@@ -1581,7 +1543,7 @@ test "saves and new orders are reported after --settle while ignored files are b
 test "an override that goes waits for work on ignored files, but not for a log" with scenarios {
   chore = each(Chore.all)
   is_swapped = each(false, true)
-  with_patterns(busy_patterns, session => {
+  watch_two_layers(busy_patterns, session => {
     var work = Busywork { chore }
     io.make_folders("next")
     expect session.news_during(edit work) == ""
@@ -1598,7 +1560,7 @@ test "an override that goes waits for work on ignored files, but not for a log" 
 
 test "a layer that's all back is reported while ignored files are busy" with scenarios {
   chore = each(Chore.all)
-  with_patterns(busy_patterns, session => {
+  watch_two_layers(busy_patterns, session => {
     var work = Busywork { chore }
     io.remove_tree("season")
     _ = tasks.sleep(short_pause)
@@ -1608,7 +1570,7 @@ test "a layer that's all back is reported while ignored files are busy" with sce
 }
 
 test "a log that a keep line brings back puts off the report" with scenarios {
-  with_patterns("ignore *.log\nkeep game.log", session => {
+  watch_two_layers("ignore *.log\nkeep game.log", session => {
     var work = Busywork { chore: :appending }
     expect session.news_during(edit work) == ""
     save("season/kits/home.png", "blue")
@@ -1620,7 +1582,7 @@ test "a log that a keep line brings back puts off the report" with scenarios {
 
 test "a new pattern quiets a log that's already running" with scenarios {
   chore = each(Chore.all)
-  with_patterns("", session => {
+  watch_two_layers("", session => {
     var work = Busywork { chore }
     expect session.news_during(edit work) == ""
     save("season/kits/home.png", "blue")
@@ -1635,7 +1597,7 @@ test "ignored files don't start the clock for --max-wait" with scenarios {
   chore = each(Chore.all)
   start = 1.7s + 50ms * each(0..5)
   (max_wait, pause) = each(("2s", 600ms), ("1s", 900ms))
-  with_patterns(busy_patterns, options: "--settle 1s --max-wait {max_wait}", session => {
+  watch_two_layers(busy_patterns, options: "--settle 1s --max-wait {max_wait}", session => {
     var work = Busywork { chore }
     expect session.news_during(edit work, start) == ""
     save("season/kits/home.png", "blue")
@@ -1646,7 +1608,7 @@ test "ignored files don't start the clock for --max-wait" with scenarios {
 }
 
 test "saves through an ignored hard link put off a report until --max-wait" with scenarios {
-  with_patterns("ignore *.log", options: "--max-wait 2s", session => {
+  watch_two_layers("ignore *.log", options: "--max-wait 2s", session => {
     file_details.make_hard_link("season/kits/home.png", "season/game.log")
     expect session.news() == ""
     var work = Busywork { chore: :appending }
@@ -1658,7 +1620,7 @@ test "saves through an ignored hard link put off a report until --max-wait" with
 test "folders are still polled and rescanned while ignored files are busy" with scenarios {
   medium = each(Medium.out_of_watches, Medium.network)
   options = if medium is :network { "--rescan 1s" } else { "" }
-  with_patterns(busy_patterns, options: options, session => {
+  watch_two_layers(busy_patterns, options: options, session => {
     var work = Busywork { chore: :appending }
     if medium is :out_of_watches { main_host().edit_disk(disk => disk.max_watches = 0) }
     io.make_folders("base/new")
@@ -1669,7 +1631,7 @@ test "folders are still polled and rescanned while ignored files are busy" with 
 }
 
 fn expect_timely_batches(chore: Chore, rule: Rule, rounds: Rounds) {
-  with_watcher("--json", session => on_machine(() => {
+  watch_three_layers("--json", session => {
     patterns: List<Text> = [rule.line, "keep /step", "ignore *.log", "ignore .git/"]
     var studio = Studio { order: ["base", "season", "patch"], patterns }, work = Busywork { chore }
     studio.save_stack()
@@ -1694,7 +1656,7 @@ fn expect_timely_batches(chore: Chore, rule: Rule, rounds: Rounds) {
 
       expected.check(news.lines().map(line => "{line}"), studio.snapshot(), patterns)
     }
-  }))
+  })
 }
 
 test "each batch is on time and matches the model while ignored files are busy" (
@@ -1719,7 +1681,7 @@ const old_removed = "removed old.png, was season\nreload 1 file\n"
 
 test "an ignored log in a layer's new folder puts off neither a removal nor a save" with scenarios {
   is_link = each(true, false)
-  with_patterns("ignore *.log", ["season/old.png"], session => {
+  watch_two_layers("ignore *.log", ["season/old.png"], session => {
     var work = Busywork { chore: :appending_while_open }
     if is_link {
       io.rename("season", "v1")
@@ -1787,7 +1749,7 @@ test "no ignored log puts off a removal or a save, however the file went" (loggi
     with scenarios {
   removal = each(Removal.all)
   extra_files = ["season/old.png", "next/kits/home.png"]
-  with_patterns("ignore *.log\nignore logs/", extra_files, session => {
+  watch_two_layers("ignore *.log\nignore logs/", extra_files, session => {
     save("next/kits/home.png", "stripes")
     var log: io.File? = none
     layer = if logging.is_in_base { "base" } else { "season" }
@@ -1808,7 +1770,7 @@ test "no ignored log puts off a removal or a save, however the file went" (loggi
 
 test "an ignored movie that's being copied isn't taken for a log" with scenarios {
   bytes = each(60_000, 200_000)
-  with_patterns("ignore *.mov", session => {
+  watch_two_layers("ignore *.mov", session => {
     io.remove_tree("season")
     io.make_folders("season")
     movie = io.open_to_write("season/take.mov")
@@ -1843,7 +1805,7 @@ fn empty_git(layer: Str) {
 
 test "two layers that are restored together are no reload" with scenarios {
   layers = each(["base", "season"], ["season", "base"])
-  with_patterns("ignore .git/", ["base/ball.png"], session => {
+  watch_two_layers("ignore .git/", ["base/ball.png"], session => {
     for layer in layers { fill_git(layer) }
     for layer in layers {
       empty_git(layer)
@@ -1861,7 +1823,7 @@ test "two layers that are restored together are no reload" with scenarios {
 }
 
 test "a layer that's restored into a folder that its log kept is no reload" with scenarios {
-  with_patterns(busy_patterns, session => {
+  watch_two_layers(busy_patterns, session => {
     fill_git("season")
     io.remove_tree("season/kits")
     save("season/game.log", "busy\n")
@@ -1954,7 +1916,7 @@ fn Restoring.carry_out(self) {
 }
 
 fn expect_only_the_restores_difference(job: Restoring) {
-  with_patterns("ignore .git/\nignore cache/\nignore *.mov", session => {
+  watch_two_layers("ignore .git/\nignore cache/\nignore *.mov", session => {
     for layer in ["base", "season"] {
       for piece in Piece.all { piece.copy_to(layer) }
     }
@@ -1985,20 +1947,17 @@ test "a poll that finds a private folder opened up isn't taken for a pause" with
 }
 
 test "deleting an ignored movie isn't taken for the end of a restore" with scenarios {
-  with_program(
-    () => watch_small_movies(200ms, 30s, :words),
-    session => on_machine(() => {
-      save("stack", "base\nseason\npatch\nignore *.mov")
-      save("patch/take.mov", "a long reel")
-      expect session.news() == ""
-      io.remove("patch/ball")
-      io.remove("patch/take.mov")
-      expect session.news(2s) == ""
-      save("patch/take.mov", "a long reel")
-      save("patch/ball", "gold")
-      expect session.news(5s) == ""
-    }),
-  )
+  watch_small_movies(session => {
+    save("stack", "base\nseason\npatch\nignore *.mov")
+    save("patch/take.mov", "a long reel")
+    expect session.news() == ""
+    io.remove("patch/ball")
+    io.remove("patch/take.mov")
+    expect session.news(2s) == ""
+    save("patch/take.mov", "a long reel")
+    save("patch/ball", "gold")
+    expect session.news(5s) == ""
+  })
 }
 
 // The simulated machine only enforces the owner's modes, so a folder that nobody may read stands in
@@ -2008,7 +1967,7 @@ fn lock(folder: Str) { file_details.chmod(place(folder), 0) }
 fn unlock(folder: Str) { file_details.chmod(place(folder), 0o755) }
 
 test "a layer that comes back unreadable keeps its files until it can be read" with scenarios {
-  with_patterns("", ["season/old.png"], session => {
+  watch_two_layers("", ["season/old.png"], session => {
     io.remove_tree("season")
     _ = tasks.sleep(100ms)
     save("season/kits/home.png", "stripes")
@@ -2064,7 +2023,7 @@ fn Lockout.carry_out(self) {
 }
 
 fn expect_silence_until_unlocked(files: Placements, lockouts: Lockouts) {
-  with_watcher("--json", session => on_machine(() => {
+  watch_three_layers("--json", session => {
     var studio = Studio { order: ["base", "season", "patch"] }
     for lockout in lockouts {
       for (level, spot, color) in files { studio.act(:replace(level, spot, color)) }
@@ -2077,7 +2036,7 @@ fn expect_silence_until_unlocked(files: Placements, lockouts: Lockouts) {
       unlock(lockout.folder())
       expected.check(session.news(2s).lines().map(line => "{line}"), studio.snapshot())
     }
-  }))
+  })
 }
 
 test "nothing is said of a folder that comes back unreadable, until it can be read" (
@@ -2101,7 +2060,7 @@ test "a hidden file that came and went before its folder was locked gets no warn
 }
 
 test "a folder that comes back with only its names readable keeps what's in them" with scenarios {
-  with_patterns("", session => {
+  watch_two_layers("", session => {
     io.remove_tree("season")
     _ = tasks.sleep(100ms)
     save("season/kits/home.png", "stripes")
@@ -2111,7 +2070,7 @@ test "a folder that comes back with only its names readable keeps what's in them
 }
 
 test "a removal doesn't wait for an old folder that can't be read" with scenarios {
-  with_patterns("", ["season/old.png"], session => {
+  watch_two_layers("", ["season/old.png"], session => {
     lock("season/kits")
     io.remove("season/old.png")
     expect session.news() == old_removed
@@ -2119,7 +2078,7 @@ test "a removal doesn't wait for an old folder that can't be read" with scenario
 }
 
 test "a removal waits for a new folder that can't be read, but only once" with scenarios {
-  with_patterns("", ["season/old.png"], "--max-wait 2s", session => {
+  watch_two_layers("", ["season/old.png"], "--max-wait 2s", session => {
     io.make_folders("base/private", durable: false)
     lock("base/private")
     io.remove("season/old.png")
@@ -2132,7 +2091,7 @@ test "a removal waits for a new folder that can't be read, but only once" with s
 
 test "a slow save waits for --settle, whenever in a scan it ends" with scenarios {
   start = 1s + 4ms * each(0..70)
-  with_patterns(busy_patterns, session => {
+  watch_two_layers(busy_patterns, session => {
     var work = Busywork { chore: :appending }
     file = io.open_to_write("season/kits/home.png")
     fill(file, "bl")
@@ -2157,18 +2116,23 @@ fn Session.news_during_cleanup(edit self, edit files: List<Text>, time: Duration
 const cached_files: List<Text> = List.filled_by(100, number => "base/cache/{number}")
 
 test "a removal waits for a cleanup of ignored files, but only until --max-wait" with scenarios {
-  with_patterns("ignore cache/", cached_files.map(path => path[..]), "--max-wait 2s", session => {
-    var files = copy cached_files
-    expect session.news_during_cleanup(edit files, 500ms) == ""
-    io.remove("season/kits/home.png")
-    expect session.news_during_cleanup(edit files, 1.9s) == ""
-    expect session.news_during_cleanup(edit files, 1.1s) == home_uncovered
-  })
+  watch_two_layers(
+    "ignore cache/",
+    cached_files.map(path => path[..]),
+    "--max-wait 2s",
+    session => {
+      var files = copy cached_files
+      expect session.news_during_cleanup(edit files, 500ms) == ""
+      io.remove("season/kits/home.png")
+      expect session.news_during_cleanup(edit files, 1.9s) == ""
+      expect session.news_during_cleanup(edit files, 1.1s) == home_uncovered
+    },
+  )
 }
 
 test "a layer that leaves the stack doesn't wait for a cleanup, since nothing is gone"
     with scenarios {
-  with_patterns("ignore cache/", cached_files.map(path => path[..]), session => {
+  watch_two_layers("ignore cache/", cached_files.map(path => path[..]), session => {
     var files = copy cached_files
     expect session.news_during_cleanup(edit files, 500ms) == ""
     save("stack", "base\nignore cache/")
@@ -2177,7 +2141,7 @@ test "a layer that leaves the stack doesn't wait for a cleanup, since nothing is
 }
 
 test "a save doesn't wait for a new folder that can't be read" with scenarios {
-  with_patterns("", session => {
+  watch_two_layers("", session => {
     io.make_folders("base/private", durable: false)
     lock("base/private")
     save("season/kits/home.png", "blue")
@@ -2188,7 +2152,7 @@ test "a save doesn't wait for a new folder that can't be read" with scenarios {
 
 test "a layer that's swapped for an unreadable one keeps its files until it can be read"
     with scenarios {
-  with_patterns("", session => {
+  watch_two_layers("", session => {
     save("next/kits/home.png", "blue")
     lock("next")
     io.rename("season", "old")
