@@ -5,7 +5,10 @@ import random
 import server/scenarios { HostProcess, main_host, start_command }
 import ./audit { Audit, Snapshot }
 import ./main
-import ./scenes/helpers/machine { on_machine, place, save, save_patterns, with_two_layers }
+import ./scenes/helpers/machine {
+  fail_disk_call_after, lock, on_machine, place, run_out_of_watches, save, save_patterns, unlock,
+  with_two_layers, write_unannounced,
+}
 import ./model { Color, Level, Rule, Spot, Tree }
 
 // A running watcher, and how much of its output the test has seen.
@@ -154,7 +157,7 @@ test "a copy that ends within --max-wait is no reload, even if reading it takes 
 fn copy_large_file(path: Str, contents: Str, tenths: Size, bytes_per_tenth: Size = 1) {
   file = io.open_to_write(place(path))
   for tenth in 0..tenths {
-    main_host().edit_disk(disk => disk.write_file(path, ".".repeat((tenth + 1) * bytes_per_tenth)))
+    write_unannounced(path, ".".repeat((tenth + 1) * bytes_per_tenth))
     _ = tasks.sleep(100ms)
   }
 
@@ -188,7 +191,7 @@ fn Medium.empty_base(self) {
 
 fn Medium.copy_in(self, path: Str, contents: Str, tenths: Size) {
   if self is :network {
-    main_host().edit_disk(disk => disk.write_file(path, contents))
+    write_unannounced(path, contents)
   } else {
     io.make_folders(place(path.cut_last('/').0))
     copy_large_file(path, contents, tenths)
@@ -212,7 +215,7 @@ const copied_files: List<Text> = ["a", "kits/away", "kits/home", "kits/old/home"
 fn expect_only_its_difference(copying: Copying) {
   rescan = if copying.medium is :network { "1s" } else { "1h" }
   watch_three_layers("--max-wait 6s --rescan {rescan}", session => {
-    if copying.medium is :out_of_watches { main_host().edit_disk(disk => disk.max_watches = 0) }
+    if copying.medium is :out_of_watches { run_out_of_watches() }
     for path in copied_files { save("base/{path}", "same") }
     _ = session.news(3s + Duration.from_ms(copying.start_ms))
     copying.medium.empty_base()
@@ -253,7 +256,7 @@ test "a large file that's still being copied puts off only the first report" wit
   watch_three_layers("--max-wait 2s", session => {
     file = io.open_to_write("patch/movie")
     for tenth in 0..40 {
-      main_host().edit_disk(disk => disk.write_file("patch/movie", ".".repeat(tenth + 1)))
+      write_unannounced("patch/movie", ".".repeat(tenth + 1))
       if tenth == 30 { save("patch/ball", "silver") }
       _ = tasks.sleep(100ms)
     }
@@ -267,9 +270,9 @@ test "an unannounced order that's undone at once isn't reported" with scenarios 
   start = 50ms * each(0..24)
   watch_three_layers("--rescan 1s", session => {
     _ = tasks.sleep(start)
-    main_host().edit_disk(disk => disk.write_file("stack", "patch\nseason\nbase\n"))
+    write_unannounced("stack", "patch\nseason\nbase\n")
     _ = tasks.sleep(150ms)
-    main_host().edit_disk(disk => disk.write_file("stack", "base\nseason\npatch\n"))
+    write_unannounced("stack", "base\nseason\npatch\n")
     expect session.news(3s) == ""
   })
 }
@@ -281,7 +284,7 @@ test "a rescan isn't repeated for a change that's announced while it runs" with 
     save("patch/ball", "silver")
 
     // The rescan has passed base/kits, so only another would see this.
-    main_host().edit_disk(disk => disk.write_file("base/kits/third", "pink"))
+    write_unannounced("base/kits/third", "pink")
     main_host().set_disk_fault(:ok)
     expect session.news(5s) == "changed ball from patch\nreload 1 file\n"
     expect session.news(10s) == "added kits/third from base\nreload 1 file\n"
@@ -495,12 +498,12 @@ test "a layer inside another is still watched when the outer one is dropped" wit
 test "a file that can't be read is reported only when it can" with scenarios {
   watch_three_layers(session => {
     save("season/kits/home", "hoops")
-    file_details.chmod("season/kits/home", 0)
+    lock("season/kits/home")
 
     expect session.news(5s) == ""
     expect session.process.stderr()
       == "layerwatch: season/kits/home: can't be read: access is denied\n"
-    expect session.after(() => file_details.chmod("season/kits/home", 0o644))
+    expect session.after(() => unlock("season/kits/home"))
       == "changed kits/home from season\nreload 1 file\n"
   })
 }
@@ -512,14 +515,14 @@ test "whichever call to the disk fails, the report is the same" with scenarios {
     save("next/kits/away", "black")
     _ = io.swap("next", "season")
 
-    main_host().edit_disk(disk => disk.failing_calls = [calls_before_failure])
+    fail_disk_call_after(calls_before_failure)
     expect session.news(5s) == "changed kits/away from season, was base\nreload 1 file\n"
   })
 }
 
 test "folders are polled when the system runs out of watches" with scenarios {
   watch_three_layers(session => {
-    main_host().edit_disk(disk => disk.max_watches = 0)
+    run_out_of_watches()
     expect session.after(() => save("patch/boots/left/lace", "1"))
       == "added boots/left/lace from patch\nreload 1 file\n"
     save("patch/boots/left/lace", "2")
@@ -537,7 +540,7 @@ test "a link to a layer is polled if it can't be watched" with scenarios {
       file_details.make_symlink("../patch", "builds/latest")
     })
 
-    main_host().edit_disk(disk => disk.max_watches = 0)
+    run_out_of_watches()
     _ = session.after(() => save("stack", "builds/latest"))
     io.remove("builds/latest")
     file_details.make_symlink("../next", "builds/latest")
@@ -548,7 +551,7 @@ test "a link to a layer is polled if it can't be watched" with scenarios {
 
 test "a rescan finds a change that the system didn't announce" with scenarios {
   watch_three_layers("--rescan 10s", session => {
-    main_host().edit_disk(disk => disk.files["patch/boots"] = "black")
+    write_unannounced("patch/boots", "black")
     expect session.news(5s) == ""
     expect session.news(1m) == "added boots from patch\nreload 1 file\n"
   })
@@ -634,10 +637,9 @@ test "a file that's open at the start is taken as it stands" with scenarios {
 
 test "a file that can't be read at the start has changed once it can" with scenarios {
   watch_three_layers(session => {
-    file_details.chmod("patch/ball", 0)
+    lock("patch/ball")
     session.restart()
-    expect session.after(() => file_details.chmod("patch/ball", 0o644))
-      == "changed ball from patch\nreload 1 file\n"
+    expect session.after(() => unlock("patch/ball")) == "changed ball from patch\nreload 1 file\n"
   })
 }
 
@@ -771,9 +773,9 @@ test "a file that's made unreadable through one hard link isn't uncovered under 
     with scenarios {
   watch_three_layers(session => {
     _ = session.after(() => file_details.make_hard_link("base/kits/home", "patch/retro"))
-    expect session.after(() => file_details.chmod("patch/retro", 0)) == ""
+    expect session.after(() => lock("patch/retro")) == ""
     expect session.after(() => io.remove("season/kits/home")) == ""
-    expect session.after(() => file_details.chmod("patch/retro", 0o644))
+    expect session.after(() => unlock("patch/retro"))
       == "uncovered kits/home from base, was season\nreload 1 file\n"
   })
 }
@@ -812,7 +814,7 @@ test "a rescan finds an edit through a hard link that was never seen" with scena
 // The simulated machine would announce an ordinary write under all the file's names, unlike Linux.
 fn start_saving_outside(link: Str, first_half: Str) -> io.File {
   file = io.open_to_write(place(link))
-  main_host().edit_disk(disk => disk.write_file(link, first_half))
+  write_unannounced(link, first_half)
   file
 }
 
@@ -905,7 +907,7 @@ test "a save through an outside link that's already over decides what's uncovere
   watch_three_layers(session => {
     file_details.make_hard_link("base/kits/home", "out")
     session.restart()
-    main_host().edit_disk(disk => disk.write_file("out", "stripes"))
+    write_unannounced("out", "stripes")
     io.remove("season/kits/home")
     expect session.news(1s) == "same kits/home from base, was season\n"
     expect session.news(2m) == "" and session.process.stderr() == ""
@@ -929,7 +931,7 @@ test "whichever call to the disk fails, a half-saved file isn't uncovered" with 
     session.restart()
     file = start_saving_outside("out", "r")
     io.remove("season/kits/home")
-    main_host().edit_disk(disk => disk.failing_calls = [calls_before_failure])
+    fail_disk_call_after(calls_before_failure)
     expect session.news(10s) == ""
     finish(file, :red)
     expect session.news(2s) == "uncovered kits/home from base, was season\nreload 1 file\n"
@@ -939,10 +941,10 @@ test "whichever call to the disk fails, a half-saved file isn't uncovered" with 
 test "a file in a folder that can't be read is uncovered when it can" with scenarios {
   folder = each("base", "base/kits")
   watch_three_layers(session => {
-    expect session.after(() => file_details.chmod(place(folder), 0)) == ""
+    expect session.after(() => lock(folder)) == ""
     expect session.after(() => io.remove("season/kits/home")) == ""
     expect session.news(5s) == ""
-    expect session.after(() => file_details.chmod(place(folder), 0o755))
+    expect session.after(() => unlock(folder))
       == "uncovered kits/home from base, was season\nreload 1 file\n"
   })
 }
@@ -965,7 +967,11 @@ type Actions = List<Action> where it.size <= 6
 type Rounds = List<Actions> where it.size <= 12
 
 // The people who change the files, and the saves that they haven't finished.
-type Studio { order: List<Text>, patterns: List<Text> = [], open_files: List<io.File> = [] }
+type Studio {
+  order: List<Text> = ["base", "season", "patch"],
+  patterns: List<Text> = [],
+  open_files: List<io.File> = [],
+}
 
 // This is long enough for a scan, and too short for a report.
 const short_pause = 50ms
@@ -979,6 +985,14 @@ fn Studio.snapshot(self) -> Snapshot {
 
     (layer, tree)
   })
+}
+
+// Starts from the game as it is now.
+fn Studio.audit(self) -> Audit { Audit(@snapshot(), @patterns) }
+
+// `news` has to be the one batch that the model expects for the edits since the last check.
+fn Studio.check(self, edit expected: Audit, news: Str) {
+  expected.check(news.lines().map(line => "{line}"), @snapshot(), @patterns)
 }
 
 fn Studio.file(self, nth: u8) -> Text? {
@@ -1071,11 +1085,11 @@ test "each batch matches the model, with hard links and unfinished saves" (round
     file_details.make_hard_link("base/kits/home", "patch/b")
     _ = session.news()
 
-    var studio = Studio { order: ["base", "season", "patch"] }
-    var expected = Audit(studio.snapshot())
+    var studio = Studio {}
+    var expected = studio.audit()
     for actions in rounds {
       for action in actions { studio.act(action) }
-      expected.check(session.news(2s).lines().map(line => "{line}"), studio.snapshot())
+      studio.check(edit expected, session.news(2s))
     }
   })
 }
@@ -1091,15 +1105,15 @@ test "no edit sends the game to a file that's half saved through an outside link
     }
 
     _ = session.news()
-    var studio = Studio { order: ["base", "season", "patch"] }
-    var expected = Audit(studio.snapshot()), open_files = List<io.File>()
+    var studio = Studio {}
+    var expected = studio.audit(), open_files = List<io.File>()
     for at in 0..hidden.size {
       open_files.push(start_saving_outside("out{at}", audit.half_saved))
     }
 
     for actions in rounds {
       for action in actions { studio.act(action) }
-      expected.check(session.news(2s).lines().map(line => "{line}"), studio.snapshot())
+      studio.check(edit expected, session.news(2s))
     }
 
     for file in take open_files { file.close() }
@@ -1157,7 +1171,7 @@ test "a job may pause for 3 s while a large file is gone, and otherwise for --se
 ) with scenarios {
   settle = if is_patient { 4s } else { 500ms }
   watch_small_movies(settle, 1h, :json, session => {
-    var studio = Studio { order: ["base", "season", "patch"] }
+    var studio = Studio {}
     if rule is some(drawn) {
       studio.patterns = [drawn.line, "keep /step", "ignore *.mov"]
       for layer in studio.order { save("{layer}/take.mov", "green") }
@@ -1165,7 +1179,7 @@ test "a job may pause for 3 s while a large file is gone, and otherwise for --se
       _ = session.news(5s)
     }
 
-    var expected = Audit(studio.snapshot(), studio.patterns), step = 0
+    var expected = studio.audit(), step = 0
     for actions in rounds {
       reported = studio.snapshot()
       for action in actions {
@@ -1179,8 +1193,7 @@ test "a job may pause for 3 s while a large file is gone, and otherwise for --se
         expect session.news(wait - 300ms) == ""
       }
 
-      lines = session.news(600ms).lines().map(line => "{line}")
-      expected.check(lines, studio.snapshot(), studio.patterns)
+      studio.check(edit expected, session.news(600ms))
     }
   })
 }
@@ -1302,7 +1315,7 @@ test "a file that stops being ignored is added once it's saved" with scenarios {
 test "a link or an unreadable file is warned about only once it isn't ignored" with scenarios {
   locked = each("season/raw", "season/raw/a.psd")
   watch_two_layers("ignore raw/\nignore latest", ["season/raw/a.psd"], session => {
-    file_details.chmod(place(locked), 0)
+    lock(locked)
     file_details.make_symlink("kits", "base/latest")
     expect session.news(5s) == "" and session.process.stderr() == ""
     save_patterns("")
@@ -1312,7 +1325,7 @@ test "a link or an unreadable file is warned about only once it isn't ignored" w
       "layerwatch: {locked}: can't be read: access is denied",
     ]
 
-    file_details.chmod(place(locked), 0o755)
+    unlock(locked)
     expect session.news(2s) == "added raw/a.psd from season\nreload 1 file\n"
   })
 }
@@ -1354,9 +1367,9 @@ test "a pattern that's undone at once isn't reported, even if it's unannounced" 
   start = 50ms * each(0..24)
   watch_two_layers("", options: "--rescan 1s", session => {
     _ = tasks.sleep(start)
-    main_host().edit_disk(disk => disk.write_file("stack", "base\nseason\nignore *.png"))
+    write_unannounced("stack", "base\nseason\nignore *.png")
     _ = tasks.sleep(150ms)
-    main_host().edit_disk(disk => disk.write_file("stack", "base\nseason"))
+    write_unannounced("stack", "base\nseason")
     expect session.news(3s) == ""
   })
 }
@@ -1376,7 +1389,7 @@ test "work in an ignored folder keeps a layer that's being replaced from being r
     with scenarios {
   is_polled = each(false, true)
   watch_two_layers("ignore .git/", session => {
-    if is_polled { main_host().edit_disk(disk => disk.max_watches = 0) }
+    if is_polled { run_out_of_watches() }
     io.remove_tree("season")
     for object in 0..40 {
       save("season/.git/{object}", "blob")
@@ -1439,13 +1452,13 @@ test "each batch matches the model while the patterns are edited too" (
   rounds: PatternRounds,
 ) with scenarios {
   watch_three_layers("--json", session => {
-    var studio = Studio { order: ["base", "season", "patch"], patterns: [first_rule.line] }
+    var studio = Studio { patterns: [first_rule.line] }
     studio.save_stack()
     for path in ["base/a/a/b", "base/b", "season/a/a", "season/a/b"] { save(path, "red") }
     file_details.make_hard_link("season/a/a", "patch/b")
     _ = session.news()
 
-    var expected = Audit(studio.snapshot(), studio.patterns)
+    var expected = studio.audit()
     for actions in rounds {
       for (action, rule) in actions {
         studio.act(action)
@@ -1453,8 +1466,7 @@ test "each batch matches the model while the patterns are edited too" (
         studio.save_stack()
       }
 
-      lines = session.news(2s).lines().map(line => "{line}")
-      expected.check(lines, studio.snapshot(), studio.patterns)
+      studio.check(edit expected, session.news(2s))
     }
   })
 }
@@ -1463,12 +1475,12 @@ test "an ignored log that only scans find doesn't put off a save" with scenarios
   medium = each(Medium.out_of_watches, Medium.network)
   options = if medium is :network { "--rescan 1s" } else { "" }
   watch_two_layers("ignore *.log", options: options, session => {
-    if medium is :out_of_watches { main_host().edit_disk(disk => disk.max_watches = 0) }
+    if medium is :out_of_watches { run_out_of_watches() }
     io.make_folders("season/new")
     expect session.news() == ""
-    main_host().edit_disk(disk => disk.write_file("season/new/ball", "gold"))
+    write_unannounced("season/new/ball", "gold")
     for line in 0..30 {
-      main_host().edit_disk(disk => disk.write_file("season/new/game.log", ".".repeat(line)))
+      write_unannounced("season/new/game.log", ".".repeat(line))
       _ = tasks.sleep(50ms)
     }
 
@@ -1622,10 +1634,10 @@ test "folders are still polled and rescanned while ignored files are busy" with 
   options = if medium is :network { "--rescan 1s" } else { "" }
   watch_two_layers(busy_patterns, options: options, session => {
     var work = Busywork { chore: :appending }
-    if medium is :out_of_watches { main_host().edit_disk(disk => disk.max_watches = 0) }
+    if medium is :out_of_watches { run_out_of_watches() }
     io.make_folders("base/new")
     expect session.news_during(edit work) == ""
-    main_host().edit_disk(disk => disk.write_file("base/new/ball", "gold"))
+    write_unannounced("base/new/ball", "gold")
     expect session.news_during(edit work, 1.5s) == "added new/ball from base\nreload 1 file\n"
   })
 }
@@ -1633,12 +1645,12 @@ test "folders are still polled and rescanned while ignored files are busy" with 
 fn expect_timely_batches(chore: Chore, rule: Rule, rounds: Rounds) {
   watch_three_layers("--json", session => {
     patterns: List<Text> = [rule.line, "keep /step", "ignore *.log", "ignore .git/"]
-    var studio = Studio { order: ["base", "season", "patch"], patterns }, work = Busywork { chore }
+    var studio = Studio { patterns }, work = Busywork { chore }
     studio.save_stack()
     file_details.make_hard_link("base/kits/home", "patch/b")
     _ = session.news_during(edit work)
 
-    var expected = Audit(studio.snapshot(), patterns), step = 0
+    var expected = studio.audit(), step = 0
     for actions in rounds {
       reported = studio.snapshot()
       for action in actions {
@@ -1654,7 +1666,7 @@ fn expect_timely_batches(chore: Chore, rule: Rule, rounds: Rounds) {
         news = session.news(300ms)
       }
 
-      expected.check(news.lines().map(line => "{line}"), studio.snapshot(), patterns)
+      studio.check(edit expected, news)
     }
   })
 }
@@ -1879,7 +1891,7 @@ data Restoring {
   seed: u16,
 }
 
-// The watcher can't see another user fill a new folder.
+// Another user's `cp -a` keeps each folder private until it's full, so the watcher can't see that.
 fn Restoring.make_folder(self, folder: Str) {
   if io.exists(place(folder)) { return }
   io.make_folders(place(folder), durable: false)
@@ -1923,7 +1935,7 @@ fn expect_only_the_restores_difference(job: Restoring) {
 
     if job.has_difference { save("season/old.png", "draft") }
     _ = session.news(3s)
-    if job.is_polled { main_host().edit_disk(disk => disk.max_watches = 0) }
+    if job.is_polled { run_out_of_watches() }
     job.carry_out()
     expect session.news(1s) == if job.has_difference { old_removed } else { "" }
     expect session.news(3s) == ""
@@ -1959,12 +1971,6 @@ test "deleting an ignored movie isn't taken for the end of a restore" with scena
     expect session.news(5s) == ""
   })
 }
-
-// The simulated machine only enforces the owner's modes, so a folder that nobody may read stands in
-// for another user's private one. `cp -a` keeps each folder private until it's full.
-fn lock(folder: Str) { file_details.chmod(place(folder), 0) }
-
-fn unlock(folder: Str) { file_details.chmod(place(folder), 0o755) }
 
 test "a layer that comes back unreadable keeps its files until it can be read" with scenarios {
   watch_two_layers("", ["season/old.png"], session => {
@@ -2024,17 +2030,17 @@ fn Lockout.carry_out(self) {
 
 fn expect_silence_until_unlocked(files: Placements, lockouts: Lockouts) {
   watch_three_layers("--json", session => {
-    var studio = Studio { order: ["base", "season", "patch"] }
+    var studio = Studio {}
     for lockout in lockouts {
       for (level, spot, color) in files { studio.act(:replace(level, spot, color)) }
       studio.act(:replace(lockout.level, :a_a_b, :red))
       _ = session.news()
 
-      var expected = Audit(studio.snapshot())
+      var expected = studio.audit()
       lockout.carry_out()
       expect session.news(3s) == ""
       unlock(lockout.folder())
-      expected.check(session.news(2s).lines().map(line => "{line}"), studio.snapshot())
+      studio.check(edit expected, session.news(2s))
     }
   })
 }
