@@ -703,16 +703,11 @@ test "only a whole stack file is used, wherever it is and whoever owns it" with 
 
 test "a log that stays open doesn't hold up later reports" with scenarios {
   watch_three_layers("--max-wait 5s", session => {
-    log = io.open_to_write("patch/log")
-    for tenth in 0..70 {
-      log.add("busy\n")
-      if tenth == 60 { save("patch/ball", "silver") }
-      _ = tasks.sleep(100ms)
-    }
-
-    log.close()
-
-    expect session.news(0s) == "changed ball from patch\nreload 1 file\n"
+    var work = Busywork { chore: :appending_while_open, log_path: "patch/log" }
+    expect session.news_during(edit work, 6s) == ""
+    save("patch/ball", "silver")
+    expect session.news_during(edit work, 1s) == "changed ball from patch\nreload 1 file\n"
+    work.close_log()
     expect session.news() == "added log from patch\nreload 1 file\n"
   })
 }
@@ -1427,18 +1422,13 @@ test "a layer is no reload if its ignored files are slow to delete and to copy b
 
 test "an ignored log that stays open puts off no report" with scenarios {
   watch_two_layers("ignore *.log", options: "--max-wait 5s", session => {
-    log = io.open_to_write("base/game.log")
-    for tenth in 0..70 {
-      log.add("busy\n")
-      if tenth is 10 | 60 { save("base/ball", "{tenth}") }
-      if tenth == 13 {
-        expect session.news(0s) == "added ball from base\nreload 1 file\n"
-      }
-
-      _ = tasks.sleep(100ms)
-    }
-
-    expect session.news(0s) == "changed ball from base\nreload 1 file\n"
+    var work = Busywork { chore: :appending_while_open, log_path: "base/game.log" }
+    expect session.news_during(edit work, 1s) == ""
+    save("base/ball", "gold")
+    expect session.news_during(edit work, 300ms) == "added ball from base\nreload 1 file\n"
+    expect session.news_during(edit work, 4.7s) == ""
+    save("base/ball", "silver")
+    expect session.news_during(edit work, 1s) == "changed ball from base\nreload 1 file\n"
     expect session.process.stderr() == ""
   })
 }
@@ -1488,10 +1478,19 @@ test "an ignored log that only scans find doesn't put off a save" with scenarios
   })
 }
 
-// What a program does in the season every 50 ms.
+// What a program does every 50 ms. It commits in season/.git, or adds a line to its log.
 type Chore = appending | appending_while_open | committing
 
-type Busywork { chore: Chore, steps: Int = 0, log: io.File? = none }
+data Busywork {
+  chore: Chore,
+  log_path: Text = "season/game.log",
+  line_bytes: Size = 5,
+  // The log, while it's open.
+  log: io.File? = none,
+  steps: Int = 0,
+}
+
+const chore_interval = 50ms
 
 fn is_busywork(path: Str) -> Bool { path.ends_with("/game.log") or path.contains("/.git/") }
 
@@ -1503,23 +1502,31 @@ fn Busywork.step(edit self) {
     io.rename(place("{folder}/new"), place("{folder}/object"), durable: false)
     io.remove_tree(place("season/.git/{@steps - 1}"), durable: false)
   } else {
-    log = @log.take() else io.open_to_write("season/game.log")
-    log.add("busy\n")
+    log = @log.take() else io.open_to_write(place(@log_path))
+    log.add(".".repeat(@line_bytes))
     if @chore is :appending_while_open { @log = log } else { log.close() }
   }
 
   @steps += 1
 }
 
-// Does `news` while the work goes on.
-fn Session.news_during(edit self, edit work: Busywork, time: Duration = 500ms) -> Text {
+fn Busywork.close_log(edit self) {
+  if @log.take() is some(log) { log.close() }
+}
+
+// Does `news`, and takes a step every 50 ms meanwhile.
+fn Session.news_while(edit self, time: Duration, step: fn() fails io.Error) -> Text {
   end = Clock.monotonic() + time
   while Clock.monotonic() < end {
-    work.step()
-    _ = tasks.sleep(min(50ms, end - Clock.monotonic()))
+    step()
+    _ = tasks.sleep(min(chore_interval, end - Clock.monotonic()))
   }
 
   @news(0s)
+}
+
+fn Session.news_during(edit self, edit work: Busywork, time: Duration = 500ms) -> Text {
+  @news_while(time, () => work.step())
 }
 
 const busy_patterns = "ignore *.log\nignore .git/"
@@ -1560,7 +1567,7 @@ test "an override that goes waits for work on ignored files, but not for a log" 
     io.make_folders("next")
     expect session.news_during(edit work) == ""
     if is_swapped { _ = io.swap("next", "season") } else { io.remove_tree("season/kits") }
-    work.log = none
+    work.close_log()
     if chore is :committing {
       expect session.news_during(edit work, 2s) == ""
       expect session.news(300ms) == home_uncovered
@@ -1699,7 +1706,7 @@ test "an ignored log in a layer's new folder puts off neither a removal nor a sa
       io.rename("season", "v1")
       file_details.make_symlink("v1", "season")
       save("v2/kits/home.png", "stripes")
-      work.log = io.open_to_write("v2/game.log")
+      work.log_path = "v2/game.log"
       expect session.news_during(edit work) == ""
       io.remove("season")
       file_details.make_symlink("v2", "season")
@@ -1737,8 +1744,8 @@ fn Removal.carry_out(self) {
   }
 }
 
-// A log that gets a line every 50 ms, which is within README.md's limit.
-data Logging {
+// An ignored log. Even the longest lines, at one every 50 ms, are within README.md's limit.
+data IgnoredLog {
   is_in_base: Bool,
   is_in_ignored_folder: Bool,
   stays_open: Bool,
@@ -1746,36 +1753,37 @@ data Logging {
   line_bytes: Int where 1 <= it <= 45_000,
 }
 
-fn Logging.run(self, layer: Str, lines: Int, edit log: io.File?) {
+// This never cuts an interval short, since two long lines close together would look like a copy.
+fn IgnoredLog.add_lines(self, edit work: Busywork, layer: Str, count: Int) {
   folder = if @is_in_ignored_folder { "{layer}/logs" } else { "{layer}" }
-  for _ in 0..lines {
-    io.make_folders(place(folder), durable: false)
-    file = log.take() else io.open_to_write(place("{folder}/game.log"))
-    file.add(".".repeat(@line_bytes))
-    if @stays_open { log = file } else { file.close() }
-    _ = tasks.sleep(50ms)
+  io.make_folders(place(folder), durable: false)
+  work.log_path = "{folder}/game.log"
+  for _ in 0..count {
+    work.step()
+    _ = tasks.sleep(chore_interval)
   }
 }
 
-test "no ignored log puts off a removal or a save, however the file went" (logging: Logging)
+test "no ignored log puts off a removal or a save, however the file went" (log: IgnoredLog)
     with scenarios {
   removal = each(Removal.all)
   extra_files = ["season/old.png", "next/kits/home.png"]
   watch_two_layers("ignore *.log\nignore logs/", extra_files, session => {
     save("next/kits/home.png", "stripes")
-    var log: io.File? = none
-    layer = if logging.is_in_base { "base" } else { "season" }
-    if logging.starts_first {
+    chore: Chore = if log.stays_open { :appending_while_open } else { :appending }
+    var work = Busywork { chore, line_bytes: log.line_bytes }
+    layer = if log.is_in_base { "base" } else { "season" }
+    if log.starts_first {
       is_in_next = layer == "season" and removal is :by_swapping | :by_linking
-      logging.run(if is_in_next { "next" } else { layer }, 10, edit log)
+      log.add_lines(edit work, if is_in_next { "next" } else { layer }, 10)
     }
 
     removal.carry_out()
-    if removal is :by_emptying | :by_copying_back { log = none }
-    logging.run(layer, 7, edit log)
+    if removal is :by_emptying | :by_copying_back { work.close_log() }
+    log.add_lines(edit work, layer, 7)
     expect session.news(0s) == old_removed
     save("season/kits/home.png", "blue")
-    logging.run(layer, 7, edit log)
+    log.add_lines(edit work, layer, 7)
     expect session.news(0s) == home_changed
   })
 }
@@ -2108,18 +2116,11 @@ test "a slow save waits for --settle, whenever in a scan it ends" with scenarios
   })
 }
 
-// Deletes the next of these files every 50 ms, and returns what was printed meanwhile.
-fn Session.news_during_cleanup(edit self, edit files: List<Text>, time: Duration) -> Text {
-  end = Clock.monotonic() + time
-  while Clock.monotonic() < end {
-    io.remove(place(files.pop() else panic("the cleanup outlasts the test")), durable: false)
-    _ = tasks.sleep(min(50ms, end - Clock.monotonic()))
-  }
-
-  @news(0s)
-}
-
 const cached_files: List<Text> = List.filled_by(100, number => "base/cache/{number}")
+
+fn delete_one(edit files: List<Text>) {
+  io.remove(place(files.pop() else panic("the cleanup outlasts the test")), durable: false)
+}
 
 test "a removal waits for a cleanup of ignored files, but only until --max-wait" with scenarios {
   watch_two_layers(
@@ -2128,10 +2129,10 @@ test "a removal waits for a cleanup of ignored files, but only until --max-wait"
     "--max-wait 2s",
     session => {
       var files = copy cached_files
-      expect session.news_during_cleanup(edit files, 500ms) == ""
+      expect session.news_while(500ms, () => delete_one(edit files)) == ""
       io.remove("season/kits/home.png")
-      expect session.news_during_cleanup(edit files, 1.9s) == ""
-      expect session.news_during_cleanup(edit files, 1.1s) == home_uncovered
+      expect session.news_while(1.9s, () => delete_one(edit files)) == ""
+      expect session.news_while(1.1s, () => delete_one(edit files)) == home_uncovered
     },
   )
 }
@@ -2140,9 +2141,9 @@ test "a layer that leaves the stack doesn't wait for a cleanup, since nothing is
     with scenarios {
   watch_two_layers("ignore cache/", cached_files.map(path => path[..]), session => {
     var files = copy cached_files
-    expect session.news_during_cleanup(edit files, 500ms) == ""
+    expect session.news_while(500ms, () => delete_one(edit files)) == ""
     save("stack", "base\nignore cache/")
-    expect session.news_during_cleanup(edit files, 1s) == "order base\n{home_uncovered}"
+    expect session.news_while(1s, () => delete_one(edit files)) == "order base\n{home_uncovered}"
   })
 }
 
