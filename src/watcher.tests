@@ -1890,13 +1890,23 @@ fn Piece.delete_from(self, layer: Str) {
 // How much of a layer a job deletes. Whatever it leaves, it copies over.
 type Deletion = whole_folder | contents | game_files
 
-// A job that never pauses for --settle. The seed puts its steps in order.
+// A job that never pauses for --settle.
 data Restoring {
-  deletions: [Deletion; 2],
+  base: Deletion,
+  season: Deletion,
   has_difference: Bool,
   is_polled: Bool,
   is_another_users: Bool,
-  seed: u16,
+}
+
+// The order in which a job goes through the layers, and through the pieces of each.
+type Turns = List<(Text, List<Piece>)>
+
+fn shuffled_turns(edit rng: random.Rng) -> Turns {
+  var turns: Turns = [("base", copy Piece.all), ("season", copy Piece.all)]
+  rng.shuffle(edit turns)
+  for edit turn in turns { rng.shuffle(edit turn.1) }
+  turns
 }
 
 // Another user's `cp -a` keeps each folder private until it's full, so the watcher can't see that.
@@ -1909,12 +1919,9 @@ fn Restoring.make_folder(self, folder: Str) {
   unlock(folder)
 }
 
-fn Restoring.carry_out(self) {
-  var rng = random.new(@seed), layers = [("base", @deletions[0]), ("season", @deletions[1])]
-  var pieces = copy Piece.all
-  rng.shuffle(edit layers)
-  for (layer, deletion) in layers {
-    rng.shuffle(edit pieces)
+fn Restoring.delete(self, turns: Turns) {
+  for (layer, pieces) in turns {
+    deletion = if layer == "base" { @base } else { @season }
     for piece in pieces {
       if deletion is not :game_files or piece is :kits | :ball { piece.delete_from(layer) }
     }
@@ -1922,11 +1929,11 @@ fn Restoring.carry_out(self) {
     if layer == "season" and @has_difference { io.remove("season/old.png") }
     if deletion is :whole_folder { io.remove_tree(place(layer)) }
   }
+}
 
-  rng.shuffle(edit layers)
-  for (layer, _) in layers {
+fn Restoring.copy_back(self, turns: Turns) {
+  for (layer, pieces) in turns {
     @make_folder(layer)
-    rng.shuffle(edit pieces)
     for piece in pieces {
       if piece is :kits { @make_folder("{layer}/kits") }
       if piece is :git { @make_folder("{layer}/.git") }
@@ -1935,7 +1942,7 @@ fn Restoring.carry_out(self) {
   }
 }
 
-fn expect_only_the_restores_difference(job: Restoring) {
+fn expect_only_the_restores_difference(job: Restoring, deleting: Turns, copying: Turns) {
   watch_two_layers("ignore .git/\nignore cache/\nignore *.mov", session => {
     for layer in ["base", "season"] {
       for piece in Piece.all { piece.copy_to(layer) }
@@ -1944,7 +1951,8 @@ fn expect_only_the_restores_difference(job: Restoring) {
     if job.has_difference { save("season/old.png", "draft") }
     _ = session.news(3s)
     if job.is_polled { run_out_of_watches() }
-    job.carry_out()
+    job.delete(deleting)
+    job.copy_back(copying)
     expect session.news(1s) == if job.has_difference { old_removed } else { "" }
     expect session.news(3s) == ""
   })
@@ -1952,18 +1960,33 @@ fn expect_only_the_restores_difference(job: Restoring) {
 
 test "restored layers report only their difference, whoever's they are and whatever is ignored" (
   job: Restoring,
+  seed: u16,
 ) with scenarios {
-  expect_only_the_restores_difference(job)
+  var rng = random.new(seed)
+  deleting = shuffled_turns(edit rng)
+  expect_only_the_restores_difference(job, deleting, shuffled_turns(edit rng))
 }
 
+// Another user deletes the season's game files and all of base, and copies the season back first.
+// No new folder can be watched, so a poll may be the first to find that a private one can be read,
+// and may find nothing new in it yet. The opening up alone has to count as work.
 test "a poll that finds a private folder opened up isn't taken for a pause" with scenarios {
-  expect_only_the_restores_difference(Restoring {
-    deletions: [:whole_folder, :game_files],
+  job = Restoring {
+    base: :whole_folder,
+    season: :game_files,
     has_difference: false,
     is_polled: true,
     is_another_users: true,
-    seed: 10001,
-  })
+  }
+
+  expect_only_the_restores_difference(
+    job,
+    deleting: [("season", [:kits, :ball]), ("base", [:kits, :cache_of_links, :ball, :movie, :git])],
+    copying: [
+      ("season", [:ball, :movie, :cache_of_links, :kits, :git]),
+      ("base", [:cache_of_links, :git, :kits, :ball, :movie]),
+    ],
+  )
 }
 
 test "deleting an ignored movie isn't taken for the end of a restore" with scenarios {
