@@ -130,36 +130,16 @@ type Edit =
   | swap(Level, Level)
   | rename(Level)
 
-test "each batch has the model's changes and warnings" (
-  first: List<Edit>,
-  rounds: List<List<Edit>>,
-) {
+// The edits before one batch, and up to two lines to add to the patterns or take out of them.
+type Round = (List<Edit>, Rule?, Rule?)
+
+fn expect_the_models_batches(first: [Edit], take lines: List<Text>, rounds: [Round]) {
   var layers = Level.all.map(level => Layer(level.name))
   var stack: Snapshot = Level.all.map(level => (level.name, Map()))
   for step in first.filter(step => step is not :start_saving(_, _)) {
     apply(step, edit layers, edit stack)
   }
 
-  var view = View(edit layers, Patterns()), expected = Audit(stack)
-  for edits in rounds {
-    for step in edits { apply(step, edit layers, edit stack) }
-    expected.check(json_lines.batch(view.update(edit layers, Patterns())), stack)
-    expect view.visible_count() == expected.loaded_count()
-  }
-}
-
-test "each batch matches the model while the patterns are edited too" (
-  first: List<Edit>,
-  first_rule: Rule,
-  rounds: List<(List<Edit>, Rule?, Rule?)>,
-) {
-  var layers = Level.all.map(level => Layer(level.name))
-  var stack: Snapshot = Level.all.map(level => (level.name, Map()))
-  for step in first.filter(step => step is not :start_saving(_, _)) {
-    apply(step, edit layers, edit stack)
-  }
-
-  var lines: List<Text> = [first_rule.line]
   var view = View(edit layers, patterns_of(lines)), expected = Audit(stack, lines)
   for (edits, one, other) in rounds {
     for step in edits { apply(step, edit layers, edit stack) }
@@ -167,6 +147,21 @@ test "each batch matches the model while the patterns are edited too" (
     expected.check(json_lines.batch(view.update(edit layers, patterns_of(lines))), stack, lines)
     expect view.visible_count() == expected.loaded_count()
   }
+}
+
+test "each batch has the model's changes and warnings" (
+  first: List<Edit>,
+  rounds: List<List<Edit>>,
+) {
+  expect_the_models_batches(first, [], rounds.map(edits => (edits, none, none)))
+}
+
+test "each batch matches the model while the patterns are edited too" (
+  first: List<Edit>,
+  first_rule: Rule,
+  rounds: List<Round>,
+) {
+  expect_the_models_batches(first, [first_rule.line], rounds)
 }
 
 fn apply(step: Edit, edit layers: [Layer], edit stack: Snapshot) {
