@@ -2,76 +2,18 @@
 import file_details
 import io
 import random
-import server/scenarios { HostProcess, main_host, start_command }
+import server/scenarios { main_host }
 import ./audit { Audit, Snapshot }
-import ./main
-import ./scenes/helpers/machine {
-  fail_disk_call_after, lock, on_machine, place, run_out_of_watches, save, save_patterns, unlock,
-  with_two_layers, write_unannounced,
-}
 import ./model { Color, Level, Rule, Spot, Tree }
-
-// A running watcher, and how much of its output the test has seen.
-type Session { process: HostProcess, seen: Size = 0 }
-
-// Starts the watcher, and runs `scene` on its machine, where it can change the files.
-fn watch(options: Str, scene: fn(edit Session) fails io.Error) {
-  var session = Session { process: start_command("watch stack {options}") }
-  expect session.news().lines().size == 1
-  on_machine(() => scene(edit session))
-  expect session.process.exit_code() is none
-  session.process.signal(:kill)
+import ./scenes/helpers/busywork { Busywork, Chore, busy_patterns, chore_interval, is_busywork }
+import ./scenes/helpers/machine {
+  Medium, copy_large_file, fail_disk_call_after, fill, finish, give_away, lock, place,
+  point_current_at, run_out_of_watches, save, save_patterns, save_slowly, short_pause,
+  start_saving_outside, unlock, write_unannounced,
 }
-
-// Watches the game that `with_two_layers` makes.
-fn watch_two_layers(
-  lines: Str,
-  extra_files: [Str] = [],
-  options: Str = "",
-  scene: fn(edit Session) fails io.Error,
-) {
-  with_two_layers(lines, extra_files, () => watch(options, scene))
-}
-
-// Watches a game that has three visible files, one hidden file and no patterns.
-fn watch_three_layers(options: Str = "", scene: fn(edit Session) fails io.Error) {
-  watch_three_layers_by(main.main, options, scene)
-}
-
-fn watch_three_layers_by(
-  program: concurrent fn() -> u8,
-  options: Str,
-  scene: fn(edit Session) fails io.Error,
-) {
-  files: List<(Str, [u8])> = [
-    ("stack", "base\nseason\npatch\n"),
-    ("base/kits/home", "red"),
-    ("base/kits/away", "white"),
-    ("season/kits/home", "stripes"),
-    ("patch/ball", "gold"),
-  ]
-  ready = if options == "--json" {
-    `{"event":"ready","files":3,"layers":["base","season","patch"]}`
-  } else {
-    "ready 3 files from base < season < patch"
-  }
-
-  scenarios.run(program, autostart: false, files: files, () => watch(options, session => {
-    expect session.process.stdout() == "{ready}\n"
-    scene(edit session)
-  }))
-}
-
-// Returns what the watcher has printed since the last call, after giving it time.
-fn Session.news(edit self, time: Duration = 500ms) -> Text {
-  _ = tasks.sleep(time)
-  printed = @process.stdout()
-  printed[replace(edit @seen, printed.size)..]
-}
-
-fn Session.after(edit self, action: fn() fails io.Error) -> Text {
-  action()
-  @news()
+import ./scenes/helpers/session {
+  Session, home_changed, home_uncovered, old_removed, watch_three_layers, watch_three_layers_by,
+  watch_two_layers,
 }
 
 test "a day in the life of a uniform" with scenarios {
@@ -153,18 +95,6 @@ test "a copy that ends within --max-wait is no reload, even if reading it takes 
   })
 }
 
-// Linux announces a write when the call ends, and cp copies a whole file in one call.
-fn copy_large_file(path: Str, contents: Str, tenths: Size, bytes_per_tenth: Size = 1) {
-  file = io.open_to_write(place(path))
-  for tenth in 0..tenths {
-    write_unannounced(path, ".".repeat((tenth + 1) * bytes_per_tenth))
-    _ = tasks.sleep(100ms)
-  }
-
-  fill(file, contents)
-  file.close()
-}
-
 test "copying a large file back isn't taken for a pause" with scenarios {
   watch_three_layers(session => {
     news = session.after(() => {
@@ -177,9 +107,6 @@ test "copying a large file back isn't taken for a pause" with scenarios {
     expect news == ""
   })
 }
-
-// How the watcher can learn of a change.
-type Medium = announced | out_of_watches | network
 
 fn Medium.empty_base(self) {
   if self is :network {
@@ -390,11 +317,6 @@ test "a second name for a layer's folder leaves the order as it was" with scenar
   })
 }
 
-fn point_current_at(folder: Path) {
-  file_details.make_symlink(folder, "new link")
-  io.rename("new link", "current")
-}
-
 test "two layers in use that become one folder are warned about once" with scenarios {
   watch_three_layers(session => {
     io.make_folders("empty")
@@ -557,23 +479,6 @@ test "a rescan finds a change that the system didn't announce" with scenarios {
   })
 }
 
-// Empties a file, and fills it again after a pause that's much longer than the settling time.
-fn save_slowly(path: Path, first_half: Str, second_half: Str) {
-  file = io.open_to_write(path)
-  file.resize(0)
-  file.add(first_half)
-  _ = tasks.sleep(3s)
-  file.add(second_half)
-  file.close()
-}
-
-// Linux only tells root whether another user's file is open, so this also stops being root.
-fn give_away(path: Path) {
-  file_details.chown(path, 1000, none)
-  main_host().edit_disk(disk => disk.user = 2000)
-  expect io.is_open_for_writing(path) is none
-}
-
 test "a slow save is judged only when it's complete, whoever owns the file" with scenarios {
   is_ours = each(true, false)
   watch_three_layers(session => {
@@ -616,12 +521,6 @@ test "another user's layer is complete when it's moved into place" with scenario
 
     expect news == "changed kits/home from season\nreload 1 file\n"
   })
-}
-
-fn Session.restart(edit self) {
-  @process.signal(:kill)
-  self = Session { process: start_command("watch stack") }
-  expect @news() == "ready 3 files from base < season < patch\n"
 }
 
 test "a file that's open at the start is taken as it stands" with scenarios {
@@ -806,13 +705,6 @@ test "a rescan finds an edit through a hard link that was never seen" with scena
   })
 }
 
-// The simulated machine would announce an ordinary write under all the file's names, unlike Linux.
-fn start_saving_outside(link: Str, first_half: Str) -> io.File {
-  file = io.open_to_write(place(link))
-  write_unannounced(link, first_half)
-  file
-}
-
 test "a file that's being saved through an outside link is uncovered when it's closed"
     with scenarios {
   (first_half, second_half, report) = each(
@@ -968,9 +860,6 @@ type Studio {
   open_files: List<io.File> = [],
 }
 
-// This is long enough for a scan, and too short for a report.
-const short_pause = 50ms
-
 fn Studio.snapshot(self) -> Snapshot {
   @order.map(layer => {
     var tree: Tree = Map()
@@ -1016,11 +905,6 @@ fn make_room(level: Level, spot: Spot) -> Path {
   place(path)
 }
 
-fn fill(file: io.File, contents: Str) {
-  file.resize(0)
-  file.write_at(0, contents)
-}
-
 // Returns none if there are no files, or somebody else is saving this one.
 fn Studio.open(self, nth: u8) -> io.File? {
   path = place(try @file(nth))
@@ -1035,11 +919,6 @@ fn Studio.open(self, nth: u8) -> io.File? {
 fn Studio.leave_half_saved(edit self, take file: io.File) {
   fill(file, audit.half_saved)
   @open_files.push(file)
-}
-
-fn finish(take file: io.File, color: Color) {
-  fill(file, color.name)
-  file.close()
 }
 
 fn Studio.save_stack(self) { save("stack", (@order + @patterns).join("\n")) }
@@ -1478,61 +1357,6 @@ test "an ignored log that only scans find doesn't put off a save" with scenarios
   })
 }
 
-// What a program does every 50 ms. It commits in season/.git, or adds a line to its log.
-type Chore = appending | appending_while_open | committing
-
-data Busywork {
-  chore: Chore,
-  log_path: Text = "season/game.log",
-  line_bytes: Size = 5,
-  // The log, while it's open.
-  log: io.File? = none,
-  steps: Int = 0,
-}
-
-const chore_interval = 50ms
-
-fn is_busywork(path: Str) -> Bool { path.ends_with("/game.log") or path.contains("/.git/") }
-
-fn Busywork.step(edit self) {
-  if @chore is :committing {
-    folder = "season/.git/{@steps}"
-    io.make_folders(place(folder), durable: false)
-    finish(io.open_to_write(place("{folder}/new")), :red)
-    io.rename(place("{folder}/new"), place("{folder}/object"), durable: false)
-    io.remove_tree(place("season/.git/{@steps - 1}"), durable: false)
-  } else {
-    log = @log.take() else io.open_to_write(place(@log_path))
-    log.add(".".repeat(@line_bytes))
-    if @chore is :appending_while_open { @log = log } else { log.close() }
-  }
-
-  @steps += 1
-}
-
-fn Busywork.close_log(edit self) {
-  if @log.take() is some(log) { log.close() }
-}
-
-// Does `news`, and takes a step every 50 ms meanwhile.
-fn Session.news_while(edit self, time: Duration, step: fn() fails io.Error) -> Text {
-  end = Clock.monotonic() + time
-  while Clock.monotonic() < end {
-    step()
-    _ = tasks.sleep(min(chore_interval, end - Clock.monotonic()))
-  }
-
-  @news(0s)
-}
-
-fn Session.news_during(edit self, edit work: Busywork, time: Duration = 500ms) -> Text {
-  @news_while(time, () => work.step())
-}
-
-const busy_patterns = "ignore *.log\nignore .git/"
-const home_changed = "changed kits/home.png from season\nreload 1 file\n"
-const home_uncovered = "uncovered kits/home.png from base, was season\nreload 1 file\n"
-
 test "saves and new orders are reported after --settle while ignored files are busy"
     with scenarios {
   chore = each(Chore.all)
@@ -1695,8 +1519,6 @@ test "a save that ends in the middle of a scan still waits for --settle" with sc
     [:finish_saving(:green)],
   ])
 }
-
-const old_removed = "removed old.png, was season\nreload 1 file\n"
 
 test "an ignored log in a layer's new folder puts off neither a removal nor a save" with scenarios {
   is_link = each(true, false)
