@@ -3,9 +3,9 @@ import file_details
 import io
 import random
 import server/scenarios { main_host }
-import ./audit { Audit, Snapshot }
+import ./audit { Snapshot }
 import ./model { Color, Level, Rule, Spot, Tree }
-import ./scenes/helpers/busywork { Busywork, Chore, busy_patterns, chore_interval, is_busywork }
+import ./scenes/helpers/busywork { Busywork, Chore, busy_patterns, chore_interval }
 import ./scenes/helpers/machine {
   Medium, copy_large_file, fail_disk_call_after, fill, finish, give_away, lock, place,
   point_current_at, run_out_of_watches, save, save_patterns, save_slowly, short_pause,
@@ -15,54 +15,7 @@ import ./scenes/helpers/session {
   Session, home_changed, home_uncovered, old_removed, watch_three_layers, watch_three_layers_by,
   watch_two_layers,
 }
-
-test "a day in the life of a uniform" with scenarios {
-  watch_three_layers(session => {
-    expect session.after(() => save("base/kits/home", "blue"))
-      == "warning base/kits/home is hidden by the file season/kits/home\n"
-    expect session.after(() => save("season/kits/home", "hoops"))
-      == "changed kits/home from season\nreload 1 file\n"
-    expect session.after(() => save("season/kits/home", "hoops")) == ""
-    expect session.after(() => io.remove("season/kits/home"))
-      == "uncovered kits/home from base, was season\nreload 1 file\n"
-    expect session.after(() => save("patch/kits/home", "blue"))
-      == "same kits/home from patch, was base\n"
-    expect session.after(() => save("season/.wh.kits", ""))
-      == "removed kits/away, was base, hidden by the marker season/.wh.kits\nreload 1 file\n"
-    expect session.process.stderr() == ""
-  })
-}
-
-test "a marker may be a folder, and removing it uncovers what it hid" with scenarios {
-  watch_three_layers(session => {
-    expect session.after(() => save("season/.wh.kits/readme", "no game file"))
-      == "removed kits/away, was base, hidden by the marker season/.wh.kits\nreload 1 file\n"
-    expect session.after(() => save("base/kits/away", "black"))
-      == "warning base/kits/away is hidden by the marker season/.wh.kits\n"
-    expect session.after(() => io.remove_tree("season/.wh.kits"))
-      == "uncovered kits/away from base\nreload 1 file\n"
-  })
-}
-
-test "an override that's replaced by a symbolic link is gone" with scenarios {
-  watch_three_layers(session => {
-    news = session.after(() => {
-      io.remove("season/kits/home")
-      file_details.make_symlink("../../patch/ball", "season/kits/home")
-    })
-
-    expect news == "uncovered kits/home from base, was season\nreload 1 file\n"
-  })
-}
-
-test "a folder that moves to another layer is no reload, and is still watched" with scenarios {
-  watch_three_layers(session => {
-    expect session.after(() => io.rename("season/kits", "patch/kits"))
-      == "same kits/home from patch, was season\n"
-    expect session.after(() => save("patch/kits/third", "pink"))
-      == "added kits/third from patch\nreload 1 file\n"
-  })
-}
+import ./scenes/helpers/studio { Action, Rounds, Studio, has_lost_anything }
 
 test "a folder that's deleted and slowly copied back is no reload" with scenarios {
   watch_three_layers(session => {
@@ -229,55 +182,6 @@ test "folders that are never quiet put a report off only until --max-wait" with 
   })
 }
 
-test "a layer that's swapped for another reports only the differences" with scenarios {
-  watch_three_layers(session => {
-    news = session.after(() => {
-      save("next/ball", "gold")
-      save("next/kits/away", "black")
-      _ = io.swap("next", "patch")
-    })
-
-    expect news == "changed kits/away from patch, was base\nreload 1 file\n"
-    expect session.after(() => save("next/ball", "not in the stack")) == ""
-    expect session.after(() => save("patch/ball", "silver"))
-      == "changed ball from patch\nreload 1 file\n"
-  })
-}
-
-test "a layer that goes away is empty until it comes back" with scenarios {
-  watch_three_layers(session => {
-    expect session.after(() => io.remove_tree("season"))
-      == "uncovered kits/home from base, was season\nreload 1 file\n"
-    expect session.after(() => save("season/kits/home", "hoops"))
-      == "changed kits/home from season, was base\nreload 1 file\n"
-    expect session.process.stderr()
-      == "layerwatch: season: no such folder, so this layer is empty\n"
-  })
-}
-
-test "a layer that's a link follows each name on the way to its folder" with scenarios {
-  watch_three_layers(session => {
-    linked = session.after(() => {
-      save("builds/1/patch/ball", "gold")
-      save("builds/2/patch/ball", "silver")
-      file_details.make_symlink("1", "builds/latest")
-      io.remove_tree("patch")
-      file_details.make_symlink("builds/latest/patch", "patch")
-    })
-
-    expect linked == ""
-
-    relinked = session.after(() => {
-      io.remove("builds/latest")
-      file_details.make_symlink("2", "builds/latest")
-    })
-
-    expect relinked == "changed ball from patch\nreload 1 file\n"
-    expect session.after(() => io.rename("builds", "old builds"))
-      == "removed ball, was patch\nreload 1 file\n"
-  })
-}
-
 test "layers are reordered, dropped and added by editing the stack file" with scenarios {
   watch_three_layers(session => {
     expect session.after(() => save("stack", "patch\nbase\nseason"))
@@ -405,15 +309,6 @@ test "a refused order stays refused if its folder is deleted and copied back" wi
     _ = tasks.sleep(100ms)
     save("season/kits/home", "stripes")
     expect session.news(5s) == ""
-  })
-}
-
-test "a layer inside another is still watched when the outer one is dropped" with scenarios {
-  watch_three_layers(session => {
-    _ = session.after(() => save("stack", "base\nbase/kits"))
-    _ = session.after(() => save("stack", "base/kits"))
-    expect session.after(() => save("base/kits/home", "blue"))
-      == "changed home from base/kits\nreload 1 file\n"
   })
 }
 
@@ -836,138 +731,6 @@ test "a file in a folder that can't be read is uncovered when it can" with scena
   })
 }
 
-type Action =
-  | replace(Level, Spot, Color)
-  | overwrite(nth_file: u8, Color)
-  | start_saving(nth_file: u8)
-  | start_new(Level, Spot)
-  | finish_saving(Color)
-  | link(nth_file: u8, Level, Spot)
-  | move(nth_file: u8, Level, Spot)
-  | remove_file(nth_file: u8)
-  | remove(Level, Spot)
-  | swap_folders(Level, Level)
-  | swap_lines(Level, Level)
-  | pause
-
-type Actions = List<Action> where it.size <= 6
-type Rounds = List<Actions> where it.size <= 12
-
-// The people who change the files, and the saves that they haven't finished.
-type Studio {
-  order: List<Text> = ["base", "season", "patch"],
-  patterns: List<Text> = [],
-  open_files: List<io.File> = [],
-}
-
-fn Studio.snapshot(self) -> Snapshot {
-  @order.map(layer => {
-    var tree: Tree = Map()
-    for entry in io.walk(place(layer), _ => true) {
-      tree[entry.name] = if entry.stat.kind is :file { io.read_text(entry.path) } else { none }
-    }
-
-    (layer, tree)
-  })
-}
-
-// Starts from the game as it is now.
-fn Studio.audit(self) -> Audit { Audit(@snapshot(), @patterns) }
-
-// `news` has to be the one batch that the model expects for the edits since the last check.
-fn Studio.check(self, edit expected: Audit, news: Str) {
-  expected.check(news.lines().map(line => "{line}"), @snapshot(), @patterns)
-}
-
-fn Studio.file(self, nth: u8) -> Text? {
-  files = @snapshot()
-    .flat_map(((layer, tree)) => {
-      tree.filter_map((path, contents) => contents.map(_ => "{layer}/{path}"))
-    })
-    .filter(path => not is_busywork(path))
-
-  if files.is_empty() { none } else { files[Int(nth) % files.size] }
-}
-
-// Moves the file called spare into a layer, in place of whatever is in the way.
-fn move_spare_to(level: Level, spot: Spot) { io.rename("spare", make_room(level, spot)) }
-
-fn make_room(level: Level, spot: Spot) -> Path {
-  path = "{level.name}/{spot.path}"
-  for at in 0..path.size {
-    if path[at] == '/' and io.stat(place(path[..at]))?.kind is not some(:folder) {
-      io.remove(place(path[..at]))
-      io.make_folders(place(path[..at]))
-    }
-  }
-
-  io.remove_tree(place(path))
-  place(path)
-}
-
-// Returns none if there are no files, or somebody else is saving this one.
-fn Studio.open(self, nth: u8) -> io.File? {
-  path = place(try @file(nth))
-  if io.read_text(path) == audit.half_saved { return none }
-
-  // The watcher gets to see a link before it's written through. One that comes and goes unseen is
-  // left to the rescan, which has its own test.
-  if (try file_details.metadata(path, false)).links > 1 { _ = tasks.sleep(short_pause) }
-  io.open_to_write(path)
-}
-
-fn Studio.leave_half_saved(edit self, take file: io.File) {
-  fill(file, audit.half_saved)
-  @open_files.push(file)
-}
-
-fn Studio.save_stack(self) { save("stack", (@order + @patterns).join("\n")) }
-
-fn Studio.act(edit self, action: Action) {
-  match action {
-    :replace(level, spot, color) => {
-      save("spare", color.name)
-      move_spare_to(level, spot)
-    }
-    :overwrite(nth, color) => finish(@open(nth) else return, color)
-    :start_saving(nth) => @leave_half_saved(@open(nth) else return)
-    :start_new(level, spot) => @leave_half_saved(io.open_to_write(make_room(level, spot)))
-    :finish_saving(color) => finish(@open_files.pop() else return, color)
-    :link(nth, level, spot) => {
-      file_details.make_hard_link(place(@file(nth) else return), "spare")
-      move_spare_to(level, spot)
-    }
-    :move(nth, level, spot) => {
-      io.rename(place(@file(nth) else return), "spare")
-      move_spare_to(level, spot)
-    }
-    :remove_file(nth) => io.remove(place(@file(nth) else return))
-    :remove(level, spot) => _ = make_room(level, spot)
-    :swap_folders(one, other) => _ = io.swap(place(one.name), place(other.name))
-    :swap_lines(one, other) => {
-      @order.swap(Int(one), Int(other))
-      @save_stack()
-    }
-    :pause => _ = tasks.sleep(short_pause)
-  }
-}
-
-test "each batch matches the model, with hard links and unfinished saves" (rounds: Rounds)
-    with scenarios {
-  watch_three_layers("--json", session => {
-    // Few drawn rounds would get as far as editing a link that they had made themselves.
-    file_details.make_hard_link("base/kits/home", "patch/b")
-    _ = session.news()
-
-    var studio = Studio {}
-    var expected = studio.audit()
-    for actions in rounds {
-      for action in actions { studio.act(action) }
-      studio.check(edit expected, session.news(2s))
-    }
-  })
-}
-
 test "no edit sends the game to a file that's half saved through an outside link" (rounds: Rounds)
     with scenarios {
   watch_three_layers("--json", session => {
@@ -1015,15 +778,6 @@ fn watch_small_movies(
 fn run_with(timing: Timing, format: Format) -> u8 {
   run("stack", timing, format) catch _ { return 1 }
   0
-}
-
-// A file doesn't stand in for a folder of the same name, nor the reverse.
-fn has_lost_anything(reported: Snapshot, now: Snapshot, patterns: [Text]) -> Bool {
-  trees = Map.of_pairs(now)
-  reported.any(((layer, tree)) => model.without_ignored(tree, patterns).any((path, before) => {
-    after = trees[layer].get(path) else return true
-    (before is none) != (after is none)
-  }))
 }
 
 fn has_lost_a_large_file(reported: Snapshot, now: Snapshot, patterns: [Text]) -> Bool {
