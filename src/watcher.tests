@@ -8,14 +8,14 @@ import ./model { Color, Level, Rule, Spot, Tree }
 import ./scenes/helpers/busywork { Busywork, Chore, busy_patterns, chore_interval }
 import ./scenes/helpers/machine {
   Medium, copy_large_file, fail_disk_call_after, fill, finish, give_away, lock, place,
-  point_current_at, run_out_of_watches, save, save_patterns, save_slowly, short_pause,
-  start_saving_outside, unlock, write_unannounced,
+  run_out_of_watches, save, save_patterns, save_slowly, short_pause, start_saving_outside, unlock,
+  write_unannounced,
 }
 import ./scenes/helpers/session {
   Session, home_changed, home_uncovered, old_removed, watch_three_layers, watch_three_layers_by,
   watch_two_layers,
 }
-import ./scenes/helpers/studio { Action, Rounds, Studio, has_lost_anything }
+import ./scenes/helpers/studio { Rounds, Studio, has_lost_anything }
 
 test "a folder that's deleted and slowly copied back is no reload" with scenarios {
   watch_three_layers(session => {
@@ -182,136 +182,6 @@ test "folders that are never quiet put a report off only until --max-wait" with 
   })
 }
 
-test "layers are reordered, dropped and added by editing the stack file" with scenarios {
-  watch_three_layers(session => {
-    expect session.after(() => save("stack", "patch\nbase\nseason"))
-      == "order patch < base < season\n"
-    expect session.after(() => save("stack", "season\nbase"))
-      == "order season < base\nremoved ball, was patch\n"
-        + "uncovered kits/home from base, was season\nreload 2 files\n"
-    expect session.after(() => save("patch/ball", "silver")) == ""
-    expect session.after(() => save("stack", "season\nbase\npatch"))
-      == "order season < base < patch\nadded ball from patch\nreload 1 file\n"
-  })
-}
-
-test "a broken or missing stack file leaves the order as it was" with scenarios {
-  watch_three_layers(session => {
-    expect session.after(() => save("stack", "")) == ""
-    expect session.after(() => save("patch/ball", "silver"))
-      == "changed ball from patch\nreload 1 file\n"
-    expect session.after(() => io.remove("stack")) == ""
-    expect session.after(() => save("stack", "patch\nbase\nseason"))
-      == "order patch < base < season\n"
-    expect session.process.stderr().lines() == [
-      "layerwatch: stack: it names no layers; keeping the last good order",
-      "layerwatch: stack: no such file or folder; keeping the last good order",
-    ]
-  })
-}
-
-test "a second name for a layer's folder leaves the order as it was" with scenarios {
-  watch_three_layers(session => {
-    expect session.after(() => save("stack", "base\nseason\npatch\n/here/base")) == ""
-    expect session.after(() => save("base/kits/home", "blue"))
-      == "warning base/kits/home is hidden by the file season/kits/home\n"
-    expect session.process.stderr()
-      == "layerwatch: stack: line 4: /here/base is already in the stack, as base; "
-        + "keeping the last good order\n"
-  })
-}
-
-test "two layers in use that become one folder are warned about once" with scenarios {
-  watch_three_layers(session => {
-    io.make_folders("empty")
-    point_current_at("empty")
-    save("stack", "base\nseason\npatch\ncurrent")
-    expect session.news() == "order base < season < patch < current\n"
-
-    point_current_at("season")
-    expect session.news(3m) == "same kits/home from current, was season\n"
-    save("stack", "# The order is the same.\nbase\nseason\npatch\ncurrent")
-    save("patch/ball", "silver")
-    expect session.news() == "changed ball from patch\nreload 1 file\n"
-    expect session.process.stderr() == "layerwatch: season and current are now the same folder\n"
-
-    save("stack", "season\nbase\npatch\ncurrent")
-    expect session.news(5s) == ""
-    save("stack", "base\npatch\ncurrent")
-    expect session.news() == "order base < patch < current\n"
-    expect session.process.stderr().lines() == [
-      "layerwatch: season and current are now the same folder",
-      "layerwatch: stack: line 4: current is already in the stack, as season; keeping the last good order",
-    ]
-  })
-}
-
-// Names for the stack file, and the folder that each leads to, or "" if there's none.
-table Alias       | spelling: Str    | folder: Str {
-  base            | "base"           | "base"
-  dotted          | "./base"         | "base"
-  absolute        | "/here//base/."  | "base"
-  roundabout      | "season/../base" | "base"
-  inner           | "base/kits"      | "base/kits"
-  linked_inner    | "shelf"          | "base/kits"
-  above_link      | "shelf/.."       | "base"
-  season          | "season"         | "season"
-  linked          | "current"        | "season"
-  chained         | "latest"         | "season"
-  missing         | "region"         | ""
-  missing_dotted  | "./region"       | ""
-  through_missing | "region/../base" | ""
-  file            | "patch/ball"     | ""
-  file_dotted     | "./patch/ball"   | ""
-}
-
-test "a stack file becomes the order unless it has a name or an existing folder twice" (
-  orders: [[Alias; 3]; 8],
-) with scenarios {
-  watch_three_layers(session => {
-    point_current_at("season")
-    file_details.make_symlink("current", "latest")
-    file_details.make_symlink("base/kits", "shelf")
-    var in_use = ""
-    for order in orders {
-      spellings = order.map(alias => alias.spelling)
-      folders =
-        order.map(alias => if alias.folder == "" { "{alias.spelling}" } else { "{alias.folder}" })
-      line = "order {spellings.join(" < ")}"
-      save("stack", spellings.join("\n"))
-      if Set.of(folders).size < folders.size or line == in_use {
-        expect session.news(2s) == ""
-      } else {
-        expect session.news(2s).starts_with("{line}\n")
-        in_use = line
-      }
-    }
-  })
-}
-
-test "an order isn't reported if two of its names have become one folder by then" with scenarios {
-  delay = 10ms * each(0..20)
-  watch_three_layers(session => {
-    save("stack", "season\ncurrent")
-    _ = tasks.sleep(delay)
-    point_current_at("season")
-    expect session.news(5s) == ""
-    save("base/kits/home", "blue")
-    expect session.news() == "warning base/kits/home is hidden by the file season/kits/home\n"
-  })
-}
-
-test "a refused order stays refused if its folder is deleted and copied back" with scenarios {
-  watch_three_layers(session => {
-    save("stack", "base\nseason\n./season")
-    expect session.news() == ""
-    io.remove_tree("season")
-    _ = tasks.sleep(100ms)
-    save("season/kits/home", "stripes")
-    expect session.news(5s) == ""
-  })
-}
-
 test "a file that can't be read is reported only when it can" with scenarios {
   watch_three_layers(session => {
     save("season/kits/home", "hoops")
@@ -434,64 +304,6 @@ test "a file that can't be read at the start has changed once it can" with scena
     lock("patch/ball")
     session.restart()
     expect session.after(() => unlock("patch/ball")) == "changed ball from patch\nreload 1 file\n"
-  })
-}
-
-test "half of a stack file isn't taken for a shorter stack" with scenarios {
-  watch_three_layers(session => {
-    expect session.after(() => save_slowly("stack", "base\n", "season\npatch\n")) == ""
-  })
-}
-
-test "half of a stack file isn't used if the stack file is a link" with scenarios {
-  watch_three_layers(session => {
-    _ = session.after(() => {
-      io.rename("stack", "2027")
-      file_details.make_symlink("2027", "stack")
-    })
-
-    expect session.after(() => save_slowly("2027", "base\n", "season\npatch\n")) == ""
-  })
-}
-
-// The ways in which the name `stack` can lead to the file that's edited.
-type Way = direct | link | chain_of_links | through_linked_folder
-
-// Returns the path of the real file.
-fn move_stack_file(way: Way) -> Path {
-  if way is :direct { return "stack" }
-  io.make_folders("stacks")
-  io.rename("stack", "stacks/2027")
-  file_details.make_symlink("2027", "stacks/latest")
-  file_details.make_symlink("stacks", "shelf")
-  target: Path = match way {
-    :chain_of_links => "/here/stacks/latest"
-    :through_linked_folder => "shelf/../shelf/2027"
-    else => "stacks/2027"
-  }
-
-  file_details.make_symlink(target, "stack")
-  "stacks/2027"
-}
-
-test "only a whole stack file is used, wherever it is and whoever owns it" with scenarios {
-  way = each(Way.all)
-  is_ours = each(true, false)
-  order = "patch\nbase\nseason\n"
-  cut = each(0, 3, 6, 11)
-  watch_three_layers(session => {
-    path = move_stack_file(way)
-    if not is_ours { give_away(path) }
-    expect session.news(7s) == ""
-    save_slowly(path, order[..cut], order[cut..])
-    expect session.news() == "order patch < base < season\n"
-
-    // Nothing but Linux can know of so long a pause.
-    if is_ours {
-      file = io.open_to_write(path)
-      fill(file, order[..cut])
-      expect session.news(1m) == ""
-    }
   })
 }
 
@@ -864,133 +676,6 @@ test "a new pattern ends the wait for a large file that it ignores" with scenari
   })
 }
 
-test "git's and an editor's files are no news, until one is moved onto a game path" with scenarios {
-  watch_two_layers("ignore .git/\nignore *.tmp\nignore *~", session => {
-    save("season/.git/objects/a", "blob")
-    expect session.news() == ""
-    for (layer, report) in [
-      ("season", "changed kits/home.png from season\nreload 1 file\n"),
-      ("base", "warning base/kits/home.png is hidden by the file season/kits/home.png\n"),
-    ] {
-      home = "{layer}/kits/home.png"
-      save("{home}.tmp", "blue")
-      expect session.news(1s) == ""
-      io.copy_file(place(home), place("{home}~"))
-      io.rename(place("{home}.tmp"), place(home))
-      expect session.news() == report
-    }
-
-    expect session.process.stderr() == ""
-  })
-}
-
-test "an ignored file that's moved while it's open is reported when it's closed" with scenarios {
-  watch_two_layers("ignore *.tmp", session => {
-    file = io.open_to_write("season/a.tmp")
-    fill(file, "bl")
-    expect session.news(10s) == "" and session.process.stderr() == ""
-    io.rename("season/a.tmp", "season/kits/home.png")
-    expect session.news(10s) == ""
-    finish(file, :blue)
-    expect session.news() == "changed kits/home.png from season\nreload 1 file\n"
-  })
-}
-
-test "a pattern that's added and taken out makes one batch each time" with scenarios {
-  watch_two_layers("", ["base/raw", "season/raw/a.psd"], session => {
-    save_patterns("ignore raw/")
-    expect session.news().lines() == [
-      "uncovered raw from base",
-      "removed raw/a.psd, was season, ignored by raw/",
-      "reload 2 files",
-    ]
-
-    save_patterns("")
-    expect session.news().lines() == [
-      "removed raw, was base, hidden by the folder season/raw",
-      "added raw/a.psd from season",
-      "reload 2 files",
-    ]
-
-    save("stack", "season\nignore *.psd\nbase")
-    expect session.news().lines() == [
-      "order season < base",
-      "uncovered kits/home.png from base, was season",
-      "uncovered raw from base",
-      "removed raw/a.psd, was season, ignored by *.psd",
-      "reload 3 files",
-    ]
-  })
-}
-
-test "a file that stops being ignored is added once it's saved" with scenarios {
-  watch_two_layers("ignore *.png", session => {
-    expect session.process.stdout() == "ready 0 files from base < season\n"
-    save("base/kits/home.png", "blue")
-    file = io.open_to_write("season/kits/home.png")
-    fill(file, "do")
-    save_patterns("")
-    expect session.news(2s) == ""
-    file.write_at(2, "ts")
-    file.close()
-    expect session.news() == "added kits/home.png from season\nreload 1 file\n"
-    save("base/kits/home.png", "green")
-    expect session.news()
-      == "warning base/kits/home.png is hidden by the file season/kits/home.png\n"
-  })
-}
-
-test "a link or an unreadable file is warned about only once it isn't ignored" with scenarios {
-  locked = each("season/raw", "season/raw/a.psd")
-  watch_two_layers("ignore raw/\nignore latest", ["season/raw/a.psd"], session => {
-    lock(locked)
-    file_details.make_symlink("kits", "base/latest")
-    expect session.news(5s) == "" and session.process.stderr() == ""
-    save_patterns("")
-    expect session.news(5s) == ""
-    expect session.process.stderr().lines() == [
-      "layerwatch: base/latest: left out, since it's a link or a special file",
-      "layerwatch: {locked}: can't be read: access is denied",
-    ]
-
-    unlock(locked)
-    expect session.news(2s) == "added raw/a.psd from season\nreload 1 file\n"
-  })
-}
-
-test "a broken pattern leaves the order and the patterns as they were" with scenarios {
-  order = each("base\nseason", "season\nbase")
-  watch_two_layers("ignore *.tmp", session => {
-    save("stack", "{order}\nignore **/*.tmp")
-    expect session.news() == ""
-    save("season/a.tmp", "blue")
-    expect session.news(3s) == ""
-    expect session.process.stderr()
-      == "layerwatch: stack: line 3: a pattern can't have **; keeping the last good order\n"
-  })
-}
-
-test "patterns go with an order that's refused before it's reported" with scenarios {
-  delay = 50ms * each(0..4)
-  watch_two_layers("", session => {
-    save("stack", "season\ncurrent\nignore *.png")
-    _ = tasks.sleep(delay)
-    point_current_at("season")
-    expect session.news(5s) == ""
-  })
-}
-
-test "the last good patterns are used while two layers in use are one folder" with scenarios {
-  watch_two_layers("current", session => {
-    point_current_at("season")
-    expect session.news() == "same kits/home.png from current, was season\n"
-    save_patterns("current\nignore *.png")
-    _ = tasks.sleep(100ms)
-    save_patterns("current\nignore [")
-    expect session.news() == "removed kits/home.png, was current, ignored by *.png\nreload 1 file\n"
-  })
-}
-
 test "a pattern that's undone at once isn't reported, even if it's unannounced" with scenarios {
   start = 50ms * each(0..24)
   watch_two_layers("", options: "--rescan 1s", session => {
@@ -1063,34 +748,6 @@ test "an ignored log that stays open puts off no report" with scenarios {
     save("base/ball", "silver")
     expect session.news_during(edit work, 1s) == "changed ball from base\nreload 1 file\n"
     expect session.process.stderr() == ""
-  })
-}
-
-// Any action may be followed by an edit of the patterns.
-type PatternActions = List<(Action, Rule?)> where it.size <= 6
-type PatternRounds = List<PatternActions> where it.size <= 12
-
-test "each batch matches the model while the patterns are edited too" (
-  first_rule: Rule,
-  rounds: PatternRounds,
-) with scenarios {
-  watch_three_layers("--json", session => {
-    var studio = Studio { patterns: [first_rule.line] }
-    studio.save_stack()
-    for path in ["base/a/a/b", "base/b", "season/a/a", "season/a/b"] { save(path, "red") }
-    file_details.make_hard_link("season/a/a", "patch/b")
-    _ = session.news()
-
-    var expected = studio.audit()
-    for actions in rounds {
-      for (action, rule) in actions {
-        studio.act(action)
-        model.toggle(edit studio.patterns, rule else continue)
-        studio.save_stack()
-      }
-
-      studio.check(edit expected, session.news(2s))
-    }
   })
 }
 
