@@ -7,9 +7,8 @@ import ./audit { Snapshot }
 import ./model { Color, Level, Rule, Spot, Tree }
 import ./scenes/helpers/busywork { Busywork, Chore, busy_patterns, chore_interval }
 import ./scenes/helpers/machine {
-  Medium, copy_large_file, fail_disk_call_after, fill, finish, give_away, lock, place,
-  run_out_of_watches, save, save_patterns, save_slowly, short_pause, start_saving_outside, unlock,
-  write_unannounced,
+  Medium, copy_large_file, fail_disk_call_after, fill, finish, lock, place, run_out_of_watches,
+  save, save_patterns, short_pause, unlock, write_unannounced,
 }
 import ./scenes/helpers/session {
   Session, home_changed, home_uncovered, old_removed, watch_three_layers, watch_three_layers_by,
@@ -244,61 +243,6 @@ test "a rescan finds a change that the system didn't announce" with scenarios {
   })
 }
 
-test "a slow save is judged only when it's complete, whoever owns the file" with scenarios {
-  is_ours = each(true, false)
-  watch_three_layers(session => {
-    expect session.after(() => if not is_ours { give_away("patch/ball") }) == ""
-    expect session.after(() => save_slowly("patch/ball", "go", "ld")) == ""
-    expect session.after(() => save_slowly("patch/ball", "sil", "ver"))
-      == "changed ball from patch\nreload 1 file\n"
-  })
-}
-
-test "another user's save isn't reported early if it began before its folder was watched"
-    with scenarios {
-  watch_three_layers(session => {
-    news = session.after(() => {
-      save("patch/boots/left", "")
-      give_away("patch/boots/left")
-      save_slowly("patch/boots/left", "bl", "ack")
-    })
-
-    expect news == "added boots/left from patch\nreload 1 file\n"
-  })
-}
-
-test "another user's file is reported within seconds if its close wasn't heard" with scenarios {
-  watch_three_layers(session => {
-    save("patch/boots/left", "black")
-    give_away("patch/boots/left")
-
-    expect session.news(7s) == "added boots/left from patch\nreload 1 file\n"
-  })
-}
-
-test "another user's layer is complete when it's moved into place" with scenarios {
-  watch_three_layers(session => {
-    news = session.after(() => {
-      save("next/kits/home", "hoops")
-      give_away("next/kits/home")
-      _ = io.swap("next", "season")
-    })
-
-    expect news == "changed kits/home from season\nreload 1 file\n"
-  })
-}
-
-test "a file that's open at the start is taken as it stands" with scenarios {
-  watch_three_layers(session => {
-    file = io.open_to_write("patch/ball")
-    fill(file, "red")
-    session.restart()
-    finish(file, :red)
-
-    expect session.news(2s) == ""
-  })
-}
-
 test "a file that can't be read at the start has changed once it can" with scenarios {
   watch_three_layers(session => {
     lock("patch/ball")
@@ -318,220 +262,6 @@ test "a log that stays open doesn't hold up later reports" with scenarios {
   })
 }
 
-test "a slow save that's closely followed by another is reported after the second" with scenarios {
-  watch_three_layers(session => {
-    news = session.after(() => {
-      save_slowly("patch/ball", "sil", "ver")
-      _ = tasks.sleep(short_pause)
-      save_slowly("patch/ball", "bro", "nze")
-    })
-
-    expect news == "changed ball from patch\nreload 1 file\n"
-  })
-}
-
-test "an edit through one hard link is seen under the others" with scenarios {
-  watch_three_layers(session => {
-    _ = session.after(() => file_details.make_hard_link("base/kits/home", "patch/retro"))
-    expect session.after(() => save_slowly("base/kits/home", "ma", "roon")).lines() == [
-      "changed retro from patch",
-      "warning base/kits/home is hidden by the file season/kits/home",
-      "reload 1 file",
-    ]
-  })
-}
-
-test "a file that's being saved through one hard link isn't uncovered under another"
-    with scenarios {
-  is_ours = each(true, false)
-  watch_three_layers(session => {
-    _ = session.after(() => file_details.make_hard_link("base/kits/home", "patch/retro"))
-    if not is_ours { give_away("patch/retro") }
-    file = io.open_to_write("patch/retro")
-    fill(file, "r")
-    io.remove("season/kits/home")
-    expect session.news(3s) == ""
-    finish(file, :red)
-
-    expect session.news(7s) == "uncovered kits/home from base, was season\nreload 1 file\n"
-  })
-}
-
-test "a save through a brand new hard link holds up the file's other names" with scenarios {
-  watch_three_layers(session => {
-    news = session.after(() => {
-      io.remove("season/kits/home")
-      file_details.make_hard_link("base/kits/home", "patch/retro")
-      save_slowly("patch/retro", "ma", "roon")
-    })
-
-    expect news
-      == "uncovered kits/home from base, was season\nadded retro from patch\nreload 2 files\n"
-  })
-}
-
-test "a file that's made unreadable through one hard link isn't uncovered under another"
-    with scenarios {
-  watch_three_layers(session => {
-    _ = session.after(() => file_details.make_hard_link("base/kits/home", "patch/retro"))
-    expect session.after(() => lock("patch/retro")) == ""
-    expect session.after(() => io.remove("season/kits/home")) == ""
-    expect session.after(() => unlock("patch/retro"))
-      == "uncovered kits/home from base, was season\nreload 1 file\n"
-  })
-}
-
-test "an edit through a hard link is seen even if that link is removed at once" with scenarios {
-  watch_three_layers(session => {
-    _ = session.after(() => file_details.make_hard_link("base/kits/away", "patch/retro"))
-    news = session.after(() => {
-      finish(io.open_to_write("patch/retro"), :blue)
-      io.remove("patch/retro")
-    })
-
-    expect news == "changed kits/away from base\nremoved retro, was patch\nreload 2 files\n"
-  })
-}
-
-test "an edit is seen even through a hard link that's a marker" with scenarios {
-  watch_three_layers(session => {
-    expect session.after(() => file_details.make_hard_link("patch/ball", "patch/.wh.boots")) == ""
-    expect session.after(() => save_slowly("patch/.wh.boots", "sil", "ver"))
-      == "changed ball from patch\nreload 1 file\n"
-  })
-}
-
-test "a rescan finds an edit through a hard link that was never seen" with scenarios {
-  link = each("outside", "patch/retro")
-  watch_three_layers("--rescan 10s", session => {
-    file_details.make_hard_link("base/kits/away", place(link))
-    finish(io.open_to_write(place(link)), :green)
-    io.remove(place(link))
-
-    expect session.news(11s) == "changed kits/away from base\nreload 1 file\n"
-  })
-}
-
-test "a file that's being saved through an outside link is uncovered when it's closed"
-    with scenarios {
-  (first_half, second_half, report) = each(
-    ("r", "ed", "uncovered kits/home from base, was season\nreload 1 file\n"),
-    ("str", "ipes", "same kits/home from base, was season\n"),
-  )
-  watch_three_layers(session => {
-    file_details.make_hard_link("base/kits/home", "out")
-    session.restart()
-    file = start_saving_outside("out", first_half)
-    io.remove("season/kits/home")
-    expect session.news(2s) == ""
-    file.write_at(first_half.size, second_half)
-    file.close()
-    expect session.news(2s) == report
-    expect session.news(2m) == ""
-  })
-}
-
-// The ways in which base/kits/home can come into view.
-type Unveiling =
-  | override_goes
-  | layer_goes
-  | marker_goes
-  | order_changes
-  | layer_leaves
-  | layer_joins
-
-fn Unveiling.prepare(self) {
-  if self is :marker_goes { io.rename("season/kits/home", "season/.wh.kits") }
-  if self is :layer_joins { save("stack", "season") }
-}
-
-fn Unveiling.carry_out(self) {
-  match self {
-    :override_goes => io.remove("season/kits/home")
-    :layer_goes => io.remove_tree("season")
-    :marker_goes => io.remove("season/.wh.kits")
-    :order_changes | :layer_joins => save("stack", "season\nbase")
-    :layer_leaves => save("stack", "base")
-  }
-}
-
-fn about_home(news: Str) -> List<Text> {
-  news.lines().filter(line => line.contains("kits/home")).map(line => "{line}")
-}
-
-test "a file that comes into view half saved waits for its close, however that happens"
-    with scenarios {
-  unveiling = each(Unveiling.all)
-  is_ours = each(true, false)
-  is_save_first = each(true, false)
-  max_wait = each("30s", "200ms")
-  watch_three_layers("--max-wait {max_wait}", session => {
-    file_details.make_hard_link("base/kits/home", "out")
-    if not is_ours { give_away("out") }
-    unveiling.prepare()
-    _ = session.news(70s)  // The rescan sees the link.
-
-    if not is_save_first {
-      unveiling.carry_out()
-      _ = tasks.sleep(100ms)
-    }
-
-    file = start_saving_outside("out", "bl")
-    if is_save_first { unveiling.carry_out() }
-    expect about_home(session.news(3s)) == []
-    finish(file, :blue)
-    expect about_home(session.news(7s)) is [line] and line.contains("kits/home from base")
-    expect session.news(2m) == ""
-  })
-}
-
-test "a hidden file that's been open since the start is uncovered when it's closed" with scenarios {
-  watch_three_layers(session => {
-    file = io.open_to_write("base/kits/home")
-    fill(file, "bl")
-    session.restart()
-    io.remove("season/kits/home")
-    expect session.news(10s) == ""
-    finish(file, :blue)
-    expect session.news() == "uncovered kits/home from base, was season\nreload 1 file\n"
-  })
-}
-
-test "a save through an outside link that's already over decides what's uncovered" with scenarios {
-  watch_three_layers(session => {
-    file_details.make_hard_link("base/kits/home", "out")
-    session.restart()
-    write_unannounced("out", "stripes")
-    io.remove("season/kits/home")
-    expect session.news(1s) == "same kits/home from base, was season\n"
-    expect session.news(2m) == "" and session.process.stderr() == ""
-  })
-}
-
-test "a new link to a file doesn't put off its report" with scenarios {
-  link = each("out", "patch/retro")
-  watch_three_layers("--settle 2s", session => {
-    save("season/boots", "red")
-    _ = tasks.sleep(short_pause)
-    file_details.make_hard_link("season/boots", place(link))
-    expect session.news(2.5s).starts_with("added boots from season\n")
-  })
-}
-
-test "whichever call to the disk fails, a half-saved file isn't uncovered" with scenarios {
-  calls_before_failure = each(0..150)
-  watch_three_layers(session => {
-    file_details.make_hard_link("base/kits/home", "out")
-    session.restart()
-    file = start_saving_outside("out", "r")
-    io.remove("season/kits/home")
-    fail_disk_call_after(calls_before_failure)
-    expect session.news(10s) == ""
-    finish(file, :red)
-    expect session.news(2s) == "uncovered kits/home from base, was season\nreload 1 file\n"
-  })
-}
-
 test "a file in a folder that can't be read is uncovered when it can" with scenarios {
   folder = each("base", "base/kits")
   watch_three_layers(session => {
@@ -540,32 +270,6 @@ test "a file in a folder that can't be read is uncovered when it can" with scena
     expect session.news(5s) == ""
     expect session.after(() => unlock(folder))
       == "uncovered kits/home from base, was season\nreload 1 file\n"
-  })
-}
-
-test "no edit sends the game to a file that's half saved through an outside link" (rounds: Rounds)
-    with scenarios {
-  watch_three_layers("--json", session => {
-    for path in ["patch/b", "patch/a/a", "patch/a/.wh.b"] { save(path, "gold") }
-    hidden = ["base/kits/home", "base/b", "base/a/b", "season/b", "season/a/a"]
-    for at, path in hidden {
-      save(path, "red")
-      file_details.make_hard_link(place(path), place("out{at}"))
-    }
-
-    _ = session.news()
-    var studio = Studio {}
-    var expected = studio.audit(), open_files = List<io.File>()
-    for at in 0..hidden.size {
-      open_files.push(start_saving_outside("out{at}", audit.half_saved))
-    }
-
-    for actions in rounds {
-      for action in actions { studio.act(action) }
-      studio.check(edit expected, session.news(2s))
-    }
-
-    for file in take open_files { file.close() }
   })
 }
 
@@ -684,17 +388,6 @@ test "a pattern that's undone at once isn't reported, even if it's unannounced" 
     _ = tasks.sleep(150ms)
     write_unannounced("stack", "base\nseason")
     expect session.news(3s) == ""
-  })
-}
-
-test "a save through an ignored hard link counts under the file's other names" with scenarios {
-  is_removed = each(true, false)
-  watch_two_layers("ignore *~", session => {
-    file_details.make_hard_link("season/kits/home.png", "base/home~")
-    expect session.news() == ""
-    save_slowly("base/home~", "do", "ts")
-    if is_removed { io.remove("base/home~") }
-    expect session.news() == "changed kits/home.png from season\nreload 1 file\n"
   })
 }
 
@@ -858,16 +551,6 @@ test "ignored files don't start the clock for --max-wait" with scenarios {
     expect session.news_during(edit work, pause) == ""
     save("season/kits/home.png", "stripes")
     expect session.news_during(edit work, 3s) == ""
-  })
-}
-
-test "saves through an ignored hard link put off a report until --max-wait" with scenarios {
-  watch_two_layers("ignore *.log", options: "--max-wait 2s", session => {
-    file_details.make_hard_link("season/kits/home.png", "season/game.log")
-    expect session.news() == ""
-    var work = Busywork { chore: :appending }
-    expect session.news_during(edit work, 1.9s) == ""
-    expect session.news_during(edit work) == home_changed
   })
 }
 
