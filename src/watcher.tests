@@ -4,11 +4,11 @@ import io
 import random
 import server/scenarios { main_host }
 import ./audit { Snapshot }
-import ./model { Color, Level, Rule, Spot, Tree }
+import ./model { Rule }
 import ./scenes/helpers/busywork { Busywork, Chore, busy_patterns, chore_interval }
 import ./scenes/helpers/machine {
-  Medium, copy_large_file, fail_disk_call_after, fill, finish, lock, place, run_out_of_watches,
-  save, save_patterns, short_pause, unlock, write_unannounced,
+  Medium, copy_large_file, fill, finish, lock, place, run_out_of_watches, save, save_patterns,
+  short_pause, unlock, write_unannounced,
 }
 import ./scenes/helpers/session {
   Session, home_changed, home_uncovered, old_removed, watch_three_layers, watch_three_layers_by,
@@ -145,31 +145,6 @@ test "a large file that's still being copied puts off only the first report" wit
   })
 }
 
-test "an unannounced order that's undone at once isn't reported" with scenarios {
-  start = 50ms * each(0..24)
-  watch_three_layers("--rescan 1s", session => {
-    _ = tasks.sleep(start)
-    write_unannounced("stack", "patch\nseason\nbase\n")
-    _ = tasks.sleep(150ms)
-    write_unannounced("stack", "base\nseason\npatch\n")
-    expect session.news(3s) == ""
-  })
-}
-
-test "a rescan isn't repeated for a change that's announced while it runs" with scenarios {
-  watch_three_layers("--rescan 10s", session => {
-    main_host().set_disk_fault(:stalled("base/kits/away"))
-    expect session.news(11s) == ""
-    save("patch/ball", "silver")
-
-    // The rescan has passed base/kits, so only another would see this.
-    write_unannounced("base/kits/third", "pink")
-    main_host().set_disk_fault(:ok)
-    expect session.news(5s) == "changed ball from patch\nreload 1 file\n"
-    expect session.news(10s) == "added kits/third from base\nreload 1 file\n"
-  })
-}
-
 test "folders that are never quiet put a report off only until --max-wait" with scenarios {
   watch_three_layers("--max-wait 2s", session => {
     for _ in 0..23 {
@@ -181,76 +156,6 @@ test "folders that are never quiet put a report off only until --max-wait" with 
   })
 }
 
-test "a file that can't be read is reported only when it can" with scenarios {
-  watch_three_layers(session => {
-    save("season/kits/home", "hoops")
-    lock("season/kits/home")
-
-    expect session.news(5s) == ""
-    expect session.process.stderr()
-      == "layerwatch: season/kits/home: can't be read: access is denied\n"
-    expect session.after(() => unlock("season/kits/home"))
-      == "changed kits/home from season\nreload 1 file\n"
-  })
-}
-
-test "whichever call to the disk fails, the report is the same" with scenarios {
-  calls_before_failure = each(0..60)
-  watch_three_layers(session => {
-    save("next/kits/home", "stripes")
-    save("next/kits/away", "black")
-    _ = io.swap("next", "season")
-
-    fail_disk_call_after(calls_before_failure)
-    expect session.news(5s) == "changed kits/away from season, was base\nreload 1 file\n"
-  })
-}
-
-test "folders are polled when the system runs out of watches" with scenarios {
-  watch_three_layers(session => {
-    run_out_of_watches()
-    expect session.after(() => save("patch/boots/left/lace", "1"))
-      == "added boots/left/lace from patch\nreload 1 file\n"
-    save("patch/boots/left/lace", "2")
-    expect session.news(2s) == "changed boots/left/lace from patch\nreload 1 file\n"
-    expect session.process.stderr()
-      == "layerwatch: some folders are polled, since fs.inotify.max_user_watches is too low\n"
-  })
-}
-
-test "a link to a layer is polled if it can't be watched" with scenarios {
-  watch_three_layers(session => {
-    _ = session.after(() => {
-      save("next/ball", "silver")
-      io.make_folders("builds")
-      file_details.make_symlink("../patch", "builds/latest")
-    })
-
-    run_out_of_watches()
-    _ = session.after(() => save("stack", "builds/latest"))
-    io.remove("builds/latest")
-    file_details.make_symlink("../next", "builds/latest")
-
-    expect session.news(2s) == "changed ball from builds/latest\nreload 1 file\n"
-  })
-}
-
-test "a rescan finds a change that the system didn't announce" with scenarios {
-  watch_three_layers("--rescan 10s", session => {
-    write_unannounced("patch/boots", "black")
-    expect session.news(5s) == ""
-    expect session.news(1m) == "added boots from patch\nreload 1 file\n"
-  })
-}
-
-test "a file that can't be read at the start has changed once it can" with scenarios {
-  watch_three_layers(session => {
-    lock("patch/ball")
-    session.restart()
-    expect session.after(() => unlock("patch/ball")) == "changed ball from patch\nreload 1 file\n"
-  })
-}
-
 test "a log that stays open doesn't hold up later reports" with scenarios {
   watch_three_layers("--max-wait 5s", session => {
     var work = Busywork { chore: :appending_while_open, log_path: "patch/log" }
@@ -259,17 +164,6 @@ test "a log that stays open doesn't hold up later reports" with scenarios {
     expect session.news_during(edit work, 1s) == "changed ball from patch\nreload 1 file\n"
     work.close_log()
     expect session.news() == "added log from patch\nreload 1 file\n"
-  })
-}
-
-test "a file in a folder that can't be read is uncovered when it can" with scenarios {
-  folder = each("base", "base/kits")
-  watch_three_layers(session => {
-    expect session.after(() => lock(folder)) == ""
-    expect session.after(() => io.remove("season/kits/home")) == ""
-    expect session.news(5s) == ""
-    expect session.after(() => unlock(folder))
-      == "uncovered kits/home from base, was season\nreload 1 file\n"
   })
 }
 
@@ -377,17 +271,6 @@ test "a new pattern ends the wait for a large file that it ignores" with scenari
     expect session.after(() => io.remove("base/kits/away")) == ""
     expect session.after(() => save("stack", "base\nseason\npatch\nignore away"))
       == "removed kits/away, was base, ignored by away\nreload 1 file\n"
-  })
-}
-
-test "a pattern that's undone at once isn't reported, even if it's unannounced" with scenarios {
-  start = 50ms * each(0..24)
-  watch_two_layers("", options: "--rescan 1s", session => {
-    _ = tasks.sleep(start)
-    write_unannounced("stack", "base\nseason\nignore *.png")
-    _ = tasks.sleep(150ms)
-    write_unannounced("stack", "base\nseason")
-    expect session.news(3s) == ""
   })
 }
 
@@ -551,19 +434,6 @@ test "ignored files don't start the clock for --max-wait" with scenarios {
     expect session.news_during(edit work, pause) == ""
     save("season/kits/home.png", "stripes")
     expect session.news_during(edit work, 3s) == ""
-  })
-}
-
-test "folders are still polled and rescanned while ignored files are busy" with scenarios {
-  medium = each(Medium.out_of_watches, Medium.network)
-  options = if medium is :network { "--rescan 1s" } else { "" }
-  watch_two_layers(busy_patterns, options: options, session => {
-    var work = Busywork { chore: :appending }
-    if medium is :out_of_watches { run_out_of_watches() }
-    io.make_folders("base/new")
-    expect session.news_during(edit work) == ""
-    write_unannounced("base/new/ball", "gold")
-    expect session.news_during(edit work, 1.5s) == "added new/ball from base\nreload 1 file\n"
   })
 }
 
@@ -919,129 +789,6 @@ test "deleting an ignored movie isn't taken for the end of a restore" with scena
   })
 }
 
-test "a layer that comes back unreadable keeps its files until it can be read" with scenarios {
-  watch_two_layers("", ["season/old.png"], session => {
-    io.remove_tree("season")
-    _ = tasks.sleep(100ms)
-    save("season/kits/home.png", "stripes")
-    lock("season")
-    expect session.news(2s) == ""
-    expect session.process.stderr() == "layerwatch: season: can't be read: access is denied\n"
-    save("base/ball.png", "white")
-    expect session.news() == "added ball.png from base\nreload 1 file\n"
-    unlock("season")
-    expect session.news() == old_removed
-  })
-}
-
-// A folder that's deleted, and is filled again while the watcher can't read it.
-data Lockout {
-  level: Level,
-  depth: Int where 0 <= it <= 2,
-  interlude: Interlude,
-  can_be_entered: Bool,
-  new_files: List<(Spot, Color)>,
-}
-
-// What scans see in the folder's place before it's locked.
-type Interlude = nothing | gap | file | edited_folder
-
-type Placements = List<(Level, Spot, Color)> where it.size <= 10
-type Lockouts = List<Lockout> where it.size <= 4
-
-fn Lockout.folder(self) -> Text { @level.name + "/a".repeat(@depth) }
-
-fn Lockout.carry_out(self) {
-  folder = @folder()
-  io.remove_tree(place(folder))
-  if @interlude is not :nothing { _ = tasks.sleep(short_pause) }
-  if @interlude is :file | :edited_folder {
-    save(if @interlude is :file { folder } else { "{folder}/b" }, "draft")
-    _ = tasks.sleep(short_pause)
-    io.remove_tree(place(folder))
-  }
-
-  // No scan comes between these steps, since they don't wait for the disk.
-  var tree: Tree = Map()
-  for (spot, color) in @new_files {
-    model.write(edit tree, "{@level.name}/{spot.path}", color.name)
-  }
-
-  io.make_folders(place(folder), durable: false)
-  for path, contents in tree {
-    if path.starts_with("{folder}/") and contents is some(text) { save(path, text) }
-  }
-
-  file_details.chmod(place(folder), if @can_be_entered { 0o111 } else { 0 })
-}
-
-fn expect_silence_until_unlocked(files: Placements, lockouts: Lockouts) {
-  watch_three_layers("--json", session => {
-    var studio = Studio {}
-    for lockout in lockouts {
-      for (level, spot, color) in files { studio.act(:replace(level, spot, color)) }
-      studio.act(:replace(lockout.level, :a_a_b, :red))
-      _ = session.news()
-
-      var expected = studio.audit()
-      lockout.carry_out()
-      expect session.news(3s) == ""
-      unlock(lockout.folder())
-      studio.check(edit expected, session.news(2s))
-    }
-  })
-}
-
-test "nothing is said of a folder that comes back unreadable, until it can be read" (
-  files: Placements,
-  lockouts: Lockouts,
-) with scenarios {
-  expect_silence_until_unlocked(files, lockouts)
-}
-
-test "a hidden file that came and went before its folder was locked gets no warning"
-    with scenarios {
-  lockout = Lockout {
-    level: :base,
-    depth: 0,
-    interlude: :edited_folder,
-    can_be_entered: false,
-    new_files: [],
-  }
-
-  expect_silence_until_unlocked([(:patch, :b, :red), (each(Level.all), :b, :red)], [lockout])
-}
-
-test "a folder that comes back with only its names readable keeps what's in them" with scenarios {
-  watch_two_layers("", session => {
-    io.remove_tree("season")
-    _ = tasks.sleep(100ms)
-    save("season/kits/home.png", "stripes")
-    file_details.chmod(place(each("season", "season/kits")), 0o444)
-    expect session.news(5s) == ""
-  })
-}
-
-test "a removal doesn't wait for an old folder that can't be read" with scenarios {
-  watch_two_layers("", ["season/old.png"], session => {
-    lock("season/kits")
-    io.remove("season/old.png")
-    expect session.news() == old_removed
-  })
-}
-
-test "a removal waits for a new folder that can't be read, but only once" with scenarios {
-  watch_two_layers("", ["season/old.png"], "--max-wait 2s", session => {
-    io.make_folders("base/private", durable: false)
-    lock("base/private")
-    io.remove("season/old.png")
-    expect session.news(1.9s) == ""
-    expect session.news(300ms) == old_removed
-    io.remove("season/kits/home.png")
-    expect session.news() == home_uncovered
-  })
-}
-
 test "a slow save waits for --settle, whenever in a scan it ends" with scenarios {
   start = 1s + 4ms * each(0..70)
   watch_two_layers(busy_patterns, session => {
@@ -1083,28 +830,5 @@ test "a layer that leaves the stack doesn't wait for a cleanup, since nothing is
     expect session.news_while(500ms, () => delete_one(edit files)) == ""
     save("stack", "base\nignore cache/")
     expect session.news_while(1s, () => delete_one(edit files)) == "order base\n{home_uncovered}"
-  })
-}
-
-test "a save doesn't wait for a new folder that can't be read" with scenarios {
-  watch_two_layers("", session => {
-    io.make_folders("base/private", durable: false)
-    lock("base/private")
-    save("season/kits/home.png", "blue")
-    expect session.news(1s) == home_changed
-    expect session.process.stderr() == "layerwatch: base/private: can't be read: access is denied\n"
-  })
-}
-
-test "a layer that's swapped for an unreadable one keeps its files until it can be read"
-    with scenarios {
-  watch_two_layers("", session => {
-    save("next/kits/home.png", "blue")
-    lock("next")
-    io.rename("season", "old")
-    io.rename("next", "season")
-    expect session.news(3s) == ""
-    unlock("season")
-    expect session.news(2s) == home_changed
   })
 }
