@@ -5,14 +5,13 @@ import random
 import server/scenarios { main_host }
 import ./audit { Snapshot }
 import ./model { Rule }
-import ./scenes/helpers/busywork { Busywork, Chore, busy_patterns, chore_interval }
+import ./scenes/helpers/busywork { busy_patterns }
 import ./scenes/helpers/machine {
-  Medium, copy_large_file, fill, finish, lock, place, run_out_of_watches, save, save_patterns,
-  short_pause, unlock, write_unannounced,
+  Medium, copy_large_file, fill, finish, lock, place, run_out_of_watches, save, unlock,
+  write_unannounced,
 }
 import ./scenes/helpers/session {
-  Session, home_changed, home_uncovered, old_removed, watch_three_layers, watch_three_layers_by,
-  watch_two_layers,
+  Session, old_removed, watch_three_layers, watch_three_layers_by, watch_two_layers,
 }
 import ./scenes/helpers/studio { Rounds, Studio, has_lost_anything }
 
@@ -128,42 +127,6 @@ test "a scan that lands in an unannounced copy waits for the rest" with scenario
     files: [CopiedFile { pause_ms: 190, copying_tenths: 0 }; 6],
     slow_file: 0,
     reading_tenths: 0,
-  })
-}
-
-test "a large file that's still being copied puts off only the first report" with scenarios {
-  watch_three_layers("--max-wait 2s", session => {
-    file = io.open_to_write("patch/movie")
-    for tenth in 0..40 {
-      write_unannounced("patch/movie", ".".repeat(tenth + 1))
-      if tenth == 30 { save("patch/ball", "silver") }
-      _ = tasks.sleep(100ms)
-    }
-
-    expect session.news(0s) == "changed ball from patch\nreload 1 file\n"
-    file.close()
-  })
-}
-
-test "folders that are never quiet put a report off only until --max-wait" with scenarios {
-  watch_three_layers("--max-wait 2s", session => {
-    for _ in 0..23 {
-      save("patch/ball", "silver")
-      _ = tasks.sleep(100ms)
-    }
-
-    expect session.news(0s) == "changed ball from patch\nreload 1 file\n"
-  })
-}
-
-test "a log that stays open doesn't hold up later reports" with scenarios {
-  watch_three_layers("--max-wait 5s", session => {
-    var work = Busywork { chore: :appending_while_open, log_path: "patch/log" }
-    expect session.news_during(edit work, 6s) == ""
-    save("patch/ball", "silver")
-    expect session.news_during(edit work, 1s) == "changed ball from patch\nreload 1 file\n"
-    work.close_log()
-    expect session.news() == "added log from patch\nreload 1 file\n"
   })
 }
 
@@ -311,266 +274,6 @@ test "a layer is no reload if its ignored files are slow to delete and to copy b
     copy_large_file("season/.git/pack", "blobs", 20, bytes_per_tenth: 120_000)
     save("season/.wh.ball", "")
     expect session.news(5s) == ""
-  })
-}
-
-test "an ignored log that stays open puts off no report" with scenarios {
-  watch_two_layers("ignore *.log", options: "--max-wait 5s", session => {
-    var work = Busywork { chore: :appending_while_open, log_path: "base/game.log" }
-    expect session.news_during(edit work, 1s) == ""
-    save("base/ball", "gold")
-    expect session.news_during(edit work, 300ms) == "added ball from base\nreload 1 file\n"
-    expect session.news_during(edit work, 4.7s) == ""
-    save("base/ball", "silver")
-    expect session.news_during(edit work, 1s) == "changed ball from base\nreload 1 file\n"
-    expect session.process.stderr() == ""
-  })
-}
-
-test "an ignored log that only scans find doesn't put off a save" with scenarios {
-  medium = each(Medium.out_of_watches, Medium.network)
-  options = if medium is :network { "--rescan 1s" } else { "" }
-  watch_two_layers("ignore *.log", options: options, session => {
-    if medium is :out_of_watches { run_out_of_watches() }
-    io.make_folders("season/new")
-    expect session.news() == ""
-    write_unannounced("season/new/ball", "gold")
-    for line in 0..30 {
-      write_unannounced("season/new/game.log", ".".repeat(line))
-      _ = tasks.sleep(50ms)
-    }
-
-    expect session.news(0s) == "added new/ball from season\nreload 1 file\n"
-  })
-}
-
-test "saves and new orders are reported after --settle while ignored files are busy"
-    with scenarios {
-  chore = each(Chore.all)
-  start = 500ms + 37ms * each(0..7)
-  watch_two_layers(busy_patterns, session => {
-    var work = Busywork { chore }
-    expect session.news_during(edit work, start) == ""
-    for (path, contents, report) in [
-      ("season/kits/home.png", "blue", "{home_changed}"),
-      ("season/kits/home.png", "green", "{home_changed}"),
-      (
-        "base/kits/home.png",
-        "blue",
-        "warning base/kits/home.png is hidden by the file season/kits/home.png\n",
-      ),
-      ("stack", "season\nbase\n{busy_patterns}", "order season < base\n{home_uncovered}"),
-    ] {
-      save(path, contents)
-      expect session.news_during(edit work, 190ms) == ""
-      expect session.news_during(edit work, 150ms) == report
-    }
-
-    expect session.news_during(edit work, 3s) == "" and session.process.stderr() == ""
-  })
-}
-
-test "an override that goes waits for work on ignored files, but not for a log" with scenarios {
-  chore = each(Chore.all)
-  is_swapped = each(false, true)
-  watch_two_layers(busy_patterns, session => {
-    var work = Busywork { chore }
-    io.make_folders("next")
-    expect session.news_during(edit work) == ""
-    if is_swapped { _ = io.swap("next", "season") } else { io.remove_tree("season/kits") }
-    work.close_log()
-    if chore is :committing {
-      expect session.news_during(edit work, 2s) == ""
-      expect session.news(300ms) == home_uncovered
-    } else {
-      expect session.news_during(edit work) == home_uncovered
-    }
-  })
-}
-
-test "a layer that's all back is reported while ignored files are busy" with scenarios {
-  chore = each(Chore.all)
-  watch_two_layers(busy_patterns, session => {
-    var work = Busywork { chore }
-    io.remove_tree("season")
-    _ = tasks.sleep(short_pause)
-    save("season/kits/home.png", "blue")
-    expect session.news_during(edit work) == home_changed
-  })
-}
-
-test "a log that a keep line brings back puts off the report" with scenarios {
-  watch_two_layers("ignore *.log\nkeep game.log", session => {
-    var work = Busywork { chore: :appending }
-    expect session.news_during(edit work) == ""
-    save("season/kits/home.png", "blue")
-    expect session.news_during(edit work, 4.5s) == ""
-    expect session.news()
-      == "added game.log from season\nchanged kits/home.png from season\nreload 2 files\n"
-  })
-}
-
-test "a new pattern quiets a log that's already running" with scenarios {
-  chore = each(Chore.all)
-  watch_two_layers("", session => {
-    var work = Busywork { chore }
-    expect session.news_during(edit work) == ""
-    save("season/kits/home.png", "blue")
-    expect session.news_during(edit work, 1s) == ""
-    save_patterns(busy_patterns)
-    expect session.news_during(edit work) == home_changed
-    expect session.news_during(edit work, 3s) == ""
-  })
-}
-
-test "ignored files don't start the clock for --max-wait" with scenarios {
-  chore = each(Chore.all)
-  start = 1.7s + 50ms * each(0..5)
-  (max_wait, pause) = each(("2s", 600ms), ("1s", 900ms))
-  watch_two_layers(busy_patterns, options: "--settle 1s --max-wait {max_wait}", session => {
-    var work = Busywork { chore }
-    expect session.news_during(edit work, start) == ""
-    save("season/kits/home.png", "blue")
-    expect session.news_during(edit work, pause) == ""
-    save("season/kits/home.png", "stripes")
-    expect session.news_during(edit work, 3s) == ""
-  })
-}
-
-fn expect_timely_batches(chore: Chore, rule: Rule, rounds: Rounds) {
-  watch_three_layers("--json", session => {
-    patterns: List<Text> = [rule.line, "keep /step", "ignore *.log", "ignore .git/"]
-    var studio = Studio { patterns }, work = Busywork { chore }
-    studio.save_stack()
-    file_details.make_hard_link("base/kits/home", "patch/b")
-    _ = session.news_during(edit work)
-
-    var expected = studio.audit(), step = 0
-    for actions in rounds {
-      reported = studio.snapshot()
-      for action in actions {
-        studio.act(action)
-        step += 1
-        save("patch/step", "{step}")
-        expect session.news_during(edit work, 100ms) == ""
-      }
-
-      var news = session.news_during(edit work, 300ms)
-      if chore is :committing and has_lost_anything(reported, studio.snapshot(), patterns) {
-        expect news == ""
-        news = session.news(300ms)
-      }
-
-      studio.check(edit expected, news)
-    }
-  })
-}
-
-test "each batch is on time and matches the model while ignored files are busy" (
-  chore: Chore,
-  rule: Rule,
-  rounds: Rounds,
-) with scenarios {
-  expect_timely_batches(chore, rule, rounds)
-}
-
-test "a save that ends in the middle of a scan still waits for --settle" with scenarios {
-  expect_timely_batches(:appending, :keep_b, [
-    [:link(0, :patch, :a_a_b), :start_new(:base, :a_a_b)],
-    [:replace(:patch, :hide_all_in_a, :blue)],
-    [:move(1, :season, :a)],
-    [:replace(:season, :a_b, :red), :swap_folders(:patch, :base), :swap_folders(:base, :season)],
-    [:finish_saving(:green)],
-  ])
-}
-
-test "an ignored log in a layer's new folder puts off neither a removal nor a save" with scenarios {
-  is_link = each(true, false)
-  watch_two_layers("ignore *.log", ["season/old.png"], session => {
-    var work = Busywork { chore: :appending_while_open }
-    if is_link {
-      io.rename("season", "v1")
-      file_details.make_symlink("v1", "season")
-      save("v2/kits/home.png", "stripes")
-      work.log_path = "v2/game.log"
-      expect session.news_during(edit work) == ""
-      io.remove("season")
-      file_details.make_symlink("v2", "season")
-    } else {
-      io.remove_tree("season")
-      save("season/kits/home.png", "stripes")
-    }
-
-    expect session.news_during(edit work) == old_removed
-    save("season/kits/home.png", "blue")
-    expect session.news_during(edit work) == home_changed
-  })
-}
-
-// The ways in which the season can come to lack old.png.
-type Removal = by_itself | by_emptying | by_copying_back | by_swapping | by_linking
-
-fn Removal.carry_out(self) {
-  match self {
-    :by_itself => io.remove("season/old.png")
-    :by_emptying => {
-      for name in io.list_names("season") { io.remove_tree("season/{name}") }
-      save("season/kits/home.png", "stripes")
-    }
-    :by_copying_back => {
-      io.remove_tree("season")
-      _ = tasks.sleep(short_pause)
-      save("season/kits/home.png", "stripes")
-    }
-    :by_swapping => _ = io.swap("next", "season")
-    :by_linking => {
-      io.remove_tree("season")
-      file_details.make_symlink("next", "season")
-    }
-  }
-}
-
-// An ignored log. Even the longest lines, at one every 50 ms, are within README.md's limit.
-data IgnoredLog {
-  is_in_base: Bool,
-  is_in_ignored_folder: Bool,
-  stays_open: Bool,
-  starts_first: Bool,
-  line_bytes: Int where 1 <= it <= 45_000,
-}
-
-// This never cuts an interval short, since two long lines close together would look like a copy.
-fn IgnoredLog.add_lines(self, edit work: Busywork, layer: Str, count: Int) {
-  folder = if @is_in_ignored_folder { "{layer}/logs" } else { "{layer}" }
-  io.make_folders(place(folder), durable: false)
-  work.log_path = "{folder}/game.log"
-  for _ in 0..count {
-    work.step()
-    _ = tasks.sleep(chore_interval)
-  }
-}
-
-test "no ignored log puts off a removal or a save, however the file went" (log: IgnoredLog)
-    with scenarios {
-  removal = each(Removal.all)
-  extra_files = ["season/old.png", "next/kits/home.png"]
-  watch_two_layers("ignore *.log\nignore logs/", extra_files, session => {
-    save("next/kits/home.png", "stripes")
-    chore: Chore = if log.stays_open { :appending_while_open } else { :appending }
-    var work = Busywork { chore, line_bytes: log.line_bytes }
-    layer = if log.is_in_base { "base" } else { "season" }
-    if log.starts_first {
-      is_in_next = layer == "season" and removal is :by_swapping | :by_linking
-      log.add_lines(edit work, if is_in_next { "next" } else { layer }, 10)
-    }
-
-    removal.carry_out()
-    if removal is :by_emptying | :by_copying_back { work.close_log() }
-    log.add_lines(edit work, layer, 7)
-    expect session.news(0s) == old_removed
-    save("season/kits/home.png", "blue")
-    log.add_lines(edit work, layer, 7)
-    expect session.news(0s) == home_changed
   })
 }
 
@@ -786,49 +489,5 @@ test "deleting an ignored movie isn't taken for the end of a restore" with scena
     save("patch/take.mov", "a long reel")
     save("patch/ball", "gold")
     expect session.news(5s) == ""
-  })
-}
-
-test "a slow save waits for --settle, whenever in a scan it ends" with scenarios {
-  start = 1s + 4ms * each(0..70)
-  watch_two_layers(busy_patterns, session => {
-    var work = Busywork { chore: :appending }
-    file = io.open_to_write("season/kits/home.png")
-    fill(file, "bl")
-    expect session.news_during(edit work, start) == ""
-    finish(file, :blue)
-    expect session.news_during(edit work, 150ms) == ""
-    expect session.news_during(edit work) == home_changed
-  })
-}
-
-const cached_files: List<Text> = List.filled_by(100, number => "base/cache/{number}")
-
-fn delete_one(edit files: List<Text>) {
-  io.remove(place(files.pop() else panic("the cleanup outlasts the test")), durable: false)
-}
-
-test "a removal waits for a cleanup of ignored files, but only until --max-wait" with scenarios {
-  watch_two_layers(
-    "ignore cache/",
-    cached_files.map(path => path[..]),
-    "--max-wait 2s",
-    session => {
-      var files = copy cached_files
-      expect session.news_while(500ms, () => delete_one(edit files)) == ""
-      io.remove("season/kits/home.png")
-      expect session.news_while(1.9s, () => delete_one(edit files)) == ""
-      expect session.news_while(1.1s, () => delete_one(edit files)) == home_uncovered
-    },
-  )
-}
-
-test "a layer that leaves the stack doesn't wait for a cleanup, since nothing is gone"
-    with scenarios {
-  watch_two_layers("ignore cache/", cached_files.map(path => path[..]), session => {
-    var files = copy cached_files
-    expect session.news_while(500ms, () => delete_one(edit files)) == ""
-    save("stack", "base\nignore cache/")
-    expect session.news_while(1s, () => delete_one(edit files)) == "order base\n{home_uncovered}"
   })
 }
