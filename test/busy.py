@@ -3,33 +3,11 @@
 import itertools
 import os
 import shutil
-import signal
-import threading
 import time
-from concurrent.futures import ThreadPoolExecutor
-from contextlib import contextmanager
 
-from harness import Watcher, save
+from harness import Watcher, append_line, overflow_queue, repeating, save, save_sparse, start_afresh
 
 colors = itertools.count()
-
-
-@contextmanager
-def repeating(*chores):
-    done = threading.Event()
-
-    def repeat(chore):
-        for step in itertools.takewhile(lambda _: not done.is_set(), itertools.count()):
-            chore(step)
-
-    with ThreadPoolExecutor(len(chores)) as workers:
-        outcomes = workers.map(repeat, chores)
-        try:
-            time.sleep(0.5)
-            yield
-        finally:
-            done.set()
-        list(outcomes)
 
 
 def expect_prompt_report():
@@ -39,13 +17,8 @@ def expect_prompt_report():
     assert (report["event"], report["path"]) == ("changed", "kits/home.png"), report
     assert watcher.next() == {"event": "reload", "files": 1}
 
-    # This leaves room for a slow machine. src/watcher.tests has the exact times.
+    # This leaves room for a slow machine. src/scenes/ has the exact times.
     assert time.monotonic() - start < 2.5
-
-
-def append_to_log(_):
-    with open("season/game.log", "a") as log:
-        log.write("busy\n")
 
 
 def commit(step):
@@ -55,29 +28,20 @@ def commit(step):
         shutil.rmtree(f"season/.git/{step - 1}")
 
 
-def overflow_the_queue():
-    watcher.process.send_signal(signal.SIGSTOP)
-    for step in range(int(open("/proc/sys/fs/inotify/max_queued_events").read())):
-        append_to_log(step)
-    watcher.process.send_signal(signal.SIGCONT)
-
-
-save("stack", "base\nseason\nfence\nignore *.log\nignore *.mov\nignore .git/\n")
-save("base/kits/home.png", "red")
-save("season/kits/home.png", "stripes")
-save("season/take.mov", "")
-os.truncate("season/take.mov", 100_000_000)
+start_afresh("ignore *.log", "ignore *.mov", "ignore .git/")
+save_sparse("season/take.mov", 100_000_000)
 
 with Watcher() as watcher:
     os.remove("season/take.mov")
     expect_prompt_report()
-    with repeating(append_to_log, commit):
+    with repeating(lambda _: append_line("season/game.log"), commit):
         expect_prompt_report()
         expect_prompt_report()
 
 # Notices that are lost because of an ignored file don't start the clock for --max-wait.
 with Watcher("--settle", "3s", "--max-wait", "3s") as watcher:
-    overflow_the_queue()
+    with watcher.stopped():
+        overflow_queue(lambda: append_line("season/game.log"))
     time.sleep(1)
     start = time.monotonic()
     watcher.expect()

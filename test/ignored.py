@@ -2,17 +2,15 @@
 """Tests ignored files with the real kernel, which announces a write under only one of its names."""
 import os
 import random
-import signal
 import subprocess
 import time
 from concurrent.futures import ThreadPoolExecutor
 
-from harness import Watcher, save
+from harness import Watcher, save, save_sparse, save_stack
 
 
 def save_patterns(*lines):
-    save("next", "\n".join(["base", "season", "fence", *lines]))
-    os.rename("next", "stack")
+    save_stack(["base", "season"], lines)
 
 
 def bytes_read(watcher):
@@ -22,8 +20,7 @@ def bytes_read(watcher):
 save_patterns("ignore .git/", "ignore *~")
 save("base/kits/home", "red")
 save("season/kits/home", "stripes")
-save("season/.git/pack", "")
-os.truncate("season/.git/pack", 100_000_000)
+save_sparse("season/.git/pack", 100_000_000)
 os.link("base/kits/home", "base/kits/home~")
 
 with Watcher() as watcher:
@@ -51,15 +48,13 @@ with Watcher() as watcher:
     watcher.expect("uncovered kits/home")
 
     # So it does if the link is new, or is gone before the watcher looks.
-    watcher.process.send_signal(signal.SIGSTOP)
-    os.link("base/kits/home", "season/.git/link")
-    save("season/.git/link", "pink")
-    watcher.process.send_signal(signal.SIGCONT)
+    with watcher.stopped():
+        os.link("base/kits/home", "season/.git/link")
+        save("season/.git/link", "pink")
     watcher.expect("changed kits/home")
-    watcher.process.send_signal(signal.SIGSTOP)
-    save("season/.git/link", "gold")
-    os.remove("season/.git/link")
-    watcher.process.send_signal(signal.SIGCONT)
+    with watcher.stopped():
+        save("season/.git/link", "gold")
+        os.remove("season/.git/link")
     watcher.expect("changed kits/home")
 
     # The watches in an ignored folder are ready for when it's in the game.

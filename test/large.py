@@ -6,7 +6,7 @@ import subprocess
 import time
 from contextlib import contextmanager
 
-from harness import Watcher, save
+from harness import Watcher, save, save_sparse, save_stack
 
 FILES = int(os.environ.get("FILES", 20_000))
 
@@ -24,9 +24,8 @@ for path in paths:
     save(f"base/{path}", path * 100)
 for path in overridden:
     save(f"season/{path}", path)
-with open("base/intro.movie", "w") as movie:
-    movie.truncate(1 << 30)
-save("stack", "base\nseason\nfence\n")
+save_sparse("base/intro.movie", 1 << 30)
+save_stack(["base", "season"])
 
 with timed("starting"):
     watcher = Watcher("--settle", "1s")
@@ -44,6 +43,6 @@ with watcher:
         shutil.copytree("backup", "season")
         watcher.expect()
     with timed("reordering"):
-        save("stack", "season\nbase\nfence\n")
+        save_stack(["season", "base"])
         watcher.expect("order", *(f"uncovered {path}" for path in overridden))
     print(*(line for line in open(f"/proc/{watcher.process.pid}/status") if "VmHWM" in line))

@@ -5,17 +5,16 @@ import resource
 import subprocess
 import time
 
-from harness import Watcher, save
+from harness import Watcher, save, save_stack, start_afresh
 
 
-def save_stack(order, patterns):
-    save("next", "\n".join([*order.split(), "fence", *(f"ignore {line}" for line in patterns)]))
-    os.rename("next", "stack")
+def save_ignoring(order, patterns):
+    save_stack(order.split(), [f"ignore {line}" for line in patterns])
 
 
 def seconds_to_list(patterns, file_count):
     """Counts only the program's own processor time, since other scripts share the machine."""
-    save_stack("base season", patterns)
+    save_ignoring("base season", patterns)
     before = resource.getrusage(resource.RUSAGE_CHILDREN).ru_utime
     listing = subprocess.check_output([os.environ["PROGRAM"], "list", "stack"], timeout=30)
     assert listing.count(b"\n") == file_count, patterns[-1:]
@@ -24,22 +23,21 @@ def seconds_to_list(patterns, file_count):
 
 def expect_batch(order, patterns, *expected):
     start = time.monotonic()
-    save_stack(order, patterns)
+    save_ignoring(order, patterns)
     assert [watcher.next() for _ in expected] == list(expected)
     assert time.monotonic() - start < 10
 
 
+start_afresh()
 paths = [f"leagues/{n // 2000}/teams/{n // 40}/asset{n}.png" for n in range(100_000)]
 for path in paths:
     save(f"base/{path}", "small")
-save("base/kits/home.png", "red")
-save("season/kits/home.png", "stripes")
 os.mkdir("fence")
 
 assert seconds_to_list([f"*.ext{n}" for n in range(1, 101)], 100_001) < 3
 
 cut = [f"/{path}" for path in sorted(paths[::100])]
-save_stack("base season", [])
+save_stack(["base", "season"])
 with Watcher() as watcher:
     removal = {"event": "removed", "was": "base"}
     removals = [{**removal, "path": line[1:], "ignored_by": line} for line in cut]

@@ -4,17 +4,12 @@ import os
 import shutil
 import time
 
-from harness import Watcher, save
-
-
-def save_movie(path, size=100_000_000):
-    save(path, "")
-    os.truncate(path, size)
+from harness import Watcher, save, save_sparse, start_afresh
 
 
 def make_season():
     save("season/kits/home.png", "stripes")
-    save_movie("season/intro.bik")
+    save_sparse("season/intro.bik", 100_000_000)
 
 
 def seconds_to_report_removing(watcher, path, event):
@@ -26,8 +21,7 @@ def seconds_to_report_removing(watcher, path, event):
     return time.monotonic() - start
 
 
-save("stack", "base\nseason\nfence\n")
-save("base/kits/home.png", "red")
+start_afresh()
 make_season()
 
 with Watcher() as watcher:
@@ -36,7 +30,7 @@ with Watcher() as watcher:
     make_season()
     watcher.expect()
 
-save_movie("season/small.bik", 99_999_999)
+save_sparse("season/small.bik", 99_999_999)
 with Watcher() as watcher:
     assert 0.2 <= seconds_to_report_removing(watcher, "small.bik", "removed") < 3
     assert 3 <= seconds_to_report_removing(watcher, "intro.bik", "removed") < 6

@@ -1,26 +1,14 @@
 #!/usr/bin/env python3
 """Deletes layers and copies them back with the real rm and cp, at the sizes that users have."""
-import os
 import subprocess
-import tempfile
-import threading
 import time
-from contextlib import contextmanager
+from contextlib import suppress
 
-from harness import Watcher, save
-
-TOP = os.getcwd()
+from harness import Watcher, append_line, repeating, save, start_afresh
 
 
 def shell(command):
     subprocess.run(command, shell=True, check=True)
-
-
-def start_afresh(*patterns):
-    os.chdir(tempfile.mkdtemp(dir=TOP))
-    save("stack", "\n".join(["base", "season", "fence", *patterns]))
-    save("base/kits/home.png", "red")
-    save("season/kits/home.png", "stripes")
 
 
 def make_git(layer, file_count):
@@ -28,29 +16,13 @@ def make_git(layer, file_count):
 
 
 def watch():
-    # Other scripts share the disk, and can make a job pause. src/watcher.tests has the exact times.
+    # Other scripts share the disk, and can make a job pause. src/scenes/ has the exact times.
     return Watcher("--settle", "1s")
 
 
-@contextmanager
-def logging_to(path):
-    done = threading.Event()
-
-    def append_lines():
-        while not done.wait(0.05):
-            try:
-                with open(path, "a") as log:
-                    log.write("busy\n")
-            except FileNotFoundError:
-                pass  # Its folder has yet to come back.
-
-    game = threading.Thread(target=append_lines)
-    game.start()
-    try:
-        yield
-    finally:
-        done.set()
-        game.join()
+def log_in_season(_):
+    with suppress(FileNotFoundError):  # Its folder may have yet to come back.
+        append_line("season/game.log")
 
 
 start_afresh("ignore .git/")
@@ -66,8 +38,7 @@ with watch() as watcher:
 start_afresh("ignore .git/", "ignore *.log")
 make_git("season", 60_000)
 shell("cp -a season backup")
-with watch() as watcher, logging_to("season/game.log"):
-    time.sleep(0.5)
+with watch() as watcher, repeating(log_in_season, pause=0.05):
     shell("rm -rf season 2> /dev/null; mkdir -p season; cp -a backup/.git backup/kits season")
     watcher.expect()
 

@@ -8,7 +8,7 @@ import time
 from concurrent.futures import ThreadPoolExecutor
 from pathlib import Path
 
-from harness import Watcher, save
+from harness import Watcher, save, save_stack
 
 LAYERS = ["base", "season", "region", "patch"]
 NAMES = ["a", "b", "c"]
@@ -39,8 +39,7 @@ def edit(rng):
         os.rename(layer, spare)
         shutil.copytree(spare, layer)
     else:
-        save(spare, "\n".join(rng.sample(LAYERS, rng.randint(2, 4)) + ["fence"]))
-        os.rename(spare, "stack")
+        save_stack(rng.sample(LAYERS, rng.randint(2, 4)))
 
 
 def work(seed):
@@ -130,7 +129,7 @@ def repaint_everything(watcher, people):
 
 for folder in LAYERS + ["spare"]:
     os.mkdir(folder)
-save("stack", "\n".join(LAYERS + ["fence"]))
+save_stack(LAYERS)
 for file in ["base/a", "base/b", "base/c", "patch/a", "patch/.wh.b", "patch/c/a"]:
     save(file, "red")
 
