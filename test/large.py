@@ -43,6 +43,6 @@ with watcher:
         shutil.copytree("backup", "season")
         watcher.expect()
     with timed("reordering"):
-        save_stack(["season", "base"])
+        save("stack", "season\nbase\nfence\n")  # No other script edits the stack file in place.
         watcher.expect("order", *(f"uncovered {path}" for path in overridden))
     print(*(line for line in open(f"/proc/{watcher.process.pid}/status") if "VmHWM" in line))
