@@ -34,9 +34,7 @@ Where two of these pull apart, a needless reload is worse than a late report.
 - A visible file that's half saved or unreadable when a new pattern ignores it is reported as `removed`.
 
 ### Files that are half saved or can't be read
-- Where Linux can't say whether a file is open for writing, as with another user's unless the watcher is root, a save counts as complete at its close, when it or its folder is moved into place, or after 5 s without a write. A close isn't heard in a folder that's too new to be watched, or under another hard link, so that file waits the 5 s. The same goes for the stack file.
-- Such a save that pauses for 5 s, or is moved while it's still open, is reported early, and again when it's complete.
-- Asking Linux whether a file is open holds a lease on it for an instant. A program that opens it to write just then, with `O_NONBLOCK`, is told to try again.
+- Where Linux can't say whether a file is open for writing, as with another user's, a save counts as complete at its close, when it or its folder is moved into place, or after 5 s without a write. A close isn't heard in a folder that's too new to be watched, or under another hard link, so that file waits the 5 s. The same goes for the stack file.
 - A file that's open for writing when the watcher starts is taken as it stands, though if it's hidden it can't be uncovered until it's closed. One that can't be read then is reported as changed once it can, since its earlier bytes are unknown.
 - A hidden file that's half saved or unreadable when its layer joins the stack, or when it stops being ignored, gets a warning once it has been read.
 - A file that's kept in an unreadable folder, and comes into view, is reported once it can be read. What can't be read or watched is tried again every second, with one warning.
@@ -47,8 +45,6 @@ Where two of these pull apart, a needless reload is worse than a late report.
 - Making, moving or saving through an ignored hard link changes the file under its other names too, so it counts for the waits once a scan finds that under a name that isn't ignored.
 - A new pattern doesn't turn back the clock for `--max-wait` if a file had started it before it was ignored.
 - A large file is back as soon as any regular file is at its path in its layer, even a smaller or unfinished one. A marker is never a large file. A batch with nothing to print counts as the last report.
-- Reports may wait for a rescan, even one that ignored files brought on.
-- A tree that's thousands of folders deep may be slow, and hold up reports.
 
 ### Output
 - In JSON, a byte B of a name that isn't UTF-8 is written as the character U+10FE00 + B. Plain lines show U+FFFD, and quote any name that has spaces or odd characters.
